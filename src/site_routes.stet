@@ -1,0 +1,17 @@
+// The routes for sites.
+import json { Json }
+import server/http { Created, Reply, Request, Response, SignedIn }
+import server/verbs { Verbs }
+import ./state { database, Title }
+
+pub fn add_routes(edit router: http.Router<Text>) { router.write("POST /sites", create) }
+
+data NewSite is Json { name: Title }
+data SiteView is Json { id: Text, name: Text }
+
+fn create(caller: SignedIn<Text>, request: Request, new: NewSite) -> Response {
+  database.write(request, caller, (state, tx) => {
+    id = state.add_site(edit tx, new.name)
+    Created(SiteView { id, name: new.name }).respond()
+  })
+}

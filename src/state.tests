@@ -1,0 +1,19 @@
+// These tests break each rule in `State.rules` on purpose. The routes never do, so nothing else
+// would notice if a rule were weakened or removed.
+
+// Returns whether the rules let `user_id` make this edit, starting from Ann's site "shop".
+fn is_allowed(user_id: Str, make_edit: fn(edit State)) -> Bool {
+  var before = State {}
+  before.sites.put("shop", Site { name: "Shop", owner: "ann" })
+  var after = copy before, tx = saved_state.fake_tx(user_id, Moment.epoch())
+  make_edit(edit after)
+  saved_state.run_rules(before, after, edit tx)
+  tx.broken_rule is none
+}
+
+test "a site belongs for good to the member who made it" {
+  site = Site { name: "Blog", owner: "bo" }
+  expect is_allowed("bo", state => state.sites.put("blog", site))
+  expect not is_allowed("ann", state => state.sites.put("blog", site))
+  expect not is_allowed("bo", state => state.sites.put("shop", site))
+}
