@@ -2,6 +2,45 @@
 // themselves.
 part of state
 
+const max_sites_per_owner = 100
+const max_people_per_site = 200
+
+pub type Action = see | manage | market | approve
+
+table may(role: Role, action: Action) -> Bool {
+  _                   | :see     => true
+  :owner              | :manage  => true
+  :owner or :marketer | :market  => true
+  :client             | :approve => true
+  _                   | _        => false
+}
+
+// One of a site's people. Only `admit` makes one, so a handler can't skip the check.
+pub check Viewer { pub readonly site: Text, pub readonly id: Text }
+
+// To a stranger, the site doesn't exist.
+fn State.admit(self, member: Str, site: Str, action: Action) -> Viewer {
+  claim succeeds == (@roles.row((site, member)) is some(held) and may(held, action))
+  claim if succeeds { result.site == site and result.id == member }
+
+  role = error.found(@roles.get((site, member)))
+  if not may(role, action) {
+    fail error.forbidden("your role on this site can't do that", code: "wrong_role")
+  }
+
+  Viewer { site, id: member }
+}
+
+pub fn State.reader(self, caller: http.SignedIn<Text>, site: Str) -> Viewer {
+  @admit(caller.id, site, :see)
+}
+
+pub fn State.writer(self, tx: Tx, site: Str, action: Action) -> Viewer {
+  @admit(tx.user_id, site, action)
+}
+
+// ## Sites and their people
+
 // Returns the new site's id.
 pub fn State.add_site(edit self, edit tx: Tx, name: Title) -> Text {
   if @sites.count_by(it => it.owner, tx.user_id) >= max_sites_per_owner {
@@ -10,5 +49,34 @@ pub fn State.add_site(edit self, edit tx: Tx, name: Title) -> Text {
 
   id = tx.new_id()
   @sites.insert(id, Site { name, owner: tx.user_id })
+  @roles.insert((id, tx.user_id), :owner)
   id
+}
+
+pub data Seat is Json { id: Text, name: Text, role: Role }
+
+// One page of the sites where the caller has a role.
+pub fn State.seats(self, caller: http.SignedIn<Text>, cursor: Str) -> store.Page<Seat> {
+  @roles.all_with_key(it => it.member, caller.id).page(cursor, 100, ((id, _), role) => {
+    site = @sites.get(id) else panic("a site is never removed")
+    Seat { id, name: site.name, role }
+  })
+}
+
+// Each person's member id and role.
+pub fn State.people(self, viewer: Viewer) -> List<(Text, Role)> {
+  @roles.all().under(viewer.site).to_list().map((((_, member), role)) => (member, role))
+}
+
+// Gives a member a role, or with none takes theirs away.
+pub fn State.set_role(edit self, viewer: Viewer, member: Str, role: Role?) {
+  if role == :owner or @roles.get((viewer.site, member)) == :owner {
+    fail error.conflict("a site keeps its one owner", code: "one_owner")
+  }
+
+  given = role else return @roles.remove((viewer.site, member))
+  @roles.put((viewer.site, member), given)
+  if @roles.count_under(viewer.site) > max_people_per_site {
+    fail error.conflict("a site can have 200 people", code: "over_quota")
+  }
 }

@@ -1,7 +1,8 @@
 // These tests run the real server on a simulated network, disk and clock.
+import json
 import server/access_test { Customer }
 import server/request_search
-import server/scenarios { TestClient, anonymous, as_user, kill, start }
+import server/scenarios { Reply, TestClient, anonymous, as_user, kill, start }
 
 fn with_server(scene: fn()) { scenarios.run(main, scene) }
 
@@ -14,7 +15,52 @@ fn log_in(name: Str) -> TestClient {
     .with_login(anonymous().post("/login", "name={name}&password={name}+password", :form))
 }
 
-// ## Sites
+// A site's people, and the start of its routes' paths.
+data Shop { path: Text, owner: TestClient, marketer: TestClient, client: TestClient }
+
+fn open_shop(name: Str = "ann") -> Shop {
+  (owner, site) = (sign_up(name), json.object().put("name", "{name} shop").finish())
+  path = "/sites/{owner.post("/sites", site).text_at("id")}"
+  shop = Shop {
+    path,
+    owner,
+    marketer: sign_up("{name}-marketer"),
+    client: sign_up("{name}-client"),
+  }
+
+  expect shop.give_role("{name}-marketer", "marketer").status() == 204
+  expect shop.give_role("{name}-client", "client").status() == 204
+  shop
+}
+
+fn Shop.give_role(self, name: Str, role: Str) -> Reply {
+  @owner.put("{@path}/people/{name}", json.object().put("role", role).finish())
+}
+
+// ## Sites and people
+
+test "people see the sites where they have a role, until it's taken away" with scenarios {
+  with_server(() => {
+    shop = open_shop()
+    expect shop.client.get("/sites").text_at("sites.0.role") == "client"
+    expect shop.client.get("{shop.path}/people").int_at("people.size") == 3
+
+    expect shop.owner.delete("{shop.path}/people/ann-client").status() == 204
+    expect shop.client.get("/sites").int_at("sites.size") == 0
+    expect shop.client.get("{shop.path}/people").status() == 404
+  })
+}
+
+test "only the owner gives roles, and the site keeps that one owner" with scenarios {
+  with_server(() => {
+    shop = open_shop()
+    expect shop.marketer.put("{shop.path}/people/ann-marketer", `{"role":"client"}`).status() == 403
+    expect shop.give_role("ann-marketer", "owner").text_at("error") == "one_owner"
+    expect shop.give_role("ann", "client").text_at("error") == "one_owner"
+    expect shop.owner.delete("{shop.path}/people/ann").text_at("error") == "one_owner"
+    expect shop.give_role("nobody", "client").status() == 404
+  })
+}
 
 test "a member can own 100 sites, and a crash doesn't lose count" with scenarios {
   with_server(() => {
@@ -31,13 +77,25 @@ test "a member can own 100 sites, and a crash doesn't lose count" with scenarios
 
 // The next two tests find each route by themselves, and copy the requests that are sent here.
 fn set_up_customer(name: Str) -> Customer {
-  (owner, spare) = (sign_up(name), log_in(name))
-  Customer { people: [owner], leavers: [(spare, spare.new_request("POST", "/logout", ""))] }
+  shop = open_shop(name)
+  (spare, logged_in) = (sign_up("{name}-spare"), log_in(name))
+  _ = shop.give_role("{name}-spare", "marketer")
+  Customer {
+    people: [shop.owner, shop.marketer, shop.client],
+    leavers: [
+      (spare, shop.owner.new_request("DELETE", "{shop.path}/people/{name}-spare", "")),
+      (logged_in, logged_in.new_request("POST", "/logout", "")),
+    ],
+  }
 }
 
 test "each route keeps customers apart" with scenarios {
   set_time_limit(5m)
-  access_test.run(with_server, set_up_customer)
+
+  // An owner may name any member, since one client can work with many sites.
+  access_test.run(with_server, set_up_customer, [
+    :shared_input("/sites/:site/people/:name", "name"),
+  ])
 }
 
 test "no sequence of requests breaks a rule" (seed: request_search.Seed) with scenarios {

@@ -3,6 +3,8 @@
 part access
 
 import error
+import json { Json }
+import server/http
 import server/saved_state { Tx }
 import server/store
 
@@ -16,23 +18,41 @@ SiteIndexes is store.Indexes<Text, Site> {
   fn add_keys(edit self, _id: Text, site: Site) { @owner.add(site.owner) }
 }
 
-pub type State { sites: store.Table<Text, Site, store.InMemory, SiteIndexes> = store.Table() }
+pub type Role = owner | marketer | client
+pub Role is Json
+
+data RoleIndexes { member: store.Index<Text> }
+
+RoleIndexes is store.Indexes<(Text, Text), Role> {
+  fn add_keys(edit self, key: (Text, Text), _role: Role) { @member.add(key.1) }
+}
+
+// Every key begins with a site's id.
+pub type State {
+  sites: store.Table<Text, Site, store.InMemory, SiteIndexes> = store.Table(),
+  roles: store.Table<(Text, Text), Role, store.InMemory, RoleIndexes> = store.Table(),  // by member
+}
+
 pub State is store.Tables
 
 pub const database = saved_state.Database<State>.new()
-
-const max_sites_per_owner = 100
 
 pub State is saved_state.Stored {
   keeps_members = true
 
   fn rules(before: State, after: State, edit tx: Tx) {
-    State { sites } = after
+    State { sites, roles } = after
 
     only_own_sites = sites.all_changes(before.sites, (_, old_site, new_site) => {
       old_site is none and new_site?.owner == tx.user_id
     })
 
     tx.guard_rule("a site belongs for good to the member who made it", only_own_sites)
+
+    owner_sets_roles = roles.all_changes(before.roles, ((site, member), _, role) => {
+      sites.get(site)?.owner == tx.user_id and (role == :owner) == (member == tx.user_id)
+    })
+
+    tx.guard_rule("only a site's one owner gives and takes roles", owner_sets_roles)
   }
 }

@@ -1,10 +1,14 @@
 // These tests break each rule in `State.rules` on purpose. The routes never do, so nothing else
 // would notice if a rule were weakened or removed.
 
-// Returns whether the rules let `user_id` make this edit, starting from Ann's site "shop".
+// Returns whether the rules let `user_id` make this edit, starting from Ann's site "shop", where
+// Max is a marketer and Cy is a client.
 fn is_allowed(user_id: Str, make_edit: fn(edit State)) -> Bool {
   var before = State {}
   before.sites.put("shop", Site { name: "Shop", owner: "ann" })
+  before.roles.put(("shop", "ann"), :owner)
+  before.roles.put(("shop", "max"), :marketer)
+  before.roles.put(("shop", "cy"), :client)
   var after = copy before, tx = saved_state.fake_tx(user_id, Moment.epoch())
   make_edit(edit after)
   saved_state.run_rules(before, after, edit tx)
@@ -16,4 +20,12 @@ test "a site belongs for good to the member who made it" {
   expect is_allowed("bo", state => state.sites.put("blog", site))
   expect not is_allowed("ann", state => state.sites.put("blog", site))
   expect not is_allowed("bo", state => state.sites.put("shop", site))
+}
+
+test "only a site's one owner gives and takes roles" {
+  expect is_allowed("ann", state => state.roles.put(("shop", "bo"), :client))
+  expect not is_allowed("max", state => state.roles.put(("shop", "bo"), :client))
+  expect not is_allowed("max", state => state.roles.remove(("shop", "cy")))
+  expect not is_allowed("ann", state => state.roles.put(("shop", "bo"), :owner))
+  expect not is_allowed("ann", state => state.roles.remove(("shop", "ann")))
 }
