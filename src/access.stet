@@ -15,12 +15,16 @@ table may(role: Role, action: Action) -> Bool {
   _                   | _        => false
 }
 
+fn State.allows(self, member: Str, site: Str, action: Action) -> Bool {
+  @roles.get((site, member)) is some(role) and may(role, action)
+}
+
 // One of a site's people. Only `admit` makes one, so a handler can't skip the check.
 pub check Viewer { pub readonly site: Text, pub readonly id: Text }
 
 // To a stranger, the site doesn't exist.
 fn State.admit(self, member: Str, site: Str, action: Action) -> Viewer {
-  claim succeeds == (@roles.row((site, member)) is some(held) and may(held, action))
+  claim succeeds == @allows(member, site, action)
   claim if succeeds { result.site == site and result.id == member }
 
   role = error.found(@roles.get((site, member)))
@@ -79,4 +83,14 @@ pub fn State.set_role(edit self, viewer: Viewer, member: Str, role: Role?) {
   if @roles.count_under(viewer.site) > max_people_per_site {
     fail error.conflict("a site can have 200 people", code: "over_quota")
   }
+}
+
+// ## Pages
+
+pub fn State.content(self, viewer: Viewer) -> Content {
+  @contents.get(viewer.site) else Content { revision: 0, pages: Map() }
+}
+
+pub fn State.put_pages(edit self, viewer: Viewer, take pages: Pages) {
+  @contents.put(viewer.site, Content { revision: @content(viewer).revision + 1, pages })
 }

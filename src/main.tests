@@ -3,6 +3,7 @@ import json
 import server/access_test { Customer }
 import server/request_search
 import server/scenarios { Reply, TestClient, anonymous, as_user, kill, start }
+import ./samples { shop_json }
 
 fn with_server(scene: fn()) { scenarios.run(main, scene) }
 
@@ -30,12 +31,21 @@ fn open_shop(name: Str = "ann") -> Shop {
 
   expect shop.give_role("{name}-marketer", "marketer").status() == 204
   expect shop.give_role("{name}-client", "client").status() == 204
+  expect shop.publish(shop_json).status() == 204
   shop
 }
 
 fn Shop.give_role(self, name: Str, role: Str) -> Reply {
   @owner.put("{@path}/people/{name}", json.object().put("role", role).finish())
 }
+
+fn Shop.pages(self) -> Reply { @marketer.get("{@path}/pages") }
+
+fn Shop.publish(self, pages: Str) -> Reply {
+  @marketer.put("{@path}/pages", pages_body(@pages().int_at("revision"), pages))
+}
+
+fn pages_body(revision: Int, pages: Str) -> Text { "\{\"revision\":{revision},\"pages\":{pages}}" }
 
 // ## Sites and people
 
@@ -73,6 +83,34 @@ test "a member can own 100 sites, and a crash doesn't lose count" with scenarios
   })
 }
 
+// ## Pages
+
+// This can take the place of a block's kind in `shop_json`.
+const needs_trial = `"kind": "text", "offers": {"requires": ["trial"]}`
+
+test "pages are saved only by a marketer who has seen their last revision" with scenarios {
+  with_server(() => {
+    shop = open_shop()
+    (path, changed) = ("{shop.path}/pages", shop_json.replace("Welcome", "Hello"))
+    expect shop.client.put(path, pages_body(1, changed)).status() == 403
+    expect shop.marketer.put(path, pages_body(0, changed)).text_at("error") == "stale_revision"
+    expect shop.pages().text_at("pages.home.blocks.0.fields.text") == "Welcome"
+
+    expect shop.marketer.put(path, pages_body(1, changed)).status() == 204
+    expect shop.pages().text_at("pages.home.blocks.0.fields.text") == "Hello"
+  })
+}
+
+test "unsound pages are refused, with the reason" with scenarios {
+  with_server(() => {
+    shop = open_shop()
+    refused = shop.publish(shop_json.replace(`["checkout"]`, `["cart"]`))
+    expect refused.status() == 409 and refused.text_at("error") == "unsound_pages"
+    expect refused.text_at("message") == "pricing links to cart, which isn't a page"
+    expect shop.publish(shop_json.replace("blog", "Blog")).status() == 400
+  })
+}
+
 // ## Every route
 
 // The next two tests find each route by themselves, and copy the requests that are sent here.
@@ -80,6 +118,7 @@ fn set_up_customer(name: Str) -> Customer {
   shop = open_shop(name)
   (spare, logged_in) = (sign_up("{name}-spare"), log_in(name))
   _ = shop.give_role("{name}-spare", "marketer")
+  expect shop.publish(shop_json.replace(`"kind": "image"`, needs_trial)).status() == 204
   Customer {
     people: [shop.owner, shop.marketer, shop.client],
     leavers: [

@@ -7,6 +7,7 @@ import json { Json }
 import server/http
 import server/saved_state { Tx }
 import server/store
+import ./pages { Pages }
 
 pub type Title = Text where not it.is_blank() and it.size <= 200, "must have 1 to 200 bytes"
 
@@ -27,10 +28,14 @@ RoleIndexes is store.Indexes<(Text, Text), Role> {
   fn add_keys(edit self, key: (Text, Text), _role: Role) { @member.add(key.1) }
 }
 
+// A site's permanent pages. `revision` counts the times that they've changed.
+pub data Content { revision: Int, pages: Pages }
+
 // Every key begins with a site's id.
 pub type State {
   sites: store.Table<Text, Site, store.InMemory, SiteIndexes> = store.Table(),
   roles: store.Table<(Text, Text), Role, store.InMemory, RoleIndexes> = store.Table(),  // by member
+  contents: store.Table<Text, Content> = store.Table(),
 }
 
 pub State is store.Tables
@@ -41,7 +46,7 @@ pub State is saved_state.Stored {
   keeps_members = true
 
   fn rules(before: State, after: State, edit tx: Tx) {
-    State { sites, roles } = after
+    State { sites, roles, contents } = after
 
     only_own_sites = sites.all_changes(before.sites, (_, old_site, new_site) => {
       old_site is none and new_site?.owner == tx.user_id
@@ -54,5 +59,11 @@ pub State is saved_state.Stored {
     })
 
     tx.guard_rule("only a site's one owner gives and takes roles", owner_sets_roles)
+
+    marketers_edit = contents.all_changes(before.contents, (site, _, _) => {
+      before.allows(tx.user_id, site, :market)
+    })
+
+    tx.guard_rule("only a site's marketers change its pages", marketers_edit)
   }
 }

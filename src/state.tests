@@ -29,3 +29,9 @@ test "only a site's one owner gives and takes roles" {
   expect not is_allowed("ann", state => state.roles.put(("shop", "bo"), :owner))
   expect not is_allowed("ann", state => state.roles.remove(("shop", "ann")))
 }
+
+test "only a site's marketers change its pages" {
+  content = Content { revision: 1, pages: Map() }
+  expect is_allowed(each("ann", "max"), state => state.contents.put("shop", content))
+  expect not is_allowed(each("cy", "bo", ""), state => state.contents.put("shop", content))
+}

@@ -1,0 +1,20 @@
+// How a refused request is answered.
+import error
+import json
+import server/http { Request, Response }
+import ./faults { Fault }
+
+// A 409 whose message has names that the caller chose, and so isn't logged.
+pub fn explained(take code: error.Sentence, message: Str) -> error.Error {
+  refusal = error.conflict(code: code)
+  error.with_sentence(refusal, `{message}`, [("message", message)])
+}
+
+pub fn of_fault(fault: Fault) -> error.Error { explained("unsound_pages", fault.text()) }
+
+pub fn respond(request: Request, failure: error.Error) -> Response {
+  some((_, [("message", message)])) =
+    failure.sentence() else return http.coded_errors(request, failure)
+
+  http.json(409, json.object().put("error", failure.client_code()).put("message", message).finish())
+}
