@@ -1,4 +1,4 @@
-// What can be wrong with a set of pages.
+// What can be wrong with a set of pages, or with an edit of them.
 import json { Json }
 import ./pages { Pages, Routes }
 
@@ -7,6 +7,8 @@ pub data Place { page: Text, block: Text }
 pub type Fault =
   | too_large(Text)
   | broken_link(page: Text, to: Text)
+  | no_page(Text)
+  | no_block(Place)
   | repeated_block(Place)
   | contradicted_offer(offer: Text, first: Place, second: Place)
   | missing_offer(offer: Text, required_by: Place)
@@ -17,6 +19,8 @@ pub fn Fault.text(self) -> Text {
   match self {
     :too_large(limit) => "the pages can have at most {limit}"
     :broken_link(page, to) => "{page} links to {to}, which isn't a page"
+    :no_page(page) => "there is no page {page}"
+    :no_block(place) => "there is no block {place.text()}"
     :repeated_block(place) => "there would be two blocks {place.text()}"
     :contradicted_offer(offer, first, second) =>
       "{first.text()} and {second.text()} state different terms for {offer}"

@@ -1,6 +1,7 @@
 // The site that most tests use. Its route is home, pricing, checkout, and the blog stands alone.
 import json
-import ./pages { Pages }
+import ./edits { AddBlock, Edit, RemoveBlock, SetField, SetOffers }
+import ./pages { Block, Name, Offers, Pages }
 
 pub const shop_json = """
   \{
@@ -16,3 +17,35 @@ pub const shop_json = """
   """
 
 pub fn shop_pages() -> Pages { json.decode<Pages>(shop_json) }
+
+// ## Edits
+// Each takes a place such as "home/headline".
+
+fn name(text: Str) -> Name { Name.of(text) else panic("the tests use real names") }
+
+fn names(place: Str) -> (Name, Name) {
+  (page, block) = place.cut('/')
+  (name(page), name(block else panic("a place has a slash")))
+}
+
+pub fn set_field(place: Str, field: Str, value: Str) -> Edit {
+  (page, block) = names(place)
+  :set_field(SetField { page, block, field: name(field), value })
+}
+
+pub fn set_offers(place: Str, offers: Str) -> Edit {
+  (page, block) = names(place)
+  :set_offers(SetOffers { page, block, offers: json.decode<Offers>(offers) })
+}
+
+// With `after` as "", the block goes first.
+pub fn add(place: Str, after: Str, offers: Str = `{}`) -> Edit {
+  (page, id) = names(place)
+  block = Block { id, kind: "text", offers: json.decode<Offers>(offers) }
+  :add_block(AddBlock { page, after: Name.of(after), block })
+}
+
+pub fn remove(place: Str) -> Edit {
+  (page, block) = names(place)
+  :remove_block(RemoveBlock { page, block })
+}
