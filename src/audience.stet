@@ -1,0 +1,51 @@
+// Which visitors an experiment is for.
+import json { Json }
+import ./pages { Name }
+
+pub type Value = Text where it.size <= 200, "must have at most 200 bytes"
+pub type Values = List<Value> where 1 <= it.size <= 300, "must list 1 to 300 values"
+
+// What the site knows about a visitor, such as their country.
+pub type Attributes = Map<Name, Value>
+
+pub type Condition = one_of(Values) | none_of(Values)
+pub Condition is Json
+
+// A visitor has to meet the condition on every attribute, so an empty audience is everyone.
+pub type Audience = Map<Name, Condition>
+
+// `value` is none for a visitor who lacks the attribute.
+fn Condition.accepts(self, value: Value?) -> Bool {
+  match self {
+    :one_of(values) => value is some(given) and values.has(given)
+    :none_of(values) => not (value is some(given) and values.has(given))
+  }
+}
+
+pub fn admits(audience: Audience, visitor: Attributes) -> Bool {
+  audience.all((name, condition) => condition.accepts(visitor.get(name)))
+}
+
+// Whether one visitor could be in both.
+pub fn overlap(a: Audience, b: Audience) -> Bool {
+  claim every visitor: Attributes {
+    if admits(a, visitor) and admits(b, visitor) { result }
+  }
+
+  a.all((name, mine) => {
+    theirs = b.get(name) else return true
+    mine.overlaps(theirs)
+  })
+}
+
+fn Condition.overlaps(self, other: Condition) -> Bool {
+  claim every value: Value? {
+    if @accepts(value) and other.accepts(value) { result }
+  }
+
+  match (self, other) {
+    (:one_of(values), _) => values.any(value => other.accepts(value))
+    (_, :one_of(values)) => values.any(value => @accepts(value))
+    (:none_of(_), :none_of(_)) => true  // Both accept a visitor who lacks the attribute.
+  }
+}
