@@ -4,6 +4,7 @@ part of state
 
 const max_sites_per_owner = 100
 const max_people_per_site = 200
+const max_experiments_per_site = 1_000
 
 pub type Action = see | manage | market | approve
 
@@ -93,4 +94,36 @@ pub fn State.content(self, viewer: Viewer) -> Content {
 
 pub fn State.put_pages(edit self, viewer: Viewer, take pages: Pages) {
   @contents.put(viewer.site, Content { revision: @content(viewer).revision + 1, pages })
+}
+
+// ## Experiments
+
+pub fn State.experiment(self, viewer: Viewer, id: Str) -> Experiment {
+  error.found(@experiments.get((viewer.site, id)))
+}
+
+pub fn State.experiment_page<T: Owned + Copy>(
+  self,
+  viewer: Viewer,
+  cursor: Str,
+  show: fn(Str, Experiment) -> T,
+) -> store.Page<T> {
+  @experiments.all().under(viewer.site).page(cursor, 100, ((_, id), row) => show(id, row))
+}
+
+pub fn State.add_experiment(edit self, viewer: Viewer, id: Str, take draft: Experiment) {
+  if @experiments.count_under(viewer.site) >= max_experiments_per_site {
+    fail error.conflict("a site can have 1,000 experiments", code: "over_quota")
+  }
+
+  @experiments.insert((viewer.site, id), draft)
+}
+
+pub fn State.put_experiment(edit self, viewer: Viewer, id: Str, take changed: Experiment) {
+  @experiments.put((viewer.site, id), changed)
+}
+
+pub fn State.remove_experiment(edit self, viewer: Viewer, id: Str) {
+  _ = @experiment(viewer, id)
+  @experiments.remove((viewer.site, id))
 }

@@ -10,6 +10,7 @@ import server/http
 import server/members
 import server/saved_state
 import ./accounts
+import ./experiment_routes
 import ./page_routes
 import ./refusals
 import ./site_routes
@@ -19,6 +20,7 @@ fn add_routes(edit router: http.Router<Text>) {
   accounts.add_routes(edit router)
   site_routes.add_routes(edit router)
   page_routes.add_routes(edit router)
+  experiment_routes.add_routes(edit router)
   router.health("/healthz", () => true)
 }
 

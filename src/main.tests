@@ -3,7 +3,10 @@ import json
 import server/access_test { Customer }
 import server/request_search
 import server/scenarios { Reply, TestClient, anonymous, as_user, kill, start }
-import ./samples { shop_json }
+import ./experiment { Plan }
+import ./samples {
+  add, no_trial_button, parse, plan_of, red_headline, remove, set_offers, shop_json, trial_headline,
+}
 
 fn with_server(scene: fn()) { scenarios.run(main, scene) }
 
@@ -111,6 +114,56 @@ test "unsound pages are refused, with the reason" with scenarios {
   })
 }
 
+// ## Drafts
+
+fn Shop.at(self, id: Str) -> Text { "{@path}/experiments/{id}" }
+fn Shop.show(self, id: Str) -> Reply { @marketer.get(@at(id)) }
+fn Shop.status(self, id: Str) -> Text { @show(id).text_at("status") }
+fn Shop.try_draft(self, plan: Str) -> Reply { @marketer.post("{@path}/experiments", plan) }
+fn Shop.draft(self, plan: Plan) -> Text { @try_draft(json.encode(plan)).text_at("id") }
+fn Shop.revise(self, id: Str, plan: Plan) -> Reply { @marketer.put(@at(id), json.encode(plan)) }
+
+test "a marketer drafts, revises and deletes an experiment" with scenarios {
+  with_server(() => {
+    shop = open_shop()
+    id = shop.draft(trial_headline())
+    expect shop.status(id) == "draft"
+    expect shop.client.get("{shop.path}/experiments").text_at("experiments.0.id") == id
+
+    expect shop.revise(id, red_headline()).status() == 200
+    expect shop.show(id).json_at("plan") == json.encode(red_headline())
+
+    expect shop.client.delete(shop.at(id)).status() == 403
+    expect shop.marketer.delete(shop.at(id)).status() == 204
+    expect shop.show(id).status() == 404
+  })
+}
+
+test "each variant of a draft has to apply, and leave the offers sound" with scenarios {
+  with_server(() => {
+    shop = open_shop()
+    refused = shop.try_draft(json.encode(plan_of([remove("home/gone")])))
+    expect refused.text_at("error") == "does_not_apply"
+    expect refused.text_at("message") == "in variant test, there is no block home/gone"
+
+    month = plan_of([set_offers("home/headline", `{"states":{"trial":"30 days"}}`)])
+    expect shop.revise(shop.draft(red_headline()), month).contains("different terms for trial")
+  })
+}
+
+test "a plan needs two variants with different names, and weights above zero" with scenarios {
+  with_server(() => {
+    shop = open_shop()
+    for variants in [
+      `{"name":"a"}`,
+      `{"name":"a"},{"name":"a"}`,
+      `{"name":"a"},{"name":"b","weight":0}`,
+    ] {
+      expect shop.try_draft(`{"name":"A test","variants":[` + variants + "]}").status() == 400
+    }
+  })
+}
+
 // ## Every route
 
 // The next two tests find each route by themselves, and copy the requests that are sent here.
@@ -119,6 +172,10 @@ fn set_up_customer(name: Str) -> Customer {
   (spare, logged_in) = (sign_up("{name}-spare"), log_in(name))
   _ = shop.give_role("{name}-spare", "marketer")
   expect shop.publish(shop_json.replace(`"kind": "image"`, needs_trial)).status() == 204
+  audience = `{"country":{"one_of":["US","CA"]},"plan":{"none_of":["pro","team"]}}`
+  plan = Plan { ..trial_headline(), name: "{name} trial", audience: parse(audience) }
+  draft = shop.draft(plan)
+  expect shop.revise(draft, plan).status() == 200
   Customer {
     people: [shop.owner, shop.marketer, shop.client],
     leavers: [

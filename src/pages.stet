@@ -8,6 +8,7 @@ fn is_name(text: Str) -> Bool {
   1 <= text.size <= 64 and text.bytes.all(byte => byte is 'a'..='z' | '0'..='9' | '-' | '_')
 }
 
+pub type Title = Text where not it.is_blank() and it.size <= 200, "must have 1 to 200 bytes"
 pub type Terms = Text where it.size <= 200, "must have at most 200 bytes"
 
 // `states` has the terms of each offer that the block makes, such as "14 days" for a trial.

@@ -11,6 +11,7 @@ pub fn explained(take code: error.Sentence, message: Str) -> error.Error {
 }
 
 pub fn of_fault(fault: Fault) -> error.Error { explained("unsound_pages", fault.text()) }
+pub fn does_not_apply(problem: Str) -> error.Error { explained("does_not_apply", problem) }
 
 pub fn respond(request: Request, failure: error.Error) -> Response {
   some((_, [("message", message)])) =

@@ -1,6 +1,8 @@
 // The site that most tests use. Its route is home, pricing, checkout, and the blog stands alone.
 import json
 import ./edits { AddBlock, Edit, RemoveBlock, SetField, SetOffers }
+import ./audience { Audience }
+import ./experiment { Plan, Variant }
 import ./pages { Block, Name, Offers, Pages }
 
 pub const shop_json = """
@@ -16,7 +18,11 @@ pub const shop_json = """
   }
   """
 
-pub fn shop_pages() -> Pages { json.decode<Pages>(shop_json) }
+pub fn parse<T: json.Json>(text: Str) -> T {
+  json.try_decode<T>(text) else panic("the tests write their JSON correctly")
+}
+
+pub fn shop_pages() -> Pages { parse<Pages>(shop_json) }
 
 // ## Edits
 // Each takes a place such as "home/headline".
@@ -35,13 +41,13 @@ pub fn set_field(place: Str, field: Str, value: Str) -> Edit {
 
 pub fn set_offers(place: Str, offers: Str) -> Edit {
   (page, block) = names(place)
-  :set_offers(SetOffers { page, block, offers: json.decode<Offers>(offers) })
+  :set_offers(SetOffers { page, block, offers: parse<Offers>(offers) })
 }
 
 // With `after` as "", the block goes first.
 pub fn add(place: Str, after: Str, offers: Str = `{}`) -> Edit {
   (page, id) = names(place)
-  block = Block { id, kind: "text", offers: json.decode<Offers>(offers) }
+  block = Block { id, kind: "text", offers: parse<Offers>(offers) }
   :add_block(AddBlock { page, after: Name.of(after), block })
 }
 
@@ -49,3 +55,24 @@ pub fn remove(place: Str) -> Edit {
   (page, block) = names(place)
   :remove_block(RemoveBlock { page, block })
 }
+
+// ## Plans
+
+// A plan whose variant "control" has no edits, and whose variant "test" has these.
+pub fn plan_of(edits: [Edit], audience: Str = `{}`) -> Plan {
+  Plan {
+    name: "A test",
+    audience: parse<Audience>(audience),
+    variants: [Variant { name: "control" }, Variant { name: "test", edits: copy edits }],
+  }
+}
+
+pub fn trial_headline() -> Plan {
+  plan_of([
+    set_field("home/headline", "text", "Try it free"),
+    set_offers("home/headline", `{"states":{"trial":"14 days"},"requires":["trial"]}`),
+  ])
+}
+
+pub fn no_trial_button() -> Plan { plan_of([remove("pricing/trial")]) }
+pub fn red_headline() -> Plan { plan_of([set_field("home/headline", "color", "red")]) }

@@ -3,7 +3,8 @@ import error
 import json { Json }
 import server/http { Created, Reply, Request, Response, SignedIn }
 import server/verbs { Verbs }
-import ./state { database, Role, Seat, Title }
+import ./pages { Title }
+import ./state { database, Role, Seat }
 
 pub fn add_routes(edit router: http.Router<Text>) {
   router.write("POST /sites", create)

@@ -7,9 +7,8 @@ import json { Json }
 import server/http
 import server/saved_state { Tx }
 import server/store
-import ./pages { Pages }
-
-pub type Title = Text where not it.is_blank() and it.size <= 200, "must have 1 to 200 bytes"
+import ./experiment { Experiment }
+import ./pages { Pages, Title }
 
 pub data Site { name: Title, owner: Text }
 
@@ -36,6 +35,7 @@ pub type State {
   sites: store.Table<Text, Site, store.InMemory, SiteIndexes> = store.Table(),
   roles: store.Table<(Text, Text), Role, store.InMemory, RoleIndexes> = store.Table(),  // by member
   contents: store.Table<Text, Content> = store.Table(),
+  experiments: store.Table<(Text, Text), Experiment> = store.Table(),
 }
 
 pub State is store.Tables
@@ -46,7 +46,7 @@ pub State is saved_state.Stored {
   keeps_members = true
 
   fn rules(before: State, after: State, edit tx: Tx) {
-    State { sites, roles, contents } = after
+    State { sites, roles, contents, experiments } = after
 
     only_own_sites = sites.all_changes(before.sites, (_, old_site, new_site) => {
       old_site is none and new_site?.owner == tx.user_id
@@ -65,5 +65,11 @@ pub State is saved_state.Stored {
     })
 
     tx.guard_rule("only a site's marketers change its pages", marketers_edit)
+
+    marketers_plan = experiments.all_changes(before.experiments, ((site, _), _, _) => {
+      before.allows(tx.user_id, site, :market)
+    })
+
+    tx.guard_rule("only a site's marketers change its experiments", marketers_plan)
   }
 }

@@ -1,5 +1,6 @@
 // These tests break each rule in `State.rules` on purpose. The routes never do, so nothing else
 // would notice if a rule were weakened or removed.
+import ./samples { red_headline }
 
 // Returns whether the rules let `user_id` make this edit, starting from Ann's site "shop", where
 // Max is a marketer and Cy is a client.
@@ -34,4 +35,10 @@ test "only a site's marketers change its pages" {
   content = Content { revision: 1, pages: Map() }
   expect is_allowed(each("ann", "max"), state => state.contents.put("shop", content))
   expect not is_allowed(each("cy", "bo", ""), state => state.contents.put("shop", content))
+}
+
+test "only a site's marketers change its experiments" {
+  draft = Experiment { plan: red_headline(), author: "max" }
+  expect is_allowed("max", state => state.experiments.put(("shop", "new"), draft))
+  expect not is_allowed(each("cy", "bo"), state => state.experiments.put(("shop", "new"), draft))
 }

@@ -1,0 +1,49 @@
+// An experiment: what its marketer planned, and how far it has got.
+import json { Json }
+import ./audience { Audience }
+import ./edits { Edit }
+import ./faults { Fault }
+import ./pages { Name, Pages, Routes, Title }
+
+pub type Weight = Int where 1 <= it <= 10_000
+
+// A control is a variant with no edits. Visitors are shared out in proportion to `weight`.
+pub data Variant { name: Name, weight: Weight = 1, edits: List<Edit> = [] }
+
+pub type Variants = List<Variant>
+  where 2 <= it.size <= 8 and has_distinct_names(it) and it.sum(each => each.edits.size) <= 100,
+    "must be 2 to 8 variants with different names, and at most 100 edits in all"
+
+fn has_distinct_names(variants: [Variant]) -> Bool {
+  variants.all(one => variants.count(other => other.name == one.name) == 1)
+}
+
+pub data Plan { name: Title, audience: Audience = Map(), variants: Variants }
+
+pub Variant is Json
+pub Plan is Json
+
+pub type Status = draft
+
+// `author` is the member who last wrote the plan.
+pub data Experiment { plan: Plan, author: Text, status: Status = :draft }
+
+// The pages as a visitor would see them with only this variant. Fails if an edit doesn't apply, or
+// if the offers wouldn't hold together.
+pub fn Variant.applied_to(self, base: Pages, routes: Routes) -> Pages fails Fault {
+  var edited = copy base
+  edits.apply(@edits, edit edited)
+  faults.check_offers(edited, routes)
+  edited
+}
+
+// Says why the first variant that doesn't fit these pages doesn't.
+pub fn Plan.problem(self, base: Pages, routes: Routes) -> Text? {
+  for variant in @variants {
+    _ = variant.applied_to(base, routes) catch fault {
+      return "in variant {variant.name}, {fault.text()}"
+    }
+  }
+
+  none
+}

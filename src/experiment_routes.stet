@@ -1,0 +1,73 @@
+// The routes for drafting experiments.
+import format
+import json { Json }
+import server/http { Created, Reply, Request, Response, SignedIn }
+import server/verbs { Verbs }
+import ./experiment { Experiment, Plan }
+import ./pages { Routes }
+import ./refusals
+import ./state { database, State, Viewer }
+
+pub fn add_routes(edit router: http.Router<Text>) {
+  router.write("POST /sites/:site/experiments", create)
+  router.read("GET /sites/:site/experiments", list)
+  router.read("GET /sites/:site/experiments/:id", show)
+  router.write("PUT /sites/:site/experiments/:id", revise)
+  router.write("DELETE /sites/:site/experiments/:id", delete)
+}
+
+data Summary is Json { id: Text, name: Text, status: Text }
+
+fn summarize(id: Str, experiment: Experiment) -> Summary {
+  Summary { id, name: experiment.plan.name, status: experiment.status.name }
+}
+
+fn check_fits(state: State, viewer: Viewer, plan: Plan) {
+  base = state.content(viewer).pages
+  if plan.problem(base, Routes(base)) is some(problem) { fail refusals.does_not_apply(problem) }
+}
+
+fn create(caller: SignedIn<Text>, request: Request, site: Str, plan: Plan) -> Response {
+  database.write(request, caller, (state, tx) => {
+    viewer = state.writer(tx, site, :market)
+    check_fits(state, viewer, plan)
+    (id, draft) = (tx.new_id(), Experiment { plan, author: viewer.id })
+    state.add_experiment(viewer, id, draft)
+    Created(summarize(id, draft)).respond()
+  })
+}
+
+data Cursor is http.Query { from: Text = "" }
+data Summaries is Json { experiments: List<Summary>, next: Text? }
+
+fn list(caller: SignedIn<Text>, request: Request, site: Str, cursor: Cursor) -> Summaries {
+  database.read(request, state => {
+    page = state.experiment_page(state.reader(caller, site), cursor.from, summarize)
+    Summaries { experiments: page.items, next: page.next }
+  })
+}
+
+data Details is Json { summary: format.Flat<Summary>, plan: Plan }
+
+fn show(caller: SignedIn<Text>, request: Request, site: Str, id: Str) -> Details {
+  found = database.read(request, state => state.experiment(state.reader(caller, site), id))
+  Details { summary: format.Flat(summarize(id, found)), plan: found.plan }
+}
+
+fn revise(caller: SignedIn<Text>, request: Request, site: Str, id: Str, plan: Plan) -> Response {
+  database.write(request, caller, (state, tx) => {
+    viewer = state.writer(tx, site, :market)
+    _ = state.experiment(viewer, id)
+    check_fits(state, viewer, plan)
+    draft = Experiment { plan, author: viewer.id }
+    state.put_experiment(viewer, id, draft)
+    http.json_of(200, summarize(id, draft))
+  })
+}
+
+fn delete(caller: SignedIn<Text>, request: Request, site: Str, id: Str) -> Response {
+  database.write(request, caller, (state, tx) => {
+    state.remove_experiment(state.writer(tx, site, :market), id)
+    http.empty(204)
+  })
+}
