@@ -127,3 +127,18 @@ pub fn State.remove_experiment(edit self, viewer: Viewer, id: Str) {
   _ = @experiment(viewer, id)
   @experiments.remove((viewer.site, id))
 }
+
+// ## Approvals
+
+// A marketer who has since become a client can't sign off their own work.
+pub fn Viewer.check_is_not_author(self, experiment: Experiment) {
+  if experiment.author == @id {
+    fail error.forbidden("you can't approve a plan that you wrote", code: "own_work")
+  }
+}
+
+// An approval counts only while the person who gave it is one of the site's clients.
+pub fn State.standing_approval(self, viewer: Viewer, experiment: Experiment) -> Approval? {
+  approval = try experiment.approval
+  if @allows(approval.client, viewer.site, :approve) { approval } else { none }
+}

@@ -25,8 +25,16 @@ pub Plan is Json
 
 pub type Status = draft
 
+// `fingerprint` is that of the preview which the client saw.
+pub data Approval { client: Text, fingerprint: Text }
+
 // `author` is the member who last wrote the plan.
-pub data Experiment { plan: Plan, author: Text, status: Status = :draft }
+pub data Experiment {
+  plan: Plan,
+  author: Text,
+  status: Status = :draft,
+  approval: Approval? = none,
+}
 
 // The pages as a visitor would see them with only this variant. Fails if an edit doesn't apply, or
 // if the offers wouldn't hold together.

@@ -10,6 +10,7 @@ import server/http
 import server/members
 import server/saved_state
 import ./accounts
+import ./approval_routes
 import ./experiment_routes
 import ./page_routes
 import ./refusals
@@ -21,6 +22,7 @@ fn add_routes(edit router: http.Router<Text>) {
   site_routes.add_routes(edit router)
   page_routes.add_routes(edit router)
   experiment_routes.add_routes(edit router)
+  approval_routes.add_routes(edit router)
   router.health("/healthz", () => true)
 }
 

@@ -164,6 +164,67 @@ test "a plan needs two variants with different names, and weights above zero" wi
   })
 }
 
+// ## Previews and approvals
+
+fn Shop.preview(self, id: Str) -> Reply { @marketer.get("{@at(id)}/preview") }
+fn Shop.is_approved(self, id: Str) -> Bool { @preview(id).json_at("is_approved") == "true" }
+
+fn Shop.approve(self, id: Str) {
+  expect @send_approval(@client, id, @preview(id)).status() == 204
+}
+
+fn Shop.send_approval(self, by: TestClient, id: Str, seen: Reply) -> Reply {
+  body = json.object().put("fingerprint", seen.text_at("fingerprint")).finish()
+  by.post("{@at(id)}/approve", body)
+}
+
+test "a preview shows each variant of the pages that are edited" with scenarios {
+  with_server(() => {
+    shop = open_shop()
+    shown = shop.client.get("{shop.at(shop.draft(trial_headline()))}/preview")
+    expect shown.text_at("variants.control.home.blocks.0.fields.text") == "Welcome"
+    expect shown.text_at("variants.test.home.blocks.0.fields.text") == "Try it free"
+    expect not shown.contains("checkout")
+  })
+}
+
+test "only a client approves, and not their own work" with scenarios {
+  with_server(() => {
+    shop = open_shop()
+    id = shop.draft(trial_headline())
+    seen = shop.preview(id)
+    expect shop.send_approval(shop.owner, id, seen).text_at("error") == "wrong_role"
+    expect shop.send_approval(shop.marketer, id, seen).text_at("error") == "wrong_role"
+    _ = shop.give_role("ann-marketer", "client")
+    expect shop.send_approval(shop.marketer, id, seen).text_at("error") == "own_work"
+    expect not shop.is_approved(id)
+  })
+}
+
+test "an approval lapses when the plan, a previewed page or the client changes" with scenarios {
+  with_server(() => {
+    shop = open_shop()
+    id = shop.draft(trial_headline())
+    seen = shop.preview(id)
+    shop.approve(id)
+
+    // The preview doesn't show the blog.
+    _ = shop.publish(shop_json.replace(`"post"`, `"article"`))
+    expect shop.is_approved(id)
+
+    change = each("plan", "page", "client")
+    _ = match change {
+      "plan" => shop.revise(id, red_headline())
+      "page" => shop.publish(shop_json.replace("black", "blue"))
+      else => shop.owner.delete("{shop.path}/people/ann-client")
+    }
+
+    expect not shop.is_approved(id)
+    expected = if change == "client" { "not_found" } else { "stale_preview" }
+    expect shop.send_approval(shop.client, id, seen).text_at("error") == expected
+  })
+}
+
 // ## Every route
 
 // The next two tests find each route by themselves, and copy the requests that are sent here.
@@ -176,6 +237,7 @@ fn set_up_customer(name: Str) -> Customer {
   plan = Plan { ..trial_headline(), name: "{name} trial", audience: parse(audience) }
   draft = shop.draft(plan)
   expect shop.revise(draft, plan).status() == 200
+  shop.approve(draft)
   Customer {
     people: [shop.owner, shop.marketer, shop.client],
     leavers: [

@@ -7,7 +7,7 @@ import json { Json }
 import server/http
 import server/saved_state { Tx }
 import server/store
-import ./experiment { Experiment }
+import ./experiment { Approval, Experiment }
 import ./pages { Pages, Title }
 
 pub data Site { name: Title, owner: Text }
@@ -66,10 +66,25 @@ pub State is saved_state.Stored {
 
     tx.guard_rule("only a site's marketers change its pages", marketers_edit)
 
-    marketers_plan = experiments.all_changes(before.experiments, ((site, _), _, _) => {
-      before.allows(tx.user_id, site, :market)
+    marketers_plan = experiments.all_changes(before.experiments, ((site, _), was, now) => {
+      before.allows(tx.user_id, site, :market) or differ_only_in_approval(was, now)
     })
 
     tx.guard_rule("only a site's marketers change its experiments", marketers_plan)
+
+    clients_approve = experiments.all_changes(before.experiments, ((site, _), was, now) => {
+      approval = now?.approval else return true
+      (was?.approval == approval and was?.plan == now?.plan)
+        or (approval.client == tx.user_id and before.allows(tx.user_id, site, :approve))
+    })
+
+    tx.guard_rule("an approval is a client's own, and is of that plan", clients_approve)
   }
+}
+
+fn differ_only_in_approval(was: Experiment?, now: Experiment?) -> Bool {
+  was is some(earlier)
+    and now is some(later)
+    and later.approval is not none
+    and later == Experiment { ..earlier, approval: later.approval }
 }

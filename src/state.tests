@@ -1,15 +1,20 @@
 // These tests break each rule in `State.rules` on purpose. The routes never do, so nothing else
 // would notice if a rule were weakened or removed.
-import ./samples { red_headline }
+import ./samples { red_headline, trial_headline }
+
+fn approved(client: Str = "cy", fingerprint: Str = "old") -> Experiment {
+  Experiment { plan: red_headline(), author: "max", approval: Approval { client, fingerprint } }
+}
 
 // Returns whether the rules let `user_id` make this edit, starting from Ann's site "shop", where
-// Max is a marketer and Cy is a client.
+// Max is a marketer and Cy is a client, who has approved the draft "red".
 fn is_allowed(user_id: Str, make_edit: fn(edit State)) -> Bool {
   var before = State {}
   before.sites.put("shop", Site { name: "Shop", owner: "ann" })
   before.roles.put(("shop", "ann"), :owner)
   before.roles.put(("shop", "max"), :marketer)
   before.roles.put(("shop", "cy"), :client)
+  before.experiments.put(("shop", "red"), approved())
   var after = copy before, tx = saved_state.fake_tx(user_id, Moment.epoch())
   make_edit(edit after)
   saved_state.run_rules(before, after, edit tx)
@@ -41,4 +46,15 @@ test "only a site's marketers change its experiments" {
   draft = Experiment { plan: red_headline(), author: "max" }
   expect is_allowed("max", state => state.experiments.put(("shop", "new"), draft))
   expect not is_allowed(each("cy", "bo"), state => state.experiments.put(("shop", "new"), draft))
+}
+
+fn may_save(user_id: Str, changed: Experiment) -> Bool {
+  is_allowed(user_id, state => state.experiments.put(("shop", "red"), changed))
+}
+
+test "an approval is a client's own, and is of that plan" {
+  expect may_save("cy", approved("cy", "new"))
+  expect not may_save("cy", approved("max", "new"))
+  expect not may_save("max", approved(each("max", "cy"), "new"))
+  expect not may_save(each("max", "cy"), Experiment { ..approved(), plan: trial_headline() })
 }
