@@ -75,3 +75,13 @@ pub fn Edit.targets(self) -> List<Target> {
 pub fn Target.overlaps(self, other: Target) -> Bool {
   @place == other.place and (@part == other.part or @part is :whole or other.part is :whole)
 }
+
+pub fn Target.text(self) -> Text {
+  match @part {
+    :whole => "the block {@place.text()}"
+    :field(name) => "the {name} of {@place.text()}"
+    :offers => "the offers of {@place.text()}"
+    :gap if @place.block == "" => "the top of {@place.page}"
+    :gap => "what follows {@place.text()}"
+  }
+}
