@@ -5,6 +5,8 @@ part of state
 const max_sites_per_owner = 100
 const max_people_per_site = 200
 const max_experiments_per_site = 1_000
+const max_open_per_site = 40
+const max_incompatibilities_per_site = 500
 
 pub type Action = see | manage | market | approve
 
@@ -116,6 +118,10 @@ pub fn State.add_experiment(edit self, viewer: Viewer, id: Str, take draft: Expe
     fail error.conflict("a site can have 1,000 experiments", code: "over_quota")
   }
 
+  if @open_experiments(viewer.site).size >= max_open_per_site {
+    fail error.conflict("a site can have 40 experiments that haven't ended", code: "over_quota")
+  }
+
   @experiments.insert((viewer.site, id), draft)
 }
 
@@ -125,7 +131,44 @@ pub fn State.put_experiment(edit self, viewer: Viewer, id: Str, take changed: Ex
 
 pub fn State.remove_experiment(edit self, viewer: Viewer, id: Str) {
   _ = @experiment(viewer, id)
+  if @incompatibilities(viewer).any(((_, record)) => record.names(id)) {
+    fail error.conflict("an incompatibility names this experiment", code: "in_use")
+  }
+
   @experiments.remove((viewer.site, id))
+}
+
+fn State.open_experiments(self, site: Str) -> Map<Text, Experiment> {
+  var open = Map<Text, Experiment>()
+  for row in @experiments.all().under(site) { open[row.key().1] = row.value() }
+  open
+}
+
+pub fn State.board(self, viewer: Viewer) -> Board {
+  Board {
+    pages: @content(viewer).pages,
+    open: @open_experiments(viewer.site),
+    recorded: @recorded.all().under(viewer.site).values(),
+  }
+}
+
+// ## Incompatibilities
+
+pub fn State.incompatibilities(self, viewer: Viewer) -> List<(Text, Incompatibility)> {
+  @recorded.all().under(viewer.site).to_list().map((((_, id), record)) => (id, record))
+}
+
+pub fn State.add_incompatibility(edit self, viewer: Viewer, id: Str, take record: Incompatibility) {
+  if @recorded.count_under(viewer.site) >= max_incompatibilities_per_site {
+    fail error.conflict("a site can record 500 incompatibilities", code: "over_quota")
+  }
+
+  @recorded.insert((viewer.site, id), record)
+}
+
+pub fn State.remove_incompatibility(edit self, viewer: Viewer, id: Str) {
+  _ = error.found(@recorded.get((viewer.site, id)))
+  @recorded.remove((viewer.site, id))
 }
 
 // ## Approvals

@@ -64,7 +64,7 @@ fn Footprint.withdraws_near(self, offer: Str, page: Str, routes: Routes) -> Bool
     and known.any(it => it.stance is :withdraws and routes.join(it.place.page, page))
 }
 
-pub type Kind = overwrite | contradicted_offer | withdrawn_offer
+pub type Kind = overwrite | contradicted_offer | withdrawn_offer | recorded
 pub Kind is Json
 
 pub data Clash { kind: Kind, reason: Text }

@@ -45,6 +45,10 @@ pub fn Variant.applied_to(self, base: Pages, routes: Routes) -> Pages fails Faul
   edited
 }
 
+pub fn Plan.variant(self, name: Str) -> read Variant? {
+  @variants.first_where(it => it.name == name)
+}
+
 // Says why the first variant that doesn't fit these pages doesn't.
 pub fn Plan.problem(self, base: Pages, routes: Routes) -> Text? {
   for variant in @variants {

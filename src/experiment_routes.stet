@@ -1,4 +1,5 @@
 // The routes for drafting experiments.
+import error
 import format
 import json { Json }
 import server/http { Created, Reply, Request, Response, SignedIn }
@@ -59,6 +60,14 @@ fn revise(caller: SignedIn<Text>, request: Request, site: Str, id: Str, plan: Pl
     viewer = state.writer(tx, site, :market)
     _ = state.experiment(viewer, id)
     check_fits(state, viewer, plan)
+    for (_, record) in state.incompatibilities(viewer) {
+      for named in [record.first, record.second] {
+        if named.experiment == id and plan.variant(named.variant) is none {
+          fail error.conflict("an incompatibility names a variant that this drops", code: "in_use")
+        }
+      }
+    }
+
     draft = Experiment { plan, author: viewer.id }
     state.put_experiment(viewer, id, draft)
     http.json_of(200, summarize(id, draft))

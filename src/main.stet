@@ -11,6 +11,7 @@ import server/members
 import server/saved_state
 import ./accounts
 import ./approval_routes
+import ./collision_routes
 import ./experiment_routes
 import ./page_routes
 import ./refusals
@@ -23,6 +24,7 @@ fn add_routes(edit router: http.Router<Text>) {
   page_routes.add_routes(edit router)
   experiment_routes.add_routes(edit router)
   approval_routes.add_routes(edit router)
+  collision_routes.add_routes(edit router)
   router.health("/healthz", () => true)
 }
 

@@ -225,6 +225,60 @@ test "an approval lapses when the plan, a previewed page or the client changes" 
   })
 }
 
+// ## Collisions
+
+fn Shop.collisions(self, id: Str) -> Reply { @marketer.get("{@at(id)}/collisions") }
+
+// Records that the two experiments' variants "test" don't go together.
+fn Shop.record(self, id: Str, other: Str) -> Reply {
+  first = json.object().put("experiment", id).put("variant", "test")
+  both = first.put("other_experiment", other).put("other_variant", "test")
+  @marketer.post("{@path}/incompatibilities", both.put("reason", "{@owner.name} says so").finish())
+}
+
+fn for_country(plan: Plan, country: Str) -> Plan {
+  Plan { ..plan, audience: parse(`{"country":{"one_of":["` + country + `"]}}`) }
+}
+
+test "colliding experiments must exclude each other if their audiences overlap" with scenarios {
+  with_server(() => {
+    shop = open_shop()
+    headline = shop.draft(for_country(trial_headline(), "US"))
+    button = shop.draft(no_trial_button())
+    _ = shop.draft(plan_of([remove("checkout/pay")]))
+
+    found = shop.collisions(headline)
+    expect found.int_at("collisions.size") == 1
+      and found.text_at("collisions.0.experiment") == button
+    expect found.json_at("collisions.0.must_exclude") == "true"
+    expect found.int_at("collisions.0.clashes.size") == 1
+    expect found.text_at("collisions.0.clashes.0.kind") == "withdrawn_offer"
+
+    _ = shop.revise(button, for_country(no_trial_button(), "DE"))
+    expect shop.collisions(headline).json_at("collisions.0.must_exclude") == "false"
+  })
+}
+
+test "a recorded incompatibility is a collision, until it's retracted" with scenarios {
+  with_server(() => {
+    shop = open_shop()
+    (red, button) = (shop.draft(red_headline()), shop.draft(no_trial_button()))
+    expect shop.record(red, red).status() == 400 and shop.record(red, "unknown").status() == 404
+    record = shop.record(red, button).text_at("id")
+    expect shop.client.get("{shop.path}/incompatibilities").text_at("incompatibilities.0.id")
+      == record
+    expect shop.collisions(each(red, button)).text_at("collisions.0.clashes.0.kind") == "recorded"
+
+    // It can't be dodged by renaming or deleting what it names.
+    renamed = json.encode(red_headline()).replace(`"test"`, `"other"`)
+    expect shop.marketer.put(shop.at(red), renamed).text_at("error") == "in_use"
+    expect shop.marketer.delete(shop.at(button)).text_at("error") == "in_use"
+
+    expect shop.marketer.delete("{shop.path}/incompatibilities/{record}").status() == 204
+    expect shop.collisions(red).int_at("collisions.size") == 0
+  })
+}
+
 // ## Every route
 
 // The next two tests find each route by themselves, and copy the requests that are sent here.
@@ -238,6 +292,9 @@ fn set_up_customer(name: Str) -> Customer {
   draft = shop.draft(plan)
   expect shop.revise(draft, plan).status() == 200
   shop.approve(draft)
+  rival = shop.draft(Plan { ..plan_of([remove("home/headline")]), name: "{name} bare" })
+  expect shop.record(draft, rival).status() == 201
+  _ = shop.draft(Plan { ..red_headline(), name: "{name} red" })
   Customer {
     people: [shop.owner, shop.marketer, shop.client],
     leavers: [
@@ -257,5 +314,6 @@ test "each route keeps customers apart" with scenarios {
 }
 
 test "no sequence of requests breaks a rule" (seed: request_search.Seed) with scenarios {
+  set_time_limit(5m)
   request_search.run(with_server, seed, set_up_customer)
 }

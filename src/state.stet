@@ -7,6 +7,8 @@ import json { Json }
 import server/http
 import server/saved_state { Tx }
 import server/store
+import ./board { Board }
+import ./collisions { Incompatibility }
 import ./experiment { Approval, Experiment }
 import ./pages { Pages, Title }
 
@@ -36,6 +38,7 @@ pub type State {
   roles: store.Table<(Text, Text), Role, store.InMemory, RoleIndexes> = store.Table(),  // by member
   contents: store.Table<Text, Content> = store.Table(),
   experiments: store.Table<(Text, Text), Experiment> = store.Table(),
+  recorded: store.Table<(Text, Text), Incompatibility> = store.Table(),
 }
 
 pub State is store.Tables
@@ -46,7 +49,7 @@ pub State is saved_state.Stored {
   keeps_members = true
 
   fn rules(before: State, after: State, edit tx: Tx) {
-    State { sites, roles, contents, experiments } = after
+    State { sites, roles, contents, experiments, recorded } = after
 
     only_own_sites = sites.all_changes(before.sites, (_, old_site, new_site) => {
       old_site is none and new_site?.owner == tx.user_id
@@ -63,8 +66,11 @@ pub State is saved_state.Stored {
     marketers_edit = contents.all_changes(before.contents, (site, _, _) => {
       before.allows(tx.user_id, site, :market)
     })
+      and recorded.all_changes(before.recorded, ((site, _), _, _) => {
+        before.allows(tx.user_id, site, :market)
+      })
 
-    tx.guard_rule("only a site's marketers change its pages", marketers_edit)
+    tx.guard_rule("only a site's marketers change its pages and incompatibilities", marketers_edit)
 
     marketers_plan = experiments.all_changes(before.experiments, ((site, _), was, now) => {
       before.allows(tx.user_id, site, :market) or differ_only_in_approval(was, now)
