@@ -90,8 +90,10 @@ pub fn State.set_role(edit self, viewer: Viewer, member: Str, role: Role?) {
 
 // ## Pages
 
-pub fn State.content(self, viewer: Viewer) -> Content {
-  @contents.get(viewer.site) else Content { revision: 0, pages: Map() }
+pub fn State.content(self, viewer: Viewer) -> Content { @content_of(viewer.site) }
+
+fn State.content_of(self, site: Str) -> Content {
+  @contents.get(site) else Content { revision: 0, pages: Map() }
 }
 
 pub fn State.put_pages(edit self, viewer: Viewer, take pages: Pages) {
@@ -118,7 +120,7 @@ pub fn State.add_experiment(edit self, viewer: Viewer, id: Str, take draft: Expe
     fail error.conflict("a site can have 1,000 experiments", code: "over_quota")
   }
 
-  if @open_experiments(viewer.site).size >= max_open_per_site {
+  if @experiments.count_by(it => it.open_on, viewer.site) >= max_open_per_site {
     fail error.conflict("a site can have 40 experiments that haven't ended", code: "over_quota")
   }
 
@@ -129,8 +131,16 @@ pub fn State.put_experiment(edit self, viewer: Viewer, id: Str, take changed: Ex
   @experiments.put((viewer.site, id), changed)
 }
 
+// Saves those that have changed.
+pub fn State.put_experiments(edit self, viewer: Viewer, experiments: Map<Text, Experiment>) {
+  for id, changed in experiments {
+    if @experiments.get((viewer.site, id)) != changed { @put_experiment(viewer, id, changed) }
+  }
+}
+
 pub fn State.remove_experiment(edit self, viewer: Viewer, id: Str) {
-  _ = @experiment(viewer, id)
+  if @experiment(viewer, id).status.is_live() { fail refusals.wrong_status("end it first") }
+
   if @incompatibilities(viewer).any(((_, record)) => record.names(id)) {
     fail error.conflict("an incompatibility names this experiment", code: "in_use")
   }
@@ -140,7 +150,7 @@ pub fn State.remove_experiment(edit self, viewer: Viewer, id: Str) {
 
 fn State.open_experiments(self, site: Str) -> Map<Text, Experiment> {
   var open = Map<Text, Experiment>()
-  for row in @experiments.all().under(site) { open[row.key().1] = row.value() }
+  for row in @experiments.all_with_key(it => it.open_on, site) { open[row.key().1] = row.value() }
   open
 }
 
@@ -180,8 +190,20 @@ pub fn Viewer.check_is_not_author(self, experiment: Experiment) {
   }
 }
 
-// An approval counts only while the person who gave it is one of the site's clients.
-pub fn State.standing_approval(self, viewer: Viewer, experiment: Experiment) -> Approval? {
-  approval = try experiment.approval
-  if @allows(approval.client, viewer.site, :approve) { approval } else { none }
+// An approval counts only while the person who gave it is one of the site's clients, and the
+// preview still looks as it did to them.
+fn State.is_approved(self, site: Str, experiment: Experiment) -> Bool {
+  approval = experiment.approval else return false
+  shown = preview.of(experiment.plan, @content_of(site).pages) catch _ { return false }
+  @allows(approval.client, site, :approve) and approval.fingerprint == shown.fingerprint()
+}
+
+pub fn State.has_approval(self, viewer: Viewer, experiment: Experiment) -> Bool {
+  @is_approved(viewer.site, experiment)
+}
+
+pub fn State.check_approved(self, viewer: Viewer, experiment: Experiment) {
+  if not @has_approval(viewer, experiment) {
+    fail error.conflict("a client has to approve its preview as it is now", code: "not_approved")
+  }
 }

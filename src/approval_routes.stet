@@ -27,9 +27,8 @@ fn show(caller: SignedIn<Text>, request: Request, site: Str, id: Str) -> Shown {
     viewer = state.reader(caller, site)
     found = state.experiment(viewer, id)
     shown = preview_of(found.plan, state.content(viewer).pages)
-    fingerprint = shown.fingerprint()
-    is_approved = state.standing_approval(viewer, found)?.fingerprint == fingerprint
-    Shown { fingerprint, is_approved, preview: format.Flat(shown) }
+    is_approved = state.has_approval(viewer, found)
+    Shown { fingerprint: shown.fingerprint(), is_approved, preview: format.Flat(shown) }
   })
 }
 
@@ -40,6 +39,8 @@ fn approve(caller: SignedIn<Text>, request: Request, site: Str, id: Str, seen: S
     viewer = state.writer(tx, site, :approve)
     var found = state.experiment(viewer, id)
     viewer.check_is_not_author(found)
+    if not found.status.is_open() { fail refusals.wrong_status("it has ended") }
+
     if preview_of(found.plan, state.content(viewer).pages).fingerprint() != seen.fingerprint {
       fail error.conflict("the preview has changed, so look at it again", code: "stale_preview")
     }

@@ -1,9 +1,11 @@
 // A site's pages and its open experiments, which are those that haven't ended.
+import error
 import json { Json }
 import ./audience
 import ./collisions { Incompatibility, Survey, VariantClash }
 import ./experiment { Experiment }
-import ./pages { Pages }
+import ./pages { Pages, Routes }
+import ./refusals
 
 pub data Board { pages: Pages, open: Map<Text, Experiment>, recorded: List<Incompatibility> }
 
@@ -33,4 +35,48 @@ pub fn Board.collisions(self, id: Str) -> List<Collision> {
       clashes,
     }
   })
+}
+
+pub fn Board.keeps_apart(self, a: Str, b: Str) -> Bool { @lists(a, b) or @lists(b, a) }
+
+fn Board.lists(self, id: Str, other: Str) -> Bool {
+  @open.get(id) is some(experiment) and experiment.excludes.has(other)
+}
+
+// Starts a draft or resumes a paused experiment, and changes no other. `accepted` has to name each
+// live experiment that it must exclude, so that nobody loses traffic to one they didn't know of.
+pub fn Board.launch(edit self, id: Str, accepted: [Text]) {
+  if @open.get(id) is not some(Experiment { status: :draft | :paused(_), .. }) {
+    fail refusals.wrong_status("only a draft or a paused experiment can be launched")
+  }
+
+  var launched = copy @open.get(id) else panic("it has just been found")
+  if launched.plan.problem(@pages, Routes(@pages)) is some(problem) {
+    fail refusals.does_not_apply(problem)
+  }
+
+  launched.excludes.retain(other => @open.has(other))
+  for other in accepted {
+    error.check(other != id and @open.has(other), "exclude can only name other open experiments")
+    launched.excludes.push_unique(other)
+  }
+
+  var unaccepted = List<Text>()
+  for Collision { experiment: other, must_exclude, .. } in @collisions(id) {
+    if not (@open.get(other) is some(rival) and rival.status.is_live()) { continue }
+    if must_exclude and not accepted.has(other) and not @keeps_apart(id, other) {
+      unaccepted.push(other)
+    }
+
+    // Even audiences that don't overlap are kept apart, since a visitor's attributes can change.
+    launched.excludes.push_unique(other)
+  }
+
+  if not unaccepted.is_empty() {
+    fail refusals.explained("must_exclude", "it has to exclude {unaccepted.join(", ")}")
+  }
+
+  launched.status = :running
+  launched.launch_number = (@open.map((_, other) => other.launch_number).max() else 0) + 1
+  @open[id] = launched
 }

@@ -23,17 +23,28 @@ pub data Plan { name: Title, audience: Audience = Map(), variants: Variants }
 pub Variant is Json
 pub Plan is Json
 
-pub type Status = draft
+// `paused` has the reason.
+pub type Status = draft | running | paused(Text) | ended
+
+// A live experiment has visitors.
+pub fn Status.is_live(self) -> Bool { self is :running | :paused(_) }
+
+pub fn Status.is_open(self) -> Bool { self is :draft or @is_live() }
 
 // `fingerprint` is that of the preview which the client saw.
 pub data Approval { client: Text, fingerprint: Text }
 
-// `author` is the member who last wrote the plan.
 pub data Experiment {
   plan: Plan,
-  author: Text,
+  author: Text,  // the member who last wrote the plan
   status: Status = :draft,
   approval: Approval? = none,
+
+  // Each launch or resumption takes a higher number than the site's other open experiments have.
+  launch_number: Int = 0,
+
+  // Two experiments share no visitors if either one lists the other here.
+  excludes: List<Text> = [],
 }
 
 // The pages as a visitor would see them with only this variant. Fails if an edit doesn't apply, or

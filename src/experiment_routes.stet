@@ -17,10 +17,12 @@ pub fn add_routes(edit router: http.Router<Text>) {
   router.write("DELETE /sites/:site/experiments/:id", delete)
 }
 
-data Summary is Json { id: Text, name: Text, status: Text }
+data Summary is Json { id: Text, name: Text, status: Text, paused_because: Text? }
 
 fn summarize(id: Str, experiment: Experiment) -> Summary {
-  Summary { id, name: experiment.plan.name, status: experiment.status.name }
+  Experiment { plan, status, .. } = experiment
+  paused_because = if status is :paused(reason) { some(reason) } else { none }
+  Summary { id, name: plan.name, status: status.name, paused_because }
 }
 
 fn check_fits(state: State, viewer: Viewer, plan: Plan) {
@@ -48,17 +50,25 @@ fn list(caller: SignedIn<Text>, request: Request, site: Str, cursor: Cursor) -> 
   })
 }
 
-data Details is Json { summary: format.Flat<Summary>, plan: Plan }
+data Details is Json { summary: format.Flat<Summary>, plan: Plan, excludes: List<Text> }
 
 fn show(caller: SignedIn<Text>, request: Request, site: Str, id: Str) -> Details {
-  found = database.read(request, state => state.experiment(state.reader(caller, site), id))
-  Details { summary: format.Flat(summarize(id, found)), plan: found.plan }
+  database.read(request, state => {
+    viewer = state.reader(caller, site)
+    (found, board) = (state.experiment(viewer, id), state.board(viewer))
+    excludes =
+      board.open.keys().filter(other => board.open.has(id) and board.keeps_apart(id, other))
+    Details { summary: format.Flat(summarize(id, found)), plan: found.plan, excludes }
+  })
 }
 
 fn revise(caller: SignedIn<Text>, request: Request, site: Str, id: Str, plan: Plan) -> Response {
   database.write(request, caller, (state, tx) => {
     viewer = state.writer(tx, site, :market)
-    _ = state.experiment(viewer, id)
+    if state.experiment(viewer, id).status is not :draft {
+      fail refusals.wrong_status("only a draft can be revised")
+    }
+
     check_fits(state, viewer, plan)
     for (_, record) in state.incompatibilities(viewer) {
       for named in [record.first, record.second] {

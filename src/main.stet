@@ -13,6 +13,7 @@ import ./accounts
 import ./approval_routes
 import ./collision_routes
 import ./experiment_routes
+import ./launch_routes
 import ./page_routes
 import ./refusals
 import ./site_routes
@@ -25,6 +26,7 @@ fn add_routes(edit router: http.Router<Text>) {
   experiment_routes.add_routes(edit router)
   approval_routes.add_routes(edit router)
   collision_routes.add_routes(edit router)
+  launch_routes.add_routes(edit router)
   router.health("/healthz", () => true)
 }
 

@@ -1,5 +1,6 @@
 // These tests run the real server on a simulated network, disk and clock.
 import json
+import tasks
 import server/access_test { Customer }
 import server/request_search
 import server/scenarios { Reply, TestClient, anonymous, as_user, kill, start }
@@ -279,6 +280,85 @@ test "a recorded incompatibility is a collision, until it's retracted" with scen
   })
 }
 
+// ## Launching
+
+fn Shop.act(self, id: Str, action: Str) -> Reply { @marketer.post("{@at(id)}/{action}", "") }
+
+fn Shop.launch(self, id: Str, exclude: List<Text> = []) -> Reply {
+  @marketer.post("{@at(id)}/launch", json.object().put("exclude", exclude).finish())
+}
+
+fn Shop.approved_draft(self, plan: Plan) -> Text {
+  id = @draft(plan)
+  @approve(id)
+  id
+}
+
+fn Shop.run(self, plan: Plan, exclude: List<Text> = []) -> Text {
+  id = @approved_draft(plan)
+  expect @launch(id, exclude).status() == 204
+  id
+}
+
+test "only an approved preview launches" with scenarios {
+  with_server(() => {
+    shop = open_shop()
+    id = shop.draft(trial_headline())
+    expect shop.launch(id).text_at("error") == "not_approved"
+    shop.approve(id)
+    _ = shop.publish(shop_json.replace("black", "blue"))
+    expect shop.launch(id).text_at("error") == "not_approved"
+    shop.approve(id)
+    expect shop.client.post("{shop.at(id)}/launch", `{}`).status() == 403
+    expect shop.launch(id).status() == 204 and shop.status(id) == "running"
+  })
+}
+
+test "an approved draft doesn't launch once the offer that it requires has gone" with scenarios {
+  with_server(() => {
+    shop = open_shop()
+    id = shop.approved_draft(trial_headline())
+    _ = shop.publish(shop_json.replace(`{"trial": "14 days"}`, `{}`))
+    expect shop.launch(id).text_at("error") == "does_not_apply"
+  })
+}
+
+test "a launch has to accept the proposed exclusions" with scenarios {
+  with_server(() => {
+    shop = open_shop()
+    (headline, button) = (shop.run(trial_headline()), shop.approved_draft(no_trial_button()))
+    expect shop.launch(button).text_at("message") == "it has to exclude {headline}"
+    expect shop.launch(button, [headline, button]).status() == 400
+    expect shop.launch(button, [headline]).status() == 204
+    expect shop.show(headline).text_at("excludes.0") == button
+    expect shop.show(button).text_at("excludes.0") == headline
+  })
+}
+
+test "when two colliding experiments launch at once, the second is refused" with scenarios {
+  with_server(() => {
+    shop = open_shop()
+    ids = [shop.approved_draft(trial_headline()), shop.approved_draft(no_trial_button())]
+    statuses = simulate(only: [], () => tasks.map_index(2, i => shop.launch(ids[i]).status()))
+    expect statuses.sorted() == [204, 409]
+  })
+}
+
+test "an experiment is paused, resumed and ended, and its plan stays fixed" with scenarios {
+  with_server(() => {
+    shop = open_shop()
+    id = shop.run(red_headline())
+    expect shop.launch(id).text_at("error") == "wrong_status"
+    expect shop.act(id, "pause").status() == 204 and shop.status(id) == "paused"
+    expect shop.revise(id, trial_headline()).text_at("error") == "wrong_status"
+    expect shop.marketer.delete(shop.at(id)).text_at("error") == "wrong_status"
+    expect shop.launch(id).status() == 204
+    expect shop.act(id, "end").status() == 204 and shop.status(id) == "ended"
+    expect shop.launch(id).text_at("error") == "wrong_status"
+    expect shop.act(id, each("pause", "end")).text_at("error") == "wrong_status"
+  })
+}
+
 // ## Every route
 
 // The next two tests find each route by themselves, and copy the requests that are sent here.
@@ -294,7 +374,10 @@ fn set_up_customer(name: Str) -> Customer {
   shop.approve(draft)
   rival = shop.draft(Plan { ..plan_of([remove("home/headline")]), name: "{name} bare" })
   expect shop.record(draft, rival).status() == 201
-  _ = shop.draft(Plan { ..red_headline(), name: "{name} red" })
+  red = shop.run(Plan { ..red_headline(), name: "{name} red" })
+  expect shop.act(red, "pause").status() == 204
+  expect shop.launch(red, [rival]).status() == 204
+  _ = shop.draft(Plan { ..red_headline(), name: "{name} spare" })
   Customer {
     people: [shop.owner, shop.marketer, shop.client],
     leavers: [

@@ -13,6 +13,10 @@ pub fn explained(take code: error.Sentence, message: Str) -> error.Error {
 pub fn of_fault(fault: Fault) -> error.Error { explained("unsound_pages", fault.text()) }
 pub fn does_not_apply(problem: Str) -> error.Error { explained("does_not_apply", problem) }
 
+pub fn wrong_status(take reason: error.Sentence) -> error.Error {
+  error.conflict(reason, code: "wrong_status")
+}
+
 pub fn respond(request: Request, failure: error.Error) -> Response {
   some((_, [("message", message)])) =
     failure.sentence() else return http.coded_errors(request, failure)

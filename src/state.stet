@@ -9,8 +9,10 @@ import server/saved_state { Tx }
 import server/store
 import ./board { Board }
 import ./collisions { Incompatibility }
-import ./experiment { Approval, Experiment }
+import ./experiment { Experiment }
 import ./pages { Pages, Title }
+import ./preview
+import ./refusals
 
 pub data Site { name: Title, owner: Text }
 
@@ -32,12 +34,21 @@ RoleIndexes is store.Indexes<(Text, Text), Role> {
 // A site's permanent pages. `revision` counts the times that they've changed.
 pub data Content { revision: Int, pages: Pages }
 
+data ExperimentIndexes { open_on: store.Index<Text> }
+
+ExperimentIndexes is store.Indexes<(Text, Text), Experiment> {
+  fn add_keys(edit self, key: (Text, Text), experiment: Experiment) {
+    if experiment.status.is_open() { @open_on.add(key.0) }
+  }
+}
+
 // Every key begins with a site's id.
 pub type State {
   sites: store.Table<Text, Site, store.InMemory, SiteIndexes> = store.Table(),
   roles: store.Table<(Text, Text), Role, store.InMemory, RoleIndexes> = store.Table(),  // by member
   contents: store.Table<Text, Content> = store.Table(),
-  experiments: store.Table<(Text, Text), Experiment> = store.Table(),
+  experiments: store.Table<(Text, Text), Experiment, store.InMemory, ExperimentIndexes> =
+    store.Table(),
   recorded: store.Table<(Text, Text), Incompatibility> = store.Table(),
 }
 
@@ -85,6 +96,26 @@ pub State is saved_state.Stored {
     })
 
     tx.guard_rule("an approval is a client's own, and is of that plan", clients_approve)
+
+    approved_first = experiments.all_changes(before.experiments, ((site, _), was, now) => {
+      launched = now else return true
+      launched.status is not :running
+        or was?.status == :running
+        or before.is_approved(site, launched)
+    })
+
+    tx.guard_rule("nothing launches unless its preview is approved", approved_first)
+
+    moves_forward = experiments.all_changes(before.experiments, (_, was, now) => {
+      earlier = was else return now?.status == :draft
+      later = now else return not earlier.status.is_live()
+      earlier.status is :draft
+        or (later.plan == earlier.plan
+          and later.status is not :draft
+          and (earlier.status.is_live() or later.status == earlier.status))
+    })
+
+    tx.guard_rule("once launched, a plan is fixed, and an ending is final", moves_forward)
   }
 }
 

@@ -1,6 +1,7 @@
 // These tests break each rule in `State.rules` on purpose. The routes never do, so nothing else
 // would notice if a rule were weakened or removed.
-import ./samples { red_headline, trial_headline }
+import ./experiment { Approval, Status }
+import ./samples { red_headline, shop_pages, trial_headline }
 
 fn approved(client: Str = "cy", fingerprint: Str = "old") -> Experiment {
   Experiment { plan: red_headline(), author: "max", approval: Approval { client, fingerprint } }
@@ -8,13 +9,14 @@ fn approved(client: Str = "cy", fingerprint: Str = "old") -> Experiment {
 
 // Returns whether the rules let `user_id` make this edit, starting from Ann's site "shop", where
 // Max is a marketer and Cy is a client, who has approved the draft "red".
-fn is_allowed(user_id: Str, make_edit: fn(edit State)) -> Bool {
+fn is_allowed(user_id: Str, red: Experiment = approved(), make_edit: fn(edit State)) -> Bool {
   var before = State {}
   before.sites.put("shop", Site { name: "Shop", owner: "ann" })
   before.roles.put(("shop", "ann"), :owner)
   before.roles.put(("shop", "max"), :marketer)
   before.roles.put(("shop", "cy"), :client)
-  before.experiments.put(("shop", "red"), approved())
+  before.experiments.put(("shop", "red"), red)
+  before.contents.put("shop", Content { revision: 1, pages: shop_pages() })
   var after = copy before, tx = saved_state.fake_tx(user_id, Moment.epoch())
   make_edit(edit after)
   saved_state.run_rules(before, after, edit tx)
@@ -48,8 +50,8 @@ test "only a site's marketers change its experiments" {
   expect not is_allowed(each("cy", "bo"), state => state.experiments.put(("shop", "new"), draft))
 }
 
-fn may_save(user_id: Str, changed: Experiment) -> Bool {
-  is_allowed(user_id, state => state.experiments.put(("shop", "red"), changed))
+fn may_save(user_id: Str, changed: Experiment, was: Experiment = approved()) -> Bool {
+  is_allowed(user_id, was, state => state.experiments.put(("shop", "red"), changed))
 }
 
 test "an approval is a client's own, and is of that plan" {
@@ -57,4 +59,28 @@ test "an approval is a client's own, and is of that plan" {
   expect not may_save("cy", approved("max", "new"))
   expect not may_save("max", approved(each("max", "cy"), "new"))
   expect not may_save(each("max", "cy"), Experiment { ..approved(), plan: trial_headline() })
+}
+
+fn Experiment.with_status(self, status: Status) -> Experiment { Experiment { ..self, status } }
+
+test "nothing launches unless its preview is approved" {
+  fingerprint = preview.of(red_headline(), shop_pages()).fingerprint()
+  good = approved("cy", fingerprint)
+  expect may_save("max", good.with_status(:running), was: good)
+  for bad in [
+    approved("cy", "old"),
+    approved("bo", fingerprint),
+    Experiment { ..good, approval: none },
+  ] {
+    expect not may_save("max", bad.with_status(:running), was: bad)
+  }
+}
+
+test "once launched, a plan is fixed, and an ending is final" {
+  running = Experiment { plan: red_headline(), author: "max", status: :running }
+  expect may_save("max", running.with_status(:ended), was: running)
+  expect not may_save("max", Experiment { ..running, plan: trial_headline() }, was: running)
+  expect not may_save("max", running.with_status(:draft), was: running)
+  expect not may_save("max", running.with_status(:paused("")), was: running.with_status(:ended))
+  expect not is_allowed("max", running, state => state.experiments.remove(("shop", "red")))
 }
