@@ -96,8 +96,12 @@ fn State.content_of(self, site: Str) -> Content {
   @contents.get(site) else Content { revision: 0, pages: Map() }
 }
 
-pub fn State.put_pages(edit self, viewer: Viewer, take pages: Pages) {
-  @contents.put(viewer.site, Content { revision: @content(viewer).revision + 1, pages })
+// Saves new pages along with their effect on the experiments, and returns their revision.
+pub fn State.put_board(edit self, viewer: Viewer, board: Board) -> Int {
+  revision = @content(viewer).revision + 1
+  @contents.put(viewer.site, Content { revision, pages: board.pages })
+  @put_experiments(viewer, board.open)
+  revision
 }
 
 // ## Experiments
@@ -174,6 +178,9 @@ pub fn State.add_incompatibility(edit self, viewer: Viewer, id: Str, take record
   }
 
   @recorded.insert((viewer.site, id), record)
+  var board = @board(viewer)
+  board.separate()
+  @put_experiments(viewer, board.open)
 }
 
 pub fn State.remove_incompatibility(edit self, viewer: Viewer, id: Str) {

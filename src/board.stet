@@ -4,6 +4,7 @@ import json { Json }
 import ./audience
 import ./collisions { Incompatibility, Survey, VariantClash }
 import ./experiment { Experiment }
+import ./faults
 import ./pages { Pages, Routes }
 import ./refusals
 
@@ -37,6 +38,8 @@ pub fn Board.collisions(self, id: Str) -> List<Collision> {
   })
 }
 
+fn Board.is_live(self, id: Str) -> Bool { @open.get(id) is some(it) and it.status.is_live() }
+
 pub fn Board.keeps_apart(self, a: Str, b: Str) -> Bool { @lists(a, b) or @lists(b, a) }
 
 fn Board.lists(self, id: Str, other: Str) -> Bool {
@@ -63,7 +66,7 @@ pub fn Board.launch(edit self, id: Str, accepted: [Text]) {
 
   var unaccepted = List<Text>()
   for Collision { experiment: other, must_exclude, .. } in @collisions(id) {
-    if not (@open.get(other) is some(rival) and rival.status.is_live()) { continue }
+    if not @is_live(other) { continue }
     if must_exclude and not accepted.has(other) and not @keeps_apart(id, other) {
       unaccepted.push(other)
     }
@@ -79,4 +82,41 @@ pub fn Board.launch(edit self, id: Str, accepted: [Text]) {
   launched.status = :running
   launched.launch_number = (@open.map((_, other) => other.launch_number).max() else 0) + 1
   @open[id] = launched
+}
+
+// Makes these the permanent pages. Returns the experiments that it paused, because their edits no
+// longer apply.
+pub fn Board.replace_pages(edit self, take pages: Pages) -> List<Text> {
+  faults.check_site(pages) catch fault { fail refusals.of_fault(fault) }
+
+  routes = Routes(pages)
+  var paused = List<Text>()
+  for id, edit experiment in @open {
+    if not experiment.status.is_live() { continue }
+
+    reason = experiment.plan.problem(pages, routes)
+      else experiment.plan.overtaken(@pages, pages)
+      else continue
+    if experiment.status is :running { paused.push(id) }
+    experiment.halt(reason)
+  }
+
+  @pages = pages
+  @separate()
+  paused
+}
+
+// Keeps apart the live experiments that have come to collide, as a new link or a record can make
+// them. An exclusion is never lifted, since that would mix the two experiments' visitors.
+pub fn Board.separate(edit self) {
+  survey = Survey(@pages, @open, @recorded)
+  live = @open.keys().filter(id => @is_live(id))
+  for at, id in live {
+    for other in live[..at] {
+      if @keeps_apart(id, other) or survey.clashes(id, other).is_empty() { continue }
+
+      edit experiment = @open.get(id) else panic("the ids came from this map")
+      experiment.excludes.push(other)
+    }
+  }
 }

@@ -47,8 +47,7 @@ pub fn footprint(variant: Variant, base: Pages, routes: Routes) -> Footprint fai
 
 // A block that isn't there has none.
 fn offers_at(pages: Pages, place: Place) -> Offers {
-  page = pages.get(place.page) else return Offers {}
-  page.blocks.first_where(block => block.id == place.block)?.offers else Offers {}
+  edits.block_at(pages, place)?.offers else Offers {}
 }
 
 // Only a mention's page decides what it clashes with, so one of a kind for each page is enough.

@@ -76,6 +76,26 @@ pub fn Target.overlaps(self, other: Target) -> Bool {
   @place == other.place and (@part == other.part or @part is :whole or other.part is :whole)
 }
 
+// Whether what this overwrites is different in the two. A field's wording goes with its block's
+// offers, so those count as well. A gap holds nothing.
+pub fn Target.has_changed(self, was: Pages, now: Pages) -> Bool {
+  (earlier, later) = (block_at(was, @place), block_at(now, @place))
+  match @part {
+    :whole => earlier != later
+    :field(name) =>
+      earlier?.fields.get(name) != later?.fields.get(name) or earlier?.offers != later?.offers
+    :offers => earlier?.offers != later?.offers
+    :gap => false
+  }
+}
+
+pub fn block_at(pages: Pages, place: Place) -> read Block? {
+  from pages
+
+  page = try pages.get(place.page)
+  page.blocks.first_where(block => block.id == place.block)
+}
+
 pub fn Target.text(self) -> Text {
   match @part {
     :whole => "the block {@place.text()}"

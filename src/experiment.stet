@@ -47,6 +47,12 @@ pub data Experiment {
   excludes: List<Text> = [],
 }
 
+// Pauses a live experiment that no longer does what its client approved.
+pub fn Experiment.halt(edit self, reason: Str) {
+  @status = :paused(reason)
+  @approval = none
+}
+
 // The pages as a visitor would see them with only this variant. Fails if an edit doesn't apply, or
 // if the offers wouldn't hold together.
 pub fn Variant.applied_to(self, base: Pages, routes: Routes) -> Pages fails Fault {
@@ -58,6 +64,19 @@ pub fn Variant.applied_to(self, base: Pages, routes: Routes) -> Pages fails Faul
 
 pub fn Plan.variant(self, name: Str) -> read Variant? {
   @variants.first_where(it => it.name == name)
+}
+
+// Says which variant would overwrite something that's different in `now`.
+pub fn Plan.overtaken(self, was: Pages, now: Pages) -> Text? {
+  for variant in @variants {
+    for target in variant.edits.flat_map(change => change.targets()) {
+      if target.has_changed(was, now) {
+        return "variant {variant.name} edits {target.text()}, which has changed"
+      }
+    }
+  }
+
+  none
 }
 
 // Says why the first variant that doesn't fit these pages doesn't.

@@ -35,7 +35,7 @@ fn open_shop(name: Str = "ann") -> Shop {
 
   expect shop.give_role("{name}-marketer", "marketer").status() == 204
   expect shop.give_role("{name}-client", "client").status() == 204
-  expect shop.publish(shop_json).status() == 204
+  expect shop.publish(shop_json).status() == 200
   shop
 }
 
@@ -100,7 +100,7 @@ test "pages are saved only by a marketer who has seen their last revision" with 
     expect shop.marketer.put(path, pages_body(0, changed)).text_at("error") == "stale_revision"
     expect shop.pages().text_at("pages.home.blocks.0.fields.text") == "Welcome"
 
-    expect shop.marketer.put(path, pages_body(1, changed)).status() == 204
+    expect shop.marketer.put(path, pages_body(1, changed)).int_at("revision") == 2
     expect shop.pages().text_at("pages.home.blocks.0.fields.text") == "Hello"
   })
 }
@@ -359,6 +359,47 @@ test "an experiment is paused, resumed and ended, and its plan stays fixed" with
   })
 }
 
+// ## Changes under running experiments
+
+test "new pages pause just the experiments whose edits no longer apply" with scenarios {
+  with_server(() => {
+    shop = open_shop()
+    (headline, blog) = (shop.run(trial_headline()), shop.run(plan_of([remove("blog/post")])))
+    expect shop.publish(shop_json.replace("black", "blue")).int_at("paused.size") == 0
+
+    (was, now, reason) = each(
+      (`"headline"`, `"title"`, "there is no block home/headline"),
+      ("Welcome", "Hello", "the text of home/headline, which has changed"),
+      ("14 days", "30 days", "different terms for trial"),
+      (`["pricing"]`, `[]`, "home/headline requires trial"),
+    )
+    expect shop.publish(shop_json.replace(was, now)).json_at("paused") == json.encode([headline])
+    expect shop.show(headline).text_at("paused_because").contains(reason)
+    expect shop.status(blog) == "running"
+
+    // It applies again once the pages are put back, but its client has to look again.
+    _ = shop.publish(shop_json)
+    expect shop.launch(headline).text_at("error") == "not_approved"
+    shop.approve(headline)
+    expect shop.launch(headline).status() == 204
+  })
+}
+
+test "running experiments are separated when a new link or a record makes them collide"
+    with scenarios {
+  with_server(() => {
+    shop = open_shop()
+    ten = shop.run(plan_of([add("home/sale", "", `{"states":{"sale":"10%"}}`)]))
+    twenty = shop.run(plan_of([add("blog/sale", "", `{"states":{"sale":"20%"}}`)]))
+    expect shop.show(ten).int_at("excludes.size") == 0
+
+    linked = shop_json.replace(`["pricing"]`, `["pricing", "blog"]`)
+    _ = if each(true, false) { shop.publish(linked) } else { shop.record(ten, twenty) }
+    expect shop.show(ten).text_at("excludes.0") == twenty
+    expect shop.status(ten) == "running" and shop.status(twenty) == "running"
+  })
+}
+
 // ## Every route
 
 // The next two tests find each route by themselves, and copy the requests that are sent here.
@@ -366,7 +407,7 @@ fn set_up_customer(name: Str) -> Customer {
   shop = open_shop(name)
   (spare, logged_in) = (sign_up("{name}-spare"), log_in(name))
   _ = shop.give_role("{name}-spare", "marketer")
-  expect shop.publish(shop_json.replace(`"kind": "image"`, needs_trial)).status() == 204
+  expect shop.publish(shop_json.replace(`"kind": "image"`, needs_trial)).status() == 200
   audience = `{"country":{"one_of":["US","CA"]},"plan":{"none_of":["pro","team"]}}`
   plan = Plan { ..trial_headline(), name: "{name} trial", audience: parse(audience) }
   draft = shop.draft(plan)

@@ -5,7 +5,6 @@ import server/http { Request, Response, SignedIn }
 import server/verbs { Verbs }
 import ./faults
 import ./pages { Pages }
-import ./refusals
 import ./state { database }
 
 pub fn add_routes(edit router: http.Router<Text>) {
@@ -22,6 +21,8 @@ fn show(caller: SignedIn<Text>, request: Request, site: Str) -> Version {
   Version { revision: content.revision, pages: content.pages }
 }
 
+data Published is Json { revision: Int, paused: List<Text> }
+
 // The caller sends the revision that they began from, so they can't undo a change they haven't
 // seen.
 fn publish(caller: SignedIn<Text>, request: Request, site: Str, sent: Version) -> Response {
@@ -31,8 +32,9 @@ fn publish(caller: SignedIn<Text>, request: Request, site: Str, sent: Version) -
       fail error.conflict("the pages have changed since that revision", code: "stale_revision")
     }
 
-    faults.check_site(sent.pages) catch fault { fail refusals.of_fault(fault) }
-    state.put_pages(viewer, sent.pages)
-    http.empty(204)
+    var board = state.board(viewer)
+    paused = board.replace_pages(sent.pages)
+    revision = state.put_board(viewer, board)
+    http.json_of(200, Published { revision, paused })
   })
 }
