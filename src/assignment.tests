@@ -1,0 +1,71 @@
+import ./samples { parse }
+
+fn Lineup.launch(edit self, id: Str, excludes: List<Text> = [], audience: Str = `{}`) {
+  shares: List<Share> = [Share { variant: "a", weight: 1 }, Share { variant: "b", weight: 3 }]
+  @running.push(Entry { id, audience: parse(audience), shares })
+  @live[id] = excludes
+}
+
+fn Lineup.pause(edit self, id: Str) { @running.retain(entry => entry.id != id) }
+
+// How many of 4,000 new visitors get assignments that pass the test.
+fn Lineup.count(self, passes: fn(Assignments) -> Bool) -> Int {
+  var count = 0
+  for i in 0..4_000 {
+    if passes(@enroll("visitor {i}", Map(), Map())) { count += 1 }
+  }
+
+  count
+}
+
+test "variants are shared out by weight, and independently in each experiment" {
+  var lineup = Lineup {}
+  lineup.launch("x")
+  lineup.launch("y")
+  expect lineup.count(held => held.size == 2) == 4_000
+  expect 900 < lineup.count(held => held.get("x") == "a") < 1_100
+  expect 200 < lineup.count(held => held.get("x") == "a" and held.get("y") == "a") < 300
+}
+
+test "experiments that exclude each other split new visitors evenly" {
+  var lineup = Lineup {}
+  lineup.launch("x")
+  lineup.launch("y", ["x"])
+  expect lineup.count(held => held.size == 1) == 4_000
+  expect 1_900 < lineup.count(held => held.has("x")) < 2_100
+  expect 425 < lineup.count(held => held.get("x") == "a") < 575
+}
+
+test "a visitor whose attributes change keeps their variant, and stays out of its rival" {
+  var lineup = Lineup {}
+  lineup.launch("us", [], `{"country":{"one_of":["US"]}}`)
+  lineup.launch("de", ["us"], `{"country":{"one_of":["DE"]}}`)
+  held = lineup.enroll("v", parse(`{"country":"US"}`), Map())
+  expect held.keys() == ["us"]
+  expect lineup.enroll("v", parse(`{"country":"DE"}`), held) == held
+}
+
+test "a paused experiment keeps its visitors, and one that has ended lets them go" {
+  var lineup = Lineup {}
+  lineup.launch("x")
+  held = lineup.enroll("v", Map(), Map())
+  lineup.pause("x")
+  lineup.launch("y", ["x"])
+  expect lineup.enroll("v", Map(), held) == held and lineup.shown(held) == [false]
+
+  _ = lineup.live.swap_remove("x")
+  expect lineup.enroll("v", Map(), held).keys() == ["y"]
+}
+
+test "of two that collide after a visitor joined both, they see the one that has run longer" {
+  var lineup = Lineup {}
+  lineup.launch("x")
+  lineup.launch("y")
+  held = lineup.enroll("v", Map(), Map())
+  lineup.live["x"] = ["y"]
+  expect lineup.shown(held) == [true, false]
+
+  lineup.pause("x")
+  lineup.launch("x", ["y"])
+  expect lineup.running[0].id == "y" and lineup.shown(held) == [true, false]
+}
