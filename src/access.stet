@@ -7,6 +7,7 @@ const max_people_per_site = 200
 const max_experiments_per_site = 1_000
 const max_open_per_site = 40
 const max_incompatibilities_per_site = 500
+const max_visitors_per_site = 10_000_000
 
 pub type Action = see | manage | market | approve
 
@@ -38,8 +39,8 @@ fn State.admit(self, member: Str, site: Str, action: Action) -> Viewer {
   Viewer { site, id: member }
 }
 
-pub fn State.reader(self, caller: http.SignedIn<Text>, site: Str) -> Viewer {
-  @admit(caller.id, site, :see)
+pub fn State.reader(self, caller: http.SignedIn<Text>, site: Str, action: Action = :see) -> Viewer {
+  @admit(caller.id, site, action)
 }
 
 pub fn State.writer(self, tx: Tx, site: Str, action: Action) -> Viewer {
@@ -213,4 +214,45 @@ pub fn State.check_approved(self, viewer: Viewer, experiment: Experiment) {
   if not @has_approval(viewer, experiment) {
     fail error.conflict("a client has to approve its preview as it is now", code: "not_approved")
   }
+}
+
+// ## Editions
+
+// A site's own server, which signed in with one of its keys. It can only fetch editions.
+pub check SiteServer { site: Text }
+
+pub fn server_for(caller: http.SignedIn<Text>) -> SiteServer {
+  site = api_keys.team_of(database.members(), caller) else fail error.new(401, code: "key_revoked")
+  SiteServer { site }
+}
+
+fn State.assignments(self, server: SiteServer, visitor: Str) -> Assignments {
+  @visitors.get((server.site, visitor)) else Map()
+}
+
+// Returns none if the visitor's saved assignments are up to date.
+pub fn State.new_assignments(
+  self,
+  server: SiteServer,
+  visitor: Str,
+  attributes: Attributes,
+) -> Assignments? {
+  held = @assignments(server, visitor)
+  joined = edition.lineup_of(@open_experiments(server.site)).enroll(visitor, attributes, held)
+  if joined == held { none } else { joined }
+}
+
+pub fn State.enroll(edit self, server: SiteServer, visitor: Str, attributes: Attributes) {
+  joined = @new_assignments(server, visitor, attributes) else return
+  if joined.is_empty() { return @visitors.remove((server.site, visitor)) }
+
+  @visitors.put((server.site, visitor), joined)
+  if @visitors.count_under(server.site) > max_visitors_per_site {
+    fail error.conflict("a site can have 10 million visitors in experiments", code: "over_quota")
+  }
+}
+
+pub fn State.edition(self, server: SiteServer, visitor: Str) -> Edition {
+  pages = @content_of(server.site).pages
+  edition.of(pages, @open_experiments(server.site), @assignments(server, visitor))
 }

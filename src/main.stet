@@ -9,9 +9,11 @@ import server/config
 import server/http
 import server/members
 import server/saved_state
+import server/saved_state_disk
 import ./accounts
 import ./approval_routes
 import ./collision_routes
+import ./edition_routes
 import ./experiment_routes
 import ./launch_routes
 import ./page_routes
@@ -27,6 +29,7 @@ fn add_routes(edit router: http.Router<Text>) {
   approval_routes.add_routes(edit router)
   collision_routes.add_routes(edit router)
   launch_routes.add_routes(edit router)
+  edition_routes.add_routes(edit router)
   router.health("/healthz", () => true)
 }
 
@@ -42,7 +45,7 @@ fn main() {
 
   // Check the settings first, since opening the data may upgrade it, and that can't be undone.
   http_config.validate(host)
-  with saved_state.Store = database.open() {
+  with saved_state.Store = saved_state_disk.open(database) {
     cores.each(config.core_count(port), _ => {
       http.serve(
         host,

@@ -3,7 +3,7 @@ import json
 import tasks
 import server/access_test { Customer }
 import server/request_search
-import server/scenarios { Reply, TestClient, anonymous, as_user, kill, start }
+import server/scenarios { Reply, TestClient, anonymous, as_user, kill, power_loss, start }
 import ./experiment { Plan }
 import ./samples {
   add, no_trial_button, parse, plan_of, red_headline, remove, set_offers, shop_json, trial_headline,
@@ -400,6 +400,94 @@ test "running experiments are separated when a new link or a record makes them c
   })
 }
 
+// ## Editions
+
+fn Shop.add_key(self) -> Reply {
+  @owner.post("{@path}/keys", json.object().put("label", "{@owner.name} key").finish())
+}
+
+fn Shop.server(self) -> TestClient {
+  as_user("{@owner.name}-server").with_login(@add_key(), "key")
+}
+
+fn visit(server: TestClient, visitor: Int, country: Str = "US") -> Reply {
+  body = json.object()
+    .put("visitor", "v{visitor}")
+    .object("attributes", json.object().put("country", country))
+  server.post("/editions", body.finish())
+}
+
+fn variants_in(edition: Reply) -> Map<Text, Text> { parse(edition.json_at("variants")) }
+
+test "each visitor gets one of two colliding experiments, and pages that match it" with scenarios {
+  with_server(() => {
+    shop = open_shop()
+    (server, headline) = (shop.server(), shop.run(trial_headline()))
+    button = shop.run(no_trial_button(), [headline])
+    var seen = Set<(Bool, Bool)>()
+    for visitor in 0..30 {
+      edition = visit(server, visitor)
+      variants = variants_in(edition)
+      (has_headline, has_button) =
+        (edition.contains("Try it free"), edition.int_at("pages.pricing.blocks.size") == 2)
+      expect variants.size == 1
+      expect has_headline == (variants.get(headline) == "test")
+      expect has_button == (variants.get(button) != "test")
+      seen.add((has_headline, has_button))
+    }
+
+    expect seen.keys().sorted() == [(false, false), (false, true), (true, true)]
+  })
+}
+
+test "launches, pauses and power cuts leave a visitor's variant as it was" with scenarios {
+  with_server(() => {
+    shop = open_shop()
+    (server, headline) = (shop.server(), shop.run(for_country(trial_headline(), "US")))
+    first = List.filled_by(10, visitor => visit(server, visitor).body)
+    _ = shop.run(for_country(no_trial_button(), "DE"))
+    power_loss()
+    start([])
+    for visitor in 0..10 { expect visit(server, visitor, "DE").body == first[visitor] }
+
+    _ = shop.act(headline, "pause")
+    for visitor in 0..10 { expect variants_in(visit(server, visitor, "DE")).is_empty() }
+    _ = shop.launch(headline)
+    for visitor in 0..10 { expect visit(server, visitor, "DE").body == first[visitor] }
+  })
+}
+
+test "whatever fails, a visitor with two tabs open gets one lasting edition" with scenarios {
+  with_server(() => {
+    shop = open_shop()
+    server = shop.server()
+    _ = shop.run(for_country(trial_headline(), "US"))
+    _ = shop.run(for_country(no_trial_button(), "DE"))
+    replies = simulate(() => tasks.map_index(2, tab => visit(server, 0, ["US", "DE"][tab])))
+
+    later = visit(server, 0)
+    expect variants_in(later).size == 1
+    for reply in replies {
+      if reply.end is :status(200) { expect reply.body == later.body }
+    }
+  })
+}
+
+test "a key only fetches editions, and only until it's revoked" with scenarios {
+  with_server(() => {
+    shop = open_shop()
+    key = shop.add_key()
+    server = as_user("server").with_login(key, "key")
+    expect visit(server, 0).json_at("pages") == shop.pages().json_at("pages")
+    expect server.get("{shop.path}/experiments").status() == 401
+    expect visit(shop.owner, 0).status() == 401
+    expect shop.marketer.post("{shop.path}/keys", `{"label":"mine"}`).status() == 403
+
+    expect shop.owner.delete("{shop.path}/keys/{key.text_at("id")}").status() == 204
+    expect visit(server, 0).status() == 401
+  })
+}
+
 // ## Every route
 
 // The next two tests find each route by themselves, and copy the requests that are sent here.
@@ -419,8 +507,10 @@ fn set_up_customer(name: Str) -> Customer {
   expect shop.act(red, "pause").status() == 204
   expect shop.launch(red, [rival]).status() == 204
   _ = shop.draft(Plan { ..red_headline(), name: "{name} spare" })
+  server = shop.server()
+  expect visit(server, 0).status() == 200
   Customer {
-    people: [shop.owner, shop.marketer, shop.client],
+    people: [shop.owner, shop.marketer, shop.client, server],
     leavers: [
       (spare, shop.owner.new_request("DELETE", "{shop.path}/people/{name}-spare", "")),
       (logged_in, logged_in.new_request("POST", "/logout", "")),

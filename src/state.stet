@@ -4,11 +4,15 @@ part access
 
 import error
 import json { Json }
+import server/api_keys
 import server/http
 import server/saved_state { Tx }
 import server/store
+import ./assignment { Assignments }
+import ./audience { Attributes }
 import ./board { Board }
 import ./collisions { Incompatibility }
+import ./edition { Edition }
 import ./experiment { Experiment }
 import ./pages { Pages, Title }
 import ./preview
@@ -42,6 +46,8 @@ ExperimentIndexes is store.Indexes<(Text, Text), Experiment> {
   }
 }
 
+pub type VisitorId = Text where 1 <= it.size <= 200, "must have 1 to 200 bytes"
+
 // Every key begins with a site's id.
 pub type State {
   sites: store.Table<Text, Site, store.InMemory, SiteIndexes> = store.Table(),
@@ -50,6 +56,7 @@ pub type State {
   experiments: store.Table<(Text, Text), Experiment, store.InMemory, ExperimentIndexes> =
     store.Table(),
   recorded: store.Table<(Text, Text), Incompatibility> = store.Table(),
+  visitors: store.Table<(Text, Text), Assignments, store.OnDisk> = store.Table(),
 }
 
 pub State is store.Tables
@@ -60,7 +67,7 @@ pub State is saved_state.Stored {
   keeps_members = true
 
   fn rules(before: State, after: State, edit tx: Tx) {
-    State { sites, roles, contents, experiments, recorded } = after
+    State { sites, roles, contents, experiments, recorded, visitors } = after
 
     only_own_sites = sites.all_changes(before.sites, (_, old_site, new_site) => {
       old_site is none and new_site?.owner == tx.user_id
@@ -116,6 +123,15 @@ pub State is saved_state.Stored {
     })
 
     tx.guard_rule("once launched, a plan is fixed, and an ending is final", moves_forward)
+
+    assignments_last = visitors.all_changes(before.visitors, ((site, _), was, now) => {
+      held = was else return true
+      held.all((id, variant) => {
+        now?.get(id) == variant or experiments.read((site, id), it => it.status.is_live()) != true
+      })
+    })
+
+    tx.guard_rule("a visitor keeps their variant until its experiment ends", assignments_last)
   }
 }
 

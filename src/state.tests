@@ -1,7 +1,7 @@
 // These tests break each rule in `State.rules` on purpose. The routes never do, so nothing else
 // would notice if a rule were weakened or removed.
 import ./experiment { Approval, Status }
-import ./samples { red_headline, shop_pages, trial_headline }
+import ./samples { parse, red_headline, shop_pages, trial_headline }
 
 fn approved(client: Str = "cy", fingerprint: Str = "old") -> Experiment {
   Experiment { plan: red_headline(), author: "max", approval: Approval { client, fingerprint } }
@@ -17,6 +17,7 @@ fn is_allowed(user_id: Str, red: Experiment = approved(), make_edit: fn(edit Sta
   before.roles.put(("shop", "cy"), :client)
   before.experiments.put(("shop", "red"), red)
   before.contents.put("shop", Content { revision: 1, pages: shop_pages() })
+  before.visitors.put(("shop", "v"), parse(`{"red":"test"}`))
   var after = copy before, tx = saved_state.fake_tx(user_id, Moment.epoch())
   make_edit(edit after)
   saved_state.run_rules(before, after, edit tx)
@@ -83,4 +84,20 @@ test "once launched, a plan is fixed, and an ending is final" {
   expect not may_save("max", running.with_status(:draft), was: running)
   expect not may_save("max", running.with_status(:paused("")), was: running.with_status(:ended))
   expect not is_allowed("max", running, state => state.experiments.remove(("shop", "red")))
+}
+
+test "a visitor keeps their variant until its experiment ends" {
+  live = approved().with_status(each(Status.running, :paused("")))
+  expect is_allowed(
+    "",
+    live,
+    state => state.visitors.put(("shop", "v"), parse(`{"red":"test","blue":"test"}`)),
+  )
+  expect not is_allowed(
+    "",
+    live,
+    state => state.visitors.put(("shop", "v"), parse(`{"red":"control"}`)),
+  )
+  expect not is_allowed("", live, state => state.visitors.remove(("shop", "v")))
+  expect is_allowed("", live.with_status(:ended), state => state.visitors.remove(("shop", "v")))
 }
