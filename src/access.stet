@@ -160,11 +160,18 @@ fn State.open_experiments(self, site: Str) -> Map<Text, Experiment> {
 }
 
 pub fn State.board(self, viewer: Viewer) -> Board {
-  Board {
-    pages: @content(viewer).pages,
-    open: @open_experiments(viewer.site),
-    recorded: @recorded.all().under(viewer.site).values(),
+  recorded = @recorded.all().under(viewer.site).values()
+  var barred = Set<Text>()
+  for Incompatibility { first, second, .. } in recorded {
+    if @has_won(viewer.site, first) { barred.add(second.experiment) }
+    if @has_won(viewer.site, second) { barred.add(first.experiment) }
   }
+
+  Board { pages: @content(viewer).pages, open: @open_experiments(viewer.site), recorded, barred }
+}
+
+fn State.has_won(self, site: Str, id: VariantId) -> Bool {
+  @experiments.read((site, id.experiment), it => it.status == :promoted(id.variant)) == true
 }
 
 // ## Incompatibilities
@@ -180,7 +187,7 @@ pub fn State.add_incompatibility(edit self, viewer: Viewer, id: Str, take record
 
   @recorded.insert((viewer.site, id), record)
   var board = @board(viewer)
-  board.separate()
+  board.obey_records()
   @put_experiments(viewer, board.open)
 }
 

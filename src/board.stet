@@ -3,12 +3,20 @@ import error
 import json { Json }
 import ./audience
 import ./collisions { Incompatibility, Survey, VariantClash }
-import ./experiment { Experiment }
+import ./edits
+import ./experiment { Experiment, Plan }
 import ./faults
-import ./pages { Pages, Routes }
+import ./pages { Name, Pages, Routes }
 import ./refusals
 
-pub data Board { pages: Pages, open: Map<Text, Experiment>, recorded: List<Incompatibility> }
+pub data Board {
+  pages: Pages,
+  open: Map<Text, Experiment>,
+  recorded: List<Incompatibility>,
+
+  // The experiments that are recorded as incompatible with a winner, which every visitor sees.
+  barred: Set<Text>,
+}
 
 // `must_exclude` is true if the audiences overlap, so that one visitor could match both.
 pub data Collision is Json {
@@ -46,6 +54,14 @@ fn Board.lists(self, id: Str, other: Str) -> Bool {
   @open.get(id) is some(experiment) and experiment.excludes.has(other)
 }
 
+fn Board.check_can_show(self, id: Str, plan: Plan) {
+  if plan.problem(@pages, Routes(@pages)) is some(problem) { fail refusals.does_not_apply(problem) }
+
+  if @barred.has(id) {
+    fail error.conflict("it's recorded as incompatible with a winner", code: "incompatible")
+  }
+}
+
 // Starts a draft or resumes a paused experiment, and changes no other. `accepted` has to name each
 // live experiment that it must exclude, so that nobody loses traffic to one they didn't know of.
 pub fn Board.launch(edit self, id: Str, accepted: [Text]) {
@@ -54,10 +70,7 @@ pub fn Board.launch(edit self, id: Str, accepted: [Text]) {
   }
 
   var launched = copy @open.get(id) else panic("it has just been found")
-  if launched.plan.problem(@pages, Routes(@pages)) is some(problem) {
-    fail refusals.does_not_apply(problem)
-  }
-
+  @check_can_show(id, launched.plan)
   launched.excludes.retain(other => @open.has(other))
   for other in accepted {
     error.check(other != id and @open.has(other), "exclude can only name other open experiments")
@@ -97,8 +110,7 @@ pub fn Board.replace_pages(edit self, take pages: Pages) -> List<Text> {
     reason = experiment.plan.problem(pages, routes)
       else experiment.plan.overtaken(@pages, pages)
       else continue
-    if experiment.status is :running { paused.push(id) }
-    experiment.halt(reason)
+    if experiment.halt(reason) { paused.push(id) }
   }
 
   @pages = pages
@@ -106,9 +118,47 @@ pub fn Board.replace_pages(edit self, take pages: Pages) -> List<Text> {
   paused
 }
 
+// Makes a variant permanent, which ends its experiment. Returns the experiments that it paused.
+pub fn Board.promote(edit self, id: Str, name: Name) -> List<Text> {
+  if not @is_live(id) { fail refusals.wrong_status("it isn't running or paused") }
+
+  var won = copy @open.get(id) else panic("it's live")
+  @check_can_show(id, won.plan)
+  winner = error.found(won.plan.variant(name))
+  var pages = copy @pages
+  edits.apply(winner.edits, edit pages) catch _ { panic("every variant has just been applied") }
+
+  // Everyone will see the winner, so there's nobody left for an experiment that clashes with it,
+  // whatever its audience.
+  survey = Survey(@pages, @open, @recorded)
+  var paused = List<Text>()
+  for other, edit experiment in @open {
+    if other == id { continue }
+
+    clashes = survey.clashes(id, other)
+    clash = clashes.first_where(it => it.variant == name) else continue
+    if experiment.halt("it clashes with the winner of {id}: {clash.reason}") { paused.push(other) }
+  }
+
+  won.status = :promoted(name)
+  @open[id] = won
+  paused + @replace_pages(pages)
+}
+
+// Brings the experiments into line with a new record.
+pub fn Board.obey_records(edit self) {
+  for id, edit experiment in @open {
+    if @barred.has(id) {
+      _ = experiment.halt("it's recorded as incompatible with a winner")
+    }
+  }
+
+  @separate()
+}
+
 // Keeps apart the live experiments that have come to collide, as a new link or a record can make
 // them. An exclusion is never lifted, since that would mix the two experiments' visitors.
-pub fn Board.separate(edit self) {
+fn Board.separate(edit self) {
   survey = Survey(@pages, @open, @recorded)
   live = @open.keys().filter(id => @is_live(id))
   for at, id in live {

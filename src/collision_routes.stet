@@ -7,6 +7,7 @@ import server/verbs { Verbs }
 import ./board { Collision }
 import ./collisions { Incompatibility, VariantId }
 import ./pages { Name, Title }
+import ./refusals
 import ./state { database }
 
 pub fn add_routes(edit router: http.Router<Text>) {
@@ -58,6 +59,10 @@ fn record(caller: SignedIn<Text>, request: Request, site: Str, new: NewRecord) -
     error.check(first.experiment != second.experiment, "name two different experiments")
     for named in [first, second] {
       _ = error.found(state.experiment(viewer, named.experiment).plan.variant(named.variant))
+    }
+
+    if [first, second].all(it => not state.experiment(viewer, it.experiment).status.is_open()) {
+      fail refusals.wrong_status("both experiments have ended")
     }
 
     (id, stored) = (tx.new_id(), Incompatibility { first, second, reason: new.reason })

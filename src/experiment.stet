@@ -23,8 +23,8 @@ pub data Plan { name: Title, audience: Audience = Map(), variants: Variants }
 pub Variant is Json
 pub Plan is Json
 
-// `paused` has the reason.
-pub type Status = draft | running | paused(Text) | ended
+// `paused` has the reason, and `promoted` has the variant that was made permanent.
+pub type Status = draft | running | paused(Text) | ended | promoted(Name)
 
 // A live experiment has visitors.
 pub fn Status.is_live(self) -> Bool { self is :running | :paused(_) }
@@ -47,10 +47,12 @@ pub data Experiment {
   excludes: List<Text> = [],
 }
 
-// Pauses a live experiment that no longer does what its client approved.
-pub fn Experiment.halt(edit self, reason: Str) {
-  @status = :paused(reason)
+// For an experiment that no longer does what its client approved. Returns true if it was running.
+pub fn Experiment.halt(edit self, reason: Str) -> Bool {
+  was_running = @status is :running
+  if @status.is_live() { @status = :paused(reason) }
   @approval = none
+  was_running
 }
 
 // The pages as a visitor would see them with only this variant. Fails if an edit doesn't apply, or

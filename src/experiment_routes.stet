@@ -17,12 +17,13 @@ pub fn add_routes(edit router: http.Router<Text>) {
   router.write("DELETE /sites/:site/experiments/:id", delete)
 }
 
-data Summary is Json { id: Text, name: Text, status: Text, paused_because: Text? }
+data Summary is Json { id: Text, name: Text, status: Text, paused_because: Text?, winner: Text? }
 
 fn summarize(id: Str, experiment: Experiment) -> Summary {
   Experiment { plan, status, .. } = experiment
   paused_because = if status is :paused(reason) { some(reason) } else { none }
-  Summary { id, name: plan.name, status: status.name, paused_because }
+  winner = if status is :promoted(name) { some(name) } else { none }
+  Summary { id, name: plan.name, status: status.name, paused_because, winner }
 }
 
 fn check_fits(state: State, viewer: Viewer, plan: Plan) {

@@ -2,6 +2,8 @@
 import json { Json }
 import server/http { Request, Response, SignedIn }
 import server/verbs { Verbs }
+import ./page_routes { Published }
+import ./pages { Name }
 import ./refusals
 import ./state { database }
 
@@ -9,6 +11,7 @@ pub fn add_routes(edit router: http.Router<Text>) {
   router.write("POST /sites/:site/experiments/:id/launch", launch)
   router.write("POST /sites/:site/experiments/:id/pause", pause)
   router.write("POST /sites/:site/experiments/:id/end", end)
+  router.write("POST /sites/:site/experiments/:id/promote", promote)
 }
 
 // `exclude` accepts the exclusions that were proposed, and may name other experiments too.
@@ -51,5 +54,28 @@ fn end(caller: SignedIn<Text>, request: Request, site: Str, id: Str) -> Response
     state.put_experiment(viewer, id, found)
     tx.allow_when_full()
     http.empty(204)
+  })
+}
+
+data Winner is Json { variant: Name }
+
+fn promote(
+  caller: SignedIn<Text>,
+  request: Request,
+  site: Str,
+  id: Str,
+  winner: Winner,
+) -> Response {
+  database.write(request, caller, (state, tx) => {
+    viewer = state.writer(tx, site, :market)
+    found = state.experiment(viewer, id)
+    var board = state.board(viewer)
+    paused = board.promote(id, winner.variant)
+
+    // Nobody is seeing a paused experiment, so it needs what a launch would.
+    if found.status is not :running { state.check_approved(viewer, found) }
+
+    revision = state.put_board(viewer, board)
+    http.json_of(200, Published { revision, paused })
   })
 }

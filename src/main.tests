@@ -6,7 +6,8 @@ import server/request_search
 import server/scenarios { Reply, TestClient, anonymous, as_user, kill, power_loss, start }
 import ./experiment { Plan }
 import ./samples {
-  add, no_trial_button, parse, plan_of, red_headline, remove, set_offers, shop_json, trial_headline,
+  add, no_trial_button, parse, plan_of, red_headline, remove, set_field, set_offers, shop_json,
+  trial_headline,
 }
 
 fn with_server(scene: fn()) { scenarios.run(main, scene) }
@@ -488,6 +489,96 @@ test "a key only fetches editions, and only until it's revoked" with scenarios {
   })
 }
 
+// ## Winners
+
+fn Shop.promote(self, id: Str, variant: Str = "test") -> Reply {
+  @marketer.post("{@at(id)}/promote", json.object().put("variant", variant).finish())
+}
+
+test "a winner reaches everyone, and pauses just what no longer applies" with scenarios {
+  with_server(() => {
+    shop = open_shop()
+    (server, headline) = (shop.server(), shop.run(for_country(trial_headline(), "US")))
+    button = shop.run(for_country(no_trial_button(), "DE"))
+    wording = shop.run(plan_of([set_field("home/headline", "text", "Hello")]), [headline])
+    blog = shop.run(plan_of([remove("blog/post")]))
+    first = List.filled_by(10, visitor => variants_in(visit(server, visitor, "DE")))
+
+    expect shop.promote(headline, "unknown").status() == 404
+    expect shop.promote(headline).json_at("paused") == json.encode([button, wording])
+    expect shop.show(headline).text_at("winner") == "test"
+    for visitor in 0..10 {
+      edition = visit(server, visitor, "DE")
+      expect edition.contains("Try it free") and edition.int_at("pages.pricing.blocks.size") == 2
+      expect variants_in(edition).keys() == [blog]
+      expect variants_in(edition).get(blog) == first[visitor].get(blog)
+    }
+
+    expect shop.promote(headline).text_at("error") == "wrong_status"
+    expect shop.launch(button).text_at("error") == "does_not_apply"
+    expect shop.promote(button).text_at("error") == "does_not_apply"
+    expect shop.promote(wording).text_at("error") == "not_approved"
+    shop.approve(wording)
+    expect shop.launch(wording).status() == 204
+  })
+}
+
+test "a winning control changes no page, and frees its visitors" with scenarios {
+  with_server(() => {
+    shop = open_shop()
+    (server, headline) = (shop.server(), shop.run(trial_headline()))
+    before = shop.pages().json_at("pages")
+    _ = visit(server, 0)
+    button = shop.run(no_trial_button(), [headline])
+    expect shop.promote(headline, "control").int_at("paused.size") == 0
+    expect shop.pages().json_at("pages") == before
+    expect variants_in(visit(server, 0)).keys() == [button]
+  })
+}
+
+test "a draft that clashes with a winner has to be approved again" with scenarios {
+  with_server(() => {
+    shop = open_shop()
+    banner = shop.run(plan_of([add("home/banner", "", `{"states":{"trial":"14 days"}}`)]))
+    button = shop.approved_draft(no_trial_button())
+    expect shop.promote(banner).int_at("paused.size") == 0
+    expect shop.status(button) == "draft" and shop.launch(button).text_at("error") == "not_approved"
+  })
+}
+
+test "what's recorded as incompatible with a winner can't run" with scenarios {
+  with_server(() => {
+    shop = open_shop()
+    (red, button) = (shop.run(red_headline()), shop.run(no_trial_button()))
+    is_recorded_first = each(true, false)
+    if not is_recorded_first { _ = shop.promote(red) }
+    record = shop.record(red, button).text_at("id")
+    if is_recorded_first { _ = shop.promote(red) }
+
+    expect shop.status(button) == "paused"
+    shop.approve(button)
+    expect shop.launch(button).text_at("error") == "incompatible"
+    expect shop.promote(button).text_at("error") == "incompatible"
+    _ = shop.marketer.delete("{shop.path}/incompatibilities/{record}")
+    expect shop.promote(button).status() == 200
+    expect shop.record(red, button).text_at("error") == "wrong_status"
+  })
+}
+
+test "whatever fails, a winner and the pauses that it causes are saved together" with scenarios {
+  with_server(() => {
+    shop = open_shop()
+    headline = shop.run(trial_headline())
+    button = shop.run(no_trial_button(), [headline])
+    _ = simulate(() => tasks.map_index(2, i => shop.promote([headline, button][i])))
+
+    (pages, statuses) = (shop.pages(), [shop.status(headline), shop.status(button)])
+    expect statuses == ["running", "running"] or statuses.sorted() == ["paused", "promoted"]
+    expect pages.contains("Try it free") == (statuses[0] == "promoted")
+    expect (pages.int_at("pages.pricing.blocks.size") == 1) == (statuses[1] == "promoted")
+  })
+}
+
 // ## Every route
 
 // The next two tests find each route by themselves, and copy the requests that are sent here.
@@ -507,6 +598,9 @@ fn set_up_customer(name: Str) -> Customer {
   expect shop.act(red, "pause").status() == 204
   expect shop.launch(red, [rival]).status() == 204
   _ = shop.draft(Plan { ..red_headline(), name: "{name} spare" })
+  expect shop.promote(shop.run(Plan { ..plan_of([remove("blog/post")]), name: "{name} blog" }))
+      .status()
+    == 200
   server = shop.server()
   expect visit(server, 0).status() == 200
   Customer {

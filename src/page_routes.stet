@@ -21,7 +21,7 @@ fn show(caller: SignedIn<Text>, request: Request, site: Str) -> Version {
   Version { revision: content.revision, pages: content.pages }
 }
 
-data Published is Json { revision: Int, paused: List<Text> }
+pub data Published is Json { revision: Int, paused: List<Text> }
 
 // The caller sends the revision that they began from, so they can't undo a change they haven't
 // seen.

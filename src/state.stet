@@ -11,7 +11,7 @@ import server/store
 import ./assignment { Assignments }
 import ./audience { Attributes }
 import ./board { Board }
-import ./collisions { Incompatibility }
+import ./collisions { Incompatibility, VariantId }
 import ./edition { Edition }
 import ./experiment { Experiment }
 import ./pages { Pages, Title }
