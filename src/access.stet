@@ -100,7 +100,7 @@ fn State.content_of(self, site: Str) -> Content {
 // Saves new pages along with their effect on the experiments, and returns their revision.
 pub fn State.put_board(edit self, viewer: Viewer, board: Board) -> Int {
   revision = @content(viewer).revision + 1
-  @contents.put(viewer.site, Content { revision, pages: board.pages })
+  @contents.put(viewer.site, Content { revision, pages: board.base.pages })
   @put_experiments(viewer, board.open)
   revision
 }
@@ -167,7 +167,12 @@ pub fn State.board(self, viewer: Viewer) -> Board {
     if @has_won(viewer.site, second) { barred.add(first.experiment) }
   }
 
-  Board { pages: @content(viewer).pages, open: @open_experiments(viewer.site), recorded, barred }
+  Board {
+    base: Base(@content(viewer).pages),
+    open: @open_experiments(viewer.site),
+    recorded,
+    barred,
+  }
 }
 
 fn State.has_won(self, site: Str, id: VariantId) -> Bool {

@@ -4,8 +4,9 @@ import format
 import json { Json }
 import server/http { Request, Response, SignedIn }
 import server/verbs { Verbs }
+import ./base { Base }
 import ./experiment { Approval, Plan }
-import ./pages { Pages, Routes }
+import ./pages { Pages }
 import ./preview { Preview }
 import ./refusals
 import ./state { database }
@@ -15,9 +16,10 @@ pub fn add_routes(edit router: http.Router<Text>) {
   router.write("POST /sites/:site/experiments/:id/approve", approve)
 }
 
-fn preview_of(plan: Plan, base: Pages) -> Preview {
-  if plan.problem(base, Routes(base)) is some(problem) { fail refusals.does_not_apply(problem) }
-  preview.of(plan, base) catch _ { panic("every variant has just been applied") }
+fn preview_of(plan: Plan, take pages: Pages) -> Preview {
+  base = Base(pages)
+  if plan.problem(base) is some(problem) { fail refusals.does_not_apply(problem) }
+  preview.of(plan, base.pages) catch _ { panic("every variant has just been applied") }
 }
 
 data Shown is Json { fingerprint: Text, is_approved: Bool, preview: format.Flat<Preview> }

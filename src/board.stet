@@ -2,15 +2,16 @@
 import error
 import json { Json }
 import ./audience
+import ./base { Base }
 import ./collisions { Incompatibility, Survey, VariantClash }
 import ./edits
 import ./experiment { Experiment, Plan }
 import ./faults
-import ./pages { Name, Pages, Routes }
+import ./pages { Name, Pages }
 import ./refusals
 
 pub data Board {
-  pages: Pages,
+  base: Base,
   open: Map<Text, Experiment>,
   recorded: List<Incompatibility>,
 
@@ -30,7 +31,7 @@ pub data Collision is Json {
 // The other open experiments that this one collides with.
 pub fn Board.collisions(self, id: Str) -> List<Collision> {
   mine = @open.get(id) else return []
-  survey = Survey(@pages, @open, @recorded)
+  survey = Survey(@base, @open, @recorded)
   @open.filter_map((other_id, other) => {
     if other_id == id { return none }
     clashes = survey.clashes(id, other_id)
@@ -55,7 +56,7 @@ fn Board.lists(self, id: Str, other: Str) -> Bool {
 }
 
 fn Board.check_can_show(self, id: Str, plan: Plan) {
-  if plan.problem(@pages, Routes(@pages)) is some(problem) { fail refusals.does_not_apply(problem) }
+  if plan.problem(@base) is some(problem) { fail refusals.does_not_apply(problem) }
 
   if @barred.has(id) {
     fail error.conflict("it's recorded as incompatible with a winner", code: "incompatible")
@@ -102,18 +103,18 @@ pub fn Board.launch(edit self, id: Str, accepted: [Text]) {
 pub fn Board.replace_pages(edit self, take pages: Pages) -> List<Text> {
   faults.check_site(pages) catch fault { fail refusals.of_fault(fault) }
 
-  routes = Routes(pages)
+  next = Base(pages)
   var paused = List<Text>()
   for id, edit experiment in @open {
     if not experiment.status.is_live() { continue }
 
-    reason = experiment.plan.problem(pages, routes)
-      else experiment.plan.overtaken(@pages, pages)
+    reason = experiment.plan.problem(next)
+      else experiment.plan.overtaken(@base.pages, next.pages)
       else continue
     if experiment.halt(reason) { paused.push(id) }
   }
 
-  @pages = pages
+  @base = next
   @separate()
   paused
 }
@@ -125,12 +126,12 @@ pub fn Board.promote(edit self, id: Str, name: Name) -> List<Text> {
   var won = copy @open.get(id) else panic("it's live")
   @check_can_show(id, won.plan)
   winner = error.found(won.plan.variant(name))
-  var pages = copy @pages
+  var pages = copy @base.pages
   edits.apply(winner.edits, edit pages) catch _ { panic("every variant has just been applied") }
 
   // Everyone will see the winner, so there's nobody left for an experiment that clashes with it,
   // whatever its audience.
-  survey = Survey(@pages, @open, @recorded)
+  survey = Survey(@base, @open, @recorded)
   var paused = List<Text>()
   for other, edit experiment in @open {
     if other == id { continue }
@@ -153,20 +154,30 @@ pub fn Board.obey_records(edit self) {
     }
   }
 
-  @separate()
+  for Incompatibility { first, second, .. } in copy @recorded {
+    if @is_live(first.experiment) and @is_live(second.experiment) {
+      @exclude(first.experiment, second.experiment)
+    }
+  }
 }
 
-// Keeps apart the live experiments that have come to collide, as a new link or a record can make
-// them. An exclusion is never lifted, since that would mix the two experiments' visitors.
+// Keeps apart the live experiments that have come to collide, as a new link can make them.
 fn Board.separate(edit self) {
-  survey = Survey(@pages, @open, @recorded)
+  survey = Survey(@base, @open, @recorded)
   live = @open.keys().filter(id => @is_live(id))
   for at, id in live {
     for other in live[..at] {
-      if @keeps_apart(id, other) or survey.clashes(id, other).is_empty() { continue }
-
-      edit experiment = @open.get(id) else panic("the ids came from this map")
-      experiment.excludes.push(other)
+      if not @keeps_apart(id, other) and not survey.clashes(id, other).is_empty() {
+        @exclude(id, other)
+      }
     }
   }
+}
+
+// An exclusion is never lifted, since that would mix the two experiments' visitors.
+fn Board.exclude(edit self, id: Str, other: Str) {
+  if @keeps_apart(id, other) { return }
+
+  edit experiment = @open.get(id) else panic("only open experiments are kept apart")
+  experiment.excludes.push(other)
 }

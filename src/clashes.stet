@@ -4,40 +4,43 @@
 // together if each two do. That's why taking an offer off one block clashes with whatever mentions
 // that offer on the route, even if another block still states it: a third variant may remove that.
 import json { Json }
-import ./edits { Target }
-import ./experiment { Variant }
-import ./faults { Fault, Place }
-import ./pages { Offers, Pages, Routes }
+import ./base { Base, Effect }
+import ./edits { Edit, Target }
+import ./faults { Fault, Offering, Place }
+import ./pages { Spot }
 
 type Stance = states(Text) | requires | withdraws
 
-data Mention { place: Place, stance: Stance }
+// The blocks where a variant takes one stance on an offer. `spot` is all of their pages together.
+data Mention { stance: Stance, spot: Spot, blocks: List<(Place, Spot)> }
 
 // All that a variant writes, and what it does with each offer.
 pub type Footprint { targets: List<Target> = [], mentions: Map<Text, List<Mention>> = Map() }
 
 // A variant states and requires whatever the blocks that it edits do, once it has edited them.
-pub fn footprint(variant: Variant, base: Pages, routes: Routes) -> Footprint fails Fault {
-  edited = variant.applied_to(base, routes)
-  var found = Footprint { targets: variant.edits.flat_map(change => change.targets()) }
-  for change in variant.edits {
-    place = change.place()
-    (was, now) = (offers_at(base, place), offers_at(edited, place))
-    for offer, terms in now.states { found.mention(offer, place, :states(terms)) }
-    for offer in now.requires { found.mention(offer, place, :requires) }
+pub fn footprint(changes: [Edit], base: Base) -> Footprint fails Fault {
+  effects = base.try_edits(changes)
+  var found = Footprint { targets: changes.flat_map(change => change.targets()) }
+  var withdrawn = Map<Text, Spot>()
+  for _, Effect { was, now } in effects {
+    for offer, terms in now.offers.states { found.mention(offer, now, :states(terms)) }
+    for offer in now.offers.requires { found.mention(offer, now, :requires) }
     for offer, _ in was.states {
-      if not now.states.has(offer) { found.mention(offer, place, :withdraws) }
+      if now.offers.states.has(offer) { continue }
+
+      found.mention(offer, now, :withdraws)
+      withdrawn[offer] = now.spot.union(withdrawn.get(offer) else now.spot)
     }
   }
 
   // A block that needed a withdrawn offer now leans on the other blocks that state it, so the
   // variant takes on that block's requirement.
-  for name, page in edited {
-    for block in page.blocks {
-      for offer in block.offers.requires {
-        if found.withdraws_near(offer, name, routes) {
-          found.mention(offer, Place { page: name, block: block.id }, :requires)
-        }
+  for block in base.offerings {
+    for offer in block.offers.requires {
+      if withdrawn.get(offer) is some(spot)
+          and spot.joins(block.spot)
+          and not effects.has(block.place) {
+        found.mention(offer, block, :requires)
       }
     }
   }
@@ -45,22 +48,17 @@ pub fn footprint(variant: Variant, base: Pages, routes: Routes) -> Footprint fai
   found
 }
 
-// A block that isn't there has none.
-fn offers_at(pages: Pages, place: Place) -> Offers {
-  edits.block_at(pages, place)?.offers else Offers {}
-}
-
-// Only a mention's page decides what it clashes with, so one of a kind for each page is enough.
-fn Footprint.mention(edit self, offer: Str, place: Place, stance: Stance) {
+fn Footprint.mention(edit self, offer: Str, block: Offering, stance: Stance) {
   edit known = @mentions.get_or_insert(offer, [])
-  if not known.any(it => it.place.page == place.page and it.stance == stance) {
-    known.push(Mention { place, stance })
-  }
-}
+  edit alike = known.first_where(it => it.stance == stance) else return known.push(Mention {
+    stance,
+    spot: block.spot,
+    blocks: [(block.place, block.spot)],
+  })
 
-fn Footprint.withdraws_near(self, offer: Str, page: Str, routes: Routes) -> Bool {
-  @mentions.get(offer) is some(known)
-    and known.any(it => it.stance is :withdraws and routes.join(it.place.page, page))
+  // One block of each page is enough to explain a clash.
+  if (alike.spot.page & block.spot.page) == 0 { alike.blocks.push((block.place, block.spot)) }
+  alike.spot = alike.spot.union(block.spot)
 }
 
 pub type Kind = overwrite | contradicted_offer | withdrawn_offer | recorded
@@ -69,7 +67,7 @@ pub Kind is Json
 pub data Clash { kind: Kind, reason: Text }
 
 // Returns the first reason that the two variants can't be shown together.
-pub fn between(a: Footprint, b: Footprint, routes: Routes) -> Clash? {
+pub fn between(a: Footprint, b: Footprint) -> Clash? {
   for mine in a.targets {
     if b.targets.any(theirs => mine.overlaps(theirs)) {
       return Clash { kind: :overwrite, reason: "both change {mine.text()}" }
@@ -80,9 +78,12 @@ pub fn between(a: Footprint, b: Footprint, routes: Routes) -> Clash? {
     others = b.mentions.get(offer) else continue
     for mine in mentions {
       for theirs in others {
-        kind = opposition(mine.stance, theirs.stance) else continue
-        if routes.join(mine.place.page, theirs.place.page) {
-          return Clash { kind, reason: "{mine.text(offer)}, but {theirs.text(offer)}" }
+        if mine.spot.joins(theirs.spot) and opposition(mine.stance, theirs.stance) is some(kind) {
+          (here, there) = mine.meeting(theirs)
+          return Clash {
+            kind,
+            reason: "{here.text()} {mine.stance.text(offer)}, but {there.text()} {theirs.stance.text(offer)}",
+          }
         }
       }
     }
@@ -99,10 +100,17 @@ fn opposition(a: Stance, b: Stance) -> Kind? {
   }
 }
 
-fn Mention.text(self, offer: Str) -> Text {
-  match @stance {
-    :states(terms) => "{@place.text()} states {offer} as '{terms}'"
-    :requires => "{@place.text()} requires {offer}"
-    :withdraws => "{@place.text()} no longer offers {offer}"
+// A block of each that's on one route with the other.
+fn Mention.meeting(self, other: Mention) -> (Place, Place) {
+  (here, spot) = @blocks.first_where(((_, it)) => it.joins(other.spot)) else panic("they join")
+  (there, _) = other.blocks.first_where(((_, it)) => it.joins(spot)) else panic("they join")
+  (here, there)
+}
+
+fn Stance.text(self, offer: Str) -> Text {
+  match self {
+    :states(terms) => "states {offer} as '{terms}'"
+    :requires => "requires {offer}"
+    :withdraws => "no longer offers {offer}"
   }
 }

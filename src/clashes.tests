@@ -1,13 +1,12 @@
 import random
-import ./edits { Edit }
+import ./experiment { Variant }
+import ./pages { Pages }
+import ./random_sites { is_sound, random_site, random_variant }
 import ./samples { add, parse, remove, set_field, set_offers, shop_pages }
 
-fn footprint_of(edits: [Edit], base: Pages) -> Footprint {
-  footprint(Variant { name: "test", edits: copy edits }, base, Routes(base))
-}
-
-fn clash(a: [Edit], b: [Edit], base: Pages = shop_pages()) -> Clash? {
-  between(footprint_of(a, base), footprint_of(b, base), Routes(base))
+fn clash(a: [Edit], b: [Edit], pages: Pages = shop_pages()) -> Clash? {
+  base = Base(pages)
+  between(footprint(a, base), footprint(b, base))
 }
 
 const needs_trial = `{"requires":["trial"]}`
@@ -57,52 +56,6 @@ test "two variants can't each remove one of the buttons that a permanent headlin
 
 // ## Any number of variants fit together if each two do
 
-fn pick(edit rng: random.Rng, choices: [Str]) -> Text { choices[rng.below(choices.size)] }
-
-// There are few pages, blocks and offers, so that edits often meet.
-fn random_edit(edit rng: random.Rng) -> Edit {
-  place = "{pick(edit rng, ["p", "q", "r"])}/{pick(edit rng, ["a", "b", "c"])}"
-  offers = pick(edit rng, [
-    `{}`,
-    needs_trial,
-    two_weeks,
-    two_weeks,
-    `{"states":{"trial":"30 days"}}`,
-    `{"states":{"trial":"14 days"},"requires":["trial"]}`,
-  ])
-
-  match rng.below(4) {
-    0 => set_field(place, pick(edit rng, ["text", "color"]), "{rng.below(1000)}")
-    1 => set_offers(place, offers)
-    2 => add(place, pick(edit rng, ["", "a", "b", "c"]), offers)
-    else => remove(place)
-  }
-}
-
-// Returns none if the edits that it drew don't fit the pages.
-fn random_variant(edit rng: random.Rng, base: Pages) -> Variant? {
-  var variant = Variant { name: "test" }
-  for _ in 0..=rng.below(3) { variant.edits.push(random_edit(edit rng)) }
-  _ = variant.applied_to(base, Routes(base)) catch _ { return none }
-  variant
-}
-
-fn random_site(edit rng: random.Rng) -> Pages {
-  var site = Pages()
-  for name in ["p", "q", "r"] {
-    links = pick(edit rng, [`[]`, `["p"]`, `["q"]`, `["r"]`, `["q","r"]`])
-    site[name] =
-      parse(`{"blocks":[{"id":"a","kind":"text"},{"id":"b","kind":"text"}],"links":` + links + "}")
-  }
-
-  for _ in 0..20 {
-    variant = random_variant(edit rng, site) else continue
-    edits.apply(variant.edits, edit site)
-  }
-
-  site
-}
-
 test "variants that don't clash all apply, in either order, and leave the offers sound" (
   seed: u64,
 ) {
@@ -118,7 +71,7 @@ test "variants that don't clash all apply, in either order, and leave the offers
     var forward = copy base, backward = copy base
     for variant in chosen {
       edits.apply(variant.edits, edit forward)
-      faults.check_site(forward)
+      expect is_sound(forward)
     }
 
     for variant in reverse chosen { edits.apply(variant.edits, edit backward) }

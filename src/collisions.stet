@@ -1,9 +1,10 @@
 // Finds the experiments that collide, because a variant of one is incompatible with a variant of
 // the other.
 import json { Json }
+import ./base { Base }
 import ./clashes { Footprint, Kind }
 import ./experiment { Experiment }
-import ./pages { Name, Pages, Routes, Title }
+import ./pages { Name, Title }
 
 pub data VariantId { experiment: Text, variant: Name }
 
@@ -16,24 +17,21 @@ pub fn Incompatibility.names(self, experiment: Str) -> Bool {
 
 // What a site's experiments would do to its pages as they are now.
 pub type Survey {
-  routes: Routes,
   footprints: Map<Text, Map<Name, Footprint>>,  // by experiment and variant
   recorded: List<Incompatibility>,
 }
 
 // A variant that doesn't apply has no footprint. It can't run, and is compared when it's launched.
 pub fn Survey.new(
-  base: Pages,
+  base: Base,
   experiments: Map<Text, Experiment>,
   recorded: [Incompatibility],
 ) -> Survey {
-  var survey = Survey { routes: Routes(base), footprints: Map(), recorded: copy recorded }
+  var survey = Survey { footprints: Map(), recorded: copy recorded }
   for id, experiment in experiments {
     var by_variant = Map<Name, Footprint>()
     for variant in experiment.plan.variants {
-      by_variant[variant.name] = clashes.footprint(variant, base, survey.routes) catch _ {
-        continue
-      }
+      by_variant[variant.name] = clashes.footprint(variant.edits, base) catch _ { continue }
     }
 
     survey.footprints[id] = by_variant
@@ -62,7 +60,7 @@ pub fn Survey.clashes(self, id: Str, other: Str) -> List<VariantClash> {
 
   for variant, mine in @footprints_of(id) {
     for other_variant, theirs in @footprints_of(other) {
-      clash = clashes.between(mine, theirs, @routes) else continue
+      clash = clashes.between(mine, theirs) else continue
       found.push(VariantClash { variant, other_variant, kind: clash.kind, reason: clash.reason })
     }
   }

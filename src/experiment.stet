@@ -1,9 +1,9 @@
 // An experiment: what its marketer planned, and how far it has got.
 import json { Json }
 import ./audience { Audience }
+import ./base { Base }
 import ./edits { Edit }
-import ./faults { Fault }
-import ./pages { Name, Pages, Routes, Title }
+import ./pages { Name, Pages, Title }
 
 pub type Weight = Int where 1 <= it <= 10_000
 
@@ -19,6 +19,7 @@ fn has_distinct_names(variants: [Variant]) -> Bool {
 }
 
 pub data Plan { name: Title, audience: Audience = Map(), variants: Variants }
+  where audience.size <= 20, "an audience can have 20 conditions"
 
 pub Variant is Json
 pub Plan is Json
@@ -55,15 +56,6 @@ pub fn Experiment.halt(edit self, reason: Str) -> Bool {
   was_running
 }
 
-// The pages as a visitor would see them with only this variant. Fails if an edit doesn't apply, or
-// if the offers wouldn't hold together.
-pub fn Variant.applied_to(self, base: Pages, routes: Routes) -> Pages fails Fault {
-  var edited = copy base
-  edits.apply(@edits, edit edited)
-  faults.check_offers(edited, routes)
-  edited
-}
-
 pub fn Plan.variant(self, name: Str) -> read Variant? {
   @variants.first_where(it => it.name == name)
 }
@@ -82,9 +74,9 @@ pub fn Plan.overtaken(self, was: Pages, now: Pages) -> Text? {
 }
 
 // Says why the first variant that doesn't fit these pages doesn't.
-pub fn Plan.problem(self, base: Pages, routes: Routes) -> Text? {
+pub fn Plan.problem(self, base: Base) -> Text? {
   for variant in @variants {
-    _ = variant.applied_to(base, routes) catch fault {
+    _ = base.try_edits(variant.edits) catch fault {
       return "in variant {variant.name}, {fault.text()}"
     }
   }

@@ -4,8 +4,8 @@ import format
 import json { Json }
 import server/http { Created, Reply, Request, Response, SignedIn }
 import server/verbs { Verbs }
+import ./base { Base }
 import ./experiment { Experiment, Plan }
-import ./pages { Routes }
 import ./refusals
 import ./state { database, State, Viewer }
 
@@ -27,8 +27,8 @@ fn summarize(id: Str, experiment: Experiment) -> Summary {
 }
 
 fn check_fits(state: State, viewer: Viewer, plan: Plan) {
-  base = state.content(viewer).pages
-  if plan.problem(base, Routes(base)) is some(problem) { fail refusals.does_not_apply(problem) }
+  base = Base(state.content(viewer).pages)
+  if plan.problem(base) is some(problem) { fail refusals.does_not_apply(problem) }
 }
 
 fn create(caller: SignedIn<Text>, request: Request, site: Str, plan: Plan) -> Response {

@@ -1,8 +1,8 @@
 // What can be wrong with a set of pages, or with an edit of them.
 import json { Json }
-import ./pages { Pages, Routes }
+import ./pages { Block, max_pages, Name, Offers, Pages, PageSet, Routes, Spot }
 
-pub data Place { page: Text, block: Text }
+pub data Place { page: Name, block: Text }
 
 pub type Fault =
   | too_large(Text)
@@ -29,8 +29,8 @@ pub fn Fault.text(self) -> Text {
   }
 }
 
-const max_pages = 100
 const max_blocks = 2_000
+const max_mentions = 2_000
 pub const max_bytes = 500_000
 
 // Fails with the first reason that these can't be a site's permanent pages.
@@ -55,37 +55,72 @@ pub fn check_site(pages: Pages) fails Fault {
 
   if blocks > max_blocks { fail Fault.too_large("{max_blocks} blocks") }
 
-  check_offers(pages, Routes(pages))
+  offerings = offerings_in(pages, Routes(pages))
+  if offerings.sum(it => it.offers.count()) > max_mentions {
+    fail Fault.too_large("{max_mentions} offers stated or required")
+  }
+
+  var all = List<read Offering>()
+  for offering in offerings { all.push(offering) }
+  check_offers(all)
 }
+
+// A block's offers, and where it is.
+pub data Offering { place: Place, offers: Offers, spot: Spot }
+
+// The blocks that state or require something.
+pub fn offerings_in(pages: Pages, routes: Routes) -> List<Offering> {
+  var found = List<Offering>()
+  for name, page in pages {
+    for Block { id, offers, .. } in page.blocks {
+      if offers.count() > 0 {
+        found.push(Offering {
+          place: Place { page: name, block: id },
+          offers,
+          spot: routes.spot(name),
+        })
+      }
+    }
+  }
+
+  found
+}
+
+// The pages that state one offer: at all, in more than one block, and with each of its terms.
+type Statements { once: PageSet = 0, twice: PageSet = 0, by_terms: Map<Text, PageSet> = Map() }
 
 // Fails unless, along every route, each offer has the same terms and each required one is stated.
-pub fn check_offers(pages: Pages, routes: Routes) fails Fault {
-  var statements = Map<Text, List<Statement>>()
-  for name, page in pages {
-    for block in page.blocks {
-      for offer, terms in block.offers.states {
-        edit earlier = statements.get_or_insert(offer, [])
-        place = Place { page: name, block: block.id }
-        if earlier.first_where(it => it.terms != terms and routes.join(it.place.page, name))
-            is some(other) {
-          fail Fault.contradicted_offer(offer, other.place, place)
-        }
+pub fn check_offers(blocks: [read Offering]) fails Fault {
+  var statements = Map<Text, Statements>()
+  for block in blocks {
+    for offer, terms in block.offers.states {
+      edit stated = statements.get_or_insert_by(offer, () => Statements {})
+      edit alike = stated.by_terms.get_or_insert(terms, 0)
+      if (stated.once & ~alike & block.spot.route) != 0 { fail contradiction(blocks, block, offer) }
 
-        earlier.push(Statement { place, terms })
-      }
+      alike |= block.spot.page
+      stated.twice |= stated.once & block.spot.page
+      stated.once |= block.spot.page
     }
   }
 
-  for name, page in pages {
-    for block in page.blocks {
-      for offer in block.offers.requires {
-        place = Place { page: name, block: block.id }
-        is_stated = statements.get(offer) is some(stated)
-          and stated.any(it => it.place != place and routes.join(it.place.page, name))
-        if not is_stated { fail Fault.missing_offer(offer, place) }
+  for block in blocks {
+    for offer in block.offers.requires {
+      stated = statements.get(offer) else fail Fault.missing_offer(offer, block.place)
+      own = if block.offers.states.has(offer) { block.spot.page & ~stated.twice } else { 0 }
+      if (stated.once & ~own & block.spot.route) == 0 {
+        fail Fault.missing_offer(offer, block.place)
       }
     }
   }
 }
 
-data Statement { place: Place, terms: Text }
+fn contradiction(blocks: [read Offering], block: Offering, offer: Str) -> Fault {
+  other = blocks.first_where(it => {
+    it.spot.joins(block.spot)
+      and it.offers.states.has(offer)
+      and it.offers.states.get(offer) != block.offers.states.get(offer)
+  }) else panic("an earlier block has other terms")
+
+  :contradicted_offer(offer, other.place, block.place)
+}

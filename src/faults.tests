@@ -1,4 +1,4 @@
-import ./pages { Block, Name, Offers, Page }
+import ./pages { Page }
 import ./samples { shop_pages }
 
 fn fault_of(pages: Pages) -> Text {
@@ -36,8 +36,19 @@ test "a route follows any number of links, even round a loop, but doesn't join t
   var pages = shop_pages()
   pages["blog"] = Page { blocks: [], links: ["blog", "checkout"] }
   routes = Routes(pages)
-  expect routes.join("home", "checkout") and routes.join("checkout", "home")
-  expect routes.join("blog", "checkout") and not routes.join("blog", "home")
+  (home, checkout, blog) = (routes.spot("home"), routes.spot("checkout"), routes.spot("blog"))
+  expect home.joins(checkout) and checkout.joins(home)
+  expect blog.joins(checkout) and not blog.joins(home)
+}
+
+test "a route can run through all 100 pages" {
+  var pages = Pages()
+  for i in 0..100 {
+    pages["p{i}"] = Page { blocks: [], links: if i == 0 { [] } else { ["p{i - 1}"] } }
+  }
+
+  routes = Routes(pages)
+  expect routes.spot("p0").joins(routes.spot("p99")) and routes.spot("p99").joins(routes.spot("p0"))
 }
 
 test "links lead to pages, and a page's blocks have different ids" {
@@ -58,6 +69,12 @@ test "a site's size is limited" {
   expect fault_of(pages) == ""
   pages["p0"] = Page { blocks: List.filled_by(21, j => Block { id: "b{j}", kind: "text" }) }
   expect fault_of(pages).ends_with("2000 blocks")
+  offers =
+    json.decode<Offers>(`{"states":{"a":"","b":"","c":"","d":"","e":"","f":"","g":"","h":""}}`)
+  many = Page { blocks: List.filled_by(251, j => Block { id: "b{j}", kind: "text", offers }) }
+  var crowded = Pages()
+  crowded["many"] = many
+  expect fault_of(crowded).ends_with("2000 offers stated or required")
   var fields = Map<Name, Text>()
   fields["text"] = "a".repeat(500_000)
   pages["p0"] = Page { blocks: [Block { id: "long", kind: "text", fields }] }

@@ -24,11 +24,16 @@ import ./state { database }
 fn add_routes(edit router: http.Router<Text>) {
   accounts.add_routes(edit router)
   site_routes.add_routes(edit router)
-  page_routes.add_routes(edit router)
-  experiment_routes.add_routes(edit router)
-  approval_routes.add_routes(edit router)
-  collision_routes.add_routes(edit router)
-  launch_routes.add_routes(edit router)
+
+  // These try variants on the pages, which takes a while on the largest site.
+  router.with(http.Options { cpu: 2s }, group => {
+    page_routes.add_routes(edit group)
+    experiment_routes.add_routes(edit group)
+    approval_routes.add_routes(edit group)
+    collision_routes.add_routes(edit group)
+    launch_routes.add_routes(edit group)
+  })
+
   edition_routes.add_routes(edit router)
   router.health("/healthz", () => true)
 }

@@ -16,6 +16,8 @@ pub type Terms = Text where it.size <= 200, "must have at most 200 bytes"
 pub data Offers { states: Map<Name, Terms> = Map(), requires: List<Name> = [] }
   where states.size + requires.size <= 8, "a block can state and require 8 offers in all"
 
+pub fn Offers.count(self) -> Int { @states.size + @requires.size }
+
 pub data Block { id: Name, kind: Name, fields: Map<Name, Text> = Map(), offers: Offers = Offers {} }
 
 // `links` names the pages that a visitor can go to next.
@@ -27,30 +29,56 @@ pub Page is Json
 
 pub type Pages = Map<Name, Page>
 
-// Says which pages a visitor can meet on one walk through the site.
-pub type Routes { reached: Map<Text, Set<Text>> }
+pub const max_pages = 100
 
-pub fn Routes.new(pages: Pages) -> Routes {
-  var reached = Map<Text, Set<Text>>()
-  for name, _ in pages { reached[name] = reached_from(pages, name) }
-  Routes { reached }
+// A set of a site's pages, with a bit for each.
+pub type PageSet = i128
+
+// A page, and the pages that share a route with it: itself, and those that links lead to or from.
+pub data Spot { page: PageSet, route: PageSet }
+
+pub fn Spot.joins(self, other: Spot) -> Bool { (@route & other.page) != 0 }
+
+// Several pages, which join whatever one of them does.
+pub fn Spot.union(self, other: Spot) -> Spot {
+  Spot { page: @page | other.page, route: @route | other.route }
 }
 
-fn reached_from(pages: Pages, start: Str) -> Set<Text> {
-  var reached = Set<Text>(), waiting: List<Text> = [start]
-  while waiting.pop() is some(name) {
-    page = pages.get(name) else continue
-    for link in page.links {
-      if reached.add(link) { waiting.push(link) }
+pub type Routes { spots: Map<Text, Spot> }
+
+pub fn Routes.new(pages: Pages) -> Routes {
+  require pages.size <= max_pages
+
+  names = pages.keys()
+  var bits = Map<Text, PageSet>(), reached = List<PageSet>()
+  for at, name in names { bits[name] = bit(at) }
+  for _, page in pages {
+    var next = bit(reached.size)
+    for link in page.links { next |= bits.get(link) else panic("links lead to pages") }
+    reached.push(next)
+  }
+
+  // This is Warshall's algorithm, which extends each page's links to all that they lead to.
+  for via in 0..reached.size {
+    onward = reached[via]
+    for edit ahead in reached {
+      if (ahead & bit(via)) != 0 { ahead |= onward }
     }
   }
 
-  reached
+  var spots = Map<Text, Spot>()
+  for at, name in names {
+    var route = reached[at]
+    for earlier, ahead in reached {
+      if (ahead & bit(at)) != 0 { route |= bit(earlier) }
+    }
+
+    spots[name] = Spot { page: bit(at), route }
+  }
+
+  Routes { spots }
 }
 
-fn Routes.leads(self, from: Str, to: Str) -> Bool {
-  @reached.get(from) is some(reached) and reached.has(to)
-}
+fn bit(position: Int) -> PageSet { i128(1) << position }
 
-// Whether the two are the same page, or links lead from either one to the other.
-pub fn Routes.join(self, a: Str, b: Str) -> Bool { a == b or @leads(a, b) or @leads(b, a) }
+pub fn Routes.spot(self, page: Str) -> Spot { @spots.get(page) else panic("it's one of the pages") }

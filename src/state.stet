@@ -10,6 +10,7 @@ import server/saved_state { Tx }
 import server/store
 import ./assignment { Assignments }
 import ./audience { Attributes }
+import ./base { Base }
 import ./board { Board }
 import ./collisions { Incompatibility, VariantId }
 import ./edition { Edition }

@@ -1,0 +1,140 @@
+#!/usr/bin/env python3
+"""Sends the largest site that the limits allow through each route of the built server."""
+import concurrent.futures
+import http.client
+import json
+import os
+import subprocess
+import time
+
+PAGES, BLOCKS_PER_PAGE, EXPERIMENTS, VARIANTS, EDITS, RECORDS = 100, 20, 40, 8, 100, 500
+slowest = {}
+
+
+def call(token, method, path, body=None):
+    connection = http.client.HTTPConnection("127.0.0.1", int(os.environ["PORT"]), timeout=60)
+    headers = {"content-type": "application/json"}
+    if token:
+        headers["authorization"] = "Bearer " + token
+    sent = None if body is None else json.dumps(body, separators=(",", ":"))
+    began = time.monotonic()
+    connection.request(method, path, sent, headers)
+    response = connection.getresponse()
+    text = response.read()
+    connection.close()
+    route = method + " " + "/".join(part for part in path.split("/") if len(part) < 20)
+    slowest[route] = max(slowest.get(route, 0), time.monotonic() - began)
+    assert response.status < 300, (route, response.status, text)
+    return json.loads(text) if text else None
+
+
+def offers(page, block, shape):
+    """Each page has 20 of the site's 2,000 offers, in a shape that takes long to check."""
+    names = ["abcdefgh", "abcdefgh", "abcd"][block] if block < 3 else ""
+    if shape == "own terms on each page":
+        return {"states": {name: str(page) for name in names}}
+    return {"states": {name: "x" for name in names[:4]}, "requires": list("abcd")[:len(names[4:])]}
+
+
+def pages(shape):
+    def links(page):
+        return [f"p{other}" for other in range(PAGES) if other != page and shape != "own terms on each page"]
+
+    return {
+        f"p{page}": {
+            "links": links(page),
+            "blocks": [
+                {"id": f"b{block}", "kind": "text", "fields": {"text": "words " * 20},
+                 "offers": offers(page, block, shape)}
+                for block in range(BLOCKS_PER_PAGE)
+            ],
+        }
+        for page in range(PAGES)
+    }
+
+
+def edit(number, index, shape):
+    if shape != "new offers":
+        return {"type": "set_field", "page": f"p{index}", "block": f"b{number % 2}",
+                "field": f"f{number}", "value": "a" * 500}
+    page, anchor = divmod(number * VARIANTS + index % VARIANTS, BLOCKS_PER_PAGE)
+    after = f"b{anchor}" if index < VARIANTS else f"n{number}-{index - VARIANTS}"
+    states = {f"o{index}-{offer}": "x" for offer in range(8)}
+    block = {"id": f"n{number}-{index}", "kind": "text", "offers": {"states": states}}
+    return {"type": "add_block", "page": f"p{page}", "after": after, "block": block}
+
+
+def plan(number, shape):
+    """No two plans clash, so no comparison ends early, and a visitor joins them all."""
+    variants = [
+        {"name": f"v{variant}",
+         "edits": [edit(number, index, shape) for index in range(variant, EDITS, VARIANTS)]}
+        for variant in range(VARIANTS)
+    ]
+    audience = {"country": {"none_of": [f"c{i}" for i in range(300)]}}
+    return {"name": f"Experiment {number}", "audience": audience, "variants": variants}
+
+
+def try_site(owner, client, shape, records):
+    site = "/sites/" + call(owner, "POST", "/sites", {"name": shape})["id"]
+    call(owner, "PUT", site + "/people/cy", {"role": "client"})
+    key = call(owner, "POST", site + "/keys", {"label": "web"})["key"]
+    call(owner, "PUT", site + "/pages", {"revision": 0, "pages": pages(shape)})
+
+    ids = []
+    for number in range(EXPERIMENTS):
+        ids.append(call(owner, "POST", site + "/experiments", plan(number, shape))["id"])
+        path = f"{site}/experiments/{ids[-1]}"
+        seen = call(client, "GET", path + "/preview")["fingerprint"]
+        call(client, "POST", path + "/approve", {"fingerprint": seen})
+        call(owner, "POST", path + "/launch", {})
+
+    assert call(owner, "GET", path + "/collisions") == {"collisions": []}
+    assert call(owner, "GET", path)["status"] == "running"
+    assert call(owner, "PUT", site + "/pages", {"revision": 1, "pages": pages(shape)})["paused"] == []
+
+    def visit(visitor):
+        return call(key, "POST", "/editions", {"visitor": f"v{visitor}"})["variants"]
+
+    with concurrent.futures.ThreadPoolExecutor(8) as pool:
+        first = list(pool.map(visit, range(50)))
+        assert all(len(variants) == EXPERIMENTS for variants in first)
+        assert list(pool.map(visit, range(50))) == first
+
+    for _ in range(records):
+        call(owner, "POST", site + "/incompatibilities", {
+            "experiment": ids[0], "variant": "v0", "other_experiment": ids[1],
+            "other_variant": "v0", "reason": "r" * 200,
+        })
+    assert len(call(owner, "GET", site + "/incompatibilities")["incompatibilities"]) == records
+    assert len(visit(0)) == EXPERIMENTS - 1
+
+    # The winner needs room, so this drops blocks that no plan edits.
+    smaller = pages(shape)
+    for page in range(PAGES // 2, PAGES):
+        del smaller[f"p{page}"]["blocks"][2:]
+    call(owner, "PUT", site + "/pages", {"revision": 2, "pages": smaller})
+    won = call(owner, "POST", f"{site}/experiments/{ids[0]}/promote", {"variant": "v0"})
+    assert won["paused"] == [ids[1]], won
+
+
+def main():
+    with open("server.log", "w") as log:
+        server = subprocess.Popen([os.environ["PROGRAM"]], stdout=subprocess.PIPE, stderr=log)
+    try:
+        assert server.stdout.readline(), "the server didn't start"
+        owner, client = (
+            call(None, "POST", "/join", {"name": name, "password": "a long password"})["token"]
+            for name in ["ann", "cy"]
+        )
+        try_site(owner, client, "one route", RECORDS)
+        try_site(owner, client, "own terms on each page", 1)
+        try_site(owner, client, "new offers", 1)
+    finally:
+        server.terminate()
+        server.wait()
+        for route, seconds in slowest.items():
+            print(f"{seconds * 1000:6.0f} ms  {route}")
+
+
+main()
