@@ -8,7 +8,7 @@ import ./samples { add, parse, remove, set_field, set_offers }
 const needs_trial = `{"requires":["trial"]}`
 const two_weeks = `{"states":{"trial":"14 days"}}`
 
-fn pick(edit rng: random.Rng, choices: [Str]) -> Text { choices[rng.below(choices.size)] }
+pub fn pick(edit rng: random.Rng, choices: [Str]) -> Text { choices[rng.below(choices.size)] }
 
 // There are few pages, blocks and offers, so that edits often meet.
 pub fn random_edit(edit rng: random.Rng) -> Edit {
