@@ -66,6 +66,23 @@ fn Board.check_can_show(self, id: Str, plan: Plan) {
 // Starts a draft or resumes a paused experiment, and changes no other. `accepted` has to name each
 // live experiment that it must exclude, so that nobody loses traffic to one they didn't know of.
 pub fn Board.launch(edit self, id: Str, accepted: [Text]) {
+  claim every other: Text {
+    if other != id { identical(@open.get(other), (old @open).get(other)) }
+  }
+
+  claim if succeeds {
+    @open.get(id) is some(launched)
+      and launched.status is :running
+      and launched.plan.problem(@base) is none
+      and every _, experiment in old @open { experiment.launch_number < launched.launch_number }
+  }
+
+  claim if succeeds {
+    every collision in (old self).collisions(id) {
+      if (old self).is_live(collision.experiment) { @keeps_apart(id, collision.experiment) }
+    }
+  }
+
   if @open.get(id) is not some(Experiment { status: :draft | :paused(_), .. }) {
     fail refusals.wrong_status("only a draft or a paused experiment can be launched")
   }
@@ -79,7 +96,12 @@ pub fn Board.launch(edit self, id: Str, accepted: [Text]) {
   }
 
   var unaccepted = List<Text>()
-  for Collision { experiment: other, must_exclude, .. } in @collisions(id) {
+  found = @collisions(id)
+  for at, Collision { experiment: other, must_exclude, .. } in found {
+    invariant every done in found[..at] {
+      if @is_live(done.experiment) { launched.excludes.has(done.experiment) }
+    }
+
     if not @is_live(other) { continue }
     if must_exclude and not accepted.has(other) and not @keeps_apart(id, other) {
       unaccepted.push(other)
@@ -98,9 +120,23 @@ pub fn Board.launch(edit self, id: Str, accepted: [Text]) {
   @open[id] = launched
 }
 
+spec fn still_applies(plan: Plan, was: Base, now: Base) -> Bool {
+  plan.problem(now) is none and plan.overtaken(was.pages, now.pages) is none
+}
+
 // Makes these the permanent pages. Returns the experiments that it paused, because their edits no
 // longer apply.
 pub fn Board.replace_pages(edit self, take pages: Pages) -> List<Text> {
+  // An experiment goes on running exactly if its edits still apply.
+  claim if succeeds {
+    every id, was in old @open {
+      @open.get(id) is some(now)
+        and identical(now.plan, was.plan)
+        and (now.status is :running)
+          == (was.status is :running and still_applies(was.plan, old @base, @base))
+    }
+  }
+
   faults.check_site(pages) catch fault { fail refusals.of_fault(fault) }
 
   next = Base(pages)
@@ -121,6 +157,13 @@ pub fn Board.replace_pages(edit self, take pages: Pages) -> List<Text> {
 
 // Makes a variant permanent, which ends its experiment. Returns the experiments that it paused.
 pub fn Board.promote(edit self, id: Str, name: Name) -> List<Text> {
+  // Whatever goes on running still applies.
+  claim if succeeds {
+    every other, was in old @open {
+      if @open.get(other)?.status == :running { still_applies(was.plan, old @base, @base) }
+    }
+  }
+
   if not @is_live(id) { fail refusals.wrong_status("it isn't running or paused") }
 
   var won = copy @open.get(id) else panic("it's live")
@@ -163,6 +206,11 @@ pub fn Board.obey_records(edit self) {
 
 // Keeps apart the live experiments that have come to collide, as a new link can make them.
 fn Board.separate(edit self) {
+  claim identical(@base, old @base)
+  claim every id, was in old @open {
+    @open.get(id) is some(now) and identical(now.plan, was.plan) and now.status == was.status
+  }
+
   survey = Survey(@base, @open, @recorded)
   live = @open.keys().filter(id => @is_live(id))
   for at, id in live {

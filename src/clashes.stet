@@ -68,6 +68,12 @@ pub data Clash { kind: Kind, reason: Text }
 
 // Returns the first reason that the two variants can't be shown together.
 pub fn between(a: Footprint, b: Footprint) -> Clash? {
+  claim if result is none {
+    every mine in a.targets {
+      every theirs in b.targets { not mine.overlaps(theirs) }
+    }
+  }
+
   for mine in a.targets {
     if b.targets.any(theirs => mine.overlaps(theirs)) {
       return Clash { kind: :overwrite, reason: "both change {mine.text()}" }

@@ -44,6 +44,14 @@ pub data VariantClash is Json { variant: Text, other_variant: Text, kind: Kind, 
 
 // The pairs of variants that were recorded or detected as incompatible.
 pub fn Survey.clashes(self, id: Str, other: Str) -> List<VariantClash> {
+  // A record always counts, whichever way round it was written.
+  claim every record in @recorded {
+    if (record.first.experiment == id and record.second.experiment == other)
+        or (record.first.experiment == other and record.second.experiment == id) {
+      not result.is_empty()
+    }
+  }
+
   var found = List<VariantClash>()
   for Incompatibility { first, second, reason } in @recorded {
     for (mine, theirs) in [(first, second), (second, first)] {
