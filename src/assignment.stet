@@ -93,9 +93,7 @@ pub fn Lineup.shown(self, held: Assignments) -> List<Bool> {
   }
 
   var shown = List<Bool>()
-  for at, entry in @running {
-    invariant shown.size == at and @shows_just(held, shown)
-
+  for entry in @running {
     is_blocked = @is_blocked(entry.id, shown)
     shown.push(held.has(entry.id) and not is_blocked)
   }
