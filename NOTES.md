@@ -9,6 +9,9 @@
   between their offers has to be recorded by hand.
 - **What if two experiments turn out to be incompatible after a visitor has joined both?** The
   visitor keeps seeing the one that has run longer, and the other is withheld from them.
+- **Is a winner still a variant?** Only for recorded incompatibilities. For detected ones it becomes
+  part of the pages, so an experiment that clashed with it can run once it fits them and is approved
+  again. To keep a winning headline's button in place for good, have the headline require its offer.
 
 ## What must always hold
 1. No visitor is shown two variants that were recorded or detected as incompatible.
@@ -18,3 +21,30 @@
 4. Nothing launches unless a client has approved its preview, as it looks at that moment.
 5. Making a winner permanent pauses every running experiment whose edits no longer apply.
 6. Only a site's own people see or change it, and its key only fetches editions.
+
+## Other rules
+- A variant states and requires whatever the blocks that it edits do. Offers are declared, and are
+  never guessed from a field's text.
+- Terms and attribute values are compared exactly, including their case. A visitor who lacks an
+  attribute meets a `none_of` on it, and fails a `one_of`.
+- The permanent pages, and each variant by itself, must have sound offers. A block can't meet its own
+  requirement, and the block that meets it may come earlier or later on the route.
+- Clashes are judged cautiously: setting a field to the same value clashes, and so does withdrawing
+  an offer that another block still states.
+- Exclusion is between whole experiments, controls included, and lasts until one of them ends, even
+  if the record that caused it is retracted.
+- Colliding experiments are kept apart even if their audiences don't overlap, since a visitor's
+  attributes can change. Only those that overlap have to be accepted at launch.
+- A visitor keeps a variant even if they stop matching its audience. A new visitor who matches
+  experiments that exclude each other is as likely to be offered any of them first.
+- A resumed experiment counts as the most recently launched.
+- Edits no longer apply if their page or block has gone, their new block's id is taken, their offers
+  are unsound, or what they overwrite has changed. Saving new pages pauses those as a winner does.
+- A winner also pauses whatever clashes with it, for any audience. An experiment that's paused in
+  either way, or a draft that clashes with a winner, needs a new approval.
+- An experiment that's recorded as incompatible with a winner can't run or be promoted until the
+  record is retracted. An experiment or a variant that a record names can't be deleted.
+- Promoting a paused experiment needs a current approval. Promoting a running one doesn't.
+- Nobody approves a plan that they wrote last. An approval lapses while its giver isn't a client, but
+  that doesn't stop an experiment that's already running.
+- An owner adds people by name, without an invitation. Accounts and sites can't be deleted.
