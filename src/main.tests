@@ -166,6 +166,17 @@ test "a plan needs two variants with different names, and weights above zero" wi
   })
 }
 
+test "a site has room for 40 open experiments, and ending one makes room" with scenarios {
+  with_server(() => {
+    shop = open_shop()
+    running = shop.run(red_headline())
+    for _ in 1..40 { _ = shop.draft(red_headline()) }
+    expect shop.try_draft(json.encode(red_headline())).text_at("error") == "over_quota"
+    _ = shop.act(running, "end")
+    expect shop.try_draft(json.encode(red_headline())).status() == 201
+  })
+}
+
 // ## Previews and approvals
 
 fn Shop.preview(self, id: Str) -> Reply { @marketer.get("{@at(id)}/preview") }

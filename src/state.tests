@@ -39,10 +39,15 @@ test "only a site's one owner gives and takes roles" {
   expect not is_allowed("ann", state => state.roles.remove(("shop", "ann")))
 }
 
-test "only a site's marketers change its pages" {
+test "only a site's marketers change its pages and incompatibilities" {
   content = Content { revision: 1, pages: Map() }
   expect is_allowed(each("ann", "max"), state => state.contents.put("shop", content))
   expect not is_allowed(each("cy", "bo", ""), state => state.contents.put("shop", content))
+
+  red = VariantId { experiment: "red", variant: "test" }
+  record = Incompatibility { first: red, second: red, reason: "They look odd" }
+  expect is_allowed("max", state => state.recorded.put(("shop", "r"), record))
+  expect not is_allowed(each("cy", "bo"), state => state.recorded.put(("shop", "r"), record))
 }
 
 test "only a site's marketers change its experiments" {

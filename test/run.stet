@@ -7,6 +7,7 @@ import web
 data Login is Json { name: Text, password: Text }
 data Joined is Json { token: Text }
 data Made is Json { id: Text }
+data Sites is Json { sites: List<Made> }
 
 // Starts the server, and waits until it says that it's ready.
 fn start() -> exec.Child {
@@ -23,10 +24,12 @@ fn main() {
   login = Login { name: "ann", password: "a long password" }
   token = api.post_json<Joined>("/join", json.encode(login)).token
   api.auth = web.bearer_from_secret(copy token, url)
+  site = api.post_json<Made>("/sites", `{"name":"Shop"}`)
 
-  // The account is really on the disk.
+  // The site is really on the disk.
   _ = exec.stop(server, :kill, 0s)
   server = start()
-  _ = api.post_json<Made>("/sites", `{"name":"Shop"}`)
+  if api.get_json<Sites>("/sites").sites != [site] { panic("the site is lost") }
+
   if exec.stop(server, :term, 10s) is not :exited(0) { panic("the server didn't stop cleanly") }
 }
