@@ -24,7 +24,8 @@
 
 ## Other rules
 - A variant states and requires whatever the blocks that it edits do. Offers are declared, and are
-  never guessed from a field's text.
+  never guessed from a field's text. A variant that withdraws an offer also takes on the requirement
+  of each block on that route that needs it.
 - Terms and attribute values are compared exactly, including their case. A visitor who lacks an
   attribute meets a `none_of` on it, and fails a `one_of`.
 - The permanent pages, and each variant by itself, must have sound offers. A block can't meet its own

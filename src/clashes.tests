@@ -1,7 +1,7 @@
 import random
 import ./experiment { Variant }
 import ./pages { Pages }
-import ./random_sites { is_sound, random_site, random_variant }
+import ./random_sites { clash_kinds, is_sound, random_site, random_variant }
 import ./samples { add, parse, remove, set_field, set_offers, shop_pages }
 
 fn clash(a: [Edit], b: [Edit], pages: Pages = shop_pages()) -> Clash? {
@@ -52,6 +52,46 @@ test "two variants can't each remove one of the buttons that a permanent headlin
   expect clash([first], [second], base) is none
   edits.apply([set_offers("home/headline", needs_trial)], edit base)
   expect clash([first], [second], base)?.kind == :withdrawn_offer
+}
+
+test "withdrawing an offer takes on no requirement from another route" {
+  var base = shop_pages()
+  edits.apply(
+    [add("blog/a", "", two_weeks), add("blog/b", "", two_weeks), add("blog/c", "", needs_trial)],
+    edit base,
+  )
+  expect clash([remove("pricing/trial")], [remove("blog/a")], base) is none
+}
+
+// ## Against the plain rules
+
+// Compares random pairs of variants on random sites, and counts the pairs of each kind.
+fn compare_with_plain_rules(seed: u64, sites: Int) -> Map<Text, Int> {
+  var rng = random.new(seed), counts = Map<Text, Int>()
+  for _ in 0..sites {
+    site = random_site(edit rng)
+    variants = List.filled_by(80, _ => random_variant(edit rng, site)).filter_map(it => it)
+    for a in variants {
+      for b in variants {
+        (found, expected) = (clash(a.edits, b.edits, site), clash_kinds(a.edits, b.edits, site))
+        expect if found is some(it) { expected.has(it.kind.name) } else { expected.is_empty() }
+        counts.increment(found?.kind.name else "harmless")
+      }
+    }
+  }
+
+  counts
+}
+
+test "two variants clash exactly when the plain rules say so" (seed: u64) {
+  _ = compare_with_plain_rules(seed, sites: 2)
+}
+
+test "the random pairs have plenty of each kind of clash, and of harmless ones" {
+  counts = compare_with_plain_rules(1, sites: 20)
+  for kind in ["harmless", "overwrite", "contradicted_offer", "withdrawn_offer"] {
+    expect (counts.get(kind) else 0) >= 30
+  }
 }
 
 // ## Any number of variants fit together if each two do

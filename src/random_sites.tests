@@ -2,7 +2,7 @@
 import random
 import ./edits { Edit }
 import ./experiment { Variant }
-import ./pages { Pages }
+import ./pages { Block, Offers, Pages }
 import ./samples { add, parse, remove, set_field, set_offers }
 
 const needs_trial = `{"requires":["trial"]}`
@@ -20,6 +20,9 @@ pub fn random_edit(edit rng: random.Rng) -> Edit {
     two_weeks,
     `{"states":{"trial":"30 days"}}`,
     `{"states":{"trial":"14 days"},"requires":["trial"]}`,
+    `{"states":{"sale":"10%"}}`,
+    `{"states":{"sale":"20%","trial":"14 days"}}`,
+    `{"states":{"trial":"14 days"},"requires":["sale"]}`,
   ])
 
   match rng.below(4) {
@@ -62,15 +65,16 @@ fn leads(site: Pages, from: Str, to: Str, steps: Int) -> Bool {
       and page.links.any(link => leads(site, link, to, steps - 1)))
 }
 
+fn share_a_route(site: Pages, a: Str, b: Str) -> Bool {
+  leads(site, a, b, site.size) or leads(site, b, a, site.size)
+}
+
 pub fn is_sound(site: Pages) -> Bool {
   for name, page in site {
     for block in page.blocks {
       var missing = copy block.offers.requires
       for other_name, other_page in site {
-        if not leads(site, name, other_name, site.size)
-            and not leads(site, other_name, name, site.size) {
-          continue
-        }
+        if not share_a_route(site, name, other_name) { continue }
 
         for other in other_page.blocks {
           if other_name == name and other.id == block.id { continue }
@@ -94,4 +98,81 @@ pub fn fits(changes: [Edit], site: Pages) -> Bool {
   var edited = copy site
   edits.apply(changes, edit edited) catch _ { return false }
   is_sound(edited)
+}
+
+// ## The plain rules for a clash
+// These follow README.md and NOTES.md, and work on whole copies of the site.
+
+// `part` is "block" for the whole of one.
+data Write { page: Text, block: Text, part: Text }
+
+// The edited block comes first.
+fn writes(change: Edit) -> List<Write> {
+  match change {
+    :set_field(it) => [Write { page: it.page, block: it.block, part: "field {it.field}" }]
+    :set_offers(it) => [Write { page: it.page, block: it.block, part: "offers" }]
+    :remove_block(it) => [Write { page: it.page, block: it.block, part: "block" }]
+    :add_block(it) => [
+      Write { page: it.page, block: it.block.id, part: "block" },
+      Write { page: it.page, block: it.after else "the top", part: "position" },
+    ]
+  }
+}
+
+fn find_block(site: Pages, page: Str, id: Str) -> Block? {
+  (try site.get(page)).blocks.first_where(it => it.id == id)
+}
+
+// What a variant does with an offer on one page. `terms` is "" unless it states the offer.
+data Use { page: Text, offer: Text, verb: Text, terms: Text = "" }
+
+fn uses_of_offers(changes: [Edit], site: Pages) -> List<Use> {
+  var edited = copy site, found = List<Use>()
+  edits.apply(changes, edit edited) catch _ { panic("the variant fits") }
+  touched = changes.map(change => writes(change)[0])
+  for Write { page, block, .. } in touched {
+    was = find_block(site, page, block)?.offers else Offers {}
+    now = find_block(edited, page, block)?.offers else Offers {}
+    for offer, terms in now.states { found.push(Use { page, offer, verb: "states", terms }) }
+    for offer in now.requires { found.push(Use { page, offer, verb: "requires" }) }
+    for offer in was.states.keys().filter(it => not now.states.has(it)) {
+      found.push(Use { page, offer, verb: "withdraws" })
+      for name, other_page in edited {
+        if share_a_route(site, page, name)
+            and other_page.blocks.any(it => it.offers.requires.has(offer)) {
+          found.push(Use { page: name, offer, verb: "requires" })
+        }
+      }
+    }
+  }
+
+  found
+}
+
+// Every kind of clash between two variants that fit the site.
+pub fn clash_kinds(a: [Edit], b: [Edit], site: Pages) -> Set<Text> {
+  var kinds = Set<Text>()
+  for mine in a.flat_map(change => writes(change)) {
+    for theirs in b.flat_map(change => writes(change)) {
+      if mine.page == theirs.page
+          and mine.block == theirs.block
+          and (mine.part == theirs.part or mine.part == "block" or theirs.part == "block") {
+        kinds.add("overwrite")
+      }
+    }
+  }
+
+  others = uses_of_offers(b, site)
+  for mine in uses_of_offers(a, site) {
+    for theirs in others {
+      if mine.offer != theirs.offer or not share_a_route(site, mine.page, theirs.page) { continue }
+
+      if (mine.verb == "withdraws") != (theirs.verb == "withdraws") { kinds.add("withdrawn_offer") }
+      if mine.verb == "states" and theirs.verb == "states" and mine.terms != theirs.terms {
+        kinds.add("contradicted_offer")
+      }
+    }
+  }
+
+  kinds
 }
