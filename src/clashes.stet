@@ -57,7 +57,7 @@ fn Footprint.mention(edit self, offer: Str, block: Offering, stance: Stance) {
   })
 
   // One block of each page is enough to explain a clash.
-  if (alike.spot.page & block.spot.page) == 0 { alike.blocks.push((block.place, block.spot)) }
+  if not alike.spot.page.meets(block.spot.page) { alike.blocks.push((block.place, block.spot)) }
   alike.spot = alike.spot.union(block.spot)
 }
 

@@ -1,6 +1,7 @@
 // What can be wrong with a set of pages, or with an edit of them.
 import json { Json }
-import ./pages { Block, max_pages, Name, Offers, Pages, PageSet, Routes, Spot }
+import ./page_set { PageSet }
+import ./pages { Block, max_pages, Name, Offers, Pages, Routes, Spot }
 
 pub data Place { page: Name, block: Text }
 
@@ -87,7 +88,11 @@ pub fn offerings_in(pages: Pages, routes: Routes) -> List<Offering> {
 }
 
 // The pages that state one offer: at all, in more than one block, and with each of its terms.
-type Statements { once: PageSet = 0, twice: PageSet = 0, by_terms: Map<Text, PageSet> = Map() }
+type Statements {
+  once: PageSet = PageSet.empty(),
+  twice: PageSet = PageSet.empty(),
+  by_terms: Map<Text, PageSet> = Map(),
+}
 
 // Fails unless, along every route, each offer has the same terms and each required one is stated.
 pub fn check_offers(blocks: [read Offering]) fails Fault {
@@ -95,20 +100,27 @@ pub fn check_offers(blocks: [read Offering]) fails Fault {
   for block in blocks {
     for offer, terms in block.offers.states {
       edit stated = statements.get_or_insert_by(offer, () => Statements {})
-      edit alike = stated.by_terms.get_or_insert(terms, 0)
-      if (stated.once & ~alike & block.spot.route) != 0 { fail contradiction(blocks, block, offer) }
+      edit alike = stated.by_terms.get_or_insert(terms, PageSet.empty())
+      if stated.once.without(alike).meets(block.spot.route) {
+        fail contradiction(blocks, block, offer)
+      }
 
-      alike |= block.spot.page
-      stated.twice |= stated.once & block.spot.page
-      stated.once |= block.spot.page
+      alike = alike.union(block.spot.page)
+      stated.twice = stated.twice.union(stated.once.intersection(block.spot.page))
+      stated.once = stated.once.union(block.spot.page)
     }
   }
 
   for block in blocks {
     for offer in block.offers.requires {
       stated = statements.get(offer) else fail Fault.missing_offer(offer, block.place)
-      own = if block.offers.states.has(offer) { block.spot.page & ~stated.twice } else { 0 }
-      if (stated.once & ~own & block.spot.route) == 0 {
+      own = if block.offers.states.has(offer) {
+        block.spot.page.without(stated.twice)
+      } else {
+        PageSet.empty()
+      }
+
+      if not stated.once.without(own).meets(block.spot.route) {
         fail Fault.missing_offer(offer, block.place)
       }
     }

@@ -1,5 +1,6 @@
 // Structured pages, and the routes that visitors take through them.
 import json { Json }
+import ./page_set { PageSet }
 
 // Names have one spelling, so that "Trial" can't slip past a rule about "trial".
 pub type Name = Text where is_name(it), "must be 1 to 64 of a-z, 0-9, - and _"
@@ -31,17 +32,14 @@ pub type Pages = Map<Name, Page>
 
 pub const max_pages = 100
 
-// A set of a site's pages, with a bit for each.
-pub type PageSet = i128
-
 // A page, and the pages that share a route with it: itself, and those that links lead to or from.
 pub data Spot { page: PageSet, route: PageSet }
 
-pub fn Spot.joins(self, other: Spot) -> Bool { (@route & other.page) != 0 }
+pub fn Spot.joins(self, other: Spot) -> Bool { @route.meets(other.page) }
 
 // Several pages, which join whatever one of them does.
 pub fn Spot.union(self, other: Spot) -> Spot {
-  Spot { page: @page | other.page, route: @route | other.route }
+  Spot { page: @page.union(other.page), route: @route.union(other.route) }
 }
 
 pub type Routes { spots: Map<Text, Spot> }
@@ -51,10 +49,13 @@ pub fn Routes.new(pages: Pages) -> Routes {
 
   names = pages.keys()
   var bits = Map<Text, PageSet>(), reached = List<PageSet>()
-  for at, name in names { bits[name] = bit(at) }
+  for at, name in names { bits[name] = PageSet.only(at) }
   for _, page in pages {
-    var next = bit(reached.size)
-    for link in page.links { next |= bits.get(link) else panic("links lead to pages") }
+    var next = PageSet.only(reached.size)
+    for link in page.links {
+      next = next.union(bits.get(link) else panic("links lead to pages"))
+    }
+
     reached.push(next)
   }
 
@@ -62,7 +63,7 @@ pub fn Routes.new(pages: Pages) -> Routes {
   for via in 0..reached.size {
     onward = reached[via]
     for edit ahead in reached {
-      if (ahead & bit(via)) != 0 { ahead |= onward }
+      if ahead.meets(PageSet.only(via)) { ahead = ahead.union(onward) }
     }
   }
 
@@ -70,15 +71,13 @@ pub fn Routes.new(pages: Pages) -> Routes {
   for at, name in names {
     var route = reached[at]
     for earlier, ahead in reached {
-      if (ahead & bit(at)) != 0 { route |= bit(earlier) }
+      if ahead.meets(PageSet.only(at)) { route = route.union(PageSet.only(earlier)) }
     }
 
-    spots[name] = Spot { page: bit(at), route }
+    spots[name] = Spot { page: PageSet.only(at), route }
   }
 
   Routes { spots }
 }
-
-fn bit(position: Int) -> PageSet { i128(1) << position }
 
 pub fn Routes.spot(self, page: Str) -> Spot { @spots.get(page) else panic("it's one of the pages") }
