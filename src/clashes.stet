@@ -19,24 +19,33 @@ pub type Footprint { targets: List<Target> = [], mentions: Map<Text, List<Mentio
 
 // A variant states and requires whatever the blocks that it edits do, once it has edited them.
 pub fn footprint(changes: [Edit], base: Base) -> Footprint fails Fault {
+  claim succeeds == (base.try_edits(changes) succeeds)
+  claim if succeeds {
+    result.targets == changes.flat_map(change => change.targets())
+  }
+
+  claim if succeeds and base.try_edits(changes) returns effects {
+    every _, effect in effects { result.accounts_for(effect) }
+  }
+
   effects = base.try_edits(changes)
   var found = Footprint { targets: changes.flat_map(change => change.targets()) }
   var withdrawn = Map<Text, Spot>()
-  for _, Effect { was, now } in effects {
-    for offer, terms in now.offers.states { found.mention(offer, now, :states(terms)) }
-    for offer in now.offers.requires { found.mention(offer, now, :requires) }
-    for offer, _ in was.states {
-      if now.offers.states.has(offer) { continue }
+  for _, effect in effects {
+    invariant every place, done in effects { _rest.has(place) or found.accounts_for(done) }
 
-      found.mention(offer, now, :withdraws)
-      withdrawn[offer] = now.spot.union(withdrawn.get(offer) else now.spot)
-    }
+    found.add(effect, edit withdrawn)
   }
 
   // A block that needed a withdrawn offer now leans on the other blocks that state it, so the
   // variant takes on that block's requirement.
+  spec own = found
   for block in base.offerings {
+    invariant found.extends(own)
+
     for offer in block.offers.requires {
+      invariant found.extends(own)
+
       if withdrawn.get(offer) is some(spot)
           and spot.joins(block.spot)
           and not effects.has(block.place) {
@@ -48,7 +57,72 @@ pub fn footprint(changes: [Edit], base: Base) -> Footprint fails Fault {
   found
 }
 
+// Whether it takes this stance on the offer, on a spot that joins whatever this one does.
+spec fn Footprint.takes(self, stance: Stance, offer: Text, spot: Spot) -> Bool {
+  opaque
+
+  @mentions.get(offer) is some(known)
+    and any it in known { it.stance == stance and it.spot.covers(spot) }
+}
+
+spec fn Footprint.accounts_for(self, effect: Effect) -> Bool {
+  Effect { was, now } = effect
+  (every offer, terms in now.offers.states { @takes(:states(terms), offer, now.spot) })
+    and (every offer in now.offers.requires { @takes(:requires, offer, now.spot) })
+    and (every offer, _ in was.states {
+      now.offers.states.has(offer) or @takes(:withdraws, offer, now.spot)
+    })
+}
+
+spec fn Footprint.extends(self, earlier: Footprint) -> Bool {
+  @targets == earlier.targets and every stance: Stance {
+    every offer: Text {
+      every spot: Spot {
+        if earlier.takes(stance, offer, spot) { @takes(stance, offer, spot) }
+      }
+    }
+  }
+}
+
+// `withdrawn` gathers the pages where each offer is withdrawn.
+fn Footprint.add(edit self, effect: Effect, edit withdrawn: Map<Text, Spot>) {
+  claim @extends(old self) and @accounts_for(effect)
+
+  Effect { was, now } = effect
+  for offer, terms in now.offers.states {
+    invariant @extends(old self)
+    invariant every done, stated in now.offers.states {
+      _rest.has(done) or @takes(:states(stated), done, now.spot)
+    }
+
+    @mention(offer, now, :states(terms))
+  }
+
+  spec with_statements = self
+  for at, offer in now.offers.requires {
+    invariant @extends(with_statements)
+    invariant every done in now.offers.requires[..at] { @takes(:requires, done, now.spot) }
+
+    @mention(offer, now, :requires)
+  }
+
+  spec with_requirements = self
+  for offer, _ in was.states {
+    invariant @extends(with_requirements)
+    invariant every done, _ in was.states {
+      _rest.has(done) or now.offers.states.has(done) or @takes(:withdraws, done, now.spot)
+    }
+
+    if now.offers.states.has(offer) { continue }
+
+    @mention(offer, now, :withdraws)
+    withdrawn[offer] = now.spot.union(withdrawn.get(offer) else now.spot)
+  }
+}
+
 fn Footprint.mention(edit self, offer: Str, block: Offering, stance: Stance) {
+  claim @extends(old self) and @takes(stance, offer, block.spot)
+
   edit known = @mentions.get_or_insert(offer, [])
   edit alike = known.first_where(it => it.stance == stance) else return known.push(Mention {
     stance,
@@ -66,13 +140,46 @@ pub Kind is Json
 
 pub data Clash { kind: Kind, reason: Text }
 
-// Returns the first reason that the two variants can't be shown together.
-pub fn between(a: Footprint, b: Footprint) -> Clash? {
-  claim if result is none {
-    every mine in a.targets {
-      every theirs in b.targets { not mine.overlaps(theirs) }
+// They write the same part of a block, or one of them adds or removes that block.
+spec fn overwrite(a: Footprint, b: Footprint) -> Bool {
+  any mine in a.targets {
+    any theirs in b.targets {
+      mine.place.page == theirs.place.page
+        and mine.place.block == theirs.place.block
+        and (mine.part == theirs.part or mine.part is :whole or theirs.part is :whole)
     }
   }
+}
+
+// Just one of them withdraws the offer, or they state different terms for it.
+spec fn Stance.opposes(self, other: Stance) -> Bool {
+  (self is :withdraws) != (other is :withdraws)
+    or (self is :states(mine) and other is :states(theirs) and mine != theirs)
+}
+
+spec fn disagree(mentions: [Mention], others: [Mention]) -> Bool {
+  any mine in mentions {
+    any theirs in others {
+      mine.spot.joins(theirs.spot) and mine.stance.opposes(theirs.stance)
+    }
+  }
+}
+
+pub spec fn Footprint.clashes_with(self, other: Footprint) -> Bool {
+  opaque
+
+  overwrite(self, other) or any offer, mentions in @mentions {
+    other.mentions.get(offer) is some(others) and disagree(mentions, others)
+  }
+}
+
+pub proof fn clashes_are_mutual(a: Footprint, b: Footprint) {
+  claim a.clashes_with(b) == b.clashes_with(a)
+}
+
+// Returns the first reason that the two variants can't be shown together.
+pub fn between(a: Footprint, b: Footprint) -> Clash? {
+  claim (result is not none) == a.clashes_with(b)
 
   for mine in a.targets {
     if b.targets.any(theirs => mine.overlaps(theirs)) {
@@ -80,9 +187,16 @@ pub fn between(a: Footprint, b: Footprint) -> Clash? {
     }
   }
 
+  prove not overwrite(a, b)
   for offer, mentions in a.mentions {
+    invariant every done, known in a.mentions {
+      _rest.has(done) or not (b.mentions.get(done) is some(rivals) and disagree(known, rivals))
+    }
+
     others = b.mentions.get(offer) else continue
-    for mine in mentions {
+    for at, mine in mentions {
+      invariant not disagree(mentions[..at], others)
+
       for theirs in others {
         if mine.spot.joins(theirs.spot) and opposition(mine.stance, theirs.stance) is some(kind) {
           (here, there) = mine.meeting(theirs)
@@ -99,6 +213,8 @@ pub fn between(a: Footprint, b: Footprint) -> Clash? {
 }
 
 fn opposition(a: Stance, b: Stance) -> Kind? {
+  claim (result is not none) == a.opposes(b)
+
   match (a, b) {
     (:states(mine), :states(theirs)) => if mine == theirs { none } else { :contradicted_offer }
     (:withdraws, :states(_) | :requires) | (:states(_) | :requires, :withdraws) => :withdrawn_offer
@@ -118,5 +234,79 @@ fn Stance.text(self, offer: Str) -> Text {
     :states(terms) => "states {offer} as '{terms}'"
     :requires => "requires {offer}"
     :withdraws => "no longer offers {offer}"
+  }
+}
+
+// ## The harm that a clash prevents
+
+// `mine` states or requires the offer, and `theirs` stops stating it, or the two state it with
+// different terms.
+spec fn undermines(theirs: Effect, mine: Effect, offer: Text) -> Bool {
+  (kept, changed) = (mine.now.offers, theirs.now.offers)
+  match changed.states.get(offer) {
+    some(terms) => kept.states.get(offer) is some(promised) and promised != terms
+    none => theirs.was.states.has(offer) and (kept.states.has(offer) or kept.requires.has(offer))
+  }
+}
+
+// A headline that states or requires a trial always clashes with removing the trial's button from
+// its route, or with stating other terms there.
+pub proof fn undermining_an_offer_is_a_clash(
+  a: [Edit],
+  b: [Edit],
+  base: Base,
+  mine: Effect,
+  theirs: Effect,
+  offer: Text,
+) {
+  require mine.now.spot.joins(theirs.now.spot) and undermines(theirs, mine, offer)
+  claim if base.try_edits(a) returns effects
+      and base.try_edits(b) returns others
+      and (any _, effect in effects { identical(effect, mine) })
+      and (any _, effect in others { identical(effect, theirs) })
+      and footprint(a, base) returns first
+      and footprint(b, base) returns second {
+    first.clashes_with(second)
+  }
+
+  if footprint(a, base) returns first
+      and footprint(b, base) returns second
+      and first.accounts_for(mine)
+      and second.accounts_for(theirs) {
+    stance: Stance = if mine.now.offers.states.get(offer) is some(terms) {
+      :states(terms)
+    } else {
+      :requires
+    }
+
+    other: Stance = if theirs.now.offers.states.get(offer) is some(terms) {
+      :states(terms)
+    } else {
+      :withdraws
+    }
+
+    opposed_stances_clash(first, second, stance, other, offer, mine.now.spot, theirs.now.spot)
+  }
+}
+
+proof fn opposed_stances_clash(
+  a: Footprint,
+  b: Footprint,
+  stance: Stance,
+  other: Stance,
+  offer: Text,
+  here: Spot,
+  there: Spot,
+) {
+  require a.takes(stance, offer, here), b.takes(other, offer, there)
+  require stance.opposes(other), here.joins(there)
+  claim a.clashes_with(b)
+
+  if a.mentions.get(offer) is some(known)
+      and b.mentions.get(offer) is some(rivals)
+      and known.first_where(it => it.stance == stance and it.spot.covers(here)) is some(mine)
+      and rivals.first_where(it => it.stance == other and it.spot.covers(there)) is some(theirs) {
+    pages.wholes_join_if_parts_do(mine.spot, here, theirs.spot, there)
+    prove disagree(known, rivals)
   }
 }

@@ -19,6 +19,10 @@ pub fn PageSet.meets(self, other: PageSet) -> Bool {
   ((@low & other.low) | (@high & other.high)) != 0
 }
 
+pub spec fn PageSet.covers(self, part: PageSet) -> Bool {
+  (part.low & ~@low) == 0 and (part.high & ~@high) == 0
+}
+
 pub fn PageSet.union(self, other: PageSet) -> PageSet {
   PageSet { low: @low | other.low, high: @high | other.high }
 }

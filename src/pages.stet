@@ -35,10 +35,26 @@ pub const max_pages = 100
 // A page, and the pages that share a route with it: itself, and those that links lead to or from.
 pub data Spot { page: PageSet, route: PageSet }
 
-pub fn Spot.joins(self, other: Spot) -> Bool { @route.meets(other.page) }
+// For a site's real spots, the two halves agree. With both, a proof needn't know that.
+pub fn Spot.joins(self, other: Spot) -> Bool {
+  @route.meets(other.page) or other.route.meets(@page)
+}
+
+pub spec fn Spot.covers(self, part: Spot) -> Bool {
+  @page.covers(part.page) and @route.covers(part.route)
+}
+
+pub proof fn wholes_join_if_parts_do(a: Spot, part_of_a: Spot, b: Spot, part_of_b: Spot) {
+  claim if a.covers(part_of_a) and b.covers(part_of_b) and part_of_a.joins(part_of_b) { a.joins(b) }
+}
 
 // Several pages, which join whatever one of them does.
 pub fn Spot.union(self, other: Spot) -> Spot {
+  claim result.covers(other)
+  claim every part: Spot {
+    if @covers(part) { result.covers(part) }
+  }
+
   Spot { page: @page.union(other.page), route: @route.union(other.route) }
 }
 
