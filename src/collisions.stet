@@ -2,8 +2,8 @@
 // the other.
 import json { Json }
 import ./base { Base }
-import ./clashes { Footprint, Kind }
-import ./experiment { Experiment }
+import ./clashes { Clash, Footprint, Kind }
+import ./experiment { Experiment, Plan, Variant }
 import ./pages { Name, Title }
 
 pub data VariantId { experiment: Text, variant: Name }
@@ -15,67 +15,228 @@ pub fn Incompatibility.names(self, experiment: Str) -> Bool {
   @first.experiment == experiment or @second.experiment == experiment
 }
 
-// What a site's experiments would do to its pages as they are now.
-pub type Survey {
-  footprints: Map<Text, Map<Name, Footprint>>,  // by experiment and variant
-  recorded: List<Incompatibility>,
-}
+// ## What it means to collide
 
 // A variant that doesn't apply has no footprint. It can't run, and is compared when it's launched.
+fn footprint_of(variant: Variant, base: Base) -> Footprint? {
+  clashes.footprint(variant.edits, base) catch _ { return none }
+}
+
+pub spec fn variants_clash(a: Variant, b: Variant, base: Base) -> Bool {
+  footprint_of(a, base) is some(mine)
+    and footprint_of(b, base) is some(theirs)
+    and mine.clashes_with(theirs)
+}
+
+pub spec fn plans_clash(a: Plan, b: Plan, base: Base) -> Bool {
+  opaque
+
+  any mine in a.variants {
+    any theirs in b.variants { variants_clash(mine, theirs, base) }
+  }
+}
+
+// Whether the variant of `a` that has this name clashes with one of `b`'s.
+pub spec fn clashes_with_plan(a: Plan, name: Text, b: Plan, base: Base) -> Bool {
+  opaque
+
+  any mine in a.variants {
+    mine.name == name and any theirs in b.variants { variants_clash(mine, theirs, base) }
+  }
+}
+
+pub proof fn plans_clash_both_ways(a: Plan, b: Plan, base: Base) {
+  about plans_clash(a, b, base)
+  claim plans_clash(a, b, base) == plans_clash(b, a, base)
+
+  prove every mine in a.variants {
+    every theirs in b.variants {
+      variants_clash(mine, theirs, base) == variants_clash(theirs, mine, base)
+    }
+  } by {
+    if footprint_of(mine, base) is some(first) and footprint_of(theirs, base) is some(second) {
+      clashes.clashes_are_mutual(first, second)
+    }
+  }
+}
+
+// A record counts whichever way round it was written.
+pub spec fn Incompatibility.pairs(self, id: Text, other: Text) -> Bool {
+  (@first.experiment == id and @second.experiment == other)
+    or (@first.experiment == other and @second.experiment == id)
+}
+
+// Whether it says that this variant of `id` doesn't go with one of `other`'s.
+pub spec fn Incompatibility.rules_out(self, id: Text, name: Text, other: Text) -> Bool {
+  (@first.experiment == id and @first.variant == name and @second.experiment == other)
+    or (@second.experiment == id and @second.variant == name and @first.experiment == other)
+}
+
+// ## Finding collisions
+
+data Surveyed { name: Name, footprint: Footprint? }
+
+spec fn are_of(found: [Surveyed], plan: Plan, base: Base) -> Bool {
+  found.size == plan.variants.size and every at, variant in plan.variants {
+    found[at].name == variant.name and identical(found[at].footprint, footprint_of(variant, base))
+  }
+}
+
+// What a site's experiments would do to its pages as they are now.
+pub type Survey {
+  variants: Map<Text, List<Surveyed>>,  // by experiment
+  pub readonly recorded: List<Incompatibility>,
+  pub readonly base: ProofOnly<Base>,
+  pub readonly experiments: ProofOnly<Map<Text, Experiment>>,
+}
+  claim every id, experiment in @experiments {
+    @variants.get(id) is some(found) and are_of(found, experiment.plan, @base)
+  }
+
 pub fn Survey.new(
   base: Base,
   experiments: Map<Text, Experiment>,
   recorded: [Incompatibility],
 ) -> Survey {
-  var survey = Survey { footprints: Map(), recorded: copy recorded }
-  for id, experiment in experiments {
-    var by_variant = Map<Name, Footprint>()
-    for variant in experiment.plan.variants {
-      by_variant[variant.name] = clashes.footprint(variant.edits, base) catch _ { continue }
-    }
+  claim identical(result.base, base) and identical(result.experiments, experiments)
+  claim result.recorded == recorded
 
-    survey.footprints[id] = by_variant
+  var variants = Map<Text, List<Surveyed>>()
+  for id, experiment in experiments {
+    variants[id] = experiment.plan.variants.map(it => Surveyed {
+      name: it.name,
+      footprint: footprint_of(it, base),
+    })
   }
 
-  survey
+  Survey {
+    variants,
+    recorded: copy recorded,
+    base: proof_only(base),
+    experiments: proof_only(experiments),
+  }
 }
 
 pub data VariantClash is Json { variant: Text, other_variant: Text, kind: Kind, reason: Text }
 
 // The pairs of variants that were recorded or detected as incompatible.
 pub fn Survey.clashes(self, id: Str, other: Str) -> List<VariantClash> {
-  // A record always counts, whichever way round it was written.
-  claim every record in @recorded {
-    if (record.first.experiment == id and record.second.experiment == other)
-        or (record.first.experiment == other and record.second.experiment == id) {
-      not result.is_empty()
+  claim if @experiments.get(id) is some(a) and @experiments.get(other) is some(b) {
+    (not result.is_empty())
+      == ((any record in @recorded { record.pairs(id, other) })
+        or plans_clash(a.plan, b.plan, @base))
+  }
+
+  claim if @experiments.get(id) is some(a) and @experiments.get(other) is some(b) {
+    every name: Text {
+      (any clash in result { clash.variant == name })
+        == ((any record in @recorded { record.rules_out(id, name, other) })
+          or clashes_with_plan(a.plan, name, b.plan, @base))
     }
+  }
+
+  (variants, others) = (@variants_of(id), @variants_of(other))
+  proof if @experiments.get(id) is some(a) and @experiments.get(other) is some(b) {
+    survey_finds_what_clashes(variants, others, a.plan, b.plan, @base)
+  }
+
+  recorded_clashes(@recorded, id, other) + detected_clashes(variants, others)
+}
+
+fn Survey.variants_of(self, id: Str) -> read List<Surveyed> {
+  @variants.get(id) else panic("only surveyed experiments are compared")
+}
+
+fn recorded_clashes(recorded: [Incompatibility], id: Str, other: Str) -> List<VariantClash> {
+  claim (not result.is_empty()) == any record in recorded { record.pairs(id, other) }
+  claim every name: Text {
+    (any clash in result { clash.variant == name })
+      == any record in recorded { record.rules_out(id, name, other) }
   }
 
   var found = List<VariantClash>()
-  for Incompatibility { first, second, reason } in @recorded {
-    for (mine, theirs) in [(first, second), (second, first)] {
-      if mine.experiment == id and theirs.experiment == other {
-        found.push(VariantClash {
-          variant: mine.variant,
-          other_variant: theirs.variant,
-          kind: :recorded,
-          reason,
-        })
-      }
+  for at, Incompatibility { first, second, reason } in recorded {
+    invariant (not found.is_empty()) == any record in recorded[..at] { record.pairs(id, other) }
+    invariant every name: Text {
+      (any clash in found { clash.variant == name })
+        == any record in recorded[..at] { record.rules_out(id, name, other) }
     }
-  }
 
-  for variant, mine in @footprints_of(id) {
-    for other_variant, theirs in @footprints_of(other) {
-      clash = clashes.between(mine, theirs) else continue
-      found.push(VariantClash { variant, other_variant, kind: clash.kind, reason: clash.reason })
+    if first.experiment == id and second.experiment == other {
+      found.push(VariantClash {
+        variant: first.variant,
+        other_variant: second.variant,
+        kind: :recorded,
+        reason,
+      })
+    }
+
+    if second.experiment == id and first.experiment == other {
+      found.push(VariantClash {
+        variant: second.variant,
+        other_variant: first.variant,
+        kind: :recorded,
+        reason,
+      })
     }
   }
 
   found
 }
 
-fn Survey.footprints_of(self, id: Str) -> read Map<Name, Footprint> {
-  @footprints.get(id) else panic("only surveyed experiments are compared")
+spec fn Surveyed.clashes_with_any(self, others: [Surveyed]) -> Bool {
+  opaque
+
+  @footprint is some(mine) and any other in others {
+    other.footprint is some(theirs) and mine.clashes_with(theirs)
+  }
+}
+
+proof fn survey_finds_what_clashes(
+  variants: [Surveyed],
+  others: [Surveyed],
+  a: Plan,
+  b: Plan,
+  base: Base,
+) {
+  require are_of(variants, a, base), are_of(others, b, base)
+  claim plans_clash(a, b, base) == any mine in variants { mine.clashes_with_any(others) }
+  claim every name: Text {
+    clashes_with_plan(a, name, b, base)
+      == any mine in variants { mine.name == name and mine.clashes_with_any(others) }
+  }
+
+  prove every at in 0..others.size {
+    identical(others[at].footprint, footprint_of(b.variants[at], base))
+  }
+
+  prove every at in 0..variants.size {
+    variants[at].name == a.variants[at].name
+      and variants[at].clashes_with_any(others)
+        == any theirs in b.variants { variants_clash(a.variants[at], theirs, base) }
+  }
+}
+
+fn detected_clashes(variants: [Surveyed], others: [Surveyed]) -> List<VariantClash> {
+  claim every clash in result {
+    any mine in variants { mine.name == clash.variant and mine.clashes_with_any(others) }
+  }
+
+  claim every mine in variants {
+    if mine.clashes_with_any(others) {
+      any clash in result { clash.variant == mine.name }
+    }
+  }
+
+  variants.flat_map(mine => mine.clashes(others))
+}
+
+fn Surveyed.clashes(self, others: [Surveyed]) -> List<VariantClash> {
+  claim (not result.is_empty()) == @clashes_with_any(others)
+  claim every clash in result { clash.variant == @name }
+
+  others.filter_map(other => {
+    Clash { kind, reason } = try clashes.between(try @footprint, try other.footprint)
+    VariantClash { variant: @name, other_variant: other.name, kind, reason }
+  })
 }
