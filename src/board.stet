@@ -1,9 +1,11 @@
 // A site's pages and its open experiments, which are those that haven't ended.
+part board_terms
+
 import error
 import json { Json }
 import ./audience
 import ./base { Base }
-import ./collisions { Incompatibility, Survey, VariantClash }
+import ./collisions { Incompatibility, is_recorded, plans_clash, Survey, VariantClash }
 import ./edits
 import ./experiment { Experiment, Plan }
 import ./faults
@@ -30,6 +32,12 @@ pub data Collision is Json {
 
 // The other open experiments that this one collides with.
 pub fn Board.collisions(self, id: Str) -> List<Collision> {
+  claim every other: Text {
+    (any it in result { it.experiment == other }) == @collide(id, other)
+  }
+
+  claim every it in result { it.must_exclude == @audiences_overlap(id, it.experiment) }
+
   mine = @open.get(id) else return []
   survey = Survey(@base, @open, @recorded)
   @open.filter_map((other_id, other) => {
@@ -47,7 +55,7 @@ pub fn Board.collisions(self, id: Str) -> List<Collision> {
   })
 }
 
-fn Board.is_live(self, id: Str) -> Bool { @open.get(id) is some(it) and it.status.is_live() }
+pub fn Board.is_live(self, id: Str) -> Bool { @open.get(id) is some(it) and it.status.is_live() }
 
 pub fn Board.keeps_apart(self, a: Str, b: Str) -> Bool { @lists(a, b) or @lists(b, a) }
 
@@ -66,6 +74,13 @@ fn Board.check_can_show(self, id: Str, plan: Plan) {
 // Starts a draft or resumes a paused experiment, and changes no other. `accepted` has to name each
 // live experiment that it must exclude, so that nobody loses traffic to one they didn't know of.
 pub fn Board.launch(edit self, id: Str, accepted: [Text]) {
+  claim if (old self).can_launch(id, accepted) {
+    succeeds
+  } else {
+    fails and identical(self, old self)
+  }
+
+  claim @has_same_plans(old self) and identical(@base, old @base)
   claim every other: Text {
     if other != id { identical(@open.get(other), (old @open).get(other)) }
   }
@@ -73,13 +88,18 @@ pub fn Board.launch(edit self, id: Str, accepted: [Text]) {
   claim if succeeds {
     @open.get(id) is some(launched)
       and launched.status is :running
-      and launched.plan.problem(@base) is none
+      and launched.approval == (old @open).get(id)?.approval
       and every _, experiment in old @open { experiment.launch_number < launched.launch_number }
   }
 
+  // It excludes what it did before a pause, what was accepted and what it collides with, and
+  // nothing else.
   claim if succeeds {
-    every collision in (old self).collisions(id) {
-      if (old self).is_live(collision.experiment) { @keeps_apart(id, collision.experiment) }
+    every other: Text {
+      @lists(id, other)
+        == (((old self).lists(id, other) and @open.has(other))
+          or accepted.has(other)
+          or ((old self).is_live(other) and (old self).collide(id, other)))
     }
   }
 
@@ -90,7 +110,13 @@ pub fn Board.launch(edit self, id: Str, accepted: [Text]) {
   var launched = copy @open.get(id) else panic("it has just been found")
   @check_can_show(id, launched.plan)
   launched.excludes.retain(other => @open.has(other))
-  for other in accepted {
+  spec kept = launched.excludes
+  for at, other in accepted {
+    invariant every done in accepted[..at] { done != id and @open.has(done) }
+    invariant every it: Text {
+      launched.excludes.has(it) == (kept.has(it) or accepted[..at].has(it))
+    }
+
     error.check(other != id and @open.has(other), "exclude can only name other open experiments")
     launched.excludes.push_unique(other)
   }
@@ -98,8 +124,17 @@ pub fn Board.launch(edit self, id: Str, accepted: [Text]) {
   var unaccepted = List<Text>()
   found = @collisions(id)
   for at, Collision { experiment: other, must_exclude, .. } in found {
-    invariant every done in found[..at] {
-      if @is_live(done.experiment) { launched.excludes.has(done.experiment) }
+    invariant every it: Text {
+      launched.excludes.has(it)
+        == (kept.has(it)
+          or accepted.has(it)
+          or (@is_live(it) and any done in found[..at] { done.experiment == it }))
+    }
+
+    invariant unaccepted.is_empty() == every done in found[..at] {
+      if @is_live(done.experiment) and done.must_exclude {
+        accepted.has(done.experiment) or @keeps_apart(id, done.experiment)
+      }
     }
 
     if not @is_live(other) { continue }
@@ -118,10 +153,6 @@ pub fn Board.launch(edit self, id: Str, accepted: [Text]) {
   launched.status = :running
   launched.launch_number = (@open.map((_, other) => other.launch_number).max() else 0) + 1
   @open[id] = launched
-}
-
-spec fn still_applies(plan: Plan, was: Base, now: Base) -> Bool {
-  plan.problem(now) is none and plan.overtaken(was.pages, now.pages) is none
 }
 
 // Makes these the permanent pages. Returns the experiments that it paused, because their edits no
@@ -191,13 +222,43 @@ pub fn Board.promote(edit self, id: Str, name: Name) -> List<Text> {
 
 // Brings the experiments into line with a new record.
 pub fn Board.obey_records(edit self) {
+  claim @has_same_plans(old self) and identical(@base, old @base)
+
+  // It pauses just what's barred.
+  claim every id, was in old @open {
+    @open.get(id) is some(now)
+      and if @barred.has(id) { now.is_halted_from(was) } else { now.stands_as(was) }
+  }
+
+  // It separates just the live experiments that a record names.
+  claim every id: Text {
+    every other: Text {
+      @keeps_apart(id, other)
+        == ((old self).keeps_apart(id, other)
+          or (@is_live(id) and @is_live(other) and is_recorded(@recorded, id, other)))
+    }
+  }
+
   for id, edit experiment in @open {
     if @barred.has(id) {
       _ = experiment.halt("it's recorded as incompatible with a winner")
     }
   }
 
-  for Incompatibility { first, second, .. } in copy @recorded {
+  spec halted = self
+  records = copy @recorded
+  for at, Incompatibility { first, second, .. } in records {
+    invariant @differs_only_in_exclusions(halted)
+    invariant every id: Text {
+      every other: Text {
+        @keeps_apart(id, other)
+          == (halted.keeps_apart(id, other)
+            or (halted.is_live(id)
+              and halted.is_live(other)
+              and is_recorded(records[..at], id, other)))
+      }
+    }
+
     if @is_live(first.experiment) and @is_live(second.experiment) {
       @exclude(first.experiment, second.experiment)
     }
@@ -206,15 +267,38 @@ pub fn Board.obey_records(edit self) {
 
 // Keeps apart the live experiments that have come to collide, as a new link can make them.
 fn Board.separate(edit self) {
-  claim identical(@base, old @base)
-  claim every id, was in old @open {
-    @open.get(id) is some(now) and identical(now.plan, was.plan) and now.status == was.status
+  claim @differs_only_in_exclusions(old self)
+  claim every id: Text {
+    every other: Text {
+      @keeps_apart(id, other)
+        == ((old self).keeps_apart(id, other) or (old self).are_rivals(id, other))
+    }
   }
 
   survey = Survey(@base, @open, @recorded)
   live = @open.keys().filter(id => @is_live(id))
   for at, id in live {
-    for other in live[..at] {
+    invariant @differs_only_in_exclusions(old self)
+    invariant every a: Text {
+      every b: Text {
+        @keeps_apart(a, b)
+          == ((old self).keeps_apart(a, b)
+            or (live[..at].has(a) and live[..at].has(b) and (old self).collide(a, b)))
+      }
+    }
+
+    spec earlier = self
+    for done, other in live[..at] {
+      invariant @differs_only_in_exclusions(old self)
+      invariant every a: Text {
+        every b: Text {
+          @keeps_apart(a, b)
+            == (earlier.keeps_apart(a, b)
+              or (((a == id and live[..done].has(b)) or (b == id and live[..done].has(a)))
+                and (old self).collide(a, b)))
+        }
+      }
+
       if not @keeps_apart(id, other) and not survey.clashes(id, other).is_empty() {
         @exclude(id, other)
       }
@@ -224,6 +308,14 @@ fn Board.separate(edit self) {
 
 // An exclusion is never lifted, since that would mix the two experiments' visitors.
 fn Board.exclude(edit self, id: Str, other: Str) {
+  claim @differs_only_in_exclusions(old self)
+  claim every a: Text {
+    every b: Text {
+      @keeps_apart(a, b)
+        == ((old self).keeps_apart(a, b) or (a == id and b == other) or (a == other and b == id))
+    }
+  }
+
   if @keeps_apart(id, other) { return }
 
   edit experiment = @open.get(id) else panic("only open experiments are kept apart")

@@ -61,9 +61,13 @@ pub proof fn plans_clash_both_ways(a: Plan, b: Plan, base: Base) {
 }
 
 // A record counts whichever way round it was written.
-pub spec fn Incompatibility.pairs(self, id: Text, other: Text) -> Bool {
+spec fn Incompatibility.pairs(self, id: Text, other: Text) -> Bool {
   (@first.experiment == id and @second.experiment == other)
     or (@first.experiment == other and @second.experiment == id)
+}
+
+pub spec fn is_recorded(recorded: [Incompatibility], id: Text, other: Text) -> Bool {
+  any record in recorded { record.pairs(id, other) }
 }
 
 // Whether it says that this variant of `id` doesn't go with one of `other`'s.
@@ -123,8 +127,7 @@ pub data VariantClash is Json { variant: Text, other_variant: Text, kind: Kind, 
 pub fn Survey.clashes(self, id: Str, other: Str) -> List<VariantClash> {
   claim if @experiments.get(id) is some(a) and @experiments.get(other) is some(b) {
     (not result.is_empty())
-      == ((any record in @recorded { record.pairs(id, other) })
-        or plans_clash(a.plan, b.plan, @base))
+      == (is_recorded(@recorded, id, other) or plans_clash(a.plan, b.plan, @base))
   }
 
   claim if @experiments.get(id) is some(a) and @experiments.get(other) is some(b) {
@@ -148,7 +151,7 @@ fn Survey.variants_of(self, id: Str) -> read List<Surveyed> {
 }
 
 fn recorded_clashes(recorded: [Incompatibility], id: Str, other: Str) -> List<VariantClash> {
-  claim (not result.is_empty()) == any record in recorded { record.pairs(id, other) }
+  claim (not result.is_empty()) == is_recorded(recorded, id, other)
   claim every name: Text {
     (any clash in result { clash.variant == name })
       == any record in recorded { record.rules_out(id, name, other) }
@@ -156,7 +159,7 @@ fn recorded_clashes(recorded: [Incompatibility], id: Str, other: Str) -> List<Va
 
   var found = List<VariantClash>()
   for at, Incompatibility { first, second, reason } in recorded {
-    invariant (not found.is_empty()) == any record in recorded[..at] { record.pairs(id, other) }
+    invariant (not found.is_empty()) == is_recorded(recorded[..at], id, other)
     invariant every name: Text {
       (any clash in found { clash.variant == name })
         == any record in recorded[..at] { record.rules_out(id, name, other) }

@@ -48,6 +48,17 @@ pub data Experiment {
   excludes: List<Text> = [],
 }
 
+pub spec fn Experiment.stands_as(self, was: Experiment) -> Bool {
+  @status == was.status and @approval == was.approval and @launch_number == was.launch_number
+}
+
+// It's paused if it was live, and it needs a new approval.
+pub spec fn Experiment.is_halted_from(self, was: Experiment) -> Bool {
+  @approval is none
+    and @launch_number == was.launch_number
+    and if was.status.is_live() { @status is :paused(_) } else { @status == was.status }
+}
+
 // For an experiment that no longer does what its client approved. Returns true if it was running.
 pub fn Experiment.halt(edit self, reason: Str) -> Bool {
   was_running = @status is :running

@@ -1,0 +1,55 @@
+// The terms that the claims about a Board use.
+part of board
+
+// Whether a variant of one was recorded as incompatible with a variant of the other, or clashes
+// with one on the pages as they are now.
+pub spec fn Board.collide(self, id: Text, other: Text) -> Bool {
+  id != other
+    and @open.get(id) is some(a)
+    and @open.get(other) is some(b)
+    and (is_recorded(@recorded, id, other) or plans_clash(a.plan, b.plan, @base))
+}
+
+spec fn Board.audiences_overlap(self, id: Text, other: Text) -> Bool {
+  @open.get(id) is some(a)
+    and @open.get(other) is some(b)
+    and audience.overlap(a.plan.audience, b.plan.audience)
+}
+
+pub spec fn Board.can_launch(self, id: Text, accepted: [Text]) -> Bool {
+  @open.get(id) is some(Experiment { status: :draft | :paused(_), plan, .. })
+    and plan.problem(@base) is none
+    and not @barred.has(id)
+    and (every other in accepted { other != id and @open.has(other) })
+    and every other: Text {
+      if @is_live(other) and @collide(id, other) and @audiences_overlap(id, other) {
+        accepted.has(other) or @keeps_apart(id, other)
+      }
+    }
+}
+
+spec fn still_applies(plan: Plan, was: Base, now: Base) -> Bool {
+  plan.problem(now) is none and plan.overtaken(was.pages, now.pages) is none
+}
+
+// Two experiments that both have visitors, and that collide.
+pub spec fn Board.are_rivals(self, id: Text, other: Text) -> Bool {
+  @is_live(id) and @is_live(other) and @collide(id, other)
+}
+
+// It has the same experiments, with the same plans, and the same records.
+pub spec fn Board.has_same_plans(self, earlier: Board) -> Bool {
+  @recorded == earlier.recorded and identical(@barred, earlier.barred) and every id: Text {
+    match (earlier.open.get(id), @open.get(id)) {
+      (some(was), some(now)) => identical(now.plan, was.plan) and now.author == was.author
+      (none, none) => true
+      else => false
+    }
+  }
+}
+
+spec fn Board.differs_only_in_exclusions(self, earlier: Board) -> Bool {
+  identical(@base, earlier.base)
+    and @has_same_plans(earlier)
+    and every id, was in earlier.open { @open.get(id) is some(now) and now.stands_as(was) }
+}
