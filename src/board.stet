@@ -158,29 +158,33 @@ pub fn Board.launch(edit self, id: Str, accepted: [Text]) {
 // Makes these the permanent pages. Returns the experiments that it paused, because their edits no
 // longer apply.
 pub fn Board.replace_pages(edit self, take pages: Pages) -> List<Text> {
-  // An experiment goes on running exactly if its edits still apply.
+  claim succeeds == (faults.check_site(pages) succeeds)
+  claim if succeeds {
+    identical(@base.pages, old pages) and @has_same_plans(old self)
+  }
+
+  // A live experiment is left alone exactly if its edits still apply.
   claim if succeeds {
     every id, was in old @open {
       @open.get(id) is some(now)
-        and identical(now.plan, was.plan)
-        and (now.status is :running)
-          == (was.status is :running and still_applies(was.plan, old @base, @base))
+        and if was.status.is_live() and not still_applies(was.plan, old @base, @base) {
+          now.is_halted_from(was)
+        } else {
+          now.stands_as(was)
+        }
     }
   }
+
+  claim if succeeds {
+    every id: Text { result.has(id) == @has_paused(old self, id) }
+  }
+
+  claim if succeeds { @has_separated(old self) }
 
   faults.check_site(pages) catch fault { fail refusals.of_fault(fault) }
 
   next = Base(pages)
-  var paused = List<Text>()
-  for id, edit experiment in @open {
-    if not experiment.status.is_live() { continue }
-
-    reason = experiment.plan.problem(next)
-      else experiment.plan.overtaken(@base.pages, next.pages)
-      else continue
-    if experiment.halt(reason) { paused.push(id) }
-  }
-
+  paused = @halt(@overtaken_by(next))
   @base = next
   @separate()
   paused
@@ -188,36 +192,117 @@ pub fn Board.replace_pages(edit self, take pages: Pages) -> List<Text> {
 
 // Makes a variant permanent, which ends its experiment. Returns the experiments that it paused.
 pub fn Board.promote(edit self, id: Str, name: Name) -> List<Text> {
-  // Whatever goes on running still applies.
+  claim if succeeds {
+    (old self).is_live(id)
+      and not (old @barred).has(id)
+      and @has_same_plans(old self)
+      and @open.get(id) is some(won)
+      and won.status is :promoted(winner)
+      and winner == name
+  }
+
+  // The pages become the winner's.
+  claim if succeeds {
+    (old @open).get(id) is some(won)
+      and won.plan.variant(name) is some(winner)
+      and identical(some(@base.pages), edits.applied(winner.edits, old @base.pages))
+  }
+
+  // Another experiment is left alone exactly if it's compatible with the winner and still applies.
   claim if succeeds {
     every other, was in old @open {
-      if @open.get(other)?.status == :running { still_applies(was.plan, old @base, @base) }
+      other == id
+        or (@open.get(other) is some(now)
+          and if (old self).rules_out(id, name, other)
+              or (was.status.is_live() and not still_applies(was.plan, old @base, @base)) {
+                now.is_halted_from(was)
+              } else {
+                now.stands_as(was)
+              })
     }
   }
+
+  claim if succeeds {
+    every other: Text { result.has(other) == @has_paused(old self, other) }
+  }
+
+  claim if succeeds { @has_separated(old self) }
 
   if not @is_live(id) { fail refusals.wrong_status("it isn't running or paused") }
 
   var won = copy @open.get(id) else panic("it's live")
   @check_can_show(id, won.plan)
   winner = error.found(won.plan.variant(name))
-  var pages = copy @base.pages
-  edits.apply(winner.edits, edit pages) catch _ { panic("every variant has just been applied") }
+  pages = edits.applied(winner.edits, @base.pages) else panic("every variant has just been applied")
 
   // Everyone will see the winner, so there's nobody left for an experiment that clashes with it,
   // whatever its audience.
+  paused = @halt(@ruled_out_by(id, name))
+  won.status = :promoted(name)
+  @open[id] = won
+  prove every a: Text {
+    every b: Text { @keeps_apart(a, b) == (old self).keeps_apart(a, b) }
+  }
+
+  paused + @replace_pages(pages)
+}
+
+// Why each of some experiments has to be halted, by its id.
+type Reasons = Map<Text, Text>
+
+// The live experiments whose edits wouldn't apply to these pages.
+fn Board.overtaken_by(self, next: Base) -> Reasons {
+  claim every id, it in @open {
+    result.has(id) == (it.status.is_live() and not still_applies(it.plan, @base, next))
+  }
+
+  var reasons = Reasons()
+  for id, Experiment { status, plan, .. } in @open {
+    if not status.is_live() { continue }
+
+    reasons[id] = plan.problem(next) else plan.overtaken(@base.pages, next.pages) else continue
+  }
+
+  reasons
+}
+
+// The other experiments that are incompatible with this variant.
+fn Board.ruled_out_by(self, id: Str, name: Name) -> Reasons {
+  require @open.has(id)
+  claim every other, _ in @open {
+    result.has(other) == (other != id and @rules_out(id, name, other))
+  }
+
   survey = Survey(@base, @open, @recorded)
-  var paused = List<Text>()
-  for other, edit experiment in @open {
+  var reasons = Reasons()
+  for other, _ in @open {
     if other == id { continue }
 
     clashes = survey.clashes(id, other)
     clash = clashes.first_where(it => it.variant == name) else continue
-    if experiment.halt("it clashes with the winner of {id}: {clash.reason}") { paused.push(other) }
+    reasons[other] = "it clashes with the winner of {id}: {clash.reason}"
   }
 
-  won.status = :promoted(name)
-  @open[id] = won
-  paused + @replace_pages(pages)
+  reasons
+}
+
+// Returns those that were running.
+fn Board.halt(edit self, reasons: Reasons) -> List<Text> {
+  claim @has_same_plans(old self) and identical(@base, old @base)
+  claim every id, was in old @open {
+    @open.get(id) is some(now)
+      and now.excludes == was.excludes
+      and if reasons.has(id) { now.is_halted_from(was) } else { now.stands_as(was) }
+  }
+
+  claim every id: Text { result.has(id) == @has_paused(old self, id) }
+
+  var paused = List<Text>()
+  for id, edit experiment in @open {
+    if reasons.get(id) is some(reason) and experiment.halt(reason) { paused.push(id) }
+  }
+
+  paused
 }
 
 // Brings the experiments into line with a new record.
@@ -268,12 +353,7 @@ pub fn Board.obey_records(edit self) {
 // Keeps apart the live experiments that have come to collide, as a new link can make them.
 fn Board.separate(edit self) {
   claim @differs_only_in_exclusions(old self)
-  claim every id: Text {
-    every other: Text {
-      @keeps_apart(id, other)
-        == ((old self).keeps_apart(id, other) or (old self).are_rivals(id, other))
-    }
-  }
+  claim @has_separated(old self)
 
   survey = Survey(@base, @open, @recorded)
   live = @open.keys().filter(id => @is_live(id))

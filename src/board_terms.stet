@@ -53,3 +53,25 @@ spec fn Board.differs_only_in_exclusions(self, earlier: Board) -> Bool {
     and @has_same_plans(earlier)
     and every id, was in earlier.open { @open.get(id) is some(now) and now.stands_as(was) }
 }
+
+// Whether this variant of `id` is recorded or detected as incompatible with one of `other`'s.
+pub spec fn Board.rules_out(self, id: Text, name: Text, other: Text) -> Bool {
+  @open.get(id) is some(a)
+    and @open.get(other) is some(b)
+    and ((any record in @recorded { record.rules_out(id, name, other) })
+      or collisions.clashes_with_plan(a.plan, name, b.plan, @base))
+}
+
+spec fn Board.has_paused(self, earlier: Board, id: Text) -> Bool {
+  earlier.open.get(id) is some(Experiment { status: :running, .. })
+    and @open.get(id) is some(Experiment { status: :paused(_), .. })
+}
+
+// It keeps apart its rivals and those that `earlier` did, and no others.
+spec fn Board.has_separated(self, earlier: Board) -> Bool {
+  every id: Text {
+    every other: Text {
+      @keeps_apart(id, other) == (earlier.keeps_apart(id, other) or @are_rivals(id, other))
+    }
+  }
+}

@@ -35,6 +35,12 @@ pub fn apply(edits: [Edit], edit pages: Pages) fails Fault {
   }
 }
 
+// The pages with the edits made, or none if one of them doesn't apply.
+pub fn applied(edits: [Edit], take pages: Pages) -> Pages? {
+  apply(edits, edit pages) catch _ { return none }
+  pages
+}
+
 pub fn Edit.apply_to(self, edit page: Page) fails Fault {
   match self {
     :set_field(it) => page.blocks[position(page, @place())].fields[it.field] = it.value

@@ -73,6 +73,12 @@ pub fn Plan.variant(self, name: Str) -> read Variant? {
 
 // Says which variant would overwrite something that's different in `now`.
 pub fn Plan.overtaken(self, was: Pages, now: Pages) -> Text? {
+  claim (result is none) == every variant in @variants {
+    every target in variant.edits.flat_map(change => change.targets()) {
+      not target.has_changed(was, now)
+    }
+  }
+
   for variant in @variants {
     for target in variant.edits.flat_map(change => change.targets()) {
       if target.has_changed(was, now) {
@@ -86,6 +92,8 @@ pub fn Plan.overtaken(self, was: Pages, now: Pages) -> Text? {
 
 // Says why the first variant that doesn't fit these pages doesn't.
 pub fn Plan.problem(self, base: Base) -> Text? {
+  claim (result is none) == every variant in @variants { base.try_edits(variant.edits) succeeds }
+
   for variant in @variants {
     _ = base.try_edits(variant.edits) catch fault {
       return "in variant {variant.name}, {fault.text()}"
