@@ -2,18 +2,73 @@
 import json { Json }
 import ./assignment { Assignments, Entry, Lineup, Share }
 import ./edits
-import ./experiment { Experiment }
+import ./experiment { Experiment, Plan }
 import ./pages { Name, Pages }
 
-pub fn lineup_of(open: Map<Text, Experiment>) -> Lineup {
+// A site's experiments that haven't ended, by their ids.
+type Open = Map<Text, Experiment>
+
+pub spec fn is_running(open: Open, id: Text) -> Bool {
+  open.get(id) is some(it) and it.status is :running
+}
+
+spec fn launch_number_of(open: Open, id: Text) -> Int { open.get(id)?.launch_number else 0 }
+
+pub spec fn are_kept_apart(open: Open, id: Text, other: Text) -> Bool {
+  open.get(id) is some(a)
+    and open.get(other) is some(b)
+    and (a.excludes.has(other) or b.excludes.has(id))
+}
+
+// It has each running experiment once, in the order of launch, and each live one's exclusions.
+spec fn is_lineup_of(lineup: Lineup, open: Open) -> Bool {
+  (every id: Text {
+    lineup.live.get(id)
+      == if open.get(id) is some(it) and it.status.is_live() { some(it.excludes) } else { none }
+  })
+    and (every entry in lineup.running { is_running(open, entry.id) })
+    and (every id, _ in open {
+      if is_running(open, id) {
+        any entry in lineup.running { entry.id == id }
+      }
+    })
+    and every j in 0..lineup.running.size {
+      every i in 0..j {
+        (earlier, later) = (lineup.running[i].id, lineup.running[j].id)
+        earlier != later and launch_number_of(open, earlier) <= launch_number_of(open, later)
+      }
+    }
+}
+
+pub fn lineup_of(open: Open) -> Lineup {
+  claim is_lineup_of(result, open)
+  claim every entry in result.running {
+    open.get(entry.id) is some(it) and identical(entry, entry_of(entry.id, it.plan))
+  }
+
   var lineup = Lineup {}, running = List<(Int, Entry)>()
   for id, experiment in open {
+    invariant every (number, entry) in running {
+      not _rest.has(entry.id)
+        and open.get(entry.id) is some(it)
+        and it.status is :running
+        and it.launch_number == number
+        and identical(entry, entry_of(entry.id, it.plan))
+    }
+
+    invariant every done, _ in open {
+      if not _rest.has(done) and is_running(open, done) {
+        any it in running { it.1.id == done }
+      }
+    }
+
+    invariant every j in 0..running.size {
+      every i in 0..j { running[i].1.id != running[j].1.id }
+    }
+
     Experiment { plan, status, launch_number, excludes, .. } = experiment
     if status.is_live() { lineup.live[id] = excludes }
-    if status is :running {
-      shares = plan.variants.map(it => Share { variant: it.name, weight: it.weight })
-      running.push((launch_number, Entry { id, audience: plan.audience, shares }))
-    }
+    if status is :running { running.push((launch_number, entry_of(id, plan))) }
   }
 
   running.sort_by_int(((launch_number, _)) => launch_number)
@@ -21,24 +76,65 @@ pub fn lineup_of(open: Map<Text, Experiment>) -> Lineup {
   lineup
 }
 
+fn entry_of(id: Str, plan: Plan) -> Entry {
+  shares = plan.variants.map(it => Share { variant: it.name, weight: it.weight })
+  Entry { id, audience: plan.audience, shares }
+}
+
 // `variants` has the variant of each experiment that's in `pages`, by the experiment's id.
 pub data Edition is Json { variants: Map<Text, Name>, pages: Pages }
 
-pub fn of(take pages: Pages, open: Map<Text, Experiment>, held: Assignments) -> Edition {
+// The pages once each of these variants' edits have been made, in order.
+spec fn with_variants(pages: Pages, open: Open, variants: [MapEntry<Text, Name>]) -> Pages? {
+  last = variants.last() else return pages
+  earlier = try with_variants(pages, open, variants[..variants.size - 1])
+  variant = try (try open.get(last.key)).plan.variant(last.value)
+  edits.applied(variant.edits, earlier)
+}
+
+pub fn of(take pages: Pages, open: Open, held: Assignments) -> Edition {
+  // It has only the visitor's own variants of running experiments, and no two that are kept apart.
+  claim every id, name in result.variants { is_running(open, id) and held.get(id) == name }
+  claim every id, _ in result.variants {
+    every other, _ in result.variants { id == other or not are_kept_apart(open, id, other) }
+  }
+
+  // One is only withheld for the sake of another that has run as long.
+  claim every id, _ in held {
+    if is_running(open, id) and not result.variants.has(id) {
+      any other, _ in result.variants {
+        are_kept_apart(open, id, other)
+          and launch_number_of(open, other) <= launch_number_of(open, id)
+      }
+    }
+  }
+
+  // Its pages have the edits of just those variants.
+  claim identical(some(result.pages), with_variants(old pages, open, result.variants.entry_list()))
+
   lineup = lineup_of(open)
-  var edition = Edition { variants: Map(), pages }
-  for at, is_shown in lineup.shown(held) {
+  shown = lineup.shown(held)
+  var variants = Map<Text, Name>()
+  for at, is_shown in shown {
+    invariant every id, name in variants {
+      held.get(id) == name and any i in 0..at { shown[i] and lineup.running[i].id == id }
+    }
+
+    invariant every i in 0..at {
+      if shown[i] { variants.has(lineup.running[i].id) }
+    }
+
+    invariant identical(some(pages), with_variants(old pages, open, variants.entry_list()))
+
     if not is_shown { continue }
 
     id = lineup.running[at].id
     name = held.get(id) else panic("a visitor is only shown what they hold")
     variant = open.get(id)?.plan.variant(name) else panic("a launched plan keeps its variants")
-    edits.apply(variant.edits, edit edition.pages) catch _ {
-      panic("running variants apply, and those that clash are kept apart")
-    }
-
-    edition.variants[id] = name
+    pages = edits.applied(variant.edits, pages)
+      else panic("running variants apply, and those that clash are kept apart")
+    variants[id] = name
   }
 
-  edition
+  Edition { variants, pages }
 }
