@@ -122,7 +122,7 @@ spec fn Lineup.shows_just(self, held: Assignments, shown: [Bool]) -> Bool {
 }
 
 // Whether `after` is `before` with one more experiment running, whatever that one excludes.
-spec fn is_launch(before: Lineup, after: Lineup, id: Text) -> Bool {
+pub spec fn is_launch(before: Lineup, after: Lineup, id: Text) -> Bool {
   after.running.size == before.running.size + 1 and every i in 0..before.running.size {
     running = before.running[i].id
     running != id

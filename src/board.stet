@@ -6,6 +6,7 @@ import json { Json }
 import ./audience
 import ./base { Base }
 import ./collisions { Incompatibility, is_recorded, plans_clash, Survey, VariantClash }
+import ./edition
 import ./edits
 import ./experiment { Experiment, Plan }
 import ./faults
@@ -81,16 +82,10 @@ pub fn Board.launch(edit self, id: Str, accepted: [Text]) {
   }
 
   claim @has_same_plans(old self) and identical(@base, old @base)
-  claim every other: Text {
-    if other != id { identical(@open.get(other), (old @open).get(other)) }
-  }
 
-  claim if succeeds {
-    @open.get(id) is some(launched)
-      and launched.status is :running
-      and launched.approval == (old @open).get(id)?.approval
-      and every _, experiment in old @open { experiment.launch_number < launched.launch_number }
-  }
+  // It's the last to be launched, and no other changes, so every edition keeps its variants.
+  claim if succeeds { edition.has_launched(old @open, @open, id) }
+  claim @open.get(id)?.approval == (old @open).get(id)?.approval
 
   // It excludes what it did before a pause, what was accepted and what it collides with, and
   // nothing else.

@@ -3,6 +3,7 @@ import json { Json }
 import ./assignment { Assignments, Entry, Lineup, Share }
 import ./edits
 import ./experiment { Experiment, Plan }
+import ./audience { Attributes }
 import ./pages { Name, Pages }
 
 // A site's experiments that haven't ended, by their ids.
@@ -109,6 +110,10 @@ pub fn of(take pages: Pages, open: Open, held: Assignments) -> Edition {
     }
   }
 
+  claim if lineup_of(open) returns lineup and lineup.shown(held) returns shown {
+    every at, entry in lineup.running { result.variants.has(entry.id) == shown[at] }
+  }
+
   // Its pages have the edits of just those variants.
   claim identical(some(result.pages), with_variants(old pages, open, result.variants.entry_list()))
 
@@ -137,4 +142,79 @@ pub fn of(take pages: Pages, open: Open, held: Assignments) -> Edition {
   }
 
   Edition { variants, pages }
+}
+
+// ## A launch changes no edition's variants
+
+pub spec fn have_distinct_launch_numbers(open: Open) -> Bool {
+  every id, a in open {
+    every other, b in open {
+      if id != other and a.status is :running and b.status is :running {
+        a.launch_number != b.launch_number
+      }
+    }
+  }
+}
+
+// Whether `after` is `before` with one more experiment running, as the last to be launched.
+pub spec fn has_launched(before: Open, after: Open, id: Text) -> Bool {
+  not is_running(before, id)
+    and is_running(after, id)
+    and (every other: Text {
+      other == id or identical(after.get(other), before.get(other))
+    })
+    and every _, it in before { it.launch_number < launch_number_of(after, id) }
+}
+
+// A visitor who comes back after a launch gets every variant that their last edition had.
+pub proof fn a_launch_keeps_every_variant(
+  pages: Pages,
+  before: Open,
+  after: Open,
+  id: Text,
+  visitor: Str,
+  attributes: Attributes,
+  held: Assignments,
+) {
+  require have_distinct_launch_numbers(before), has_launched(before, after, id)
+  claim if of(pages, before, held) returns was
+      and lineup_of(after) returns lineup
+      and lineup.enroll(visitor, attributes, held) returns joined
+      and of(pages, after, joined) returns now {
+    every kept, name in was.variants { now.variants.get(kept) == name }
+  }
+
+  if lineup_of(before) returns earlier and lineup_of(after) returns later {
+    a_launch_goes_last(before, after, id, earlier, later)
+    assignment.a_launch_changes_no_assignment(earlier, later, id, visitor, attributes, held)
+  }
+}
+
+proof fn a_launch_goes_last(before: Open, after: Open, id: Text, earlier: Lineup, later: Lineup) {
+  require have_distinct_launch_numbers(before), has_launched(before, after, id)
+  require is_lineup_of(earlier, before), is_lineup_of(later, after)
+  claim assignment.is_launch(earlier, later, id)
+
+  expected = earlier.running.map(it => it.id) + [id]
+  found = later.running.map(it => it.id)
+  prove every j in 0..expected.size {
+    every i in 0..j {
+      launch_number_of(after, expected[i]) < launch_number_of(after, expected[j])
+    }
+  }
+
+  prove every j in 0..found.size {
+    every i in 0..j {
+      launch_number_of(after, found[i]) < launch_number_of(after, found[j])
+    }
+  }
+
+  prove every it in expected { is_running(after, it) }
+  prove every it in expected { found.has(it) }
+  prove every it in found { expected.has(it) }
+  same_members_sorted(
+    expected,
+    found,
+    (a, b) => launch_number_of(after, a) < launch_number_of(after, b),
+  )
 }
