@@ -82,6 +82,7 @@ pub fn Board.launch(edit self, id: Str, accepted: [Text]) {
   }
 
   claim @has_same_plans(old self) and identical(@base, old @base)
+  claim if (old self).is_safe() { @is_safe() }
 
   // It's the last to be launched, and no other changes, so every edition keeps its variants.
   claim if succeeds { edition.has_launched(old @open, @open, id) }
@@ -175,6 +176,7 @@ pub fn Board.replace_pages(edit self, take pages: Pages) -> List<Text> {
   }
 
   claim if succeeds { @has_separated(old self) }
+  claim if succeeds and (old self).is_safe() { @is_safe() }
 
   faults.check_site(pages) catch fault { fail refusals.of_fault(fault) }
 
@@ -222,6 +224,7 @@ pub fn Board.promote(edit self, id: Str, name: Name) -> List<Text> {
   }
 
   claim if succeeds { @has_separated(old self) }
+  claim if succeeds and (old self).is_safe() { @is_safe() }
 
   if not @is_live(id) { fail refusals.wrong_status("it isn't running or paused") }
 

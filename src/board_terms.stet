@@ -75,3 +75,19 @@ spec fn Board.has_separated(self, earlier: Board) -> Bool {
     }
   }
 }
+
+// ## What every change keeps true
+
+pub spec fn Board.is_safe(self) -> Bool {
+  opaque
+
+  (every id: Text {
+    every other: Text {
+      if @are_rivals(id, other) { @keeps_apart(id, other) }
+    }
+  })
+    and (every id, it in @open {
+      if it.status is :running { it.plan.problem(@base) is none and not @barred.has(id) }
+    })
+    and edition.have_distinct_launch_numbers(@open)
+}
