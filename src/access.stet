@@ -97,8 +97,28 @@ fn State.content_of(self, site: Str) -> Content {
   @contents.get(site) else Content { revision: 0, pages: Map() }
 }
 
+// `paused` has the experiments whose edits no longer apply.
+pub data Published is Json { revision: Int, paused: List<Text> }
+
+pub fn State.publish(edit self, viewer: Viewer, take pages: Pages) -> Published {
+  var board = @board(viewer)
+  paused = board.replace_pages(pages)
+  Published { revision: @put_board(viewer, board), paused }
+}
+
+pub fn State.promote(edit self, viewer: Viewer, id: Str, winner: Name) -> Published {
+  found = @experiment(viewer, id)
+  var board = @board(viewer)
+  paused = board.promote(id, winner)
+
+  // Nobody is seeing a paused experiment, so it needs what a launch would.
+  if found.status is not :running { @check_approved(viewer, found) }
+
+  Published { revision: @put_board(viewer, board), paused }
+}
+
 // Saves new pages along with their effect on the experiments, and returns their revision.
-pub fn State.put_board(edit self, viewer: Viewer, board: Board) -> Int {
+fn State.put_board(edit self, viewer: Viewer, board: Board) -> Int {
   revision = @content(viewer).revision + 1
   @contents.put(viewer.site, Content { revision, pages: board.base.pages })
   @put_experiments(viewer, board.open)
@@ -136,8 +156,16 @@ pub fn State.put_experiment(edit self, viewer: Viewer, id: Str, take changed: Ex
   @experiments.put((viewer.site, id), changed)
 }
 
+pub fn State.launch(edit self, viewer: Viewer, id: Str, accepted: [Text]) {
+  found = @experiment(viewer, id)
+  var board = @board(viewer)
+  board.launch(id, accepted)
+  @check_approved(viewer, found)
+  @put_experiments(viewer, board.open)
+}
+
 // Saves those that have changed.
-pub fn State.put_experiments(edit self, viewer: Viewer, experiments: Map<Text, Experiment>) {
+fn State.put_experiments(edit self, viewer: Viewer, experiments: Map<Text, Experiment>) {
   for id, changed in experiments {
     if @experiments.get((viewer.site, id)) != changed { @put_experiment(viewer, id, changed) }
   }
@@ -222,7 +250,7 @@ pub fn State.has_approval(self, viewer: Viewer, experiment: Experiment) -> Bool 
   @is_approved(viewer.site, experiment)
 }
 
-pub fn State.check_approved(self, viewer: Viewer, experiment: Experiment) {
+fn State.check_approved(self, viewer: Viewer, experiment: Experiment) {
   if not @has_approval(viewer, experiment) {
     fail error.conflict("a client has to approve its preview as it is now", code: "not_approved")
   }

@@ -2,7 +2,6 @@
 import json { Json }
 import server/http { Request, Response, SignedIn }
 import server/verbs { Verbs }
-import ./page_routes { Published }
 import ./pages { Name }
 import ./refusals
 import ./state { database }
@@ -20,12 +19,7 @@ data Launch is Json { exclude: List<Text> = [] }
 // This also resumes a paused experiment.
 fn launch(caller: SignedIn<Text>, request: Request, site: Str, id: Str, sent: Launch) -> Response {
   database.write(request, caller, (state, tx) => {
-    viewer = state.writer(tx, site, :market)
-    found = state.experiment(viewer, id)
-    var board = state.board(viewer)
-    board.launch(id, sent.exclude)
-    state.check_approved(viewer, found)
-    state.put_experiments(viewer, board.open)
+    state.launch(state.writer(tx, site, :market), id, sent.exclude)
     http.empty(204)
   })
 }
@@ -67,15 +61,6 @@ fn promote(
   winner: Winner,
 ) -> Response {
   database.write(request, caller, (state, tx) => {
-    viewer = state.writer(tx, site, :market)
-    found = state.experiment(viewer, id)
-    var board = state.board(viewer)
-    paused = board.promote(id, winner.variant)
-
-    // Nobody is seeing a paused experiment, so it needs what a launch would.
-    if found.status is not :running { state.check_approved(viewer, found) }
-
-    revision = state.put_board(viewer, board)
-    http.json_of(200, Published { revision, paused })
+    http.json_of(200, state.promote(state.writer(tx, site, :market), id, winner.variant))
   })
 }

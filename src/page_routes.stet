@@ -21,8 +21,6 @@ fn show(caller: SignedIn<Text>, request: Request, site: Str) -> Version {
   Version { revision: content.revision, pages: content.pages }
 }
 
-pub data Published is Json { revision: Int, paused: List<Text> }
-
 // The caller sends the revision that they began from, so they can't undo a change they haven't
 // seen.
 fn publish(caller: SignedIn<Text>, request: Request, site: Str, sent: Version) -> Response {
@@ -32,9 +30,6 @@ fn publish(caller: SignedIn<Text>, request: Request, site: Str, sent: Version) -
       fail error.conflict("the pages have changed since that revision", code: "stale_revision")
     }
 
-    var board = state.board(viewer)
-    paused = board.replace_pages(sent.pages)
-    revision = state.put_board(viewer, board)
-    http.json_of(200, Published { revision, paused })
+    http.json_of(200, state.publish(viewer, sent.pages))
   })
 }

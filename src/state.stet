@@ -15,7 +15,7 @@ import ./board { Board }
 import ./collisions { Incompatibility, VariantId }
 import ./edition { Edition }
 import ./experiment { Experiment }
-import ./pages { Pages, Title }
+import ./pages { Name, Pages, Title }
 import ./preview
 import ./refusals
 
