@@ -101,24 +101,39 @@ fn State.content_of(self, site: Str) -> Content {
 pub data Published is Json { revision: Int, paused: List<Text> }
 
 pub fn State.publish(edit self, viewer: Viewer, take pages: Pages) -> Published {
+  claim if succeeds and (old self).is_valid() { @is_valid() }
+
   var board = @board(viewer)
+  spec loaded = board
   paused = board.replace_pages(pages)
-  Published { revision: @put_board(viewer, board), paused }
+  revision = @put_board(viewer, board)
+  proof saving_a_safe_board(old self, self, viewer.site, loaded, board)
+  Published { revision, paused }
 }
 
 pub fn State.promote(edit self, viewer: Viewer, id: Str, winner: Name) -> Published {
+  claim if succeeds and (old self).is_valid() { @is_valid() }
+
   found = @experiment(viewer, id)
   var board = @board(viewer)
+  spec loaded = board
   paused = board.promote(id, winner)
 
   // Nobody is seeing a paused experiment, so it needs what a launch would.
   if found.status is not :running { @check_approved(viewer, found) }
 
-  Published { revision: @put_board(viewer, board), paused }
+  revision = @put_board(viewer, board)
+  proof saving_a_safe_board(old self, self, viewer.site, loaded, board)
+  Published { revision, paused }
 }
 
 // Saves new pages along with their effect on the experiments, and returns their revision.
 fn State.put_board(edit self, viewer: Viewer, board: Board) -> Int {
+  proved require @has_plans(viewer.site, board.open)
+  claim @has_saved(old self, viewer.site, board.open)
+  claim @contents.row(viewer.site) is some(saved) and identical(saved.pages, board.base.pages)
+  claim identical(self, State { ..old self, contents: @contents, experiments: @experiments })
+
   revision = @content(viewer).revision + 1
   @contents.put(viewer.site, Content { revision, pages: board.base.pages })
   @put_experiments(viewer, board.open)
@@ -157,16 +172,33 @@ pub fn State.put_experiment(edit self, viewer: Viewer, id: Str, take changed: Ex
 }
 
 pub fn State.launch(edit self, viewer: Viewer, id: Str, accepted: [Text]) {
+  claim if succeeds and (old self).is_valid() { @is_valid() }
+
   found = @experiment(viewer, id)
   var board = @board(viewer)
+  spec loaded = board
   board.launch(id, accepted)
   @check_approved(viewer, found)
   @put_experiments(viewer, board.open)
+  proof saving_a_safe_board(old self, self, viewer.site, loaded, board)
 }
 
 // Saves those that have changed.
 fn State.put_experiments(edit self, viewer: Viewer, experiments: Map<Text, Experiment>) {
+  proved require @has_plans(viewer.site, experiments)
+  claim @has_saved(old self, viewer.site, experiments)
+  claim identical(self, State { ..old self, experiments: @experiments })
+
   for id, changed in experiments {
+    invariant identical(self, State { ..old self, experiments: @experiments })
+    invariant every key: (Text, Text) {
+      if key.0 == viewer.site and not _rest.has(key.1) and experiments.get(key.1) is some(saved) {
+        identical(@experiments.row(key), some(saved))
+      } else {
+        identical(@experiments.row(key), (old @experiments).row(key))
+      }
+    }
+
     if @experiments.get((viewer.site, id)) != changed { @put_experiment(viewer, id, changed) }
   }
 }
@@ -182,28 +214,76 @@ pub fn State.remove_experiment(edit self, viewer: Viewer, id: Str) {
 }
 
 fn State.open_experiments(self, site: Str) -> Map<Text, Experiment> {
+  claim @has_open(site, result)
+
   var open = Map<Text, Experiment>()
-  for row in @experiments.all_with_key(it => it.open_on, site) { open[row.key().1] = row.value() }
+  rows = @experiments.all_with_key(it => it.open_on, site).to_list()
+  spec all = rows
+  prove every (key, it) in all {
+    key.0 == site and it.status.is_open() and identical(@experiments.row(key), some(it))
+  }
+
+  for at, ((_, id), experiment) in take rows {
+    invariant every known, it in open {
+      it.status.is_open() and identical(@experiments.row((site, known)), some(it))
+    }
+
+    invariant every (key, _) in all[..at] { open.has(key.1) }
+
+    open[id] = experiment
+  }
+
   open
 }
 
 pub fn State.board(self, viewer: Viewer) -> Board {
-  recorded = @recorded.all().under(viewer.site).values()
-  var barred = Set<Text>()
-  for Incompatibility { first, second, .. } in recorded {
-    if @has_won(viewer.site, first) { barred.add(second.experiment) }
-    if @has_won(viewer.site, second) { barred.add(first.experiment) }
-  }
+  claim @has_board(viewer.site, result)
+  claim if @is_valid_for(viewer.site) { result.is_safe() }
+  claim if @is_safe_on_its_pages(viewer.site) { result.is_safe_on_its_pages() }
+  claim result.has_no_winner()
 
-  Board {
+  recorded = @records_of(viewer.site)
+  board = Board {
     base: Base(@content(viewer).pages),
     open: @open_experiments(viewer.site),
     recorded,
-    barred,
+    barred: @barred_by(viewer.site, recorded),
   }
+
+  proof a_valid_site_has_a_safe_board(self, viewer.site, board)
+  board
+}
+
+fn State.records_of(self, site: Str) -> List<Incompatibility> {
+  claim @has_records(site, result)
+
+  rows = @recorded.all().under(site).to_list()
+  prove every (key, record) in rows { @recorded.row((site, key.1)) == record }
+  rows.map(((_, record)) => record)
+}
+
+// The experiments that these records set against a winner.
+fn State.barred_by(self, site: Str, records: [Incompatibility]) -> Set<Text> {
+  claim every id: Text {
+    result.has(id) == any record in records { @is_barred_by(site, id, record) }
+  }
+
+  var barred = Set<Text>()
+  for at, Incompatibility { first, second, .. } in records {
+    invariant every id: Text {
+      barred.has(id) == any record in records[..at] { @is_barred_by(site, id, record) }
+    }
+
+    if @has_won(site, first) { barred.add(second.experiment) }
+    if @has_won(site, second) { barred.add(first.experiment) }
+  }
+
+  barred
 }
 
 fn State.has_won(self, site: Str, id: VariantId) -> Bool {
+  claim result == @is_winner(site, id)
+
   @experiments.read((site, id.experiment), it => it.status == :promoted(id.variant)) == true
 }
 
@@ -214,14 +294,25 @@ pub fn State.incompatibilities(self, viewer: Viewer) -> List<(Text, Incompatibil
 }
 
 pub fn State.add_incompatibility(edit self, viewer: Viewer, id: Str, take record: Incompatibility) {
+  claim if succeeds and (old self).is_valid() { @is_valid() }
+
   if @recorded.count_under(viewer.site) >= max_incompatibilities_per_site {
     fail error.conflict("a site can record 500 incompatibilities", code: "over_quota")
   }
 
   @recorded.insert((viewer.site, id), record)
+  prove if (old self).is_valid() { @is_safe_on_its_pages(viewer.site) }
+  prove every site: Text {
+    if site != viewer.site and (old self).is_valid() { @is_valid_for(site) }
+  } by {
+    if site != viewer.site and (old self).is_valid() { a_site_stays_valid(old self, self, site) }
+  }
+
   var board = @board(viewer)
+  spec (with_record, loaded) = (self, board)
   board.obey_records()
   @put_experiments(viewer, board.open)
+  proof saving_a_safe_board(with_record, self, viewer.site, loaded, board)
 }
 
 pub fn State.remove_incompatibility(edit self, viewer: Viewer, id: Str) {

@@ -16,6 +16,9 @@ pub fn Base.new(take pages: Pages) -> Base {
   Base { pages, routes, offerings }
 }
 
+// To a proof, this is none if `Base.new` would panic.
+pub fn of(pages: Pages) -> Base? { Base(pages) }
+
 // The offers of an edited block, before and after. One that isn't there has none.
 pub data Effect { was: Offers, now: Offering }
 

@@ -82,7 +82,7 @@ pub fn Board.launch(edit self, id: Str, accepted: [Text]) {
   }
 
   claim @has_same_plans(old self) and identical(@base, old @base)
-  claim if (old self).is_safe() { @is_safe() }
+  claim if (old self).is_safe() and (old self).has_no_winner() { @is_safe() }
 
   // It's the last to be launched, and no other changes, so every edition keeps its variants.
   claim if succeeds { edition.has_launched(old @open, @open, id) }
@@ -149,6 +149,20 @@ pub fn Board.launch(edit self, id: Str, accepted: [Text]) {
   launched.status = :running
   launched.launch_number = (@open.map((_, other) => other.launch_number).max() else 0) + 1
   @open[id] = launched
+
+  prove every a: Text {
+    every b: Text {
+      if (old self).keeps_apart(a, b) and @open.has(a) and @open.has(b) { @keeps_apart(a, b) }
+    }
+  }
+
+  prove every other: Text {
+    if (old self).is_live(other) and (old self).collide(id, other) { @keeps_apart(id, other) }
+  }
+
+  prove if (old self).is_safe_on_its_pages() { @is_safe_on_its_pages() }
+  prove if (old self).has_no_winner() { @has_no_winner() }
+  prove if (old self).obeys_its_records() and (old self).has_no_winner() { @obeys_its_records() }
 }
 
 // Makes these the permanent pages. Returns the experiments that it paused, because their edits no
@@ -158,6 +172,8 @@ pub fn Board.replace_pages(edit self, take pages: Pages) -> List<Text> {
   claim if succeeds {
     identical(@base.pages, old pages) and @has_same_plans(old self)
   }
+
+  claim if succeeds { identical(base.of(@base.pages), some(@base)) }
 
   // A live experiment is left alone exactly if its edits still apply.
   claim if succeeds {
@@ -204,6 +220,8 @@ pub fn Board.promote(edit self, id: Str, name: Name) -> List<Text> {
       and won.plan.variant(name) is some(winner)
       and identical(some(@base.pages), edits.applied(winner.edits, old @base.pages))
   }
+
+  claim if succeeds { identical(base.of(@base.pages), some(@base)) }
 
   // Another experiment is left alone exactly if it's compatible with the winner and still applies.
   claim if succeeds {
@@ -307,6 +325,8 @@ fn Board.halt(edit self, reasons: Reasons) -> List<Text> {
 pub fn Board.obey_records(edit self) {
   claim @has_same_plans(old self) and identical(@base, old @base)
 
+  claim if (old self).is_safe_on_its_pages() and (old self).has_no_winner() { @is_safe() }
+
   // It pauses just what's barred.
   claim every id, was in old @open {
     @open.get(id) is some(now)
@@ -322,11 +342,10 @@ pub fn Board.obey_records(edit self) {
     }
   }
 
-  for id, edit experiment in @open {
-    if @barred.has(id) {
-      _ = experiment.halt("it's recorded as incompatible with a winner")
-    }
-  }
+  var reasons = Reasons()
+  for id in @barred { reasons[id] = "it's recorded as incompatible with a winner" }
+  prove every id: Text { reasons.has(id) == @barred.has(id) }
+  _ = @halt(reasons)
 
   spec halted = self
   records = copy @recorded
@@ -346,6 +365,10 @@ pub fn Board.obey_records(edit self) {
       @exclude(first.experiment, second.experiment)
     }
   }
+
+  prove if (old self).is_safe_on_its_pages() { @is_safe_on_its_pages() }
+  prove if (old self).has_no_winner() { @has_no_winner() }
+  prove if (old self).has_no_winner() { @obeys_its_records() }
 }
 
 // Keeps apart the live experiments that have come to collide, as a new link can make them.

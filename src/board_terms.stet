@@ -78,16 +78,51 @@ spec fn Board.has_separated(self, earlier: Board) -> Bool {
 
 // ## What every change keeps true
 
-pub spec fn Board.is_safe(self) -> Bool {
+pub spec fn Board.is_safe(self) -> Bool { @is_safe_on_its_pages() and @obeys_its_records() }
+
+// Live experiments that clash are kept apart, and running ones apply and have an order of launch.
+pub spec fn Board.is_safe_on_its_pages(self) -> Bool {
+  opaque
+
+  (every id, a in @open {
+    every other, b in @open {
+      if id != other
+          and a.status.is_live()
+          and b.status.is_live()
+          and plans_clash(a.plan, b.plan, @base) {
+        @keeps_apart(id, other)
+      }
+    }
+  })
+    and (every _, it in @open {
+      if it.status is :running { it.plan.problem(@base) is none }
+    })
+    and edition.have_distinct_launch_numbers(@open)
+}
+
+// Live experiments that a record names are kept apart, and nothing runs against a winner.
+pub spec fn Board.obeys_its_records(self) -> Bool {
   opaque
 
   (every id: Text {
     every other: Text {
-      if @are_rivals(id, other) { @keeps_apart(id, other) }
+      if id != other and @is_live(id) and @is_live(other) and is_recorded(@recorded, id, other) {
+        @keeps_apart(id, other)
+      }
     }
   })
-    and (every id, it in @open {
-      if it.status is :running { it.plan.problem(@base) is none and not @barred.has(id) }
-    })
-    and edition.have_distinct_launch_numbers(@open)
+    and every id, it in @open {
+      if it.status is :running { not @is_barred(id) }
+    }
+}
+
+// `barred` only knows of those that had won when the board was loaded.
+pub spec fn Board.is_barred(self, id: Text) -> Bool {
+  @barred.has(id) or any winner, it in @open {
+    it.status is :promoted(name) and any record in @recorded { record.rules_out(winner, name, id) }
+  }
+}
+
+pub spec fn Board.has_no_winner(self) -> Bool {
+  every _, it in @open { it.status.is_open() }
 }

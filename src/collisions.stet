@@ -23,9 +23,9 @@ fn footprint_of(variant: Variant, base: Base) -> Footprint? {
 }
 
 pub spec fn variants_clash(a: Variant, b: Variant, base: Base) -> Bool {
-  footprint_of(a, base) is some(mine)
-    and footprint_of(b, base) is some(theirs)
-    and mine.clashes_with(theirs)
+  not if footprint_of(a, base) returns first and footprint_of(b, base) returns second {
+    not (first is some(mine) and second is some(theirs) and mine.clashes_with(theirs))
+  }
 }
 
 pub spec fn plans_clash(a: Plan, b: Plan, base: Base) -> Bool {
@@ -61,7 +61,7 @@ pub proof fn plans_clash_both_ways(a: Plan, b: Plan, base: Base) {
 }
 
 // A record counts whichever way round it was written.
-spec fn Incompatibility.pairs(self, id: Text, other: Text) -> Bool {
+pub spec fn Incompatibility.pairs(self, id: Text, other: Text) -> Bool {
   (@first.experiment == id and @second.experiment == other)
     or (@first.experiment == other and @second.experiment == id)
 }

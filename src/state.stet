@@ -1,6 +1,6 @@
 // The stored data, and the rules that every change to it has to follow. The tables are private, so
 // other modules reach a site's rows only through access.stet.
-part access
+part access, validity
 
 import error
 import json { Json }
@@ -14,7 +14,7 @@ import ./base { Base }
 import ./board { Board }
 import ./collisions { Incompatibility, VariantId }
 import ./edition { Edition }
-import ./experiment { Experiment }
+import ./experiment { Experiment, Plan }
 import ./pages { Name, Pages, Title }
 import ./preview
 import ./refusals
@@ -68,6 +68,10 @@ pub State is saved_state.Stored {
   keeps_members = true
 
   fn rules(before: State, after: State, edit tx: Tx) {
+    if not tx.skips_proof {
+      proved require if before.is_valid() { after.is_valid() }
+    }
+
     State { sites, roles, contents, experiments, recorded, visitors } = after
 
     only_own_sites = sites.all_changes(before.sites, (_, old_site, new_site) => {
