@@ -174,6 +174,13 @@ pub fn State.put_experiment(edit self, viewer: Viewer, id: Str, take changed: Ex
 pub fn State.launch(edit self, viewer: Viewer, id: Str, accepted: [Text]) {
   claim if succeeds and (old self).is_valid() { @is_valid() }
 
+  // It changes no page, visitor or other experiment.
+  claim identical(self, State { ..old self, experiments: @experiments })
+  claim every key: (Text, Text) {
+    (key.0 == viewer.site and key.1 == id)
+      or identical(@experiments.row(key), (old @experiments).row(key))
+  }
+
   found = @experiment(viewer, id)
   var board = @board(viewer)
   spec loaded = board
@@ -384,6 +391,17 @@ pub fn State.enroll(edit self, server: SiteServer, visitor: Str, attributes: Att
 }
 
 pub fn State.edition(self, server: SiteServer, visitor: Str) -> Edition {
+  // No visitor receives two variants that were recorded or detected as incompatible, or one that
+  // was recorded as incompatible with a winner.
+  claim if @is_valid() { @are_compatible(server.site, result.variants) }
+
+  // The variants are those that were saved for this visitor, of experiments that are running.
+  claim every id, name in result.variants {
+    @visitors.row((server.site, visitor))?.get(id) == name
+      and @experiments.row((server.site, id)) is some(it)
+      and it.status is :running
+  }
+
   pages = @content_of(server.site).pages
   edition.of(pages, @open_experiments(server.site), @assignments(server, visitor))
 }

@@ -46,6 +46,27 @@ spec fn State.obeys(self, site: Id, record: Incompatibility) -> Bool {
     and not (b.status is :running and @is_winner(site, first))
 }
 
+// What validity means for the variants in one edition.
+spec fn State.are_compatible(self, site: Id, variants: Map<Text, Name>) -> Bool {
+  (every id, _ in variants {
+    every other, _ in variants {
+      if id != other
+          and @experiments.row((site, id)) is some(a)
+          and @experiments.row((site, other)) is some(b) {
+        agree_on(@contents.row(site), a.plan, b.plan)
+      }
+    }
+  })
+    and every key: Text {
+      if @recorded.row((site, key)) is some(record) {
+        every id, _ in variants {
+          not @is_barred_by(site, id, record)
+            and every other, _ in variants { id == other or not record.pairs(id, other) }
+        }
+      }
+    }
+}
+
 // ## Terms
 
 spec fn are_apart(id: Id, a: Experiment, other: Id, b: Experiment) -> Bool {
