@@ -78,13 +78,18 @@ pub State is saved_state.Stored {
       old_site is none and new_site?.owner == tx.user_id
     })
 
-    tx.guard_rule("a site belongs for good to the member who made it", only_own_sites)
+    kept_only_own_sites =
+      tx.keeps_rule("a site belongs for good to the member who made it", only_own_sites)
+    proved require kept_only_own_sites
 
     owner_sets_roles = roles.all_changes(before.roles, ((site, member), _, role) => {
       sites.get(site)?.owner == tx.user_id and (role == :owner) == (member == tx.user_id)
     })
 
     tx.guard_rule("only a site's one owner gives and takes roles", owner_sets_roles)
+    if not tx.skips_proof {
+      proved require if before.knows_its_owners() { owner_sets_roles and after.knows_its_owners() }
+    }
 
     marketers_edit = contents.all_changes(before.contents, (site, _, _) => {
       before.allows(tx.user_id, site, :market)
@@ -93,13 +98,19 @@ pub State is saved_state.Stored {
         before.allows(tx.user_id, site, :market)
       })
 
-    tx.guard_rule("only a site's marketers change its pages and incompatibilities", marketers_edit)
+    kept_marketers_edit = tx.keeps_rule(
+      "only a site's marketers change its pages and incompatibilities",
+      marketers_edit,
+    )
+    proved require kept_marketers_edit
 
     marketers_plan = experiments.all_changes(before.experiments, ((site, _), was, now) => {
       before.allows(tx.user_id, site, :market) or differ_only_in_approval(was, now)
     })
 
-    tx.guard_rule("only a site's marketers change its experiments", marketers_plan)
+    kept_marketers_plan =
+      tx.keeps_rule("only a site's marketers change its experiments", marketers_plan)
+    proved require kept_marketers_plan
 
     clients_approve = experiments.all_changes(before.experiments, ((site, _), was, now) => {
       approval = now?.approval else return true
@@ -116,7 +127,9 @@ pub State is saved_state.Stored {
         or before.is_approved(site, launched)
     })
 
-    tx.guard_rule("nothing launches unless its preview is approved", approved_first)
+    kept_approved_first =
+      tx.keeps_rule("nothing launches unless its preview is approved", approved_first)
+    proved require kept_approved_first
 
     moves_forward = experiments.all_changes(before.experiments, (_, was, now) => {
       earlier = was else return now?.status == :draft
@@ -129,6 +142,18 @@ pub State is saved_state.Stored {
 
     tx.guard_rule("once launched, a plan is fixed, and an ending is final", moves_forward)
 
+    // A resumed experiment keeps its exclusions too.
+    exclusions_last = experiments.all_changes(before.experiments, ((site, _), was, now) => {
+      earlier = was else return true
+      later = now else return true
+      not earlier.status.is_live() or earlier.excludes.all(other => {
+        later.excludes.has(other)
+          or experiments.read((site, other), it => it.status.is_open()) != true
+      })
+    })
+
+    tx.guard_rule("an exclusion lasts until one of its experiments ends", exclusions_last)
+
     assignments_last = visitors.all_changes(before.visitors, ((site, _), was, now) => {
       held = was else return true
       held.all((id, variant) => {
@@ -136,7 +161,9 @@ pub State is saved_state.Stored {
       })
     })
 
-    tx.guard_rule("a visitor keeps their variant until its experiment ends", assignments_last)
+    kept_assignments_last =
+      tx.keeps_rule("a visitor keeps their variant until its experiment ends", assignments_last)
+    proved require kept_assignments_last
   }
 }
 

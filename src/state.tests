@@ -91,6 +91,22 @@ test "once launched, a plan is fixed, and an ending is final" {
   expect not is_allowed("max", running, state => state.experiments.remove(("shop", "red")))
 }
 
+test "an exclusion lasts until one of its experiments ends" {
+  red = Experiment { ..approved(), status: each(Status.running, :paused("")), excludes: ["blue"] }
+  blue = Experiment { plan: trial_headline(), author: "max" }
+  lifted = Experiment { ..red, excludes: [] }
+  expect may_save("max", lifted, was: red)
+  expect not is_allowed("max", red, state => {
+    state.experiments.put(("shop", "blue"), blue)
+    state.experiments.put(("shop", "red"), lifted)
+  })
+
+  expect is_allowed("max", red, state => {
+    state.experiments.put(("shop", "blue"), blue)
+    state.experiments.put(("shop", "red"), Experiment { ..red, excludes: ["green", "blue"] })
+  })
+}
+
 test "a visitor keeps their variant until its experiment ends" {
   live = approved().with_status(each(Status.running, :paused("")))
   expect is_allowed(

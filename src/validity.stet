@@ -9,7 +9,16 @@ pub spec fn State.is_valid(self) -> Bool {
   every site: Text { @is_valid_for(site) }
 }
 
-pub proof fn a_new_state_is_valid() { claim State {}.is_valid() }
+// Each role is on a site that exists, and only that site's owner has the role of owner.
+pub spec fn State.knows_its_owners(self) -> Bool {
+  every key: (Text, Text) {
+    if @roles.row(key) is some(role) {
+      @sites.row(key.0) is some(site) and (role is :owner) == (site.owner == key.1)
+    }
+  }
+}
+
+pub proof fn a_new_state_is_valid() { claim State {}.is_valid() and State {}.knows_its_owners() }
 
 spec fn State.is_valid_for(self, site: Id) -> Bool {
   @is_safe_on_its_pages(site) and every key: Text {
