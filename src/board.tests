@@ -4,7 +4,7 @@ import random
 import ./assignment { Assignments }
 import ./collisions { VariantId }
 import ./edition { Edition }
-import ./random_sites { fits, is_sound, pick, random_site, random_variant }
+import ./random_sites { fits, is_sound, pick, random_change, random_site, random_variant }
 import ./samples { parse, plan_of }
 
 type World { board: Board, visitors: List<Assignments>, editions: List<Edition> = [] }
@@ -43,10 +43,7 @@ fn World.record(edit self, a: Str, b: Str) {
 }
 
 fn World.change_pages(edit self, edit rng: random.Rng) {
-  var pages = copy @board.base.pages
-  if random_variant(edit rng, pages) is some(variant) { edits.apply(variant.edits, edit pages) }
-  edit page = pages.get(pick(edit rng, ["p", "q", "r"])) else panic("every random site has these")
-  page.links = parse(pick(edit rng, [`[]`, `["p"]`, `["q"]`, `["r"]`]))
+  pages = random_change(edit rng, @board.base.pages)
   _ = @board.replace_pages(pages) catch _ { return }
 }
 

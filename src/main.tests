@@ -1,10 +1,15 @@
 // These tests run the real server on a simulated network, disk and clock.
 import json
+import random
 import tasks
 import server/access_test { Customer }
 import server/request_search
 import server/scenarios { Reply, TestClient, anonymous, as_user, kill, power_loss, start }
-import ./experiment { Plan }
+import ./edits
+import ./experiment { Plan, Variant }
+import ./pages { Pages }
+import ./plain_site { PlainSite, Stage, Trial }
+import ./random_sites { is_sound, pick, random_change, random_plan, random_site }
 import ./samples {
   add, no_trial_button, parse, plan_of, red_headline, remove, set_field, set_offers, shop_json,
   trial_headline,
@@ -587,6 +592,252 @@ test "whatever fails, a winner and the pauses that it causes are saved together"
     expect statuses == ["running", "running"] or statuses.sorted() == ["paused", "promoted"]
     expect pages.contains("Try it free") == (statuses[0] == "promoted")
     expect (pages.int_at("pages.pricing.blocks.size") == 1) == (statuses[1] == "promoted")
+  })
+}
+
+// ## Against a plain version
+// A site's people take random steps, and its visitors come back after each one.
+
+// `held` has each visitor's variants, and `outcomes` has the ways that steps have ended.
+data History {
+  shop: Shop,
+  server: TestClient,
+  rng: random.Rng,
+  site: PlainSite,
+  held: List<Map<Text, Text>>,
+  outcomes: Set<Text> = Set(),
+}
+
+fn refusal_of(reply: Reply) -> Text {
+  if reply.status() < 300 { "" } else { reply.text_at("error") }
+}
+
+fn History.any_variant(edit self, id: Str) -> Variant {
+  variants = @site.trial(id).plan.variants
+  variants[@rng.below(variants.size)]
+}
+
+// Most steps are about an experiment at a stage that suits them.
+fn History.any_id(edit self, stages: [Stage]) -> Text {
+  suited = @site.open().filter(id => stages.has(@site.trial(id).stage))
+  ids = if suited.is_empty() or @rng.below(6) == 0 { @site.trials.keys() } else { suited }
+  ids[@rng.below(ids.size)]
+}
+
+fn History.compare(edit self, step: Str, reply: Reply, expected: Str) {
+  expect (step, refusal_of(reply)) == (step, expected)
+  @outcomes.add("{step} {expected}".trim())
+}
+
+fn History.approve(edit self, id: Text) {
+  shown = @shop.preview(id)
+  seen = if shown.status() == 200 { shown.text_at("fingerprint") } else { "" }
+  reply =
+    @shop.client.post("{@shop.at(id)}/approve", json.object().put("fingerprint", seen).finish())
+  @compare("approve", reply, @site.approve(id))
+}
+
+fn History.launch(edit self, id: Text) {
+  if @rng.below(4) > 0 { @approve(id) }
+  accepted = match @rng.below(6) {
+    0 => []
+    1 => @site.open().filter(other => other != id)
+    else => @site.proposal(id)
+  }
+
+  step = if @site.trial(id).stage is :paused { "resume" } else { "launch" }
+  @compare(step, @shop.launch(id, accepted), @site.launch(id, accepted))
+}
+
+fn History.record(edit self, id: Text, other: Text) {
+  (mine, theirs) = (@any_variant(id).name, @any_variant(other).name)
+  first = json.object().put("experiment", id).put("variant", mine)
+  both = first.put("other_experiment", other).put("other_variant", theirs)
+  reply = @shop.marketer.post("{@shop.path}/incompatibilities", both.put("reason", "Odd").finish())
+  key = if reply.status() == 201 { reply.text_at("id") } else { "" }
+  @compare("record", reply, @site.record(key, (id, mine), (other, theirs)))
+}
+
+// Publishes new pages, or promotes a variant of `id`.
+fn History.change_pages(edit self, id: Text, is_promotion: Bool) {
+  running = @site.open().filter(it => @site.trial(it).stage is :running)
+  reply = if is_promotion {
+    winner = @any_variant(id)
+    reply = @shop.promote(id, winner.name)
+    @compare("promote", reply, @site.promote(id, winner))
+    reply
+  } else {
+    pages = random_change(edit @rng, @site.pages)
+    reply = @shop.publish(json.encode(pages))
+    @compare("publish", reply, @site.publish(pages))
+    reply
+  }
+
+  if reply.status() == 200 {
+    paused = running.filter(it => @site.trial(it).stage is :paused)
+    expect parse<List<Text>>(reply.json_at("paused")).sorted() == paused.sorted()
+    if not paused.is_empty() { @outcomes.add("paused by pages") }
+  }
+}
+
+fn History.step(edit self) {
+  while @site.open().size < 4 or (@site.open().size < 10 and @rng.below(3) == 0) {
+    plan = random_plan(edit @rng, @site.pages)
+    @site.trials[@shop.draft(plan)] = Trial { plan }
+  }
+
+  (waiting, live) = (@any_id([:draft, :paused]), @any_id([:running, :paused]))
+  match @rng.below(24) {
+    0..=8 => @launch(waiting)
+    9 => @approve(waiting)
+    10 => @compare("pause", @shop.act(live, "pause"), @site.pause(live))
+    11 => @compare("end", @shop.act(live, "end"), @site.end(live))
+    12 => @compare("delete", @shop.marketer.delete(@shop.at(waiting)), @site.delete(waiting))
+    13 => {
+      plan = random_plan(edit @rng, @site.pages)
+      @compare("revise", @shop.revise(waiting, plan), @site.revise(waiting, plan))
+    }
+    14..=16 => {
+      other = @any_id(if @rng.below(2) == 0 { [:running] } else { [:draft] })
+      if live != other { @record(live, other) }
+    }
+    17 => if @site.records.keys().first() is some(key) {
+      _ = @site.records.swap_remove(key)
+      @compare("retract", @shop.marketer.delete("{@shop.path}/incompatibilities/{key}"), "")
+    }
+    18 | 19 => @change_pages(live, is_promotion: false)
+    20..=22 => @change_pages(live, is_promotion: true)
+    else => {
+      power_loss()
+      start([])
+    }
+  }
+
+  // The client is seldom away, and soon comes back.
+  if not @site.has_client or @rng.below(20) == 0 {
+    @site.has_client = not @site.has_client
+    _ = @shop.give_role(@shop.client.name, if @site.has_client { "client" } else { "marketer" })
+  }
+}
+
+fn History.check_experiments(edit self) {
+  open = @site.open()
+  for id in open {
+    shown = @shop.show(id)
+    expect shown.text_at("status") == @site.trial(id).stage.name
+    expect parse<List<Text>>(shown.json_at("excludes")).sorted()
+      == open.filter(other => @site.are_apart(id, other)).sorted()
+  }
+
+  id = open[@rng.below(open.size)]
+  found = @shop.collisions(id)
+  reported = List.filled_by(
+    found.int_at("collisions.size"),
+    at => found.text_at("collisions.{at}.experiment"),
+  )
+  expect reported.sorted() == open.filter(other => @site.collide(id, other)).sorted()
+}
+
+fn History.check_visit(edit self, visitor: Int) {
+  country = pick(edit @rng, ["US", "DE"])
+  reply = visit(@server, visitor, country)
+  (site, variants) = (@site, variants_in(reply))
+  running = site.launched.filter(id => site.trials.get(id)?.stage == :running)
+
+  // They keep what they had, and join all that's meant for them and not excluded.
+  edit held = @held[visitor]
+  held.retain((id, _) => site.trials.get(id)?.is_live() == true)
+  for id, name in variants {
+    if held.has(id) { continue }
+
+    expect site.is_for(id, country) and not held.any((other, _) => site.are_apart(id, other))
+    held[id] = name
+  }
+
+  for id in running.filter(id => site.is_for(id, country)) {
+    expect held.has(id) or held.any((other, _) => site.are_apart(id, other))
+  }
+
+  var expected = Map<Text, Text>(), shown = List<(Text, Variant)>(), pages = copy site.pages
+  for id in running {
+    name = held.get(id) else continue
+    if expected.any((other, _) => site.are_apart(id, other)) {
+      @outcomes.add("withheld")
+      continue
+    }
+
+    // This is the spec's first rule, whatever the exclusions are.
+    variant = site.trial(id).plan.variant(name) else panic("it's one of the plan's")
+    expect not site.is_barred(id)
+      and not shown.any(((other, it)) => site.are_incompatible(id, variant, other, it))
+    edits.apply(variant.edits, edit pages)
+    expected[id] = name
+    shown.push((id, variant))
+  }
+
+  expect variants == expected
+  expect parse<Pages>(reply.json_at("pages")) == pages and is_sound(pages)
+  if variants.size > 1 { @outcomes.add("several variants") }
+}
+
+fn run_history(seed: u64) -> Set<Text> {
+  var rng = random.new(seed)
+  (shop, pages) = (open_shop("site{seed % 100}"), random_site(edit rng))
+  expect shop.publish(json.encode(pages)).status() == 200
+  var history = History {
+    shop,
+    server: shop.server(),
+    rng,
+    site: PlainSite { pages },
+    held: List.filled(3, Map()),
+  }
+
+  for _ in 0..60 {
+    history.step()
+    history.check_experiments()
+    for visitor in 0..history.held.size { history.check_visit(visitor) }
+  }
+
+  history.outcomes
+}
+
+test "the server agrees with a plain version, whatever its people do" (seed: u64) with scenarios {
+  set_time_limit(2m)
+  with_server(() => _ = run_history(seed))
+}
+
+test "the random histories reach each kind of step and refusal" with scenarios {
+  set_time_limit(2m)
+  with_server(() => {
+    var outcomes = Set<Text>()
+    for seed in 0..12 { outcomes.add_all(run_history(u64(seed))) }
+    expect [
+      "launch",
+      "launch must_exclude",
+      "launch not_approved",
+      "launch does_not_apply",
+      "launch incompatible",
+      "resume",
+      "resume not_approved",
+      "resume incompatible",
+      "promote",
+      "promote not_approved",
+      "promote incompatible",
+      "publish",
+      "publish unsound_pages",
+      "paused by pages",
+      "record",
+      "retract",
+      "revise",
+      "delete",
+      "delete in_use",
+      "pause",
+      "end",
+      "several variants",
+      "withheld",
+    ]
+      .filter(it => not outcomes.has(it))
+      .is_empty()
   })
 }
 

@@ -1,8 +1,8 @@
 // Small random sites and variants, and a slow, plain version of the rules to judge them by.
 import random
 import ./edits { Edit }
-import ./experiment { Variant }
-import ./pages { Block, Offers, Pages }
+import ./experiment { Plan, Variant }
+import ./pages { Block, Name, Offers, Pages }
 import ./samples { add, parse, remove, set_field, set_offers }
 
 const needs_trial = `{"requires":["trial"]}`
@@ -38,6 +38,35 @@ pub fn random_variant(edit rng: random.Rng, site: Pages) -> Variant? {
   var variant = Variant { name: "test" }
   for _ in 0..=rng.below(3) { variant.edits.push(random_edit(edit rng)) }
   if fits(variant.edits, site) { variant } else { none }
+}
+
+// Two or three variants, of which the first is often a control.
+pub fn random_plan(edit rng: random.Rng, site: Pages) -> Plan {
+  var variants = List<Variant>()
+  names: List<Name> = ["a", "b", "c"]
+  for name in names[..2 + rng.below(2)] {
+    var variant = Variant { name }
+    if name != "a" or rng.below(3) == 0 {
+      for _ in 0..10 {
+        variant.edits = random_variant(edit rng, site)?.edits else continue
+        break
+      }
+    }
+
+    variants.push(variant)
+  }
+
+  audience =
+    pick(edit rng, [`{}`, `{"country":{"one_of":["US"]}}`, `{"country":{"one_of":["DE"]}}`])
+  Plan { name: "A test", audience: parse(audience), variants }
+}
+
+// The site after a few edits, with other links from one page. It may not be sound.
+pub fn random_change(edit rng: random.Rng, take site: Pages) -> Pages {
+  if random_variant(edit rng, site) is some(variant) { edits.apply(variant.edits, edit site) }
+  edit page = site.get(pick(edit rng, ["p", "q", "r"])) else panic("every random site has these")
+  page.links = parse(pick(edit rng, [`[]`, `["p"]`, `["q"]`, `["r"]`]))
+  site
 }
 
 pub fn random_site(edit rng: random.Rng) -> Pages {
@@ -121,6 +150,18 @@ fn writes(change: Edit) -> List<Write> {
 
 fn find_block(site: Pages, page: Str, id: Str) -> Block? {
   (try site.get(page)).blocks.first_where(it => it.id == id)
+}
+
+// Whether something that the edits overwrite is different in `now`.
+pub fn is_overtaken(changes: [Edit], was: Pages, now: Pages) -> Bool {
+  changes.flat_map(change => writes(change)).any(it => {
+    (earlier, later) = (find_block(was, it.page, it.block), find_block(now, it.page, it.block))
+    if it.part == "position" { return false }
+    if it.part == "block" { return earlier != later }
+    if earlier?.offers != later?.offers { return true }
+    it.part.strip_prefix("field ") is some(name)
+      and earlier?.fields.get(name) != later?.fields.get(name)
+  })
 }
 
 // What a variant does with an offer on one page. `terms` is "" unless it states the offer.

@@ -1,0 +1,214 @@
+// A slow, plain version of one site, written from README.md and NOTES.md. Each step returns the
+// code of its refusal, or "" if it's accepted.
+import json
+import ./edits
+import ./experiment { Plan, Variant }
+import ./pages { Pages }
+import ./random_sites { clash_kinds, fits, is_overtaken, is_sound }
+
+pub type Stage = draft | running | paused | ended | promoted
+
+// `approved` is the preview that the client saw.
+pub data Trial { plan: Plan, stage: Stage = :draft, winner: Text = "", approved: Text? = none }
+
+pub fn Trial.is_live(self) -> Bool { @stage is :running | :paused }
+pub fn Trial.is_open(self) -> Bool { @stage is :draft or @is_live() }
+
+// An experiment's id, and the name of one of its variants.
+pub type Named = (Text, Text)
+
+pub data PlainSite {
+  pages: Pages,
+  has_client: Bool = true,
+  trials: Map<Text, Trial> = Map(),
+  launched: List<Text> = [],  // the latest last
+  exclusions: Set<(Text, Text)> = Set(),
+  records: Map<Text, (Named, Named)> = Map(),
+}
+
+// ## Questions
+
+pub fn PlainSite.trial(self, id: Str) -> read Trial { @trials.get(id) else panic("it was drafted") }
+
+pub fn PlainSite.open(self) -> List<Text> { @trials.keys().filter(id => @trial(id).is_open()) }
+
+pub fn PlainSite.are_apart(self, a: Text, b: Text) -> Bool {
+  @trial(a).is_open()
+    and @trial(b).is_open()
+    and (@exclusions.has((a, b)) or @exclusions.has((b, a)))
+}
+
+fn PlainSite.applies(self, plan: Plan) -> Bool { plan.variants.all(it => fits(it.edits, @pages)) }
+
+// Each record, both ways round.
+fn PlainSite.recorded(self) -> List<(Named, Named)> {
+  @records.values() + @records.values().map(((first, second)) => (second, first))
+}
+
+pub fn PlainSite.are_incompatible(
+  self,
+  id: Text,
+  mine: Variant,
+  other: Text,
+  theirs: Variant,
+) -> Bool {
+  @recorded().has(((id, mine.name), (other, theirs.name)))
+    or (fits(mine.edits, @pages)
+      and fits(theirs.edits, @pages)
+      and not clash_kinds(mine.edits, theirs.edits, @pages).is_empty())
+}
+
+fn PlainSite.rules_out(self, id: Text, mine: Variant, other: Text) -> Bool {
+  id != other
+    and @trial(other).plan.variants.any(theirs => @are_incompatible(id, mine, other, theirs))
+}
+
+pub fn PlainSite.collide(self, id: Text, other: Text) -> Bool {
+  @trial(id).plan.variants.any(mine => @rules_out(id, mine, other))
+}
+
+pub fn PlainSite.is_barred(self, id: Text) -> Bool {
+  @recorded().any(((mine, theirs)) => mine.0 == id and @trial(theirs.0).winner == theirs.1)
+}
+
+// A random plan's audience is everyone, or one country.
+pub fn PlainSite.is_for(self, id: Text, country: Str) -> Bool {
+  audience = json.encode(@trial(id).plan.audience)
+  audience == `{}` or audience.contains(country)
+}
+
+// The live experiments that a launch has to accept.
+pub fn PlainSite.proposal(self, id: Text) -> List<Text> {
+  @open().filter(other => {
+    @trial(other).is_live()
+      and @collide(id, other)
+      and ["US", "DE"].any(country => @is_for(id, country) and @is_for(other, country))
+  })
+}
+
+fn PlainSite.preview(self, plan: Plan) -> Text? {
+  edited = plan.variants.flat_map(it => it.edits.map(change => change.place().page))
+  var looks = ""
+  for variant in plan.variants {
+    var look = try edits.applied(variant.edits, @pages)
+    look.retain((name, _) => edited.has(name))
+    looks.add(json.encode(look))
+  }
+
+  looks
+}
+
+fn PlainSite.is_approved(self, id: Text) -> Bool {
+  @has_client and @trial(id).approved is some(seen) and @preview(@trial(id).plan) == seen
+}
+
+// ## Steps
+
+fn PlainSite.change(edit self, id: Text, make: fn(edit Trial)) {
+  edit trial = @trials.get(id) else panic("it was drafted")
+  make(edit trial)
+}
+
+fn PlainSite.halt(edit self, id: Text) {
+  @change(id, trial => {
+    trial.approved = none
+    if trial.stage is :running { trial.stage = :paused }
+  })
+}
+
+fn PlainSite.separate(edit self) {
+  live = @open().filter(id => @trial(id).is_live())
+  for at, id in live {
+    for other in live[..at] {
+      if not @are_apart(id, other) and @collide(id, other) { @exclusions.add((id, other)) }
+    }
+  }
+}
+
+pub fn PlainSite.revise(edit self, id: Text, plan: Plan) -> Text {
+  if @trial(id).stage is not :draft { return "wrong_status" }
+  if @recorded().any(((mine, _)) => mine.0 == id and plan.variant(mine.1) is none) {
+    return "in_use"
+  }
+
+  @trials[id] = Trial { plan }
+  ""
+}
+
+pub fn PlainSite.delete(edit self, id: Text) -> Text {
+  if @trial(id).is_live() { return "wrong_status" }
+  if @recorded().any(((mine, _)) => mine.0 == id) { return "in_use" }
+  @trials.retain((other, _) => other != id)
+  ""
+}
+
+pub fn PlainSite.approve(edit self, id: Text) -> Text {
+  if not @has_client { return "wrong_role" }
+  if not @trial(id).is_open() { return "wrong_status" }
+  if not @applies(@trial(id).plan) { return "does_not_apply" }
+  seen = @preview(@trial(id).plan)
+  @change(id, trial => trial.approved = seen)
+  ""
+}
+
+pub fn PlainSite.launch(edit self, id: Text, accepted: [Text]) -> Text {
+  if @trial(id).stage is not :draft | :paused { return "wrong_status" }
+  if not @applies(@trial(id).plan) { return "does_not_apply" }
+  if @is_barred(id) { return "incompatible" }
+  if @proposal(id).any(it => not accepted.has(it) and not @are_apart(id, it)) {
+    return "must_exclude"
+  }
+
+  if not @is_approved(id) { return "not_approved" }
+
+  @change(id, trial => trial.stage = :running)
+  @launched = @launched.filter(other => other != id) + [id]
+  for other in accepted { @exclusions.add((id, other)) }
+  @separate()
+  ""
+}
+
+pub fn PlainSite.pause(edit self, id: Text) -> Text {
+  if @trial(id).stage is not :running { return "wrong_status" }
+  @change(id, trial => trial.stage = :paused)
+  ""
+}
+
+pub fn PlainSite.end(edit self, id: Text) -> Text {
+  if not @trial(id).is_live() { return "wrong_status" }
+  @change(id, trial => trial.stage = :ended)
+  ""
+}
+
+pub fn PlainSite.publish(edit self, take pages: Pages) -> Text {
+  if not is_sound(pages) { return "unsound_pages" }
+  was = replace(edit @pages, pages)
+  for id in @open().filter(id => @trial(id).is_live()) {
+    plan = @trial(id).plan
+    if not @applies(plan) or plan.variants.any(it => is_overtaken(it.edits, was, @pages)) {
+      @halt(id)
+    }
+  }
+
+  @separate()
+  ""
+}
+
+pub fn PlainSite.promote(edit self, id: Text, winner: Variant) -> Text {
+  if not @trial(id).is_live() { return "wrong_status" }
+  if not @applies(@trial(id).plan) { return "does_not_apply" }
+  if @is_barred(id) { return "incompatible" }
+  if @trial(id).stage is :paused and not @is_approved(id) { return "not_approved" }
+
+  for other in @open().filter(other => @rules_out(id, winner, other)) { @halt(other) }
+  @change(id, trial => (trial.stage, trial.winner) = (:promoted, winner.name))
+  @publish(edits.applied(winner.edits, @pages) else panic("it applies"))
+}
+
+pub fn PlainSite.record(edit self, key: Text, first: Named, second: Named) -> Text {
+  if not @trial(first.0).is_open() and not @trial(second.0).is_open() { return "wrong_status" }
+  @records[key] = (first, second)
+  for id in @open().filter(id => @is_barred(id)) { @halt(id) }
+  @separate()
+  ""
+}
