@@ -380,12 +380,19 @@ pub fn State.new_assignments(
   if joined == held { none } else { joined }
 }
 
-pub fn State.enroll(edit self, server: SiteServer, visitor: Str, attributes: Attributes) {
+// Only a test passes `max_visitors`.
+pub fn State.enroll(
+  edit self,
+  server: SiteServer,
+  visitor: Str,
+  attributes: Attributes,
+  max_visitors: Int = max_visitors_per_site,
+) {
   joined = @new_assignments(server, visitor, attributes) else return
   if joined.is_empty() { return @visitors.remove((server.site, visitor)) }
 
   @visitors.put((server.site, visitor), joined)
-  if @visitors.count_under(server.site) > max_visitors_per_site {
+  if @visitors.count_under(server.site) > max_visitors {
     fail error.conflict("a site can have 10 million visitors in experiments", code: "over_quota")
   }
 }

@@ -4,7 +4,7 @@ import random
 import tasks
 import server/access_test { Customer }
 import server/request_search
-import server/scenarios { Reply, TestClient, anonymous, as_user, kill, power_loss, start }
+import server/scenarios { Reply, TestClient, anonymous, as_user, kill, power_loss, start, wait }
 import ./edits
 import ./experiment { Plan, Variant }
 import ./pages { Pages }
@@ -93,6 +93,48 @@ test "a member can own 100 sites, and a crash doesn't lose count" with scenarios
   })
 }
 
+// Follows `next` to the end of a list, and returns each page's ids.
+fn ids_by_page(client: TestClient, path: Str, list: Str) -> List<List<Text>> {
+  var found = List<List<Text>>(), reply = client.get(path)
+  loop {
+    found.push(List.filled_by(reply.int_at("{list}.size"), at => reply.text_at("{list}.{at}.id")))
+    next = json.parse(reply.body).at("next").opt_text() else return found
+    expect found.size < 20
+    reply = client.get("{path}?from={next.percent_encode()}")
+  }
+}
+
+test "a member's sites come 100 at a time, with none lost or repeated" with scenarios {
+  with_server(() => {
+    shop = open_shop()
+    var ids = List.filled_by(100, _ => shop.client.post("/sites", `{"name":"Mine"}`).text_at("id"))
+    ids.push(shop.path.trim_prefix("/sites/"))
+    listed = ids_by_page(shop.client, "/sites", "sites")
+    expect listed.map(page => page.size) == [100, 1]
+    expect listed.flat_map(page => page).sorted() == ids.sorted()
+  })
+}
+
+test "a site has room for 200 people, and removing one makes room" with scenarios {
+  set_time_limit(2m)
+  with_server(() => {
+    shop = open_shop()
+    for i in 3..=200 {
+      wait(5m)  // The rate of sign-ups is limited.
+      _ = sign_up("person{i}")
+    }
+
+    for i in 3..200 { expect shop.give_role("person{i}", "client").status() == 204 }
+
+    expect shop.give_role("person200", "client").text_at("error") == "over_quota"
+    expect shop.owner.get("{shop.path}/people").int_at("people.size") == 200
+    expect shop.give_role("person3", "marketer").status() == 204
+
+    expect shop.owner.delete("{shop.path}/people/person3").status() == 204
+    expect shop.give_role("person200", "client").status() == 204
+  })
+}
+
 // ## Pages
 
 // This can take the place of a block's kind in `shop_json`.
@@ -178,6 +220,29 @@ test "a site has room for 40 open experiments, and ending one makes room" with s
     for _ in 1..40 { _ = shop.draft(red_headline()) }
     expect shop.try_draft(json.encode(red_headline())).text_at("error") == "over_quota"
     _ = shop.act(running, "end")
+    expect shop.try_draft(json.encode(red_headline())).status() == 201
+  })
+}
+
+test "a site has room for 1,000 experiments, which are listed 100 at a time" with scenarios {
+  set_time_limit(2m)
+  with_server(() => {
+    (shop, other) = (open_shop(), open_shop("bo"))
+    _ = other.draft(red_headline())
+    ids = List.filled_by(1_000, _ => {
+      id = shop.run(red_headline())
+      expect shop.act(id, "end").status() == 204
+      id
+    })
+
+    expect shop.try_draft(json.encode(red_headline())).text_at("error") == "over_quota"
+    expect other.try_draft(json.encode(red_headline())).status() == 201
+
+    listed = ids_by_page(shop.client, "{shop.path}/experiments", "experiments")
+    expect listed.map(page => page.size) == List.filled(10, 100)
+    expect listed.flat_map(page => page).sorted() == ids.sorted()
+
+    expect shop.marketer.delete(shop.at(ids[0])).status() == 204
     expect shop.try_draft(json.encode(red_headline())).status() == 201
   })
 }
@@ -294,6 +359,18 @@ test "a recorded incompatibility is a collision, until it's retracted" with scen
 
     expect shop.marketer.delete("{shop.path}/incompatibilities/{record}").status() == 204
     expect shop.collisions(red).int_at("collisions.size") == 0
+  })
+}
+
+test "a site has room for 500 incompatibilities, and retracting one makes room" with scenarios {
+  set_time_limit(2m)
+  with_server(() => {
+    shop = open_shop()
+    (red, button) = (shop.draft(red_headline()), shop.draft(no_trial_button()))
+    ids = List.filled_by(500, _ => shop.record(red, button).text_at("id"))
+    expect shop.record(red, button).text_at("error") == "over_quota"
+    expect shop.marketer.delete("{shop.path}/incompatibilities/{ids[0]}").status() == 204
+    expect shop.record(red, button).status() == 201
   })
 }
 

@@ -122,3 +122,41 @@ test "a visitor keeps their variant until its experiment ends" {
   expect not is_allowed("", live, state => state.visitors.remove(("shop", "v")))
   expect is_allowed("", live.with_status(:ended), state => state.visitors.remove(("shop", "v")))
 }
+
+// ## The limit on visitors
+
+expect max_visitors_per_site == 10_000_000
+
+// As in a real change, nothing is saved if it's refused.
+fn State.has_room_for(edit self, site: Str, visitor: Str) -> Bool {
+  var changed = copy self
+  changed.enroll(SiteServer { site }, visitor, Map(), max_visitors: 2) catch refusal {
+    expect refusal.status == 409 and refusal.client_code() == "over_quota"
+    return false
+  }
+
+  self = changed
+  true
+}
+
+test "a full site refuses only new visitors who would join an experiment" {
+  var state = State {}
+  running = approved().with_status(:running)
+  for site in ["shop", "blog"] { state.experiments.put((site, "red"), running) }
+  expect state.has_room_for("shop", "a") and state.has_room_for("shop", "b")
+  expect not state.has_room_for("shop", "c")
+  expect state.has_room_for("blog", "c")
+
+  // One who is already counted can join another experiment.
+  state.experiments.put(("shop", "blue"), running)
+  expect state.has_room_for("shop", "a") and state.visitors.get(("shop", "a"))?.size == 2
+
+  // Once the experiments have ended, a visitor who comes back gives up their place.
+  for id in ["red", "blue"] {
+    state.experiments.put(("shop", id), running.with_status(:ended))
+  }
+
+  expect state.has_room_for("shop", "c") and state.has_room_for("shop", "a")
+  state.experiments.put(("shop", "green"), running)
+  expect state.has_room_for("shop", "c") and not state.has_room_for("shop", "d")
+}
