@@ -5,6 +5,7 @@ import tasks
 import server/access_test { Customer }
 import server/request_search
 import server/scenarios { Reply, TestClient, anonymous, as_user, kill, power_loss, start, wait }
+import server/two_worlds
 import ./edits
 import ./experiment { Plan, Variant }
 import ./pages { Pages }
@@ -915,6 +916,42 @@ test "the random histories reach each kind of step and refusal" with scenarios {
     ]
       .filter(it => not outcomes.has(it))
       .is_empty()
+  })
+}
+
+// ## Privacy
+
+test "another site's people and server can't tell what a site is running" with scenarios {
+  set_time_limit(5m)
+  two_worlds.run(with_server, worlds => {
+    (shop, other) = (open_shop(), open_shop("bo"))
+    (server, other_server) = (shop.server(), other.server())
+    (red, theirs) = (shop.approved_draft(red_headline()), other.run(no_trial_button()))
+    _ = worlds.secretly(owner: shop.owner, outsiders: [other.owner, other_server], () => {
+      expect shop.record(shop.run(trial_headline()), red).status() == 201
+      expect visit(server, 0).status() == 200
+      shop.try_draft(json.encode(red_headline()))
+    })
+
+    // These name the other site's experiment and visitor from inside their own.
+    expect other.record(theirs, red).status() == 404
+    expect other.launch(other.approved_draft(red_headline()), [red]).status() == 400
+    expect visit(other_server, 0).status() == 200
+  })
+}
+
+test "a site's own server can't tell what's only been drafted" with scenarios {
+  set_time_limit(5m)
+  two_worlds.run(with_server, worlds => {
+    shop = open_shop()
+    server = shop.server()
+    _ = shop.run(trial_headline())
+    _ = worlds.secretly(
+      owner: shop.owner,
+      outsiders: [server],
+      () => shop.show(shop.approved_draft(no_trial_button())),
+    )
+    for visitor in 0..5 { expect visit(server, visitor).status() == 200 }
   })
 }
 
