@@ -19,6 +19,10 @@ table may(role: Role, action: Action) -> Bool {
   _                   | _        => false
 }
 
+// Nobody can both launch and approve, and only the owner chooses who does either.
+claim every role: Role { not (may(role, :market) and may(role, :approve)) }
+claim every role: Role { may(role, :manage) == (role is :owner) }
+
 fn State.allows(self, member: Str, site: Str, action: Action) -> Bool {
   @roles.get((site, member)) is some(role) and may(role, action)
 }

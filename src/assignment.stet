@@ -39,6 +39,13 @@ pub fn Lineup.enroll(self, visitor: Str, attributes: Attributes, held: Assignmen
     every other, _ in result { held.has(id) or id == other or not @keeps_apart(id, other) }
   }
 
+  // They get one of its own variants.
+  claim every id, variant in result {
+    held.get(id) == variant or any entry in @running {
+      entry.id == id and any share in entry.shares { share.variant == variant }
+    }
+  }
+
   // They join every such experiment.
   claim every entry in @running {
     if audience.admits(entry.audience, attributes) {
@@ -65,6 +72,8 @@ pub fn Lineup.enroll(self, visitor: Str, attributes: Attributes, held: Assignmen
 }
 
 fn Entry.variant_for(self, visitor: Str) -> Name {
+  claim any share in @shares { share.variant == result }
+
   var left = draw("variant", @id, visitor) % @shares.sum(share => share.weight)
   for share in @shares {
     if left < share.weight { return share.variant }

@@ -23,6 +23,13 @@ fn Condition.accepts(self, value: Value?) -> Bool {
 }
 
 pub fn admits(audience: Audience, visitor: Attributes) -> Bool {
+  claim result == every name, condition in audience {
+    match condition {
+      :one_of(values) => any value in values { visitor.get(name) == value }
+      :none_of(values) => every value in values { visitor.get(name) != value }
+    }
+  }
+
   audience.all((name, condition) => condition.accepts(visitor.get(name)))
 }
 
