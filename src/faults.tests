@@ -1,3 +1,4 @@
+import random
 import ./pages { Page }
 import ./samples { shop_pages }
 
@@ -6,12 +7,15 @@ fn fault_of(pages: Pages) -> Text {
   ""
 }
 
-// The fault of the shop's pages, once `page` also has a block "new" with these offers.
-fn fault_with(page: Str, offers: Str) -> Text {
-  var pages = shop_pages()
-  block = Block { id: "new", kind: "text", offers: json.decode<Offers>(offers) }
+fn with_block(take pages: Pages, page: Name, id: Name, offers: Str) -> Pages {
+  block = Block { id, kind: "text", offers: json.decode<Offers>(offers) }
   pages.get_or_insert(page, Page { blocks: [] }).blocks.push(block)
-  fault_of(pages)
+  pages
+}
+
+// The fault of the shop's pages, once `page` also has a block "new" with these offers.
+fn fault_with(page: Name, offers: Str) -> Text {
+  fault_of(with_block(shop_pages(), page, "new", offers))
 }
 
 expect fault_of(shop_pages()) == ""
@@ -49,6 +53,42 @@ test "a route can run through all 100 pages" {
 
   routes = Routes(pages)
   expect routes.spot("p0").joins(routes.spot("p99")) and routes.spot("p99").joins(routes.spot("p0"))
+}
+
+// The pages that links lead to from `first`, and that page itself.
+fn reached_from(pages: Pages, first: Text) -> Set<Text> {
+  var reached = Set.of([first]), waiting: List<Text> = [first]
+  while waiting.pop() is some(name) {
+    for link in (pages.get(name) else panic("links lead to pages")).links {
+      if reached.add(link) { waiting.push(link) }
+    }
+  }
+
+  reached
+}
+
+// The other random sites have three pages, and so only use the start of a PageSet.
+test "on 100 pages, routes and offers follow the links just as a plain search does" (seed: u64) {
+  var rng = random.new(seed), pages = Pages()
+  for i in 0..100 {
+    pages["p{i}"] = Page {
+      blocks: [],
+      links: List.filled_by(rng.below(4), _ => "p{rng.below(100)}"),
+    }
+  }
+
+  (routes, reached) = (Routes(pages), List.filled_by(100, i => reached_from(pages, "p{i}")))
+  for _ in 0..20 {
+    (a, b) = (rng.below(100), rng.below(100))
+    is_shared = reached[a].has("p{b}") or reached[b].has("p{a}")
+    expect routes.spot("p{a}").joins(routes.spot("p{b}")) == is_shared
+
+    stated = with_block(pages, "p{a}", "first", `{"states":{"trial":"14 days"}}`)
+    expect (fault_of(with_block(stated, "p{b}", "second", `{"requires":["trial"]}`)) == "")
+      == is_shared
+    expect (fault_of(with_block(stated, "p{b}", "second", `{"states":{"trial":"30 days"}}`)) == "")
+      != is_shared
+  }
 }
 
 test "links lead to pages, and a page's blocks have different ids" {
