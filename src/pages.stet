@@ -37,7 +37,7 @@ pub data Spot { page: PageSet, route: PageSet }
 
 // For a site's real spots, the two halves agree. With both, a proof needn't know that.
 pub fn Spot.joins(self, other: Spot) -> Bool {
-  @route.meets(other.page) or other.route.meets(@page)
+  @route.meets(other.page) and other.route.meets(@page)
 }
 
 pub spec fn Spot.covers(self, part: Spot) -> Bool {
