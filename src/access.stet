@@ -201,7 +201,6 @@ fn State.put_experiments(edit self, viewer: Viewer, experiments: Map<Text, Exper
   claim identical(self, State { ..old self, experiments: @experiments })
 
   for id, changed in experiments {
-    invariant identical(self, State { ..old self, experiments: @experiments })
     invariant every key: (Text, Text) {
       if key.0 == viewer.site and not _rest.has(key.1) and experiments.get(key.1) is some(saved) {
         identical(@experiments.row(key), some(saved))
@@ -315,8 +314,6 @@ pub fn State.add_incompatibility(edit self, viewer: Viewer, id: Str, take record
   prove if (old self).is_valid() { @is_safe_on_its_pages(viewer.site) }
   prove every site: Text {
     if site != viewer.site and (old self).is_valid() { @is_valid_for(site) }
-  } by {
-    if site != viewer.site and (old self).is_valid() { a_site_stays_valid(old self, self, site) }
   }
 
   var board = @board(viewer)

@@ -90,7 +90,6 @@ fn Footprint.add(edit self, effect: Effect, edit withdrawn: Map<Text, Spot>) {
 
   Effect { was, now } = effect
   for offer, terms in now.offers.states {
-    invariant @extends(old self)
     invariant every done, stated in now.offers.states {
       _rest.has(done) or @takes(:states(stated), done, now.spot)
     }
@@ -106,9 +105,7 @@ fn Footprint.add(edit self, effect: Effect, edit withdrawn: Map<Text, Spot>) {
     @mention(offer, now, :requires)
   }
 
-  spec with_requirements = self
   for offer, _ in was.states {
-    invariant @extends(with_requirements)
     invariant every done, _ in was.states {
       _rest.has(done) or now.offers.states.has(done) or @takes(:withdraws, done, now.spot)
     }
@@ -187,12 +184,7 @@ pub fn between(a: Footprint, b: Footprint) -> Clash? {
     }
   }
 
-  prove not overwrite(a, b)
   for offer, mentions in a.mentions {
-    invariant every done, known in a.mentions {
-      _rest.has(done) or not (b.mentions.get(done) is some(rivals) and disagree(known, rivals))
-    }
-
     others = b.mentions.get(offer) else continue
     for at, mine in mentions {
       invariant not disagree(mentions[..at], others)
@@ -307,6 +299,5 @@ proof fn opposed_stances_clash(
       and known.first_where(it => it.stance == stance and it.spot.covers(here)) is some(mine)
       and rivals.first_where(it => it.stance == other and it.spot.covers(there)) is some(theirs) {
     pages.wholes_join_if_parts_do(mine.spot, here, theirs.spot, there)
-    prove disagree(known, rivals)
   }
 }

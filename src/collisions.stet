@@ -158,13 +158,7 @@ fn recorded_clashes(recorded: [Incompatibility], id: Str, other: Str) -> List<Va
   }
 
   var found = List<VariantClash>()
-  for at, Incompatibility { first, second, reason } in recorded {
-    invariant (not found.is_empty()) == is_recorded(recorded[..at], id, other)
-    invariant every name: Text {
-      (any clash in found { clash.variant == name })
-        == any record in recorded[..at] { record.rules_out(id, name, other) }
-    }
-
+  for Incompatibility { first, second, reason } in recorded {
     if first.experiment == id and second.experiment == other {
       found.push(VariantClash {
         variant: first.variant,
@@ -207,16 +201,6 @@ proof fn survey_finds_what_clashes(
   claim every name: Text {
     clashes_with_plan(a, name, b, base)
       == any mine in variants { mine.name == name and mine.clashes_with_any(others) }
-  }
-
-  prove every at in 0..others.size {
-    identical(others[at].footprint, footprint_of(b.variants[at], base))
-  }
-
-  prove every at in 0..variants.size {
-    variants[at].name == a.variants[at].name
-      and variants[at].clashes_with_any(others)
-        == any theirs in b.variants { variants_clash(a.variants[at], theirs, base) }
   }
 }
 

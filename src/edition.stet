@@ -209,9 +209,6 @@ proof fn a_launch_goes_last(before: Open, after: Open, id: Text, earlier: Lineup
     }
   }
 
-  prove every it in expected { is_running(after, it) }
-  prove every it in expected { found.has(it) }
-  prove every it in found { expected.has(it) }
   same_members_sorted(
     expected,
     found,

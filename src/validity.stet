@@ -186,29 +186,10 @@ proof fn saving_a_safe_board(before: State, after: State, site: Id, loaded: Boar
   if board.is_safe() {
     a_safe_board_makes_a_valid_site(before, after, site, loaded, board)
   }
-
-  prove every other: Text {
-    if other != site and before.is_valid_for(other) { after.is_valid_for(other) }
-  } by {
-    if other != site and before.is_valid_for(other) { a_site_stays_valid(before, after, other) }
-  }
 }
 
 spec fn State.is_valid_but_for(self, site: Id) -> Bool {
   every other: Text { other == site or @is_valid_for(other) }
-}
-
-proof fn a_site_stays_valid(before: State, after: State, site: Id) {
-  require before.is_valid_for(site), identical(after.contents.row(site), before.contents.row(site))
-  require every id: Text {
-    identical(after.experiments.row((site, id)), before.experiments.row((site, id)))
-  }
-
-  require every id: Text {
-    identical(after.recorded.row((site, id)), before.recorded.row((site, id)))
-  }
-
-  claim after.is_valid_for(site)
 }
 
 proof fn a_safe_board_makes_a_valid_site(
