@@ -205,6 +205,7 @@ pub fn Board.replace_pages(edit self, take pages: Pages) -> List<Text> {
 
 // Makes a variant permanent, which ends its experiment. Returns the experiments that it paused.
 pub fn Board.promote(edit self, id: Str, name: Name) -> List<Text> {
+  claim if (old self).can_promote(id, name) { succeeds }
   claim if succeeds {
     (old self).is_live(id)
       and not (old @barred).has(id)
@@ -260,6 +261,15 @@ pub fn Board.promote(edit self, id: Str, name: Name) -> List<Text> {
     every b: Text { @keeps_apart(a, b) == (old self).keeps_apart(a, b) }
   }
 
+  // The board is safe before its pages change. These steps keep that proof quick.
+  prove if (old self).is_safe_on_its_pages() { @is_safe_on_its_pages() }
+  prove every other, it in @open {
+    if it.status is :running {
+      every record in @recorded { not record.rules_out(id, name, other) }
+    }
+  }
+
+  prove if (old self).obeys_its_records() { @obeys_its_records() }
   paused + @replace_pages(pages)
 }
 

@@ -28,6 +28,15 @@ pub spec fn Board.can_launch(self, id: Text, accepted: [Text]) -> Bool {
     }
 }
 
+spec fn Board.can_promote(self, id: Text, name: Name) -> Bool {
+  @open.get(id) is some(Experiment { status: :running | :paused(_), plan, .. })
+    and plan.problem(@base) is none
+    and not @barred.has(id)
+    and plan.variant(name) is some(winner)
+    and edits.applied(winner.edits, @base.pages) is some(pages)
+    and faults.check_site(pages) succeeds
+}
+
 spec fn still_applies(plan: Plan, was: Base, now: Base) -> Bool {
   plan.problem(now) is none and plan.overtaken(was.pages, now.pages) is none
 }
