@@ -100,24 +100,57 @@ and 10 million visitors in experiments. A plan has 2 to 8 variants, 100 edits, 2
 values each, and 64 KiB. A member can own 100 sites.
 
 ## What's checked
-**Proved,** of the functions that decide. The routes that feed them and save their answers are tested.
-- No visitor is shown two experiments that exclude each other, and a launch excludes every running
-  or paused experiment that it was found to collide with. Finding the collisions is only tested,
-  and so is adding exclusions when the pages or the records change later.
-- Adding an experiment to the end of the running order leaves each visitor every variant that they
-  were shown. A launch changes no other experiment, and takes the last place. Building the running
-  order from the saved experiments is only tested.
-- A visitor only joins running experiments whose audience they match, and joins each of those unless
-  another of theirs excludes it.
-- Two audiences that could share a visitor are always reported as overlapping. Whether a visitor
-  matches an audience is only tested.
-- After a winner or new pages, whatever still runs has passed the check that its edits apply. New
-  pages pause nothing that passes it. That check itself is only tested, against a plain version.
+### Proved for every route
+These hold of the saved data after every write, including those of routes that are added later.
+- Two running or paused experiments exclude each other if a record names them or their variants clash
+  on the saved pages. Whatever runs applies to those pages, and isn't recorded as incompatible with a
+  winner. So **no edition has two variants that were recorded or detected as incompatible.**
+- Nothing launches without a current client's approval of its preview as it is then. Making the
+  preview and its fingerprint is only tested.
+- A visitor's saved variant stays the same until its experiment ends.
+- Only a site's owner changes its people. Only its owner and marketers change its pages, records and
+  experiments, apart from approvals.
 
-**Checked on every write:** nothing launches without a current client's approval of its preview as it
-is then, a launched plan never changes, a visitor keeps their variant until its experiment ends, and
-only the right role changes a site's people, pages, experiments and records.
+The first of these, and the one about people, are proved for data that began empty and was only
+written by routes that pass the proof. Nothing looks for older rows that break them.
 
-**Only tested:** that variants which don't clash make a whole edition with sound offers, on random
-sites and random sequences of steps; the split by weight; that sites can't see each other; races,
-crashes and a failing disk; and the largest pages and plans, through the built server.
+### Proved of the functions that decide
+That the routes pass these the right values, and send and save their answers, is only tested.
+- **Clashes.** Two variants always clash if they write the same thing, if blocks that they edit state
+  different terms on one route, or if one withdraws an offer that a block edited by the other states
+  or requires there. The collisions that are reported are exactly the experiments that clash or are
+  recorded. Working out what an edit writes, what it does to a block's offers and which pages share a
+  route is only tested. So is the requirement that a variant takes on by withdrawing an offer, and
+  that harmless variants don't clash.
+- **Launches.** A launch is accepted exactly if its variants apply, no winner bars it and the proposed
+  exclusions are accepted, leaving its approval aside. It keeps its earlier exclusions, adds just
+  those that were accepted or that it collides with, and changes no other experiment. A visitor who
+  comes back afterward gets every variant that their last edition had.
+- **Winners and new pages.** The pages become the winner's, and its experiment ends. Another is paused
+  exactly if it's incompatible with the winner or its edits no longer apply, and new pages pause just
+  the second kind. Judging whether one variant's edits fit the pages, and whether what they overwrite
+  has changed, is only tested.
+- **Editions.** An edition has the visitor's variant of each running experiment, unless one that's in
+  it and has run as long excludes that. Its pages are the permanent ones with just those variants'
+  edits made. What a single edit does is only tested.
+- **Audiences.** A visitor only joins running experiments whose conditions they meet, and joins each
+  of those unless another of theirs excludes it. Two audiences that could share a visitor are always
+  reported as overlapping. That the others aren't is only tested.
+
+The proofs are about calls that return, so they don't rule out a panic, and they take the store's
+library at its word.
+
+### Checked on every write
+An approval is a client's own and is of that plan, a launched plan never changes, an ending is final,
+and an exclusion lasts until one of its experiments ends. The rules above about launching, visitors
+and roles are checked on every write too.
+
+### Only tested
+- Clashes, routes and whether edits fit, against plain versions on random sites.
+- That variants which don't clash all apply together and leave the offers sound.
+- The whole server against a plain version, through random drafts, approvals, launches, records,
+  winners and power cuts.
+- That sites can't see each other, and that a key fetches only editions and learns nothing of drafts.
+- The split by weight; races, crashes and a failing disk; paging; and the limits on what a site has.
+  The one on visitors is tested with 2 in place of 10 million. The largest pages and plans go through
+  the built server.
