@@ -146,7 +146,8 @@ and an exclusion lasts until one of its experiments ends. The rules above about 
 and roles are checked on every write too.
 
 ### Only tested
-- Clashes, routes and whether edits fit, against plain versions on random sites.
+- Clashes, routes and whether edits fit, against plain versions on random sites. Those make their
+  edits with the real code, which is tested by examples.
 - That variants which don't clash all apply together and leave the offers sound.
 - The whole server against a plain version, through random drafts, approvals, launches, records,
   winners and power cuts.
