@@ -552,6 +552,25 @@ test "launches, pauses and power cuts leave a visitor's variant as it was" with 
   })
 }
 
+test "a visitor who joined both of a recorded pair stays with one, though it's paused and resumed"
+    with scenarios {
+  with_server(() => {
+    shop = open_shop()
+    (server, red, button) = (shop.server(), shop.run(red_headline()), shop.run(no_trial_button()))
+    expect variants_in(visit(server, 0)).size == 2
+
+    _ = if each(true, false) { shop.record(red, button) } else { shop.record(button, red) }
+    expect variants_in(visit(server, 0)).keys() == [red]
+    _ = shop.act(red, "pause")
+    expect variants_in(visit(server, 0)).is_empty()
+    _ = shop.launch(red)
+    expect variants_in(visit(server, 0)).keys() == [red]
+
+    _ = shop.act(red, "end")
+    expect variants_in(visit(server, 0)).keys() == [button]
+  })
+}
+
 test "whatever fails, a visitor with two tabs open gets one lasting edition" with scenarios {
   with_server(() => {
     shop = open_shop()
