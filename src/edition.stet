@@ -144,6 +144,39 @@ pub fn of(take pages: Pages, open: Open, held: Assignments) -> Edition {
   Edition { variants, pages }
 }
 
+// ## A visitor never goes from an experiment to one that it excludes
+
+// Once a visitor has been shown `id`, no later edition has `other` until `id` ends, whatever is
+// paused, resumed or launched meanwhile.
+pub proof fn a_visitor_stays_on_one_side(
+  id: Text,
+  other: Text,
+  pages: Pages,
+  open: Open,
+  held: Assignments,
+  later_pages: Pages,
+  later_open: Open,
+  later_held: Assignments,
+) {
+  require id != other and are_kept_apart(open, id, other)
+
+  // `State.rules` says that exclusions last.
+  require open.get(id) is some(a)
+    and later_open.get(id) is some(later_a)
+    and (later_a.excludes.has(other) or not a.excludes.has(other))
+  require open.get(other) is some(b)
+    and later_open.get(other) is some(later_b)
+    and (later_b.excludes.has(id) or not b.excludes.has(id))
+
+  // `Lineup.enroll` says that the visitor keeps the one, and doesn't join the other.
+  require later_held.has(id) and (held.has(other) or not later_held.has(other))
+
+  claim if of(pages, open, held) returns was
+      and of(later_pages, later_open, later_held) returns now {
+    not (was.variants.has(id) and now.variants.has(other))
+  }
+}
+
 // ## A launch changes no edition's variants
 
 pub spec fn have_distinct_launch_numbers(open: Open) -> Bool {

@@ -695,13 +695,15 @@ test "whatever fails, a winner and the pauses that it causes are saved together"
 // ## Against a plain version
 // A site's people take random steps, and its visitors come back after each one.
 
-// `held` has each visitor's variants, and `outcomes` has the ways that steps have ended.
+// `held` has each visitor's variants, and `outcomes` has the ways that steps have ended. `choices`
+// has each visitor with an experiment that they were shown, and one that it excluded at the time.
 data History {
   shop: Shop,
   server: TestClient,
   rng: random.Rng,
   site: PlainSite,
   held: List<Map<Text, Text>>,
+  choices: Set<(Int, Text, Text)> = Set(),
   outcomes: Set<Text> = Set(),
 }
 
@@ -875,6 +877,18 @@ fn History.check_visit(edit self, visitor: Int) {
   expect variants == expected
   expect parse<Pages>(reply.json_at("pages")) == pages and is_sound(pages)
   if variants.size > 1 { @outcomes.add("several variants") }
+  @check_against_earlier_visits(visitor, variants)
+}
+
+// The first rule spans a visitor's editions, for as long as both experiments are under way.
+fn History.check_against_earlier_visits(edit self, visitor: Int, variants: Map<Text, Text>) {
+  open = @site.open()
+  for id, _ in variants {
+    expect not open.any(earlier => @choices.has((visitor, earlier, id)))
+    for other in open.filter(other => @site.are_apart(id, other)) {
+      @choices.add((visitor, id, other))
+    }
+  }
 }
 
 fn run_history(seed: u64) -> Set<Text> {
