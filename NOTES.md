@@ -8,13 +8,15 @@
   links lead from one to the other. Two pages that are only linked from a third don't, so a clash
   between their offers has to be recorded by hand.
 - **What if two experiments turn out to be incompatible after a visitor has joined both?** The
-  visitor keeps seeing the one that has run longer, and the other is withheld from them.
+  visitor keeps the one that was running then, or if both were, the one that had run longer. The
+  other is withheld from them until that one ends, even while it's paused.
 - **Is a winner still a variant?** Only for recorded incompatibilities. For detected ones it becomes
   part of the pages, so an experiment that clashed with it can run once it fits them and is approved
   again. To keep a winning headline's button in place for good, have the headline require its offer.
 
 ## What must always hold
-1. No visitor is shown two variants that were recorded or detected as incompatible.
+1. No visitor is shown two variants that were recorded or detected as incompatible, together or one
+   after the other, until one of their experiments ends.
 2. Launching an experiment never changes the variant that a visitor already has.
 3. An edition is whole: every edit of its variants is in it, its offers agree along each route, and
    every offer that it requires is there.
@@ -38,7 +40,8 @@
   attributes can change. Only those that overlap have to be accepted at launch.
 - A visitor keeps a variant even if they stop matching its audience. A new visitor who matches
   experiments that exclude each other is as likely to be offered any of them first.
-- A resumed experiment counts as the most recently launched.
+- A resumed experiment counts as the most recently launched. If it's told to exclude one that it ran
+  beside, it's the resumed one that is withheld from the visitors who are in both.
 - Edits no longer apply if their page or block has gone, their new block's id is taken, their offers
   are unsound, or what they overwrite has changed. Saving new pages pauses those as a winner does.
 - A winner also pauses whatever clashes with it, for any audience. An experiment that's paused in

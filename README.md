@@ -130,9 +130,11 @@ That the routes pass these the right values, and send and save their answers, is
   exactly if it's incompatible with the winner or its edits no longer apply, and new pages pause just
   the second kind. Judging whether one variant's edits fit the pages, and whether what they overwrite
   has changed, is only tested.
-- **Editions.** An edition has the visitor's variant of each running experiment, unless one that's in
-  it and has run as long excludes that. Its pages are the permanent ones with just those variants'
-  edits made. What a single edit does is only tested.
+- **Editions.** An edition has the visitor's variant of each running experiment, unless that gives
+  way to another that they're in. Its pages are the permanent ones with just those variants' edits
+  made. Once two experiments exclude each other, a visitor who is shown one never gets the other
+  until the first ends, whatever is paused or resumed. Which of the two gives way is only tested, and
+  so is what a single edit does.
 - **Audiences.** A visitor only joins running experiments whose conditions they meet, and joins each
   of those unless another of theirs excludes it. Two audiences that could share a visitor are always
   reported as overlapping. That the others aren't is only tested.

@@ -51,21 +51,8 @@ test "a paused experiment keeps its visitors, and one that has ended lets them g
   held = lineup.enroll("v", Map(), Map())
   lineup.pause("x")
   lineup.launch("y", ["x"])
-  expect lineup.enroll("v", Map(), held) == held and lineup.shown(held) == [false]
+  expect lineup.enroll("v", Map(), held) == held
 
   _ = lineup.live.swap_remove("x")
   expect lineup.enroll("v", Map(), held).keys() == ["y"]
-}
-
-test "of two that collide after a visitor joined both, they see the one that has run longer" {
-  var lineup = Lineup {}
-  lineup.launch("x")
-  lineup.launch("y")
-  held = lineup.enroll("v", Map(), Map())
-  lineup.live["x"] = ["y"]
-  expect lineup.shown(held) == [true, false]
-
-  lineup.pause("x")
-  lineup.launch("x", ["y"])
-  expect lineup.running[0].id == "y" and lineup.shown(held) == [true, false]
 }

@@ -84,18 +84,23 @@ pub fn Board.launch(edit self, id: Str, accepted: [Text]) {
   claim @has_same_plans(old self) and identical(@base, old @base)
   claim if (old self).is_safe() and (old self).has_no_winner() { @is_safe() }
 
-  // It's the last to be launched, and no other changes, so every edition keeps its variants.
+  // No other changes, so every edition keeps its variants.
   claim if succeeds { edition.has_launched(old @open, @open, id) }
+  claim if succeeds {
+    @open.get(id) is some(now) and every _, it in old @open { it.launch_number < now.launch_number }
+  }
+
   claim @open.get(id)?.approval == (old @open).get(id)?.approval
 
-  // It excludes what it did before a pause, what was accepted and what it collides with, and
-  // nothing else.
+  // It lists what it did before a pause, and nothing else but what was accepted and what it
+  // collides with. Of those, it leaves out any that already gives way to it.
   claim if succeeds {
     every other: Text {
       @lists(id, other)
         == (((old self).lists(id, other) and @open.has(other))
-          or accepted.has(other)
-          or ((old self).is_live(other) and (old self).collide(id, other)))
+          or (not (old self).lists(other, id)
+            and (accepted.has(other)
+              or ((old self).is_live(other) and (old self).collide(id, other)))))
     }
   }
 
@@ -110,11 +115,11 @@ pub fn Board.launch(edit self, id: Str, accepted: [Text]) {
   for at, other in accepted {
     invariant every done in accepted[..at] { done != id and @open.has(done) }
     invariant every it: Text {
-      launched.excludes.has(it) == (kept.has(it) or accepted[..at].has(it))
+      launched.excludes.has(it) == (kept.has(it) or (accepted[..at].has(it) and not @lists(it, id)))
     }
 
     error.check(other != id and @open.has(other), "exclude can only name other open experiments")
-    launched.excludes.push_unique(other)
+    if not @lists(other, id) { launched.excludes.push_unique(other) }
   }
 
   var unaccepted = List<Text>()
@@ -123,8 +128,9 @@ pub fn Board.launch(edit self, id: Str, accepted: [Text]) {
     invariant every it: Text {
       launched.excludes.has(it)
         == (kept.has(it)
-          or accepted.has(it)
-          or (@is_live(it) and any done in found[..at] { done.experiment == it }))
+          or (not @lists(it, id)
+            and (accepted.has(it)
+              or (@is_live(it) and any done in found[..at] { done.experiment == it }))))
     }
 
     invariant unaccepted.is_empty() == every done in found[..at] {
@@ -139,7 +145,7 @@ pub fn Board.launch(edit self, id: Str, accepted: [Text]) {
     }
 
     // Even audiences that don't overlap are kept apart, since a visitor's attributes can change.
-    launched.excludes.push_unique(other)
+    if not @lists(other, id) { launched.excludes.push_unique(other) }
   }
 
   if not unaccepted.is_empty() {
@@ -417,7 +423,8 @@ fn Board.separate(edit self) {
   }
 }
 
-// An exclusion is never lifted, since that would mix the two experiments' visitors.
+// This settles which of the two gives way. An exclusion is never lifted or turned round, since that
+// would mix their visitors.
 fn Board.exclude(edit self, id: Str, other: Str) {
   claim @differs_only_in_exclusions(old self)
   claim every a: Text {
@@ -429,6 +436,9 @@ fn Board.exclude(edit self, id: Str, other: Str) {
 
   if @keeps_apart(id, other) { return }
 
-  edit experiment = @open.get(id) else panic("only open experiments are kept apart")
-  experiment.excludes.push(other)
+  first = @open.get(id) else panic("only open experiments are kept apart")
+  second = @open.get(other) else panic("only open experiments are kept apart")
+  (senior, junior) = if first.outranks(second) { (id, other) } else { (other, id) }
+  edit giving_way = @open.get(junior) else panic("it has just been found")
+  giving_way.excludes.push(senior)
 }

@@ -89,7 +89,7 @@ spec fn Board.has_separated(self, earlier: Board) -> Bool {
 
 pub spec fn Board.is_safe(self) -> Bool { @is_safe_on_its_pages() and @obeys_its_records() }
 
-// Live experiments that clash are kept apart, and running ones apply and have an order of launch.
+// Live experiments that clash are kept apart, and running ones apply.
 pub spec fn Board.is_safe_on_its_pages(self) -> Bool {
   opaque
 
@@ -106,7 +106,6 @@ pub spec fn Board.is_safe_on_its_pages(self) -> Bool {
     and (every _, it in @open {
       if it.status is :running { it.plan.problem(@base) is none }
     })
-    and edition.have_distinct_launch_numbers(@open)
 }
 
 // Live experiments that a record names are kept apart, and nothing runs against a winner.

@@ -44,8 +44,15 @@ pub data Experiment {
   // Each launch or resumption takes a higher number than the site's other open experiments have.
   launch_number: Int = 0,
 
-  // Two experiments share no visitors if either one lists the other here.
+  // No visitor joins two experiments if either one lists the other here. For a visitor who was
+  // already in both, this one gives way to those that it lists.
   excludes: List<Text> = [],
+}
+
+// Whether it has the better claim to a visitor who is in both: it's running and the other isn't, or
+// else it was launched first.
+pub fn Experiment.outranks(self, other: Experiment) -> Bool {
+  (@status is not :running, @launch_number) < (other.status is not :running, other.launch_number)
 }
 
 pub spec fn Experiment.stands_as(self, was: Experiment) -> Bool {

@@ -571,6 +571,25 @@ test "a visitor who joined both of a recorded pair stays with one, though it's p
   })
 }
 
+test "a visitor keeps the running one of a recorded pair when the older one resumes"
+    with scenarios {
+  with_server(() => {
+    shop = open_shop()
+    (server, red, button) = (shop.server(), shop.run(red_headline()), shop.run(no_trial_button()))
+    expect variants_in(visit(server, 0)).size == 2
+
+    _ = shop.act(red, "pause")
+    if each(true, false) { _ = shop.record(red, button) }
+    expect variants_in(visit(server, 0)).keys() == [button]
+    expect shop.launch(red, [button]).status() == 204
+    expect variants_in(visit(server, 0)).keys() == [button]
+
+    _ = shop.act(button, "pause")
+    expect shop.launch(button, [red]).status() == 204
+    expect variants_in(visit(server, 0)).keys() == [button]
+  })
+}
+
 test "whatever fails, a visitor with two tabs open gets one lasting edition" with scenarios {
   with_server(() => {
     shop = open_shop()
@@ -841,7 +860,7 @@ fn History.check_visit(edit self, visitor: Int) {
   country = pick(edit @rng, ["US", "DE"])
   reply = visit(@server, visitor, country)
   (site, variants) = (@site, variants_in(reply))
-  running = site.launched.filter(id => site.trials.get(id)?.stage == :running)
+  running = site.launched_and(:running)
 
   // They keep what they had, and join all that's meant for them and not excluded.
   edit held = @held[visitor]
@@ -860,7 +879,7 @@ fn History.check_visit(edit self, visitor: Int) {
   var expected = Map<Text, Text>(), shown = List<(Text, Variant)>(), pages = copy site.pages
   for id in running {
     name = held.get(id) else continue
-    if expected.any((other, _) => site.are_apart(id, other)) {
+    if held.any((other, _) => site.exclusions.has((id, other))) {
       @outcomes.add("withheld")
       continue
     }

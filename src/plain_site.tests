@@ -21,8 +21,8 @@ pub data PlainSite {
   pages: Pages,
   has_client: Bool = true,
   trials: Map<Text, Trial> = Map(),
-  launched: List<Text> = [],  // the latest last
-  exclusions: Set<(Text, Text)> = Set(),
+  launched: List<Text> = [],              // the latest last
+  exclusions: Set<(Text, Text)> = Set(),  // The first of each pair gives way to the second.
   records: Map<Text, (Named, Named)> = Map(),
 }
 
@@ -31,6 +31,11 @@ pub data PlainSite {
 pub fn PlainSite.trial(self, id: Str) -> read Trial { @trials.get(id) else panic("it was drafted") }
 
 pub fn PlainSite.open(self) -> List<Text> { @trials.keys().filter(id => @trial(id).is_open()) }
+
+// Those at this stage, in the order of their last launch.
+pub fn PlainSite.launched_and(self, stage: Stage) -> List<Text> {
+  @launched.filter(id => @trials.get(id)?.stage == stage)
+}
 
 pub fn PlainSite.are_apart(self, a: Text, b: Text) -> Bool {
   @trial(a).is_open()
@@ -117,7 +122,7 @@ fn PlainSite.halt(edit self, id: Text) {
 }
 
 fn PlainSite.separate(edit self) {
-  live = @open().filter(id => @trial(id).is_live())
+  live = @launched_and(:running) + @launched_and(:paused)
   for at, id in live {
     for other in live[..at] {
       if not @are_apart(id, other) and @collide(id, other) { @exclusions.add((id, other)) }
@@ -163,7 +168,10 @@ pub fn PlainSite.launch(edit self, id: Text, accepted: [Text]) -> Text {
 
   @change(id, trial => trial.stage = :running)
   @launched = @launched.filter(other => other != id) + [id]
-  for other in accepted { @exclusions.add((id, other)) }
+  for other in accepted {
+    if not @are_apart(id, other) { @exclusions.add((id, other)) }
+  }
+
   @separate()
   ""
 }

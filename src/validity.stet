@@ -37,12 +37,11 @@ spec fn State.is_safe_on_its_pages(self, site: Id) -> Bool {
     })
 }
 
-// Live experiments that clash are kept apart, and running ones have an order of launch.
+// Live experiments that clash are kept apart.
 spec fn State.can_coexist(self, site: Id, id: Id, other: Id) -> Bool {
   a = @experiments.row((site, id)) else return true
   b = @experiments.row((site, other)) else return true
-  (agree_on(@contents.row(site), a.plan, b.plan) or are_apart(id, a, other, b))
-    and not (a.status is :running and b.status is :running and a.launch_number == b.launch_number)
+  agree_on(@contents.row(site), a.plan, b.plan) or are_apart(id, a, other, b)
 }
 
 // The experiments that it names are kept apart, and neither runs if the other's variant has won.
