@@ -697,6 +697,21 @@ test "what's recorded as incompatible with a winner can't run" with scenarios {
   })
 }
 
+test "an approval outlasts a record about other experiments" with scenarios {
+  with_server(() => {
+    shop = open_shop()
+    (red, button) = (shop.run(red_headline()), shop.approved_draft(no_trial_button()))
+    _ = shop.promote(red)
+    record = shop.record(red, button).text_at("id")
+    expect not shop.is_approved(button)
+
+    shop.approve(button)
+    expect shop.record(shop.draft(red_headline()), shop.draft(trial_headline())).status() == 201
+    _ = shop.marketer.delete("{shop.path}/incompatibilities/{record}")
+    expect shop.launch(button).status() == 204
+  })
+}
+
 test "whatever fails, a winner and the pauses that it causes are saved together" with scenarios {
   with_server(() => {
     shop = open_shop()
