@@ -306,6 +306,14 @@ pub fn State.incompatibilities(self, viewer: Viewer) -> List<(Text, Incompatibil
 pub fn State.add_incompatibility(edit self, viewer: Viewer, id: Str, take record: Incompatibility) {
   claim if succeeds and (old self).is_valid() { @is_valid() }
 
+  // An experiment only loses its approval, or is paused, if this record sets it against a winner.
+  claim every other: Id {
+    if (old @experiments).row((viewer.site, other)) is some(was)
+        and not (old self).is_barred_by(viewer.site, other, old record) {
+      @experiments.row((viewer.site, other)) is some(now) and now.stands_as(was)
+    }
+  }
+
   if @recorded.count_under(viewer.site) >= max_incompatibilities_per_site {
     fail error.conflict("a site can record 500 incompatibilities", code: "over_quota")
   }
