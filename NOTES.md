@@ -47,8 +47,8 @@
 - A winner also pauses whatever clashes with it, for any audience. An experiment that's paused in
   either way, or a draft that clashes with a winner, needs a new approval.
 - An experiment that's recorded as incompatible with a winner can't run or be promoted until the
-  record is retracted, and each new record on its site takes away its approval. An experiment or a
-  variant that a record names can't be deleted.
+  record is retracted, and making that record takes away its approval. An experiment or a variant
+  that a record names can't be deleted.
 - Promoting a paused experiment needs a current approval. Promoting a running one doesn't.
 - Nobody approves a plan that they wrote last. An approval lapses while its giver isn't a client, but
   that doesn't stop an experiment that's already running.

@@ -303,13 +303,13 @@ pub fn State.incompatibilities(self, viewer: Viewer) -> List<(Text, Incompatibil
   @recorded.all().under(viewer.site).to_list().map((((_, id), record)) => (id, record))
 }
 
-pub fn State.add_incompatibility(edit self, viewer: Viewer, id: Str, take record: Incompatibility) {
+pub fn State.add_incompatibility(edit self, viewer: Viewer, id: Str, record: Incompatibility) {
   claim if succeeds and (old self).is_valid() { @is_valid() }
 
   // An experiment only loses its approval, or is paused, if this record sets it against a winner.
   claim every other: Id {
     if (old @experiments).row((viewer.site, other)) is some(was)
-        and not (old self).is_barred_by(viewer.site, other, old record) {
+        and not (old self).is_barred_by(viewer.site, other, record) {
       @experiments.row((viewer.site, other)) is some(now) and now.stands_as(was)
     }
   }
@@ -326,7 +326,13 @@ pub fn State.add_incompatibility(edit self, viewer: Viewer, id: Str, take record
 
   var board = @board(viewer)
   spec (with_record, loaded) = (self, board)
-  board.obey_records()
+  barred = @barred_by(viewer.site, [record])
+  prove if (old self).is_valid() {
+    every known in board.recorded { known == record or @obeys(viewer.site, known) }
+  }
+
+  prove if (old self).is_valid() { board.is_safe_but_for(record, barred) }
+  board.obey(record, barred)
   @put_experiments(viewer, board.open)
   proof saving_a_safe_board(with_record, self, viewer.site, loaded, board)
 }

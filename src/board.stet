@@ -337,54 +337,42 @@ fn Board.halt(edit self, reasons: Reasons) -> List<Text> {
   paused
 }
 
-// Brings the experiments into line with a new record.
-pub fn Board.obey_records(edit self) {
+// Brings the experiments into line with a new record. `barred` has any that it sets against a
+// winner.
+pub fn Board.obey(edit self, record: Incompatibility, barred: Set<Text>) {
   claim @has_same_plans(old self) and identical(@base, old @base)
+  claim if (old self).is_safe_but_for(record, barred) and (old self).has_no_winner() { @is_safe() }
 
-  claim if (old self).is_safe_on_its_pages() and (old self).has_no_winner() { @is_safe() }
-
-  // It pauses just what's barred.
+  // It pauses just those.
   claim every id, was in old @open {
     @open.get(id) is some(now)
-      and if @barred.has(id) { now.is_halted_from(was) } else { now.stands_as(was) }
+      and if barred.has(id) { now.is_halted_from(was) } else { now.stands_as(was) }
   }
 
-  // It separates just the live experiments that a record names.
+  // It separates just the two that it names, if they're live.
   claim every id: Text {
     every other: Text {
       @keeps_apart(id, other)
         == ((old self).keeps_apart(id, other)
-          or (@is_live(id) and @is_live(other) and is_recorded(@recorded, id, other)))
+          or (@is_live(id) and @is_live(other) and record.pairs(id, other)))
     }
   }
 
   var reasons = Reasons()
-  for id in @barred { reasons[id] = "it's recorded as incompatible with a winner" }
-  prove every id: Text { reasons.has(id) == @barred.has(id) }
+  for id in barred { reasons[id] = "it's recorded as incompatible with a winner" }
+  prove every id: Text { reasons.has(id) == barred.has(id) }
   _ = @halt(reasons)
 
-  spec halted = self
-  records = copy @recorded
-  for at, Incompatibility { first, second, .. } in records {
-    invariant @differs_only_in_exclusions(halted)
-    invariant every id: Text {
-      every other: Text {
-        @keeps_apart(id, other)
-          == (halted.keeps_apart(id, other)
-            or (halted.is_live(id)
-              and halted.is_live(other)
-              and is_recorded(records[..at], id, other)))
-      }
-    }
-
-    if @is_live(first.experiment) and @is_live(second.experiment) {
-      @exclude(first.experiment, second.experiment)
-    }
+  Incompatibility { first, second, .. } = record
+  if @is_live(first.experiment) and @is_live(second.experiment) {
+    @exclude(first.experiment, second.experiment)
   }
 
   prove if (old self).is_safe_on_its_pages() { @is_safe_on_its_pages() }
   prove if (old self).has_no_winner() { @has_no_winner() }
-  prove if (old self).has_no_winner() { @obeys_its_records() }
+  prove if (old self).is_safe_but_for(record, barred) and (old self).has_no_winner() {
+    @obeys_its_records()
+  }
 }
 
 // Keeps apart the live experiments that have come to collide, as a new link can make them.

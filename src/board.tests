@@ -33,13 +33,14 @@ fn World.launch(edit self, id: Str) {
 }
 
 fn World.record(edit self, a: Str, b: Str) {
-  @board.recorded.push(Incompatibility {
+  record = Incompatibility {
     first: VariantId { experiment: a, variant: "test" },
     second: VariantId { experiment: b, variant: "test" },
     reason: "They look odd together",
-  })
+  }
 
-  @board.obey_records()
+  @board.recorded.push(record)
+  @board.obey(record, Set())
 }
 
 fn World.change_pages(edit self, edit rng: random.Rng) {

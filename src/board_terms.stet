@@ -124,6 +124,21 @@ pub spec fn Board.obeys_its_records(self) -> Bool {
     }
 }
 
+// It's safe, except that it may not yet obey this record, which bars these experiments.
+pub spec fn Board.is_safe_but_for(self, new: Incompatibility, barred: Set<Text>) -> Bool {
+  @is_safe_on_its_pages()
+    and (every id: Text {
+      every other: Text {
+        if id != other and @is_live(id) and @is_live(other) and is_recorded(@recorded, id, other) {
+          @keeps_apart(id, other) or new.pairs(id, other)
+        }
+      }
+    })
+    and every id, it in @open {
+      if it.status is :running and @barred.has(id) { barred.has(id) }
+    }
+}
+
 // `barred` only knows of those that had won when the board was loaded.
 pub spec fn Board.is_barred(self, id: Text) -> Bool {
   @barred.has(id) or any winner, it in @open {

@@ -216,7 +216,8 @@ pub fn PlainSite.promote(edit self, id: Text, winner: Variant) -> Text {
 pub fn PlainSite.record(edit self, key: Text, first: Named, second: Named) -> Text {
   if not @trial(first.0).is_open() and not @trial(second.0).is_open() { return "wrong_status" }
   @records[key] = (first, second)
-  for id in @open().filter(id => @is_barred(id)) { @halt(id) }
+  if @trial(first.0).winner == first.1 { @halt(second.0) }
+  if @trial(second.0).winner == second.1 { @halt(first.0) }
   @separate()
   ""
 }
