@@ -4,7 +4,9 @@ import random
 import tasks
 import server/access_test { Customer }
 import server/request_search
-import server/scenarios { Reply, TestClient, anonymous, as_user, kill, power_loss, start, wait }
+import server/scenarios {
+  Reply, TestClient, anonymous, as_user, count_files_containing, kill, power_loss, start, wait,
+}
 import server/two_worlds
 import ./edits
 import ./experiment { Plan, Variant }
@@ -603,6 +605,21 @@ test "whatever fails, a visitor with two tabs open gets one lasting edition" wit
     for reply in replies {
       if reply.end is :status(200) { expect reply.body == later.body }
     }
+  })
+}
+
+test "a visitor who never comes back is forgotten once their experiments have ended"
+    with scenarios {
+  with_server(() => {
+    shop = open_shop()
+    (server, red) = (shop.server(), shop.run(red_headline()))
+    expect server.post("/editions", `{"visitor":"passer-by"}`).status() == 200
+    wait(48h)  // The store takes a day to erase a row from its files.
+    expect count_files_containing("passer-by") > 0
+
+    _ = if each(true, false) { shop.act(red, "end") } else { shop.promote(red) }
+    wait(48h)
+    expect count_files_containing("passer-by") == 0
   })
 }
 
