@@ -623,6 +623,56 @@ test "a visitor who never comes back is forgotten once their experiments have en
   })
 }
 
+type Fate = runs | is_paused | ends | wins
+type Crowd = Int where 2 <= it <= 250
+
+// There can be more visitors than one change should look at, and the two countries' are mixed up.
+test "a site keeps just the visitors of experiments that haven't ended" (
+  fates: [Fate; 2],
+  crowd: Crowd,
+  gap_ms: u8,
+  loses_power: Bool,
+) with scenarios {
+  set_time_limit(2m)
+  with_server(() => {
+    (shop, countries) = (open_shop(), ["Andorra", "Zimbabwe"])
+    server = shop.server()
+    ids = [
+      shop.run(for_country(red_headline(), countries[0])),
+      shop.run(for_country(no_trial_button(), countries[1])),
+    ]
+
+    for i in 0..crowd {
+      country = countries[i % 2]
+      body = json.object()
+        .put("visitor", "{i} of {country}")
+        .object("attributes", json.object().put("country", country))
+      expect variants_in(server.post("/editions", body.finish())).keys() == [ids[i % 2]]
+    }
+
+    for at, fate in fates {
+      match fate {
+        :runs => {}
+        :is_paused => expect shop.act(ids[at], "pause").status() == 204
+        :ends => expect shop.act(ids[at], "end").status() == 204
+        :wins => expect shop.promote(ids[at]).status() == 200
+      }
+
+      wait(Duration.from_ms(gap_ms % 32))
+    }
+
+    if loses_power {
+      power_loss()
+      start([])
+    }
+
+    wait(48h)
+    for at, fate in fates {
+      expect (count_files_containing("of {countries[at]}") > 0) == (fate is :runs | :is_paused)
+    }
+  })
+}
+
 test "a key only fetches editions, and only until it's revoked" with scenarios {
   with_server(() => {
     shop = open_shop()
