@@ -53,5 +53,6 @@
 - Nobody approves a plan that they wrote last. An approval lapses while its giver isn't a client, but
   that doesn't stop an experiment that's already running.
 - An owner adds people by name, without an invitation. Accounts and sites can't be deleted.
-- A visitor counts toward the site's limit until they come back after all of their experiments have
-  ended. At the limit, a new visitor who would join an experiment is refused an edition.
+- A visitor is forgotten shortly after all of their experiments have ended, and counts toward the
+  site's limit until then. At the limit, a new visitor who would join an experiment is refused an
+  edition.

@@ -144,8 +144,8 @@ library at its word.
 
 ### Checked on every write
 An approval is a client's own and is of that plan, a launched plan never changes, an ending is final,
-and an exclusion lasts until one of its experiments ends. The rules above about launching, visitors
-and roles are checked on every write too.
+an exclusion lasts until one of its experiments ends, and an ending starts a sweep of the site's
+visitors. The rules above about launching, visitors and roles are checked on every write too.
 
 ### Only tested
 - Clashes, routes and whether edits fit, against plain versions on random sites. Those make their
@@ -154,6 +154,7 @@ and roles are checked on every write too.
 - The whole server against a plain version, through random drafts, approvals, launches, records,
   winners and power cuts.
 - That sites can't see each other, and that a key fetches only editions and learns nothing of drafts.
+- That a sweep forgets every visitor whose experiments have ended.
 - The split by weight; races, crashes and a failing disk; paging; and the limits on what a site has.
   The one on visitors is tested with 2 in place of 10 million. The largest pages and plans go through
   the built server.

@@ -46,6 +46,7 @@ fn end(caller: SignedIn<Text>, request: Request, site: Str, id: Str) -> Response
 
     found.status = :ended
     state.put_experiment(viewer, id, found)
+    state.start_sweep(tx, viewer)
     tx.allow_when_full()
     http.empty(204)
   })
@@ -61,6 +62,9 @@ fn promote(
   winner: Winner,
 ) -> Response {
   database.write(request, caller, (state, tx) => {
-    http.json_of(200, state.promote(state.writer(tx, site, :market), id, winner.variant))
+    viewer = state.writer(tx, site, :market)
+    published = state.promote(viewer, id, winner.variant)
+    state.start_sweep(tx, viewer)
+    http.json_of(200, published)
   })
 }

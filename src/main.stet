@@ -19,7 +19,7 @@ import ./launch_routes
 import ./page_routes
 import ./refusals
 import ./site_routes
-import ./state { database }
+import ./state { database, run_sweeps }
 
 fn add_routes(edit router: http.Router<Text>) {
   accounts.add_routes(edit router)
@@ -35,6 +35,7 @@ fn add_routes(edit router: http.Router<Text>) {
   })
 
   edition_routes.add_routes(edit router)
+  router.background(() => run_sweeps())
   router.health("/healthz", () => true)
 }
 

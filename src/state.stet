@@ -1,11 +1,12 @@
 // The stored data, and the rules that every change to it has to follow. The tables are private, so
 // other modules reach a site's rows only through access.stet.
-part access, validity
+part access, sweeps, validity
 
 import error
 import json { Json }
 import server/api_keys
 import server/http
+import server/jobs
 import server/saved_state { Tx }
 import server/store
 import ./assignment { Assignments }
@@ -58,6 +59,7 @@ pub type State {
     store.Table(),
   recorded: store.Table<(Text, Text), Incompatibility> = store.Table(),
   visitors: store.Table<(Text, Text), Assignments, store.OnDisk> = store.Table(),
+  sweeps: store.Table<Text, Sweep, store.InMemory, SweepIndexes> = store.Table(),
 }
 
 pub State is store.Tables
@@ -72,7 +74,7 @@ pub State is saved_state.Stored {
       proved require if before.is_valid() { after.is_valid() }
     }
 
-    State { sites, roles, contents, experiments, recorded, visitors } = after
+    State { sites, roles, contents, experiments, recorded, visitors, sweeps } = after
 
     only_own_sites = sites.all_changes(before.sites, (_, old_site, new_site) => {
       old_site is none and new_site?.owner == tx.user_id
@@ -164,6 +166,12 @@ pub State is saved_state.Stored {
     kept_assignments_last =
       tx.keeps_rule("a visitor keeps their variant until its experiment ends", assignments_last)
     proved require kept_assignments_last
+
+    endings_sweep = experiments.all_changes(before.experiments, ((site, _), was, now) => {
+      was?.status.is_live() != true or now?.status.is_live() == true or sweeps.get(site)?.last == ""
+    })
+
+    tx.guard_rule("an ending starts a sweep of its site's visitors", endings_sweep)
   }
 }
 

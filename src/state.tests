@@ -84,11 +84,29 @@ test "nothing launches unless its preview is approved" {
 
 test "once launched, a plan is fixed, and an ending is final" {
   running = Experiment { plan: red_headline(), author: "max", status: :running }
-  expect may_save("max", running.with_status(:ended), was: running)
+  expect may_end(running, :ended, Sweep { due: Moment.epoch() })
   expect not may_save("max", Experiment { ..running, plan: trial_headline() }, was: running)
   expect not may_save("max", running.with_status(:draft), was: running)
   expect not may_save("max", running.with_status(:paused("")), was: running.with_status(:ended))
-  expect not is_allowed("max", running, state => state.experiments.remove(("shop", "red")))
+  expect not is_allowed("max", running, state => {
+    state.experiments.remove(("shop", "red"))
+    state.sweeps.put("shop", Sweep { due: Moment.epoch() })
+  })
+}
+
+fn may_end(was: Experiment, status: Status, sweep: Sweep?) -> Bool {
+  is_allowed("max", was, state => {
+    state.experiments.put(("shop", "red"), was.with_status(status))
+    if sweep is some(started) { state.sweeps.put("shop", started) }
+  })
+}
+
+test "an ending starts a sweep of its site's visitors" {
+  live = approved().with_status(each(Status.running, :paused("")))
+  ending = each(Status.ended, :promoted("test"))
+  expect may_end(live, ending, Sweep { due: Moment.epoch() })
+  expect not may_end(live, ending, Sweep { due: Moment.epoch(), last: "v" })
+  expect not may_end(live, ending, none)
 }
 
 test "an exclusion lasts until one of its experiments ends" {

@@ -1,0 +1,41 @@
+// Forgets the visitors whose experiments have all ended. Most never come back, and would otherwise
+// count toward their site's limit for good.
+part of state
+
+// Other writers wait for each step, so it's short, and leaves them time before the next.
+const visitors_per_step = 100
+const time_between_steps = 5ms
+
+// A pass through one site's visitors, in the order of their ids. `last` is how far it has got.
+data Sweep { due: Moment, last: Text = "" }
+
+data SweepIndexes { due: store.Due }
+
+SweepIndexes is store.Indexes<Text, Sweep> {
+  fn add_keys(edit self, _site: Text, sweep: Sweep) { @due.add(sweep.due) }
+}
+
+// For a change that ends an experiment. A sweep that's under way starts again.
+pub fn State.start_sweep(edit self, tx: Tx, viewer: Viewer) {
+  @sweeps.put(viewer.site, Sweep { due: tx.now })
+}
+
+pub fn run_sweeps() {
+  jobs.when_due(database, state => state.sweeps.times(it => it.due), sweep_on)
+}
+
+fn sweep_on(edit state: State, edit tx: Tx, site: Str) {
+  sweep = state.sweeps.get(site) else panic("a row that's due is there")
+  visitors =
+    state.visitors.all().under(site).after((site, sweep.last)).limit(visitors_per_step).keys()
+  for key in visitors {
+    held = state.visitors.get(key) else panic("it has just been listed")
+    if held.all((id, _) => state.experiments.read((key.0, id), it => it.status.is_live()) != true) {
+      state.visitors.remove(key)
+    }
+  }
+
+  tx.allow_when_full()
+  (_, last) = visitors.last() else return state.sweeps.remove(site)
+  state.sweeps.put(site, Sweep { due: tx.now + time_between_steps, last })
+}
