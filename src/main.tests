@@ -5,7 +5,8 @@ import tasks
 import server/access_test { Customer }
 import server/request_search
 import server/scenarios {
-  Reply, TestClient, anonymous, as_user, count_files_containing, kill, power_loss, start, wait,
+  Reply, TestClient, anonymous, as_user, count_files_containing, kill, power_loss, set_disk_fault,
+  start, wait,
 }
 import server/two_worlds
 import ./edits
@@ -620,6 +621,18 @@ test "a visitor who never comes back is forgotten once their experiments have en
     _ = if each(true, false) { shop.act(red, "end") } else { shop.promote(red) }
     wait(48h)
     expect count_files_containing("passer-by") == 0
+  })
+}
+
+test "on a full disk, a visitor still gets an edition after one of their experiments ends"
+    with scenarios {
+  with_server(() => {
+    shop = open_shop()
+    (server, red, button) = (shop.server(), shop.run(red_headline()), shop.run(no_trial_button()))
+    _ = visit(server, 0)
+    expect shop.act(red, "end").status() == 204
+    set_disk_fault(:full)
+    expect variants_in(visit(server, 0)).keys() == [button]
   })
 }
 
