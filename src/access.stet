@@ -390,6 +390,11 @@ pub fn State.new_assignments(
   visitor: Str,
   attributes: Attributes,
 ) -> Assignments? {
+  // A visit only depends on a write if the visitor joins something.
+  claim if result is some(joined) {
+    any id, _ in joined { @visitors.row((server.site, visitor))?.get(id) is none }
+  }
+
   held = @assignments(server, visitor)
   joined = edition.lineup_of(@open_experiments(server.site)).enroll(visitor, attributes, held)
   if joined == held { none } else { joined }
