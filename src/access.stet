@@ -383,7 +383,7 @@ fn State.assignments(self, server: SiteServer, visitor: Str) -> Assignments {
   @visitors.get((server.site, visitor)) else Map()
 }
 
-// Returns none if the visitor's saved assignments are up to date.
+// Returns none if there's nothing new for the visitor to join.
 pub fn State.new_assignments(
   self,
   server: SiteServer,
@@ -397,7 +397,7 @@ pub fn State.new_assignments(
 
   held = @assignments(server, visitor)
   joined = edition.lineup_of(@open_experiments(server.site)).enroll(visitor, attributes, held)
-  if joined == held { none } else { joined }
+  if joined.all((id, _) => held.has(id)) { none } else { joined }
 }
 
 // Only a test passes `max_visitors`.
@@ -409,8 +409,6 @@ pub fn State.enroll(
   max_visitors: Int = max_visitors_per_site,
 ) {
   joined = @new_assignments(server, visitor, attributes) else return
-  if joined.is_empty() { return @visitors.remove((server.site, visitor)) }
-
   @visitors.put((server.site, visitor), joined)
   if @visitors.count_under(server.site) > max_visitors {
     fail error.conflict("a site can have 10 million visitors in experiments", code: "over_quota")

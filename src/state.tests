@@ -169,12 +169,17 @@ test "a full site refuses only new visitors who would join an experiment" {
   state.experiments.put(("shop", "blue"), running)
   expect state.has_room_for("shop", "a") and state.visitors.get(("shop", "a"))?.size == 2
 
-  // Once the experiments have ended, a visitor who comes back gives up their place.
+  // Once the experiments have ended, a sweep frees their visitors' places.
   for id in ["red", "blue"] {
     state.experiments.put(("shop", id), running.with_status(:ended))
   }
 
   expect state.has_room_for("shop", "c") and state.has_room_for("shop", "a")
   state.experiments.put(("shop", "green"), running)
+  expect state.has_room_for("shop", "a") and not state.has_room_for("shop", "c")
+
+  var tx = saved_state.fake_tx("", Moment.epoch())
+  state.start_sweep(tx, Viewer { site: "shop", id: "max" })
+  while state.sweeps.has("shop") { sweep_on(edit state, edit tx, "shop") }
   expect state.has_room_for("shop", "c") and not state.has_room_for("shop", "d")
 }
