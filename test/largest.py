@@ -75,19 +75,27 @@ def plan(number, shape):
     return {"name": f"Experiment {number}", "audience": audience, "variants": variants}
 
 
-def try_site(owner, client, shape, records):
-    site = "/sites/" + call(owner, "POST", "/sites", {"name": shape})["id"]
+def open_site(owner, name, first_pages):
+    site = "/sites/" + call(owner, "POST", "/sites", {"name": name})["id"]
     call(owner, "PUT", site + "/people/cy", {"role": "client"})
-    key = call(owner, "POST", site + "/keys", {"label": "web"})["key"]
-    call(owner, "PUT", site + "/pages", {"revision": 0, "pages": pages(shape)})
+    call(owner, "PUT", site + "/pages", {"revision": 0, "pages": first_pages})
+    return site
 
-    ids = []
-    for number in range(EXPERIMENTS):
-        ids.append(call(owner, "POST", site + "/experiments", plan(number, shape))["id"])
-        path = f"{site}/experiments/{ids[-1]}"
-        seen = call(client, "GET", path + "/preview")["fingerprint"]
-        call(client, "POST", path + "/approve", {"fingerprint": seen})
-        call(owner, "POST", path + "/launch", {})
+
+def run_plan(owner, client, site, planned, exclude=()):
+    experiment = call(owner, "POST", site + "/experiments", planned)["id"]
+    path = f"{site}/experiments/{experiment}"
+    seen = call(client, "GET", path + "/preview")["fingerprint"]
+    call(client, "POST", path + "/approve", {"fingerprint": seen})
+    call(owner, "POST", path + "/launch", {"exclude": exclude})
+    return experiment
+
+
+def try_site(owner, client, shape, records):
+    site = open_site(owner, shape, pages(shape))
+    key = call(owner, "POST", site + "/keys", {"label": "web"})["key"]
+    ids = [run_plan(owner, client, site, plan(number, shape)) for number in range(EXPERIMENTS)]
+    path = f"{site}/experiments/{ids[-1]}"
 
     assert call(owner, "GET", path + "/collisions") == {"collisions": []}
     assert call(owner, "GET", path)["status"] == "running"
@@ -118,6 +126,22 @@ def try_site(owner, client, shape, records):
     assert won["paused"] == [ids[1]], won
 
 
+def try_one_huge_block(owner, client):
+    """All of the site's bytes are in one block, which each plan replaces again and again."""
+    block = {"id": "b", "kind": "text"}
+    huge = {"p": {"blocks": [{**block, "fields": {f"{i:x}": "" for i in range(50_000)}}]}}
+    edits = [{"type": "remove_block", "page": "p", "block": "b"},
+             {"type": "add_block", "page": "p", "block": block}] * (EDITS // 2)
+    planned = {"name": "Huge", "variants": [{"name": "control"}, {"name": "test", "edits": edits}]}
+
+    site, ids = open_site(owner, "one huge block", huge), []
+    for _ in range(EXPERIMENTS):
+        ids.append(run_plan(owner, client, site, planned, ids))
+    assert call(owner, "PUT", site + "/pages", {"revision": 1, "pages": huge})["paused"] == []
+    won = call(owner, "POST", f"{site}/experiments/{ids[0]}/promote", {"variant": "control"})
+    assert won["paused"] == [], won
+
+
 def main():
     with open("server.log", "w") as log:
         server = subprocess.Popen([os.environ["PROGRAM"]], stdout=subprocess.PIPE, stderr=log)
@@ -130,6 +154,7 @@ def main():
         try_site(owner, client, "one route", RECORDS)
         try_site(owner, client, "own terms on each page", 1)
         try_site(owner, client, "new offers", 1)
+        try_one_huge_block(owner, client)
     finally:
         server.terminate()
         server.wait()
