@@ -1,6 +1,7 @@
 #!/usr/bin/env python3
 """Sends the largest site that the limits allow through each route of the built server."""
 import concurrent.futures
+import contextlib
 import http.client
 import json
 import os
@@ -126,35 +127,17 @@ def try_site(owner, client, shape, records):
     assert won["paused"] == [ids[1]], won
 
 
-def try_one_huge_block(owner, client):
-    """All of the site's bytes are in one block, which each plan replaces again and again."""
-    block = {"id": "b", "kind": "text"}
-    huge = {"p": {"blocks": [{**block, "fields": {f"{i:x}": "" for i in range(50_000)}}]}}
-    edits = [{"type": "remove_block", "page": "p", "block": "b"},
-             {"type": "add_block", "page": "p", "block": block}] * (EDITS // 2)
-    planned = {"name": "Huge", "variants": [{"name": "control"}, {"name": "test", "edits": edits}]}
-
-    site, ids = open_site(owner, "one huge block", huge), []
-    for _ in range(EXPERIMENTS):
-        ids.append(run_plan(owner, client, site, planned, ids))
-    assert call(owner, "PUT", site + "/pages", {"revision": 1, "pages": huge})["paused"] == []
-    won = call(owner, "POST", f"{site}/experiments/{ids[0]}/promote", {"variant": "control"})
-    assert won["paused"] == [], won
-
-
-def main():
+@contextlib.contextmanager
+def running_server():
+    """Gives the tokens of an owner and of a client."""
     with open("server.log", "w") as log:
         server = subprocess.Popen([os.environ["PROGRAM"]], stdout=subprocess.PIPE, stderr=log)
     try:
         assert server.stdout.readline(), "the server didn't start"
-        owner, client = (
+        yield [
             call(None, "POST", "/join", {"name": name, "password": "a long password"})["token"]
             for name in ["ann", "cy"]
-        )
-        try_site(owner, client, "one route", RECORDS)
-        try_site(owner, client, "own terms on each page", 1)
-        try_site(owner, client, "new offers", 1)
-        try_one_huge_block(owner, client)
+        ]
     finally:
         server.terminate()
         server.wait()
@@ -162,4 +145,8 @@ def main():
             print(f"{seconds * 1000:6.0f} ms  {route}")
 
 
-main()
+if __name__ == "__main__":
+    with running_server() as (owner, client):
+        try_site(owner, client, "one route", RECORDS)
+        try_site(owner, client, "own terms on each page", 1)
+        try_site(owner, client, "new offers", 1)

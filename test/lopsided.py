@@ -1,0 +1,45 @@
+#!/usr/bin/env python3
+"""Checks that sites whose bulk is all in one place stay within the built server's CPU limits."""
+import sys
+
+sys.dont_write_bytecode = True
+from largest import EDITS, EXPERIMENTS, call, open_site, run_plan, running_server
+
+BLOCK = {"id": "b".rjust(64, "0"), "kind": "text"}
+PLACE = {"page": "p", "block": BLOCK["id"]}
+
+PAGES = {
+    "many fields": {"blocks": [{**BLOCK, "fields": {f"{i:x}": "" for i in range(50_000)}}]},
+    "many blocks": {"blocks": [{**BLOCK, "id": f"{i:064}"} for i in range(1_999)] + [BLOCK]},
+    "many links": {"blocks": [BLOCK], "links": ["p"] * 120_000},
+}
+
+EDIT_LISTS = {
+    "fields": [{"type": "set_field", **PLACE, "field": f"f{i}", "value": ""} for i in range(EDITS)],
+    "offers": [{"type": "set_offers", **PLACE, "offers": {}}] * EDITS,
+    "blocks": [{"type": "remove_block", **PLACE},
+               {"type": "add_block", "page": "p", "block": BLOCK}] * (EDITS // 2),
+}
+
+
+def plan_of(edits):
+    return {"name": "A test", "variants": [{"name": "control"}, {"name": "test", "edits": edits}]}
+
+
+def try_edits(owner, client, page, edits):
+    site, ids = open_site(owner, "Lopsided", {"p": page}), []
+    for _ in range(EXPERIMENTS):
+        ids.append(run_plan(owner, client, site, plan_of(edits), ids))
+
+    key = call(owner, "POST", site + "/keys", {"label": "web"})["key"]
+    assert len(call(key, "POST", "/editions", {"visitor": "v"})["variants"]) == 1
+    assert call(owner, "PUT", site + "/pages", {"revision": 1, "pages": {"p": page}})["paused"] == []
+    won = call(owner, "POST", f"{site}/experiments/{ids[0]}/promote", {"variant": "control"})
+    assert won["paused"] == [], won
+
+
+with running_server() as (owner, client):
+    for page_name, page in PAGES.items():
+        for edits_name, edits in EDIT_LISTS.items():
+            print(f"{page_name}, and edits of {edits_name}", flush=True)
+            try_edits(owner, client, page, edits)
