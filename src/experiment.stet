@@ -2,7 +2,7 @@
 import json { Json }
 import ./audience { Audience }
 import ./base { Base }
-import ./edits { Edit }
+import ./edits { Edit, Target }
 import ./pages { Name, Pages, Title }
 
 pub type Weight = Int where 1 <= it <= 10_000
@@ -86,11 +86,20 @@ pub fn Plan.overtaken(self, was: Pages, now: Pages) -> Text? {
     }
   }
 
+  // Each is compared only once, since one block may hold most of the site.
+  var unchanged = Set<Target>()
   for variant in @variants {
+    invariant every known in unchanged { not known.has_changed(was, now) }
+
     for target in variant.edits.flat_map(change => change.targets()) {
+      invariant every known in unchanged { not known.has_changed(was, now) }
+
+      if unchanged.has(target) { continue }
       if target.has_changed(was, now) {
         return "variant {variant.name} edits {target.text()}, which has changed"
       }
+
+      unchanged.add(target)
     }
   }
 
