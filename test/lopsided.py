@@ -1,6 +1,7 @@
 #!/usr/bin/env python3
 """Checks that sites whose bulk is all in one place stay within the built server's CPU limits."""
 import sys
+import timeit
 
 sys.dont_write_bytecode = True
 from largest import EDITS, EXPERIMENTS, call, open_site, run_plan, running_server
@@ -38,7 +39,29 @@ def try_edits(owner, client, page, edits):
     assert won["paused"] == [], won
 
 
+def try_long_audiences(owner):
+    """Each two plans clash, and their audiences share only the last value of each condition."""
+    site = open_site(owner, "Long audiences", {"p": {"blocks": [BLOCK]}})
+    for number in range(EXPERIMENTS):
+        values = [f"{number:03}-{i:03}" for i in range(299)] + ["shared"]
+        audience = {f"a{i}": {"one_of": values} for i in range(20)}
+        planned = {**plan_of(EDIT_LISTS["offers"][:1]), "audience": audience}
+        path = f"{site}/experiments/" + call(owner, "POST", site + "/experiments", planned)["id"]
+
+    found = call(owner, "GET", path + "/collisions")["collisions"]
+    assert [it["must_exclude"] for it in found] == [True] * (EXPERIMENTS - 1)
+
+    # Both load every plan. A launch compares their audiences too, while all other writes wait.
+    loading, comparing = (
+        min(timeit.repeat(lambda: call(owner, "GET", path + end), number=1, repeat=10))
+        for end in ["", "/collisions"]
+    )
+    print(f"loading took {loading:.3f} s, and comparing took {comparing:.3f} s")
+    assert comparing < 10 * loading
+
+
 with running_server() as (owner, client):
+    try_long_audiences(owner)
     for page_name, page in PAGES.items():
         for edits_name, edits in EDIT_LISTS.items():
             print(f"{page_name}, and edits of {edits_name}", flush=True)
