@@ -51,8 +51,14 @@ fn Condition.overlaps(self, other: Condition) -> Bool {
   }
 
   match (self, other) {
-    (:one_of(values), _) => values.any(value => other.accepts(value))
-    (_, :one_of(values)) => values.any(value => @accepts(value))
+    (:one_of(mine), :one_of(theirs)) => {
+      wanted = Set.of(mine)
+      theirs.any(value => wanted.has(value))
+    }
+    (:one_of(wanted), :none_of(values)) | (:none_of(values), :one_of(wanted)) => {
+      refused = Set.of(values)
+      wanted.any(value => not refused.has(value))
+    }
     (:none_of(_), :none_of(_)) => true  // Both accept a visitor who lacks the attribute.
   }
 }
