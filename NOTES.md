@@ -12,11 +12,25 @@
   other is withheld from them until that one ends, even while it's paused.
 - **Is a winner still a variant?** Only for recorded incompatibilities. For detected ones it becomes
   part of the pages, so an experiment that clashed with it can run once it fits them and is approved
-  again. To keep a winning headline's button in place for good, have the headline require its offer.
+  again. So if a headline that only *states* a trial wins, the test that removes the trial's button
+  can resume, and its preview doesn't show the headline. To keep the button in place for good, have
+  the headline *require* its offer. The alternative is to bar whatever clashed with a winner, which
+  would also stop a rival headline from being tried against it.
+- **Does a paused variant that no longer fits the pages still clash?** It isn't compared until it fits
+  again. An experiment that would have clashed with it can launch meanwhile, and takes visitors who
+  saw it before the pause. They keep the newer one if it resumes. The alternative is to have such an
+  experiment exclude every new one until it ends.
+- **Should a visitor who can't be saved get the permanent pages?** One who would join an experiment is
+  refused an edition: 409 at the site's limit, and 507 while there's no room to save. That way every
+  edition lasts. The alternative keeps the site up, but such a visitor may get a variant next time.
+- **Is everyone who can reach the service trusted?** Anyone can sign up, and all sites share one store.
+  One member's drafts can take over a gigabyte of memory, and their ended experiments 25 times that.
+  Saving pages on the costliest site holds up all other writes for about half a second, as often as
+  they like. If strangers can reach it, it needs invitations, or quotas and rates for each member.
 
 ## What must always hold
-1. No visitor is shown two variants that were recorded or detected as incompatible, together or one
-   after the other, until one of their experiments ends.
+1. No visitor is shown two variants that were recorded or detected as incompatible. Once two
+   experiments exclude each other, a visitor who is shown one doesn't get the other until it ends.
 2. Launching an experiment never changes the variant that a visitor already has.
 3. An edition is whole: every edit of its variants is in it, its offers agree along each route, and
    every offer that it requires is there.
@@ -52,7 +66,8 @@
 - Promoting a paused experiment needs a current approval. Promoting a running one doesn't.
 - Nobody approves a plan that they wrote last. An approval lapses while its giver isn't a client, but
   that doesn't stop an experiment that's already running.
+- An approval also lapses if the previewed pages, or their fields, are saved in another order.
+- A variant may take the pages past their limits while it runs, but can't be promoted until they fit.
 - An owner adds people by name, without an invitation. Accounts and sites can't be deleted.
 - A visitor is forgotten shortly after all of their experiments have ended, and counts toward the
-  site's limit until then. At the limit, a new visitor who would join an experiment is refused an
-  edition.
+  site's limit until then.

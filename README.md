@@ -95,9 +95,9 @@ Send a bearer token from `/join` or `/login`. A site's owner can do whatever a m
 The lists of sites and experiments come 100 at a time: pass a reply's `next` as `?from=`.
 
 A site can have 100 pages, 2,000 blocks, 2,000 offers stated or required (8 in a block) and 500 KB of
-pages. It can have 1,000 experiments, of which 40 haven't ended, 500 incompatibilities, 200 people
-and 10 million visitors in experiments. A plan has 2 to 8 variants, 100 edits, 20 conditions of 300
-values each, and 64 KiB. A member can own 100 sites.
+pages. It can have 1,000 experiments, of which 40 haven't ended, 500 incompatibilities, 200 people,
+100 keys and 10 million visitors in experiments. A plan has 2 to 8 variants, 100 edits, 20 conditions
+of 300 values each, and 64 KiB. A member can own 100 sites.
 
 ## What's checked
 ### Proved for every route
@@ -133,8 +133,8 @@ That the routes pass these the right values, and send and save their answers, is
 - **Editions.** An edition has the visitor's variant of each running experiment, unless that gives
   way to another that they're in. Its pages are the permanent ones with just those variants' edits
   made. Once two experiments exclude each other, a visitor who is shown one never gets the other
-  until the first ends, whatever is paused or resumed. Which of the two gives way is only tested, and
-  so is what a single edit does.
+  until the first ends, whatever is paused or resumed. That rests on the exclusion lasting, which is
+  checked on every write. Which of the two gives way is only tested, and so is what a single edit does.
 - **Audiences.** A visitor only joins running experiments whose conditions they meet, and joins each
   of those unless another of theirs excludes it. Two audiences that could share a visitor are always
   reported as overlapping. That the others aren't is only tested.
@@ -157,4 +157,4 @@ visitors. The rules above about launching, visitors and roles are checked on eve
 - That a sweep forgets every visitor whose experiments have ended.
 - The split by weight; races, crashes and a failing disk; paging; and the limits on what a site has.
   The one on visitors is tested with 2 in place of 10 million. The largest pages and plans go through
-  the built server.
+  the built server, and so do sites whose bulk is all in one place.
