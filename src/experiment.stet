@@ -88,18 +88,22 @@ pub fn Plan.overtaken(self, was: Pages, now: Pages) -> Text? {
 
   // Each is compared only once, since one block may hold most of the site.
   var unchanged = Set<Target>()
-  for variant in @variants {
+  for at, variant in @variants {
     invariant every known in unchanged { not known.has_changed(was, now) }
+    invariant every done in @variants[..at] {
+      every target in done.edits.flat_map(change => change.targets()) {
+        not target.has_changed(was, now)
+      }
+    }
 
-    for target in variant.edits.flat_map(change => change.targets()) {
+    targets = variant.edits.flat_map(change => change.targets())
+    for count, target in targets {
       invariant every known in unchanged { not known.has_changed(was, now) }
+      invariant every done in targets[..count] { not done.has_changed(was, now) }
 
-      if unchanged.has(target) { continue }
-      if target.has_changed(was, now) {
+      if unchanged.add(target) and target.has_changed(was, now) {
         return "variant {variant.name} edits {target.text()}, which has changed"
       }
-
-      unchanged.add(target)
     }
   }
 
