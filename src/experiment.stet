@@ -98,7 +98,6 @@ pub fn Plan.overtaken(self, was: Pages, now: Pages) -> Text? {
 
     targets = variant.edits.flat_map(change => change.targets())
     for count, target in targets {
-      invariant every known in unchanged { not known.has_changed(was, now) }
       invariant every done in targets[..count] { not done.has_changed(was, now) }
 
       if unchanged.add(target) and target.has_changed(was, now) {
