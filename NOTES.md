@@ -69,5 +69,5 @@
 - An approval also lapses if the previewed pages, or their fields, are saved in another order.
 - A variant may take the pages past their limits while it runs, but can't be promoted until they fit.
 - An owner adds people by name, without an invitation. Accounts and sites can't be deleted.
-- A visitor is forgotten shortly after all of their experiments have ended, and counts toward the
-  site's limit until then.
+- A visitor is forgotten within minutes once all of their experiments have ended, and counts toward
+  the site's limit until then.

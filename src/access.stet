@@ -326,13 +326,13 @@ pub fn State.add_incompatibility(edit self, viewer: Viewer, id: Str, record: Inc
 
   var board = @board(viewer)
   spec (with_record, loaded) = (self, board)
-  barred = @barred_by(viewer.site, [record])
+  newly_barred = @barred_by(viewer.site, [record])
   prove if (old self).is_valid() {
     every known in board.recorded { known == record or @obeys(viewer.site, known) }
   }
 
-  prove if (old self).is_valid() { board.is_safe_but_for(record, barred) }
-  board.obey(record, barred)
+  prove if (old self).is_valid() { board.is_safe_but_for(record, newly_barred) }
+  board.obey(record, newly_barred)
   @put_experiments(viewer, board.open)
   proof saving_a_safe_board(with_record, self, viewer.site, loaded, board)
 }

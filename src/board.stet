@@ -337,16 +337,18 @@ fn Board.halt(edit self, reasons: Reasons) -> List<Text> {
   paused
 }
 
-// Brings the experiments into line with a new record. `barred` has any that it sets against a
-// winner.
-pub fn Board.obey(edit self, record: Incompatibility, barred: Set<Text>) {
+// Brings the experiments into line with a new record. `newly_barred` has any that it sets against
+// a winner.
+pub fn Board.obey(edit self, record: Incompatibility, newly_barred: Set<Text>) {
   claim @has_same_plans(old self) and identical(@base, old @base)
-  claim if (old self).is_safe_but_for(record, barred) and (old self).has_no_winner() { @is_safe() }
+  claim if (old self).is_safe_but_for(record, newly_barred) and (old self).has_no_winner() {
+    @is_safe()
+  }
 
   // It pauses just those.
   claim every id, was in old @open {
     @open.get(id) is some(now)
-      and if barred.has(id) { now.is_halted_from(was) } else { now.stands_as(was) }
+      and if newly_barred.has(id) { now.is_halted_from(was) } else { now.stands_as(was) }
   }
 
   // It separates just the two that it names, if they're live.
@@ -359,8 +361,8 @@ pub fn Board.obey(edit self, record: Incompatibility, barred: Set<Text>) {
   }
 
   var reasons = Reasons()
-  for id in barred { reasons[id] = "it's recorded as incompatible with a winner" }
-  prove every id: Text { reasons.has(id) == barred.has(id) }
+  for id in newly_barred { reasons[id] = "it's recorded as incompatible with a winner" }
+  prove every id: Text { reasons.has(id) == newly_barred.has(id) }
   _ = @halt(reasons)
 
   Incompatibility { first, second, .. } = record
@@ -370,7 +372,7 @@ pub fn Board.obey(edit self, record: Incompatibility, barred: Set<Text>) {
 
   prove if (old self).is_safe_on_its_pages() { @is_safe_on_its_pages() }
   prove if (old self).has_no_winner() { @has_no_winner() }
-  prove if (old self).is_safe_but_for(record, barred) and (old self).has_no_winner() {
+  prove if (old self).is_safe_but_for(record, newly_barred) and (old self).has_no_winner() {
     @obeys_its_records()
   }
 }

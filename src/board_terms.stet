@@ -125,7 +125,7 @@ pub spec fn Board.obeys_its_records(self) -> Bool {
 }
 
 // It's safe, except that it may not yet obey this record, which bars these experiments.
-pub spec fn Board.is_safe_but_for(self, new: Incompatibility, barred: Set<Text>) -> Bool {
+pub spec fn Board.is_safe_but_for(self, new: Incompatibility, newly_barred: Set<Text>) -> Bool {
   @is_safe_on_its_pages()
     and (every id: Text {
       every other: Text {
@@ -135,7 +135,7 @@ pub spec fn Board.is_safe_but_for(self, new: Incompatibility, barred: Set<Text>)
       }
     })
     and every id, it in @open {
-      if it.status is :running and @barred.has(id) { barred.has(id) }
+      if it.status is :running and @barred.has(id) { newly_barred.has(id) }
     }
 }
 

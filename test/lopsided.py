@@ -34,7 +34,8 @@ def try_edits(owner, client, page, edits):
 
     key = call(owner, "POST", site + "/keys", {"label": "web"})["key"]
     assert len(call(key, "POST", "/editions", {"visitor": "v"})["variants"]) == 1
-    assert call(owner, "PUT", site + "/pages", {"revision": 1, "pages": {"p": page}})["paused"] == []
+    saved = call(owner, "PUT", site + "/pages", {"revision": 1, "pages": {"p": page}})
+    assert saved["paused"] == [], saved
     won = call(owner, "POST", f"{site}/experiments/{ids[0]}/promote", {"variant": "control"})
     assert won["paused"] == [], won
 
