@@ -15,8 +15,8 @@ import ./pages { Pages }
 import ./plain_site { PlainSite, Stage, Trial }
 import ./random_sites { is_sound, pick, random_change, random_plan, random_site }
 import ./samples {
-  add, no_trial_button, parse, plan_of, red_headline, remove, set_field, set_offers, shop_json,
-  trial_headline,
+  add, free_headline, new_photo, no_trial_button, parse, plan_of, red_headline, remove, set_field,
+  set_offers, shop_json, trial_headline,
 }
 
 fn with_server(scene: fn()) { scenarios.run(main, scene) }
@@ -803,6 +803,89 @@ test "whatever fails, a winner and the pauses that it causes are saved together"
     expect statuses == ["running", "running"] or statuses.sorted() == ["paused", "promoted"]
     expect pages.contains("Try it free") == (statuses[0] == "promoted")
     expect (pages.int_at("pages.pricing.blocks.size") == 1) == (statuses[1] == "promoted")
+  })
+}
+
+// ## What a winner bars
+
+fn Shop.expect_barred(self, id: Str, winner: Str) {
+  for reply in [@launch(id), @promote(id)] {
+    expect reply.status() == 409 and reply.text_at("error") == "incompatible"
+    message = reply.text_at("message")
+    expect message.contains(winner) and message.contains("offers trial")
+  }
+}
+
+test "once a trial headline has won, the test that removes its button can only be ended"
+    with scenarios {
+  with_server(() => {
+    shop = open_shop()
+    headline = shop.run(free_headline())
+    button = shop.run(no_trial_button(), [headline])
+    expect shop.promote(headline).json_at("paused") == json.encode([button])
+    shop.approve(button)
+    shop.expect_barred(button, winner: headline)
+
+    power_loss()
+    start([])
+    shop.expect_barred(button, winner: headline)
+    expect shop.status(button) == "paused" and shop.act(button, "end").status() == 204
+  })
+}
+
+test "once the button's removal has won, no visitor gets the trial headline" with scenarios {
+  with_server(() => {
+    shop = open_shop()
+    (server, headline) = (shop.server(), shop.run(free_headline()))
+    button = shop.run(no_trial_button(), [headline])
+    expect List.filled_by(20, visitor => visit(server, visitor)).any(it => it.contains("Try it"))
+
+    expect shop.promote(button).json_at("paused") == json.encode([headline])
+    shop.approve(headline)
+    shop.expect_barred(headline, winner: button)
+    for visitor in 0..40 { expect not visit(server, visitor).contains("Try it") }
+  })
+}
+
+test "a draft that also overwrites the winner is barred, until it's revised" with scenarios {
+  with_server(() => {
+    shop = open_shop()
+    headline = shop.run(free_headline())
+    button =
+      shop.draft(plan_of([set_field("home/headline", "text", "Hi"), remove("pricing/trial")]))
+    expect shop.promote(headline).status() == 200
+    shop.approve(button)
+    shop.expect_barred(button, winner: headline)
+
+    expect shop.revise(button, new_photo()).status() == 200
+    shop.approve(button)
+    expect shop.launch(button).status() == 204
+  })
+}
+
+test "a winning control bars nothing" with scenarios {
+  with_server(() => {
+    shop = open_shop()
+    headline = shop.run(free_headline())
+    button = shop.run(no_trial_button(), [headline])
+    expect shop.promote(headline, "control").status() == 200 and shop.status(button) == "running"
+    expect shop.act(button, "pause").status() == 204 and shop.launch(button).status() == 204
+  })
+}
+
+test "a rival for the winner's own block can be tried against it" with scenarios {
+  with_server(() => {
+    shop = open_shop()
+    (first, second) = each(
+      (plan_of([set_field("pricing/trial", "text", "Start now")]), no_trial_button()),
+      (free_headline(), plan_of([set_field("home/headline", "text", "Hello")])),
+    )
+    winner = shop.run(first)
+    rival = shop.run(second, [winner])
+    expect shop.promote(winner).json_at("paused") == json.encode([rival])
+    expect shop.launch(rival).text_at("error") == "not_approved"
+    shop.approve(rival)
+    expect shop.launch(rival).status() == 204
   })
 }
 

@@ -74,5 +74,14 @@ pub fn trial_headline() -> Plan {
   ])
 }
 
+// It states the trial without requiring it, so its pages are sound even with no button.
+pub fn free_headline() -> Plan {
+  plan_of([
+    set_field("home/headline", "text", "Try it free"),
+    set_offers("home/headline", `{"states":{"trial":"14 days"}}`),
+  ])
+}
+
+pub fn new_photo() -> Plan { plan_of([set_field("home/photo", "text", "Our new look")]) }
 pub fn no_trial_button() -> Plan { plan_of([remove("pricing/trial")]) }
 pub fn red_headline() -> Plan { plan_of([set_field("home/headline", "color", "red")]) }
