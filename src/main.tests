@@ -942,7 +942,22 @@ fn History.launch(edit self, id: Text) {
   }
 
   step = if @site.trial(id).stage is :paused { "resume" } else { "launch" }
-  @compare(step, @shop.launch(id, accepted), @site.launch(id, accepted))
+  reply = @shop.launch(id, accepted)
+  @compare(step, reply, @site.launch(id, accepted))
+  @check_bar(step, id, reply)
+}
+
+// An experiment that a winner has barred is told which, and over what offer.
+fn History.check_bar(edit self, step: Str, id: Str, reply: Reply) {
+  contradicts = @site.trial(id).contradicts
+  if contradicts.is_empty() or refusal_of(reply) != "incompatible" { return }
+
+  message = reply.text_at("message")
+  expect contradicts.any(((winner, offer)) => {
+    message.contains(winner) and message.contains("no longer offers {offer}")
+  })
+
+  @outcomes.add("{step} barred by a winner")
 }
 
 fn History.record(edit self, id: Text, other: Text) {
@@ -961,6 +976,7 @@ fn History.change_pages(edit self, id: Text, is_promotion: Bool) {
     winner = @any_variant(id)
     reply = @shop.promote(id, winner.name)
     @compare("promote", reply, @site.promote(id, winner))
+    @check_bar("promote", id, reply)
     reply
   } else {
     pages = random_change(edit @rng, @site.pages)
@@ -1125,12 +1141,15 @@ test "the random histories reach each kind of step and refusal" with scenarios {
       "launch not_approved",
       "launch does_not_apply",
       "launch incompatible",
+      "launch barred by a winner",
       "resume",
       "resume not_approved",
       "resume incompatible",
+      "resume barred by a winner",
       "promote",
       "promote not_approved",
       "promote incompatible",
+      "promote barred by a winner",
       "publish",
       "publish unsound_pages",
       "paused by pages",

@@ -4,12 +4,17 @@ import json
 import ./edits
 import ./experiment { Plan, Variant }
 import ./pages { Pages }
-import ./random_sites { clash_kinds, fits, is_overtaken, is_sound }
+import ./random_sites { clash_kinds, contradicted_offers, fits, is_overtaken, is_sound }
 
 pub type Stage = draft | running | paused | ended | promoted
 
-// `approved` is the preview that the client saw.
-pub data Trial { plan: Plan, stage: Stage = :draft, winner: Text = "", approved: Text? = none }
+pub data Trial {
+  plan: Plan,
+  stage: Stage = :draft,
+  winner: Text = "",
+  approved: Text? = none,                // the preview that the client saw
+  contradicts: List<(Text, Text)> = [],  // each winner's experiment, with the offer
+}
 
 pub fn Trial.is_live(self) -> Bool { @stage is :running | :paused }
 pub fn Trial.is_open(self) -> Bool { @stage is :draft or @is_live() }
@@ -73,7 +78,8 @@ pub fn PlainSite.collide(self, id: Text, other: Text) -> Bool {
 }
 
 pub fn PlainSite.is_barred(self, id: Text) -> Bool {
-  @recorded().any(((mine, theirs)) => mine.0 == id and @trial(theirs.0).winner == theirs.1)
+  not @trial(id).contradicts.is_empty()
+    or @recorded().any(((mine, theirs)) => mine.0 == id and @trial(theirs.0).winner == theirs.1)
 }
 
 // A random plan's audience is everyone, or one country.
@@ -203,14 +209,25 @@ pub fn PlainSite.publish(edit self, take pages: Pages) -> Text {
 }
 
 pub fn PlainSite.promote(edit self, id: Text, winner: Variant) -> Text {
-  if not @trial(id).is_live() { return "wrong_status" }
+  is_barred_draft = @trial(id).stage is :draft and not @trial(id).contradicts.is_empty()
+  if not @trial(id).is_live() and not is_barred_draft { return "wrong_status" }
   if not @applies(@trial(id).plan) { return "does_not_apply" }
   if @is_barred(id) { return "incompatible" }
   if @trial(id).stage is :paused and not @is_approved(id) { return "not_approved" }
 
   for other in @open().filter(other => @rules_out(id, winner, other)) { @halt(other) }
   @change(id, trial => (trial.stage, trial.winner) = (:promoted, winner.name))
-  @publish(edits.applied(winner.edits, @pages) else panic("it applies"))
+  (was, now) = (copy @pages, edits.applied(winner.edits, @pages) else panic("it applies"))
+  for other in @open() {
+    for rival in copy @trial(other).plan.variants {
+      fitted = [was, now].first_where(pages => fits(rival.edits, pages)) else continue
+      for offer in contradicted_offers(winner.edits, was, rival.edits, fitted) {
+        @change(other, trial => trial.contradicts.push((id, offer)))
+      }
+    }
+  }
+
+  @publish(now)
 }
 
 pub fn PlainSite.record(edit self, key: Text, first: Named, second: Named) -> Text {

@@ -164,8 +164,8 @@ pub fn is_overtaken(changes: [Edit], was: Pages, now: Pages) -> Bool {
   })
 }
 
-// What a variant does with an offer on one page. `terms` is "" unless it states the offer.
-data Use { page: Text, offer: Text, verb: Text, terms: Text = "" }
+// What a variant does with an offer in one block. `terms` is "" unless it states the offer.
+data Use { page: Text, block: Text, offer: Text, verb: Text, terms: Text = "" }
 
 fn uses_of_offers(changes: [Edit], site: Pages) -> List<Use> {
   var edited = copy site, found = List<Use>()
@@ -174,14 +174,18 @@ fn uses_of_offers(changes: [Edit], site: Pages) -> List<Use> {
   for Write { page, block, .. } in touched {
     was = find_block(site, page, block)?.offers else Offers {}
     now = find_block(edited, page, block)?.offers else Offers {}
-    for offer, terms in now.states { found.push(Use { page, offer, verb: "states", terms }) }
-    for offer in now.requires { found.push(Use { page, offer, verb: "requires" }) }
+    for offer, terms in now.states {
+      found.push(Use { page, block, offer, verb: "states", terms })
+    }
+
+    for offer in now.requires { found.push(Use { page, block, offer, verb: "requires" }) }
     for offer in was.states.keys().filter(it => not now.states.has(it)) {
-      found.push(Use { page, offer, verb: "withdraws" })
+      found.push(Use { page, block, offer, verb: "withdraws" })
       for name, other_page in edited {
-        if share_a_route(site, page, name)
-            and other_page.blocks.any(it => it.offers.requires.has(offer)) {
-          found.push(Use { page: name, offer, verb: "requires" })
+        for other in other_page.blocks {
+          if share_a_route(site, page, name) and other.offers.requires.has(offer) {
+            found.push(Use { page: name, block: other.id, offer, verb: "requires" })
+          }
         }
       }
     }
@@ -216,4 +220,18 @@ pub fn clash_kinds(a: [Edit], b: [Edit], site: Pages) -> Set<Text> {
   }
 
   kinds
+}
+
+// The offers that one of two variants withdraws, and that the other states or requires in a
+// different block on that route. Each comes with pages that it fits, and both have the same links.
+pub fn contradicted_offers(a: [Edit], site: Pages, b: [Edit], other_site: Pages) -> List<Text> {
+  others = uses_of_offers(b, other_site)
+  contradicted = uses_of_offers(a, site).filter(mine => others.any(theirs => {
+    mine.offer == theirs.offer
+      and [mine.verb, theirs.verb].count(verb => verb == "withdraws") == 1
+      and (mine.page, mine.block) != (theirs.page, theirs.block)
+      and share_a_route(site, mine.page, theirs.page)
+  }))
+
+  contradicted.map(it => it.offer)
 }
