@@ -10,12 +10,6 @@
 - **What if two experiments turn out to be incompatible after a visitor has joined both?** The
   visitor keeps the one that was running then, or if both were, the one that had run longer. The
   other is withheld from them until that one ends, even while it's paused.
-- **Is a winner still a variant?** Only for recorded incompatibilities. For detected ones it becomes
-  part of the pages, so an experiment that clashed with it can run once it fits them and is approved
-  again. So if a headline that only *states* a trial wins, the test that removes the trial's button
-  can resume, and its preview doesn't show the headline. To keep the button in place for good, have
-  the headline *require* its offer. The alternative is to bar whatever clashed with a winner, which
-  would also stop a rival headline from being tried against it.
 - **Does a paused variant that no longer fits the pages still clash?** It isn't compared until it fits
   again. An experiment that would have clashed with it can launch meanwhile, and takes visitors who
   saw it before the pause. They keep the newer one if it resumes. The alternative is to have such an
@@ -37,6 +31,8 @@
 4. Nothing launches unless a client has approved its preview, as it looks at that moment.
 5. Making a winner permanent pauses every running experiment whose edits no longer apply.
 6. Only a site's own people see or change it, and its key only fetches editions.
+7. An experiment that a winner has barred is never shown to a visitor while it's barred, also after a
+   restart.
 
 ## Other rules
 - A variant states and requires whatever the blocks that it edits do. Offers are declared, and are
@@ -60,6 +56,15 @@
   are unsound, or what they overwrite has changed. Saving new pages pauses those as a winner does.
 - A winner also pauses whatever clashes with it, for any audience. An experiment that's paused in
   either way, or a draft that clashes with a winner, needs a new approval.
+- A winner bars each other open experiment that has a variant which contradicts it: one of the two
+  withdraws an offer that the other states or requires in a different block on that route. That holds
+  even if they also overwrite each other. After any other clash, a rival can be tried against it.
+- Launching or promoting a barred experiment, even a draft, gets 409 `incompatible` whatever its
+  approval, unless its edits no longer apply. The message has the offer, and the id and name of the
+  first experiment whose winner barred it.
+- One that had been launched stays barred, and can only be ended. A draft stays barred until it's
+  revised, even to the same plan. New pages don't lift a bar, and nor does deleting the winner's
+  experiment.
 - An experiment that's recorded as incompatible with a winner can't run or be promoted until the
   record is retracted, and making that record takes away its approval. An experiment or a variant
   that a record names can't be deleted.

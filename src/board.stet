@@ -5,10 +5,11 @@ import error
 import json { Json }
 import ./audience
 import ./base { Base }
+import ./clashes
 import ./collisions { Incompatibility, is_recorded, plans_clash, Survey, VariantClash }
 import ./edition
 import ./edits
-import ./experiment { Experiment, Plan }
+import ./experiment { Experiment, Plan, Variant }
 import ./faults
 import ./pages { Name, Pages }
 import ./refusals
@@ -64,8 +65,9 @@ fn Board.lists(self, id: Str, other: Str) -> Bool {
   @open.get(id) is some(experiment) and experiment.excludes.has(other)
 }
 
-fn Board.check_can_show(self, id: Str, plan: Plan) {
-  if plan.problem(@base) is some(problem) { fail refusals.does_not_apply(problem) }
+fn Board.check_can_show(self, id: Str, experiment: Experiment) {
+  if experiment.plan.problem(@base) is some(problem) { fail refusals.does_not_apply(problem) }
+  if experiment.barred_because is some(reason) { fail refusals.explained("incompatible", reason) }
 
   if @barred.has(id) {
     fail error.conflict("it's recorded as incompatible with a winner", code: "incompatible")
@@ -109,7 +111,7 @@ pub fn Board.launch(edit self, id: Str, accepted: [Text]) {
   }
 
   var launched = copy @open.get(id) else panic("it has just been found")
-  @check_can_show(id, launched.plan)
+  @check_can_show(id, launched)
   launched.excludes.retain(other => @open.has(other))
   spec kept = launched.excludes
   for at, other in accepted {
@@ -251,16 +253,22 @@ pub fn Board.promote(edit self, id: Str, name: Name) -> List<Text> {
   claim if succeeds { @has_separated(old self) }
   claim if succeeds and (old self).is_safe() { @is_safe() }
 
-  if not @is_live(id) { fail refusals.wrong_status("it isn't running or paused") }
+  // A barred draft is told that it's barred, since launching it first wouldn't help.
+  if not @is_live(id) and @open.get(id)?.barred_because is none {
+    fail refusals.wrong_status("it isn't running or paused")
+  }
 
-  var won = copy @open.get(id) else panic("it's live")
-  @check_can_show(id, won.plan)
+  var won = copy @open.get(id) else panic("it has just been found")
+  @check_can_show(id, won)
   winner = error.found(won.plan.variant(name))
   pages = edits.applied(winner.edits, @base.pages) else panic("every variant has just been applied")
 
   // Everyone will see the winner, so there's nobody left for an experiment that clashes with it,
   // whatever its audience.
-  paused = @halt(@ruled_out_by(id, name))
+  survey = Survey(@base, @open, @recorded)
+  bars = @contradicted_by(survey, id, winner, Base(pages))
+  paused = @halt(@ruled_out_by(survey, id, name))
+  @bar(bars)
   won.status = :promoted(name)
   @open[id] = won
   prove every a: Text {
@@ -279,7 +287,7 @@ pub fn Board.promote(edit self, id: Str, name: Name) -> List<Text> {
   paused + @replace_pages(pages)
 }
 
-// Why each of some experiments has to be halted, by its id.
+// Why each of some experiments has to be halted or barred, by its id.
 type Reasons = Map<Text, Text>
 
 // The live experiments whose edits wouldn't apply to these pages.
@@ -299,13 +307,12 @@ fn Board.overtaken_by(self, next: Base) -> Reasons {
 }
 
 // The other experiments that are incompatible with this variant.
-fn Board.ruled_out_by(self, id: Str, name: Name) -> Reasons {
+fn Board.ruled_out_by(self, survey: Survey, id: Str, name: Name) -> Reasons {
   require @open.has(id)
   claim every other, _ in @open {
     result.has(other) == (other != id and @rules_out(id, name, other))
   }
 
-  survey = Survey(@base, @open, @recorded)
   var reasons = Reasons()
   for other, _ in @open {
     if other == id { continue }
@@ -316,6 +323,28 @@ fn Board.ruled_out_by(self, id: Str, name: Name) -> Reasons {
   }
 
   reasons
+}
+
+// The other experiments that contradict this winner, and aren't barred yet. `next` has its pages.
+fn Board.contradicted_by(self, survey: Survey, id: Str, winner: Variant, next: Base) -> Reasons {
+  won = @open.get(id) else panic("only an open experiment wins")
+  footprint = clashes.footprint(winner.edits, @base) catch _ { panic("a winner applies") }
+  var reasons = Reasons()
+  for other, Experiment { plan, barred_because, .. } in @open {
+    if other == id or barred_because is not none { continue }
+
+    reason = survey.contradiction(footprint, other, plan, next) else continue
+    reasons[other] = "it contradicts the winner of {id} ({won.plan.name}): {reason}"
+  }
+
+  reasons
+}
+
+// None of them can be running.
+fn Board.bar(edit self, reasons: Reasons) {
+  for id, edit experiment in @open {
+    if reasons.get(id) is some(reason) { experiment.barred_because = reason }
+  }
 }
 
 // Returns those that were running.

@@ -127,8 +127,7 @@ fn Footprint.mention(edit self, offer: Str, block: Offering, stance: Stance) {
     blocks: [(block.place, block.spot)],
   })
 
-  // One block of each page is enough to explain a clash.
-  if not alike.spot.page.meets(block.spot.page) { alike.blocks.push((block.place, block.spot)) }
+  alike.blocks.push((block.place, block.spot))
   alike.spot = alike.spot.union(block.spot)
 }
 
@@ -194,7 +193,7 @@ pub fn between(a: Footprint, b: Footprint) -> Clash? {
           (here, there) = mine.meeting(theirs)
           return Clash {
             kind,
-            reason: "{here.text()} {mine.stance.text(offer)}, but {there.text()} {theirs.stance.text(offer)}",
+            reason: disagreement(offer, here, mine.stance, there, theirs.stance),
           }
         }
       }
@@ -221,12 +220,50 @@ fn Mention.meeting(self, other: Mention) -> (Place, Place) {
   (here, there)
 }
 
+fn disagreement(offer: Str, here: Place, mine: Stance, there: Place, theirs: Stance) -> Text {
+  "{here.text()} {mine.text(offer)}, but {there.text()} {theirs.text(offer)}"
+}
+
 fn Stance.text(self, offer: Str) -> Text {
   match self {
     :states(terms) => "states {offer} as '{terms}'"
     :requires => "requires {offer}"
     :withdraws => "no longer offers {offer}"
   }
+}
+
+// ## The clashes that outlast a win
+// A rival can replace the winner's own block, and its preview shows that. But it can't contradict
+// the winner from another block.
+
+// Says which offer one of them withdraws, that the other states or requires in a different block on
+// that route.
+pub fn contradiction(a: Footprint, b: Footprint) -> Text? {
+  for offer, mentions in a.mentions {
+    others = b.mentions.get(offer) else continue
+    for mine in mentions {
+      for theirs in others {
+        if mine.spot.joins(theirs.spot)
+            and opposition(mine.stance, theirs.stance) == :withdrawn_offer
+            and mine.meeting_apart(theirs) is some((here, there)) {
+          return disagreement(offer, here, mine.stance, there, theirs.stance)
+        }
+      }
+    }
+  }
+
+  none
+}
+
+// A block of each that's on one route with the other, and isn't the same block.
+fn Mention.meeting_apart(self, other: Mention) -> (Place, Place)? {
+  for (here, spot) in @blocks {
+    for (there, other_spot) in other.blocks {
+      if spot.joins(other_spot) and here != there { return (here, there) }
+    }
+  }
+
+  none
 }
 
 // ## The harm that a clash prevents

@@ -1,12 +1,17 @@
 import random
 import ./experiment { Variant }
 import ./pages { Pages }
-import ./random_sites { clash_kinds, is_sound, random_site, random_variant }
+import ./random_sites { clash_kinds, contradicted_offers, is_sound, random_site, random_variant }
 import ./samples { add, parse, remove, set_field, set_offers, shop_pages }
 
 fn clash(a: [Edit], b: [Edit], pages: Pages = shop_pages()) -> Clash? {
   base = Base(pages)
   between(footprint(a, base), footprint(b, base))
+}
+
+fn contradiction_of(a: [Edit], b: [Edit], pages: Pages = shop_pages()) -> Text? {
+  base = Base(pages)
+  contradiction(footprint(a, base), footprint(b, base))
 }
 
 const needs_trial = `{"requires":["trial"]}`
@@ -63,6 +68,14 @@ test "withdrawing an offer takes on no requirement from another route" {
   expect clash([remove("pricing/trial")], [remove("blog/a")], base) is none
 }
 
+test "a contradiction takes a different block, which may be on the same page" {
+  (wording, no_button) = (set_field("pricing/trial", "text", "Start"), remove("pricing/trial"))
+  expect contradiction_of([wording], [no_button]) is none
+  expect contradiction_of([wording, add("blog/ad", "", two_weeks)], [no_button]) is none
+  expect contradiction_of([wording, set_offers("pricing/plans", two_weeks)], [no_button])
+    == "pricing/plans states trial as '14 days', but pricing/trial no longer offers trial"
+}
+
 // ## Against the plain rules
 
 // Compares random pairs of variants on random sites, and counts the pairs of each kind.
@@ -76,6 +89,15 @@ fn compare_with_plain_rules(seed: u64, sites: Int) -> Map<Text, Int> {
         (found, expected) = (clash(a.edits, b.edits, site), clash_kinds(a.edits, b.edits, site))
         expect if found is some(it) { expected.has(it.kind.name) } else { expected.is_empty() }
         counts.increment(found?.kind.name else "harmless")
+
+        offers = contradicted_offers(a.edits, site, b.edits, site)
+        if contradiction_of(a.edits, b.edits, site) is some(reason) {
+          expect offers.any(offer => reason.contains("no longer offers {offer}"))
+          counts.increment("contradiction")
+        } else {
+          expect offers.is_empty()
+          if expected.has("withdrawn_offer") { counts.increment("withdrawn in the same block") }
+        }
       }
     }
   }
@@ -83,13 +105,22 @@ fn compare_with_plain_rules(seed: u64, sites: Int) -> Map<Text, Int> {
   counts
 }
 
-test "two variants clash exactly when the plain rules say so" (seed: u64) {
+test "two variants clash, or contradict each other, exactly when the plain rules say so" (
+  seed: u64,
+) {
   _ = compare_with_plain_rules(seed, sites: 2)
 }
 
 test "the random pairs have plenty of each kind of clash, and of harmless ones" {
   counts = compare_with_plain_rules(1, sites: 20)
-  for kind in ["harmless", "overwrite", "contradicted_offer", "withdrawn_offer"] {
+  for kind in [
+    "harmless",
+    "overwrite",
+    "contradicted_offer",
+    "withdrawn_offer",
+    "contradiction",
+    "withdrawn in the same block",
+  ] {
     expect (counts.get(kind) else 0) >= 30
   }
 }

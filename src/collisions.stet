@@ -146,6 +146,18 @@ pub fn Survey.clashes(self, id: Str, other: Str) -> List<VariantClash> {
   recorded_clashes(@recorded, id, other) + detected_clashes(variants, others)
 }
 
+// Says how a variant of `other`, whose plan is `rival`, contradicts this winner. One that doesn't
+// fit the surveyed pages is compared if it fits `next`, which the winner has made of them.
+pub fn Survey.contradiction(self, winner: Footprint, other: Str, rival: Plan, next: Base) -> Text? {
+  found = @variants_of(other)
+  for at, variant in rival.variants {
+    theirs = found[at].footprint else footprint_of(variant, next) else continue
+    if clashes.contradiction(winner, theirs) is some(reason) { return reason }
+  }
+
+  none
+}
+
 fn Survey.variants_of(self, id: Str) -> read List<Surveyed> {
   @variants.get(id) else panic("only surveyed experiments are compared")
 }

@@ -47,7 +47,10 @@ pub data Experiment {
   // No visitor joins two experiments if either one lists the other here. For a visitor who was
   // already in both, this one gives way to those that it lists.
   excludes: List<Text> = [],
-}
+
+  // How this plan contradicts a winner. It lasts as long as the plan does.
+  barred_because: Text? = none,
+} where barred_because is none or status is not :running
 
 // Whether it has the better claim to a visitor who is in both: it's running and the other isn't, or
 // else it was launched first.

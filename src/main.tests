@@ -754,7 +754,8 @@ test "a draft that clashes with a winner has to be approved again" with scenario
     banner = shop.run(plan_of([add("home/banner", "", `{"states":{"trial":"14 days"}}`)]))
     button = shop.approved_draft(no_trial_button())
     expect shop.promote(banner).int_at("paused.size") == 0
-    expect shop.status(button) == "draft" and shop.launch(button).text_at("error") == "not_approved"
+    expect shop.status(button) == "draft" and not shop.is_approved(button)
+    shop.expect_barred(button, winner: banner)
   })
 }
 
@@ -860,6 +861,51 @@ test "a draft that also overwrites the winner is barred, until it's revised" wit
     expect shop.revise(button, new_photo()).status() == 200
     shop.approve(button)
     expect shop.launch(button).status() == 204
+  })
+}
+
+test "a bar outlasts new pages, records and the winner's experiment" with scenarios {
+  with_server(() => {
+    shop = open_shop()
+    headline = shop.run(Plan { ..free_headline(), name: "Free headline" })
+    button = shop.run(no_trial_button(), [headline])
+    record = shop.record(headline, button).text_at("id")
+    expect shop.promote(headline).status() == 200
+    shop.expect_barred(button, winner: headline)
+
+    // Edits that don't apply are refused first.
+    expect shop.publish(shop_json.replace(`"id": "trial"`, `"id": "start"`)).status() == 200
+    expect shop.launch(button).text_at("error") == "does_not_apply"
+    expect shop.promote(button).text_at("error") == "does_not_apply"
+
+    expect shop.publish(shop_json).status() == 200
+    expect shop.marketer.delete("{shop.path}/incompatibilities/{record}").status() == 204
+    expect shop.marketer.delete(shop.at(headline)).status() == 204
+    shop.approve(button)
+    shop.expect_barred(button, winner: "{headline} (Free headline)")
+  })
+}
+
+test "a variant that doesn't fit the pages is barred if the winner makes it fit" with scenarios {
+  with_server(() => {
+    shop = open_shop()
+    headline = shop.run(free_headline())
+    button = shop.run(no_trial_button(), [headline])
+    needy = shop_json.replace(`"kind": "image"`, needs_trial)
+    expect shop.publish(needy).json_at("paused") == json.encode([button])
+    expect shop.launch(button).text_at("error") == "does_not_apply"
+
+    expect shop.promote(headline).status() == 200
+    shop.approve(button)
+    shop.expect_barred(button, winner: headline)
+  })
+}
+
+test "a plan that's written after a win is judged only against the pages" with scenarios {
+  with_server(() => {
+    shop = open_shop()
+    expect shop.promote(shop.run(free_headline())).status() == 200
+    expect shop.status(shop.run(no_trial_button())) == "running"
   })
 }
 

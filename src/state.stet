@@ -156,6 +156,16 @@ pub State is saved_state.Stored {
 
     tx.guard_rule("an exclusion lasts until one of its experiments ends", exclusions_last)
 
+    bars_last = experiments.all_changes(before.experiments, (_, was, now) => {
+      earlier = was else return true
+      later = now else return true
+      earlier.barred_because is none
+        or later.barred_because is not none
+        or (earlier.status is :draft and later.status is :draft and later.approval is none)
+    })
+
+    tx.guard_rule("a winner's bar lasts, unless a draft is revised", bars_last)
+
     assignments_last = visitors.all_changes(before.visitors, ((site, _), was, now) => {
       held = was else return true
       held.all((id, variant) => {

@@ -125,6 +125,21 @@ test "an exclusion lasts until one of its experiments ends" {
   })
 }
 
+test "a winner's bar lasts, unless a draft is revised" {
+  draft = Experiment { ..approved(), barred_because: "it contradicts a winner" }
+  revised = Experiment { plan: each(red_headline(), trial_headline()), author: "max" }
+  expect may_save("max", revised, was: draft)
+  expect not may_save("max", approved(), was: draft)
+
+  paused = draft.with_status(:paused(""))
+  expect may_end(paused, :ended, Sweep { due: Moment.epoch() })
+  expect not may_save(
+    "max",
+    Experiment { ..paused, approval: none, barred_because: none },
+    was: paused,
+  )
+}
+
 test "a visitor keeps their variant until its experiment ends" {
   live = approved().with_status(each(Status.running, :paused("")))
   expect is_allowed(
