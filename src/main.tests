@@ -636,6 +636,33 @@ test "on a full disk, a visitor still gets an edition after one of their experim
   })
 }
 
+test "on a full disk, a visitor gets just what's saved for them, and joins the rest later"
+    with scenarios {
+  with_server(() => {
+    shop = open_shop()
+    (server, headline) = (shop.server(), shop.run(free_headline()))
+    first = visit(server, 1)
+    photo = shop.run(new_photo())
+
+    set_disk_fault(:full)
+    for _ in 0..2 {
+      (again, new) = (visit(server, 1), visit(server, 2))
+      expect again.status() == 200 and again.body == first.body
+      expect new.status() == 200 and variants_in(new).is_empty()
+      expect new.json_at("pages") == shop.pages().json_at("pages")
+      wait(48h)
+    }
+
+    set_disk_fault(:ok)
+    wait(1m)
+    for visitor in [1, 2] {
+      expect variants_in(visit(server, visitor)).keys() == [headline, photo]
+    }
+
+    expect variants_in(visit(server, 1)).get(headline) == variants_in(first).get(headline)
+  })
+}
+
 type Fate = runs | is_paused | ends | wins
 type Crowd = Int where 2 <= it <= 250
 

@@ -1,7 +1,7 @@
 // These tests break each rule in `State.rules` on purpose. The routes never do, so nothing else
 // would notice if a rule were weakened or removed.
 import ./experiment { Approval, Status }
-import ./samples { parse, red_headline, shop_pages, trial_headline }
+import ./samples { free_headline, new_photo, parse, red_headline, shop_pages, trial_headline }
 
 fn approved(client: Str = "cy", fingerprint: Str = "old") -> Experiment {
   Experiment { plan: red_headline(), author: "max", approval: Approval { client, fingerprint } }
@@ -170,6 +170,28 @@ fn State.has_room_for(edit self, site: Str, visitor: Str) -> Bool {
 
   self = changed
   true
+}
+
+test "at a full site, a new visitor gets the permanent pages and the others join what's new" {
+  var state = State {}
+  server = SiteServer { site: "shop" }
+  state.contents.put("shop", Content { revision: 1, pages: shop_pages() })
+  state.experiments.put(("shop", "headline"), Experiment {
+    plan: free_headline(),
+    author: "max",
+    status: :running,
+  })
+
+  state.enroll(server, "v1", Map(), max_visitors: 1)
+  state.experiments.put(("shop", "photo"), Experiment {
+    plan: new_photo(),
+    author: "max",
+    status: :running,
+  })
+
+  for visitor in ["v2", "v1"] { state.enroll(server, visitor, Map(), max_visitors: 1) }
+  expect state.edition(server, "v2") == Edition { variants: Map(), pages: shop_pages() }
+  expect state.edition(server, "v1").variants.keys() == ["headline", "photo"]
 }
 
 test "a full site refuses only new visitors who would join an experiment" {
