@@ -408,6 +408,9 @@ pub fn State.enroll(
   attributes: Attributes,
   max_visitors: Int = max_visitors_per_site,
 ) {
+  // Nobody is refused, however many visitors the site has.
+  claim succeeds
+
   joined = @new_assignments(server, visitor, attributes) else return
   @visitors.put((server.site, visitor), joined)
   if @visitors.count_under(server.site) > max_visitors {

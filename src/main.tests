@@ -1123,24 +1123,31 @@ fn History.check_experiments(edit self) {
   expect reported.sorted() == open.filter(other => @site.collide(id, other)).sorted()
 }
 
-fn History.check_visit(edit self, visitor: Int) {
+fn History.check_visit(edit self, visitor: Int, has_room: Bool) {
   country = pick(edit @rng, ["US", "DE"])
   reply = visit(@server, visitor, country)
+  expect reply.status() == 200
   (site, variants) = (@site, variants_in(reply))
   running = site.launched_and(:running)
 
-  // They keep what they had, and join all that's meant for them and not excluded.
+  // They keep what they had. If there's room to save it, they join all that's meant for them and
+  // not excluded.
   edit held = @held[visitor]
   held.retain((id, _) => site.trials.get(id)?.is_live() == true)
   for id, name in variants {
     if held.has(id) { continue }
 
-    expect site.is_for(id, country) and not held.any((other, _) => site.are_apart(id, other))
+    expect has_room
+      and site.is_for(id, country)
+      and not held.any((other, _) => site.are_apart(id, other))
     held[id] = name
   }
 
   for id in running.filter(id => site.is_for(id, country)) {
-    expect held.has(id) or held.any((other, _) => site.are_apart(id, other))
+    if held.has(id) or held.any((other, _) => site.are_apart(id, other)) { continue }
+
+    expect not has_room
+    @outcomes.add("no room to join")
   }
 
   var expected = Map<Text, Text>(), shown = List<(Text, Variant)>(), pages = copy site.pages
@@ -1166,6 +1173,12 @@ fn History.check_visit(edit self, visitor: Int) {
   @check_against_earlier_visits(visitor, variants)
 }
 
+fn History.check_visits_on_a_full_disk(edit self) {
+  set_disk_fault(:full, optional: true)
+  for visitor in 0..@held.size { @check_visit(visitor, has_room: false) }
+  set_disk_fault(:ok)
+}
+
 // The first rule spans a visitor's editions, for as long as both experiments are under way.
 fn History.check_against_earlier_visits(edit self, visitor: Int, variants: Map<Text, Text>) {
   open = @site.open()
@@ -1189,10 +1202,11 @@ fn run_history(seed: u64) -> Set<Text> {
     held: List.filled(3, Map()),
   }
 
-  for _ in 0..60 {
+  for step in 0..60 {
     history.step()
     history.check_experiments()
-    for visitor in 0..history.held.size { history.check_visit(visitor) }
+    if step % 4 == 0 { history.check_visits_on_a_full_disk() }
+    for visitor in 0..history.held.size { history.check_visit(visitor, has_room: true) }
   }
 
   history.outcomes
@@ -1235,6 +1249,7 @@ test "the random histories reach each kind of step and refusal" with scenarios {
       "end",
       "several variants",
       "withheld",
+      "no room to join",
     ]
       .filter(it => not outcomes.has(it))
       .is_empty()
