@@ -14,9 +14,6 @@
   again. An experiment that would have clashed with it can launch meanwhile, and takes visitors who
   saw it before the pause. They keep the newer one if it resumes. The alternative is to have such an
   experiment exclude every new one until it ends.
-- **Should a visitor who can't be saved get the permanent pages?** One who would join an experiment is
-  refused an edition: 409 at the site's limit, and 507 while there's no room to save. That way every
-  edition lasts. The alternative keeps the site up, but such a visitor may get a variant next time.
 - **Is everyone who can reach the service trusted?** Anyone can sign up, and all sites share one store.
   One member's drafts can take over a gigabyte of memory, and their ended experiments 25 times that.
   Saving pages on the costliest site holds up all other writes for about half a second, as often as
@@ -33,6 +30,8 @@
 6. Only a site's own people see or change it, and its key only fetches editions.
 7. An experiment that a winner has barred is never shown to a visitor while it's barred, also after a
    restart.
+8. A visitor is never refused pages for want of room, and is never shown a variant that wasn't saved
+   for them.
 
 ## Other rules
 - A variant states and requires whatever the blocks that it edits do. Offers are declared, and are
@@ -50,6 +49,9 @@
   attributes can change. Only those that overlap have to be accepted at launch.
 - A visitor keeps a variant even if they stop matching its audience. A new visitor who matches
   experiments that exclude each other is as likely to be offered any of them first.
+- A visitor who can't be saved, at the site's limit or while the disk is full or memory is short, gets
+  the edition of the variants already saved for them, or else the permanent pages. They join nothing
+  on that visit, and may join on a later one. A disk that fails in another way is still an error.
 - A resumed experiment counts as the most recently launched. If it's told to exclude one that it ran
   beside, it's the resumed one that is withheld from the visitors who are in both.
 - Edits no longer apply if their page or block has gone, their new block's id is taken, their offers

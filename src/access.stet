@@ -400,7 +400,7 @@ pub fn State.new_assignments(
   if joined.all((id, _) => held.has(id)) { none } else { joined }
 }
 
-// Only a test passes `max_visitors`.
+// At the site's limit, a new visitor joins nothing. Only a test passes `max_visitors`.
 pub fn State.enroll(
   edit self,
   server: SiteServer,
@@ -412,9 +412,8 @@ pub fn State.enroll(
   claim succeeds
 
   joined = @new_assignments(server, visitor, attributes) else return
-  @visitors.put((server.site, visitor), joined)
-  if @visitors.count_under(server.site) > max_visitors {
-    fail error.conflict("a site can have 10 million visitors in experiments", code: "over_quota")
+  if @visitors.has((server.site, visitor)) or @visitors.count_under(server.site) < max_visitors {
+    @visitors.put((server.site, visitor), joined)
   }
 }
 

@@ -1,4 +1,5 @@
 // The route that a site's own server calls for each visitor, and the keys that let it.
+import error
 import json { Json }
 import server/api_keys
 import server/auth
@@ -56,6 +57,10 @@ fn fetch(caller: SignedIn<Text>, request: Request, visit: Visit) -> Edition {
 
   if ready is some(found) { return found }
 
-  database.change(caller, (state, _) => state.enroll(server, visit.visitor, visit.attributes))
+  // If the disk is full or memory is short, they get the edition of what's already saved for them.
+  database.change(caller, (state, _) => {
+    state.enroll(server, visit.visitor, visit.attributes)
+  }) catch error.Error { status: 507, .. } {}
+
   database.read(request, state => state.edition(server, visit.visitor))
 }

@@ -5,8 +5,8 @@ import tasks
 import server/access_test { Customer }
 import server/request_search
 import server/scenarios {
-  Reply, TestClient, anonymous, as_user, count_files_containing, kill, power_loss, set_disk_fault,
-  start, wait,
+  Reply, TestClient, anonymous, as_user, checkpoint, count_files_containing, kill, power_loss,
+  set_disk_fault, start, wait,
 }
 import server/two_worlds
 import ./edits
@@ -597,15 +597,44 @@ test "whatever fails, a visitor with two tabs open gets one lasting edition" wit
   with_server(() => {
     shop = open_shop()
     server = shop.server()
+    permanent = visit(server, 0)
     _ = shop.run(for_country(trial_headline(), "US"))
     _ = shop.run(for_country(no_trial_button(), "DE"))
+    since = checkpoint()
     replies = simulate(() => tasks.map_index(2, tab => visit(server, 0, ["US", "DE"][tab])))
 
-    later = visit(server, 0)
+    (later, had_no_room) = (visit(server, 0), since.was_logged("(full)"))
     expect variants_in(later).size == 1
     for reply in replies {
-      if reply.end is :status(200) { expect reply.body == later.body }
+      if reply.end is :status(200) {
+        expect reply.body == later.body or (had_no_room and reply.body == permanent.body)
+      }
     }
+  })
+}
+
+test "whenever the disk fills, each of two tabs gets a lasting edition or the permanent pages"
+    with scenarios {
+  with_server(() => {
+    shop = open_shop()
+    server = shop.server()
+    permanent = visit(server, 0)
+    _ = shop.run(for_country(trial_headline(), "US"))
+    _ = shop.run(for_country(no_trial_button(), "DE"))
+    replies = simulate(
+      only: [:disk_full],
+      () => tasks.map_index(2, tab => visit(server, 0, ["US", "DE"][tab])),
+    )
+
+    // Neither experiment is meant for France, so this shows just what was saved.
+    power_loss()
+    start([])
+    saved = visit(server, 0, "FR")
+    for reply in replies {
+      expect reply.status() == 200 and (reply.body == saved.body or reply.body == permanent.body)
+    }
+
+    expect variants_in(visit(server, 0)).size == 1
   })
 }
 
@@ -636,6 +665,12 @@ test "on a full disk, a visitor still gets an edition after one of their experim
   })
 }
 
+// The store takes a few seconds to notice that there's room again.
+fn free_the_disk() {
+  set_disk_fault(:ok)
+  wait(10s)
+}
+
 test "on a full disk, a visitor gets just what's saved for them, and joins the rest later"
     with scenarios {
   with_server(() => {
@@ -653,8 +688,7 @@ test "on a full disk, a visitor gets just what's saved for them, and joins the r
       wait(48h)
     }
 
-    set_disk_fault(:ok)
-    wait(1m)
+    free_the_disk()
     for visitor in [1, 2] {
       expect variants_in(visit(server, visitor)).keys() == [headline, photo]
     }
@@ -1176,7 +1210,7 @@ fn History.check_visit(edit self, visitor: Int, has_room: Bool) {
 fn History.check_visits_on_a_full_disk(edit self) {
   set_disk_fault(:full, optional: true)
   for visitor in 0..@held.size { @check_visit(visitor, has_room: false) }
-  set_disk_fault(:ok)
+  free_the_disk()
 }
 
 // The first rule spans a visitor's editions, for as long as both experiments are under way.

@@ -160,16 +160,13 @@ test "a visitor keeps their variant until its experiment ends" {
 
 expect max_visitors_per_site == 10_000_000
 
-// As in a real change, nothing is saved if it's refused.
+// Whether they're in every running experiment after a visit. If not, nothing was saved for them.
 fn State.has_room_for(edit self, site: Str, visitor: Str) -> Bool {
-  var changed = copy self
-  changed.enroll(SiteServer { site }, visitor, Map(), max_visitors: 2) catch refusal {
-    expect refusal.status == 409 and refusal.client_code() == "over_quota"
-    return false
-  }
-
-  self = changed
-  true
+  (server, was) = (SiteServer { site }, @visitors.get((site, visitor)))
+  @enroll(server, visitor, Map(), max_visitors: 2)
+  has_joined = @new_assignments(server, visitor, Map()) is none
+  expect has_joined or @visitors.get((site, visitor)) == was
+  has_joined
 }
 
 test "at a full site, a new visitor gets the permanent pages and the others join what's new" {
@@ -194,7 +191,7 @@ test "at a full site, a new visitor gets the permanent pages and the others join
   expect state.edition(server, "v1").variants.keys() == ["headline", "photo"]
 }
 
-test "a full site refuses only new visitors who would join an experiment" {
+test "a full site keeps only new visitors out of its experiments" {
   var state = State {}
   running = approved().with_status(:running)
   for site in ["shop", "blog"] { state.experiments.put((site, "red"), running) }
