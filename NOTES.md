@@ -49,9 +49,11 @@
   attributes can change. Only those that overlap have to be accepted at launch.
 - A visitor keeps a variant even if they stop matching its audience. A new visitor who matches
   experiments that exclude each other is as likely to be offered any of them first.
-- A visitor who can't be saved, at the site's limit or while the disk is full or memory is short, gets
-  the edition of the variants already saved for them, or else the permanent pages. They join nothing
-  on that visit, and may join on a later one. A disk that fails in another way is still an error.
+- A visitor who can't be saved, at the site's limit or while the store has no room, gets the edition
+  of the variants already saved for them, or else the permanent pages. They join nothing on that
+  visit, and may join on a later one. A disk that fails in another way is still an error.
+- While the disk is full or memory is short, a marketer can still pause or end an experiment, and its
+  visitors are still forgotten, for as long as the store's small reserve lasts.
 - A resumed experiment counts as the most recently launched. If it's told to exclude one that it ran
   beside, it's the resumed one that is withheld from the visitors who are in both.
 - Edits no longer apply if their page or block has gone, their new block's id is taken, their offers

@@ -57,7 +57,7 @@ fn fetch(caller: SignedIn<Text>, request: Request, visit: Visit) -> Edition {
 
   if ready is some(found) { return found }
 
-  // If the disk is full or memory is short, they get the edition of what's already saved for them.
+  // If the store has no room, they get the edition of what's already saved for them.
   database.change(caller, (state, _) => {
     state.enroll(server, visit.visitor, visit.attributes)
   }) catch error.Error { status: 507, .. } {}

@@ -5,8 +5,8 @@ import tasks
 import server/access_test { Customer }
 import server/request_search
 import server/scenarios {
-  Reply, TestClient, anonymous, as_user, checkpoint, count_files_containing, kill, power_loss,
-  set_disk_fault, start, wait,
+  Reply, TestClient, anonymous, as_user, checkpoint, count_files_containing, kill, main_host,
+  power_loss, set_disk_fault, start, wait,
 }
 import server/two_worlds
 import ./edits
@@ -743,6 +743,43 @@ test "a site keeps just the visitors of experiments that haven't ended" (
     wait(48h)
     for at, fate in fates {
       expect (count_files_containing("of {countries[at]}") > 0) == (fate is :runs | :is_paused)
+    }
+  })
+}
+
+// The store keeps a reserve for these, on disk as in memory. A scene can only reach the disk's, so
+// test/short_of_memory.py tries the other.
+test "with no room left, a marketer can pause and end, and visitors are still forgotten"
+    with scenarios {
+  with_server(() => {
+    shop = open_shop()
+    server = shop.server()
+    (red, button) = (shop.run(for_country(red_headline(), "US")), shop.run(no_trial_button()))
+
+    // These come first in the sweep and are kept, so its first steps free nothing.
+    for visitor in 0..250 { expect variants_in(visit(server, visitor)).size == 2 }
+    expect variants_in(server.post("/editions", `{"visitor":"wanderer"}`)).keys() == [button]
+    wait(48h)
+    expect count_files_containing("wanderer") > 0
+
+    // Unlike `set_disk_fault(:full)`, this lets the store use the room that it had set aside.
+    main_host().edit_disk(disk => disk.free_bytes = 0)
+    expect shop.try_draft(json.encode(new_photo())).status() == 507
+    wait(5s)
+    expect variants_in(visit(server, 250)).is_empty()
+    expect shop.act(red, "pause").status() == 204 and shop.status(red) == "paused"
+    expect shop.act(button, "end").status() == 204 and shop.status(button) == "ended"
+
+    wait(48h)
+    expect shop.try_draft(json.encode(new_photo())).status() == 507
+    expect count_files_containing("wanderer") == 0
+
+    // The first isn't meant for Germany, so only those who were kept get it there.
+    main_host().edit_disk(disk => disk.free_bytes = 1_000_000_000)
+    wait(10m)
+    expect shop.launch(red).status() == 204
+    for visitor in 0..250 {
+      expect variants_in(visit(server, visitor, "DE")).keys() == [red]
     }
   })
 }

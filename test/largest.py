@@ -12,6 +12,12 @@ PAGES, BLOCKS_PER_PAGE, EXPERIMENTS, VARIANTS, EDITS, RECORDS = 100, 20, 40, 8, 
 slowest = {}
 
 
+class Refused(Exception):
+    def __init__(self, route, status, text):
+        super().__init__(route, status, text)
+        self.status = status
+
+
 def call(token, method, path, body=None):
     connection = http.client.HTTPConnection("127.0.0.1", int(os.environ["PORT"]), timeout=60)
     headers = {"content-type": "application/json"}
@@ -25,7 +31,8 @@ def call(token, method, path, body=None):
     connection.close()
     route = method + " " + "/".join(part for part in path.split("/") if len(part) < 20)
     slowest[route] = max(slowest.get(route, 0), time.monotonic() - began)
-    assert response.status < 300, (route, response.status, text)
+    if response.status >= 300:
+        raise Refused(route, response.status, text)
     return json.loads(text) if text else None
 
 
