@@ -422,11 +422,13 @@ pub fn State.edition(self, server: SiteServer, visitor: Str) -> Edition {
   // was recorded as incompatible with a winner.
   claim if @is_valid() { @are_compatible(server.site, result.variants) }
 
-  // The variants are those that were saved for this visitor, of experiments that are running.
+  // The variants are those that were saved for this visitor, of experiments that are running and
+  // that no winner has barred.
   claim every id, name in result.variants {
     @visitors.row((server.site, visitor))?.get(id) == name
       and @experiments.row((server.site, id)) is some(it)
       and it.status is :running
+      and it.barred_because is none
   }
 
   pages = @content_of(server.site).pages

@@ -5,7 +5,6 @@ import error
 import json { Json }
 import ./audience
 import ./base { Base }
-import ./clashes
 import ./collisions { Incompatibility, is_recorded, plans_clash, Survey, VariantClash }
 import ./edition
 import ./edits
@@ -178,7 +177,7 @@ pub fn Board.launch(edit self, id: Str, accepted: [Text]) {
 pub fn Board.replace_pages(edit self, take pages: Pages) -> List<Text> {
   claim succeeds == (faults.check_site(pages) succeeds)
   claim if succeeds {
-    identical(@base.pages, old pages) and @has_same_plans(old self)
+    identical(@base.pages, old pages) and @has_same_plans(old self) and @has_same_bars(old self)
   }
 
   claim if succeeds { identical(base.of(@base.pages), some(@base)) }
@@ -217,6 +216,7 @@ pub fn Board.promote(edit self, id: Str, name: Name) -> List<Text> {
   claim if succeeds {
     (old self).is_live(id)
       and not (old @barred).has(id)
+      and (old @open).get(id)?.barred_because is none
       and @has_same_plans(old self)
       and @open.get(id) is some(won)
       and won.status is :promoted(winner)
@@ -246,6 +246,13 @@ pub fn Board.promote(edit self, id: Str, name: Name) -> List<Text> {
     }
   }
 
+  // Another is barred exactly if it contradicts the winner, or was barred already.
+  claim if succeeds {
+    (old @open).get(id) is some(won)
+      and won.plan.variant(name) is some(winner)
+      and @has_barred(old self, id, winner, @base)
+  }
+
   claim if succeeds {
     every other: Text { result.has(other) == @has_paused(old self, other) }
   }
@@ -263,12 +270,9 @@ pub fn Board.promote(edit self, id: Str, name: Name) -> List<Text> {
   winner = error.found(won.plan.variant(name))
   pages = edits.applied(winner.edits, @base.pages) else panic("every variant has just been applied")
 
-  // Everyone will see the winner, so there's nobody left for an experiment that clashes with it,
-  // whatever its audience.
-  survey = Survey(@base, @open, @recorded)
-  bars = @contradicted_by(survey, id, winner, Base(pages))
-  paused = @halt(@ruled_out_by(survey, id, name))
-  @bar(bars)
+  next = Base(pages)
+  prove identical(base.of(pages), some(next))
+  paused = @stop_rivals(id, winner, next)
   won.status = :promoted(name)
   @open[id] = won
   prove every a: Text {
@@ -285,6 +289,31 @@ pub fn Board.promote(edit self, id: Str, name: Name) -> List<Text> {
 
   prove if (old self).obeys_its_records() { @obeys_its_records() }
   paused + @replace_pages(pages)
+}
+
+// Everyone will see the winner, so there's nobody left for an experiment that clashes with it,
+// whatever its audience. `next` has the winner's pages. Returns those that were running.
+fn Board.stop_rivals(edit self, id: Str, winner: Variant, next: Base) -> List<Text> {
+  require @open.has(id)
+  claim @has_same_plans(old self) and identical(@base, old @base)
+  claim every other, was in old @open {
+    @open.get(other) is some(now)
+      and now.excludes == was.excludes
+      and if other != id and (old self).rules_out(id, winner.name, other) {
+        now.is_halted_from(was)
+      } else {
+        now.stands_as(was)
+      }
+  }
+
+  claim every other: Text { result.has(other) == @has_paused(old self, other) }
+  claim @has_barred(old self, id, winner, next)
+
+  survey = Survey(@base, @open, @recorded)
+  bars = @contradicted_by(survey, id, winner, next)
+  paused = @halt(@ruled_out_by(survey, id, winner.name))
+  @bar(bars)
+  paused
 }
 
 // Why each of some experiments has to be halted or barred, by its id.
@@ -309,6 +338,7 @@ fn Board.overtaken_by(self, next: Base) -> Reasons {
 // The other experiments that are incompatible with this variant.
 fn Board.ruled_out_by(self, survey: Survey, id: Str, name: Name) -> Reasons {
   require @open.has(id)
+  proved require @is_surveyed_by(survey)
   claim every other, _ in @open {
     result.has(other) == (other != id and @rules_out(id, name, other))
   }
@@ -327,8 +357,16 @@ fn Board.ruled_out_by(self, survey: Survey, id: Str, name: Name) -> Reasons {
 
 // The other experiments that contradict this winner, and aren't barred yet. `next` has its pages.
 fn Board.contradicted_by(self, survey: Survey, id: Str, winner: Variant, next: Base) -> Reasons {
+  proved require @is_surveyed_by(survey)
+  claim every other, it in @open {
+    result.has(other)
+      == (other != id
+        and it.barred_because is none
+        and collisions.contradicts_plan(winner, it.plan, @base, next))
+  }
+
   won = @open.get(id) else panic("only an open experiment wins")
-  footprint = clashes.footprint(winner.edits, @base) catch _ { panic("a winner applies") }
+  footprint = collisions.footprint_of(winner, @base) else panic("a winner applies")
   var reasons = Reasons()
   for other, Experiment { plan, barred_because, .. } in @open {
     if other == id or barred_because is not none { continue }
@@ -342,6 +380,14 @@ fn Board.contradicted_by(self, survey: Survey, id: Str, winner: Variant, next: B
 
 // None of them can be running.
 fn Board.bar(edit self, reasons: Reasons) {
+  claim @has_same_plans(old self) and identical(@base, old @base)
+  claim every id, was in old @open {
+    @open.get(id) is some(now)
+      and now.stands_as(was)
+      and now.excludes == was.excludes
+      and now.barred_because == (reasons.get(id) else was.barred_because)
+  }
+
   for id, edit experiment in @open {
     if reasons.get(id) is some(reason) { experiment.barred_because = reason }
   }
@@ -349,7 +395,7 @@ fn Board.bar(edit self, reasons: Reasons) {
 
 // Returns those that were running.
 fn Board.halt(edit self, reasons: Reasons) -> List<Text> {
-  claim @has_same_plans(old self) and identical(@base, old @base)
+  claim @has_same_plans(old self) and @has_same_bars(old self) and identical(@base, old @base)
   claim every id, was in old @open {
     @open.get(id) is some(now)
       and now.excludes == was.excludes

@@ -17,7 +17,7 @@ spec fn Board.audiences_overlap(self, id: Text, other: Text) -> Bool {
 }
 
 pub spec fn Board.can_launch(self, id: Text, accepted: [Text]) -> Bool {
-  @open.get(id) is some(Experiment { status: :draft | :paused(_), plan, .. })
+  @open.get(id) is some(Experiment { status: :draft | :paused(_), plan, barred_because: none, .. })
     and plan.problem(@base) is none
     and not @barred.has(id)
     and (every other in accepted { other != id and @open.has(other) })
@@ -29,7 +29,8 @@ pub spec fn Board.can_launch(self, id: Text, accepted: [Text]) -> Bool {
 }
 
 spec fn Board.can_promote(self, id: Text, name: Name) -> Bool {
-  @open.get(id) is some(Experiment { status: :running | :paused(_), plan, .. })
+  @open.get(id)
+      is some(Experiment { status: :running | :paused(_), plan, barred_because: none, .. })
     and plan.problem(@base) is none
     and not @barred.has(id)
     and plan.variant(name) is some(winner)
@@ -57,9 +58,33 @@ pub spec fn Board.has_same_plans(self, earlier: Board) -> Bool {
   }
 }
 
+spec fn Board.has_same_bars(self, earlier: Board) -> Bool {
+  every id, was in earlier.open {
+    @open.get(id) is some(now) and now.barred_because == was.barred_because
+  }
+}
+
+// The experiments that are barred are those that `earlier` had barred, and the others that
+// contradict this winner of `id`. `next` has the winner's pages.
+spec fn Board.has_barred(self, earlier: Board, id: Text, winner: Variant, next: Base) -> Bool {
+  every other, was in earlier.open {
+    @open.get(other) is some(now)
+      and (now.barred_because is not none)
+        == (was.barred_because is not none
+          or (other != id and collisions.contradicts_plan(winner, was.plan, earlier.base, next)))
+  }
+}
+
+spec fn Board.is_surveyed_by(self, survey: Survey) -> Bool {
+  identical(survey.base, @base)
+    and identical(survey.experiments, @open)
+    and survey.recorded == @recorded
+}
+
 spec fn Board.differs_only_in_exclusions(self, earlier: Board) -> Bool {
   identical(@base, earlier.base)
     and @has_same_plans(earlier)
+    and @has_same_bars(earlier)
     and every id, was in earlier.open { @open.get(id) is some(now) and now.stands_as(was) }
 }
 

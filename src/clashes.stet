@@ -57,28 +57,29 @@ pub fn footprint(changes: [Edit], base: Base) -> Footprint fails Fault {
   found
 }
 
-// Whether it takes this stance on the offer, on a spot that joins whatever this one does.
-spec fn Footprint.takes(self, stance: Stance, offer: Text, spot: Spot) -> Bool {
+// Whether it takes this stance on the offer in this block.
+spec fn Footprint.takes(self, stance: Stance, offer: Text, block: (Place, Spot)) -> Bool {
   opaque
 
-  @mentions.get(offer) is some(known)
-    and any it in known { it.stance == stance and it.spot.covers(spot) }
+  @mentions.get(offer) is some(known) and any it in known {
+    it.stance == stance and it.spot.covers(block.1) and it.blocks.has(block)
+  }
 }
 
 spec fn Footprint.accounts_for(self, effect: Effect) -> Bool {
   Effect { was, now } = effect
-  (every offer, terms in now.offers.states { @takes(:states(terms), offer, now.spot) })
-    and (every offer in now.offers.requires { @takes(:requires, offer, now.spot) })
+  (every offer, terms in now.offers.states { @takes(:states(terms), offer, (now.place, now.spot)) })
+    and (every offer in now.offers.requires { @takes(:requires, offer, (now.place, now.spot)) })
     and (every offer, _ in was.states {
-      now.offers.states.has(offer) or @takes(:withdraws, offer, now.spot)
+      now.offers.states.has(offer) or @takes(:withdraws, offer, (now.place, now.spot))
     })
 }
 
 spec fn Footprint.extends(self, earlier: Footprint) -> Bool {
   @targets == earlier.targets and every stance: Stance {
     every offer: Text {
-      every spot: Spot {
-        if earlier.takes(stance, offer, spot) { @takes(stance, offer, spot) }
+      every block: (Place, Spot) {
+        if earlier.takes(stance, offer, block) { @takes(stance, offer, block) }
       }
     }
   }
@@ -91,7 +92,7 @@ fn Footprint.add(edit self, effect: Effect, edit withdrawn: Map<Text, Spot>) {
   Effect { was, now } = effect
   for offer, terms in now.offers.states {
     invariant every done, stated in now.offers.states {
-      _rest.has(done) or @takes(:states(stated), done, now.spot)
+      _rest.has(done) or @takes(:states(stated), done, (now.place, now.spot))
     }
 
     @mention(offer, now, :states(terms))
@@ -100,14 +101,18 @@ fn Footprint.add(edit self, effect: Effect, edit withdrawn: Map<Text, Spot>) {
   spec with_statements = self
   for at, offer in now.offers.requires {
     invariant @extends(with_statements)
-    invariant every done in now.offers.requires[..at] { @takes(:requires, done, now.spot) }
+    invariant every done in now.offers.requires[..at] {
+      @takes(:requires, done, (now.place, now.spot))
+    }
 
     @mention(offer, now, :requires)
   }
 
   for offer, _ in was.states {
     invariant every done, _ in was.states {
-      _rest.has(done) or now.offers.states.has(done) or @takes(:withdraws, done, now.spot)
+      _rest.has(done)
+        or now.offers.states.has(done)
+        or @takes(:withdraws, done, (now.place, now.spot))
     }
 
     if now.offers.states.has(offer) { continue }
@@ -118,7 +123,7 @@ fn Footprint.add(edit self, effect: Effect, edit withdrawn: Map<Text, Spot>) {
 }
 
 fn Footprint.mention(edit self, offer: Str, block: Offering, stance: Stance) {
-  claim @extends(old self) and @takes(stance, offer, block.spot)
+  claim @extends(old self) and @takes(stance, offer, (block.place, block.spot))
 
   edit known = @mentions.get_or_insert(offer, [])
   edit alike = known.first_where(it => it.stance == stance) else return known.push(Mention {
@@ -205,6 +210,7 @@ pub fn between(a: Footprint, b: Footprint) -> Clash? {
 
 fn opposition(a: Stance, b: Stance) -> Kind? {
   claim (result is not none) == a.opposes(b)
+  claim (result == :withdrawn_offer) == ((a is :withdraws) != (b is :withdraws))
 
   match (a, b) {
     (:states(mine), :states(theirs)) => if mine == theirs { none } else { :contradicted_offer }
@@ -236,12 +242,48 @@ fn Stance.text(self, offer: Str) -> Text {
 // A rival can replace the winner's own block, and its preview shows that. But it can't contradict
 // the winner from another block.
 
-// Says which offer one of them withdraws, that the other states or requires in a different block on
-// that route.
+// One of them withdraws an offer that the other states or requires in a different block on that
+// route.
+pub spec fn Footprint.contradicts(self, other: Footprint) -> Bool {
+  opaque
+
+  any offer, mentions in @mentions {
+    other.mentions.get(offer) is some(others) and any mine in mentions {
+      any theirs in others { mine.contradicts(theirs) }
+    }
+  }
+}
+
+spec fn Mention.contradicts(self, other: Mention) -> Bool {
+  @spot.joins(other.spot)
+    and (@stance is :withdraws) != (other.stance is :withdraws)
+    and @meets_apart(other)
+}
+
+spec fn Mention.meets_apart(self, other: Mention) -> Bool {
+  opaque
+
+  any (here, spot) in @blocks {
+    any (there, other_spot) in other.blocks { here != there and spot.joins(other_spot) }
+  }
+}
+
+// So whatever a winner bars, it also pauses.
+pub proof fn a_contradiction_is_a_clash(a: Footprint, b: Footprint) {
+  claim if a.contradicts(b) { a.clashes_with(b) }
+}
+
+// Returns the first way in which the two variants contradict each other.
 pub fn contradiction(a: Footprint, b: Footprint) -> Text? {
+  claim (result is not none) == a.contradicts(b)
+
   for offer, mentions in a.mentions {
     others = b.mentions.get(offer) else continue
-    for mine in mentions {
+    for at, mine in mentions {
+      invariant every done in mentions[..at] {
+        every theirs in others { not done.contradicts(theirs) }
+      }
+
       for theirs in others {
         if mine.spot.joins(theirs.spot)
             and opposition(mine.stance, theirs.stance) == :withdrawn_offer
@@ -257,6 +299,8 @@ pub fn contradiction(a: Footprint, b: Footprint) -> Text? {
 
 // A block of each that's on one route with the other, and isn't the same block.
 fn Mention.meeting_apart(self, other: Mention) -> (Place, Place)? {
+  claim (result is not none) == @meets_apart(other)
+
   for (here, spot) in @blocks {
     for (there, other_spot) in other.blocks {
       if spot.joins(other_spot) and here != there { return (here, there) }
@@ -279,7 +323,7 @@ spec fn undermines(theirs: Effect, mine: Effect, offer: Text) -> Bool {
 }
 
 // A headline that states or requires a trial always clashes with removing the trial's button from
-// its route, or with stating other terms there.
+// its route, or with stating other terms there. The first is a contradiction too, whichever wins.
 pub proof fn undermining_an_offer_is_a_clash(
   a: [Edit],
   b: [Edit],
@@ -296,6 +340,9 @@ pub proof fn undermining_an_offer_is_a_clash(
       and footprint(a, base) returns first
       and footprint(b, base) returns second {
     first.clashes_with(second)
+      and if mine.now.place != theirs.now.place and not theirs.now.offers.states.has(offer) {
+        first.contradicts(second) and second.contradicts(first)
+      }
   }
 
   if footprint(a, base) returns first
@@ -314,7 +361,15 @@ pub proof fn undermining_an_offer_is_a_clash(
       :withdraws
     }
 
-    opposed_stances_clash(first, second, stance, other, offer, mine.now.spot, theirs.now.spot)
+    opposed_stances_clash(
+      first,
+      second,
+      stance,
+      other,
+      offer,
+      (mine.now.place, mine.now.spot),
+      (theirs.now.place, theirs.now.spot),
+    )
   }
 }
 
@@ -324,17 +379,22 @@ proof fn opposed_stances_clash(
   stance: Stance,
   other: Stance,
   offer: Text,
-  here: Spot,
-  there: Spot,
+  here: (Place, Spot),
+  there: (Place, Spot),
 ) {
   require a.takes(stance, offer, here), b.takes(other, offer, there)
-  require stance.opposes(other), here.joins(there)
+  require stance.opposes(other), here.1.joins(there.1)
   claim a.clashes_with(b)
+  claim if other is :withdraws and here.0 != there.0 { a.contradicts(b) and b.contradicts(a) }
 
   if a.mentions.get(offer) is some(known)
       and b.mentions.get(offer) is some(rivals)
-      and known.first_where(it => it.stance == stance and it.spot.covers(here)) is some(mine)
-      and rivals.first_where(it => it.stance == other and it.spot.covers(there)) is some(theirs) {
-    pages.wholes_join_if_parts_do(mine.spot, here, theirs.spot, there)
+      and known.first_where(
+        it => it.stance == stance and it.spot.covers(here.1) and it.blocks.has(here)
+      ) is some(mine)
+      and rivals.first_where(
+        it => it.stance == other and it.spot.covers(there.1) and it.blocks.has(there)
+      ) is some(theirs) {
+    pages.wholes_join_if_parts_do(mine.spot, here.1, theirs.spot, there.1)
   }
 }

@@ -18,7 +18,7 @@ pub fn Incompatibility.names(self, experiment: Str) -> Bool {
 // ## What it means to collide
 
 // A variant that doesn't apply has no footprint. It can't run, and is compared when it's launched.
-fn footprint_of(variant: Variant, base: Base) -> Footprint? {
+pub fn footprint_of(variant: Variant, base: Base) -> Footprint? {
   clashes.footprint(variant.edits, base) catch _ { return none }
 }
 
@@ -42,6 +42,17 @@ pub spec fn clashes_with_plan(a: Plan, name: Text, b: Plan, base: Base) -> Bool 
 
   any mine in a.variants {
     mine.name == name and any theirs in b.variants { variants_clash(mine, theirs, base) }
+  }
+}
+
+// Whether a variant of `rival` contradicts the winner. One that doesn't fit the pages as they were
+// is compared if it fits those that the winner has made.
+pub spec fn contradicts_plan(winner: Variant, rival: Plan, was: Base, now: Base) -> Bool {
+  opaque
+
+  footprint_of(winner, was) is some(mine) and any variant in rival.variants {
+    (footprint_of(variant, was) else footprint_of(variant, now)) is some(theirs)
+      and mine.contradicts(theirs)
   }
 }
 
@@ -146,9 +157,16 @@ pub fn Survey.clashes(self, id: Str, other: Str) -> List<VariantClash> {
   recorded_clashes(@recorded, id, other) + detected_clashes(variants, others)
 }
 
-// Says how a variant of `other`, whose plan is `rival`, contradicts this winner. One that doesn't
-// fit the surveyed pages is compared if it fits `next`, which the winner has made of them.
+// Says how `other`, whose plan is `rival`, contradicts this winner. `next` has the winner's pages.
 pub fn Survey.contradiction(self, winner: Footprint, other: Str, rival: Plan, next: Base) -> Text? {
+  claim if @experiments.get(other) is some(it) and identical(it.plan, rival) {
+    every variant: Variant {
+      if identical(footprint_of(variant, @base), some(winner)) {
+        (result is not none) == contradicts_plan(variant, rival, @base, next)
+      }
+    }
+  }
+
   found = @variants_of(other)
   for at, variant in rival.variants {
     theirs = found[at].footprint else footprint_of(variant, next) else continue
