@@ -3,6 +3,7 @@ part board_terms
 
 import error
 import json { Json }
+import ./assignment { Assignments }
 import ./audience
 import ./base { Base }
 import ./collisions { Incompatibility, is_recorded, plans_clash, Survey, VariantClash }
@@ -198,7 +199,7 @@ pub fn Board.replace_pages(edit self, take pages: Pages) -> List<Text> {
     every id: Text { result.has(id) == @has_paused(old self, id) }
   }
 
-  claim if succeeds { @has_separated(old self) }
+  claim if succeeds { @has_separated(old self) and @has_favored_seniors(old self) }
   claim if succeeds and (old self).is_safe() { @is_safe() }
 
   faults.check_site(pages) catch fault { fail refusals.of_fault(fault) }
@@ -257,7 +258,7 @@ pub fn Board.promote(edit self, id: Str, name: Name) -> List<Text> {
     every other: Text { result.has(other) == @has_paused(old self, other) }
   }
 
-  claim if succeeds { @has_separated(old self) }
+  claim if succeeds { @has_separated(old self) and @has_favored_seniors(old self) }
   claim if succeeds and (old self).is_safe() { @is_safe() }
 
   // A barred draft is told that it's barred, since launching it first wouldn't help.
@@ -435,6 +436,8 @@ pub fn Board.obey(edit self, record: Incompatibility, newly_barred: Set<Text>) {
     }
   }
 
+  claim @has_favored_seniors(old self)
+
   var reasons = Reasons()
   for id in newly_barred { reasons[id] = "it's recorded as incompatible with a winner" }
   prove every id: Text { reasons.has(id) == newly_barred.has(id) }
@@ -455,12 +458,12 @@ pub fn Board.obey(edit self, record: Incompatibility, newly_barred: Set<Text>) {
 // Keeps apart the live experiments that have come to collide, as a new link can make them.
 fn Board.separate(edit self) {
   claim @differs_only_in_exclusions(old self)
-  claim @has_separated(old self)
+  claim @has_separated(old self) and @has_favored_seniors(old self)
 
   survey = Survey(@base, @open, @recorded)
   live = @open.keys().filter(id => @is_live(id))
   for at, id in live {
-    invariant @differs_only_in_exclusions(old self)
+    invariant @differs_only_in_exclusions(old self) and @has_favored_seniors(old self)
     invariant every a: Text {
       every b: Text {
         @keeps_apart(a, b)
@@ -471,7 +474,7 @@ fn Board.separate(edit self) {
 
     spec earlier = self
     for done, other in live[..at] {
-      invariant @differs_only_in_exclusions(old self)
+      invariant @differs_only_in_exclusions(old self) and @has_favored_seniors(old self)
       invariant every a: Text {
         every b: Text {
           @keeps_apart(a, b)
@@ -491,7 +494,7 @@ fn Board.separate(edit self) {
 // This settles which of the two gives way. An exclusion is never lifted or turned round, since that
 // would mix their visitors.
 fn Board.exclude(edit self, id: Str, other: Str) {
-  claim @differs_only_in_exclusions(old self)
+  claim @differs_only_in_exclusions(old self) and @has_favored_seniors(old self)
   claim every a: Text {
     every b: Text {
       @keeps_apart(a, b)

@@ -1,7 +1,6 @@
 // Takes a site through random drafts, launches, pauses, records, new pages and winners, and looks
 // at its visitors' editions after every step.
 import random
-import ./assignment { Assignments }
 import ./collisions { VariantId }
 import ./edition { Edition }
 import ./random_sites { fits, is_sound, pick, random_change, random_site, random_variant }

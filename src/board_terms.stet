@@ -110,6 +110,30 @@ spec fn Board.has_separated(self, earlier: Board) -> Bool {
   }
 }
 
+// Whether a visitor who is in both should keep `id`: it's running and the other isn't, or else it
+// has run longer, counting from its last launch.
+pub spec fn Board.is_senior(self, id: Text, other: Text) -> Bool {
+  @open.get(id) is some(a) and @open.get(other) is some(b) and match (a.status, b.status) {
+    (:running, :running) | (:paused(_), :paused(_)) => a.launch_number < b.launch_number
+    (:running, _) => true
+    else => false
+  }
+}
+
+// Of two that have come to exclude each other, the senior doesn't give way. No older exclusion has
+// been turned round.
+pub spec fn Board.has_favored_seniors(self, earlier: Board) -> Bool {
+  every id: Text {
+    every other: Text {
+      if earlier.keeps_apart(id, other) {
+        @lists(id, other) == earlier.lists(id, other)
+      } else {
+        not (@is_senior(id, other) and @lists(id, other))
+      }
+    }
+  }
+}
+
 // ## What every change keeps true
 
 pub spec fn Board.is_safe(self) -> Bool { @is_safe_on_its_pages() and @obeys_its_records() }
@@ -173,4 +197,25 @@ pub spec fn Board.is_barred(self, id: Text) -> Bool {
 
 pub spec fn Board.has_no_winner(self) -> Bool {
   every _, it in @open { it.status.is_open() }
+}
+
+// ## Which experiment a visitor keeps
+
+// A visitor is in two experiments when they come to exclude each other. They're no longer shown the
+// junior, and they keep the senior unless it gives way to a third of theirs.
+pub proof fn a_visitor_keeps_the_senior(
+  before: Board,
+  after: Board,
+  senior: Text,
+  junior: Text,
+  held: Assignments,
+) {
+  require not before.keeps_apart(senior, junior) and after.keeps_apart(senior, junior)
+  require after.has_favored_seniors(before) and after.is_senior(senior, junior)
+  require edition.is_running(after.open, senior) and held.has(senior) and held.has(junior)
+  claim if edition.of(after.base.pages, after.open, held) returns shown {
+    not shown.variants.has(junior)
+      and (shown.variants.has(senior)
+        or any third, _ in held { third != junior and after.lists(senior, third) })
+  }
 }

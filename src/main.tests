@@ -593,6 +593,21 @@ test "a visitor keeps the running one of a recorded pair when the older one resu
   })
 }
 
+test "a visitor keeps the one that was running at the record, or else the one that ran longer"
+    with scenarios {
+  with_server(() => {
+    shop = open_shop()
+    (server, headline, photo) = (shop.server(), shop.run(free_headline()), shop.run(new_photo()))
+    expect variants_in(visit(server, 1)).size == 2
+
+    is_paused = each(false, true)
+    if is_paused { expect shop.act(headline, "pause").status() == 204 }
+    expect shop.record(headline, photo).status() == 201
+    if is_paused { expect shop.launch(headline).status() == 204 }
+    expect variants_in(visit(server, 1)).keys() == [if is_paused { photo } else { headline }]
+  })
+}
+
 test "whatever fails, a visitor with two tabs open gets one lasting edition" with scenarios {
   with_server(() => {
     shop = open_shop()
