@@ -48,13 +48,25 @@ pub fn footprint(changes: [Edit], base: Base) -> Footprint fails Fault {
 
       if withdrawn.get(offer) is some(spot)
           and spot.joins(block.spot)
-          and not effects.has(block.place) {
+          and not effects.has(block.place)
+          and not found.has_just_required_twice(offer, block.spot) {
         found.mention(offer, block, :requires)
       }
     }
   }
 
   found
+}
+
+// Thousands of blocks may need one offer. Two on each page are enough to keep, since one of them is
+// always different from the block where another variant withdraws it.
+fn Footprint.has_just_required_twice(self, offer: Str, spot: Spot) -> Bool {
+  known = @mentions.get(offer) else return false
+  required = known.first_where(it => it.stance is :requires) else return false
+  required.blocks.last_items(2) is [(first, here), (second, there)]
+    and first != second
+    and here == spot
+    and there == spot
 }
 
 // Whether it takes this stance on the offer in this block.

@@ -76,6 +76,18 @@ test "a contradiction takes a different block, which may be on the same page" {
     == "pricing/plans states trial as '14 days', but pricing/trial no longer offers trial"
 }
 
+test "a requirement that's taken on is a contradiction, unless it's only the rival's own block's" {
+  var base = shop_pages()
+  both = `{"states":{"trial":"14 days"},"requires":["trial","trial"]}`
+  edits.apply([add("home/a", "", both), add("checkout/trial", "", two_weeks)], edit base)
+  (first, second) = (remove("pricing/trial"), remove("home/a"))
+  expect contradiction_of([first], [second], base) is none
+
+  edits.apply([add("home/b", "a", needs_trial), add("home/c", "b", needs_trial)], edit base)
+  expect contradiction_of([first], [second], base)
+    == "pricing/trial no longer offers trial, but home/b requires trial"
+}
+
 // ## Against the plain rules
 
 // Compares random pairs of variants on random sites, and counts the pairs of each kind.

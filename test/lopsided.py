@@ -4,7 +4,7 @@ import sys
 import timeit
 
 sys.dont_write_bytecode = True
-from largest import EDITS, EXPERIMENTS, call, open_site, run_plan, running_server
+from largest import EDITS, EXPERIMENTS, VARIANTS, Refused, call, open_site, run_plan, running_server
 
 BLOCK = {"id": "b".rjust(64, "0"), "kind": "text"}
 PLACE = {"page": "p", "block": BLOCK["id"]}
@@ -61,7 +61,33 @@ def try_long_audiences(owner):
     assert comparing < 10 * loading
 
 
+def try_many_requirements(owner, client):
+    """Each variant withdraws an offer that nearly every block needs, so a winner bars them all."""
+    def block(number, offers):
+        return {"id": f"{number:064}", "kind": "text", "offers": offers}
+
+    name, buttons = "p" * 64, EXPERIMENTS + 1
+    blocks = [block(number, {"states": {"trial": ""}}) for number in range(buttons)]
+    blocks += [block(number, {"requires": ["trial"]}) for number in range(buttons, 2_000)]
+    pages = {name: {"blocks": blocks}}
+    site, ids = open_site(owner, "Many requirements", pages), []
+    for number in range(EXPERIMENTS):
+        edits = [{"type": "remove_block", "page": name, "block": blocks[number]["id"]}]
+        variants = [{"name": f"v{variant}", "edits": edits} for variant in range(VARIANTS)]
+        ids.append(run_plan(owner, client, site, {"name": "A test", "variants": variants}, ids))
+
+    assert call(owner, "PUT", site + "/pages", {"revision": 1, "pages": pages})["paused"] == []
+    won = call(owner, "POST", f"{site}/experiments/{ids[0]}/promote", {"variant": "v0"})
+    assert won["paused"] == ids[1:], won
+    try:
+        call(owner, "POST", f"{site}/experiments/{ids[-1]}/launch", {})
+        assert False, "a barred experiment resumed"
+    except Refused as refusal:
+        assert refusal.status == 409 and ids[0] in str(refusal), refusal
+
+
 with running_server() as (owner, client):
+    try_many_requirements(owner, client)
     try_long_audiences(owner)
     for page_name, page in PAGES.items():
         for edits_name, edits in EDIT_LISTS.items():
