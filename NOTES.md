@@ -1,27 +1,15 @@
 # Notes
 
 ## Open questions
-- **Does "no visitor receives two incompatible variants" mean ever, or while both are under way?**
-  It's taken as the second. A paused experiment keeps its visitors, and one that has ended lets them
-  go. Otherwise one old test of a headline would shut its visitors out of every later one.
-- **What is a visitor's route?** Two pages are taken to share one if they're the same page, or if
-  links lead from one to the other. Two pages that are only linked from a third don't, so a clash
-  between their offers has to be recorded by hand.
-- **What if two experiments turn out to be incompatible after a visitor has joined both?** The
-  visitor keeps the one that was running then, or if both were, the one that had run longer. The
-  other is withheld from them until that one ends, even while it's paused.
-- **Does a paused variant that no longer fits the pages still clash?** It isn't compared until it fits
-  again. An experiment that would have clashed with it can launch meanwhile, and takes visitors who
-  saw it before the pause. They keep the newer one if it resumes. The alternative is to have such an
-  experiment exclude every new one until it ends.
-- **Is everyone who can reach the service trusted?** Anyone can sign up, and all sites share one store.
-  One member's drafts can take over a gigabyte of memory, and their ended experiments 25 times that.
-  Saving pages on the costliest site holds up all other writes for about half a second, as often as
-  they like. If strangers can reach it, it needs invitations, or quotas and rates for each member.
+- **Does a requirement that a variant only takes on count toward a bar?** It does here, as it does
+  for a clash. So if a permanent block needs the trial, and two experiments each remove one of its
+  three buttons, the winner bars the other. The alternative is to count only the blocks that a
+  variant edits.
 
 ## What must always hold
-1. No visitor is shown two variants that were recorded or detected as incompatible. Once two
-   experiments exclude each other, a visitor who is shown one doesn't get the other until it ends.
+1. No visitor is shown two variants that were recorded or detected as incompatible, while both
+   experiments are under way. Once two exclude each other, a visitor who is shown one doesn't get the
+   other until it ends. A paused experiment keeps its visitors, and one that has ended lets them go.
 2. Launching an experiment never changes the variant that a visitor already has.
 3. An edition is whole: every edit of its variants is in it, its offers agree along each route, and
    every offer that it requires is there.
@@ -34,6 +22,8 @@
    for them.
 
 ## Other rules
+- Two pages share a route if they're the same page, or if links lead from one to the other. Pages that
+  are only linked from a third share none.
 - A variant states and requires whatever the blocks that it edits do. Offers are declared, and are
   never guessed from a field's text. A variant that withdraws an offer also takes on the requirement
   of each block on that route that needs it.
@@ -43,6 +33,8 @@
   requirement, and the block that meets it may come earlier or later on the route.
 - Clashes are judged cautiously: setting a field to the same value clashes, and so does withdrawing
   an offer that another block still states.
+- A paused variant, or a draft's, that doesn't fit the pages isn't compared until it fits again. So a
+  winner only bars it if it fits the pages from just before the win, or just after.
 - Exclusion is between whole experiments, controls included, and lasts until one of them ends, even
   if the record that caused it is retracted.
 - Colliding experiments are kept apart even if their audiences don't overlap, since a visitor's
@@ -54,6 +46,9 @@
   visit, and may join on a later one. A disk that fails in another way is still an error.
 - While the disk is full or memory is short, a marketer can still pause or end an experiment, and its
   visitors are still forgotten, for as long as the store's small reserve lasts.
+- If two experiments come to exclude each other after a visitor has joined both, the visitor keeps the
+  one that was running then, or if both were, the one that had run longer. If both were paused, it's
+  the one launched first. The other is withheld until that one ends, even while it's paused.
 - A resumed experiment counts as the most recently launched. If it's told to exclude one that it ran
   beside, it's the resumed one that is withheld from the visitors who are in both.
 - Edits no longer apply if their page or block has gone, their new block's id is taken, their offers
@@ -69,6 +64,7 @@
 - One that had been launched stays barred, and can only be ended. A draft stays barred until it's
   revised, even to the same plan. New pages don't lift a bar, and nor does deleting the winner's
   experiment.
+- A plan that's written or revised after a win is judged only against the pages as they stand.
 - An experiment that's recorded as incompatible with a winner can't run or be promoted until the
   record is retracted, and making that record takes away its approval. An experiment or a variant
   that a record names can't be deleted.
@@ -77,6 +73,8 @@
   that doesn't stop an experiment that's already running.
 - An approval also lapses if the previewed pages, or their fields, are saved in another order.
 - A variant may take the pages past their limits while it runs, but can't be promoted until they fit.
+- Everyone who can sign up is trusted, so whoever runs the service has to keep strangers from `/join`.
+  There are no quotas beyond README.md's limits.
 - An owner adds people by name, without an invitation. Accounts and sites can't be deleted.
 - A visitor is forgotten within minutes once all of their experiments have ended, and counts toward
   the site's limit until then.

@@ -50,7 +50,7 @@ api $ann POST $site/experiments/$button/launch "{\"exclude\": [\"$headline\"]}"
 key=$(api $ann POST $site/keys '{"label": "web"}' | field key)
 api $key POST /editions '{"visitor": "v1", "attributes": {"country": "US"}}'
 
-# The headline wins, which pauses the test that removes its button.
+# The headline wins, which pauses the test that removes its button, and bars it from resuming.
 api $ann POST $site/experiments/$headline/promote '{"variant": "free"}'
 ```
 
@@ -65,6 +65,9 @@ api $ann POST $site/experiments/$headline/promote '{"variant": "free"}'
 - **Two variants clash** if they write the same field, offers, block or position, if they state
   different terms for an offer on one route, if one withdraws an offer that the other states or
   requires on that route, or if a marketer has recorded them as incompatible.
+- **A winner bars** each other open experiment that contradicts it: one of the two withdraws an offer
+  that the other states or requires in a different block on that route. Launching or promoting that
+  one gets 409 `incompatible`. It can only be ended, or if it's a draft, revised or deleted.
 
 ## Routes
 Send a bearer token from `/join` or `/login`. A site's owner can do whatever a marketer can. S is
@@ -94,10 +97,29 @@ Send a bearer token from `/join` or `/login`. A site's owner can do whatever a m
 
 The lists of sites and experiments come 100 at a time: pass a reply's `next` as `?from=`.
 
+## Limits
 A site can have 100 pages, 2,000 blocks, 2,000 offers stated or required (8 in a block) and 500 KB of
 pages. It can have 1,000 experiments, of which 40 haven't ended, 500 incompatibilities, 200 people,
 100 keys and 10 million visitors in experiments. A plan has 2 to 8 variants, 100 edits, 20 conditions
 of 300 values each, and 64 KiB. A member can own 100 sites.
+
+- **A visitor who can't be saved,** at that limit or on a full disk, still gets 200. They get the
+  variants already saved for them, or else the permanent pages, and may join on a later visit.
+- **A winner only bars the plans that are there when it wins.** One that's written or revised later is
+  judged only against the pages as they stand, so it can remove the button for a trial that a winning
+  headline only states. To keep the button for good, have the headline require its offer too.
+  Promotions from before bars were added bar nothing.
+- **Incompatible variants are kept from a visitor while both experiments are under way.** Once one has
+  ended, its visitors can join the other.
+- **Pages that are only linked from a third share no route,** so a clash between their offers has to
+  be recorded by hand.
+- **A visitor who is in two experiments when they come to exclude each other loses one.** They keep
+  the one that was running then, or if both were, the one that had run longer since its last launch.
+- **A paused variant that doesn't fit the pages isn't compared until it fits again.** A rival can
+  launch meanwhile and take its visitors, and a winner doesn't bar it unless the win makes it fit.
+- **Everyone who can sign up is trusted,** so whoever runs the service has to keep strangers from
+  `/join`. All sites share one store. One member's drafts can fill its memory, and saving pages on the
+  costliest site holds up all other writes for about half a second.
 
 ## What's checked
 ### Proved for every route
@@ -130,11 +152,19 @@ That the routes pass these the right values, and send and save their answers, is
   exactly if it's incompatible with the winner or its edits no longer apply, and new pages pause just
   the second kind. Judging whether one variant's edits fit the pages, and whether what they overwrite
   has changed, is only tested.
+- **Bars.** A winner bars exactly the other open experiments that contradict it, and new pages lift no
+  bar. A barred experiment is never launched or promoted. Two variants always contradict each other
+  if one withdraws an offer that a different block, edited by the other, states or requires on that
+  route. That harmless ones don't, and what the refusal says, is only tested.
+- **Which experiment gives way.** When a record, new pages or a winner make two exclude each other, a
+  visitor who is in both keeps the one that's running, or if both are, the one launched first, unless
+  it gives way to a third of theirs. None of those turns an older exclusion round. One that's being
+  launched gives way to each that it comes to exclude.
 - **Editions.** An edition has the visitor's variant of each running experiment, unless that gives
   way to another that they're in. Its pages are the permanent ones with just those variants' edits
   made. Once two experiments exclude each other, a visitor who is shown one never gets the other
   until the first ends, whatever is paused or resumed. That rests on the exclusion lasting, which is
-  checked on every write. Which of the two gives way is only tested, and so is what a single edit does.
+  checked on every write. What a single edit does is only tested.
 - **Audiences.** A visitor only joins running experiments whose conditions they meet, and joins each
   of those unless another of theirs excludes it. Two audiences that could share a visitor are always
   reported as overlapping. That the others aren't is only tested.
@@ -143,18 +173,23 @@ The proofs are about calls that return, so they don't rule out a panic, and they
 library at its word.
 
 ### Checked on every write
-An approval is a client's own and is of that plan, a launched plan never changes, an ending is final,
-an exclusion lasts until one of its experiments ends, and an ending starts a sweep of the site's
-visitors. The rules above about launching, visitors and roles are checked on every write too.
+An approval is a client's own and is of that plan, a launched plan never changes, an ending is
+final, an exclusion lasts until one of its experiments ends, and an ending starts a sweep of the
+site's visitors. A barred experiment is never running, so no edition has it, and its bar lasts
+unless it's a draft that's revised. The rules above about launching, visitors and roles are checked
+on every write too.
 
 ### Only tested
-- Clashes, routes and whether edits fit, against plain versions on random sites. Those make their
-  edits with the real code, which is tested by examples.
+- Clashes, contradictions, routes and whether edits fit, against plain versions on random sites.
+  Those make their edits with the real code, which is tested by examples.
 - That variants which don't clash all apply together and leave the offers sound.
 - The whole server against a plain version, through random drafts, approvals, launches, records,
-  winners and power cuts.
+  winners, power cuts and full disks.
 - That sites can't see each other, and that a key fetches only editions and learns nothing of drafts.
 - That a sweep forgets every visitor whose experiments have ended.
+- That a visitor who can't be saved gets the edition that they already have. Only the part at the
+  site's limit, that they aren't refused, is proved.
+- That pausing, ending and the sweep work on a full disk, and while memory is short.
 - The split by weight; races, crashes and a failing disk; paging; and the limits on what a site has.
   The one on visitors is tested with 2 in place of 10 million. The largest pages and plans go through
   the built server, and so do sites whose bulk is all in one place.
