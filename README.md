@@ -103,8 +103,8 @@ pages. It can have 1,000 experiments, of which 40 haven't ended, 500 incompatibi
 100 keys and 10 million visitors in experiments. A plan has 2 to 8 variants, 100 edits, 20 conditions
 of 300 values each, and 64 KiB. A member can own 100 sites.
 
-- **A visitor who can't be saved,** at that limit or on a full disk, still gets 200. They get the
-  variants already saved for them, or else the permanent pages, and may join on a later visit.
+- **A visitor who can't be saved,** at the site's limit or on a full disk, still gets 200. They get
+  the variants already saved for them, or else the permanent pages, and may join on a later visit.
 - **A winner only bars the plans that are there when it wins.** One that's written or revised later is
   judged only against the pages as they stand, so it can remove the button for a trial that a winning
   headline only states. To keep the button for good, have the headline require its offer too.
