@@ -1,10 +1,9 @@
 # Notes
 
 ## Open questions
-- **Does a requirement that a variant only takes on count toward a bar?** It does here, as it does
-  for a clash. So if a permanent block needs the trial, and two experiments each remove one of its
-  three buttons, the winner bars the other. The alternative is to count only the blocks that a
-  variant edits.
+- **Is a report of a goal that no plan could list, such as `Sign Up`, refused?** Here it's an unknown
+  goal like any other, and gets 204. A 400 would help a site find its typo, and tell it nothing of
+  experiments. A visitor's id that `/editions` would refuse does get 400.
 
 ## What must always hold
 1. No visitor is shown two variants that were recorded or detected as incompatible, while both
@@ -15,11 +14,16 @@
    every offer that it requires is there.
 4. Nothing launches unless a client has approved its preview, as it looks at that moment.
 5. Making a winner permanent pauses every running experiment whose edits no longer apply.
-6. Only a site's own people see or change it, and its key only fetches editions.
+6. Only a site's own people see or change it, and its key only fetches editions and reports
+   conversions.
 7. An experiment that a winner has barred is never shown to a visitor while it's barred, also after a
    restart.
 8. A visitor is never refused pages for want of room, and is never shown a variant that wasn't saved
    for them.
+9. Results count each visitor once, under the variant that they were shown, and as converted at most
+   once for each goal, through any repeats, simultaneous calls and restarts.
+10. An ended experiment's results never change.
+11. Reporting a conversion never changes any visitor's edition.
 
 ## Other rules
 - Two pages share a route if they're the same page, or if links lead from one to the other. Pages that
@@ -57,7 +61,8 @@
   either way, or a draft that clashes with a winner, needs a new approval.
 - A winner bars each other open experiment that has a variant which contradicts it: one of the two
   withdraws an offer that the other states or requires in a different block on that route. That holds
-  even if they also overwrite each other. After any other clash, a rival can be tried against it.
+  even if they also overwrite each other, and a requirement that a variant takes on counts too. After
+  any other clash, a rival can be tried against it.
 - Launching or promoting a barred experiment, even a draft, gets 409 `incompatible` whatever its
   approval, unless its edits no longer apply. The message has the offer, and the id and name of the
   first experiment whose winner barred it.
@@ -76,5 +81,17 @@
 - Everyone who can sign up is trusted, so whoever runs the service has to keep strangers from `/join`.
   There are no quotas beyond README.md's limits.
 - An owner adds people by name, without an invitation. Accounts and sites can't be deleted.
-- A visitor is forgotten within minutes once all of their experiments have ended, and counts toward
-  the site's limit until then.
+- A visitor is forgotten within minutes once all of their experiments have ended, along with which
+  goals they reached, and counts toward the site's limit until then.
+- A plan whose `goals` is empty has no goals, and null gets 400. Goals are approved with the preview,
+  and an approval from before there were goals still stands.
+- A visitor is counted when their joining is saved, and stays counted if the experiment is then paused
+  or withheld from them.
+- A report counts in each experiment that lists its goal and that the visitor's saved variants would
+  show them at that moment. One that didn't count isn't remembered, and none joins a visitor to
+  anything. With no room to save it, one that would count gets 507 and counts nowhere.
+- A visit or a report that changes nothing saves nothing. Both ignore an idempotency key.
+- Results outlast their forgotten visitors, and go when the experiment is deleted. Reading them takes
+  no longer as visitors grow.
+- A rate or a lift is rounded to four places, with a half going away from zero. A verdict is worked
+  out from the exact counts, and never causes or blocks a promotion.
