@@ -59,7 +59,8 @@ api $ann POST $site/experiments/$headline/promote '{"variant": "free"}'
   `kind`, text `fields` and `offers`. It `states` offers with their terms, and `requires` those that
   another block on the route has to state. Names are 1 to 64 of a-z, 0-9, - and _.
 - **A plan** has a `name`, an `audience` and `variants`, each with a `name`, a `weight` (1 if left
-  out) and `edits`. An audience gives attributes a `one_of` or a `none_of`.
+  out) and `edits`. An audience gives attributes a `one_of` or a `none_of`. A plan may also list
+  `goals`, which are up to 5 different names.
 - **An edit** names a `page`. Its `type` is `set_field`, `set_offers` or `remove_block`, as above,
   or `add_block`, with a whole `block` and the id of the one that it goes `after` (none for the top).
 - **Two variants clash** if they write the same field, offers, block or position, if they state

@@ -18,11 +18,17 @@ fn has_distinct_names(variants: [Variant]) -> Bool {
   variants.all(one => variants.count(other => other.name == one.name) == 1)
 }
 
-pub data Plan { name: Title, audience: Audience = Map(), variants: Variants }
+pub type Goals = List<Name>
+  where it.size <= 5 and it.all(goal => it.count(other => other == goal) == 1),
+    "must be at most 5 different names"
+
+// `goals` is optional so that a plan without any has the JSON that it always had. Saved approvals
+// have a fingerprint of that.
+pub data Plan { name: Title, audience: Audience = Map(), variants: Variants, goals: Goals? = none }
   where audience.size <= 20, "an audience can have 20 conditions"
 
 pub Variant is Json
-pub Plan is Json
+pub Plan is Json { null_is_none = false }
 
 // `paused` has the reason, and `promoted` has the variant that was made permanent.
 pub type Status = draft | running | paused(Text) | ended | promoted(Name)

@@ -16,7 +16,7 @@ import ./plain_site { PlainSite, Stage, Trial }
 import ./random_sites { is_sound, pick, random_change, random_plan, random_site }
 import ./samples {
   add, free_headline, new_photo, no_trial_button, parse, plan_of, red_headline, remove, set_field,
-  set_offers, shop_json, trial_headline,
+  set_offers, shop_json, trial_headline, with_goals,
 }
 
 fn with_server(scene: fn()) { scenarios.run(main, scene) }
@@ -1045,6 +1045,52 @@ test "a rival for the winner's own block can be tried against it" with scenarios
     expect shop.launch(rival).text_at("error") == "not_approved"
     shop.approve(rival)
     expect shop.launch(rival).status() == 204
+  })
+}
+
+// ## Goals
+
+fn headline_with_goals() -> Plan { with_goals(free_headline(), `["signup","purchase"]`) }
+
+test "a plan can have up to five different goals, which are names" with scenarios {
+  with_server(() => {
+    shop = open_shop()
+    for (goals, status) in [
+      (`[]`, 201),
+      (`["a","b","c","d","e"]`, 201),
+      (`["a","b","c","d","e","f"]`, 400),
+      (`["signup","purchase","signup"]`, 400),
+      (`["Sign Up"]`, 400),
+      (`[""]`, 400),
+      (`"signup"`, 400),
+      (`null`, 400),
+    ] {
+      plan = `{"name":"A test","variants":[{"name":"a"},{"name":"b"}],"goals":` + goals + "}"
+      expect (goals, shop.try_draft(plan).status()) == (goals, status)
+    }
+  })
+}
+
+test "a client approves the goals along with the rest of the preview" with scenarios {
+  with_server(() => {
+    shop = open_shop()
+    id = shop.draft(headline_with_goals())
+    seen = shop.preview(id)
+    expect seen.json_at("plan.goals") == `["signup","purchase"]`
+
+    expect shop.revise(id, with_goals(free_headline(), `["signup"]`)).status() == 200
+    expect shop.send_approval(shop.client, id, seen).text_at("error") == "stale_preview"
+  })
+}
+
+test "a plan without goals has the fingerprint that was approved before there were goals"
+    with scenarios {
+  with_server(() => {
+    shop = open_shop()
+    id = shop.draft(red_headline())
+    seen = `{"fingerprint":"b073f8b8b998f6c57fd754a9f97fded26ad6c2c377920645263d3d87da64ee18"}`
+    expect shop.client.post("{shop.at(id)}/approve", seen).status() == 204
+    expect shop.launch(id).status() == 204
   })
 }
 

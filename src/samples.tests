@@ -2,7 +2,7 @@
 import json
 import ./edits { AddBlock, Edit, RemoveBlock, SetField, SetOffers }
 import ./audience { Audience }
-import ./experiment { Plan, Variant }
+import ./experiment { Goals, Plan, Variant }
 import ./pages { Block, Name, Offers, Pages }
 
 pub const shop_json = """
@@ -57,6 +57,8 @@ pub fn remove(place: Str) -> Edit {
 }
 
 // ## Plans
+
+pub fn with_goals(plan: Plan, goals: Str) -> Plan { Plan { ..plan, goals: parse<Goals>(goals) } }
 
 // A plan whose variant "control" has no edits, and whose variant "test" has these.
 pub fn plan_of(edits: [Edit], audience: Str = `{}`) -> Plan {
