@@ -221,6 +221,7 @@ pub fn State.remove_experiment(edit self, viewer: Viewer, id: Str) {
   }
 
   @experiments.remove((viewer.site, id))
+  _ = @tallies.remove_range(:under((viewer.site, id)))
 }
 
 fn State.open_experiments(self, site: Str) -> Map<Text, Experiment> {
@@ -412,8 +413,10 @@ pub fn State.enroll(
   claim succeeds
 
   joined = @new_assignments(server, visitor, attributes) else return
-  if @visitors.has((server.site, visitor)) or @visitors.count_under(server.site) < max_visitors {
+  held = @visitors.get((server.site, visitor))
+  if held is not none or @visitors.count_under(server.site) < max_visitors {
     @visitors.put((server.site, visitor), joined)
+    @count_joins(server.site, held else Map(), joined)
   }
 }
 

@@ -87,6 +87,9 @@ pub fn Plan.variant(self, name: Str) -> read Variant? {
   @variants.first_where(it => it.name == name)
 }
 
+pub fn Plan.goal_list(self) -> [Name] { @goals else [] }
+pub fn Plan.has_goals(self) -> Bool { not @goal_list().is_empty() }
+
 // Says which variant would overwrite something that's different in `now`.
 pub fn Plan.overtaken(self, was: Pages, now: Pages) -> Text? {
   claim (result is none) == every variant in @variants {

@@ -18,6 +18,7 @@ import ./experiment_routes
 import ./launch_routes
 import ./page_routes
 import ./refusals
+import ./result_routes
 import ./site_routes
 import ./state { database, run_sweeps }
 
@@ -35,6 +36,7 @@ fn add_routes(edit router: http.Router<Text>) {
   })
 
   edition_routes.add_routes(edit router)
+  result_routes.add_routes(edit router)
   router.background(() => run_sweeps())
   router.health("/healthz", () => true)
 }

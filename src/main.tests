@@ -1094,6 +1094,67 @@ test "a plan without goals has the fingerprint that was approved before there we
   })
 }
 
+// ## Results
+
+fn photo_with_goal() -> Plan { with_goals(new_photo(), `["signup"]`) }
+
+fn Shop.results(self, id: Str) -> Reply { @marketer.get("{@at(id)}/results") }
+
+// One of the numbers of the variants "control" and "test", such as "visitors".
+fn Shop.counts(self, id: Str, field: Str) -> List<Int> {
+  shown = @results(id)
+  List.filled_by(2, at => shown.int_at("variants.{at}.{field}"))
+}
+
+fn Shop.visitors(self, id: Str) -> Int { @counts(id, "visitors").sum() }
+
+// How many of these editions have the experiment's "control", and how many have its "test".
+fn shares(editions: [Reply], id: Str) -> List<Int> {
+  ["control", "test"].map(name => editions.count(it => variants_in(it).get(id) == name))
+}
+
+test "a draft with goals has zeros, and a plan without any has no results" with scenarios {
+  with_server(() => {
+    shop = open_shop()
+    expect shop.results(shop.draft(photo_with_goal())).body
+      == `{"final":false,"variants":[`
+        + `{"name":"control","visitors":0,"goals":{"signup":{"converted":0}}},`
+        + `{"name":"test","visitors":0,"goals":{"signup":{"converted":0,"verdict":"too_early"}}}]}`
+
+    plan = each(new_photo(), with_goals(new_photo(), `[]`))
+    for id in [shop.draft(plan), shop.run(plan)] {
+      expect shop.results(id).status() == 409 and shop.results(id).text_at("error") == "no_goals"
+    }
+  })
+}
+
+test "only a site's people read its results" with scenarios {
+  with_server(() => {
+    shop = open_shop()
+    path = "{shop.at(shop.run(headline_with_goals()))}/results"
+    for person in [shop.owner, shop.marketer, shop.client] {
+      expect person.get(path).status() == 200
+    }
+
+    expect shop.server().get(path).status() == 401 and sign_up("bo").get(path).status() == 404
+  })
+}
+
+test "a visitor is counted once, under their variant, though they go on to join more"
+    with scenarios {
+  with_server(() => {
+    shop = open_shop()
+    (server, headline) = (shop.server(), shop.run(headline_with_goals()))
+    first = List.filled_by(20, visitor => visit(server, visitor))
+    photo = shop.run(photo_with_goal())
+    second = List.filled_by(10, visitor => visit(server, visitor))
+
+    expect shop.counts(headline, "visitors") == shares(first, headline)
+    expect shop.counts(photo, "visitors") == shares(second, photo)
+    expect shop.visitors(headline) == 20 and shop.visitors(photo) == 10
+  })
+}
+
 // ## Against a plain version
 // A site's people take random steps, and its visitors come back after each one.
 
@@ -1433,13 +1494,14 @@ fn set_up_customer(name: Str) -> Customer {
   _ = shop.give_role("{name}-spare", "marketer")
   expect shop.publish(shop_json.replace(`"kind": "image"`, needs_trial)).status() == 200
   audience = `{"country":{"one_of":["US","CA"]},"plan":{"none_of":["pro","team"]}}`
-  plan = Plan { ..trial_headline(), name: "{name} trial", audience: parse(audience) }
+  measured = with_goals(trial_headline(), `["signup","` + name + `-goal"]`)
+  plan = Plan { ..measured, name: "{name} trial", audience: parse(audience) }
   draft = shop.draft(plan)
   expect shop.revise(draft, plan).status() == 200
   shop.approve(draft)
   rival = shop.draft(Plan { ..plan_of([remove("home/headline")]), name: "{name} bare" })
   expect shop.record(draft, rival).status() == 201
-  red = shop.run(Plan { ..red_headline(), name: "{name} red" })
+  red = shop.run(Plan { ..with_goals(red_headline(), `["` + name + `-goal"]`), name: "{name} red" })
   expect shop.act(red, "pause").status() == 204
   expect shop.launch(red, [rival]).status() == 204
   _ = shop.draft(Plan { ..red_headline(), name: "{name} spare" })

@@ -1,6 +1,6 @@
 // The stored data, and the rules that every change to it has to follow. The tables are private, so
 // other modules reach a site's rows only through access.stet.
-part access, sweeps, validity
+part access, counts, sweeps, validity
 
 import error
 import json { Json }
@@ -19,6 +19,7 @@ import ./experiment { Experiment, Plan }
 import ./pages { Name, Pages, Title }
 import ./preview
 import ./refusals
+import ./results { Results, Tally }
 
 pub data Site { name: Title, owner: Text }
 
@@ -60,6 +61,7 @@ pub type State {
   recorded: store.Table<(Text, Text), Incompatibility> = store.Table(),
   visitors: store.Table<(Text, Text), Assignments, store.OnDisk> = store.Table(),
   sweeps: store.Table<Text, Sweep, store.InMemory, SweepIndexes> = store.Table(),
+  tallies: store.Table<(Text, Text, Text), Tally> = store.Table(),  // by experiment and variant
 }
 
 pub State is store.Tables
@@ -74,7 +76,7 @@ pub State is saved_state.Stored {
       proved require if before.is_valid() { after.is_valid() }
     }
 
-    State { sites, roles, contents, experiments, recorded, visitors, sweeps } = after
+    State { sites, roles, contents, experiments, recorded, visitors, sweeps, tallies } = after
 
     only_own_sites = sites.all_changes(before.sites, (_, old_site, new_site) => {
       old_site is none and new_site?.owner == tx.user_id
@@ -182,6 +184,21 @@ pub State is saved_state.Stored {
     })
 
     tx.guard_rule("an ending starts a sweep of its site's visitors", endings_sweep)
+
+    results_stand = tallies.all_changes(before.tallies, ((site, id, _), _, now) => {
+      if now is none { return not experiments.has((site, id)) }
+      before.experiments.read((site, id), it => it.status is :running) == true
+    })
+
+    kept_results_stand =
+      tx.keeps_rule("results only change while their experiment runs, or go with it", results_stand)
+    proved require kept_results_stand
+
+    results_go = experiments.all_changes(before.experiments, (key, _, now) => {
+      now is not none or tallies.count_under(key) == 0
+    })
+
+    tx.guard_rule("a deleted experiment leaves no results", results_go)
   }
 }
 

@@ -1,7 +1,10 @@
 // These tests break each rule in `State.rules` on purpose. The routes never do, so nothing else
 // would notice if a rule were weakened or removed.
 import ./experiment { Approval, Status }
-import ./samples { free_headline, new_photo, parse, red_headline, shop_pages, trial_headline }
+import ./samples {
+  free_headline, new_photo, parse, red_headline, shop_pages, trial_headline, with_goals,
+}
+import ./score { Score }
 
 fn approved(client: Str = "cy", fingerprint: Str = "old") -> Experiment {
   Experiment { plan: red_headline(), author: "max", approval: Approval { client, fingerprint } }
@@ -18,6 +21,7 @@ fn is_allowed(user_id: Str, red: Experiment = approved(), make_edit: fn(edit Sta
   before.experiments.put(("shop", "red"), red)
   before.contents.put("shop", Content { revision: 1, pages: shop_pages() })
   before.visitors.put(("shop", "v"), parse(`{"red":"test"}`))
+  before.tallies.put(("shop", "red", "test"), Tally { visitors: 1 })
   var after = copy before, tx = saved_state.fake_tx(user_id, Moment.epoch())
   make_edit(edit after)
   saved_state.run_rules(before, after, edit tx)
@@ -90,6 +94,7 @@ test "once launched, a plan is fixed, and an ending is final" {
   expect not may_save("max", running.with_status(:paused("")), was: running.with_status(:ended))
   expect not is_allowed("max", running, state => {
     state.experiments.remove(("shop", "red"))
+    state.tallies.remove(("shop", "red", "test"))
     state.sweeps.put("shop", Sweep { due: Moment.epoch() })
   })
 }
@@ -156,6 +161,26 @@ test "a visitor keeps their variant until its experiment ends" {
   expect is_allowed("", live.with_status(:ended), state => state.visitors.remove(("shop", "v")))
 }
 
+test "results only change while their experiment runs, or go with it" {
+  status = each(Status.draft, :running, :paused(""), :ended, :promoted("test"))
+  red = approved().with_status(status)
+  expect (status is :running) == is_allowed("", red, state => {
+    state.visitors.put(("shop", "w"), parse(`{"red":"test"}`))
+    state.tallies.put(("shop", "red", "test"), Tally { visitors: 2 })
+  })
+
+  expect not is_allowed("max", red, state => state.tallies.remove(("shop", "red", "test")))
+}
+
+test "a deleted experiment leaves no results" {
+  ended = approved().with_status(:ended)
+  expect not is_allowed("max", ended, state => state.experiments.remove(("shop", "red")))
+  expect is_allowed("max", ended, state => {
+    state.experiments.remove(("shop", "red"))
+    state.tallies.remove(("shop", "red", "test"))
+  })
+}
+
 // ## The limit on visitors
 
 expect max_visitors_per_site == 10_000_000
@@ -216,4 +241,26 @@ test "a full site keeps only new visitors out of its experiments" {
   state.start_sweep(tx, Viewer { site: "shop", id: "max" })
   while state.sweeps.has("shop") { sweep_on(edit state, edit tx, "shop") }
   expect state.has_room_for("shop", "c") and not state.has_room_for("shop", "d")
+}
+
+test "a visitor who is kept out of a full site isn't counted, and a plan without goals counts nobody" {
+  var state = State {}
+  running = approved().with_status(:running)
+  state.experiments.put(("shop", "plain"), running)
+  state.experiments.put(("shop", "red"), Experiment {
+    ..running,
+    plan: with_goals(running.plan, `["signup"]`),
+  })
+
+  for visitor in ["a", "b", "c", "a"] { _ = state.has_room_for("shop", visitor) }
+  expect state.tallies.all().values().sum(it => it.visitors) == 2
+  expect state.tallies.count_under(("shop", "plain")) == 0
+}
+
+test "a variant's score can be worked out with as many visitors as a site can have" {
+  most = max_visitors_per_site
+  (all, nobody) =
+    (Score { converted: most, visitors: most }, Score { converted: 0, visitors: most })
+  expect all.verdict(nobody) == :better and nobody.verdict(all) == :worse
+  expect all.lift(Score { converted: 1, visitors: most }) == 9_999_999
 }
