@@ -96,6 +96,7 @@ Send a bearer token from `/join` or `/login`. A site's owner can do whatever a m
 | `POST E/promote` | marketer | `{variant}` becomes permanent. Says what it `paused` |
 | `GET E/results` | its people | Each variant's visitors, and how it did on each goal. 409 `no_goals` if the plan has none |
 | `POST /editions` | a site's key | `{visitor, attributes}`. Returns their `variants` and all of their `pages` |
+| `POST /conversions` | a site's key | `{visitor, goal}`. Gets 204 whether or not it counted |
 
 The lists of sites and experiments come 100 at a time: pass a reply's `next` as `?from=`.
 

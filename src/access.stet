@@ -372,7 +372,8 @@ fn State.check_approved(self, viewer: Viewer, experiment: Experiment) {
 
 // ## Editions
 
-// A site's own server, which signed in with one of its keys. It can only fetch editions.
+// A site's own server, which signed in with one of its keys. It can only fetch editions and
+// report conversions.
 pub check SiteServer { site: Text }
 
 pub fn server_for(caller: http.SignedIn<Text>) -> SiteServer {

@@ -82,6 +82,19 @@ spec fn is_withheld(open: Open, held: Assignments, id: Text) -> Bool {
   open.get(id) is some(it) and any other in it.excludes { held.has(other) and open.has(other) }
 }
 
+// The visitor's variant of this experiment, if their edition would have it.
+pub fn variant_shown(open: Open, held: Assignments, id: Text) -> Name? {
+  claim result
+    == if is_running(open, id) and not is_withheld(open, held, id) { held.get(id) } else { none }
+
+  Experiment { status, excludes, .. } = try open.get(id)
+  if status is not :running or excludes.any(other => held.has(other) and open.has(other)) {
+    return none
+  }
+
+  held.get(id)
+}
+
 pub fn of(take pages: Pages, open: Open, held: Assignments) -> Edition {
   // It has only the visitor's own variants of running experiments, and no two that are kept apart.
   claim every id, name in result.variants { is_running(open, id) and held.get(id) == name }
@@ -97,7 +110,7 @@ pub fn of(take pages: Pages, open: Open, held: Assignments) -> Edition {
   claim identical(some(result.pages), with_variants(old pages, open, result.variants.entry_list()))
 
   var variants = Map<Text, Name>()
-  for id, Experiment { plan, status, excludes, .. } in open {
+  for id, Experiment { plan, .. } in open {
     invariant every done: Text {
       variants.get(done)
         == if not _rest.has(done) and is_running(open, done) and not is_withheld(open, held, done) {
@@ -109,11 +122,7 @@ pub fn of(take pages: Pages, open: Open, held: Assignments) -> Edition {
 
     invariant identical(some(pages), with_variants(old pages, open, variants.entry_list()))
 
-    name = held.get(id) else continue
-    if status is not :running or excludes.any(other => held.has(other) and open.has(other)) {
-      continue
-    }
-
+    name = variant_shown(open, held, id) else continue
     variant = plan.variant(name) else panic("a launched plan keeps its variants")
     pages = edits.applied(variant.edits, pages)
       else panic("running variants apply, and those that clash are kept apart")

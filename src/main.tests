@@ -799,18 +799,20 @@ test "with no room left, a marketer can pause and end, and visitors are still fo
   })
 }
 
-test "a key only fetches editions, and only until it's revoked" with scenarios {
+test "a key only fetches editions and reports conversions, and only until it's revoked"
+    with scenarios {
   with_server(() => {
     shop = open_shop()
     key = shop.add_key()
     server = as_user("server").with_login(key, "key")
     expect visit(server, 0).json_at("pages") == shop.pages().json_at("pages")
+    report(server, 0, "signup")
     expect server.get("{shop.path}/experiments").status() == 401
     expect visit(shop.owner, 0).status() == 401
     expect shop.marketer.post("{shop.path}/keys", `{"label":"mine"}`).status() == 403
 
     expect shop.owner.delete("{shop.path}/keys/{key.text_at("id")}").status() == 204
-    expect visit(server, 0).status() == 401
+    expect visit(server, 0).status() == 401 and try_report(server, 0, "signup").status() == 401
   })
 }
 
@@ -1155,6 +1157,141 @@ test "a visitor is counted once, under their variant, though they go on to join 
   })
 }
 
+// ## Conversions
+
+fn try_report(server: TestClient, visitor: Int, goal: Str) -> Reply {
+  server.post("/conversions", json.object().put("visitor", "v{visitor}").put("goal", goal).finish())
+}
+
+fn report(server: TestClient, visitor: Int, goal: Str) {
+  expect try_report(server, visitor, goal).status() == 204
+}
+
+// The experiment's visitors, and how many of them have signed up.
+fn Shop.totals(self, id: Str) -> (Int, Int) {
+  (@visitors(id), @counts(id, "goals.signup.converted").sum())
+}
+
+fn Shop.is_final(self, id: Str) -> Bool { @results(id).json_at("final") == "true" }
+
+test "a visitor converts once for each goal, under their own variant" with scenarios {
+  with_server(() => {
+    shop = open_shop()
+    (server, id) = (shop.server(), shop.run(headline_with_goals()))
+    editions = List.filled_by(50, at => visit(server, at + 1))
+    for at in 0..50 { expect visit(server, at + 1).body == editions[at].body }
+    for _ in 0..3 { report(server, 1, "signup") }
+    for goal in ["signup", "purchase"] { report(server, 2, goal) }
+
+    expect shop.counts(id, "visitors") == shares(editions, id) and shop.totals(id) == (50, 2)
+    expect shop.counts(id, "goals.signup.converted") == shares(editions[..2], id)
+    expect shop.counts(id, "goals.purchase.converted") == shares(editions[1..2], id)
+    shown = shop.results(id).body
+    expect not shop.is_final(id) and shop.client.get("{shop.at(id)}/results").body == shown
+
+    power_loss()
+    start([])
+    report(server, 1, "signup")
+    expect visit(server, 1).body == editions[0].body
+    for person in [shop.owner, shop.marketer, shop.client] {
+      expect person.get("{shop.at(id)}/results").body == shown
+    }
+  })
+}
+
+test "a report that doesn't count joins nothing, and isn't remembered" with scenarios {
+  with_server(() => {
+    shop = open_shop()
+    (server, headline) = (shop.server(), shop.run(headline_with_goals()))
+    report(server, 1, "signup")
+    shown = shop.results(headline)
+    expect shop.totals(headline) == (0, 0) and not shown.body.contains("rate")
+    expect shown.text_at("variants.1.goals.signup.verdict") == "too_early"
+
+    _ = visit(server, 1)
+    joined = shop.results(headline).body
+    expect shop.totals(headline) == (1, 0)
+    for goal in ["newsletter", "Sign Up", ""] { report(server, 1, goal) }
+    expect shop.results(headline).body == joined
+    report(server, 1, "signup")
+    expect shop.totals(headline) == (1, 1)
+
+    photo = shop.run(photo_with_goal())
+    report(server, 1, "signup")
+    expect shop.totals(photo) == (0, 0)
+    _ = visit(server, 1)
+    report(server, 1, "signup")
+    expect shop.totals(headline) == (1, 1) and shop.totals(photo) == (1, 1)
+  })
+}
+
+test "a report doesn't count in an experiment that's paused or withheld" with scenarios {
+  with_server(() => {
+    shop = open_shop()
+    server = shop.server()
+    (headline, photo) = (shop.run(headline_with_goals()), shop.run(photo_with_goal()))
+    for visitor in [1, 2] { expect variants_in(visit(server, visitor)).size == 2 }
+
+    expect shop.act(headline, "pause").status() == 204
+    report(server, 1, "signup")
+    expect shop.totals(headline) == (2, 0) and shop.totals(photo) == (2, 1)
+    expect not shop.is_final(headline)
+
+    expect shop.launch(headline).status() == 204 and shop.record(headline, photo).status() == 201
+    report(server, 2, "signup")
+    expect shop.totals(headline) == (2, 0) and shop.totals(photo) == (2, 2)
+
+    expect shop.act(photo, "end").status() == 204
+    expect variants_in(visit(server, 2)).keys() == [headline]
+    report(server, 2, "signup")
+    expect shop.totals(headline) == (2, 1) and shop.totals(photo) == (2, 2)
+  })
+}
+
+test "final results outlast their visitors, and go when the experiment is deleted" with scenarios {
+  with_server(() => {
+    shop = open_shop()
+    (server, id) = (shop.server(), shop.run(headline_with_goals()))
+    (first, second) = (1_000_001, 1_000_002)  // No other text on the disk looks like these.
+    for visitor in [first, second] { _ = visit(server, visitor) }
+    report(server, first, "signup")
+    wait(48h)
+    expect count_files_containing("v{first}") > 0
+
+    expect shop.promote(id, each("control", "test")).status() == 200
+    shown = shop.results(id).body
+    expect shop.is_final(id) and shop.totals(id) == (2, 1)
+    report(server, second, "signup")
+    _ = visit(server, 3)
+    expect shop.results(id).body == shown
+
+    wait(48h)
+    expect [first, second].all(visitor => count_files_containing("v{visitor}") == 0)
+    expect shop.results(id).body == shown
+    power_loss()
+    start([])
+    expect shop.results(id).body == shown
+
+    expect shop.marketer.delete(shop.at(id)).status() == 204 and shop.results(id).status() == 404
+  })
+}
+
+test "only a site's own key reports its conversions" with scenarios {
+  with_server(() => {
+    (shop, other) = (open_shop(), open_shop("bo"))
+    id = shop.run(headline_with_goals())
+    _ = visit(shop.server(), 1)
+    expect try_report(shop.marketer, 1, "signup").status() == 401
+
+    (other_server, theirs) = (other.server(), other.run(headline_with_goals()))
+    report(other_server, 1, "signup")
+    expect other.totals(theirs) == (0, 0)
+    _ = visit(other_server, 1)
+    report(other_server, 1, "signup")
+    expect shop.totals(id) == (1, 0) and other.totals(theirs) == (1, 1)
+  })
+}
+
 // ## Against a plain version
 // A site's people take random steps, and its visitors come back after each one.
 
@@ -1493,6 +1630,9 @@ fn set_up_customer(name: Str) -> Customer {
   (spare, logged_in) = (sign_up("{name}-spare"), log_in(name))
   _ = shop.give_role("{name}-spare", "marketer")
   expect shop.publish(shop_json.replace(`"kind": "image"`, needs_trial)).status() == 200
+
+  // This comes first, so that the tests promote an experiment that they needn't launch.
+  red = shop.run(Plan { ..with_goals(red_headline(), `["` + name + `-goal"]`), name: "{name} red" })
   audience = `{"country":{"one_of":["US","CA"]},"plan":{"none_of":["pro","team"]}}`
   measured = with_goals(trial_headline(), `["signup","` + name + `-goal"]`)
   plan = Plan { ..measured, name: "{name} trial", audience: parse(audience) }
@@ -1501,15 +1641,15 @@ fn set_up_customer(name: Str) -> Customer {
   shop.approve(draft)
   rival = shop.draft(Plan { ..plan_of([remove("home/headline")]), name: "{name} bare" })
   expect shop.record(draft, rival).status() == 201
-  red = shop.run(Plan { ..with_goals(red_headline(), `["` + name + `-goal"]`), name: "{name} red" })
   expect shop.act(red, "pause").status() == 204
-  expect shop.launch(red, [rival]).status() == 204
+  expect shop.launch(red, [rival, draft]).status() == 204
   _ = shop.draft(Plan { ..red_headline(), name: "{name} spare" })
   expect shop.promote(shop.run(Plan { ..plan_of([remove("blog/post")]), name: "{name} blog" }))
       .status()
     == 200
   server = shop.server()
   expect visit(server, 0).status() == 200
+  report(server, 0, "{name}-goal")
   Customer {
     people: [shop.owner, shop.marketer, shop.client, server],
     leavers: [

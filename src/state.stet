@@ -60,6 +60,7 @@ pub type State {
     store.Table(),
   recorded: store.Table<(Text, Text), Incompatibility> = store.Table(),
   visitors: store.Table<(Text, Text), Assignments, store.OnDisk> = store.Table(),
+  conversions: store.Table<(Text, Text), Conversions, store.OnDisk> = store.Table(),  // by visitor
   sweeps: store.Table<Text, Sweep, store.InMemory, SweepIndexes> = store.Table(),
   tallies: store.Table<(Text, Text, Text), Tally> = store.Table(),  // by experiment and variant
 }
@@ -76,7 +77,17 @@ pub State is saved_state.Stored {
       proved require if before.is_valid() { after.is_valid() }
     }
 
-    State { sites, roles, contents, experiments, recorded, visitors, sweeps, tallies } = after
+    State {
+      sites,
+      roles,
+      contents,
+      experiments,
+      recorded,
+      visitors,
+      conversions,
+      sweeps,
+      tallies,
+    } = after
 
     only_own_sites = sites.all_changes(before.sites, (_, old_site, new_site) => {
       old_site is none and new_site?.owner == tx.user_id
@@ -184,6 +195,16 @@ pub State is saved_state.Stored {
     })
 
     tx.guard_rule("an ending starts a sweep of its site's visitors", endings_sweep)
+
+    conversions_last = conversions.all_changes(before.conversions, ((site, _), was, now) => {
+      reached = was else return true
+      reached.all(((id, goal)) => {
+        now?.has((id, goal)) == true
+          or experiments.read((site, id), it => it.status.is_live()) != true
+      })
+    })
+
+    tx.guard_rule("a conversion is remembered until its experiment ends", conversions_last)
 
     results_stand = tallies.all_changes(before.tallies, ((site, id, _), _, now) => {
       if now is none { return not experiments.has((site, id)) }

@@ -10,6 +10,12 @@ fn approved(client: Str = "cy", fingerprint: Str = "old") -> Experiment {
   Experiment { plan: red_headline(), author: "max", approval: Approval { client, fingerprint } }
 }
 
+fn reached(goal: Name) -> Conversions { Set.of([("red", goal)]) }
+
+fn tally(visitors: Int, signups: Int) -> Tally {
+  Tally { visitors, converted: Map.of_pairs([("signup", signups)]) }
+}
+
 // Returns whether the rules let `user_id` make this edit, starting from Ann's site "shop", where
 // Max is a marketer and Cy is a client, who has approved the draft "red".
 fn is_allowed(user_id: Str, red: Experiment = approved(), make_edit: fn(edit State)) -> Bool {
@@ -21,7 +27,8 @@ fn is_allowed(user_id: Str, red: Experiment = approved(), make_edit: fn(edit Sta
   before.experiments.put(("shop", "red"), red)
   before.contents.put("shop", Content { revision: 1, pages: shop_pages() })
   before.visitors.put(("shop", "v"), parse(`{"red":"test"}`))
-  before.tallies.put(("shop", "red", "test"), Tally { visitors: 1 })
+  before.conversions.put(("shop", "v"), reached("signup"))
+  before.tallies.put(("shop", "red", "test"), tally(1, signups: 1))
   var after = copy before, tx = saved_state.fake_tx(user_id, Moment.epoch())
   make_edit(edit after)
   saved_state.run_rules(before, after, edit tx)
@@ -161,12 +168,25 @@ test "a visitor keeps their variant until its experiment ends" {
   expect is_allowed("", live.with_status(:ended), state => state.visitors.remove(("shop", "v")))
 }
 
+test "a conversion is remembered until its experiment ends" {
+  live = approved().with_status(each(Status.running, :paused("")))
+  both = reached("signup").union(reached("purchase"))
+  expect is_allowed("", live, state => state.conversions.put(("shop", "v"), both))
+  expect not is_allowed(
+    "",
+    live,
+    state => state.conversions.put(("shop", "v"), reached("purchase")),
+  )
+  expect not is_allowed("", live, state => state.conversions.remove(("shop", "v")))
+  expect is_allowed("", live.with_status(:ended), state => state.conversions.remove(("shop", "v")))
+}
+
 test "results only change while their experiment runs, or go with it" {
   status = each(Status.draft, :running, :paused(""), :ended, :promoted("test"))
   red = approved().with_status(status)
   expect (status is :running) == is_allowed("", red, state => {
     state.visitors.put(("shop", "w"), parse(`{"red":"test"}`))
-    state.tallies.put(("shop", "red", "test"), Tally { visitors: 2 })
+    state.tallies.put(("shop", "red", "test"), tally(2, signups: 1))
   })
 
   expect not is_allowed("max", red, state => state.tallies.remove(("shop", "red", "test")))

@@ -32,6 +32,7 @@ fn sweep_on(edit state: State, edit tx: Tx, site: Str) {
     held = state.visitors.get(key) else panic("it has just been listed")
     if held.all((id, _) => state.experiments.read((key.0, id), it => it.status.is_live()) != true) {
       state.visitors.remove(key)
+      state.conversions.remove(key)
     }
   }
 
