@@ -5,8 +5,8 @@ import tasks
 import server/access_test { Customer }
 import server/request_search
 import server/scenarios {
-  Reply, TestClient, anonymous, as_user, checkpoint, count_files_containing, kill, main_host,
-  power_loss, set_disk_fault, start, wait,
+  Reply, TestClient, anonymous, as_user, checkpoint, count_files_containing,
+  count_writes_containing, kill, main_host, power_loss, set_disk_fault, start, wait,
 }
 import server/two_worlds
 import ./edits
@@ -1273,6 +1273,118 @@ test "final results outlast their visitors, and go when the experiment is delete
     expect shop.results(id).body == shown
 
     expect shop.marketer.delete(shop.at(id)).status() == 204 and shop.results(id).status() == 404
+  })
+}
+
+test "twenty calls at once count a visitor once, and twenty reports convert them once"
+    with scenarios {
+  with_server(() => {
+    shop = open_shop()
+    (server, id) = (shop.server(), shop.run(headline_with_goals()))
+    editions = simulate(only: [], () => {
+      replies = tasks.map_index(20, _ => visit(server, 1))
+      expect tasks.map_index(20, _ => try_report(server, 1, "signup").status()).all(it => it == 204)
+      replies
+    })
+
+    expect editions.all(it => it.body == editions[0].body)
+    expect shop.counts(id, "visitors") == shares(editions[..1], id) and shop.totals(id) == (1, 1)
+  })
+}
+
+test "whatever fails, a visit or a report counts in all of its experiments or none, and can be sent again"
+    with scenarios {
+  with_server(() => {
+    shop = open_shop()
+    server = shop.server()
+    (headline, photo) = (shop.run(headline_with_goals()), shop.run(photo_with_goal()))
+    _ = visit(server, 1)
+    replies = simulate(() => tasks.map_index(3, i => {
+      if i == 0 { visit(server, 2) } else { try_report(server, 1, "signup") }
+    }))
+
+    (visitors, converted) = shop.totals(headline)
+    expect shop.totals(photo) == (visitors, converted)
+    if replies[0].end is :status(200) and not variants_in(replies[0]).is_empty() {
+      expect visitors == 2
+    }
+
+    if replies.any(it => it.end is :status(204)) { expect converted == 1 }
+    if replies[1..].all(it => it.end is :status(507)) { expect converted == 0 }
+
+    _ = visit(server, 2)
+    report(server, 1, "signup")
+    power_loss()
+    start([])
+    expect shop.totals(headline) == (2, 1) and shop.totals(photo) == (2, 1)
+  })
+}
+
+test "results that are final don't change for a visit or a report that raced the ending"
+    with scenarios {
+  with_server(() => {
+    shop = open_shop()
+    (server, id) = (shop.server(), shop.run(headline_with_goals()))
+    _ = visit(server, 1)
+    replies = simulate(only: [], () => tasks.map_index(3, i => match i {
+      0 => try_report(server, 1, "signup")
+      1 => visit(server, 2)
+      else => {
+        expect shop.act(id, "end").status() == 204
+        shop.results(id)
+      }
+    }))
+
+    expect replies.map(it => it.status()) == [204, 200, 200]
+    expect shop.is_final(id) and shop.results(id).body == replies[2].body
+  })
+}
+
+test "on a full disk nobody is counted, and a report that would count can be sent again"
+    with scenarios {
+  with_server(() => {
+    shop = open_shop()
+    server = shop.server()
+    (headline, photo) = (shop.run(headline_with_goals()), shop.run(photo_with_goal()))
+    first = visit(server, 1)
+    wait(48h)
+
+    main_host().edit_disk(disk => disk.free_bytes = 0)
+    expect shop.try_draft(json.encode(new_photo())).status() == 507
+    wait(5s)
+    expect variants_in(visit(server, 2)).is_empty()
+    report(server, 2, "signup")
+    expect try_report(server, 1, "signup").status() == 507 and visit(server, 1).body == first.body
+    expect shop.totals(headline) == (1, 0) and shop.totals(photo) == (1, 0)
+    expect shop.act(photo, "end").status() == 204
+    expect shop.is_final(photo) and shop.totals(photo) == (1, 0)
+
+    main_host().edit_disk(disk => disk.free_bytes = 1_000_000_000)
+    wait(10m)
+    report(server, 1, "signup")
+    expect shop.totals(headline) == (1, 1) and shop.totals(photo) == (1, 0)
+  })
+}
+
+test "a visit or a report that changes nothing saves nothing, even with an idempotency key"
+    with scenarios {
+  with_server(() => {
+    shop = open_shop()
+    (server, id) =
+      (shop.server().with_header("idempotency-key", "again"), shop.run(headline_with_goals()))
+    report(server, 1, "signup")
+    _ = visit(server, 1)
+    writes = count_writes_containing("")
+    report(server, 1, "signup")
+    expect shop.totals(id) == (1, 1) and count_writes_containing("") > writes
+
+    settled = count_writes_containing("")
+    _ = visit(server, 1)
+    for (visitor, goal) in [(1, "signup"), (1, "newsletter"), (2, "signup")] {
+      report(server, visitor, goal)
+    }
+
+    expect count_writes_containing("") == settled
   })
 }
 

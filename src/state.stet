@@ -206,6 +206,23 @@ pub State is saved_state.Stored {
 
     tx.guard_rule("a conversion is remembered until its experiment ends", conversions_last)
 
+    counts_are_earned = tallies.all_changes(before.tallies, ((_, id, variant), was, now) => {
+      (earlier, later) = (was else Tally {}, now else return true)
+      joined = visitors.total_change(before.visitors, held => Int(held.get(id) == variant))
+      0 <= later.visitors - earlier.visitors <= joined
+        and earlier.converted.all((goal, count) => later.converted_for(goal) >= count)
+        and later.converted.all((goal, count) => {
+          rise = count - earlier.converted_for(goal)
+          rise == 0
+            or rise <= conversions.total_change(before.conversions, it => Int(it.has((id, goal))))
+        })
+    })
+
+    tx.guard_rule(
+      "a count only rises, and only for a visitor who joins or converts",
+      counts_are_earned,
+    )
+
     results_stand = tallies.all_changes(before.tallies, ((site, id, _), _, now) => {
       if now is none { return not experiments.has((site, id)) }
       before.experiments.read((site, id), it => it.status is :running) == true

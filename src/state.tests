@@ -181,6 +181,39 @@ test "a conversion is remembered until its experiment ends" {
   expect is_allowed("", live.with_status(:ended), state => state.conversions.remove(("shop", "v")))
 }
 
+// Whether the tally of the variant "test" may become `changed`, in the change that makes this edit.
+fn may_count(changed: Tally, make_edit: fn(edit State)) -> Bool {
+  is_allowed("", approved().with_status(:running), state => {
+    state.tallies.put(("shop", "red", "test"), changed)
+    make_edit(edit state)
+  })
+}
+
+fn State.join(edit self, visitor: Str, variant: Name) {
+  @visitors.put(("shop", visitor), Map.of_pairs([("red", variant)]))
+}
+
+test "a count only rises, and only for a visitor who joins or converts" {
+  expect may_count(tally(2, signups: 1), state => state.join("w", "test"))
+  expect not may_count(tally(each(0, 3), signups: 1), state => state.join("w", "test"))
+  expect not may_count(tally(2, signups: 1), state => state.join("w", "control"))
+  expect not may_count(tally(2, signups: 1), state => state.join("v", "test"))
+  expect not may_count(Tally { visitors: 2 }, state => state.join("w", "test"))
+
+  for (signups, visitor, goals, is_right) in [
+    (2, "w", reached("signup"), true),
+    (3, "w", reached("signup"), false),
+    (0, "w", reached("signup"), false),
+    (2, "w", reached("purchase"), false),
+    (2, "v", reached("signup"), false),
+  ] {
+    expect is_right == may_count(tally(2, signups), state => {
+      state.join("w", "test")
+      state.conversions.put(("shop", visitor), goals)
+    })
+  }
+}
+
 test "results only change while their experiment runs, or go with it" {
   status = each(Status.draft, :running, :paused(""), :ended, :promoted("test"))
   red = approved().with_status(status)
