@@ -1405,7 +1405,7 @@ test "only a site's own key reports its conversions" with scenarios {
 }
 
 // ## Against a plain version
-// A site's people take random steps, and its visitors come back after each one.
+// A site's people take random steps, and its visitors come back after each one, and may convert.
 
 // `held` has each visitor's variants, and `outcomes` has the ways that steps have ended. `choices`
 // has each visitor with an experiment that they were shown, and one that it excluded at the time.
@@ -1413,6 +1413,7 @@ data History {
   shop: Shop,
   server: TestClient,
   rng: random.Rng,
+  goal_rng: random.Rng,  // for goals and reports, so that they don't steer the steps
   site: PlainSite,
   held: List<Map<Text, Text>>,
   choices: Set<(Int, Text, Text)> = Set(),
@@ -1421,6 +1422,12 @@ data History {
 
 fn refusal_of(reply: Reply) -> Text {
   if reply.status() < 300 { "" } else { reply.text_at("error") }
+}
+
+fn History.any_plan(edit self) -> Plan {
+  plan = random_plan(edit @rng, @site.pages)
+  if @goal_rng.below(5) == 0 { return plan }
+  with_goals(plan, pick(edit @goal_rng, [`[]`, `["a"]`, `["b","a"]`, `["a","b","c"]`, `["c","b"]`]))
 }
 
 fn History.any_variant(edit self, id: Str) -> Variant {
@@ -1509,7 +1516,7 @@ fn History.change_pages(edit self, id: Text, is_promotion: Bool) {
 
 fn History.step(edit self) {
   while @site.open().size < 4 or (@site.open().size < 10 and @rng.below(3) == 0) {
-    plan = random_plan(edit @rng, @site.pages)
+    plan = @any_plan()
     @site.trials[@shop.draft(plan)] = Trial { plan }
   }
 
@@ -1521,7 +1528,7 @@ fn History.step(edit self) {
     11 => @compare("end", @shop.act(live, "end"), @site.end(live))
     12 => @compare("delete", @shop.marketer.delete(@shop.at(waiting)), @site.delete(waiting))
     13 => {
-      plan = random_plan(edit @rng, @site.pages)
+      plan = @any_plan()
       @compare("revise", @shop.revise(waiting, plan), @site.revise(waiting, plan))
     }
     14..=16 => {
@@ -1583,6 +1590,7 @@ fn History.check_visit(edit self, visitor: Int, has_room: Bool) {
       and site.is_for(id, country)
       and not held.any((other, _) => site.are_apart(id, other))
     held[id] = name
+    @site.join(id, visitor, name)
   }
 
   for id in running.filter(id => site.is_for(id, country)) {
@@ -1617,8 +1625,40 @@ fn History.check_visit(edit self, visitor: Int, has_room: Bool) {
 
 fn History.check_visits_on_a_full_disk(edit self) {
   set_disk_fault(:full, optional: true)
+  @check_report(has_room: false)
   for visitor in 0..@held.size { @check_visit(visitor, has_room: false) }
   free_the_disk()
+}
+
+// The last visitor has never fetched an edition.
+fn History.check_report(edit self, has_room: Bool) {
+  (visitor, goal) = (@goal_rng.below(@held.size + 1), pick(edit @goal_rng, ["a", "b", "c"]))
+  for id in @site.trials.keys() {
+    @outcomes.add("report {@site.judge_report(id, visitor, goal)}")
+  }
+
+  status = try_report(@server, visitor, goal).status()
+  expect status == @site.report(visitor, goal, has_room)
+  @outcomes.add("report {status}")
+}
+
+fn History.check_results(self, id: Text) {
+  (trial, shown) = (@site.trial(id), @shop.results(id))
+  if trial.goals().is_empty() {
+    expect refusal_of(shown) == "no_goals"
+    return
+  }
+
+  expect shown.json_at("final") == "{not trial.is_open()}"
+  for at, Variant { name, .. } in trial.plan.variants {
+    visitors = trial.visitors_of(name)
+    expect shown.text_at("variants.{at}.name") == name
+    expect shown.int_at("variants.{at}.visitors") == visitors.size
+    for goal in trial.goals() {
+      expect shown.int_at("variants.{at}.goals.{goal}.converted")
+        == visitors.count(visitor => trial.converted.has((visitor, goal)))
+    }
+  }
 }
 
 // The first rule spans a visitor's editions, for as long as both experiments are under way.
@@ -1640,6 +1680,7 @@ fn run_history(seed: u64) -> Set<Text> {
     shop,
     server: shop.server(),
     rng,
+    goal_rng: random.new(~seed),
     site: PlainSite { pages },
     held: List.filled(3, Map()),
   }
@@ -1648,7 +1689,11 @@ fn run_history(seed: u64) -> Set<Text> {
     history.step()
     history.check_experiments()
     if step % 4 == 0 { history.check_visits_on_a_full_disk() }
+    history.check_report(has_room: true)
     for visitor in 0..history.held.size { history.check_visit(visitor, has_room: true) }
+    if step % 10 == 9 {
+      for id in history.site.trials.keys() { history.check_results(id) }
+    }
   }
 
   history.outcomes
@@ -1692,6 +1737,14 @@ test "the random histories reach each kind of step and refusal" with scenarios {
       "several variants",
       "withheld",
       "no room to join",
+      "report counts",
+      "report repeated",
+      "report not joined",
+      "report paused",
+      "report withheld",
+      "report ended",
+      "report promoted",
+      "report 507",
     ]
       .filter(it => not outcomes.has(it))
       .is_empty()

@@ -14,6 +14,8 @@ pub data Trial {
   winner: Text = "",
   approved: Text? = none,                // the preview that the client saw
   contradicts: List<(Text, Text)> = [],  // each winner's experiment, with the offer
+  joined: Map<Int, Text> = Map(),        // every visitor who has ever joined, with their variant
+  converted: Set<(Int, Text)> = Set(),   // each visitor with a goal that counted
 }
 
 pub fn Trial.is_live(self) -> Bool { @stage is :running | :paused }
@@ -237,4 +239,44 @@ pub fn PlainSite.record(edit self, key: Text, first: Named, second: Named) -> Te
   if @trial(second.0).winner == second.1 { @halt(first.0) }
   @separate()
   ""
+}
+
+// ## Counting
+
+pub fn Trial.goals(self) -> List<Text> { (@plan.goals else []).map(goal => "{goal}") }
+
+pub fn PlainSite.join(edit self, id: Text, visitor: Int, variant: Text) {
+  expect not @trial(id).joined.has(visitor)
+  @change(id, trial => trial.joined[visitor] = variant)
+}
+
+// Why a report doesn't count in this experiment, or "counts".
+pub fn PlainSite.judge_report(self, id: Text, visitor: Int, goal: Text) -> Text {
+  trial = @trial(id)
+  if not trial.goals().has(goal) { return "not a goal" }
+  if not trial.joined.has(visitor) { return "not joined" }
+  if trial.converted.has((visitor, goal)) { return "repeated" }
+  if trial.stage is not :running { return trial.stage.name }
+
+  is_withheld = @trials.any((other, it) => {
+    it.is_live() and it.joined.has(visitor) and @exclusions.has((id, other))
+  })
+
+  if is_withheld { "withheld" } else { "counts" }
+}
+
+// Returns the reply's status.
+pub fn PlainSite.report(edit self, visitor: Int, goal: Text, has_room: Bool) -> Int {
+  counted = @trials.keys().filter(id => @judge_report(id, visitor, goal) == "counts")
+  if not has_room and not counted.is_empty() { return 507 }
+
+  for id in counted {
+    @change(id, trial => _ = trial.converted.add((visitor, goal)))
+  }
+
+  204
+}
+
+pub fn Trial.visitors_of(self, variant: Text) -> List<Int> {
+  @joined.keys().filter(visitor => @joined.get(visitor) == variant)
 }
