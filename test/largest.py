@@ -9,6 +9,7 @@ import subprocess
 import time
 
 PAGES, BLOCKS_PER_PAGE, EXPERIMENTS, VARIANTS, EDITS, RECORDS = 100, 20, 40, 8, 100, 500
+GOALS = [letter * 64 for letter in "abcde"]
 slowest = {}
 
 
@@ -80,7 +81,8 @@ def plan(number, shape):
         for variant in range(VARIANTS)
     ]
     audience = {"country": {"none_of": [f"c{i}" for i in range(300)]}}
-    return {"name": f"Experiment {number}", "audience": audience, "variants": variants}
+    return {"name": f"Experiment {number}", "audience": audience, "variants": variants,
+            "goals": GOALS}
 
 
 def open_site(owner, name, first_pages):
@@ -112,10 +114,21 @@ def try_site(owner, client, shape, records):
     def visit(visitor):
         return call(key, "POST", "/editions", {"visitor": f"v{visitor}"})["variants"]
 
+    def convert(visitor):
+        for goal in GOALS:
+            call(key, "POST", "/conversions", {"visitor": f"v{visitor}", "goal": goal})
+
     with concurrent.futures.ThreadPoolExecutor(8) as pool:
         first = list(pool.map(visit, range(50)))
         assert all(len(variants) == EXPERIMENTS for variants in first)
         assert list(pool.map(visit, range(50))) == first
+        list(pool.map(convert, [visitor // 2 for visitor in range(20)]))
+
+    for experiment in ids:
+        for variant in call(client, "GET", f"{site}/experiments/{experiment}/results")["variants"]:
+            shown = [variants[experiment] == variant["name"] for variants in first]
+            assert variant["visitors"] == sum(shown), variant
+            assert all(variant["goals"][goal]["converted"] == sum(shown[:10]) for goal in GOALS), variant
 
     for _ in range(records):
         call(owner, "POST", site + "/incompatibilities", {
@@ -132,6 +145,10 @@ def try_site(owner, client, shape, records):
     call(owner, "PUT", site + "/pages", {"revision": 2, "pages": smaller})
     won = call(owner, "POST", f"{site}/experiments/{ids[0]}/promote", {"variant": "v0"})
     assert won["paused"] == [ids[1]], won
+
+    call(owner, "POST", path + "/end")
+    assert call(client, "GET", path + "/results")["final"]
+    call(owner, "DELETE", path)
 
 
 @contextlib.contextmanager
