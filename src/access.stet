@@ -413,6 +413,18 @@ pub fn State.enroll(
   // Nobody is refused, however many visitors the site has.
   claim succeeds
 
+  // The visitor is counted once under each variant that this saves for them, if its plan has goals.
+  claim every key: TallyKey {
+    if key.0 == server.site
+        and (old self).variant_of(key.0, visitor, key.1) is none
+        and @variant_of(key.0, visitor, key.1) == key.2
+        and @is_measured(key.0, key.1) {
+      @has_one_more_visitor(old self, key)
+    } else {
+      identical(@tallies.row(key), (old @tallies).row(key))
+    }
+  }
+
   joined = @new_assignments(server, visitor, attributes) else return
   held = @visitors.get((server.site, visitor))
   if held is not none or @visitors.count_under(server.site) < max_visitors {
@@ -433,6 +445,16 @@ pub fn State.edition(self, server: SiteServer, visitor: Str) -> Edition {
       and @experiments.row((server.site, id)) is some(it)
       and it.status is :running
       and it.barred_because is none
+  }
+
+  // It has just the variants that a conversion can count under.
+  claim every id: Id {
+    result.variants.get(id)
+      == if @would_show(server.site, visitor, id) {
+        @variant_of(server.site, visitor, id)
+      } else {
+        none
+      }
   }
 
   pages = @content_of(server.site).pages

@@ -20,6 +20,9 @@ pub data Results is Json { final: Bool, variants: List<VariantResult> }
 
 // `tallies` has one for each variant, in the plan's order.
 pub fn of(experiment: Experiment, tallies: [Tally]) -> Results {
+  require tallies.size == experiment.plan.variants.size
+  claim result.final == (experiment.status is :ended | :promoted(_))
+
   Experiment { plan, status, .. } = experiment
   var variants = List<VariantResult>()
   for at, tally in tallies {
