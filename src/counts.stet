@@ -26,7 +26,6 @@ fn State.count_joins(edit self, site: Str, held: Assignments, joined: Assignment
   }
 
   for id, variant in joined {
-    invariant identical(self, State { ..old self, tallies: @tallies })
     invariant every key: TallyKey {
       if key.0 == site
           and not _rest.has(key.1)
