@@ -3,7 +3,8 @@
 An HTTP service that runs page experiments side by side. Marketers draft variants as edits to
 structured pages. The service finds the ones that overwrite each other or contradict an offer, and
 proposes which experiments must exclude each other. A client approves each preview, and the site
-fetches one consistent edition for each visitor.
+fetches one consistent edition for each visitor. The site also reports conversions, and the service
+says which variant won.
 
     stet build && tmp/main
 
@@ -26,7 +27,7 @@ api $ann PUT $site/pages '{"revision": 0, "pages": {
   "pricing": {"blocks": [
     {"id": "trial", "kind": "button", "offers": {"states": {"trial": "14 days"}}}]}}}'
 
-headline=$(api $ann POST $site/experiments '{"name": "Trial headline",
+headline=$(api $ann POST $site/experiments '{"name": "Trial headline", "goals": ["signup"],
   "audience": {"country": {"one_of": ["US", "CA"]}},
   "variants": [{"name": "control"}, {"name": "free", "edits": [
     {"type": "set_field", "page": "home", "block": "headline", "field": "text", "value": "Try it free"},
@@ -50,6 +51,10 @@ api $ann POST $site/experiments/$button/launch "{\"exclude\": [\"$headline\"]}"
 key=$(api $ann POST $site/keys '{"label": "web"}' | field key)
 api $key POST /editions '{"visitor": "v1", "attributes": {"country": "US"}}'
 
+# The site reports each signup, and the results say how each variant is doing.
+api $key POST /conversions '{"visitor": "v1", "goal": "signup"}'
+api $cy GET $site/experiments/$headline/results
+
 # The headline wins, which pauses the test that removes its button, and bars it from resuming.
 api $ann POST $site/experiments/$headline/promote '{"variant": "free"}'
 ```
@@ -69,6 +74,32 @@ api $ann POST $site/experiments/$headline/promote '{"variant": "free"}'
 - **A winner bars** each other open experiment that contradicts it: one of the two withdraws an offer
   that the other states or requires in a different block on that route. Launching or promoting that
   one gets 409 `incompatible`. It can only be ended, or if it's a draft, revised or deleted.
+
+## Results
+If a plan has goals, a visitor is counted under their variant when their joining is saved. A report
+counts in each experiment that lists its goal and that the visitor's saved variants would show them at
+that moment, and only once for each goal. If it would count but there's no room to save it, it gets
+507 and counts nowhere. Sending it again is always safe.
+
+    {"final": false, "variants": [
+      {"name": "control", "visitors": 1000, "goals": {"signup": {"converted": 50, "rate": 0.0500}}},
+      {"name": "free", "visitors": 1000, "goals": {"signup":
+        {"converted": 90, "rate": 0.0900, "lift": 0.8000, "verdict": "better"}}}]}
+
+Variants are in the plan's order, and the first is the baseline. `rate` is converted ÷ visitors, and
+`lift` is the rate ÷ the baseline's rate, less 1. Each has four places, and is left out where it would
+divide by zero. `final` is true once the experiment has ended or been promoted.
+
+For a `verdict`, take the variant and the baseline, with n and m visitors, and let p be the rate of
+the two together.
+- It's `too_early` if either has no visitors, or if any of np, mp, n(1−p) and m(1−p) is under 10.
+- Otherwise z is its rate less the baseline's, divided by √(p(1−p)(1/n + 1/m)). It's `better` at 3 or
+  more, `worse` at −3 or less, and else `unclear`.
+
+**A verdict can be false.** The bar is 3 because marketers look daily: 30 looks at two equal variants
+gave a false verdict in 3% of tests, against 30% with the usual 1.96. That's for one variant and one
+goal. **More variants and more goals raise the risk,** since each is another chance. A verdict never
+causes or blocks a promotion.
 
 ## Routes
 Send a bearer token from `/join` or `/login`. A site's owner can do whatever a marketer can. S is
@@ -104,10 +135,11 @@ The lists of sites and experiments come 100 at a time: pass a reply's `next` as 
 A site can have 100 pages, 2,000 blocks, 2,000 offers stated or required (8 in a block) and 500 KB of
 pages. It can have 1,000 experiments, of which 40 haven't ended, 500 incompatibilities, 200 people,
 100 keys and 10 million visitors in experiments. A plan has 2 to 8 variants, 100 edits, 20 conditions
-of 300 values each, and 64 KiB. A member can own 100 sites.
+of 300 values each, 5 goals and 64 KiB. A member can own 100 sites.
 
 - **A visitor who can't be saved,** at the site's limit or on a full disk, still gets 200. They get
-  the variants already saved for them, or else the permanent pages, and may join on a later visit.
+  the variants already saved for them, or else the permanent pages. They may join on a later visit,
+  and aren't counted until they do.
 - **A winner only bars the plans that are there when it wins.** One that's written or revised later is
   judged only against the pages as they stand, so it can remove the button for a trial that a winning
   headline only states. To keep the button for good, have the headline require its offer too.
@@ -135,6 +167,8 @@ These hold of the saved data after every write, including those of routes that a
 - A visitor's saved variant stays the same until its experiment ends.
 - Only a site's owner changes its people. Only its owner and marketers change its pages, records and
   experiments, apart from approvals.
+- An experiment's counts only change while it's running, and are only removed once it's deleted. So
+  **an ended experiment's counts never change.**
 
 The first of these, and the one about people, are proved for data that began empty and was only
 written by routes that pass the proof. Nothing looks for older rows that break them.
@@ -171,6 +205,16 @@ That the routes pass these the right values, and send and save their answers, is
 - **Audiences.** A visitor only joins running experiments whose conditions they meet, and joins each
   of those unless another of theirs excludes it. Two audiences that could share a visitor are always
   reported as overlapping. That the others aren't is only tested.
+- **Counting.** A visit adds one visitor under each variant that it saves, if that plan has goals, and
+  changes no other count. A report adds one conversion under the visitor's variant, in just those
+  experiments that list its goal, that their edition has and where they haven't yet converted for it.
+  Repeating it then counts nowhere, and one that counts nowhere changes nothing. A report changes no
+  page, experiment or visitor's variant, so **it changes no edition.** That a later repeat doesn't
+  count rests on the conversion being remembered, which is checked on every write.
+- **Rates and verdicts.** From a variant's counts and the baseline's, the rate and the lift are right
+  to four places, and are left out exactly where they would divide by zero. The verdict follows the
+  formula above with its fractions multiplied out, and equal rates never get `better` or `worse`. That
+  it was multiplied out correctly is only tested, and so is putting the right counts in the results.
 
 The proofs are about calls that return, so they don't rule out a panic, and they take the store's
 library at its word.
@@ -179,17 +223,22 @@ library at its word.
 An approval is a client's own and is of that plan, a launched plan never changes, an ending is
 final, an exclusion lasts until one of its experiments ends, and an ending starts a sweep of the
 site's visitors. A barred experiment is never running, so no edition has it, and its bar lasts
-unless it's a draft that's revised. The rules above about launching, visitors and roles are checked
-on every write too.
+unless it's a draft that's revised. A conversion is remembered until its experiment ends. A count
+never falls, and rises by no more than the visitors who join or convert in that write. A deleted
+experiment leaves no results. The rules above about launching, visitors, roles and an ended
+experiment's counts are checked on every write too.
 
 ### Only tested
 - Clashes, contradictions, routes and whether edits fit, against plain versions on random sites.
   Those make their edits with the real code, which is tested by examples.
 - That variants which don't clash all apply together and leave the offers sound.
 - The whole server against a plain version, through random drafts, approvals, launches, records,
-  winners, power cuts and full disks.
-- That sites can't see each other, and that a key fetches only editions and learns nothing of drafts.
-- That a sweep forgets every visitor whose experiments have ended.
+  winners, conversions, results, power cuts and full disks.
+- That sites can't see each other, and that a key only fetches editions and reports conversions, and
+  learns nothing of drafts.
+- That a sweep forgets every visitor whose experiments have ended, and which goals they reached.
+- That a visit or a report that changes nothing writes nothing to the disk.
+- That a plan without goals has the fingerprint that it had before there were goals.
 - That a visitor who can't be saved gets the edition that they already have. Only the part at the
   site's limit, that they aren't refused, is proved.
 - That pausing, ending and the sweep work on a full disk, and while memory is short.
