@@ -1,9 +1,12 @@
 # Notes
 
 ## Open questions
-- **Is a report of a goal that no plan could list, such as `Sign Up`, refused?** Here it's an unknown
-  goal like any other, and gets 204. A 400 would help a site find its typo, and tell it nothing of
-  experiments. A visitor's id that `/editions` would refuse does get 400.
+- **What should a visitor get if `previous` is in an experiment that excludes one of their own?** The
+  ticket carries every variant over, but rule 1 doesn't let them go from one to the other, so here
+  they keep their own. If the old id's experiment is the one that gives way, its variant is carried
+  over, and withheld until their own ends. Otherwise it's left behind, and doesn't keep the new id from
+  its other rivals. A call with `previous` takes it over once their own has ended, and one without
+  may join it as a second visitor.
 
 ## What must always hold
 1. No visitor is shown two variants that were recorded or detected as incompatible, while both
@@ -21,9 +24,12 @@
 8. A visitor is never refused pages for want of room, and is never shown a variant that wasn't saved
    for them.
 9. Results count each visitor once, under the variant that they were shown, and as converted at most
-   once for each goal, through any repeats, simultaneous calls and restarts.
+   once for each goal, through any repeats, simultaneous calls and restarts. Ids that share a variant
+   because it was carried over are one visitor in that experiment.
 10. An ended experiment's results never change.
 11. Reporting a conversion never changes any visitor's edition.
+12. Carrying variants over never changes the old id's edition.
+13. A site may send `previous` on every call: one that has nothing to carry over or join saves nothing.
 
 ## Other rules
 - Two pages share a route if they're the same page, or if links lead from one to the other. Pages that
@@ -46,8 +52,8 @@
 - A visitor keeps a variant even if they stop matching its audience. A new visitor who matches
   experiments that exclude each other is as likely to be offered any of them first.
 - A visitor who can't be saved, at the site's limit or while the store has no room, gets the edition
-  of the variants already saved for them, or else the permanent pages. They join nothing on that
-  visit, and may join on a later one. A disk that fails in another way is still an error.
+  of the variants already saved for them, or else the permanent pages. They join and take over nothing
+  on that visit, and may on a later one. A disk that fails in another way is still an error.
 - While the disk is full or memory is short, a marketer can still pause or end an experiment, and its
   visitors are still forgotten, for as long as the store's small reserve lasts.
 - If two experiments come to exclude each other after a visitor has joined both, the visitor keeps the
@@ -82,7 +88,8 @@
   There are no quotas beyond README.md's limits.
 - An owner adds people by name, without an invitation. Accounts and sites can't be deleted.
 - A visitor is forgotten within minutes once all of their experiments have ended, along with which
-  goals they reached, and counts toward the site's limit until then.
+  goals they reached, and counts toward the site's limit until then. An old id and a new one are each
+  counted and forgotten by themselves.
 - A plan whose `goals` is empty has no goals, and null gets 400. Goals are approved with the preview,
   and an approval from before there were goals still stands.
 - A visitor is counted when their joining is saved, and stays counted if the experiment is then paused
@@ -90,6 +97,13 @@
 - A report counts in each experiment that lists its goal and that the visitor's saved variants would
   show them at that moment. One that didn't count isn't remembered, and none joins a visitor to
   anything. With no room to save it, one that would count gets 507 and counts nowhere.
+- A report of a goal that no plan could list, such as `Sign Up`, gets 204 like any unknown goal. A
+  visitor's id that `/editions` would refuse gets 400.
+- `previous` carries over what the old id has at that moment, even a variant that's withheld from it
+  or that it took over itself. Any number of ids can take over from one. What either joins afterward
+  is its own, until a call names it as `previous`.
+- A goal that was reached under one of the ids that share a variant doesn't count again under another,
+  whether it was reached before the variant was carried over or after.
 - A visit or a report that changes nothing saves nothing. Both ignore an idempotency key.
 - Results outlast their forgotten visitors, and go when the experiment is deleted. Reading them takes
   no longer as visitors grow.
