@@ -1,4 +1,4 @@
-// Decides which experiments a visitor joins.
+// Decides which experiments a visitor joins, and which they bring from an earlier id.
 import sha256
 import ./audience { Attributes, Audience }
 import ./experiment { Weight }
@@ -18,6 +18,19 @@ fn Lineup.lists(self, id: Str, other: Str) -> Bool {
 }
 
 pub fn Lineup.keeps_apart(self, a: Str, b: Str) -> Bool { @lists(a, b) or @lists(b, a) }
+
+// The visitor's assignments, once they've taken over those of an id that they had before. One that
+// an experiment of their own gives way to is left behind, since it would take that one's place.
+pub fn Lineup.carry_over(self, held: Assignments, previous: Assignments) -> Assignments {
+  var brought = copy held
+  for id, variant in previous {
+    if @live.has(id) and not held.has(id) and held.all((own, _) => not @lists(own, id)) {
+      brought[id] = variant
+    }
+  }
+
+  brought
+}
 
 // The visitor's assignments, once they've joined what they can and left what has ended.
 pub fn Lineup.enroll(self, visitor: Str, attributes: Attributes, held: Assignments) -> Assignments {

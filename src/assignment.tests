@@ -56,3 +56,32 @@ test "a paused experiment keeps its visitors, and one that has ended lets them g
   _ = lineup.live.swap_remove("x")
   expect lineup.enroll("v", Map(), held).keys() == ["y"]
 }
+
+fn Lineup.expect_carried(self, held: Str, previous: Str, brought: Str) {
+  expect @carry_over(parse(held), parse(previous)) == parse<Assignments>(brought)
+}
+
+test "a visitor takes over what's running or paused, and keeps what they have" {
+  var lineup = Lineup {}
+  for id in ["x", "y", "paused"] { lineup.launch(id) }
+  lineup.pause("paused")
+  lineup.expect_carried(
+    held: `{"x":"a"}`,
+    previous: `{"x":"b","y":"b","paused":"a","ended":"a"}`,
+    brought: `{"x":"a","y":"b","paused":"a"}`,
+  )
+}
+
+test "a variant is left behind only if it would take the place of one of the visitor's own" {
+  var lineup = Lineup {}
+  lineup.launch("senior")
+  lineup.launch("junior", ["senior"])
+  if each(true, false) { lineup.pause(each("senior", "junior")) }
+  (senior, junior, both) = (`{"senior":"a"}`, `{"junior":"b"}`, `{"senior":"a","junior":"b"}`)
+  lineup.expect_carried(held: junior, previous: senior, brought: junior)
+  lineup.expect_carried(held: senior, previous: junior, brought: both)
+  lineup.expect_carried(held: `{}`, previous: both, brought: both)
+
+  _ = lineup.live.swap_remove("junior")
+  lineup.expect_carried(held: junior, previous: senior, brought: both)
+}
