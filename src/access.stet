@@ -385,38 +385,48 @@ fn State.assignments(self, server: SiteServer, visitor: Str) -> Assignments {
   @visitors.get((server.site, visitor)) else Map()
 }
 
-// Returns none if there's nothing new for the visitor to join.
+// A visitor's assignments once they've taken over those of their previous id, and then once they've
+// joined what they can.
+pub data Enrollment { brought: Assignments, joined: Assignments }
+
+// Returns none if there's nothing new for the visitor to take over or join.
 pub fn State.new_assignments(
   self,
   server: SiteServer,
   visitor: Str,
   attributes: Attributes,
-) -> Assignments? {
-  // A visit only depends on a write if the visitor joins something.
-  claim if result is some(joined) {
-    any id, _ in joined { @visitors.row((server.site, visitor))?.get(id) is none }
+  previous: Text? = none,
+) -> Enrollment? {
+  // A visit only depends on a write if the visitor gains a variant.
+  claim if result is some(found) {
+    any id, _ in found.joined { @visitors.row((server.site, visitor))?.get(id) is none }
   }
 
   held = @assignments(server, visitor)
-  joined = edition.lineup_of(@open_experiments(server.site)).enroll(visitor, attributes, held)
-  if joined.all((id, _) => held.has(id)) { none } else { joined }
+  lineup = edition.lineup_of(@open_experiments(server.site))
+  brought = lineup.carry_over(held, previous.map(it => @assignments(server, it)) else Map())
+  joined = lineup.enroll(visitor, attributes, brought)
+  if joined.all((id, _) => held.has(id)) { none } else { Enrollment { brought, joined } }
 }
 
-// At the site's limit, a new visitor joins nothing. Only a test passes `max_visitors`.
+// At the site's limit, a new visitor gains nothing. Only a test passes `max_visitors`.
 pub fn State.enroll(
   edit self,
   server: SiteServer,
   visitor: Str,
   attributes: Attributes,
+  previous: Text? = none,
   max_visitors: Int = max_visitors_per_site,
 ) {
   // Nobody is refused, however many visitors the site has.
   claim succeeds
 
-  // The visitor is counted once under each variant that this saves for them, if its plan has goals.
+  // The visitor is counted once under each variant that this saves for them, if its plan has goals
+  // and their previous id didn't have it.
   claim every key: TallyKey {
     if key.0 == server.site
         and (old self).variant_of(key.0, visitor, key.1) is none
+        and not (previous is some(it) and (old self).variant_of(key.0, it, key.1) is not none)
         and @variant_of(key.0, visitor, key.1) == key.2
         and @is_measured(key.0, key.1) {
       @has_one_more_visitor(old self, key)
@@ -425,11 +435,11 @@ pub fn State.enroll(
     }
   }
 
-  joined = @new_assignments(server, visitor, attributes) else return
-  held = @visitors.get((server.site, visitor))
-  if held is not none or @visitors.count_under(server.site) < max_visitors {
+  Enrollment { brought, joined } =
+    @new_assignments(server, visitor, attributes, previous) else return
+  if @visitors.has((server.site, visitor)) or @visitors.count_under(server.site) < max_visitors {
     @visitors.put((server.site, visitor), joined)
-    @count_joins(server.site, held else Map(), joined)
+    @count_joins(server.site, brought, joined)
   }
 }
 

@@ -11,7 +11,8 @@ fn State.tally(self, site: Str, id: Str, variant: Str) -> Tally {
 
 // ## Visitors
 
-// For the change that saves `joined` in place of `held`.
+// For the change that saves `joined`. The visitor has already been counted for what's in `held`,
+// under this id or an earlier one.
 fn State.count_joins(edit self, site: Str, held: Assignments, joined: Assignments) {
   claim identical(self, State { ..old self, tallies: @tallies })
   claim every key: TallyKey {

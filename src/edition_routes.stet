@@ -44,23 +44,25 @@ fn revoke_key(caller: SignedIn<Text>, request: Request, site: Str, id: Str) -> R
   })
 }
 
-data Visit is Json { visitor: VisitorId, attributes: Attributes = Map() }
+// `previous` is the id that the visitor had before, as when they've just signed in.
+data Visit is Json { visitor: VisitorId, previous: VisitorId?, attributes: Attributes = Map() }
 
 // Most visits change nothing, and are answered without a write. This ignores idempotency keys: a
 // repeat is harmless, and a stored reply could show an experiment that has since been paused.
 fn fetch(caller: SignedIn<Text>, request: Request, visit: Visit) -> Edition {
   server = stored.server_for(caller)
+  Visit { visitor, previous, attributes } = visit
   ready = database.read(request, state => {
-    if state.new_assignments(server, visit.visitor, visit.attributes) is not none { return none }
-    some(state.edition(server, visit.visitor))
+    if state.new_assignments(server, visitor, attributes, previous) is not none { return none }
+    some(state.edition(server, visitor))
   })
 
   if ready is some(found) { return found }
 
   // If the store has no room, they get the edition of what's already saved for them.
   database.change(caller, (state, _) => {
-    state.enroll(server, visit.visitor, visit.attributes)
+    state.enroll(server, visitor, attributes, previous)
   }) catch error.Error { status: 507, .. } {}
 
-  database.read(request, state => state.edition(server, visit.visitor))
+  database.read(request, state => state.edition(server, visitor))
 }

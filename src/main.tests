@@ -1404,6 +1404,202 @@ test "only a site's own key reports its conversions" with scenarios {
   })
 }
 
+// ## Signing in
+// Ids from 1 are those of cookies, and ids from 101 are those of accounts.
+
+fn visit_after(server: TestClient, visitor: Int, previous: Int, country: Str = "US") -> Reply {
+  body = json.object()
+    .put("visitor", "v{visitor}")
+    .put("previous", "v{previous}")
+    .object("attributes", json.object().put("country", country))
+  server.post("/editions", body.finish())
+}
+
+// The first id from `first` on whose edition passes the test. Each one up to it fetches an edition.
+fn first_visitor(server: TestClient, first: Int, passes: fn(Map<Text, Text>) -> Bool) -> Int {
+  for visitor in first..first + 50 {
+    if passes(variants_in(visit(server, visitor))) { return visitor }
+  }
+
+  panic("one of fifty visitors gets each variant")
+}
+
+test "visitors who sign in keep their editions and aren't counted again, also after a restart"
+    with scenarios {
+  with_server(() => {
+    shop = open_shop()
+    (server, id) = (shop.server(), shop.run(headline_with_goals()))
+    editions = List.filled_by(50, at => visit(server, at + 1))
+    for at, edition in editions {
+      expect visit_after(server, at + 101, previous: at + 1).body == edition.body
+    }
+
+    expect shop.visitors(id) == 50
+
+    power_loss()
+    start([])
+    for at, edition in editions {
+      for visitor in [at + 1, at + 101] { expect visit(server, visitor).body == edition.body }
+    }
+
+    expect shop.visitors(id) == 50 and shop.counts(id, "visitors") == shares(editions, id)
+  })
+}
+
+test "a variant is carried over whatever the attributes are now, and the new id then joins the rest"
+    with scenarios {
+  with_server(() => {
+    shop = open_shop()
+    (server, headline) = (shop.server(), shop.run(for_country(headline_with_goals(), "US")))
+    first = variants_in(visit(server, 1, "US"))
+    photo = shop.run(photo_with_goal())
+    second = variants_in(visit_after(server, 101, previous: 1, country: "DE"))
+    expect second.keys() == [headline, photo] and second.get(headline) == first.get(headline)
+    expect shop.visitors(headline) == 1 and shop.visitors(photo) == 1
+  })
+}
+
+test "two ids that each joined by themselves keep their own variants, and stay two visitors"
+    with scenarios {
+  with_server(() => {
+    shop = open_shop()
+    (server, id) = (shop.server(), shop.run(headline_with_goals()))
+    first = visit(server, 1)
+    other = first_visitor(server, 101, it => it != variants_in(first))
+    (second, shown) = (visit(server, other), shop.results(id).body)
+
+    expect visit_after(server, other, previous: 1).body == second.body
+    expect visit(server, 1).body == first.body and visit(server, other).body == second.body
+    expect shop.results(id).body == shown
+
+    for visitor in [1, other] { report(server, visitor, "signup") }
+    expect shop.counts(id, "goals.signup.converted") == [1, 1]
+  })
+}
+
+test "a paused experiment's variant is carried over, and is shown once it resumes" with scenarios {
+  with_server(() => {
+    shop = open_shop()
+    (server, id) = (shop.server(), shop.run(headline_with_goals()))
+    first = visit(server, 1)
+    expect shop.act(id, "pause").status() == 204
+    paused = visit_after(server, 101, previous: 1)
+    expect variants_in(paused).is_empty()
+    expect paused.json_at("pages") == shop.pages().json_at("pages")
+
+    expect shop.launch(id).status() == 204
+    expect visit(server, 101).body == first.body and shop.visitors(id) == 1
+  })
+}
+
+test "a previous id that's unknown, null or the visitor's own is ignored, and a bad one is refused"
+    with scenarios {
+  with_server(() => {
+    (shop, other) = (open_shop(), open_shop("bo"))
+    (server, id) = (shop.server(), shop.run(headline_with_goals()))
+    _ = other.run(headline_with_goals())
+    expect variants_in(visit(other.server(), 9)).size == 1
+
+    for reply in [
+      visit_after(server, 1, previous: 8),
+      server.post("/editions", `{"visitor":"v2","previous":null}`),
+      visit_after(server, 3, previous: 3),
+      visit_after(server, 4, previous: 9),
+    ] {
+      expect variants_in(reply).keys() == [id]
+    }
+
+    expect shop.visitors(id) == 4
+    for previous in [`""`, json.quote("a".repeat(201)), `7`] {
+      expect server.post("/editions", `{"visitor":"v5","previous":` + previous + "}").status()
+        == 400
+    }
+
+    expect shop.visitors(id) == 4
+  })
+}
+
+test "on a full disk nothing is carried over, until the same call is made with room"
+    with scenarios {
+  with_server(() => {
+    shop = open_shop()
+    (server, id) = (shop.server(), shop.run(headline_with_goals()))
+    first = visit(server, 1)
+    set_disk_fault(:full)
+    unsaved = visit_after(server, 101, previous: 1)
+    expect unsaved.status() == 200 and variants_in(unsaved).is_empty()
+
+    free_the_disk()
+    expect visit_after(server, 101, previous: 1).body == first.body and shop.visitors(id) == 1
+  })
+}
+
+test "a variant that's carried over keeps the new id out of its rival" with scenarios {
+  with_server(() => {
+    shop = open_shop()
+    (server, headline) = (shop.server(), shop.run(trial_headline()))
+    _ = shop.run(no_trial_button(), [headline])
+    for visitor in 1..=20 {
+      first = visit(server, visitor)
+      expect visit_after(server, visitor + 100, previous: visitor).body == first.body
+    }
+  })
+}
+
+test "an id keeps its own experiment if the previous one is in a rival, until its own has ended"
+    with scenarios {
+  with_server(() => {
+    shop = open_shop()
+    (server, senior) = (shop.server(), shop.run(headline_with_goals()))
+    junior = shop.run(with_goals(no_trial_button(), `["signup"]`), [senior])
+    (own, rival) = each((senior, junior), (junior, senior))
+    cookie = first_visitor(server, 1, it => it.has(rival))
+    account = first_visitor(server, 101, it => it.has(own))
+    (theirs, mine, shown) = (visit(server, cookie), visit(server, account), shop.results(rival))
+
+    expect shop.act(own, "pause").status() == 204
+    expect variants_in(visit_after(server, account, previous: cookie)).is_empty()
+    expect shop.launch(own).status() == 204
+    expect visit_after(server, account, previous: cookie).body == mine.body
+    expect visit(server, cookie).body == theirs.body
+
+    // The junior was carried over and withheld, but the senior had to be left behind.
+    expect shop.act(own, "end").status() == 204
+    later = if rival == junior {
+      visit(server, account)
+    } else {
+      visit_after(server, account, cookie)
+    }
+
+    expect later.body == theirs.body and shop.results(rival).body == shown.body
+  })
+}
+
+test "sending a previous id saves nothing unless there's something to carry over or join"
+    with scenarios {
+  with_server(() => {
+    shop = open_shop()
+    (server, senior) = (shop.server(), shop.run(for_country(trial_headline(), "US")))
+    _ = shop.run(for_country(no_trial_button(), "DE"), [senior])
+    ended = shop.run(for_country(new_photo(), "FR"))
+    for (visitor, country) in [(1, "US"), (2, "FR"), (2, "US"), (102, "DE")] {
+      _ = visit(server, visitor, country)
+    }
+
+    _ = visit_after(server, 101, previous: 1)
+    expect shop.act(ended, "end").status() == 204
+    wait(48h)
+
+    // What each previous id has is already carried over, has ended, or has to be left behind.
+    settled = count_writes_containing("")
+    for (visitor, previous) in [(101, 1), (1, 101), (101, 2), (102, 1), (101, 101), (103, 9)] {
+      expect visit_after(server, visitor, previous, "ES").status() == 200
+    }
+
+    expect count_writes_containing("") == settled
+  })
+}
+
 // ## Against a plain version
 // A site's people take random steps, and its visitors come back after each one, and may convert.
 

@@ -310,6 +310,19 @@ test "a visitor who is kept out of a full site isn't counted, and a plan without
   expect state.tallies.count_under(("shop", "plain")) == 0
 }
 
+test "a new id takes a place at the site, and at a full one nothing is carried over" {
+  var state = State {}
+  server = SiteServer { site: "shop" }
+  state.experiments.put(("shop", "red"), approved().with_status(:running))
+  expect state.has_room_for("shop", "a")
+  state.enroll(server, "u", Map(), previous: "a", max_visitors: 2)
+  expect state.visitors.get(("shop", "u")) == state.visitors.get(("shop", "a"))
+  expect not state.has_room_for("shop", "b")
+
+  state.enroll(server, "w", Map(), previous: "a", max_visitors: 2)
+  expect not state.visitors.has(("shop", "w"))
+}
+
 test "a variant's score can be worked out with as many visitors as a site can have" {
   most = max_visitors_per_site
   (all, nobody) =
