@@ -437,9 +437,13 @@ pub fn State.enroll(
 
   Enrollment { brought, joined } =
     @new_assignments(server, visitor, attributes, previous) else return
-  if @visitors.has((server.site, visitor)) or @visitors.count_under(server.site) < max_visitors {
+  held = @visitors.get((server.site, visitor))
+  if held is not none or @visitors.count_under(server.site) < max_visitors {
     @visitors.put((server.site, visitor), joined)
     @count_joins(server.site, brought, joined)
+    if previous is some(earlier) {
+      @remember_origins(server.site, visitor, earlier, held else Map(), brought)
+    }
   }
 }
 

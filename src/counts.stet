@@ -5,6 +5,10 @@ part of state
 // Each experiment and goal that one visitor has been counted as converted for.
 type Conversions = Set<(Text, Name)>
 
+// For each experiment whose variant was carried over to one visitor, the id that first joined it.
+// That id was counted for them, and remembers the conversions of all who share its variant.
+type Origins = Map<Text, Text>
+
 fn State.tally(self, site: Str, id: Str, variant: Str) -> Tally {
   @tallies.get((site, id, variant)) else Tally {}
 }
@@ -47,6 +51,31 @@ fn State.count_joins(edit self, site: Str, held: Assignments, joined: Assignment
   }
 }
 
+fn State.origins_of(self, site: Str, visitor: Str) -> Origins {
+  @origins.get((site, visitor)) else Map()
+}
+
+// For the change that saves `brought` in place of `held`, by carrying variants over from
+// `previous`.
+fn State.remember_origins(
+  edit self,
+  site: Str,
+  visitor: Str,
+  previous: Str,
+  held: Assignments,
+  brought: Assignments,
+) {
+  if brought.all((id, _) => held.has(id)) { return }
+
+  earlier = @origins_of(site, previous)
+  var origins = @origins_of(site, visitor)
+  for id, _ in brought {
+    if not held.has(id) { origins[id] = earlier.get(id) else previous }
+  }
+
+  @origins.put((site, visitor), origins)
+}
+
 // ## Conversions
 
 fn State.conversions_of(self, server: SiteServer, visitor: Str) -> Conversions {
@@ -60,7 +89,7 @@ pub fn State.new_conversions(self, server: SiteServer, visitor: Str, goal: Name)
   }
 
   (held, reached) = (@assignments(server, visitor), @conversions_of(server, visitor))
-  open = @open_experiments(server.site)
+  (open, origins) = (@open_experiments(server.site), @origins_of(server.site, visitor))
   var counted = Assignments()
   for id, Experiment { plan, .. } in open {
     invariant every done: Id {
@@ -68,7 +97,14 @@ pub fn State.new_conversions(self, server: SiteServer, visitor: Str, goal: Name)
         == if _rest.has(done) { none } else { @would_count(server.site, visitor, done, goal) }
     }
 
-    if plan.goal_list().has(goal) and not reached.has((id, goal)) {
+    if not plan.goal_list().has(goal) { continue }
+
+    is_repeat = match origins.get(id) {
+      some(origin) => @conversions_of(server, origin).has((id, goal))
+      none => reached.has((id, goal))
+    }
+
+    if not is_repeat {
       counted[id] = edition.variant_shown(open, held, id) else continue
     }
   }
@@ -104,8 +140,25 @@ pub fn State.convert(edit self, server: SiteServer, visitor: Str, goal: Name) {
   @count_conversions(server.site, counted, goal)
 }
 
-// As with a visitor's variants, whatever has ended is dropped when their row is next saved.
+// Saves each under the id that was counted in its experiment.
 fn State.remember_conversions(
+  edit self,
+  server: SiteServer,
+  visitor: Str,
+  counted: Assignments,
+  goal: Name,
+) {
+  origins = @origins_of(server.site, visitor)
+  var by_origin = Map<Text, Assignments>()
+  for id, variant in counted {
+    by_origin.get_or_insert(origins.get(id) else visitor, Map())[id] = variant
+  }
+
+  for origin, theirs in by_origin { @add_conversions(server, origin, theirs, goal) }
+}
+
+// As with a visitor's variants, whatever has ended is dropped when their row is next saved.
+fn State.add_conversions(
   edit self,
   server: SiteServer,
   visitor: Str,
@@ -198,6 +251,11 @@ spec fn State.variant_of(self, site: Id, visitor: Id, id: Id) -> Name? {
   @visitors.row((site, visitor))?.get(id)
 }
 
+// The id that stands for this visitor in one experiment's results.
+spec fn State.counted_as(self, site: Id, visitor: Id, id: Id) -> Id {
+  @origins.row((site, visitor))?.get(id) else visitor
+}
+
 spec fn State.has_converted(self, site: Id, visitor: Id, id: Id, goal: Name) -> Bool {
   @conversions.row((site, visitor)) is some(reached) and reached.has((id, goal))
 }
@@ -222,7 +280,7 @@ spec fn State.would_count(self, site: Id, visitor: Id, id: Id, goal: Name) -> Na
       and it.plan.goals is some(goals)
       and goals.has(goal)
       and @would_show(site, visitor, id)
-      and not @has_converted(site, visitor, id, goal) {
+      and not @has_converted(site, @counted_as(site, visitor, id), id, goal) {
     @variant_of(site, visitor, id)
   } else {
     none

@@ -1600,6 +1600,93 @@ test "sending a previous id saves nothing unless there's something to carry over
   })
 }
 
+test "twenty sign-ins at once add no visitor, and the new id converts under the old one's variant"
+    with scenarios {
+  with_server(() => {
+    shop = open_shop()
+    (server, id) = (shop.server(), shop.run(headline_with_goals()))
+    first = visit(server, 1)
+    replies = simulate(only: [], () => tasks.map_index(20, _ => visit_after(server, 101, 1)))
+    expect replies.all(it => it.body == first.body)
+
+    report(server, 101, "signup")
+    expect shop.totals(id) == (1, 1)
+    expect shop.counts(id, "goals.signup.converted") == shares([first], id)
+  })
+}
+
+test "a person converts once, whichever of their ids reports first" with scenarios {
+  with_server(() => {
+    shop = open_shop()
+    (server, id) = (shop.server(), shop.run(headline_with_goals()))
+    first = each(1, 101, 102, 103)
+    _ = visit(server, 1)
+    if first == 1 { report(server, 1, "signup") }
+
+    // Two ids take over from the cookie, a third from one of those, and the cookie from the third.
+    for (visitor, previous) in [(101, 1), (102, 1), (103, 101), (1, 103)] {
+      _ = visit_after(server, visitor, previous)
+    }
+
+    report(server, first, "signup")
+    expect shop.totals(id) == (1, 1)
+    power_loss()
+    start([])
+    for visitor in [1, 101, 102, 103] {
+      for goal in ["signup", "purchase"] { report(server, visitor, goal) }
+    }
+
+    expect shop.totals(id) == (1, 1) and shop.counts(id, "goals.purchase.converted").sum() == 1
+  })
+}
+
+test "ids share their conversions only in the experiments that were carried over" with scenarios {
+  with_server(() => {
+    shop = open_shop()
+    server = shop.server()
+    headline = shop.run(for_country(headline_with_goals(), "US"))
+    button =
+      shop.run(for_country(with_goals(plan_of([remove("checkout/pay")]), `["signup"]`), "DE"))
+    photo = shop.run(photo_with_goal())
+    for (visitor, country) in [(1, "US"), (2, "DE"), (101, "FR")] {
+      _ = visit(server, visitor, country)
+    }
+
+    for previous in [1, 2] { _ = visit_after(server, 101, previous, "FR") }
+
+    for at, visitor in each([101, 1, 2], [1, 2, 101]) {
+      report(server, visitor, "signup")
+      expect shop.totals(photo) == (3, at + 1)
+    }
+
+    expect shop.totals(headline) == (1, 1) and shop.totals(button) == (1, 1)
+  })
+}
+
+test "whatever fails, a person who signs in and reports under both ids at once converts once"
+    with scenarios {
+  with_server(() => {
+    shop = open_shop()
+    (server, id) = (shop.server(), shop.run(headline_with_goals()))
+    first = visit(server, 1)
+    replies = simulate(() => tasks.map_index(2, i => {
+      if i == 0 { return try_report(server, 1, "signup") }
+      signed_in = visit_after(server, 101, previous: 1)
+      _ = try_report(server, 101, "signup")
+      signed_in
+    }))
+
+    // The experiment is for everyone, so an id that had lost its variant would now be counted.
+    if replies[1].end is :status(200) and not variants_in(replies[1]).is_empty() {
+      expect replies[1].body == first.body and visit(server, 101).body == first.body
+    }
+
+    expect visit_after(server, 101, previous: 1).body == first.body
+    for visitor in [1, 101] { report(server, visitor, "signup") }
+    expect shop.totals(id) == (1, 1)
+  })
+}
+
 // ## Against a plain version
 // A site's people take random steps, and its visitors come back after each one, and may convert.
 

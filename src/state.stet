@@ -61,6 +61,7 @@ pub type State {
   recorded: store.Table<(Text, Text), Incompatibility> = store.Table(),
   visitors: store.Table<(Text, Text), Assignments, store.OnDisk> = store.Table(),
   conversions: store.Table<(Text, Text), Conversions, store.OnDisk> = store.Table(),  // by visitor
+  origins: store.Table<(Text, Text), Origins, store.OnDisk> = store.Table(),          // by visitor
   sweeps: store.Table<Text, Sweep, store.InMemory, SweepIndexes> = store.Table(),
   tallies: store.Table<(Text, Text, Text), Tally> = store.Table(),  // by experiment and variant
 }
@@ -85,6 +86,7 @@ pub State is saved_state.Stored {
       recorded,
       visitors,
       conversions,
+      origins: _,
       sweeps,
       tallies,
     } = after
