@@ -1687,6 +1687,39 @@ test "whatever fails, a person who signs in and reports under both ids at once c
   })
 }
 
+test "an old id is forgotten with its experiments, even on a full disk, though the new one is kept"
+    with scenarios {
+  with_server(() => {
+    shop = open_shop()
+    server = shop.server()
+    headline = shop.run(for_country(headline_with_goals(), "US"))
+    photo = shop.run(for_country(photo_with_goal(), "DE"))
+
+    // No other text on the disk looks like these.
+    (phone, laptop, account) = (1_000_001, 1_000_002, 1_000_003)
+    for (cookie, country) in [(phone, "US"), (laptop, "DE")] {
+      _ = visit(server, cookie, country)
+      _ = visit_after(server, account, cookie, "FR")
+    }
+
+    report(server, account, "signup")
+    wait(48h)
+    if each(true, false) { main_host().edit_disk(disk => disk.free_bytes = 0) }
+    expect shop.act(headline, "end").status() == 204
+    wait(48h)
+    expect count_files_containing("v{phone}") == 0 and count_files_containing("v{laptop}") > 0
+
+    main_host().edit_disk(disk => disk.free_bytes = 1_000_000_000)
+    wait(10m)
+    for visitor in [account, laptop] { report(server, visitor, "signup") }
+    expect shop.totals(photo) == (1, 1)
+
+    expect shop.act(photo, "end").status() == 204
+    wait(48h)
+    expect [laptop, account].all(visitor => count_files_containing("v{visitor}") == 0)
+  })
+}
+
 // ## Against a plain version
 // A site's people take random steps, and its visitors come back after each one, and may convert.
 

@@ -34,9 +34,23 @@ fn sweep_on(edit state: State, edit tx: Tx, site: Str) {
       state.visitors.remove(key)
       state.conversions.remove(key)
     }
+
+    state.forget_ended_origins(key)
   }
 
   tx.allow_when_full()
   (_, last) = visitors.last() else return state.sweeps.remove(site)
   state.sweeps.put(site, Sweep { due: tx.now + time_between_steps, last })
+}
+
+// A visitor who is kept would otherwise go on naming an earlier id that has been forgotten.
+fn State.forget_ended_origins(edit self, key: (Text, Text)) {
+  var origins = @origins.get(key) else return
+  count = origins.size
+  origins.retain((id, _) => @experiments.read((key.0, id), it => it.status.is_live()) == true)
+  if origins.is_empty() {
+    @origins.remove(key)
+  } else if origins.size < count {
+    @origins.put(key, origins)
+  }
 }
