@@ -86,7 +86,7 @@ pub State is saved_state.Stored {
       recorded,
       visitors,
       conversions,
-      origins: _,
+      origins,
       sweeps,
       tallies,
     } = after
@@ -208,9 +208,33 @@ pub State is saved_state.Stored {
 
     tx.guard_rule("a conversion is remembered until its experiment ends", conversions_last)
 
+    origins_last = origins.all_changes(before.origins, ((site, _), was, now) => {
+      named = was else return true
+      named.all((id, origin) => {
+        now?.get(id) == origin or experiments.read((site, id), it => it.status.is_live()) != true
+      })
+    })
+
+    tx.guard_rule("a carried variant keeps its origin until its experiment ends", origins_last)
+
+    origins_are_first = origins.all_changes(before.origins, ((site, visitor), was, now) => {
+      named = now else return true
+      named.all((id, origin) => {
+        if was?.get(id) == origin { return true }
+
+        variant = before.visitors.get((site, origin))?.get(id) else return false
+        not before.origins_of(site, origin).has(id)
+          and before.visitors.get((site, visitor))?.get(id) is none
+          and visitors.get((site, visitor))?.get(id) == variant
+      })
+    })
+
+    tx.guard_rule("a variant is carried over from the id that first joined it", origins_are_first)
+
     counts_are_earned = tallies.all_changes(before.tallies, ((_, id, variant), was, now) => {
       (earlier, later) = (was else Tally {}, now else return true)
       joined = visitors.total_change(before.visitors, held => Int(held.get(id) == variant))
+        - origins.total_change(before.origins, named => Int(named.has(id)))
       0 <= later.visitors - earlier.visitors <= joined
         and earlier.converted.all((goal, count) => later.converted_for(goal) >= count)
         and later.converted.all((goal, count) => {

@@ -28,6 +28,7 @@ fn is_allowed(user_id: Str, red: Experiment = approved(), make_edit: fn(edit Sta
   before.contents.put("shop", Content { revision: 1, pages: shop_pages() })
   before.visitors.put(("shop", "v"), parse(`{"red":"test"}`))
   before.conversions.put(("shop", "v"), reached("signup"))
+  before.carry("u", "test", origin: "v")
   before.tallies.put(("shop", "red", "test"), tally(1, signups: 1))
   var after = copy before, tx = saved_state.fake_tx(user_id, Moment.epoch())
   make_edit(edit after)
@@ -181,6 +182,25 @@ test "a conversion is remembered until its experiment ends" {
   expect is_allowed("", live.with_status(:ended), state => state.conversions.remove(("shop", "v")))
 }
 
+fn State.carry(edit self, visitor: Str, variant: Name, origin: Text) {
+  @join(visitor, variant)
+  @origins.put(("shop", visitor), Map.of_pairs([("red", origin)]))
+}
+
+test "a carried variant keeps its origin until its experiment ends" {
+  status = each(Status.running, :paused(""), :ended)
+  expect (status is :ended)
+    == is_allowed("", approved().with_status(status), state => state.origins.remove(("shop", "u")))
+}
+
+test "a variant is carried over from the id that first joined it" {
+  running = approved().with_status(:running)
+  expect is_allowed("", running, state => state.carry("w", "test", origin: "v"))
+  expect not is_allowed("", running, state => state.carry("w", "control", origin: "v"))
+  expect not is_allowed("", running, state => state.carry("w", "test", each("u", "w", "nobody")))
+  expect not is_allowed("", running, state => state.carry("v", "test", origin: "v"))
+}
+
 // Whether the tally of the variant "test" may become `changed`, in the change that makes this edit.
 fn may_count(changed: Tally, make_edit: fn(edit State)) -> Bool {
   is_allowed("", approved().with_status(:running), state => {
@@ -198,6 +218,7 @@ test "a count only rises, and only for a visitor who joins or converts" {
   expect not may_count(tally(each(0, 3), signups: 1), state => state.join("w", "test"))
   expect not may_count(tally(2, signups: 1), state => state.join("w", "control"))
   expect not may_count(tally(2, signups: 1), state => state.join("v", "test"))
+  expect not may_count(tally(2, signups: 1), state => state.carry("w", "test", origin: "v"))
   expect not may_count(Tally { visitors: 2 }, state => state.join("w", "test"))
 
   for (signups, visitor, goals, is_right) in [
