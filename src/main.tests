@@ -1722,6 +1722,12 @@ test "an old id is forgotten with its experiments, even on a full disk, though t
 
 // ## Against a plain version
 // A site's people take random steps, and its visitors come back after each one, and may convert.
+// One id also fetches an edition with another as `previous`.
+
+// The first ids come back after every step. The others only come with a `previous`, so they have
+// more to take over.
+const regulars = 3
+const all_ids = 5
 
 // `held` has each visitor's variants, and `outcomes` has the ways that steps have ended. `choices`
 // has each visitor with an experiment that they were shown, and one that it excluded at the time.
@@ -1729,7 +1735,7 @@ data History {
   shop: Shop,
   server: TestClient,
   rng: random.Rng,
-  goal_rng: random.Rng,  // for goals and reports, so that they don't steer the steps
+  goal_rng: random.Rng,  // for goals, reports and sign-ins, so that they don't steer the steps
   site: PlainSite,
   held: List<Map<Text, Text>>,
   choices: Set<(Int, Text, Text)> = Set(),
@@ -1890,7 +1896,26 @@ fn History.check_experiments(edit self) {
 
 fn History.check_visit(edit self, visitor: Int, has_room: Bool) {
   country = pick(edit @rng, ["US", "DE"])
-  reply = visit(@server, visitor, country)
+  @check_edition(visit(@server, visitor, country), visitor, country, has_room)
+}
+
+// `previous` may be the visitor's own id, or one that has never been seen. Both then report a goal.
+fn History.check_sign_in(edit self, has_room: Bool) {
+  (visitor, previous) = (@goal_rng.below(all_ids), @goal_rng.below(all_ids + 1))
+  (country, goal) = (pick(edit @goal_rng, ["US", "DE"]), pick(edit @goal_rng, ["a", "b", "c"]))
+  if has_room {
+    for id in @site.trials.keys() {
+      @outcomes.add("carry {@site.judge_carrying(id, visitor, previous)}")
+    }
+
+    for id, name in @site.carry_over(visitor, previous) { @held[visitor][id] = name }
+  }
+
+  @check_edition(visit_after(@server, visitor, previous, country), visitor, country, has_room)
+  for either in [visitor, previous] { @send_report(either, goal, has_room) }
+}
+
+fn History.check_edition(edit self, reply: Reply, visitor: Int, country: Str, has_room: Bool) {
   expect reply.status() == 200
   (site, variants) = (@site, variants_in(reply))
   running = site.launched_and(:running)
@@ -1942,13 +1967,18 @@ fn History.check_visit(edit self, visitor: Int, has_room: Bool) {
 fn History.check_visits_on_a_full_disk(edit self) {
   set_disk_fault(:full, optional: true)
   @check_report(has_room: false)
-  for visitor in 0..@held.size { @check_visit(visitor, has_room: false) }
+  @check_sign_in(has_room: false)
+  for visitor in 0..regulars { @check_visit(visitor, has_room: false) }
   free_the_disk()
 }
 
 // The last visitor has never fetched an edition.
 fn History.check_report(edit self, has_room: Bool) {
-  (visitor, goal) = (@goal_rng.below(@held.size + 1), pick(edit @goal_rng, ["a", "b", "c"]))
+  (visitor, goal) = (@goal_rng.below(all_ids + 1), pick(edit @goal_rng, ["a", "b", "c"]))
+  @send_report(visitor, goal, has_room)
+}
+
+fn History.send_report(edit self, visitor: Int, goal: Text, has_room: Bool) {
   for id in @site.trials.keys() {
     @outcomes.add("report {@site.judge_report(id, visitor, goal)}")
   }
@@ -1967,12 +1997,12 @@ fn History.check_results(self, id: Text) {
 
   expect shown.json_at("final") == "{not trial.is_open()}"
   for at, Variant { name, .. } in trial.plan.variants {
-    visitors = trial.visitors_of(name)
+    visitors = trial.people.filter(person => person.variant == name)
     expect shown.text_at("variants.{at}.name") == name
     expect shown.int_at("variants.{at}.visitors") == visitors.size
     for goal in trial.goals() {
       expect shown.int_at("variants.{at}.goals.{goal}.converted")
-        == visitors.count(visitor => trial.converted.has((visitor, goal)))
+        == visitors.count(person => person.goals.has(goal))
     }
   }
 }
@@ -1998,7 +2028,7 @@ fn run_history(seed: u64) -> Set<Text> {
     rng,
     goal_rng: random.new(~seed),
     site: PlainSite { pages },
-    held: List.filled(3, Map()),
+    held: List.filled(all_ids, Map()),
   }
 
   for step in 0..60 {
@@ -2006,7 +2036,8 @@ fn run_history(seed: u64) -> Set<Text> {
     history.check_experiments()
     if step % 4 == 0 { history.check_visits_on_a_full_disk() }
     history.check_report(has_room: true)
-    for visitor in 0..history.held.size { history.check_visit(visitor, has_room: true) }
+    history.check_sign_in(has_room: true)
+    for visitor in 0..regulars { history.check_visit(visitor, has_room: true) }
     if step % 10 == 9 {
       for id in history.site.trials.keys() { history.check_results(id) }
     }
@@ -2061,6 +2092,10 @@ test "the random histories reach each kind of step and refusal" with scenarios {
       "report ended",
       "report promoted",
       "report 507",
+      "carry running",
+      "carry paused",
+      "carry already in",
+      "carry left behind",
     ]
       .filter(it => not outcomes.has(it))
       .is_empty()
@@ -2084,6 +2119,7 @@ test "another site's people and server can't tell what a site is running" with s
     // These name the other site's experiment and visitor from inside their own.
     expect other.record(theirs, red).status() == 404
     expect other.launch(other.approved_draft(red_headline()), [red]).status() == 400
+    expect visit_after(other_server, 1, previous: 0).status() == 200
     expect visit(other_server, 0).status() == 200
   })
 }
@@ -2129,7 +2165,7 @@ fn set_up_customer(name: Str) -> Customer {
       .status()
     == 200
   server = shop.server()
-  expect visit(server, 0).status() == 200
+  expect visit(server, 0).status() == 200 and visit_after(server, 1, previous: 0).status() == 200
   report(server, 0, "{name}-goal")
   Customer {
     people: [shop.owner, shop.marketer, shop.client, server],

@@ -14,9 +14,12 @@ pub data Trial {
   winner: Text = "",
   approved: Text? = none,                // the preview that the client saw
   contradicts: List<(Text, Text)> = [],  // each winner's experiment, with the offer
-  joined: Map<Int, Text> = Map(),        // every visitor who has ever joined, with their variant
-  converted: Set<(Int, Text)> = Set(),   // each visitor with a goal that counted
+  people: List<Person> = [],             // everyone who has ever joined
 }
+
+// `ids` has the one that joined and those that it was carried over to. `goals` has those that
+// counted.
+pub data Person { ids: List<Int>, variant: Text, goals: Set<Text> = Set() }
 
 pub fn Trial.is_live(self) -> Bool { @stage is :running | :paused }
 pub fn Trial.is_open(self) -> Bool { @stage is :draft or @is_live() }
@@ -245,24 +248,65 @@ pub fn PlainSite.record(edit self, key: Text, first: Named, second: Named) -> Te
 
 pub fn Trial.goals(self) -> List<Text> { (@plan.goals else []).map(goal => "{goal}") }
 
+pub fn Trial.person(self, visitor: Int) -> read Person? {
+  @people.first_where(it => it.ids.has(visitor))
+}
+
+fn PlainSite.change_person(edit self, id: Text, visitor: Int, make: fn(edit Person)) {
+  @change(id, trial => {
+    for edit person in trial.people {
+      if person.ids.has(visitor) { make(edit person) }
+    }
+  })
+}
+
 pub fn PlainSite.join(edit self, id: Text, visitor: Int, variant: Text) {
-  expect not @trial(id).joined.has(visitor)
-  @change(id, trial => trial.joined[visitor] = variant)
+  expect @trial(id).person(visitor) is none
+  @change(id, trial => trial.people.push(Person { ids: [visitor], variant }))
+}
+
+// Whether this experiment gives way to another that the visitor is in.
+fn PlainSite.is_withheld(self, id: Text, visitor: Int) -> Bool {
+  @trials.any((other, it) => {
+    it.is_live() and it.person(visitor) is not none and @exclusions.has((id, other))
+  })
+}
+
+// Why this experiment isn't carried over, or else its stage.
+pub fn PlainSite.judge_carrying(self, id: Text, visitor: Int, previous: Int) -> Text {
+  trial = @trial(id)
+  if not trial.is_live() or trial.person(previous) is none { return "nothing" }
+  if trial.person(visitor) is not none { return "already in" }
+
+  displaces = @trials.any((own, it) => {
+    it.is_live() and it.person(visitor) is not none and @exclusions.has((own, id))
+  })
+
+  if displaces { "left behind" } else { trial.stage.name }
+}
+
+// Returns the variants that were carried over.
+pub fn PlainSite.carry_over(edit self, visitor: Int, previous: Int) -> Map<Text, Text> {
+  var carried = Map<Text, Text>()
+  ids = @trials.keys().filter(id => @judge_carrying(id, visitor, previous) is "running" | "paused")
+  for id in ids {
+    @change_person(id, previous, person => {
+      person.ids.push(visitor)
+      carried[id] = person.variant
+    })
+  }
+
+  carried
 }
 
 // Why a report doesn't count in this experiment, or "counts".
 pub fn PlainSite.judge_report(self, id: Text, visitor: Int, goal: Text) -> Text {
   trial = @trial(id)
   if not trial.goals().has(goal) { return "not a goal" }
-  if not trial.joined.has(visitor) { return "not joined" }
-  if trial.converted.has((visitor, goal)) { return "repeated" }
+  person = trial.person(visitor) else return "not joined"
+  if person.goals.has(goal) { return "repeated" }
   if trial.stage is not :running { return trial.stage.name }
-
-  is_withheld = @trials.any((other, it) => {
-    it.is_live() and it.joined.has(visitor) and @exclusions.has((id, other))
-  })
-
-  if is_withheld { "withheld" } else { "counts" }
+  if @is_withheld(id, visitor) { "withheld" } else { "counts" }
 }
 
 // Returns the reply's status.
@@ -271,12 +315,8 @@ pub fn PlainSite.report(edit self, visitor: Int, goal: Text, has_room: Bool) -> 
   if not has_room and not counted.is_empty() { return 507 }
 
   for id in counted {
-    @change(id, trial => _ = trial.converted.add((visitor, goal)))
+    @change_person(id, visitor, person => _ = person.goals.add(goal))
   }
 
   204
-}
-
-pub fn Trial.visitors_of(self, variant: Text) -> List<Int> {
-  @joined.keys().filter(visitor => @joined.get(visitor) == variant)
 }
