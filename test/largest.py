@@ -101,34 +101,52 @@ def run_plan(owner, client, site, planned, exclude=()):
     return experiment
 
 
+def longest_id(visitor):
+    return str(visitor).rjust(200, "v")
+
+
 def try_site(owner, client, shape, records):
     site = open_site(owner, shape, pages(shape))
     key = call(owner, "POST", site + "/keys", {"label": "web"})["key"]
-    ids = [run_plan(owner, client, site, plan(number, shape)) for number in range(EXPERIMENTS)]
+
+    def visit(visitor, previous=None):
+        body = {"visitor": longest_id(visitor), "previous": previous and longest_id(previous)}
+        return call(key, "POST", "/editions", body)["variants"]
+
+    def convert(visitor):
+        for goal in GOALS:
+            call(key, "POST", "/conversions", {"visitor": longest_id(visitor), "goal": goal})
+
+    # One account takes over each experiment from a different cookie.
+    ids, cookies = [], []
+    for number in range(EXPERIMENTS):
+        ids.append(run_plan(owner, client, site, plan(number, shape)))
+        cookies.append(visit(f"cookie {number}"))
+        account = visit("account", f"cookie {number}")
+    assert account == {experiment: cookie[experiment] for experiment, cookie in zip(ids, cookies)}
+    assert visit("second account", "account") == account
+    convert("second account")
+    convert("account")
     path = f"{site}/experiments/{ids[-1]}"
 
     assert call(owner, "GET", path + "/collisions") == {"collisions": []}
     assert call(owner, "GET", path)["status"] == "running"
     assert call(owner, "PUT", site + "/pages", {"revision": 1, "pages": pages(shape)})["paused"] == []
 
-    def visit(visitor):
-        return call(key, "POST", "/editions", {"visitor": f"v{visitor}"})["variants"]
-
-    def convert(visitor):
-        for goal in GOALS:
-            call(key, "POST", "/conversions", {"visitor": f"v{visitor}", "goal": goal})
-
     with concurrent.futures.ThreadPoolExecutor(8) as pool:
         first = list(pool.map(visit, range(50)))
         assert all(len(variants) == EXPERIMENTS for variants in first)
         assert list(pool.map(visit, range(50))) == first
+        assert list(pool.map(lambda it: visit(f"user {it}", str(it)), range(20))) == first[:20]
         list(pool.map(convert, [visitor // 2 for visitor in range(20)]))
+        list(pool.map(convert, [f"user {visitor}" for visitor in range(5, 15)]))
 
     for experiment in ids:
         for variant in call(client, "GET", f"{site}/experiments/{experiment}/results")["variants"]:
-            shown = [variants[experiment] == variant["name"] for variants in first]
+            shown = [variants.get(experiment) == variant["name"] for variants in first + cookies]
+            converted = sum(shown[:15]) + (account[experiment] == variant["name"])
             assert variant["visitors"] == sum(shown), variant
-            assert all(variant["goals"][goal]["converted"] == sum(shown[:10]) for goal in GOALS), variant
+            assert all(variant["goals"][goal]["converted"] == converted for goal in GOALS), variant
 
     for _ in range(records):
         call(owner, "POST", site + "/incompatibilities", {
