@@ -402,10 +402,46 @@ pub fn State.new_assignments(
     any id, _ in found.joined { @visitors.row((server.site, visitor))?.get(id) is none }
   }
 
+  // They keep what's live, and only join what's running.
+  claim if result is some(found) {
+    every id: Id {
+      status = @experiments.row((server.site, id))?.status
+      if found.brought.has(id) {
+        status?.is_live() != true or found.joined.get(id) == found.brought.get(id)
+      } else {
+        status == :running or not found.joined.has(id)
+      }
+    }
+  }
+
+  // They bring just what they had, and whichever of the previous id's variants they gain.
+  claim if result is some(found) {
+    every id: Id {
+      match (@variant_of(server.site, visitor, id), found.joined.get(id)) {
+        (some(own), _) => found.brought.get(id) == own
+        (none, none) => not found.brought.has(id)
+        (none, some(variant)) => if previous is some(it)
+            and @variant_of(server.site, it, id) is some(theirs) {
+          found.brought.has(id) and variant == theirs
+        } else {
+          not found.brought.has(id)
+        }
+      }
+    }
+  }
+
   held = @assignments(server, visitor)
+  earlier = if previous is some(it) { @assignments(server, it) } else { Map() }
   lineup = edition.lineup_of(@open_experiments(server.site))
-  brought = lineup.carry_over(held, previous.map(it => @assignments(server, it)) else Map())
+  brought = lineup.carry_over(held, earlier)
   joined = lineup.enroll(visitor, attributes, brought)
+  proof assignment.nothing_left_behind_is_joined(lineup, visitor, attributes, held, earlier)
+  prove every id: Id { held.get(id) == @variant_of(server.site, visitor, id) }
+  prove every id: Id {
+    earlier.get(id) == if previous is some(it) { @variant_of(server.site, it, id) } else { none }
+  }
+
+  prove every id, _ in brought { held.has(id) or joined.get(id) == earlier.get(id) }
   if joined.all((id, _) => held.has(id)) { none } else { Enrollment { brought, joined } }
 }
 
@@ -433,6 +469,51 @@ pub fn State.enroll(
     } else {
       identical(@tallies.row(key), (old @tallies).row(key))
     }
+  }
+
+  // Each that the previous id had is that id's variant, and converts along with it.
+  claim every id: Id {
+    if (old self).variant_of(server.site, visitor, id) is none
+        and previous is some(it)
+        and (old self).variant_of(server.site, it, id) is some(variant)
+        and @variant_of(server.site, visitor, id) is not none {
+      @variant_of(server.site, visitor, id) == variant
+        and @counted_as(server.site, visitor, id) == (old self).counted_as(server.site, it, id)
+    } else {
+      @counted_as(server.site, visitor, id) == (old self).counted_as(server.site, visitor, id)
+    }
+  }
+
+  // They keep their own variants, and only the counts of what's running change.
+  claim every id: Id {
+    if (old self).variant_of(server.site, visitor, id) is some(own)
+        and @experiments.row((server.site, id))?.status.is_live() == true {
+      @variant_of(server.site, visitor, id) == own
+    }
+  }
+
+  claim every key: TallyKey {
+    identical(@tallies.row(key), (old @tallies).row(key))
+      or (@tallies.row(key) is not none and @experiments.row((key.0, key.1))?.status == :running)
+  }
+
+  // It changes nothing that another id's edition is made from.
+  claim identical(self, State {
+    ..old self,
+    visitors: @visitors,
+    origins: @origins,
+    tallies: @tallies,
+  })
+
+  claim every key: (Text, Text) {
+    (key.0 == server.site and key.1 == visitor)
+      or identical(@visitors.row(key), (old @visitors).row(key))
+  }
+
+  // It changes nothing at all unless the visitor gains a variant.
+  claim identical(self, old self) or any id: Id {
+    (old self).variant_of(server.site, visitor, id) is none
+      and @variant_of(server.site, visitor, id) is not none
   }
 
   Enrollment { brought, joined } =

@@ -22,6 +22,15 @@ pub fn Lineup.keeps_apart(self, a: Str, b: Str) -> Bool { @lists(a, b) or @lists
 // The visitor's assignments, once they've taken over those of an id that they had before. One that
 // an experiment of their own gives way to is left behind, since it would take that one's place.
 pub fn Lineup.carry_over(self, held: Assignments, previous: Assignments) -> Assignments {
+  claim every id: Text {
+    result.get(id)
+      == if held.has(id) or not @live.has(id) or any own, _ in held { @lists(own, id) } {
+        held.get(id)
+      } else {
+        previous.get(id)
+      }
+  }
+
   var brought = copy held
   for id, variant in previous {
     if @live.has(id) and not held.has(id) and held.all((own, _) => not @lists(own, id)) {
@@ -81,6 +90,21 @@ pub fn Lineup.enroll(self, visitor: Str, attributes: Attributes, held: Assignmen
   }
 
   joined
+}
+
+// What's left behind can't be joined in the same visit, since it excludes one of the visitor's own.
+pub proof fn nothing_left_behind_is_joined(
+  lineup: Lineup,
+  visitor: Str,
+  attributes: Attributes,
+  held: Assignments,
+  previous: Assignments,
+) {
+  require every entry in lineup.running { lineup.live.has(entry.id) }
+  claim if lineup.carry_over(held, previous) returns brought
+      and lineup.enroll(visitor, attributes, brought) returns joined {
+    every id, _ in joined { brought.has(id) or not previous.has(id) }
+  }
 }
 
 fn Entry.variant_for(self, visitor: Str) -> Name {

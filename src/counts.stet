@@ -65,11 +65,29 @@ fn State.remember_origins(
   held: Assignments,
   brought: Assignments,
 ) {
+  claim identical(self, State { ..old self, origins: @origins })
+  claim every id: Id {
+    @counted_as(site, visitor, id) == (old self).counted_as(
+      site,
+      if brought.has(id) and not held.has(id) { previous } else { visitor },
+      id,
+    )
+  }
+
   if brought.all((id, _) => held.has(id)) { return }
 
   earlier = @origins_of(site, previous)
   var origins = @origins_of(site, visitor)
   for id, _ in brought {
+    invariant every it: Id {
+      (origins.get(it) else visitor)
+        == if brought.has(it) and not _rest.has(it) and not held.has(it) {
+          @counted_as(site, previous, it)
+        } else {
+          @counted_as(site, visitor, it)
+        }
+    }
+
     if not held.has(id) { origins[id] = earlier.get(id) else previous }
   }
 
@@ -124,6 +142,16 @@ pub fn State.convert(edit self, server: SiteServer, visitor: Str, goal: Name) {
 
   claim every id: Id { @would_count(server.site, visitor, id, goal) is none }
 
+  // Nor would one from another id that shares the variant.
+  claim every id: Id {
+    every other: Id {
+      if (old self).would_count(server.site, visitor, id, goal) is not none
+          and @counted_as(server.site, other, id) == @counted_as(server.site, visitor, id) {
+        @would_count(server.site, other, id, goal) is none
+      }
+    }
+  }
+
   // It changes nothing that an edition is made from, and nothing at all unless it counts.
   claim identical(self, State { ..old self, tallies: @tallies, conversions: @conversions })
   claim identical(self, old self) or any id: Id {
@@ -148,13 +176,41 @@ fn State.remember_conversions(
   counted: Assignments,
   goal: Name,
 ) {
+  claim identical(self, State { ..old self, conversions: @conversions })
+  claim every id: Id {
+    if @experiments.row((server.site, id))?.status.is_live() == true {
+      origin = @counted_as(server.site, visitor, id)
+      @has_converted(server.site, origin, id, goal)
+        == (counted.has(id) or (old self).has_converted(server.site, origin, id, goal))
+    }
+  }
+
   origins = @origins_of(server.site, visitor)
   var by_origin = Map<Text, Assignments>()
   for id, variant in counted {
+    invariant every origin: Id {
+      every it: Id {
+        (by_origin.get(origin)?.has(it) == true)
+          == (counted.has(it) and not _rest.has(it) and origin == (origins.get(it) else visitor))
+      }
+    }
+
     by_origin.get_or_insert(origins.get(id) else visitor, Map())[id] = variant
   }
 
-  for origin, theirs in by_origin { @add_conversions(server, origin, theirs, goal) }
+  for origin, theirs in by_origin {
+    invariant identical(self, State { ..old self, conversions: @conversions })
+    invariant every id: Id {
+      if @experiments.row((server.site, id))?.status.is_live() == true {
+        first = origins.get(id) else visitor
+        @has_converted(server.site, first, id, goal)
+          == ((counted.has(id) and not _rest.has(first))
+            or (old self).has_converted(server.site, first, id, goal))
+      }
+    }
+
+    @add_conversions(server, origin, theirs, goal)
+  }
 }
 
 // As with a visitor's variants, whatever has ended is dropped when their row is next saved.
@@ -171,6 +227,14 @@ fn State.add_conversions(
       @has_converted(server.site, visitor, id, goal)
         == (counted.has(id) or (old self).has_converted(server.site, visitor, id, goal))
     }
+  }
+
+  claim every other: Id {
+    other == visitor
+      or identical(
+        @conversions.row((server.site, other)),
+        (old @conversions).row((server.site, other)),
+      )
   }
 
   var reached = @conversions_of(server, visitor)

@@ -157,7 +157,9 @@ pub proof fn a_visitor_stays_on_one_side(
     and (later_b.excludes.has(id) or not b.excludes.has(id))
 
   // `Lineup.enroll` says that the visitor keeps the one, and doesn't join the other.
-  require later_held.has(id) and (held.has(other) or not later_held.has(other))
+  // `Lineup.carry_over` says that they don't take the other over if the one gives way to it.
+  require later_held.has(id)
+    and (held.has(other) or not later_held.has(other) or open.get(id)?.excludes.has(other) == false)
 
   claim if of(pages, open, held) returns was
       and of(later_pages, later_open, later_held) returns now {
@@ -190,5 +192,74 @@ pub proof fn a_launch_keeps_every_variant(
       and lineup.enroll(visitor, attributes, held) returns joined
       and of(pages, after, joined) returns now {
     every kept, name in was.variants { now.variants.get(kept) == name }
+  }
+}
+
+// ## Signing in takes no variant away
+
+// A visitor who names a previous id gets every variant that their own last edition had.
+pub proof fn carrying_over_keeps_every_variant(
+  pages: Pages,
+  open: Open,
+  visitor: Str,
+  attributes: Attributes,
+  held: Assignments,
+  previous: Assignments,
+) {
+  claim if of(pages, open, held) returns was
+      and lineup_of(open) returns lineup
+      and lineup.carry_over(held, previous) returns brought
+      and lineup.enroll(visitor, attributes, brought) returns joined
+      and of(pages, open, joined) returns now {
+    every kept, name in was.variants { now.variants.get(kept) == name }
+  }
+
+  if lineup_of(open) returns lineup
+      and lineup.carry_over(held, previous) returns brought
+      and lineup.enroll(visitor, attributes, brought) returns joined {
+    prove every id, name in held {
+      if is_running(open, id) and not is_withheld(open, held, id) {
+        brought.get(id) == name and not is_withheld(open, brought, id)
+      }
+    }
+
+    prove every id, name in brought {
+      if is_running(open, id) and not is_withheld(open, brought, id) {
+        joined.get(id) == name and not is_withheld(open, joined, id)
+      }
+    }
+  }
+}
+
+// A new id gets every variant that the previous id's edition has, whatever its attributes.
+pub proof fn a_new_id_gets_every_variant(
+  pages: Pages,
+  open: Open,
+  visitor: Str,
+  attributes: Attributes,
+  previous: Assignments,
+) {
+  claim if of(pages, open, previous) returns was
+      and lineup_of(open) returns lineup
+      and lineup.carry_over(Map(), previous) returns brought
+      and lineup.enroll(visitor, attributes, brought) returns joined
+      and of(pages, open, joined) returns now {
+    every kept, name in was.variants { now.variants.get(kept) == name }
+  }
+
+  if lineup_of(open) returns lineup
+      and lineup.carry_over(Map(), previous) returns brought
+      and lineup.enroll(visitor, attributes, brought) returns joined {
+    prove every id, name in previous {
+      if is_running(open, id) and not is_withheld(open, previous, id) {
+        brought.get(id) == name and not is_withheld(open, brought, id)
+      }
+    }
+
+    prove every id, name in brought {
+      if is_running(open, id) and not is_withheld(open, brought, id) {
+        joined.get(id) == name and not is_withheld(open, joined, id)
+      }
+    }
   }
 }
