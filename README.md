@@ -51,6 +51,9 @@ api $ann POST $site/experiments/$button/launch "{\"exclude\": [\"$headline\"]}"
 key=$(api $ann POST $site/keys '{"label": "web"}' | field key)
 api $key POST /editions '{"visitor": "v1", "attributes": {"country": "US"}}'
 
+# They keep their variant when they sign in.
+api $key POST /editions '{"visitor": "u1", "previous": "v1", "attributes": {"country": "US"}}'
+
 # The site reports each signup, and the results say how each variant is doing.
 api $key POST /conversions '{"visitor": "v1", "goal": "signup"}'
 api $cy GET $site/experiments/$headline/results
@@ -74,6 +77,16 @@ api $ann POST $site/experiments/$headline/promote '{"variant": "free"}'
 - **A winner bars** each other open experiment that contradicts it: one of the two withdraws an offer
   that the other states or requires in a different block on that route. Launching or promoting that
   one gets 409 `incompatible`. It can only be ended, or if it's a draft, revised or deleted.
+
+## Signing in
+When a visitor's id changes, as from a cookie to an account, send the old one as `previous`. The new
+id takes over its variant of each running or paused experiment, whatever their attributes are now, and
+keeps its own wherever it has already joined. It then joins others as usual. Later calls needn't send
+`previous`, and may: one that has nothing to carry over or join saves nothing.
+
+The old id keeps its variants, and still works. In an experiment that was carried over, the two are one
+visitor, who converts once for each goal under either id. A `previous` that's unknown on this site,
+null or the same as `visitor` is ignored. Each id has 1 to 200 bytes.
 
 ## Results
 If a plan has goals, a visitor is counted under their variant when their joining is saved. A report
@@ -126,7 +139,7 @@ Send a bearer token from `/join` or `/login`. A site's owner can do whatever a m
 | `POST E/pause`, `E/end` | marketer | |
 | `POST E/promote` | marketer | `{variant}` becomes permanent. Says what it `paused` |
 | `GET E/results` | its people | Each variant's visitors, and how it did on each goal. 409 `no_goals` if the plan has none |
-| `POST /editions` | a site's key | `{visitor, attributes}`. Returns their `variants` and all of their `pages` |
+| `POST /editions` | a site's key | `{visitor, previous, attributes}`. Returns their `variants` and all of their `pages` |
 | `POST /conversions` | a site's key | `{visitor, goal}`. Gets 204 whether or not it counted |
 
 The lists of sites and experiments come 100 at a time: pass a reply's `next` as `?from=`.
@@ -139,7 +152,14 @@ of 300 values each, 5 goals and 64 KiB. A member can own 100 sites.
 
 - **A visitor who can't be saved,** at the site's limit or on a full disk, still gets 200. They get
   the variants already saved for them, or else the permanent pages. They may join on a later visit,
-  and aren't counted until they do.
+  and aren't counted until they do. Nothing is carried over to them either, until a call that has room
+  sends `previous`. An old id and a new one each count toward the site's limit.
+- **Two ids that each joined an experiment by themselves stay two visitors in it,** each with its own
+  variant and conversions. That includes an experiment that both join after signing in.
+- **Two ids that are in experiments which exclude each other each keep their own.** If the old id's
+  gives way to the new id's, it's carried over and withheld. Otherwise it isn't carried over until a
+  call sends `previous` after the new id's has ended. So incompatible variants are kept from each id,
+  and a person who has two can still see both.
 - **A winner only bars the plans that are there when it wins.** One that's written or revised later is
   judged only against the pages as they stand, so it can remove the button for a trial that a winning
   headline only states. To keep the button for good, have the headline require its offer too.
@@ -202,15 +222,22 @@ That the routes pass these the right values, and send and save their answers, is
   made. Once two experiments exclude each other, a visitor who is shown one never gets the other
   until the first ends, whatever is paused or resumed. That rests on the exclusion lasting, which is
   checked on every write. What a single edit does is only tested.
-- **Audiences.** A visitor only joins running experiments whose conditions they meet, and joins each
-  of those unless another of theirs excludes it. Two audiences that could share a visitor are always
-  reported as overlapping. That the others aren't is only tested.
-- **Counting.** A visit adds one visitor under each variant that it saves, if that plan has goals, and
-  changes no other count. A report adds one conversion under the visitor's variant, in just those
-  experiments that list its goal, that their edition has and where they haven't yet converted for it.
-  Repeating it then counts nowhere, and one that counts nowhere changes nothing. A report changes no
-  page, experiment or visitor's variant, so **it changes no edition.** That a later repeat doesn't
-  count rests on the conversion being remembered, which is checked on every write.
+- **Audiences.** Apart from what's carried over, a visitor only joins running experiments whose
+  conditions they meet, and joins each of those unless another of theirs excludes it. Two audiences
+  that could share a visitor are always reported as overlapping. That the others aren't is only tested.
+- **Signing in.** An id takes over exactly the previous id's running and paused experiments that it
+  isn't in, and that none of its own gives way to. So an id that has no variants gets every one in the
+  previous id's edition, and no id loses one from its own. A visit changes no page, experiment or other
+  id's variants, so **it never changes the old id's edition.** One that gains no variant changes no
+  row.
+- **Counting.** A visit adds one visitor under each variant that it saves, if that plan has goals and
+  the variant wasn't carried over, and changes no other count. A report adds one conversion under the
+  visitor's variant, in just those experiments that list its goal, that their edition has and where
+  they haven't yet converted for it. Repeating it then counts nowhere, and nor does it count again in
+  those experiments under an id that the variant was carried from or to. One that counts nowhere changes
+  nothing. A report changes no page, experiment or visitor's variant, so **it changes no edition.**
+  That a later repeat doesn't count rests on the conversion and the id that first joined being
+  remembered, which is checked on every write.
 - **Rates and verdicts.** From a variant's counts and the baseline's, the rate and the lift are right
   to four places, and are left out exactly where they would divide by zero. The verdict follows the
   formula above with its fractions multiplied out, and equal rates never get `better` or `worse`. That
@@ -223,8 +250,9 @@ library at its word.
 An approval is a client's own and is of that plan, a launched plan never changes, an ending is
 final, an exclusion lasts until one of its experiments ends, and an ending starts a sweep of the
 site's visitors. A barred experiment is never running, so no edition has it, and its bar lasts
-unless it's a draft that's revised. A conversion is remembered until its experiment ends. A count
-never falls, and rises by no more than the visitors who join or convert in that write. A deleted
+unless it's a draft that's revised. A conversion is remembered until its experiment ends, and so is
+the id that first joined a variant which was carried over. A count never falls, and rises by no more
+than the visitors who join or convert in that write, leaving out what's carried over. A deleted
 experiment leaves no results. The rules above about launching, visitors, roles and an ended
 experiment's counts are checked on every write too.
 
@@ -233,11 +261,12 @@ experiment's counts are checked on every write too.
   Those make their edits with the real code, which is tested by examples.
 - That variants which don't clash all apply together and leave the offers sound.
 - The whole server against a plain version, through random drafts, approvals, launches, records,
-  winners, conversions, results, power cuts and full disks.
+  winners, sign-ins, conversions, results, power cuts and full disks.
 - That sites can't see each other, and that a key only fetches editions and reports conversions, and
   learns nothing of drafts.
-- That a sweep forgets every visitor whose experiments have ended, and which goals they reached.
-- That a visit or a report that changes nothing writes nothing to the disk.
+- That a sweep forgets every visitor whose experiments have ended, and which goals they reached, even
+  if their variants were carried over to an id that's kept.
+- That a visit or a report that changes nothing writes nothing to the disk, with or without `previous`.
 - That a plan without goals has the fingerprint that it had before there were goals.
 - That a visitor who can't be saved gets the edition that they already have. Only the part at the
   site's limit, that they aren't refused, is proved.
