@@ -1575,6 +1575,22 @@ test "an id keeps its own experiment if the previous one is in a rival, until it
   })
 }
 
+test "an id keeps an experiment that launched while its rival was paused, once the rival resumes"
+    with scenarios {
+  with_server(() => {
+    shop = open_shop()
+    (server, headline) = (shop.server(), shop.run(for_country(trial_headline(), "US")))
+    _ = visit(server, 1, "US")
+    expect shop.act(headline, "pause").status() == 204
+    button = shop.run(for_country(no_trial_button(), "DE"))
+    expect variants_in(visit(server, 101, "DE")).keys() == [button]
+
+    expect variants_in(visit_after(server, 101, previous: 1)).keys() == [button]
+    expect shop.launch(headline).status() == 204
+    expect variants_in(visit_after(server, 101, previous: 1)).keys() == [button]
+  })
+}
+
 test "sending a previous id saves nothing unless there's something to carry over or join"
     with scenarios {
   with_server(() => {
@@ -2049,6 +2065,12 @@ fn run_history(seed: u64) -> Set<Text> {
 test "the server agrees with a plain version, whatever its people do" (seed: u64) with scenarios {
   set_time_limit(2m)
   with_server(() => _ = run_history(seed))
+}
+
+test "the plain version agrees on a sign-in between a paused experiment and its newer rival"
+    with scenarios {
+  set_time_limit(2m)
+  with_server(() => _ = run_history(13_464_537_240_951_532_230))
 }
 
 test "the random histories reach each kind of step and refusal" with scenarios {

@@ -179,7 +179,10 @@ pub fn PlainSite.launch(edit self, id: Text, accepted: [Text]) -> Text {
 
   @change(id, trial => trial.stage = :running)
   @launched = @launched.filter(other => other != id) + [id]
-  for other in accepted {
+
+  // It gives way to each that it comes to exclude, even one that's paused.
+  rivals = @open().filter(other => @trial(other).is_live() and @collide(id, other))
+  for other in accepted + rivals {
     if not @are_apart(id, other) { @exclusions.add((id, other)) }
   }
 
