@@ -177,24 +177,30 @@ of 300 values each, 5 goals and 64 KiB. A member can own 100 sites.
   costliest site holds up all other writes for about half a second.
 
 ## What's checked
+A visitor here is one id, so a person who has two can still see incompatible variants (see Limits).
+A variant is only compared with others while it fits the pages.
+
 ### Proved for every route
 These hold of the saved data after every write, including those of routes that are added later.
 - Two running or paused experiments exclude each other if a record names them or their variants clash
   on the saved pages. Whatever runs applies to those pages, and isn't recorded as incompatible with a
   winner. So **no edition has two variants that were recorded or detected as incompatible.**
-- Nothing launches without a current client's approval of its preview as it is then. Making the
-  preview and its fingerprint is only tested.
+- Nothing launches without a current client's approval of its preview as it is then. What's proved is
+  that no launch skips that check. The check itself, and making the preview, are only tested.
 - A visitor's saved variant stays the same until its experiment ends.
-- Only a site's owner changes its people. Only its owner and marketers change its pages, records and
-  experiments, apart from approvals.
+- Only a site's owner changes its people, and no role can both launch and approve. Only its owner and
+  marketers change its pages, records and experiments, apart from approvals. There, what's proved is
+  that no write skips the check of roles. That it lets the right roles through is only tested.
 - An experiment's counts only change while it's running, and are only removed once it's deleted. So
-  **an ended experiment's counts never change.**
+  **an ended experiment's counts never change.** That it can't run again is checked on every write.
 
 The first of these, and the one about people, are proved for data that began empty and was only
 written by routes that pass the proof. Nothing looks for older rows that break them.
 
 ### Proved of the functions that decide
-That the routes pass these the right values, and send and save their answers, is only tested.
+The code around these functions is only tested: that it gives them the right values, such as a plan's
+audience and edits, and that it sends and saves their answers. So it's only tested that a visit saves
+all that the visitor should join or take over. One who can't be saved gains nothing (see Limits).
 - **Clashes.** Two variants always clash if they write the same thing, if blocks that they edit state
   different terms on one route, or if one withdraws an offer that a block edited by the other states
   or requires there. The collisions that are reported are exactly the experiments that clash or are
@@ -213,10 +219,11 @@ That the routes pass these the right values, and send and save their answers, is
   bar. A barred experiment is never launched or promoted. Two variants always contradict each other
   if one withdraws an offer that a different block, edited by the other, states or requires on that
   route. That harmless ones don't, and what the refusal says, is only tested.
-- **Which experiment gives way.** When a record, new pages or a winner make two exclude each other, a
-  visitor who is in both keeps the one that's running, or if both are, the one launched first, unless
-  it gives way to a third of theirs. None of those turns an older exclusion round. One that's being
-  launched gives way to each that it comes to exclude.
+- **Which experiment gives way.** Of two that exclude each other, one gives way: it's withheld from a
+  visitor who is in both. If a record, new pages or a winner set them apart, a paused one gives way to
+  a running one. If both are running, it's the one that was launched or resumed later. None of those
+  changes which gives way in an older pair. One that's being launched or resumed gives way to each
+  that it comes to exclude.
 - **Editions.** An edition has the visitor's variant of each running experiment, unless that gives
   way to another that they're in. Its pages are the permanent ones with just those variants' edits
   made. Once two experiments exclude each other, a visitor who is shown one never gets the other
@@ -225,19 +232,18 @@ That the routes pass these the right values, and send and save their answers, is
 - **Audiences.** Apart from what's carried over, a visitor only joins running experiments whose
   conditions they meet, and joins each of those unless another of theirs excludes it. Two audiences
   that could share a visitor are always reported as overlapping. That the others aren't is only tested.
-- **Signing in.** An id takes over exactly the previous id's running and paused experiments that it
-  isn't in, and that none of its own gives way to. So an id that has no variants gets every one in the
-  previous id's edition, and no id loses one from its own. A visit changes no page, experiment or other
-  id's variants, so **it never changes the old id's edition.** One that gains no variant changes no
-  row.
+- **Signing in.** The new id takes over the old id's variant of each running or paused experiment,
+  unless it's already in that experiment, or in one that gives way to it. So an id that has no variants
+  gets every one in the old id's edition, and no id loses one from its own. A visit changes no page,
+  experiment or other id's variants, so **it never changes the old id's edition.** A visit that gains
+  no variant changes no saved data.
 - **Counting.** A visit adds one visitor under each variant that it saves, if that plan has goals and
   the variant wasn't carried over, and changes no other count. A report adds one conversion under the
   visitor's variant, in just those experiments that list its goal, that their edition has and where
-  they haven't yet converted for it. Repeating it then counts nowhere, and nor does it count again in
-  those experiments under an id that the variant was carried from or to. One that counts nowhere changes
-  nothing. A report changes no page, experiment or visitor's variant, so **it changes no edition.**
-  That a later repeat doesn't count rests on the conversion and the id that first joined being
-  remembered, which is checked on every write.
+  they haven't yet converted for it. A repeat doesn't count there again, even under another id that
+  shares the variant. That rests on remembering the conversion and which ids share it, which is checked
+  on every write. A report that counts nowhere changes nothing. No report changes a page, an experiment
+  or a visitor's variant, so **it changes no edition.**
 - **Rates and verdicts.** From a variant's counts and the baseline's, the rate and the lift are right
   to four places, and are left out exactly where they would divide by zero. The verdict follows the
   formula above with its fractions multiplied out, and equal rates never get `better` or `worse`. That
@@ -262,6 +268,7 @@ experiment's counts are checked on every write too.
 - That variants which don't clash all apply together and leave the offers sound.
 - The whole server against a plain version, through random drafts, approvals, launches, records,
   winners, sign-ins, conversions, results, power cuts and full disks.
+- What each role may do, and that an approval lapses when its preview or its client changes.
 - That sites can't see each other, and that a key only fetches editions and reports conversions, and
   learns nothing of drafts.
 - That a sweep forgets every visitor whose experiments have ended, and which goals they reached, even
