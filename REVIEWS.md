@@ -51,3 +51,56 @@ In a copy, I made these four slips together, and `stet prove` still passed all 1
 - A visit that carries variants over, and joins nothing else, isn't saved.
 
 The program as committed has none of them. They show where README.md said more than the claims do.
+
+## 2027-01-09, a second review, of fd1ed8c
+**I found one bug.** I read the program's source, and looked where the first review didn't.
+
+### Bug: someone who signs up with an email address can never be added to a site
+With `api`, `$ann` and `$site` as in README.md's example:
+
+    curl -s 127.0.0.1:8080/join -d 'name=dee@shop.com&password=a+long+password'
+    api $ann PUT $site/people/dee@shop.com '{"role": "client"}'
+
+- **The right answer** is 204, with dee@shop.com among the site's people. NOTES.md says that an owner
+  adds people by name, and neither it nor README.md rules out any member's name. If such a name isn't
+  to be used, `/join` should refuse it, and say why.
+- **The program** gives 200 to the first call, and that member can log in and own sites. But the
+  second gets 404 `not_found`, just as for a name that nobody has. It's the same for `marketer`, with
+  `%40` for the `@`, with the member's id in place of the name, and after a restart. So that client
+  can't see or approve a preview. No route confirms, renames or deletes the account, and nothing tells
+  them to sign up again under another name.
+
+### What else I tried on the built server
+- Members' names with capitals, accents, spaces, `%`, `?`, `#` and `+`; the limit on keys; revoking
+  another site's key; logging out; and empty or long idempotency keys on visits and reports.
+- A full disk, made by refusing the server's writes past a set size, with 30,000 people signing in
+  and converting on 16 connections. Every visit got 200, and the counts were exact, also after a kill
+  and a start while it was still full. Logging in, pausing, ending, revoking a key and removing a
+  person worked, and visitors joined again once there was room.
+- Data saved by three earlier releases (929d2a2, be8294a and 0e7070b). Plans, approvals and results
+  stood. So did editions, except that the oldest had shown the rival of a paused experiment, which is
+  now withheld. Each of those releases refuses the newer data.
+- Each data file but the reserves cut short, removed or with a byte changed; a linked data folder; and
+  a second server on the same one. It either refused to start, or gave the same editions and results.
+- 300 random sites with launches, winners and new pages. A separate model made the edits of 126,000
+  editions in a shuffled order. It always got the same pages, and their offers were sound.
+- 40 running experiments with 64-character ids on one page, or with the same offers, and 64 visitors
+  at once. None was refused. By itself, the slowest edition took 0.2 s, and the slowest write 0.8 s.
+
+### For the owner to decide
+I saw each of these, and don't count them as bugs.
+1. **An offer's terms can change under an approved headline that only requires it.** A client approves
+   "Try it free for 14 days", which requires `trial`. The pricing page is then saved with a trial of
+   "1 day". The approval stands, since the preview has only the pages that are edited, and the headline
+   launches. A rival that sets "1 day" has no collision with it either: one visitor got both, and
+   promoting that rival paused nothing. Should the preview show the terms of a required offer? Should
+   README.md's example have its headline state the terms too?
+2. **A visitor can lose an experiment to one that they aren't shown.** v is in A, B and C, launched in
+   that order. Recording A against B withholds B. Recording B against C then withholds C too, though v
+   no longer sees B. If A is then paused, recorded against C and resumed, all three are running and v
+   gets none. They stay counted in each, and can't convert. NOTES.md says that a visitor keeps one of
+   each pair, and doesn't mention a third.
+3. **Pages under 500 KB can be refused as too large.** 2,000 plain blocks that were sent as 451 KB got
+   409, with "at most 500000 bytes of JSON". The limit is on the pages as `GET` returns them, with
+   their empty `offers` filled in. And 400 KB of Russian text gets 413 if it's sent with `\u` escapes,
+   as Python does by default, though it's saved if it's sent as UTF-8.
