@@ -9,14 +9,14 @@ import server/scenarios {
   count_writes_containing, kill, main_host, power_loss, set_disk_fault, start, wait,
 }
 import server/two_worlds
-import ./edits
+import ./edits { Edit }
 import ./experiment { Plan, Variant }
 import ./pages { Pages }
 import ./plain_site { PlainSite, Stage, Trial }
 import ./random_sites { is_sound, pick, random_change, random_plan, random_site }
 import ./samples {
   add, free_headline, new_photo, no_trial_button, parse, plan_of, red_headline, remove, set_field,
-  set_offers, shop_json, trial_headline, with_goals,
+  set_offers, shop_json, shop_pages, trial_headline, with_goals,
 }
 
 fn with_server(scene: fn()) { scenarios.run(main, scene) }
@@ -1047,6 +1047,102 @@ test "a rival for the winner's own block can be tried against it" with scenarios
     expect shop.launch(rival).text_at("error") == "not_approved"
     shop.approve(rival)
     expect shop.launch(rival).status() == 204
+  })
+}
+
+// ## Saves that withdraw an offer
+
+fn shop_with(changes: [Edit]) -> Text {
+  json.encode(edits.applied(changes, shop_pages()) else panic("the tests' edits apply"))
+}
+
+fn shop_without_button() -> Text { shop_with([remove("pricing/trial")]) }
+fn shop_without_link() -> Text { shop_json.replace(`["pricing"]`, `[]`) }
+
+test "saving pages without the trial button pauses the trial headline, until it's approved again"
+    with scenarios {
+  with_server(() => {
+    shop = open_shop()
+    (server, headline, photo) = (shop.server(), shop.run(free_headline()), shop.run(new_photo()))
+    first = variants_in(visit(server, 1))
+    expect first.size == 2
+
+    expect shop.publish(shop_without_button()).json_at("paused") == json.encode([headline])
+    expect shop.show(headline).text_at("paused_because")
+      == "in variant test, home/headline states trial, but pricing/trial no longer offers it on that route"
+    expect variants_in(visit(server, 1)).keys() == [photo]
+    expect shop.launch(headline).text_at("error") == "not_approved"
+
+    power_loss()
+    start([])
+    refused = shop.launch(headline)
+    expect refused.status() == 409 and refused.text_at("error") == "not_approved"
+    shop.approve(headline)
+    expect shop.launch(headline).status() == 204 and variants_in(visit(server, 1)) == first
+    expect shop.publish(shop_without_button()).int_at("paused.size") == 0
+  })
+}
+
+test "a save pauses the trial headline just if the button's offer leaves its route" with scenarios {
+  with_server(() => {
+    shop = open_shop()
+    headline = shop.run(free_headline())
+    (pages, pauses) = each(
+      (shop_with([set_offers("pricing/trial", `{}`)]), true),
+      (shop_without_link(), true),
+      (shop_with([set_field("pricing/trial", "text", "Start now")]), false),
+      (shop_with([remove("pricing/plans")]), false),
+    )
+    expect shop.publish(pages).json_at("paused")
+      == if pauses { json.encode([headline]) } else { "[]" }
+  })
+}
+
+test "a draft or a paused headline loses its approval when the button goes" with scenarios {
+  with_server(() => {
+    shop = open_shop()
+    headline = shop.approved_draft(free_headline())
+    if each(true, false) {
+      expect shop.launch(headline).status() == 204 and shop.act(headline, "pause").status() == 204
+    }
+
+    // It makes no difference if the headline doesn't fit the pages at the time.
+    renamed = each(`"headline"`, `"title"`)
+    misfit = shop_json.replace(`"headline"`, renamed).replace("14 days", each("14 days", "1 day"))
+    expect shop.publish(misfit).status() == 200
+    for pages in [shop_without_button().replace(`"headline"`, renamed), shop_without_button()] {
+      expect shop.publish(pages).int_at("paused.size") == 0
+    }
+
+    expect shop.launch(headline).text_at("error") == "not_approved"
+    shop.approve(headline)
+    expect shop.launch(headline).status() == 204
+  })
+}
+
+test "a block that states the trial only matters on the headline's route, even if another still does"
+    with scenarios {
+  with_server(() => {
+    shop = open_shop()
+    trial = `{"states":{"trial":"14 days"}}`
+    expect shop.publish(shop_with([set_offers("blog/post", trial), add("checkout/try", "", trial)]))
+        .status()
+      == 200
+    headline = shop.run(free_headline())
+
+    var pages = parse<Pages>(shop.pages().json_at("pages"))
+    _ = pages.swap_remove("blog")
+    expect shop.publish(json.encode(pages)).int_at("paused.size") == 0
+    expect shop.publish(shop_json).json_at("paused") == json.encode([headline])
+  })
+}
+
+test "a save pauses a variant whose headline no longer leads to its own button" with scenarios {
+  with_server(() => {
+    shop = open_shop()
+    sale = `{"states":{"sale":"10%"}}`
+    id = shop.run(plan_of([set_offers("home/headline", sale), add("pricing/sale", "", sale)]))
+    expect shop.publish(shop_without_link()).json_at("paused") == json.encode([id])
   })
 }
 
