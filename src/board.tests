@@ -3,7 +3,11 @@
 import random
 import ./collisions { VariantId }
 import ./edition { Edition }
-import ./random_sites { fits, is_sound, pick, random_change, random_site, random_variant }
+import ./experiment { Approval }
+import ./random_sites {
+  backed_offers, fits, is_sound, loses_an_offer, pick, random_change, random_edit, random_site,
+  random_variant,
+}
 import ./samples { parse, plan_of }
 
 type World { board: Board, visitors: List<Assignments>, editions: List<Edition> = [] }
@@ -44,7 +48,17 @@ fn World.record(edit self, a: Str, b: Str) {
 
 fn World.change_pages(edit self, edit rng: random.Rng) {
   pages = random_change(edit rng, @board.base.pages)
+  was = copy @board.base.pages
   _ = @board.replace_pages(pages) catch _ { return }
+
+  // Whoever is still shown a variant can find each of its offers wherever they could before.
+  for _, experiment in @board.open {
+    if experiment.status is not :running { continue }
+
+    for variant in experiment.plan.variants {
+      expect backed_offers(variant.edits, pages).has_all(backed_offers(variant.edits, was))
+    }
+  }
 }
 
 fn World.promote(edit self, id: Str) {
@@ -107,6 +121,29 @@ test "every edition keeps the rules, whatever the marketers do" (seed: u64) {
           (kept, name) => world.editions[visitor].variants.get(kept) == name
         )
       }
+    }
+  }
+}
+
+test "a save takes a draft's approval exactly if it loses an offer, whether or not it fits" (
+  seed: u64,
+) {
+  var rng = random.new(seed)
+  was = random_site(edit rng)
+  var open = Map<Text, Experiment>()
+  for number in 0..40 {
+    plan = plan_of(List.filled_by(1 + rng.below(4), _ => random_edit(edit rng)))
+    approval = Approval { client: "cy", fingerprint: "seen" }
+    open["e{number}"] = Experiment { plan, author: "max", approval }
+  }
+
+  for _ in 0..5 {
+    var board = Board { base: Base(was), open, recorded: [], barred: Set() }
+    var now = random_change(edit rng, was)
+    if rng.below(4) == 0 { _ = now.swap_remove(pick(edit rng, ["p", "q", "r"])) }
+    _ = board.replace_pages(now) catch _ { continue }
+    for _, Experiment { plan, approval, .. } in board.open {
+      expect (approval is none) == plan.variants.any(it => loses_an_offer(it.edits, was, now))
     }
   }
 }

@@ -4,7 +4,7 @@ import json
 import ./edits
 import ./experiment { Plan, Variant }
 import ./pages { Pages }
-import ./random_sites { clash_kinds, contradicted_offers, fits, is_overtaken, is_sound }
+import ./random_sites { clash_kinds, contradicted_offers, fits, is_overtaken, is_sound, loses_an_offer }
 
 pub type Stage = draft | running | paused | ended | promoted
 
@@ -204,6 +204,15 @@ pub fn PlainSite.end(edit self, id: Text) -> Text {
 
 pub fn PlainSite.publish(edit self, take pages: Pages) -> Text {
   if not is_sound(pages) { return "unsound_pages" }
+  for id in @open() {
+    if @trial(id).plan.variants.any(it => loses_an_offer(it.edits, @pages, pages)) { @halt(id) }
+  }
+
+  @replace_pages(pages)
+  ""
+}
+
+fn PlainSite.replace_pages(edit self, take pages: Pages) {
   was = replace(edit @pages, pages)
   for id in @open().filter(id => @trial(id).is_live()) {
     plan = @trial(id).plan
@@ -213,7 +222,6 @@ pub fn PlainSite.publish(edit self, take pages: Pages) -> Text {
   }
 
   @separate()
-  ""
 }
 
 pub fn PlainSite.promote(edit self, id: Text, winner: Variant) -> Text {
@@ -235,7 +243,8 @@ pub fn PlainSite.promote(edit self, id: Text, winner: Variant) -> Text {
     }
   }
 
-  @publish(now)
+  @replace_pages(now)
+  ""
 }
 
 pub fn PlainSite.record(edit self, key: Text, first: Named, second: Named) -> Text {

@@ -164,6 +164,68 @@ pub fn is_overtaken(changes: [Edit], was: Pages, now: Pages) -> Bool {
   })
 }
 
+// The offers that the edits leave a block stating, whether or not they fit the site.
+fn stated_after(changes: [Edit], site: Pages, page: Text, id: Text) -> List<Text> {
+  for change in reverse changes {
+    Write { page: edited, block, .. } = writes(change)[0]
+    if (edited, block) != (page, id) { continue }
+
+    match change {
+      :set_field(_) => {}
+      :set_offers(it) => return it.offers.states.map((offer, _) => "{offer}")
+      :add_block(it) => return it.block.offers.states.map((offer, _) => "{offer}")
+      :remove_block(_) => return []
+    }
+  }
+
+  (find_block(site, page, id)?.offers else Offers {}).states.map((offer, _) => "{offer}")
+}
+
+// Whether a save takes an offer that the edits state from another block on that route. That block
+// may be a permanent one, or another that they edit.
+pub fn loses_an_offer(changes: [Edit], was: Pages, now: Pages) -> Bool {
+  touched = changes.map(change => writes(change)[0])
+  for Write { page, block, .. } in touched {
+    for offer in stated_after(changes, was, page, block) {
+      for name, other_page in was {
+        if not share_a_route(was, page, name) { continue }
+
+        is_linked = now.has(page) and now.has(name) and share_a_route(now, page, name)
+        for other in other_page.blocks.filter(it => it.offers.states.has(offer)) {
+          is_kept = is_linked and stated_after([], now, name, other.id).has(offer)
+          if (page, block) != (name, other.id) and not is_kept { return true }
+        }
+
+        for other in touched.filter(it => it.page == name and (page, block) != (name, it.block)) {
+          if stated_after(changes, was, name, other.block).has(offer) and not is_linked {
+            return true
+          }
+        }
+      }
+    }
+  }
+
+  false
+}
+
+// Each offer that a block which these edits touch states, with each other block on its route that
+// states it too, as a visitor who gets the edits sees them. The edits have to apply.
+pub fn backed_offers(changes: [Edit], site: Pages) -> Set<Text> {
+  look = edits.applied(changes, site) else panic("the variant fits")
+  var found = Set<Text>()
+  for Use { page, block, offer, verb, .. } in uses_of_offers(changes, site) {
+    for name, other_page in look {
+      for other in other_page.blocks {
+        if verb == "states" and other.offers.states.has(offer) and share_a_route(look, page, name) {
+          found.add("{offer} in {page}/{block} and {name}/{other.id}")
+        }
+      }
+    }
+  }
+
+  found
+}
+
 // What a variant does with an offer in one block. `terms` is "" unless it states the offer.
 data Use { page: Text, block: Text, offer: Text, verb: Text, terms: Text = "" }
 
