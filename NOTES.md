@@ -30,6 +30,8 @@
 11. Reporting a conversion never changes any visitor's edition.
 12. Carrying variants over never changes the old id's edition.
 13. A site may send `previous` on every call: one that has nothing to carry over or join saves nothing.
+14. Saving pages never withdraws an offer from the route of a running variant that states it, without
+    pausing that experiment.
 
 ## Other rules
 - Two pages share a route if they're the same page, or if links lead from one to the other. Pages that
@@ -63,6 +65,10 @@
   beside, it's the resumed one that is withheld from the visitors who are in both.
 - Edits no longer apply if their page or block has gone, their new block's id is taken, their offers
   are unsound, or what they overwrite has changed. Saving new pages pauses those as a winner does.
+- A save that takes an offer from a variant's route counts the permanent blocks that stated it, even
+  one that the variant removes, and the other blocks that the variant itself adds or edits. It doesn't
+  count another experiment's. A draft or a paused one loses its approval even if it doesn't fit the
+  pages at the time, and putting the offer back doesn't restore that.
 - A winner also pauses whatever clashes with it, for any audience. An experiment that's paused in
   either way, or a draft that clashes with a winner, needs a new approval.
 - A winner bars each other open experiment that has a variant which contradicts it: one of the two

@@ -77,6 +77,10 @@ api $ann POST $site/experiments/$headline/promote '{"variant": "free"}'
 - **A winner bars** each other open experiment that contradicts it: one of the two withdraws an offer
   that the other states or requires in a different block on that route. Launching or promoting that
   one gets 409 `incompatible`. It can only be ended, or if it's a draft, revised or deleted.
+- **Saving pages pauses** each running experiment whose edits no longer apply, or that loses an offer:
+  a variant states it, and another block on that route that stated it has gone, no longer states it or
+  no longer shares the route. That holds even if a third block still states it. It needs a new
+  approval, as does a draft or a paused one that loses an offer. None is barred.
 
 ## Signing in
 When a visitor's id changes, as from a cookie to an account, send the old one as `previous`. The new
@@ -212,9 +216,11 @@ all that the visitor should join or take over. One who can't be saved gains noth
   those that were accepted or that it collides with, and changes no other experiment. A visitor who
   comes back afterward gets every variant that their last edition had.
 - **Winners and new pages.** The pages become the winner's, and its experiment ends. Another is paused
-  exactly if it's incompatible with the winner or its edits no longer apply, and new pages pause just
-  the second kind. Judging whether one variant's edits fit the pages, and whether what they overwrite
-  has changed, is only tested.
+  exactly if it's incompatible with the winner or its edits no longer apply. Saving pages pauses just
+  the second kind and those that lose an offer, and takes the approval of any open experiment that
+  loses one. Judging whether one variant's edits fit the pages, and whether what they overwrite has
+  changed, is only tested. So is listing the offers that the pages and a variant's edits state, and
+  which pages share a route.
 - **Bars.** A winner bars exactly the other open experiments that contradict it, and new pages lift no
   bar. A barred experiment is never launched or promoted. Two variants always contradict each other
   if one withdraws an offer that a different block, edited by the other, states or requires on that
@@ -263,8 +269,8 @@ experiment leaves no results. The rules above about launching, visitors, roles a
 experiment's counts are checked on every write too.
 
 ### Only tested
-- Clashes, contradictions, routes and whether edits fit, against plain versions on random sites.
-  Those make their edits with the real code, which is tested by examples.
+- Clashes, contradictions, lost offers, routes and whether edits fit, against plain versions on random
+  sites. Those make their edits with the real code, which is tested by examples.
 - That variants which don't clash all apply together and leave the offers sound.
 - The whole server against a plain version, through random drafts, approvals, launches, records,
   winners, sign-ins, conversions, results, power cuts and full disks.

@@ -101,7 +101,7 @@ fn State.content_of(self, site: Str) -> Content {
   @contents.get(site) else Content { revision: 0, pages: Map() }
 }
 
-// `paused` has the experiments whose edits no longer apply.
+// `paused` has the experiments that were running, and can't go on with these pages.
 pub data Published is Json { revision: Int, paused: List<Text> }
 
 pub fn State.publish(edit self, viewer: Viewer, take pages: Pages) -> Published {

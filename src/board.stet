@@ -13,6 +13,7 @@ import ./experiment { Experiment, Plan, Variant }
 import ./faults
 import ./pages { Name, Pages }
 import ./refusals
+import ./withdrawals { Save }
 
 pub data Board {
   base: Base,
@@ -174,7 +175,7 @@ pub fn Board.launch(edit self, id: Str, accepted: [Text]) {
 }
 
 // Makes these the permanent pages. Returns the experiments that it paused, because their edits no
-// longer apply.
+// longer apply or they've lost an offer.
 pub fn Board.replace_pages(edit self, take pages: Pages) -> List<Text> {
   claim succeeds == (faults.check_site(pages) succeeds)
   claim if succeeds {
@@ -183,15 +184,16 @@ pub fn Board.replace_pages(edit self, take pages: Pages) -> List<Text> {
 
   claim if succeeds { identical(base.of(@base.pages), some(@base)) }
 
-  // A live experiment is left alone exactly if its edits still apply.
+  // An experiment is left alone exactly if it keeps its offers and, if it's live, still applies.
   claim if succeeds {
     every id, was in old @open {
       @open.get(id) is some(now)
-        and if was.status.is_live() and not still_applies(was.plan, old @base, @base) {
-          now.is_halted_from(was)
-        } else {
-          now.stands_as(was)
-        }
+        and if withdrawals.loses_an_offer(was.plan, old @base, @base)
+            or (was.status.is_live() and not still_applies(was.plan, old @base, @base)) {
+              now.is_halted_from(was)
+            } else {
+              now.stands_as(was)
+            }
     }
   }
 
@@ -205,7 +207,28 @@ pub fn Board.replace_pages(edit self, take pages: Pages) -> List<Text> {
   faults.check_site(pages) catch fault { fail refusals.of_fault(fault) }
 
   next = Base(pages)
-  paused = @halt(@overtaken_by(next))
+  @move_to(next, @undercut_by(next))
+}
+
+// Makes `next` the base. It halts the experiments in `reasons`, and the live ones whose edits no
+// longer apply. Returns those that were running.
+fn Board.move_to(edit self, take next: Base, reasons: Reasons) -> List<Text> {
+  claim identical(@base, old next) and @has_same_plans(old self) and @has_same_bars(old self)
+  claim every id, was in old @open {
+    @open.get(id) is some(now)
+      and if reasons.has(id)
+          or (was.status.is_live() and not still_applies(was.plan, old @base, @base)) {
+            now.is_halted_from(was)
+          } else {
+            now.stands_as(was)
+          }
+  }
+
+  claim every id: Text { result.has(id) == @has_paused(old self, id) }
+  claim @has_separated(old self) and @has_favored_seniors(old self)
+  claim if (old self).is_safe() { @is_safe() }
+
+  paused = @halt(@with_overtaken(reasons, next))
   @base = next
   @separate()
   paused
@@ -289,7 +312,8 @@ pub fn Board.promote(edit self, id: Str, name: Name) -> List<Text> {
   }
 
   prove if (old self).obeys_its_records() { @obeys_its_records() }
-  paused + @replace_pages(pages)
+  faults.check_site(pages) catch fault { fail refusals.of_fault(fault) }
+  paused + @move_to(next, Reasons())
 }
 
 // Everyone will see the winner, so there's nobody left for an experiment that clashes with it,
@@ -320,18 +344,32 @@ fn Board.stop_rivals(edit self, id: Str, winner: Variant, next: Base) -> List<Te
 // Why each of some experiments has to be halted or barred, by its id.
 type Reasons = Map<Text, Text>
 
-// The live experiments whose edits wouldn't apply to these pages.
-fn Board.overtaken_by(self, next: Base) -> Reasons {
+// Adds the live experiments whose edits wouldn't apply to these pages.
+fn Board.with_overtaken(self, others: Reasons, next: Base) -> Reasons {
   claim every id, it in @open {
-    result.has(id) == (it.status.is_live() and not still_applies(it.plan, @base, next))
+    result.has(id)
+      == (others.has(id) or (it.status.is_live() and not still_applies(it.plan, @base, next)))
   }
 
-  var reasons = Reasons()
+  var reasons = copy others
   for id, Experiment { status, plan, .. } in @open {
     if not status.is_live() { continue }
 
     reasons[id] = plan.problem(next) else plan.overtaken(@base.pages, next.pages) else continue
   }
+
+  reasons
+}
+
+// The experiments that state an offer which a save of these pages would take off their route.
+fn Board.undercut_by(self, next: Base) -> Reasons {
+  claim every id, it in @open {
+    result.has(id) == withdrawals.loses_an_offer(it.plan, @base, next)
+  }
+
+  save = Save(@base, next)
+  var reasons = Reasons()
+  for id, Experiment { plan, .. } in @open { reasons[id] = save.withdrawal(plan) else continue }
 
   reasons
 }

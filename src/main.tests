@@ -2174,6 +2174,9 @@ test "the random histories reach each kind of step and refusal" with scenarios {
   with_server(() => {
     var outcomes = Set<Text>()
     for seed in 0..12 { outcomes.add_all(run_history(u64(seed))) }
+
+    // Few histories have a report from a visitor whose experiment is withheld.
+    for seed in [40, 41, 43] { outcomes.add_all(run_history(u64(seed))) }
     expect [
       "launch",
       "launch must_exclude",

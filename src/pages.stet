@@ -96,4 +96,5 @@ pub fn Routes.new(pages: Pages) -> Routes {
   Routes { spots }
 }
 
-pub fn Routes.spot(self, page: Str) -> Spot { @spots.get(page) else panic("it's one of the pages") }
+pub fn Routes.find(self, page: Str) -> Spot? { @spots.get(page) }
+pub fn Routes.spot(self, page: Str) -> Spot { @find(page) else panic("it's one of the pages") }

@@ -4,7 +4,9 @@ import json
 import ./edits
 import ./experiment { Plan, Variant }
 import ./pages { Pages }
-import ./random_sites { clash_kinds, contradicted_offers, fits, is_overtaken, is_sound, loses_an_offer }
+import ./random_sites {
+  clash_kinds, contradicted_offers, fits, is_overtaken, is_sound, loses_an_offer,
+}
 
 pub type Stage = draft | running | paused | ended | promoted
 

@@ -156,13 +156,18 @@ def try_site(owner, client, shape, records):
     assert len(call(owner, "GET", site + "/incompatibilities")["incompatibilities"]) == records
     assert len(visit(0)) == EXPERIMENTS - 1
 
-    # The winner needs room, so this drops blocks that no plan edits.
+    # The winner needs room, so this drops blocks that no plan edits, or shares an offer with.
     smaller = pages(shape)
     for page in range(PAGES // 2, PAGES):
-        del smaller[f"p{page}"]["blocks"][2:]
-    call(owner, "PUT", site + "/pages", {"revision": 2, "pages": smaller})
+        del smaller[f"p{page}"]["blocks"][2 if shape == "new offers" else 3:]
+    assert call(owner, "PUT", site + "/pages", {"revision": 2, "pages": smaller})["paused"] == []
     won = call(owner, "POST", f"{site}/experiments/{ids[0]}/promote", {"variant": "v0"})
     assert won["paused"] == [ids[1]], won
+
+    # Every plan shares an offer with these blocks, or with the winner's, which this drops too.
+    del smaller[f"p{PAGES - 1}"]["blocks"][2:]
+    saved = call(owner, "PUT", site + "/pages", {"revision": 4, "pages": smaller})
+    assert saved["paused"] == ids[2:], saved
 
     call(owner, "POST", path + "/end")
     assert call(client, "GET", path + "/results")["final"]

@@ -86,8 +86,24 @@ def try_many_requirements(owner, client):
         assert refusal.status == 409 and ids[0] in str(refusal), refusal
 
 
+def try_many_statements(owner, client):
+    """Every block states the same offers, so each that a plan edits is compared with them all."""
+    offers = {"states": {letter * 64: "" for letter in "abcdefgh"}}
+    blocks = [{"id": f"{number:064}", "kind": "text", "offers": offers} for number in range(250)]
+    site, ids = open_site(owner, "Many statements", {"p": {"blocks": blocks}}), []
+    for number in range(EXPERIMENTS):
+        edits = [{"type": "set_field", "page": "p", "block": block["id"], "field": f"f{number}", "value": ""}
+                 for block in blocks[:EDITS]]
+        ids.append(run_plan(owner, client, site, plan_of(edits)))
+
+    for revision, kept, paused in [(1, blocks, []), (2, blocks[:-1], ids)]:
+        sent = {"revision": revision, "pages": {"p": {"blocks": kept}}}
+        assert call(owner, "PUT", site + "/pages", sent)["paused"] == paused
+
+
 with running_server() as (owner, client):
     try_many_requirements(owner, client)
+    try_many_statements(owner, client)
     try_long_audiences(owner)
     for page_name, page in PAGES.items():
         for edits_name, edits in EDIT_LISTS.items():
