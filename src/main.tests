@@ -538,6 +538,43 @@ test "each visitor gets one of two colliding experiments, and pages that match i
   })
 }
 
+fn visit_with(server: TestClient, visitor: Int, attributes: Str) -> Reply {
+  server.post("/editions", "\{\"visitor\":\"v{visitor}\",\"attributes\":{attributes}}")
+}
+
+test "an attribute that's null or too long is one that the visitor lacks" with scenarios {
+  with_server(() => {
+    shop = open_shop()
+    (server, headline) = (shop.server(), shop.run(for_country(free_headline(), "US")))
+    photo = shop.run(Plan { ..new_photo(), audience: parse(`{"country":{"none_of":["US"]}}`) })
+    (attributes, joined) = each(
+      (`{"country":null}`, photo),
+      (`{"country":"` + "a".repeat(201) + `"}`, photo),
+      (`null`, photo),
+      (`{"country":"US","referrer":"` + "a".repeat(5_000) + `"}`, headline),
+    )
+    edition = visit_with(server, 1, attributes)
+    expect edition.status() == 200 and variants_in(edition).keys() == [joined]
+  })
+}
+
+test "an attribute of another type, or with a name that no audience could use, is refused"
+    with scenarios {
+  with_server(() => {
+    server = open_shop().server()
+    for attributes in [
+      `{"age":7}`,
+      `{"is_new":true}`,
+      `{"tags":["a"]}`,
+      `{"Country":"US"}`,
+      `{"Country":null}`,
+      `[]`,
+    ] {
+      expect (attributes, visit_with(server, 1, attributes).status()) == (attributes, 400)
+    }
+  })
+}
+
 test "launches, pauses and power cuts leave a visitor's variant as it was" with scenarios {
   with_server(() => {
     shop = open_shop()
