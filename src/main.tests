@@ -558,6 +558,42 @@ test "an attribute that's null or too long is one that the visitor lacks" with s
   })
 }
 
+type Sent = missing | null | text(Text) | padded(u8)
+
+// `padded` begins with the longest value that an audience can list, which the test's audiences do.
+test "whatever text or null an attribute has, a visitor gets the edition for those that fit" (
+  visitors: List<[Sent; 3]>,
+) with scenarios {
+  with_server(() => {
+    (shop, longest) = (open_shop(), "я".repeat(100))
+    (server, listed) = (shop.server(), json.object().put("one_of", [longest, ""]).finish())
+    (with_it, without_it) =
+      (`{"a0":` + listed + "}", `{"a1":` + listed.replace("one", "none") + "}")
+    red = shop.run(Plan { ..red_headline(), audience: parse(with_it) })
+    photo = shop.run(Plan { ..new_photo(), audience: parse(without_it) })
+
+    for visitor, attributes in visitors {
+      var members = List<Text>(), is_listed = List<Bool>()
+      for at, sent in attributes {
+        text: Text? = match sent {
+          :missing | :null => none
+          :text(it) => it
+          :padded(count) => longest + "я".repeat(Int(count) / 2) + "a".repeat(Int(count) % 2)
+        }
+
+        value = if text is some(it) { json.quote(it) } else { "null" }
+        if sent is not :missing { members.push("\"a{at}\":{value}") }
+        is_listed.push(text == longest or text == "")
+      }
+
+      edition = visit_with(server, visitor, "\{{members.join(",")}}")
+      expect edition.status() == 200
+      expect variants_in(edition).has(red) == is_listed[0]
+      expect variants_in(edition).has(photo) == not is_listed[1]
+    }
+  })
+}
+
 test "an attribute of another type, or with a name that no audience could use, is refused"
     with scenarios {
   with_server(() => {
