@@ -69,6 +69,9 @@ api $ann POST $site/experiments/$headline/promote '{"variant": "free"}'
 - **A plan** has a `name`, an `audience` and `variants`, each with a `name`, a `weight` (1 if left
   out) and `edits`. An audience gives attributes a `one_of` or a `none_of`. A plan may also list
   `goals`, which are up to 5 different names.
+- **A visitor's `attributes`** map names to text. One that's null, or has over 200 bytes, counts as one
+  that they lack, and a null `attributes` counts as none. A value of another type gets 400, and so
+  does a key that isn't a name, such as `Country`. The whole request can have 64 KiB.
 - **An edit** names a `page`. Its `type` is `set_field`, `set_offers` or `remove_block`, as above,
   or `add_block`, with a whole `block` and the id of the one that it goes `after` (none for the top).
 - **Two variants clash** if they write the same field, offers, block or position, if they state
@@ -275,6 +278,7 @@ experiment's counts are checked on every write too.
 - The whole server against a plain version, through random drafts, approvals, launches, records,
   winners, sign-ins, conversions, results, power cuts and full disks.
 - What each role may do, and that an approval lapses when its preview or its client changes.
+- That a null or long attribute counts as a missing one.
 - That sites can't see each other, and that a key only fetches editions and reports conversions, and
   learns nothing of drafts.
 - That a sweep forgets every visitor whose experiments have ended, and which goals they reached, even

@@ -8,6 +8,16 @@ pub type Values = List<Value> where 1 <= it.size <= 300, "must list 1 to 300 val
 // What the site knows about a visitor, such as their country.
 pub type Attributes = Map<Name, Value>
 
+// A site may pass on a failed lookup or a long referrer. The visitor lacks that attribute.
+pub fn attributes_of(sent: Map<Name, Text?>) -> Attributes {
+  var known = Attributes()
+  for name, given in sent {
+    if given is some(text) and Value.of(text) is some(value) { known[name] = value }
+  }
+
+  known
+}
+
 pub type Condition = one_of(Values) | none_of(Values)
 pub Condition is Json
 

@@ -5,9 +5,9 @@ import server/api_keys
 import server/auth
 import server/http { Request, Response, SignedIn }
 import server/verbs { Verbs }
-import ./audience { Attributes }
+import ./audience
 import ./edition { Edition }
-import ./pages { Title }
+import ./pages { Name, Title }
 import ./state as stored { database, VisitorId }
 
 pub fn add_routes(edit router: http.Router<Text>) {
@@ -45,13 +45,14 @@ fn revoke_key(caller: SignedIn<Text>, request: Request, site: Str, id: Str) -> R
 }
 
 // `previous` is the id that the visitor had before, as when they've just signed in.
-data Visit is Json { visitor: VisitorId, previous: VisitorId?, attributes: Attributes = Map() }
+data Visit is Json { visitor: VisitorId, previous: VisitorId?, attributes: Map<Name, Text?>? }
 
 // Most visits change nothing, and are answered without a write. This ignores idempotency keys: a
 // repeat is harmless, and a stored reply could show an experiment that has since been paused.
 fn fetch(caller: SignedIn<Text>, request: Request, visit: Visit) -> Edition {
   server = stored.server_for(caller)
-  Visit { visitor, previous, attributes } = visit
+  Visit { visitor, previous, .. } = visit
+  attributes = audience.attributes_of(visit.attributes else Map())
   ready = database.read(request, state => {
     if state.new_assignments(server, visitor, attributes, previous) is not none { return none }
     some(state.edition(server, visitor))
