@@ -9,6 +9,7 @@ import server/scenarios {
   count_writes_containing, kill, main_host, power_loss, set_disk_fault, start, wait,
 }
 import server/two_worlds
+import server/verbs { Verbs }
 import ./edits { Edit }
 import ./experiment { Plan, Variant }
 import ./pages { Pages }
@@ -83,6 +84,75 @@ test "only the owner gives roles, and the site keeps that one owner" with scenar
     expect shop.give_role("ann", "client").text_at("error") == "one_owner"
     expect shop.owner.delete("{shop.path}/people/ann").text_at("error") == "one_owner"
     expect shop.give_role("nobody", "client").status() == 404
+  })
+}
+
+fn credentials(name: Str) -> Text {
+  json.object().put("name", name).put("password", "a long password").finish()
+}
+
+test "a name with an @ can't sign up, and is told what to choose" with scenarios {
+  with_server(() => {
+    shop = open_shop()
+    for name in ["dee@shop.com", "dee@", "@dee"] {
+      for refused in [
+        anonymous().post("/join", credentials(name)),
+        anonymous().post("/join", "name={name.percent_encode()}&password=a+long+password", :form),
+      ] {
+        expect refused.status() == 400 and refused.text_at("error") == "bad_name"
+        expect refused.text_at("message").contains("choose a name that isn't an email address")
+      }
+
+      expect anonymous().post("/login", credentials(name)).status() == 401
+    }
+
+    _ = sign_up("dee")
+    expect shop.give_role("dee", "client").status() == 204
+  })
+}
+
+// This only signs people up, as the server did when a name could have an @.
+fn serve_open_join() {
+  with saved_state.Store = saved_state_disk.open(database) {
+    http.serve("127.0.0.1", 8090, http.Config {}, sign_in, refusals.respond, router => {
+      router.with(members.slow, group => {
+        group.write("POST /join", (_: http.Anyone<http.NoLimit>, request: http.Request) => {
+          members.sign_up_by_name(request, database)
+        })
+      })
+    }, store: database.upkeep())
+  }
+}
+
+fn either_server() -> u8 {
+  if Env.get("ANY_NAME") != "yes" { return main() }
+  serve_open_join() catch _ { return 1 }
+  0
+}
+
+test "a member whose name has an @ keeps what they have, and an owner is told why they aren't found"
+    with scenarios {
+  scenarios.run(either_server, settings: ["ANY_NAME=yes"], () => {
+    for name in ["eve@shop.com", "@eve"] {
+      expect anonymous().post("/join", credentials(name)).status() == 200
+    }
+
+    start(["ANY_NAME=no"])
+    eve = as_user("eve").with_login(anonymous().post("/login", credentials("eve@shop.com")))
+    site = eve.post("/sites", `{"name":"Mine"}`).text_at("id")
+    expect eve.get("/sites").text_at("sites.0.id") == site
+
+    // The reply doesn't show whether anyone has that address.
+    shop = open_shop()
+    for name in ["eve@shop.com", "nobody@shop.com"] {
+      refused = shop.give_role(name, "client")
+      expect refused.status() == 404 and refused.text_at("error") == "not_found"
+      expect refused.text_at("message").contains("sign up under a name without an @")
+    }
+
+    expect not shop.give_role("nobody", "client").contains("@")
+    expect shop.give_role("@eve", "client").status() == 204
+    expect shop.owner.delete("{shop.path}/people/@eve").status() == 204
   })
 }
 
