@@ -111,6 +111,29 @@ test "a name with an @ can't sign up, and is told what to choose" with scenarios
   })
 }
 
+test "every name that can sign up can be added to a site" (seed: u64, any_text: Text)
+    with scenarios {
+  with_server(() => {
+    var rng = random.new(seed)
+    shop = open_shop()
+
+    // These mean something in an address, a path or a form, or have more than one spelling.
+    var parts = `dee,Dee,@,＠,.,/,\,%,%40,?,#,;,+, ,é,İ`.split(',').list()
+    parts.push(any_text)
+    for _ in 0..30 {
+      name = List.filled_by(1 + rng.below(4), _ => pick(edit rng, parts)).join("")
+      joined = anonymous().post("/join", credentials(name))
+      if joined.status() != 200 {
+        expect joined.text_at("error") is "bad_name" | "taken"
+        continue
+      }
+
+      expect (name, shop.give_role(name.percent_encode(), "client").status()) == (name, 204)
+      expect as_user("new").with_login(joined).get("/sites").text_at("sites.0.role") == "client"
+    }
+  })
+}
+
 // This only signs people up, as the server did when a name could have an @.
 fn serve_open_join() {
   with saved_state.Store = saved_state_disk.open(database) {
