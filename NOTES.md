@@ -32,6 +32,7 @@
 13. A site may send `previous` on every call: one that has nothing to carry over or join saves nothing.
 14. Saving pages never withdraws an offer from the route of a running variant that states it, without
     pausing that experiment.
+15. Every name that `/join` accepts can be added to a site.
 
 ## Other rules
 - Two pages share a route if they're the same page, or if links lead from one to the other. Pages that

@@ -127,7 +127,7 @@ Send a bearer token from `/join` or `/login`. A site's owner can do whatever a m
 
 | Route | Who | Body, and what it does |
 |-|-|-|
-| `POST /join`, `/login` | anyone | `{name, password}`. `POST /logout` ends the session |
+| `POST /join`, `/login` | anyone | `{name, password}`. A new name can't have an `@`. `POST /logout` ends the session |
 | `POST /sites`, `GET /sites` | a member | `{name}`. Its maker owns it |
 | `GET S/people` | its people | |
 | `PUT`, `DELETE S/people/:name` | owner | `{role}`, which is `marketer` or `client` |
@@ -179,6 +179,9 @@ of 300 values each, 5 goals and 64 KiB. A member can own 100 sites.
   the one that was running then, or if both were, the one that had run longer since its last launch.
 - **A paused variant that doesn't fit the pages isn't compared until it fits again.** A rival can
   launch meanwhile and take its visitors, and a winner doesn't bar it unless the win makes it fit.
+- **A name can't be an email address,** since the service can't check whose it is. `/join` refuses any
+  name with an `@`, by 400 `bad_name`. A member who already has an address as their name keeps their
+  account and sites. Adding them to a site gets 404, which says to sign up under a name without an `@`.
 - **Everyone who can sign up is trusted,** so whoever runs the service has to keep strangers from
   `/join`. All sites share one store. One member's drafts can fill its memory, and saving pages on the
   costliest site holds up all other writes for about half a second.
@@ -279,6 +282,7 @@ experiment's counts are checked on every write too.
   winners, sign-ins, conversions, results, power cuts and full disks.
 - What each role may do, and that an approval lapses when its preview or its client changes.
 - That a null or long attribute counts as a missing one.
+- That every name which `/join` accepts can be added to a site.
 - That sites can't see each other, and that a key only fetches editions and reports conversions, and
   learns nothing of drafts.
 - That a sweep forgets every visitor whose experiments have ended, and which goals they reached, even

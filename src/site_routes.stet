@@ -69,7 +69,12 @@ fn set_role(
 ) -> Response {
   database.write(request, caller, (state, tx) => {
     viewer = state.writer(tx, site, :manage)
-    member = error.found(tx.members.by_name(name))
+    found = tx.members.by_name(name)
+    if found is none and role is not none and name.has('@') {
+      fail error.not_found("to be added, they need to sign up under a name without an @")
+    }
+
+    member = error.found(found)
     state.set_role(viewer, member.id, role)
     if role is none { tx.withhold_stored_responses(member.id) }
     http.empty(204)
