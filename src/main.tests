@@ -1853,6 +1853,38 @@ test "an id keeps an experiment that launched while its rival was paused, once t
   })
 }
 
+test "a sign-in joins no rival of an experiment that's left behind, until that one ends"
+    with scenarios {
+  with_server(() => {
+    shop = open_shop()
+    (server, headline) = (shop.server(), shop.run(for_country(free_headline(), "US")))
+    expect variants_in(visit(server, 1, "US")).keys() == [headline]
+    other_text = for_country(plan_of([set_field("home/headline", "text", "Hello")]), "DE")
+    wording = shop.run(other_text, [headline])
+    for account in [101, 102] {
+      expect variants_in(visit(server, account, "DE")).keys() == [wording]
+    }
+
+    expect shop.act(wording, "pause").status() == 204
+    button = shop.run(with_goals(no_trial_button(), `["signup"]`), [headline])
+    photo = shop.run(new_photo())
+    if each(false, true) { expect shop.act(headline, "pause").status() == 204 }
+
+    first = visit_after(server, 101, previous: 1, country: "DE")
+    expect variants_in(first).keys() == [photo] and shop.visitors(button) == 0
+    settled = count_writes_containing("")
+    expect visit_after(server, 101, previous: 1, country: "DE").body == first.body
+    expect count_writes_containing("") == settled
+
+    // Only a call that names the old id is kept out.
+    expect variants_in(visit(server, 102, "DE")).has(button)
+
+    expect shop.act(headline, "end").status() == 204
+    expect variants_in(visit_after(server, 101, previous: 1, country: "DE")).keys()
+      == [button, photo]
+  })
+}
+
 test "sending a previous id saves nothing unless there's something to carry over or join"
     with scenarios {
   with_server(() => {
