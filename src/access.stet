@@ -484,6 +484,20 @@ pub fn State.enroll(
     }
   }
 
+  // Apart from what's carried over, they never gain a rival of an experiment that the previous id
+  // is in.
+  claim every id: Id {
+    every other: Id {
+      if previous is some(it)
+          and (old self).variant_of(server.site, it, other) is not none
+          and (old self).variant_of(server.site, it, id) is none
+          and (old self).variant_of(server.site, visitor, id) is none
+          and @are_kept_apart(server.site, id, other) {
+        @variant_of(server.site, visitor, id) is none
+      }
+    }
+  }
+
   // They keep their own variants, and only the counts of what's running change.
   claim every id: Id {
     if (old self).variant_of(server.site, visitor, id) is some(own)

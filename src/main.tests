@@ -2221,17 +2221,26 @@ fn History.check_sign_in(edit self, has_room: Bool) {
     for id, name in @site.carry_over(visitor, previous) { @held[visitor][id] = name }
   }
 
-  @check_edition(visit_after(@server, visitor, previous, country), visitor, country, has_room)
+  reply = visit_after(@server, visitor, previous, country)
+  @check_edition(reply, visitor, country, has_room, previous)
   for either in [visitor, previous] { @send_report(either, goal, has_room) }
 }
 
-fn History.check_edition(edit self, reply: Reply, visitor: Int, country: Str, has_room: Bool) {
+fn History.check_edition(
+  edit self,
+  reply: Reply,
+  visitor: Int,
+  country: Str,
+  has_room: Bool,
+  previous: Int? = none,
+) {
   expect reply.status() == 200
   (site, variants) = (@site, variants_in(reply))
   running = site.launched_and(:running)
 
   // They keep what they had. If there's room to save it, they join all that's meant for them and
-  // not excluded.
+  // not excluded, by their own experiments or by the previous id's.
+  shut_out = running.filter(id => previous is some(it) and site.is_in_a_rival(id, it))
   edit held = @held[visitor]
   held.retain((id, _) => site.trials.get(id)?.is_live() == true)
   for id, name in variants {
@@ -2239,6 +2248,7 @@ fn History.check_edition(edit self, reply: Reply, visitor: Int, country: Str, ha
 
     expect has_room
       and site.is_for(id, country)
+      and not shut_out.has(id)
       and not held.any((other, _) => site.are_apart(id, other))
     held[id] = name
     @site.join(id, visitor, name)
@@ -2246,6 +2256,10 @@ fn History.check_edition(edit self, reply: Reply, visitor: Int, country: Str, ha
 
   for id in running.filter(id => site.is_for(id, country)) {
     if held.has(id) or held.any((other, _) => site.are_apart(id, other)) { continue }
+    if shut_out.has(id) {
+      if has_room { @outcomes.add("kept from a rival of the previous id") }
+      continue
+    }
 
     expect not has_room
     @outcomes.add("no room to join")

@@ -286,6 +286,13 @@ fn PlainSite.is_withheld(self, id: Text, visitor: Int) -> Bool {
   })
 }
 
+// Whether the visitor is in a running or paused experiment that's kept apart from this one.
+pub fn PlainSite.is_in_a_rival(self, id: Text, visitor: Int) -> Bool {
+  @trials.any(
+    (other, it) => it.is_live() and it.person(visitor) is not none and @are_apart(id, other)
+  )
+}
+
 // Why this experiment isn't carried over, or else its stage.
 pub fn PlainSite.judge_carrying(self, id: Text, visitor: Int, previous: Int) -> Text {
   trial = @trial(id)

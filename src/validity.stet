@@ -81,6 +81,15 @@ spec fn are_apart(id: Id, a: Experiment, other: Id, b: Experiment) -> Bool {
   not a.status.is_live() or not b.status.is_live() or a.excludes.has(other) or b.excludes.has(id)
 }
 
+// Both are running or paused, and one excludes the other.
+spec fn State.are_kept_apart(self, site: Id, id: Id, other: Id) -> Bool {
+  @experiments.row((site, id)) is some(a)
+    and @experiments.row((site, other)) is some(b)
+    and a.status.is_live()
+    and b.status.is_live()
+    and (a.excludes.has(other) or b.excludes.has(id))
+}
+
 // A site has no content until its pages are first saved.
 fn base_for(content: Content?) -> Base? { base.of(content?.pages else Map()) }
 
