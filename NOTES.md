@@ -1,12 +1,7 @@
 # Notes
 
 ## Open questions
-- **What should a visitor get if `previous` is in an experiment that excludes one of their own?** The
-  ticket carries every variant over, but rule 1 doesn't let them go from one to the other, so here
-  they keep their own. If the old id's experiment is the one that gives way, its variant is carried
-  over, and withheld until their own ends. Otherwise it's left behind, and doesn't keep the new id from
-  its other rivals. A call with `previous` takes it over once their own has ended, and one without
-  may join it as a second visitor.
+None.
 
 ## What must always hold
 1. No visitor is shown two variants that were recorded or detected as incompatible, while both
@@ -33,6 +28,8 @@
 14. Saving pages never withdraws an offer from the route of a running variant that states it, without
     pausing that experiment.
 15. Every name that `/join` accepts can be added to a site.
+16. A call with `previous` never joins a rival of an experiment that `previous` is in. Carrying a
+    variant over isn't joining.
 
 ## Other rules
 - Two pages share a route if they're the same page, or if links lead from one to the other. Pages that
@@ -109,6 +106,8 @@
 - `previous` carries over what the old id has at that moment, even a variant that's withheld from it
   or that it took over itself. Any number of ids can take over from one. What either joins afterward
   is its own, until a call names it as `previous`.
+- A variant that's left behind, since one of the new id's own gives way to it, is taken over by a call
+  with `previous` once their own has ended. A call without it may join that one as a second visitor.
 - A goal that was reached under one of the ids that share a variant doesn't count again under another,
   whether it was reached before the variant was carried over or after.
 - A visit or a report that changes nothing saves nothing. Both ignore an idempotency key.

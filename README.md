@@ -88,8 +88,11 @@ api $ann POST $site/experiments/$headline/promote '{"variant": "free"}'
 ## Signing in
 When a visitor's id changes, as from a cookie to an account, send the old one as `previous`. The new
 id takes over its variant of each running or paused experiment, whatever their attributes are now, and
-keeps its own wherever it has already joined. It then joins others as usual. Later calls needn't send
-`previous`, and may: one that has nothing to carry over or join saves nothing.
+keeps its own wherever it has already joined. It then joins others as usual, except any that's kept
+apart from a running or paused experiment that `previous` is in.
+
+**Send `previous` on every call.** A call without it knows only the new id's own experiments, and may
+join a rival of the old id's (see Limits). One that has nothing to carry over or join saves nothing.
 
 The old id keeps its variants, and still works. In an experiment that was carried over, the two are one
 visitor, who converts once for each goal under either id. A `previous` that's unknown on this site,
@@ -167,6 +170,9 @@ of 300 values each, 5 goals and 64 KiB. A member can own 100 sites.
   gives way to the new id's, it's carried over and withheld. Otherwise it isn't carried over until a
   call sends `previous` after the new id's has ended. So incompatible variants are kept from each id,
   and a person who has two can still see both.
+- **Only a call with `previous` is kept from the rivals of that id's experiments.** If one of those
+  wasn't carried over, a call without `previous` may still join its rival, and the new id then stays
+  in it. So a person can go from "Try it free" to a page with no button.
 - **A winner only bars the plans that are there when it wins.** One that's written or revised later is
   judged only against the pages as they stand, so it can remove the button for a trial that a winning
   headline only states. To keep the button for good, have the headline require its offer too.
@@ -242,13 +248,15 @@ all that the visitor should join or take over. One who can't be saved gains noth
   until the first ends, whatever is paused or resumed. That rests on the exclusion lasting, which is
   checked on every write. What a single edit does is only tested.
 - **Audiences.** Apart from what's carried over, a visitor only joins running experiments whose
-  conditions they meet, and joins each of those unless another of theirs excludes it. Two audiences
-  that could share a visitor are always reported as overlapping. That the others aren't is only tested.
+  conditions they meet, and joins each of those unless it's kept apart from one of theirs, or from a
+  running or paused one that `previous` is in. Two audiences that could share a visitor are always
+  reported as overlapping. That the others aren't is only tested.
 - **Signing in.** The new id takes over the old id's variant of each running or paused experiment,
   unless it's already in that experiment, or in one that gives way to it. So an id that has no variants
   gets every one in the old id's edition, and no id loses one from its own. A visit changes no page,
   experiment or other id's variants, so **it never changes the old id's edition.** A visit that gains
-  no variant changes no saved data.
+  no variant changes no saved data. Apart from what's carried over, **a call with `previous` never
+  joins a rival of a running or paused experiment that `previous` is in.**
 - **Counting.** A visit adds one visitor under each variant that it saves, if that plan has goals and
   the variant wasn't carried over, and changes no other count. A report adds one conversion under the
   visitor's variant, in just those experiments that list its goal, that their edition has and where

@@ -430,11 +430,23 @@ pub fn State.new_assignments(
     }
   }
 
+  // They join no rival of an experiment that the previous id is in.
+  claim if result is some(found) and previous is some(it) {
+    every id: Id {
+      every other: Id {
+        if @variant_of(server.site, it, other) is not none
+            and @are_kept_apart(server.site, id, other) {
+          found.brought.has(id) or not found.joined.has(id)
+        }
+      }
+    }
+  }
+
   held = @assignments(server, visitor)
   earlier = if previous is some(it) { @assignments(server, it) } else { Map() }
   lineup = edition.lineup_of(@open_experiments(server.site))
   brought = lineup.carry_over(held, earlier)
-  joined = lineup.enroll(visitor, attributes, brought)
+  joined = lineup.enroll(visitor, attributes, brought, earlier)
   proof assignment.nothing_left_behind_is_joined(lineup, visitor, attributes, held, earlier)
   prove every id: Id { held.get(id) == @variant_of(server.site, visitor, id) }
   prove every id: Id {

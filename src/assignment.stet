@@ -19,6 +19,13 @@ fn Lineup.lists(self, id: Str, other: Str) -> Bool {
 
 pub fn Lineup.keeps_apart(self, a: Str, b: Str) -> Bool { @lists(a, b) or @lists(b, a) }
 
+// Whether one of these that hasn't ended is kept apart from `id`.
+fn Lineup.has_rival(self, assignments: Assignments, id: Str) -> Bool {
+  claim result == any other, _ in assignments { @live.has(other) and @keeps_apart(id, other) }
+
+  assignments.any((other, _) => @live.has(other) and @keeps_apart(id, other))
+}
+
 // The visitor's assignments, once they've taken over those of an id that they had before. One that
 // an experiment of their own gives way to is left behind, since it would take that one's place.
 pub fn Lineup.carry_over(self, held: Assignments, previous: Assignments) -> Assignments {
@@ -41,15 +48,22 @@ pub fn Lineup.carry_over(self, held: Assignments, previous: Assignments) -> Assi
   brought
 }
 
-// The visitor's assignments, once they've joined what they can and left what has ended.
-pub fn Lineup.enroll(self, visitor: Str, attributes: Attributes, held: Assignments) -> Assignments {
+// The visitor's assignments, once they've joined what they can and left what has ended. `previous`
+// has those of an id that they had before, including any that were left behind.
+pub fn Lineup.enroll(
+  self,
+  visitor: Str,
+  attributes: Attributes,
+  held: Assignments,
+  previous: Assignments = Map(),
+) -> Assignments {
   // An assignment lasts as long as its experiment.
   claim every id, variant in held {
     if @live.has(id) { result.get(id) == variant }
   }
 
   // A visitor only joins a running experiment that's meant for them, and that's compatible with
-  // all of their others.
+  // all of their others, and with their previous id's.
   claim every id, _ in result {
     held.has(id) or any entry in @running {
       entry.id == id and audience.admits(entry.audience, attributes)
@@ -58,6 +72,12 @@ pub fn Lineup.enroll(self, visitor: Str, attributes: Attributes, held: Assignmen
 
   claim every id, _ in result {
     every other, _ in result { held.has(id) or id == other or not @keeps_apart(id, other) }
+  }
+
+  claim every id, _ in result {
+    every other, _ in previous {
+      held.has(id) or not @live.has(other) or not @keeps_apart(id, other)
+    }
   }
 
   // They get one of its own variants.
@@ -70,7 +90,9 @@ pub fn Lineup.enroll(self, visitor: Str, attributes: Attributes, held: Assignmen
   // They join every such experiment.
   claim every entry in @running {
     if audience.admits(entry.audience, attributes) {
-      result.has(entry.id) or any other, _ in result { @keeps_apart(entry.id, other) }
+      result.has(entry.id)
+        or (any other, _ in result { @keeps_apart(entry.id, other) })
+        or any other, _ in previous { @live.has(other) and @keeps_apart(entry.id, other) }
     }
   }
 
@@ -79,9 +101,12 @@ pub fn Lineup.enroll(self, visitor: Str, attributes: Attributes, held: Assignmen
 
   // Each visitor meets the experiments in an order of their own, so that two which exclude each
   // other get equal shares of new visitors.
-  var waiting = @running.filter(
-    entry => not joined.has(entry.id) and audience.admits(entry.audience, attributes)
-  )
+  var waiting = @running.filter(entry => {
+    not joined.has(entry.id)
+      and audience.admits(entry.audience, attributes)
+      and not @has_rival(previous, entry.id)
+  })
+
   waiting.sort_by_int(entry => draw("order", entry.id, visitor))
   for entry in waiting {
     if not joined.has(entry.id) and joined.all((other, _) => not @keeps_apart(entry.id, other)) {
@@ -102,7 +127,7 @@ pub proof fn nothing_left_behind_is_joined(
 ) {
   require every entry in lineup.running { lineup.live.has(entry.id) }
   claim if lineup.carry_over(held, previous) returns brought
-      and lineup.enroll(visitor, attributes, brought) returns joined {
+      and lineup.enroll(visitor, attributes, brought, previous) returns joined {
     every id, _ in joined { brought.has(id) or not previous.has(id) }
   }
 }

@@ -209,14 +209,14 @@ pub proof fn carrying_over_keeps_every_variant(
   claim if of(pages, open, held) returns was
       and lineup_of(open) returns lineup
       and lineup.carry_over(held, previous) returns brought
-      and lineup.enroll(visitor, attributes, brought) returns joined
+      and lineup.enroll(visitor, attributes, brought, previous) returns joined
       and of(pages, open, joined) returns now {
     every kept, name in was.variants { now.variants.get(kept) == name }
   }
 
   if lineup_of(open) returns lineup
       and lineup.carry_over(held, previous) returns brought
-      and lineup.enroll(visitor, attributes, brought) returns joined {
+      and lineup.enroll(visitor, attributes, brought, previous) returns joined {
     prove every id, name in held {
       if is_running(open, id) and not is_withheld(open, held, id) {
         brought.get(id) == name and not is_withheld(open, brought, id)
@@ -242,14 +242,14 @@ pub proof fn a_new_id_gets_every_variant(
   claim if of(pages, open, previous) returns was
       and lineup_of(open) returns lineup
       and lineup.carry_over(Map(), previous) returns brought
-      and lineup.enroll(visitor, attributes, brought) returns joined
+      and lineup.enroll(visitor, attributes, brought, previous) returns joined
       and of(pages, open, joined) returns now {
     every kept, name in was.variants { now.variants.get(kept) == name }
   }
 
   if lineup_of(open) returns lineup
       and lineup.carry_over(Map(), previous) returns brought
-      and lineup.enroll(visitor, attributes, brought) returns joined {
+      and lineup.enroll(visitor, attributes, brought, previous) returns joined {
     prove every id, name in previous {
       if is_running(open, id) and not is_withheld(open, previous, id) {
         brought.get(id) == name and not is_withheld(open, brought, id)

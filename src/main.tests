@@ -2429,6 +2429,7 @@ test "the random histories reach each kind of step and refusal" with scenarios {
       "carry paused",
       "carry already in",
       "carry left behind",
+      "kept from a rival of the previous id",
     ]
       .filter(it => not outcomes.has(it))
       .is_empty()
