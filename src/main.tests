@@ -260,6 +260,35 @@ test "unsound pages are refused, with the reason" with scenarios {
   })
 }
 
+// 100 pages of blocks that have only an id, a kind and this text, which is JSON without its quotes.
+fn pages_of_text(blocks_per_page: Int, text: Str) -> Text {
+  blocks = List.filled_by(
+    blocks_per_page,
+    at => "\{\"id\":\"b{at}\",\"kind\":\"text\",\"fields\":\{\"text\":\"{text}\"}}",
+  )
+  pages = List.filled_by(100, at => "\"p{at}\":\{\"blocks\":[{blocks.join(",")}]}")
+  "\{{pages.join(",")}}"
+}
+
+test "pages within the limit are saved though their letters are sent as escapes" with scenarios {
+  with_server(() => {
+    shop = open_shop()
+    expect shop.publish(pages_of_text(2, `\u044f`.repeat(1_000))).status() == 200
+    expect parse<Pages>(shop.pages().json_at("pages"))
+      == parse<Pages>(pages_of_text(2, "я".repeat(1_000)))
+  })
+}
+
+test "pages over the limit are told their size, which counts what's filled in" with scenarios {
+  with_server(() => {
+    (shop, sent) = (open_shop(), pages_of_text(20, "a".repeat(170)))
+    refused = shop.publish(sent)
+    expect sent.size < 500_000 and refused.status() == 409
+    expect refused.text_at("message")
+      == "the pages come to 511991 bytes as GET would return them, and can have at most 500000 bytes of JSON"
+  })
+}
+
 // ## Drafts
 
 fn Shop.at(self, id: Str) -> Text { "{@path}/experiments/{id}" }
