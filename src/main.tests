@@ -289,6 +289,30 @@ test "pages over the limit are told their size, which counts what's filled in" w
   })
 }
 
+// One block whose text has as many of this letter as fit, and which GET returns as `size` bytes.
+fn pages_of_size(size: Int, letter: Str) -> Text {
+  frame =
+    json.encode(parse<Pages>(`{"p":{"blocks":[{"id":"b","kind":"text","fields":{"text":"*"}}]}}`))
+  room = size - frame.size + 1
+  frame.replace("*", letter.repeat(room / letter.size) + "a".repeat(room % letter.size))
+}
+
+test "the limit is on the pages as GET returns them, however a letter of any size is sent"
+    with scenarios {
+  set_time_limit(2m)
+  with_server(() => {
+    shop = open_shop()
+    (letter, escaped) = each(("a", "a"), ("я", `\u044f`), ("語", `\u8a9e`), ("😀", `\ud83d\ude00`))
+    (fullest, too_full) = (pages_of_size(500_000, letter), pages_of_size(500_001, letter))
+    for spelling in [letter, escaped] {
+      expect shop.publish(json.pretty(fullest.replace(letter, spelling))).status() == 200
+      refused = shop.publish(too_full.replace(letter, spelling))
+      expect refused.status() == 409 and refused.text_at("message").contains("500001 bytes")
+      expect shop.pages().json_at("pages") == fullest
+    }
+  })
+}
+
 // ## Drafts
 
 fn Shop.at(self, id: Str) -> Text { "{@path}/experiments/{id}" }
