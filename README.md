@@ -158,8 +158,12 @@ The lists of sites and experiments come 100 at a time: pass a reply's `next` as 
 A site can have 100 pages, 2,000 blocks, 2,000 offers stated or required (8 in a block) and 500 KB of
 pages. It can have 1,000 experiments, of which 40 haven't ended, 500 incompatibilities, 200 people,
 100 keys and 10 million visitors in experiments. A plan has 2 to 8 variants, 100 edits, 20 conditions
-of 300 values each, 5 goals and 64 KiB. A member can own 100 sites.
+of 300 values each, 5 goals and 64 KiB as it's sent. A member can own 100 sites.
 
+- **The 500 KB is 500,000 bytes of `pages` as `GET` returns them:** in UTF-8, without whitespace, and
+  with each `fields`, `offers` and `links` filled in. So it can be more than was sent. Past it, a save
+  gets 409 with the size that was counted. The request can have 2 MB, which is enough to escape every
+  character outside ASCII, and a larger one gets 413.
 - **A visitor who can't be saved,** at the site's limit or on a full disk, still gets 200. They get
   the variants already saved for them, or else the permanent pages. They may join on a later visit,
   and aren't counted until they do. Nothing is carried over to them either, until a call that has room
@@ -291,6 +295,7 @@ experiment's counts are checked on every write too.
 - What each role may do, and that an approval lapses when its preview or its client changes.
 - That a null or long attribute counts as a missing one.
 - That every name which `/join` accepts can be added to a site.
+- That the limit on bytes is on the pages as `GET` returns them, whether or not they're sent escaped.
 - That sites can't see each other, and that a key only fetches editions and reports conversions, and
   learns nothing of drafts.
 - That a sweep forgets every visitor whose experiments have ended, and which goals they reached, even

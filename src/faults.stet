@@ -7,6 +7,7 @@ pub data Place { page: Name, block: Text }
 
 pub type Fault =
   | too_large(Text)
+  | too_many_bytes(Int)
   | broken_link(page: Text, to: Text)
   | no_page(Text)
   | no_block(Place)
@@ -19,6 +20,7 @@ pub fn Place.text(self) -> Text { "{@page}/{@block}" }
 pub fn Fault.text(self) -> Text {
   match self {
     :too_large(limit) => "the pages can have at most {limit}"
+    :too_many_bytes(size) => "the pages come to {size} bytes as GET would return them, and can have at most {max_bytes} bytes of JSON"
     :broken_link(page, to) => "{page} links to {to}, which isn't a page"
     :no_page(page) => "there is no page {page}"
     :no_block(place) => "there is no block {place.text()}"
@@ -37,7 +39,9 @@ pub const max_bytes = 500_000
 // Fails with the first reason that these can't be a site's permanent pages.
 pub fn check_site(pages: Pages) fails Fault {
   if pages.size > max_pages { fail Fault.too_large("{max_pages} pages") }
-  if json.encode(pages).size > max_bytes { fail Fault.too_large("{max_bytes} bytes of JSON") }
+
+  size = json.encode(pages).size
+  if size > max_bytes { fail Fault.too_many_bytes(size) }
 
   var blocks = 0
   for name, page in pages {

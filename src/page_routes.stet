@@ -7,9 +7,12 @@ import ./faults
 import ./pages { Pages }
 import ./state { database }
 
+// An escaped letter can be three times as long. The rest is room for whitespace.
+const max_body = 4 * faults.max_bytes
+
 pub fn add_routes(edit router: http.Router<Text>) {
   router.read("GET /sites/:site/pages", show)
-  router.with(http.Options { max_body: 2 * faults.max_bytes }, group => {
+  router.with(http.Options { max_body }, group => {
     group.write("PUT /sites/:site/pages", publish)
   })
 }

@@ -1,5 +1,6 @@
 #!/usr/bin/env python3
 """Checks that sites whose bulk is all in one place stay within the built server's CPU limits."""
+import json
 import sys
 import timeit
 
@@ -101,9 +102,29 @@ def try_many_statements(owner, client):
         assert call(owner, "PUT", site + "/pages", sent)["paused"] == paused
 
 
+def try_escapes(owner):
+    """The fullest pages, in letters that are three times as long as `call` sends them."""
+    def page(text):
+        return {"blocks": [{**BLOCK, "fields": {"text": text}, "offers": {"states": {}, "requires": []}}],
+                "links": []}
+
+    room = 500_000 - len(json.dumps({"p": page("")}, separators=(",", ":")))
+    fullest = {"p": page("я" * (room // 2) + "a" * (room % 2))}
+    site = open_site(owner, "Escapes", fullest)
+    assert call(owner, "GET", site + "/pages")["pages"] == fullest
+
+    # This is the most that a request can hold, in the smallest parts.
+    try:
+        call(owner, "PUT", site + "/pages", {"revision": 1, "pages": {"p": {"blocks": [], "links": ["p"] * 499_980}}})
+        assert False, "pages over the limit were saved"
+    except Refused as refusal:
+        assert refusal.status == 409 and "1999949 bytes" in str(refusal), refusal
+
+
 with running_server() as (owner, client):
     try_many_requirements(owner, client)
     try_many_statements(owner, client)
+    try_escapes(owner)
     try_long_audiences(owner)
     for page_name, page in PAGES.items():
         for edits_name, edits in EDIT_LISTS.items():
