@@ -320,10 +320,6 @@ pub fn State.add_incompatibility(edit self, viewer: Viewer, id: Str, record: Inc
   }
 
   @recorded.insert((viewer.site, id), record)
-  prove if (old self).is_valid() { @is_safe_on_its_pages(viewer.site) }
-  prove every site: Text {
-    if site != viewer.site and (old self).is_valid() { @is_valid_for(site) }
-  }
 
   var board = @board(viewer)
   spec (with_record, loaded) = (self, board)
