@@ -185,11 +185,12 @@ pub proof fn a_launch_keeps_every_variant(
   visitor: Str,
   attributes: Attributes,
   held: Assignments,
+  previous: Assignments,
 ) {
   require has_launched(before, after, id)
   claim if of(pages, before, held) returns was
       and lineup_of(after) returns lineup
-      and lineup.enroll(visitor, attributes, held) returns joined
+      and lineup.enroll(visitor, attributes, held, previous) returns joined
       and of(pages, after, joined) returns now {
     every kept, name in was.variants { now.variants.get(kept) == name }
   }
