@@ -1,7 +1,9 @@
 # Notes
 
 ## Open questions
-None.
+- **Should a plan's 64 KiB be counted as the pages' 500 KB is?** It's the size of the request, so
+  about 21 KB of Russian text gets 413 if it's sent as `\u` escapes. Counting a plan as `GET` returns
+  it would allow that, but would refuse some plans that are accepted now.
 
 ## What must always hold
 1. No visitor is shown two variants that were recorded or detected as incompatible, while both
@@ -63,12 +65,12 @@ None.
   beside, it's the resumed one that is withheld from the visitors who are in both.
 - Edits no longer apply if their page or block has gone, their new block's id is taken, their offers
   are unsound, or what they overwrite has changed. Saving new pages pauses those as a winner does.
+- A winner also pauses whatever clashes with it, for any audience. An experiment that's paused in
+  either way, or a draft that clashes with a winner, needs a new approval.
 - A save that takes an offer from a variant's route counts the permanent blocks that stated it, even
   one that the variant removes, and the other blocks that the variant itself adds or edits. It doesn't
   count another experiment's. A draft or a paused one loses its approval even if it doesn't fit the
   pages at the time, and putting the offer back doesn't restore that.
-- A winner also pauses whatever clashes with it, for any audience. An experiment that's paused in
-  either way, or a draft that clashes with a winner, needs a new approval.
 - A winner bars each other open experiment that has a variant which contradicts it: one of the two
   withdraws an offer that the other states or requires in a different block on that route. That holds
   even if they also overwrite each other, and a requirement that a variant takes on counts too. After
