@@ -258,7 +258,7 @@ pub fn State.board(self, viewer: Viewer) -> Board {
     base: Base(@content(viewer).pages),
     open: @open_experiments(viewer.site),
     recorded,
-    barred: @barred_by(viewer.site, recorded),
+    recorded_against_winner: @recorded_against_winner(viewer.site, recorded),
   }
 
   proof a_valid_site_has_a_safe_board(self, viewer.site, board)
@@ -274,22 +274,22 @@ fn State.records_of(self, site: Str) -> List<Incompatibility> {
 }
 
 // The experiments that these records set against a winner.
-fn State.barred_by(self, site: Str, records: [Incompatibility]) -> Set<Text> {
+fn State.recorded_against_winner(self, site: Str, records: [Incompatibility]) -> Set<Text> {
   claim every id: Text {
-    result.has(id) == any record in records { @is_barred_by(site, id, record) }
+    result.has(id) == any record in records { @is_recorded_against_winner(site, id, record) }
   }
 
-  var barred = Set<Text>()
+  var found = Set<Text>()
   for at, Incompatibility { first, second, .. } in records {
     invariant every id: Text {
-      barred.has(id) == any record in records[..at] { @is_barred_by(site, id, record) }
+      found.has(id) == any record in records[..at] { @is_recorded_against_winner(site, id, record) }
     }
 
-    if @has_won(site, first) { barred.add(second.experiment) }
-    if @has_won(site, second) { barred.add(first.experiment) }
+    if @has_won(site, first) { found.add(second.experiment) }
+    if @has_won(site, second) { found.add(first.experiment) }
   }
 
-  barred
+  found
 }
 
 fn State.has_won(self, site: Str, id: VariantId) -> Bool {
@@ -310,7 +310,7 @@ pub fn State.add_incompatibility(edit self, viewer: Viewer, id: Str, record: Inc
   // An experiment only loses its approval, or is paused, if this record sets it against a winner.
   claim every other: Id {
     if (old @experiments).row((viewer.site, other)) is some(was)
-        and not (old self).is_barred_by(viewer.site, other, record) {
+        and not (old self).is_recorded_against_winner(viewer.site, other, record) {
       @experiments.row((viewer.site, other)) is some(now) and now.stands_as(was)
     }
   }
@@ -323,13 +323,13 @@ pub fn State.add_incompatibility(edit self, viewer: Viewer, id: Str, record: Inc
 
   var board = @board(viewer)
   spec (with_record, loaded) = (self, board)
-  newly_barred = @barred_by(viewer.site, [record])
+  newly_against_winner = @recorded_against_winner(viewer.site, [record])
   prove if (old self).is_valid() {
     every known in board.recorded { known == record or @obeys(viewer.site, known) }
   }
 
-  prove if (old self).is_valid() { board.is_safe_but_for(record, newly_barred) }
-  board.obey(record, newly_barred)
+  prove if (old self).is_valid() { board.is_safe_but_for(record, newly_against_winner) }
+  board.obey(record, newly_against_winner)
   @put_experiments(viewer, board.open)
   proof saving_a_safe_board(with_record, self, viewer.site, loaded, board)
 }

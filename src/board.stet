@@ -21,7 +21,8 @@ pub data Board {
   recorded: List<Incompatibility>,
 
   // The experiments that are recorded as incompatible with a winner, which every visitor sees.
-  barred: Set<Text>,
+  // Unlike a bar, which is for contradicting a winner, this ends when the record is retracted.
+  recorded_against_winner: Set<Text>,
 }
 
 // `must_exclude` is true if the audiences overlap, so that one visitor could match both.
@@ -70,7 +71,7 @@ fn Board.check_can_show(self, id: Str, experiment: Experiment) {
   if experiment.plan.problem(@base) is some(problem) { fail refusals.does_not_apply(problem) }
   if experiment.barred_because is some(reason) { fail refusals.explained("incompatible", reason) }
 
-  if @barred.has(id) {
+  if @recorded_against_winner.has(id) {
     fail error.conflict("it's recorded as incompatible with a winner", code: "incompatible")
   }
 }
@@ -239,7 +240,7 @@ pub fn Board.promote(edit self, id: Str, name: Name) -> List<Text> {
   claim if (old self).can_promote(id, name) { succeeds }
   claim if succeeds {
     (old self).is_live(id)
-      and not (old @barred).has(id)
+      and not (old @recorded_against_winner).has(id)
       and (old @open).get(id)?.barred_because is none
       and @has_same_plans(old self)
       and @open.get(id) is some(won)
@@ -451,18 +452,18 @@ fn Board.halt(edit self, reasons: Reasons) -> List<Text> {
   paused
 }
 
-// Brings the experiments into line with a new record. `newly_barred` has any that it sets against
-// a winner.
-pub fn Board.obey(edit self, record: Incompatibility, newly_barred: Set<Text>) {
+// Brings the experiments into line with a new record. `newly_against_winner` has any that it
+// records as incompatible with a winner.
+pub fn Board.obey(edit self, record: Incompatibility, newly_against_winner: Set<Text>) {
   claim @has_same_plans(old self) and identical(@base, old @base)
-  claim if (old self).is_safe_but_for(record, newly_barred) and (old self).has_no_winner() {
+  claim if (old self).is_safe_but_for(record, newly_against_winner) and (old self).has_no_winner() {
     @is_safe()
   }
 
   // It pauses just those.
   claim every id, was in old @open {
     @open.get(id) is some(now)
-      and if newly_barred.has(id) { now.is_halted_from(was) } else { now.stands_as(was) }
+      and if newly_against_winner.has(id) { now.is_halted_from(was) } else { now.stands_as(was) }
   }
 
   // It separates just the two that it names, if they're live.
@@ -477,8 +478,8 @@ pub fn Board.obey(edit self, record: Incompatibility, newly_barred: Set<Text>) {
   claim @has_favored_seniors(old self)
 
   var reasons = Reasons()
-  for id in newly_barred { reasons[id] = "it's recorded as incompatible with a winner" }
-  prove every id: Text { reasons.has(id) == newly_barred.has(id) }
+  for id in newly_against_winner { reasons[id] = "it's recorded as incompatible with a winner" }
+  prove every id: Text { reasons.has(id) == newly_against_winner.has(id) }
   _ = @halt(reasons)
 
   Incompatibility { first, second, .. } = record
@@ -488,7 +489,7 @@ pub fn Board.obey(edit self, record: Incompatibility, newly_barred: Set<Text>) {
 
   prove if (old self).is_safe_on_its_pages() { @is_safe_on_its_pages() }
   prove if (old self).has_no_winner() { @has_no_winner() }
-  prove if (old self).is_safe_but_for(record, newly_barred) and (old self).has_no_winner() {
+  prove if (old self).is_safe_but_for(record, newly_against_winner) and (old self).has_no_winner() {
     @obeys_its_records()
   }
 }

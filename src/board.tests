@@ -92,7 +92,13 @@ fn World.expect_rules(self) {
 
 test "every edition keeps the rules, whatever the marketers do" (seed: u64) {
   var rng = random.new(seed)
-  board = Board { base: Base(random_site(edit rng)), open: Map(), recorded: [], barred: Set() }
+  board = Board {
+    base: Base(random_site(edit rng)),
+    open: Map(),
+    recorded: [],
+    recorded_against_winner: Set(),
+  }
+
   var world = World { board, visitors: List.filled(8, Assignments()) }
   world.look(edit rng)
   for step in 0..100 {
@@ -138,7 +144,7 @@ test "a save takes a draft's approval exactly if it loses an offer, whether or n
   }
 
   for _ in 0..5 {
-    var board = Board { base: Base(was), open, recorded: [], barred: Set() }
+    var board = Board { base: Base(was), open, recorded: [], recorded_against_winner: Set() }
     var now = random_change(edit rng, was)
     if rng.below(4) == 0 { _ = now.swap_remove(pick(edit rng, ["p", "q", "r"])) }
     _ = board.replace_pages(now) catch _ { continue }

@@ -19,7 +19,7 @@ spec fn Board.audiences_overlap(self, id: Text, other: Text) -> Bool {
 pub spec fn Board.can_launch(self, id: Text, accepted: [Text]) -> Bool {
   @open.get(id) is some(Experiment { status: :draft | :paused(_), plan, barred_because: none, .. })
     and plan.problem(@base) is none
-    and not @barred.has(id)
+    and not @recorded_against_winner.has(id)
     and (every other in accepted { other != id and @open.has(other) })
     and every other: Text {
       if @is_live(other) and @collide(id, other) and @audiences_overlap(id, other) {
@@ -32,7 +32,7 @@ spec fn Board.can_promote(self, id: Text, name: Name) -> Bool {
   @open.get(id)
       is some(Experiment { status: :running | :paused(_), plan, barred_because: none, .. })
     and plan.problem(@base) is none
-    and not @barred.has(id)
+    and not @recorded_against_winner.has(id)
     and plan.variant(name) is some(winner)
     and edits.applied(winner.edits, @base.pages) is some(pages)
     and faults.check_site(pages) succeeds
@@ -49,13 +49,15 @@ pub spec fn Board.are_rivals(self, id: Text, other: Text) -> Bool {
 
 // It has the same experiments, with the same plans, and the same records.
 pub spec fn Board.has_same_plans(self, earlier: Board) -> Bool {
-  @recorded == earlier.recorded and identical(@barred, earlier.barred) and every id: Text {
-    match (earlier.open.get(id), @open.get(id)) {
-      (some(was), some(now)) => identical(now.plan, was.plan) and now.author == was.author
-      (none, none) => true
-      else => false
+  @recorded == earlier.recorded
+    and identical(@recorded_against_winner, earlier.recorded_against_winner)
+    and every id: Text {
+      match (earlier.open.get(id), @open.get(id)) {
+        (some(was), some(now)) => identical(now.plan, was.plan) and now.author == was.author
+        (none, none) => true
+        else => false
+      }
     }
-  }
 }
 
 spec fn Board.has_same_bars(self, earlier: Board) -> Bool {
@@ -169,12 +171,16 @@ pub spec fn Board.obeys_its_records(self) -> Bool {
     }
   })
     and every id, it in @open {
-      if it.status is :running { not @is_barred(id) }
+      if it.status is :running { not @is_recorded_against_winner(id) }
     }
 }
 
-// It's safe, except that it may not yet obey this record, which bars these experiments.
-pub spec fn Board.is_safe_but_for(self, new: Incompatibility, newly_barred: Set<Text>) -> Bool {
+// It's safe, except that it may not yet obey this record, which sets these against a winner.
+pub spec fn Board.is_safe_but_for(
+  self,
+  new: Incompatibility,
+  newly_against_winner: Set<Text>,
+) -> Bool {
   @is_safe_on_its_pages()
     and (every id: Text {
       every other: Text {
@@ -184,13 +190,13 @@ pub spec fn Board.is_safe_but_for(self, new: Incompatibility, newly_barred: Set<
       }
     })
     and every id, it in @open {
-      if it.status is :running and @barred.has(id) { newly_barred.has(id) }
+      if it.status is :running and @recorded_against_winner.has(id) { newly_against_winner.has(id) }
     }
 }
 
-// `barred` only knows of those that had won when the board was loaded.
-pub spec fn Board.is_barred(self, id: Text) -> Bool {
-  @barred.has(id) or any winner, it in @open {
+// The board's own set only knows of those that had won when it was loaded.
+pub spec fn Board.is_recorded_against_winner(self, id: Text) -> Bool {
+  @recorded_against_winner.has(id) or any winner, it in @open {
     it.status is :promoted(name) and any record in @recorded { record.rules_out(winner, name, id) }
   }
 }

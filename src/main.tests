@@ -2328,7 +2328,7 @@ fn History.check_edition(
 
     // This is the spec's first rule, whatever the exclusions are.
     variant = site.trial(id).plan.variant(name) else panic("it's one of the plan's")
-    expect not site.is_barred(id)
+    expect not site.is_incompatible_with_a_winner(id)
       and not shown.any(((other, it)) => site.are_incompatible(id, variant, other, it))
     edits.apply(variant.edits, edit pages)
     expected[id] = name

@@ -84,9 +84,14 @@ pub fn PlainSite.collide(self, id: Text, other: Text) -> Bool {
   @trial(id).plan.variants.any(mine => @rules_out(id, mine, other))
 }
 
-pub fn PlainSite.is_barred(self, id: Text) -> Bool {
-  not @trial(id).contradicts.is_empty()
-    or @recorded().any(((mine, theirs)) => mine.0 == id and @trial(theirs.0).winner == theirs.1)
+fn PlainSite.is_barred(self, id: Text) -> Bool { not @trial(id).contradicts.is_empty() }
+
+fn PlainSite.is_recorded_against_winner(self, id: Text) -> Bool {
+  @recorded().any(((mine, theirs)) => mine.0 == id and @trial(theirs.0).winner == theirs.1)
+}
+
+pub fn PlainSite.is_incompatible_with_a_winner(self, id: Text) -> Bool {
+  @is_barred(id) or @is_recorded_against_winner(id)
 }
 
 // A random plan's audience is everyone, or one country.
@@ -172,7 +177,7 @@ pub fn PlainSite.approve(edit self, id: Text) -> Text {
 pub fn PlainSite.launch(edit self, id: Text, accepted: [Text]) -> Text {
   if @trial(id).stage is not :draft | :paused { return "wrong_status" }
   if not @applies(@trial(id).plan) { return "does_not_apply" }
-  if @is_barred(id) { return "incompatible" }
+  if @is_incompatible_with_a_winner(id) { return "incompatible" }
   if @proposal(id).any(it => not accepted.has(it) and not @are_apart(id, it)) {
     return "must_exclude"
   }
@@ -227,10 +232,10 @@ fn PlainSite.replace_pages(edit self, take pages: Pages) {
 }
 
 pub fn PlainSite.promote(edit self, id: Text, winner: Variant) -> Text {
-  is_barred_draft = @trial(id).stage is :draft and not @trial(id).contradicts.is_empty()
+  is_barred_draft = @trial(id).stage is :draft and @is_barred(id)
   if not @trial(id).is_live() and not is_barred_draft { return "wrong_status" }
   if not @applies(@trial(id).plan) { return "does_not_apply" }
-  if @is_barred(id) { return "incompatible" }
+  if @is_incompatible_with_a_winner(id) { return "incompatible" }
   if @trial(id).stage is :paused and not @is_approved(id) { return "not_approved" }
 
   for other in @open().filter(other => @rules_out(id, winner, other)) { @halt(other) }

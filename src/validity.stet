@@ -68,7 +68,7 @@ spec fn State.are_compatible(self, site: Id, variants: Map<Text, Name>) -> Bool 
     and every key: Text {
       if @recorded.row((site, key)) is some(record) {
         every id, _ in variants {
-          not @is_barred_by(site, id, record)
+          not @is_recorded_against_winner(site, id, record)
             and every other, _ in variants { id == other or not record.pairs(id, other) }
         }
       }
@@ -116,7 +116,7 @@ spec fn State.is_winner(self, site: Id, id: VariantId) -> Bool {
     and name == id.variant
 }
 
-spec fn State.is_barred_by(self, site: Id, id: Id, record: Incompatibility) -> Bool {
+spec fn State.is_recorded_against_winner(self, site: Id, id: Id, record: Incompatibility) -> Bool {
   (record.first.experiment == id and @is_winner(site, record.second))
     or (record.second.experiment == id and @is_winner(site, record.first))
 }
@@ -147,7 +147,8 @@ spec fn State.has_board(self, site: Id, board: Board) -> Bool {
     and @has_open(site, board.open)
     and @has_records(site, board.recorded)
     and every id: Text {
-      board.barred.has(id) == any record in board.recorded { @is_barred_by(site, id, record) }
+      board.recorded_against_winner.has(id)
+        == any record in board.recorded { @is_recorded_against_winner(site, id, record) }
     }
 }
 
@@ -159,7 +160,7 @@ proof fn a_valid_site_has_a_safe_board(state: State, site: Id, board: Board) {
   if state.is_valid_for(site) {
     prove every record in board.recorded { state.obeys(site, record) }
     prove every id, it in board.open {
-      if it.status is :running { not board.barred.has(id) }
+      if it.status is :running { not board.recorded_against_winner.has(id) }
     }
   }
 }
@@ -229,12 +230,12 @@ proof fn a_safe_board_makes_a_valid_site(
   }
 
   prove every id, it in board.open {
-    if it.status is :running { not board.is_barred(id) }
+    if it.status is :running { not board.is_recorded_against_winner(id) }
   }
 
   prove every id, it in board.open {
     if it.status is :running {
-      every record in board.recorded { not after.is_barred_by(site, id, record) }
+      every record in board.recorded { not after.is_recorded_against_winner(site, id, record) }
     }
   }
 
