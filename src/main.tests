@@ -16,51 +16,16 @@ import ./pages { Pages }
 import ./plain_site { PlainSite, Stage, Trial }
 import ./random_sites { is_sound, pick, random_change, random_plan, random_site }
 import ./samples {
-  add, free_headline, new_photo, no_trial_button, parse, plan_of, red_headline, remove, set_field,
-  set_offers, shop_json, shop_pages, trial_headline, with_goals,
+  add, for_country, free_headline, headline_with_goals, new_photo, no_trial_button, parse,
+  photo_with_goal, plan_of, red_headline, remove, set_field, set_offers, shop_json, shop_pages,
+  trial_headline, with_goals,
+}
+import ./scenes/shop {
+  Shop, free_the_disk, ids_by_page, log_in, open_shop, pages_body, report, shares, sign_up,
+  try_report, variants_in, visit, visit_after, visit_with,
 }
 
 fn with_server(scene: fn()) { scenarios.run(main, scene) }
-
-fn sign_up(name: Str) -> TestClient {
-  as_user(name).with_login(anonymous().post("/join", "name={name}&password={name}+password", :form))
-}
-
-fn log_in(name: Str) -> TestClient {
-  as_user(name)
-    .with_login(anonymous().post("/login", "name={name}&password={name}+password", :form))
-}
-
-// A site's people, and the start of its routes' paths.
-data Shop { path: Text, owner: TestClient, marketer: TestClient, client: TestClient }
-
-fn open_shop(name: Str = "ann") -> Shop {
-  (owner, site) = (sign_up(name), json.object().put("name", "{name} shop").finish())
-  path = "/sites/{owner.post("/sites", site).text_at("id")}"
-  shop = Shop {
-    path,
-    owner,
-    marketer: sign_up("{name}-marketer"),
-    client: sign_up("{name}-client"),
-  }
-
-  expect shop.give_role("{name}-marketer", "marketer").status() == 204
-  expect shop.give_role("{name}-client", "client").status() == 204
-  expect shop.publish(shop_json).status() == 200
-  shop
-}
-
-fn Shop.give_role(self, name: Str, role: Str) -> Reply {
-  @owner.put("{@path}/people/{name}", json.object().put("role", role).finish())
-}
-
-fn Shop.pages(self) -> Reply { @marketer.get("{@path}/pages") }
-
-fn Shop.publish(self, pages: Str) -> Reply {
-  @marketer.put("{@path}/pages", pages_body(@pages().int_at("revision"), pages))
-}
-
-fn pages_body(revision: Int, pages: Str) -> Text { "\{\"revision\":{revision},\"pages\":{pages}}" }
 
 // ## Sites and people
 
@@ -190,17 +155,6 @@ test "a member can own 100 sites, and a crash doesn't lose count" with scenarios
   })
 }
 
-// Follows `next` to the end of a list, and returns each page's ids.
-fn ids_by_page(client: TestClient, path: Str, list: Str) -> List<List<Text>> {
-  var found = List<List<Text>>(), reply = client.get(path)
-  loop {
-    found.push(List.filled_by(reply.int_at("{list}.size"), at => reply.text_at("{list}.{at}.id")))
-    next = json.parse(reply.body).at("next").opt_text() else return found
-    expect found.size < 20
-    reply = client.get("{path}?from={next.percent_encode()}")
-  }
-}
-
 test "a member's sites come 100 at a time, with none lost or repeated" with scenarios {
   with_server(() => {
     shop = open_shop()
@@ -315,13 +269,6 @@ test "the limit is on the pages as GET returns them, however a letter of any siz
 
 // ## Drafts
 
-fn Shop.at(self, id: Str) -> Text { "{@path}/experiments/{id}" }
-fn Shop.show(self, id: Str) -> Reply { @marketer.get(@at(id)) }
-fn Shop.status(self, id: Str) -> Text { @show(id).text_at("status") }
-fn Shop.try_draft(self, plan: Str) -> Reply { @marketer.post("{@path}/experiments", plan) }
-fn Shop.draft(self, plan: Plan) -> Text { @try_draft(json.encode(plan)).text_at("id") }
-fn Shop.revise(self, id: Str, plan: Plan) -> Reply { @marketer.put(@at(id), json.encode(plan)) }
-
 test "a marketer drafts, revises and deletes an experiment" with scenarios {
   with_server(() => {
     shop = open_shop()
@@ -399,18 +346,6 @@ test "a site has room for 1,000 experiments, which are listed 100 at a time" wit
 
 // ## Previews and approvals
 
-fn Shop.preview(self, id: Str) -> Reply { @marketer.get("{@at(id)}/preview") }
-fn Shop.is_approved(self, id: Str) -> Bool { @preview(id).json_at("is_approved") == "true" }
-
-fn Shop.approve(self, id: Str) {
-  expect @send_approval(@client, id, @preview(id)).status() == 204
-}
-
-fn Shop.send_approval(self, by: TestClient, id: Str, seen: Reply) -> Reply {
-  body = json.object().put("fingerprint", seen.text_at("fingerprint")).finish()
-  by.post("{@at(id)}/approve", body)
-}
-
 test "a preview shows each variant of the pages that are edited" with scenarios {
   with_server(() => {
     shop = open_shop()
@@ -459,19 +394,6 @@ test "an approval lapses when the plan, a previewed page or the client changes" 
 }
 
 // ## Collisions
-
-fn Shop.collisions(self, id: Str) -> Reply { @marketer.get("{@at(id)}/collisions") }
-
-// Records that the two experiments' variants "test" don't go together.
-fn Shop.record(self, id: Str, other: Str) -> Reply {
-  first = json.object().put("experiment", id).put("variant", "test")
-  both = first.put("other_experiment", other).put("other_variant", "test")
-  @marketer.post("{@path}/incompatibilities", both.put("reason", "{@owner.name} says so").finish())
-}
-
-fn for_country(plan: Plan, country: Str) -> Plan {
-  Plan { ..plan, audience: parse(`{"country":{"one_of":["` + country + `"]}}`) }
-}
 
 test "colliding experiments must exclude each other if their audiences overlap" with scenarios {
   with_server(() => {
@@ -525,24 +447,6 @@ test "a site has room for 500 incompatibilities, and retracting one makes room" 
 }
 
 // ## Launching
-
-fn Shop.act(self, id: Str, action: Str) -> Reply { @marketer.post("{@at(id)}/{action}", "") }
-
-fn Shop.launch(self, id: Str, exclude: List<Text> = []) -> Reply {
-  @marketer.post("{@at(id)}/launch", json.object().put("exclude", exclude).finish())
-}
-
-fn Shop.approved_draft(self, plan: Plan) -> Text {
-  id = @draft(plan)
-  @approve(id)
-  id
-}
-
-fn Shop.run(self, plan: Plan, exclude: List<Text> = []) -> Text {
-  id = @approved_draft(plan)
-  expect @launch(id, exclude).status() == 204
-  id
-}
 
 test "only an approved preview launches" with scenarios {
   with_server(() => {
@@ -646,23 +550,6 @@ test "running experiments are separated when a new link or a record makes them c
 
 // ## Editions
 
-fn Shop.add_key(self) -> Reply {
-  @owner.post("{@path}/keys", json.object().put("label", "{@owner.name} key").finish())
-}
-
-fn Shop.server(self) -> TestClient {
-  as_user("{@owner.name}-server").with_login(@add_key(), "key")
-}
-
-fn visit(server: TestClient, visitor: Int, country: Str = "US") -> Reply {
-  body = json.object()
-    .put("visitor", "v{visitor}")
-    .object("attributes", json.object().put("country", country))
-  server.post("/editions", body.finish())
-}
-
-fn variants_in(edition: Reply) -> Map<Text, Text> { parse(edition.json_at("variants")) }
-
 test "each visitor gets one of two colliding experiments, and pages that match it" with scenarios {
   with_server(() => {
     shop = open_shop()
@@ -682,10 +569,6 @@ test "each visitor gets one of two colliding experiments, and pages that match i
 
     expect seen.keys().sorted() == [(false, false), (false, true), (true, true)]
   })
-}
-
-fn visit_with(server: TestClient, visitor: Int, attributes: Str) -> Reply {
-  server.post("/editions", "\{\"visitor\":\"v{visitor}\",\"attributes\":{attributes}}")
 }
 
 test "an attribute that's null or too long is one that the visitor lacks" with scenarios {
@@ -899,12 +782,6 @@ test "on a full disk, a visitor still gets an edition after one of their experim
   })
 }
 
-// The store takes a few seconds to notice that there's room again.
-fn free_the_disk() {
-  set_disk_fault(:ok)
-  wait(10s)
-}
-
 test "on a full disk, a visitor gets just what's saved for them, and joins the rest later"
     with scenarios {
   with_server(() => {
@@ -1037,10 +914,6 @@ test "a key only fetches editions and reports conversions, and only until it's r
 
 // ## Winners
 
-fn Shop.promote(self, id: Str, variant: Str = "test") -> Reply {
-  @marketer.post("{@at(id)}/promote", json.object().put("variant", variant).finish())
-}
-
 test "a winner reaches everyone, and pauses just what no longer applies" with scenarios {
   with_server(() => {
     shop = open_shop()
@@ -1142,14 +1015,6 @@ test "whatever fails, a winner and the pauses that it causes are saved together"
 }
 
 // ## What a winner bars
-
-fn Shop.expect_barred(self, id: Str, winner: Str) {
-  for reply in [@launch(id), @promote(id)] {
-    expect reply.status() == 409 and reply.text_at("error") == "incompatible"
-    message = reply.text_at("message")
-    expect message.contains(winner) and message.contains("offers trial")
-  }
-}
 
 test "once a trial headline has won, the test that removes its button can only be ended"
     with scenarios {
@@ -1367,8 +1232,6 @@ test "a save pauses a variant whose headline no longer leads to its own button" 
 
 // ## Goals
 
-fn headline_with_goals() -> Plan { with_goals(free_headline(), `["signup","purchase"]`) }
-
 test "a plan can have up to five different goals, which are names" with scenarios {
   with_server(() => {
     shop = open_shop()
@@ -1413,23 +1276,6 @@ test "a plan without goals has the fingerprint that was approved before there we
 
 // ## Results
 
-fn photo_with_goal() -> Plan { with_goals(new_photo(), `["signup"]`) }
-
-fn Shop.results(self, id: Str) -> Reply { @marketer.get("{@at(id)}/results") }
-
-// One of the numbers of the variants "control" and "test", such as "visitors".
-fn Shop.counts(self, id: Str, field: Str) -> List<Int> {
-  shown = @results(id)
-  List.filled_by(2, at => shown.int_at("variants.{at}.{field}"))
-}
-
-fn Shop.visitors(self, id: Str) -> Int { @counts(id, "visitors").sum() }
-
-// How many of these editions have the experiment's "control", and how many have its "test".
-fn shares(editions: [Reply], id: Str) -> List<Int> {
-  ["control", "test"].map(name => editions.count(it => variants_in(it).get(id) == name))
-}
-
 test "a draft with goals has zeros, and a plan without any has no results" with scenarios {
   with_server(() => {
     shop = open_shop()
@@ -1473,21 +1319,6 @@ test "a visitor is counted once, under their variant, though they go on to join 
 }
 
 // ## Conversions
-
-fn try_report(server: TestClient, visitor: Int, goal: Str) -> Reply {
-  server.post("/conversions", json.object().put("visitor", "v{visitor}").put("goal", goal).finish())
-}
-
-fn report(server: TestClient, visitor: Int, goal: Str) {
-  expect try_report(server, visitor, goal).status() == 204
-}
-
-// The experiment's visitors, and how many of them have signed up.
-fn Shop.totals(self, id: Str) -> (Int, Int) {
-  (@visitors(id), @counts(id, "goals.signup.converted").sum())
-}
-
-fn Shop.is_final(self, id: Str) -> Bool { @results(id).json_at("final") == "true" }
 
 test "a visitor converts once for each goal, under their own variant" with scenarios {
   with_server(() => {
@@ -1721,14 +1552,6 @@ test "only a site's own key reports its conversions" with scenarios {
 
 // ## Signing in
 // Ids from 1 are those of cookies, and ids from 101 are those of accounts.
-
-fn visit_after(server: TestClient, visitor: Int, previous: Int, country: Str = "US") -> Reply {
-  body = json.object()
-    .put("visitor", "v{visitor}")
-    .put("previous", "v{previous}")
-    .object("attributes", json.object().put("country", country))
-  server.post("/editions", body.finish())
-}
 
 // The first id from `first` on whose edition passes the test. Each one up to it fetches an edition.
 fn first_visitor(server: TestClient, first: Int, passes: fn(Map<Text, Text>) -> Bool) -> Int {

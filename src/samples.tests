@@ -60,6 +60,10 @@ pub fn remove(place: Str) -> Edit {
 
 pub fn with_goals(plan: Plan, goals: Str) -> Plan { Plan { ..plan, goals: parse<Goals>(goals) } }
 
+pub fn for_country(plan: Plan, country: Str) -> Plan {
+  Plan { ..plan, audience: parse(`{"country":{"one_of":["` + country + `"]}}`) }
+}
+
 // A plan whose variant "control" has no edits, and whose variant "test" has these.
 pub fn plan_of(edits: [Edit], audience: Str = `{}`) -> Plan {
   Plan {
@@ -87,3 +91,6 @@ pub fn free_headline() -> Plan {
 pub fn new_photo() -> Plan { plan_of([set_field("home/photo", "text", "Our new look")]) }
 pub fn no_trial_button() -> Plan { plan_of([remove("pricing/trial")]) }
 pub fn red_headline() -> Plan { plan_of([set_field("home/headline", "color", "red")]) }
+
+pub fn headline_with_goals() -> Plan { with_goals(free_headline(), `["signup","purchase"]`) }
+pub fn photo_with_goal() -> Plan { with_goals(new_photo(), `["signup"]`) }
