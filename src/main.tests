@@ -22,7 +22,7 @@ import ./samples {
 }
 import ./scenes/shop {
   Shop, free_the_disk, ids_by_page, log_in, open_shop, pages_body, report, shares, sign_up,
-  try_report, variants_in, visit, visit_after, visit_with,
+  try_report, variants_in, visit, visit_with,
 }
 
 fn with_server(scene: fn()) { scenarios.run(main, scene) }
@@ -429,7 +429,7 @@ test "a recorded incompatibility is a collision, until it's retracted" with scen
     expect shop.marketer.put(shop.at(red), renamed).text_at("error") == "in_use"
     expect shop.marketer.delete(shop.at(button)).text_at("error") == "in_use"
 
-    expect shop.marketer.delete("{shop.path}/incompatibilities/{record}").status() == 204
+    expect shop.retract(record).status() == 204
     expect shop.collisions(red).int_at("collisions.size") == 0
   })
 }
@@ -441,7 +441,7 @@ test "a site has room for 500 incompatibilities, and retracting one makes room" 
     (red, button) = (shop.draft(red_headline()), shop.draft(no_trial_button()))
     ids = List.filled_by(500, _ => shop.record(red, button).text_at("id"))
     expect shop.record(red, button).text_at("error") == "over_quota"
-    expect shop.marketer.delete("{shop.path}/incompatibilities/{ids[0]}").status() == 204
+    expect shop.retract(ids[0]).status() == 204
     expect shop.record(red, button).status() == 201
   })
 }
@@ -979,7 +979,7 @@ test "what's recorded as incompatible with a winner can't run" with scenarios {
     shop.approve(button)
     expect shop.launch(button).text_at("error") == "incompatible"
     expect shop.promote(button).text_at("error") == "incompatible"
-    _ = shop.marketer.delete("{shop.path}/incompatibilities/{record}")
+    _ = shop.retract(record)
     expect shop.promote(button).status() == 200
     expect shop.record(red, button).text_at("error") == "wrong_status"
   })
@@ -995,7 +995,7 @@ test "an approval outlasts a record about other experiments" with scenarios {
 
     shop.approve(button)
     expect shop.record(shop.draft(red_headline()), shop.draft(trial_headline())).status() == 201
-    _ = shop.marketer.delete("{shop.path}/incompatibilities/{record}")
+    _ = shop.retract(record)
     expect shop.launch(button).status() == 204
   })
 }
@@ -1078,7 +1078,7 @@ test "a bar outlasts new pages, records and the winner's experiment" with scenar
     expect shop.promote(button).text_at("error") == "does_not_apply"
 
     expect shop.publish(shop_json).status() == 200
-    expect shop.marketer.delete("{shop.path}/incompatibilities/{record}").status() == 204
+    expect shop.retract(record).status() == 204
     expect shop.marketer.delete(shop.at(headline)).status() == 204
     shop.approve(button)
     shop.expect_barred(button, winner: "{headline} (Free headline)")
@@ -1569,7 +1569,7 @@ test "visitors who sign in keep their editions and aren't counted again, also af
     (server, id) = (shop.server(), shop.run(headline_with_goals()))
     editions = List.filled_by(50, at => visit(server, at + 1))
     for at, edition in editions {
-      expect visit_after(server, at + 101, previous: at + 1).body == edition.body
+      expect visit(server, at + 101, previous: at + 1).body == edition.body
     }
 
     expect shop.visitors(id) == 50
@@ -1591,7 +1591,7 @@ test "a variant is carried over whatever the attributes are now, and the new id 
     (server, headline) = (shop.server(), shop.run(for_country(headline_with_goals(), "US")))
     first = variants_in(visit(server, 1, "US"))
     photo = shop.run(photo_with_goal())
-    second = variants_in(visit_after(server, 101, previous: 1, country: "DE"))
+    second = variants_in(visit(server, 101, "DE", previous: 1))
     expect second.keys() == [headline, photo] and second.get(headline) == first.get(headline)
     expect shop.visitors(headline) == 1 and shop.visitors(photo) == 1
   })
@@ -1606,7 +1606,7 @@ test "two ids that each joined by themselves keep their own variants, and stay t
     other = first_visitor(server, 101, it => it != variants_in(first))
     (second, shown) = (visit(server, other), shop.results(id).body)
 
-    expect visit_after(server, other, previous: 1).body == second.body
+    expect visit(server, other, previous: 1).body == second.body
     expect visit(server, 1).body == first.body and visit(server, other).body == second.body
     expect shop.results(id).body == shown
 
@@ -1621,7 +1621,7 @@ test "a paused experiment's variant is carried over, and is shown once it resume
     (server, id) = (shop.server(), shop.run(headline_with_goals()))
     first = visit(server, 1)
     expect shop.act(id, "pause").status() == 204
-    paused = visit_after(server, 101, previous: 1)
+    paused = visit(server, 101, previous: 1)
     expect variants_in(paused).is_empty()
     expect paused.json_at("pages") == shop.pages().json_at("pages")
 
@@ -1639,10 +1639,10 @@ test "a previous id that's unknown, null or the visitor's own is ignored, and a 
     expect variants_in(visit(other.server(), 9)).size == 1
 
     for reply in [
-      visit_after(server, 1, previous: 8),
+      visit(server, 1, previous: 8),
       server.post("/editions", `{"visitor":"v2","previous":null}`),
-      visit_after(server, 3, previous: 3),
-      visit_after(server, 4, previous: 9),
+      visit(server, 3, previous: 3),
+      visit(server, 4, previous: 9),
     ] {
       expect variants_in(reply).keys() == [id]
     }
@@ -1664,11 +1664,11 @@ test "on a full disk nothing is carried over, until the same call is made with r
     (server, id) = (shop.server(), shop.run(headline_with_goals()))
     first = visit(server, 1)
     set_disk_fault(:full)
-    unsaved = visit_after(server, 101, previous: 1)
+    unsaved = visit(server, 101, previous: 1)
     expect unsaved.status() == 200 and variants_in(unsaved).is_empty()
 
     free_the_disk()
-    expect visit_after(server, 101, previous: 1).body == first.body and shop.visitors(id) == 1
+    expect visit(server, 101, previous: 1).body == first.body and shop.visitors(id) == 1
   })
 }
 
@@ -1679,7 +1679,7 @@ test "a variant that's carried over keeps the new id out of its rival" with scen
     _ = shop.run(no_trial_button(), [headline])
     for visitor in 1..=20 {
       first = visit(server, visitor)
-      expect visit_after(server, visitor + 100, previous: visitor).body == first.body
+      expect visit(server, visitor + 100, previous: visitor).body == first.body
     }
   })
 }
@@ -1696,9 +1696,9 @@ test "an id keeps its own experiment if the previous one is in a rival, until it
     (theirs, mine, shown) = (visit(server, cookie), visit(server, account), shop.results(rival))
 
     expect shop.act(own, "pause").status() == 204
-    expect variants_in(visit_after(server, account, previous: cookie)).is_empty()
+    expect variants_in(visit(server, account, previous: cookie)).is_empty()
     expect shop.launch(own).status() == 204
-    expect visit_after(server, account, previous: cookie).body == mine.body
+    expect visit(server, account, previous: cookie).body == mine.body
     expect visit(server, cookie).body == theirs.body
 
     // The junior was carried over and withheld, but the senior had to be left behind.
@@ -1706,7 +1706,7 @@ test "an id keeps its own experiment if the previous one is in a rival, until it
     later = if rival == junior {
       visit(server, account)
     } else {
-      visit_after(server, account, cookie)
+      visit(server, account, previous: cookie)
     }
 
     expect later.body == theirs.body and shop.results(rival).body == shown.body
@@ -1723,9 +1723,9 @@ test "an id keeps an experiment that launched while its rival was paused, once t
     button = shop.run(for_country(no_trial_button(), "DE"))
     expect variants_in(visit(server, 101, "DE")).keys() == [button]
 
-    expect variants_in(visit_after(server, 101, previous: 1)).keys() == [button]
+    expect variants_in(visit(server, 101, previous: 1)).keys() == [button]
     expect shop.launch(headline).status() == 204
-    expect variants_in(visit_after(server, 101, previous: 1)).keys() == [button]
+    expect variants_in(visit(server, 101, previous: 1)).keys() == [button]
   })
 }
 
@@ -1746,18 +1746,17 @@ test "a sign-in joins no rival of an experiment that's left behind, until that o
     photo = shop.run(new_photo())
     if each(false, true) { expect shop.act(headline, "pause").status() == 204 }
 
-    first = visit_after(server, 101, previous: 1, country: "DE")
+    first = visit(server, 101, "DE", previous: 1)
     expect variants_in(first).keys() == [photo] and shop.visitors(button) == 0
     settled = count_writes_containing("")
-    expect visit_after(server, 101, previous: 1, country: "DE").body == first.body
+    expect visit(server, 101, "DE", previous: 1).body == first.body
     expect count_writes_containing("") == settled
 
     // Only a call that names the old id is kept out.
     expect variants_in(visit(server, 102, "DE")).has(button)
 
     expect shop.act(headline, "end").status() == 204
-    expect variants_in(visit_after(server, 101, previous: 1, country: "DE")).keys()
-      == [button, photo]
+    expect variants_in(visit(server, 101, "DE", previous: 1)).keys() == [button, photo]
   })
 }
 
@@ -1772,14 +1771,14 @@ test "sending a previous id saves nothing unless there's something to carry over
       _ = visit(server, visitor, country)
     }
 
-    _ = visit_after(server, 101, previous: 1)
+    _ = visit(server, 101, previous: 1)
     expect shop.act(ended, "end").status() == 204
     wait(48h)
 
     // What each previous id has is already carried over, has ended, or has to be left behind.
     settled = count_writes_containing("")
     for (visitor, previous) in [(101, 1), (1, 101), (101, 2), (102, 1), (101, 101), (103, 9)] {
-      expect visit_after(server, visitor, previous, "ES").status() == 200
+      expect visit(server, visitor, "ES", previous).status() == 200
     }
 
     expect count_writes_containing("") == settled
@@ -1792,7 +1791,7 @@ test "twenty sign-ins at once add no visitor, and the new id converts under the 
     shop = open_shop()
     (server, id) = (shop.server(), shop.run(headline_with_goals()))
     first = visit(server, 1)
-    replies = simulate(only: [], () => tasks.map_index(20, _ => visit_after(server, 101, 1)))
+    replies = simulate(only: [], () => tasks.map_index(20, _ => visit(server, 101, previous: 1)))
     expect replies.all(it => it.body == first.body)
 
     report(server, 101, "signup")
@@ -1811,7 +1810,7 @@ test "a person converts once, whichever of their ids reports first" with scenari
 
     // Two ids take over from the cookie, a third from one of those, and the cookie from the third.
     for (visitor, previous) in [(101, 1), (102, 1), (103, 101), (1, 103)] {
-      _ = visit_after(server, visitor, previous)
+      _ = visit(server, visitor, previous: previous)
     }
 
     report(server, first, "signup")
@@ -1838,7 +1837,7 @@ test "ids share their conversions only in the experiments that were carried over
       _ = visit(server, visitor, country)
     }
 
-    for previous in [1, 2] { _ = visit_after(server, 101, previous, "FR") }
+    for previous in [1, 2] { _ = visit(server, 101, "FR", previous) }
 
     for at, visitor in each([101, 1, 2], [1, 2, 101]) {
       report(server, visitor, "signup")
@@ -1857,7 +1856,7 @@ test "whatever fails, a person who signs in and reports under both ids at once c
     first = visit(server, 1)
     replies = simulate(() => tasks.map_index(2, i => {
       if i == 0 { return try_report(server, 1, "signup") }
-      signed_in = visit_after(server, 101, previous: 1)
+      signed_in = visit(server, 101, previous: 1)
       _ = try_report(server, 101, "signup")
       signed_in
     }))
@@ -1867,7 +1866,7 @@ test "whatever fails, a person who signs in and reports under both ids at once c
       expect replies[1].body == first.body and visit(server, 101).body == first.body
     }
 
-    expect visit_after(server, 101, previous: 1).body == first.body
+    expect visit(server, 101, previous: 1).body == first.body
     for visitor in [1, 101] { report(server, visitor, "signup") }
     expect shop.totals(id) == (1, 1)
   })
@@ -1885,7 +1884,7 @@ test "an old id is forgotten with its experiments, even on a full disk, though t
     (phone, laptop, account) = (1_000_001, 1_000_002, 1_000_003)
     for (cookie, country) in [(phone, "US"), (laptop, "DE")] {
       _ = visit(server, cookie, country)
-      _ = visit_after(server, account, cookie, "FR")
+      _ = visit(server, account, "FR", previous: cookie)
     }
 
     report(server, account, "signup")
@@ -1992,9 +1991,7 @@ fn History.check_bar(edit self, step: Str, id: Str, reply: Reply) {
 
 fn History.record(edit self, id: Text, other: Text) {
   (mine, theirs) = (@any_variant(id).name, @any_variant(other).name)
-  first = json.object().put("experiment", id).put("variant", mine)
-  both = first.put("other_experiment", other).put("other_variant", theirs)
-  reply = @shop.marketer.post("{@shop.path}/incompatibilities", both.put("reason", "Odd").finish())
+  reply = @shop.record(id, other, mine, theirs)
   key = if reply.status() == 201 { reply.text_at("id") } else { "" }
   @compare("record", reply, @site.record(key, (id, mine), (other, theirs)))
 }
@@ -2045,7 +2042,7 @@ fn History.step(edit self) {
     }
     17 => if @site.records.keys().first() is some(key) {
       _ = @site.records.swap_remove(key)
-      @compare("retract", @shop.marketer.delete("{@shop.path}/incompatibilities/{key}"), "")
+      @compare("retract", @shop.retract(key), "")
     }
     18 | 19 => @change_pages(live, is_promotion: false)
     20..=22 => @change_pages(live, is_promotion: true)
@@ -2097,7 +2094,7 @@ fn History.check_sign_in(edit self, has_room: Bool) {
     for id, name in @site.carry_over(visitor, previous) { @held[visitor][id] = name }
   }
 
-  reply = visit_after(@server, visitor, previous, country)
+  reply = visit(@server, visitor, country, previous)
   @check_edition(reply, visitor, country, has_room, previous)
   for either in [visitor, previous] { @send_report(either, goal, has_room) }
 }
@@ -2329,7 +2326,7 @@ test "another site's people and server can't tell what a site is running" with s
     // These name the other site's experiment and visitor from inside their own.
     expect other.record(theirs, red).status() == 404
     expect other.launch(other.approved_draft(red_headline()), [red]).status() == 400
-    expect visit_after(other_server, 1, previous: 0).status() == 200
+    expect visit(other_server, 1, previous: 0).status() == 200
     expect visit(other_server, 0).status() == 200
   })
 }
@@ -2375,7 +2372,7 @@ fn set_up_customer(name: Str) -> Customer {
       .status()
     == 200
   server = shop.server()
-  expect visit(server, 0).status() == 200 and visit_after(server, 1, previous: 0).status() == 200
+  expect visit(server, 0).status() == 200 and visit(server, 1, previous: 0).status() == 200
   report(server, 0, "{name}-goal")
   Customer {
     people: [shop.owner, shop.marketer, shop.client, server],

@@ -92,11 +92,21 @@ pub fn Shop.approved_draft(self, plan: Plan) -> Text {
 
 pub fn Shop.collisions(self, id: Str) -> Reply { @marketer.get("{@at(id)}/collisions") }
 
-// Records that the two experiments' variants "test" don't go together.
-pub fn Shop.record(self, id: Str, other: Str) -> Reply {
-  first = json.object().put("experiment", id).put("variant", "test")
-  both = first.put("other_experiment", other).put("other_variant", "test")
+// Records that the two experiments' variants don't go together.
+pub fn Shop.record(
+  self,
+  id: Str,
+  other: Str,
+  variant: Str = "test",
+  other_variant: Str = "test",
+) -> Reply {
+  first = json.object().put("experiment", id).put("variant", variant)
+  both = first.put("other_experiment", other).put("other_variant", other_variant)
   @marketer.post("{@path}/incompatibilities", both.put("reason", "{@owner.name} says so").finish())
+}
+
+pub fn Shop.retract(self, record: Str) -> Reply {
+  @marketer.delete("{@path}/incompatibilities/{record}")
 }
 
 // ## Launches and winners
@@ -135,23 +145,24 @@ pub fn Shop.server(self) -> TestClient {
   as_user("{@owner.name}-server").with_login(@add_key(), "key")
 }
 
-pub fn visit(server: TestClient, visitor: Int, country: Str = "US") -> Reply {
-  body = json.object()
-    .put("visitor", "v{visitor}")
-    .object("attributes", json.object().put("country", country))
-  server.post("/editions", body.finish())
+// `attributes` is JSON. Visitor 1 has the id "v1".
+pub fn visit_with(
+  server: TestClient,
+  visitor: Int,
+  attributes: Str,
+  previous: Int? = none,
+) -> Reply {
+  signed_in = if previous is some(it) { ",\"previous\":\"v{it}\"" } else { "" }
+  server.post("/editions", "\{\"visitor\":\"v{visitor}\"{signed_in},\"attributes\":{attributes}}")
 }
 
-pub fn visit_with(server: TestClient, visitor: Int, attributes: Str) -> Reply {
-  server.post("/editions", "\{\"visitor\":\"v{visitor}\",\"attributes\":{attributes}}")
-}
-
-pub fn visit_after(server: TestClient, visitor: Int, previous: Int, country: Str = "US") -> Reply {
-  body = json.object()
-    .put("visitor", "v{visitor}")
-    .put("previous", "v{previous}")
-    .object("attributes", json.object().put("country", country))
-  server.post("/editions", body.finish())
+pub fn visit(
+  server: TestClient,
+  visitor: Int,
+  country: Str = "US",
+  previous: Int? = none,
+) -> Reply {
+  visit_with(server, visitor, json.object().put("country", country).finish(), previous)
 }
 
 pub fn variants_in(edition: Reply) -> Map<Text, Text> { parse(edition.json_at("variants")) }
