@@ -1,5 +1,6 @@
 import random
-import ./random_sites { fits, random_edit, random_site }
+import ./plain_rules { fits }
+import ./random_sites { random_edit, random_site }
 
 fn Base.accepts(self, changes: [Edit]) -> Bool {
   _ = @try_edits(changes) catch _ { return false }

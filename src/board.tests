@@ -4,10 +4,8 @@ import random
 import ./collisions { VariantId }
 import ./edition { Edition }
 import ./experiment { Approval }
-import ./random_sites {
-  backed_offers, fits, is_sound, loses_an_offer, pick, random_change, random_edit, random_site,
-  random_variant,
-}
+import ./plain_rules { backed_offers, fits, is_sound, loses_an_offer }
+import ./random_sites { pick, random_change, random_edit, random_site, random_variant }
 import ./samples { parse, plan_of }
 
 type World { board: Board, visitors: List<Assignments>, editions: List<Edition> = [] }

@@ -1,8 +1,9 @@
 import random
 import ./experiment { Variant }
 import ./pages { Pages }
-import ./random_sites { clash_kinds, contradicted_offers, is_sound, random_site, random_variant }
-import ./samples { add, parse, remove, set_field, set_offers, shop_pages }
+import ./plain_rules { clash_kinds, contradicted_offers, is_sound }
+import ./random_sites { random_site, random_variant }
+import ./samples { add, needs_trial, parse, remove, set_field, set_offers, shop_pages, two_weeks }
 
 fn clash(a: [Edit], b: [Edit], pages: Pages = shop_pages()) -> Clash? {
   base = Base(pages)
@@ -13,9 +14,6 @@ fn contradiction_of(a: [Edit], b: [Edit], pages: Pages = shop_pages()) -> Text? 
   base = Base(pages)
   contradiction(footprint(a, base), footprint(b, base))
 }
-
-const needs_trial = `{"requires":["trial"]}`
-const two_weeks = `{"states":{"trial":"14 days"}}`
 
 test "a trial headline clashes with removing the trial button from the next page" {
   no_button = remove("pricing/trial")

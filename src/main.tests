@@ -17,11 +17,11 @@ import ./random_sites { pick }
 import ./samples {
   add, for_country, free_headline, headline_with_goals, new_photo, no_trial_button, parse,
   photo_with_goal, plan_of, red_headline, remove, set_field, set_offers, shop_json, shop_pages,
-  trial_headline, with_goals,
+  shop_that_needs_trial, trial_headline, with_goals,
 }
 import ./scenes/shop {
-  free_the_disk, ids_by_page, log_in, open_shop, pages_body, report, shares, sign_up, try_report,
-  variants_in, visit, visit_with,
+  credentials, free_the_disk, ids_by_page, log_in, open_shop, pages_body, report, shares, sign_up,
+  try_report, variants_in, visit, visit_with,
 }
 
 pub fn with_server(scene: fn()) { scenarios.run(main, scene) }
@@ -49,10 +49,6 @@ test "only the owner gives roles, and the site keeps that one owner" with scenar
     expect shop.owner.delete("{shop.path}/people/ann").text_at("error") == "one_owner"
     expect shop.give_role("nobody", "client").status() == 404
   })
-}
-
-fn credentials(name: Str) -> Text {
-  json.object().put("name", name).put("password", "a long password").finish()
 }
 
 test "a name with an @ can't sign up, and is told what to choose" with scenarios {
@@ -95,51 +91,6 @@ test "every name that can sign up can be added to a site" (seed: u64, any_text: 
       expect (name, shop.give_role(name.percent_encode(), "client").status()) == (name, 204)
       expect as_user("new").with_login(joined).get("/sites").text_at("sites.0.role") == "client"
     }
-  })
-}
-
-// This only signs people up, as the server did when a name could have an @.
-fn serve_open_join() {
-  with saved_state.Store = saved_state_disk.open(database) {
-    http.serve("127.0.0.1", 8090, http.Config {}, sign_in, refusals.respond, router => {
-      router.with(members.slow, group => {
-        group.write("POST /join", (_: http.Anyone<http.NoLimit>, request: http.Request) => {
-          members.sign_up_by_name(request, database)
-        })
-      })
-    }, store: database.upkeep())
-  }
-}
-
-fn either_server() -> u8 {
-  if Env.get("ANY_NAME") != "yes" { return main() }
-  serve_open_join() catch _ { return 1 }
-  0
-}
-
-test "a member whose name has an @ keeps what they have, and an owner is told why they aren't found"
-    with scenarios {
-  scenarios.run(either_server, settings: ["ANY_NAME=yes"], () => {
-    for name in ["eve@shop.com", "@eve"] {
-      expect anonymous().post("/join", credentials(name)).status() == 200
-    }
-
-    start(["ANY_NAME=no"])
-    eve = as_user("eve").with_login(anonymous().post("/login", credentials("eve@shop.com")))
-    site = eve.post("/sites", `{"name":"Mine"}`).text_at("id")
-    expect eve.get("/sites").text_at("sites.0.id") == site
-
-    // The reply doesn't show whether anyone has that address.
-    shop = open_shop()
-    for name in ["eve@shop.com", "nobody@shop.com"] {
-      refused = shop.give_role(name, "client")
-      expect refused.status() == 404 and refused.text_at("error") == "not_found"
-      expect refused.text_at("message").contains("sign up under a name without an @")
-    }
-
-    expect not shop.give_role("nobody", "client").contains("@")
-    expect shop.give_role("@eve", "client").status() == 204
-    expect shop.owner.delete("{shop.path}/people/@eve").status() == 204
   })
 }
 
@@ -186,9 +137,6 @@ test "a site has room for 200 people, and removing one makes room" with scenario
 }
 
 // ## Pages
-
-// This can take the place of a block's kind in `shop_json`.
-const needs_trial = `"kind": "text", "offers": {"requires": ["trial"]}`
 
 test "pages are saved only by a marketer who has seen their last revision" with scenarios {
   with_server(() => {
@@ -1089,7 +1037,7 @@ test "a variant that doesn't fit the pages is barred if the winner makes it fit"
     shop = open_shop()
     headline = shop.run(free_headline())
     button = shop.run(no_trial_button(), [headline])
-    needy = shop_json.replace(`"kind": "image"`, needs_trial)
+    needy = shop_that_needs_trial()
     expect shop.publish(needy).json_at("paused") == json.encode([button])
     expect shop.launch(button).text_at("error") == "does_not_apply"
 
@@ -1904,6 +1852,53 @@ test "an old id is forgotten with its experiments, even on a full disk, though t
   })
 }
 
+// ## Data that an earlier server saved
+
+// This only signs people up, as the server did when a name could have an @.
+fn serve_open_join() {
+  with saved_state.Store = saved_state_disk.open(database) {
+    http.serve("127.0.0.1", 8090, http.Config {}, sign_in, refusals.respond, router => {
+      router.with(members.slow, group => {
+        group.write("POST /join", (_: http.Anyone<http.NoLimit>, request: http.Request) => {
+          members.sign_up_by_name(request, database)
+        })
+      })
+    }, store: database.upkeep())
+  }
+}
+
+fn either_server() -> u8 {
+  if Env.get("ANY_NAME") != "yes" { return main() }
+  serve_open_join() catch _ { return 1 }
+  0
+}
+
+test "a member whose name has an @ keeps what they have, and an owner is told why they aren't found"
+    with scenarios {
+  scenarios.run(either_server, settings: ["ANY_NAME=yes"], () => {
+    for name in ["eve@shop.com", "@eve"] {
+      expect anonymous().post("/join", credentials(name)).status() == 200
+    }
+
+    start(["ANY_NAME=no"])
+    eve = as_user("eve").with_login(anonymous().post("/login", credentials("eve@shop.com")))
+    site = eve.post("/sites", `{"name":"Mine"}`).text_at("id")
+    expect eve.get("/sites").text_at("sites.0.id") == site
+
+    // The reply doesn't show whether anyone has that address.
+    shop = open_shop()
+    for name in ["eve@shop.com", "nobody@shop.com"] {
+      refused = shop.give_role(name, "client")
+      expect refused.status() == 404 and refused.text_at("error") == "not_found"
+      expect refused.text_at("message").contains("sign up under a name without an @")
+    }
+
+    expect not shop.give_role("nobody", "client").contains("@")
+    expect shop.give_role("@eve", "client").status() == 204
+    expect shop.owner.delete("{shop.path}/people/@eve").status() == 204
+  })
+}
+
 // ## Privacy
 
 test "another site's people and server can't tell what a site is running" with scenarios {
@@ -1948,7 +1943,7 @@ fn set_up_customer(name: Str) -> Customer {
   shop = open_shop(name)
   (spare, logged_in) = (sign_up("{name}-spare"), log_in(name))
   _ = shop.give_role("{name}-spare", "marketer")
-  expect shop.publish(shop_json.replace(`"kind": "image"`, needs_trial)).status() == 200
+  expect shop.publish(shop_that_needs_trial()).status() == 200
 
   // This comes first, so that the tests promote an experiment that they needn't launch.
   red = shop.run(Plan { ..with_goals(red_headline(), `["` + name + `-goal"]`), name: "{name} red" })

@@ -4,7 +4,7 @@ import json
 import ./edits
 import ./experiment { Plan, Variant }
 import ./pages { Pages }
-import ./random_sites {
+import ./plain_rules {
   clash_kinds, contradicted_offers, fits, is_overtaken, is_sound, loses_an_offer,
 }
 

@@ -18,11 +18,20 @@ pub const shop_json = """
   }
   """
 
+// Two values for a block's `offers`.
+pub const needs_trial = `{"requires":["trial"]}`
+pub const two_weeks = `{"states":{"trial":"14 days"}}`
+
 pub fn parse<T: json.Json>(text: Str) -> T {
   json.try_decode<T>(text) else panic("the tests write their JSON correctly")
 }
 
 pub fn shop_pages() -> Pages { parse<Pages>(shop_json) }
+
+// The shop's JSON, with a photo that requires the trial.
+pub fn shop_that_needs_trial() -> Text {
+  shop_json.replace(`"kind": "image"`, `"kind": "text", "offers": ` + needs_trial)
+}
 
 // ## Edits
 // Each takes a place such as "home/headline".

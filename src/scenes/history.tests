@@ -9,7 +9,8 @@ import ../experiment { Plan, Variant }
 import ../main { with_server }
 import ../pages { Pages }
 import ../plain_site { PlainSite, Stage, Trial }
-import ../random_sites { is_sound, pick, random_change, random_plan, random_site }
+import ../plain_rules { is_sound }
+import ../random_sites { pick, random_change, random_plan, random_site }
 import ../samples { parse, with_goals }
 import ./shop { Shop, free_the_disk, open_shop, try_report, variants_in, visit }
 

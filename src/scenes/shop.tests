@@ -15,6 +15,10 @@ pub fn log_in(name: Str) -> TestClient {
     .with_login(anonymous().post("/login", "name={name}&password={name}+password", :form))
 }
 
+pub fn credentials(name: Str) -> Text {
+  json.object().put("name", name).put("password", "a long password").finish()
+}
+
 // A site's people, and the start of its routes' paths.
 pub data Shop { path: Text, owner: TestClient, marketer: TestClient, client: TestClient }
 
