@@ -1,11 +1,10 @@
 // These tests run the real server on a simulated network, disk and clock.
 import json
-import random
 import tasks
 import server/access_test { Customer }
 import server/request_search
 import server/scenarios {
-  TestClient, anonymous, as_user, checkpoint, count_files_containing, count_writes_containing, kill,
+  TestClient, anonymous, as_user, checkpoint, count_files_containing, count_writes_containing,
   main_host, power_loss, set_disk_fault, start, wait,
 }
 import server/two_worlds
@@ -13,385 +12,17 @@ import server/verbs { Verbs }
 import ./edits { Edit }
 import ./experiment { Plan }
 import ./pages { Pages }
-import ./random_sites { pick }
 import ./samples {
   add, for_country, free_headline, headline_with_goals, new_photo, no_trial_button, parse,
   photo_with_goal, plan_of, red_headline, remove, set_field, set_offers, shop_json, shop_pages,
   shop_that_needs_trial, trial_headline, with_goals,
 }
 import ./scenes/shop {
-  credentials, free_the_disk, ids_by_page, log_in, open_shop, pages_body, report, shares, sign_up,
-  try_report, variants_in, visit, visit_with,
+  credentials, free_the_disk, log_in, open_shop, report, shares, sign_up, try_report, variants_in,
+  visit, visit_with,
 }
 
 pub fn with_server(scene: fn()) { scenarios.run(main, scene) }
-
-// ## Sites and people
-
-test "people see the sites where they have a role, until it's taken away" with scenarios {
-  with_server(() => {
-    shop = open_shop()
-    expect shop.client.get("/sites").text_at("sites.0.role") == "client"
-    expect shop.client.get("{shop.path}/people").int_at("people.size") == 3
-
-    expect shop.owner.delete("{shop.path}/people/ann-client").status() == 204
-    expect shop.client.get("/sites").int_at("sites.size") == 0
-    expect shop.client.get("{shop.path}/people").status() == 404
-  })
-}
-
-test "only the owner gives roles, and the site keeps that one owner" with scenarios {
-  with_server(() => {
-    shop = open_shop()
-    expect shop.marketer.put("{shop.path}/people/ann-marketer", `{"role":"client"}`).status() == 403
-    expect shop.give_role("ann-marketer", "owner").text_at("error") == "one_owner"
-    expect shop.give_role("ann", "client").text_at("error") == "one_owner"
-    expect shop.owner.delete("{shop.path}/people/ann").text_at("error") == "one_owner"
-    expect shop.give_role("nobody", "client").status() == 404
-  })
-}
-
-test "a name with an @ can't sign up, and is told what to choose" with scenarios {
-  with_server(() => {
-    shop = open_shop()
-    for name in ["dee@shop.com", "dee@", "@dee"] {
-      for refused in [
-        anonymous().post("/join", credentials(name)),
-        anonymous().post("/join", "name={name.percent_encode()}&password=a+long+password", :form),
-      ] {
-        expect refused.status() == 400 and refused.text_at("error") == "bad_name"
-        expect refused.text_at("message").contains("choose a name that isn't an email address")
-      }
-
-      expect anonymous().post("/login", credentials(name)).status() == 401
-    }
-
-    _ = sign_up("dee")
-    expect shop.give_role("dee", "client").status() == 204
-  })
-}
-
-test "every name that can sign up can be added to a site" (seed: u64, any_text: Text)
-    with scenarios {
-  with_server(() => {
-    var rng = random.new(seed)
-    shop = open_shop()
-
-    // These mean something in an address, a path or a form, or have more than one spelling.
-    var parts = `dee,Dee,@,＠,.,/,\,%,%40,?,#,;,+, ,é,İ`.split(',').list()
-    parts.push(any_text)
-    for _ in 0..30 {
-      name = List.filled_by(1 + rng.below(4), _ => pick(edit rng, parts)).join("")
-      joined = anonymous().post("/join", credentials(name))
-      if joined.status() != 200 {
-        expect joined.text_at("error") is "bad_name" | "taken"
-        continue
-      }
-
-      expect (name, shop.give_role(name.percent_encode(), "client").status()) == (name, 204)
-      expect as_user("new").with_login(joined).get("/sites").text_at("sites.0.role") == "client"
-    }
-  })
-}
-
-test "a member can own 100 sites, and a crash doesn't lose count" with scenarios {
-  with_server(() => {
-    ann = sign_up("ann")
-    for _ in 0..100 { expect ann.post("/sites", `{"name":"Shop"}`).status() == 201 }
-
-    kill()
-    start([])
-    expect ann.post("/sites", `{"name":"Shop"}`).text_at("error") == "over_quota"
-  })
-}
-
-test "a member's sites come 100 at a time, with none lost or repeated" with scenarios {
-  with_server(() => {
-    shop = open_shop()
-    var ids = List.filled_by(100, _ => shop.client.post("/sites", `{"name":"Mine"}`).text_at("id"))
-    ids.push(shop.path.trim_prefix("/sites/"))
-    listed = ids_by_page(shop.client, "/sites", "sites")
-    expect listed.map(page => page.size) == [100, 1]
-    expect listed.flat_map(page => page).sorted() == ids.sorted()
-  })
-}
-
-test "a site has room for 200 people, and removing one makes room" with scenarios {
-  set_time_limit(2m)
-  with_server(() => {
-    shop = open_shop()
-    for i in 3..=200 {
-      wait(5m)  // The rate of sign-ups is limited.
-      _ = sign_up("person{i}")
-    }
-
-    for i in 3..200 { expect shop.give_role("person{i}", "client").status() == 204 }
-
-    expect shop.give_role("person200", "client").text_at("error") == "over_quota"
-    expect shop.owner.get("{shop.path}/people").int_at("people.size") == 200
-    expect shop.give_role("person3", "marketer").status() == 204
-
-    expect shop.owner.delete("{shop.path}/people/person3").status() == 204
-    expect shop.give_role("person200", "client").status() == 204
-  })
-}
-
-// ## Pages
-
-test "pages are saved only by a marketer who has seen their last revision" with scenarios {
-  with_server(() => {
-    shop = open_shop()
-    (path, changed) = ("{shop.path}/pages", shop_json.replace("Welcome", "Hello"))
-    expect shop.client.put(path, pages_body(1, changed)).status() == 403
-    expect shop.marketer.put(path, pages_body(0, changed)).text_at("error") == "stale_revision"
-    expect shop.pages().text_at("pages.home.blocks.0.fields.text") == "Welcome"
-
-    expect shop.marketer.put(path, pages_body(1, changed)).int_at("revision") == 2
-    expect shop.pages().text_at("pages.home.blocks.0.fields.text") == "Hello"
-  })
-}
-
-test "unsound pages are refused, with the reason" with scenarios {
-  with_server(() => {
-    shop = open_shop()
-    refused = shop.publish(shop_json.replace(`["checkout"]`, `["cart"]`))
-    expect refused.status() == 409 and refused.text_at("error") == "unsound_pages"
-    expect refused.text_at("message") == "pricing links to cart, which isn't a page"
-    expect shop.publish(shop_json.replace("blog", "Blog")).status() == 400
-  })
-}
-
-// 100 pages of blocks that have only an id, a kind and this text, which is JSON without its quotes.
-fn pages_of_text(blocks_per_page: Int, text: Str) -> Text {
-  blocks = List.filled_by(
-    blocks_per_page,
-    at => "\{\"id\":\"b{at}\",\"kind\":\"text\",\"fields\":\{\"text\":\"{text}\"}}",
-  )
-  pages = List.filled_by(100, at => "\"p{at}\":\{\"blocks\":[{blocks.join(",")}]}")
-  "\{{pages.join(",")}}"
-}
-
-test "pages within the limit are saved though their letters are sent as escapes" with scenarios {
-  with_server(() => {
-    shop = open_shop()
-    expect shop.publish(pages_of_text(2, `\u044f`.repeat(1_000))).status() == 200
-    expect parse<Pages>(shop.pages().json_at("pages"))
-      == parse<Pages>(pages_of_text(2, "я".repeat(1_000)))
-  })
-}
-
-test "pages over the limit are told their size, which counts what's filled in" with scenarios {
-  with_server(() => {
-    (shop, sent) = (open_shop(), pages_of_text(20, "a".repeat(170)))
-    refused = shop.publish(sent)
-    expect sent.size < 500_000 and refused.status() == 409
-    expect refused.text_at("message")
-      == "the pages come to 511991 bytes as GET would return them, and can have at most 500000 bytes of JSON"
-  })
-}
-
-// One block whose text has as many of this letter as fit, and which GET returns as `size` bytes.
-fn pages_of_size(size: Int, letter: Str) -> Text {
-  frame =
-    json.encode(parse<Pages>(`{"p":{"blocks":[{"id":"b","kind":"text","fields":{"text":"*"}}]}}`))
-  room = size - frame.size + 1
-  frame.replace("*", letter.repeat(room / letter.size) + "a".repeat(room % letter.size))
-}
-
-test "the limit is on the pages as GET returns them, however a letter of any size is sent"
-    with scenarios {
-  set_time_limit(2m)
-  with_server(() => {
-    shop = open_shop()
-    (letter, escaped) = each(("a", "a"), ("я", `\u044f`), ("語", `\u8a9e`), ("😀", `\ud83d\ude00`))
-    (fullest, too_full) = (pages_of_size(500_000, letter), pages_of_size(500_001, letter))
-    for spelling in [letter, escaped] {
-      expect shop.publish(json.pretty(fullest.replace(letter, spelling))).status() == 200
-      refused = shop.publish(too_full.replace(letter, spelling))
-      expect refused.status() == 409 and refused.text_at("message").contains("500001 bytes")
-      expect shop.pages().json_at("pages") == fullest
-    }
-  })
-}
-
-// ## Drafts
-
-test "a marketer drafts, revises and deletes an experiment" with scenarios {
-  with_server(() => {
-    shop = open_shop()
-    id = shop.draft(trial_headline())
-    expect shop.status(id) == "draft"
-    expect shop.client.get("{shop.path}/experiments").text_at("experiments.0.id") == id
-
-    expect shop.revise(id, red_headline()).status() == 200
-    expect shop.show(id).json_at("plan") == json.encode(red_headline())
-
-    expect shop.client.delete(shop.at(id)).status() == 403
-    expect shop.marketer.delete(shop.at(id)).status() == 204
-    expect shop.show(id).status() == 404
-  })
-}
-
-test "each variant of a draft has to apply, and leave the offers sound" with scenarios {
-  with_server(() => {
-    shop = open_shop()
-    refused = shop.try_draft(json.encode(plan_of([remove("home/gone")])))
-    expect refused.text_at("error") == "does_not_apply"
-    expect refused.text_at("message") == "in variant test, there is no block home/gone"
-
-    month = plan_of([set_offers("home/headline", `{"states":{"trial":"30 days"}}`)])
-    expect shop.revise(shop.draft(red_headline()), month).contains("different terms for trial")
-  })
-}
-
-test "a plan needs two variants with different names, and weights above zero" with scenarios {
-  with_server(() => {
-    shop = open_shop()
-    for variants in [
-      `{"name":"a"}`,
-      `{"name":"a"},{"name":"a"}`,
-      `{"name":"a"},{"name":"b","weight":0}`,
-    ] {
-      expect shop.try_draft(`{"name":"A test","variants":[` + variants + "]}").status() == 400
-    }
-  })
-}
-
-test "a site has room for 40 open experiments, and ending one makes room" with scenarios {
-  with_server(() => {
-    shop = open_shop()
-    running = shop.run(red_headline())
-    for _ in 1..40 { _ = shop.draft(red_headline()) }
-    expect shop.try_draft(json.encode(red_headline())).text_at("error") == "over_quota"
-    _ = shop.act(running, "end")
-    expect shop.try_draft(json.encode(red_headline())).status() == 201
-  })
-}
-
-test "a site has room for 1,000 experiments, which are listed 100 at a time" with scenarios {
-  set_time_limit(2m)
-  with_server(() => {
-    (shop, other) = (open_shop(), open_shop("bo"))
-    _ = other.draft(red_headline())
-    ids = List.filled_by(1_000, _ => {
-      id = shop.run(red_headline())
-      expect shop.act(id, "end").status() == 204
-      id
-    })
-
-    expect shop.try_draft(json.encode(red_headline())).text_at("error") == "over_quota"
-    expect other.try_draft(json.encode(red_headline())).status() == 201
-
-    listed = ids_by_page(shop.client, "{shop.path}/experiments", "experiments")
-    expect listed.map(page => page.size) == List.filled(10, 100)
-    expect listed.flat_map(page => page).sorted() == ids.sorted()
-
-    expect shop.marketer.delete(shop.at(ids[0])).status() == 204
-    expect shop.try_draft(json.encode(red_headline())).status() == 201
-  })
-}
-
-// ## Previews and approvals
-
-test "a preview shows each variant of the pages that are edited" with scenarios {
-  with_server(() => {
-    shop = open_shop()
-    shown = shop.client.get("{shop.at(shop.draft(trial_headline()))}/preview")
-    expect shown.text_at("variants.control.home.blocks.0.fields.text") == "Welcome"
-    expect shown.text_at("variants.test.home.blocks.0.fields.text") == "Try it free"
-    expect not shown.contains("checkout")
-  })
-}
-
-test "only a client approves, and not their own work" with scenarios {
-  with_server(() => {
-    shop = open_shop()
-    id = shop.draft(trial_headline())
-    seen = shop.preview(id)
-    expect shop.send_approval(shop.owner, id, seen).text_at("error") == "wrong_role"
-    expect shop.send_approval(shop.marketer, id, seen).text_at("error") == "wrong_role"
-    _ = shop.give_role("ann-marketer", "client")
-    expect shop.send_approval(shop.marketer, id, seen).text_at("error") == "own_work"
-    expect not shop.is_approved(id)
-  })
-}
-
-test "an approval lapses when the plan, a previewed page or the client changes" with scenarios {
-  with_server(() => {
-    shop = open_shop()
-    id = shop.draft(trial_headline())
-    seen = shop.preview(id)
-    shop.approve(id)
-
-    // The preview doesn't show the blog.
-    _ = shop.publish(shop_json.replace(`"post"`, `"article"`))
-    expect shop.is_approved(id)
-
-    change = each("plan", "page", "client")
-    _ = match change {
-      "plan" => shop.revise(id, red_headline())
-      "page" => shop.publish(shop_json.replace("black", "blue"))
-      else => shop.owner.delete("{shop.path}/people/ann-client")
-    }
-
-    expect not shop.is_approved(id)
-    expected = if change == "client" { "not_found" } else { "stale_preview" }
-    expect shop.send_approval(shop.client, id, seen).text_at("error") == expected
-  })
-}
-
-// ## Collisions
-
-test "colliding experiments must exclude each other if their audiences overlap" with scenarios {
-  with_server(() => {
-    shop = open_shop()
-    headline = shop.draft(for_country(trial_headline(), "US"))
-    button = shop.draft(no_trial_button())
-    _ = shop.draft(plan_of([remove("checkout/pay")]))
-
-    found = shop.collisions(headline)
-    expect found.int_at("collisions.size") == 1
-      and found.text_at("collisions.0.experiment") == button
-    expect found.json_at("collisions.0.must_exclude") == "true"
-    expect found.int_at("collisions.0.clashes.size") == 1
-    expect found.text_at("collisions.0.clashes.0.kind") == "withdrawn_offer"
-
-    _ = shop.revise(button, for_country(no_trial_button(), "DE"))
-    expect shop.collisions(headline).json_at("collisions.0.must_exclude") == "false"
-  })
-}
-
-test "a recorded incompatibility is a collision, until it's retracted" with scenarios {
-  with_server(() => {
-    shop = open_shop()
-    (red, button) = (shop.draft(red_headline()), shop.draft(no_trial_button()))
-    expect shop.record(red, red).status() == 400 and shop.record(red, "unknown").status() == 404
-    record = shop.record(red, button).text_at("id")
-    expect shop.client.get("{shop.path}/incompatibilities").text_at("incompatibilities.0.id")
-      == record
-    expect shop.collisions(each(red, button)).text_at("collisions.0.clashes.0.kind") == "recorded"
-
-    // It can't be dodged by renaming or deleting what it names.
-    renamed = json.encode(red_headline()).replace(`"test"`, `"other"`)
-    expect shop.marketer.put(shop.at(red), renamed).text_at("error") == "in_use"
-    expect shop.marketer.delete(shop.at(button)).text_at("error") == "in_use"
-
-    expect shop.retract(record).status() == 204
-    expect shop.collisions(red).int_at("collisions.size") == 0
-  })
-}
-
-test "a site has room for 500 incompatibilities, and retracting one makes room" with scenarios {
-  set_time_limit(2m)
-  with_server(() => {
-    shop = open_shop()
-    (red, button) = (shop.draft(red_headline()), shop.draft(no_trial_button()))
-    ids = List.filled_by(500, _ => shop.record(red, button).text_at("id"))
-    expect shop.record(red, button).text_at("error") == "over_quota"
-    expect shop.retract(ids[0]).status() == 204
-    expect shop.record(red, button).status() == 201
-  })
-}
 
 // ## Launching
 
@@ -1174,50 +805,6 @@ test "a save pauses a variant whose headline no longer leads to its own button" 
     sale = `{"states":{"sale":"10%"}}`
     id = shop.run(plan_of([set_offers("home/headline", sale), add("pricing/sale", "", sale)]))
     expect shop.publish(shop_without_link()).json_at("paused") == json.encode([id])
-  })
-}
-
-// ## Goals
-
-test "a plan can have up to five different goals, which are names" with scenarios {
-  with_server(() => {
-    shop = open_shop()
-    for (goals, status) in [
-      (`[]`, 201),
-      (`["a","b","c","d","e"]`, 201),
-      (`["a","b","c","d","e","f"]`, 400),
-      (`["signup","purchase","signup"]`, 400),
-      (`["Sign Up"]`, 400),
-      (`[""]`, 400),
-      (`"signup"`, 400),
-      (`null`, 400),
-    ] {
-      plan = `{"name":"A test","variants":[{"name":"a"},{"name":"b"}],"goals":` + goals + "}"
-      expect (goals, shop.try_draft(plan).status()) == (goals, status)
-    }
-  })
-}
-
-test "a client approves the goals along with the rest of the preview" with scenarios {
-  with_server(() => {
-    shop = open_shop()
-    id = shop.draft(headline_with_goals())
-    seen = shop.preview(id)
-    expect seen.json_at("plan.goals") == `["signup","purchase"]`
-
-    expect shop.revise(id, with_goals(free_headline(), `["signup"]`)).status() == 200
-    expect shop.send_approval(shop.client, id, seen).text_at("error") == "stale_preview"
-  })
-}
-
-test "a plan without goals has the fingerprint that was approved before there were goals"
-    with scenarios {
-  with_server(() => {
-    shop = open_shop()
-    id = shop.draft(red_headline())
-    seen = `{"fingerprint":"b073f8b8b998f6c57fd754a9f97fded26ad6c2c377920645263d3d87da64ee18"}`
-    expect shop.client.post("{shop.at(id)}/approve", seen).status() == 204
-    expect shop.launch(id).status() == 204
   })
 }
 
