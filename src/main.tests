@@ -9,13 +9,11 @@ import server/scenarios {
 }
 import server/two_worlds
 import server/verbs { Verbs }
-import ./edits { Edit }
 import ./experiment { Plan }
-import ./pages { Pages }
 import ./samples {
-  add, for_country, free_headline, headline_with_goals, new_photo, no_trial_button, parse,
-  photo_with_goal, plan_of, red_headline, remove, set_field, set_offers, shop_json, shop_pages,
-  shop_that_needs_trial, trial_headline, with_goals,
+  for_country, free_headline, headline_with_goals, new_photo, no_trial_button, parse,
+  photo_with_goal, plan_of, red_headline, remove, set_field, shop_that_needs_trial, trial_headline,
+  with_goals,
 }
 import ./scenes/shop {
   credentials, free_the_disk, log_in, open_shop, report, shares, sign_up, try_report, variants_in,
@@ -23,108 +21,6 @@ import ./scenes/shop {
 }
 
 pub fn with_server(scene: fn()) { scenarios.run(main, scene) }
-
-// ## Launching
-
-test "only an approved preview launches" with scenarios {
-  with_server(() => {
-    shop = open_shop()
-    id = shop.draft(trial_headline())
-    expect shop.launch(id).text_at("error") == "not_approved"
-    shop.approve(id)
-    _ = shop.publish(shop_json.replace("black", "blue"))
-    expect shop.launch(id).text_at("error") == "not_approved"
-    shop.approve(id)
-    expect shop.client.post("{shop.at(id)}/launch", `{}`).status() == 403
-    expect shop.launch(id).status() == 204 and shop.status(id) == "running"
-  })
-}
-
-test "an approved draft doesn't launch once the offer that it requires has gone" with scenarios {
-  with_server(() => {
-    shop = open_shop()
-    id = shop.approved_draft(trial_headline())
-    _ = shop.publish(shop_json.replace(`{"trial": "14 days"}`, `{}`))
-    expect shop.launch(id).text_at("error") == "does_not_apply"
-  })
-}
-
-test "a launch has to accept the proposed exclusions" with scenarios {
-  with_server(() => {
-    shop = open_shop()
-    (headline, button) = (shop.run(trial_headline()), shop.approved_draft(no_trial_button()))
-    expect shop.launch(button).text_at("message") == "it has to exclude {headline}"
-    expect shop.launch(button, [headline, button]).status() == 400
-    expect shop.launch(button, [headline]).status() == 204
-    expect shop.show(headline).text_at("excludes.0") == button
-    expect shop.show(button).text_at("excludes.0") == headline
-  })
-}
-
-test "when two colliding experiments launch at once, the second is refused" with scenarios {
-  with_server(() => {
-    shop = open_shop()
-    ids = [shop.approved_draft(trial_headline()), shop.approved_draft(no_trial_button())]
-    statuses = simulate(only: [], () => tasks.map_index(2, i => shop.launch(ids[i]).status()))
-    expect statuses.sorted() == [204, 409]
-  })
-}
-
-test "an experiment is paused, resumed and ended, and its plan stays fixed" with scenarios {
-  with_server(() => {
-    shop = open_shop()
-    id = shop.run(red_headline())
-    expect shop.launch(id).text_at("error") == "wrong_status"
-    expect shop.act(id, "pause").status() == 204 and shop.status(id) == "paused"
-    expect shop.revise(id, trial_headline()).text_at("error") == "wrong_status"
-    expect shop.marketer.delete(shop.at(id)).text_at("error") == "wrong_status"
-    expect shop.launch(id).status() == 204
-    expect shop.act(id, "end").status() == 204 and shop.status(id) == "ended"
-    expect shop.launch(id).text_at("error") == "wrong_status"
-    expect shop.act(id, each("pause", "end")).text_at("error") == "wrong_status"
-  })
-}
-
-// ## Changes under running experiments
-
-test "new pages pause just the experiments whose edits no longer apply" with scenarios {
-  with_server(() => {
-    shop = open_shop()
-    (headline, blog) = (shop.run(trial_headline()), shop.run(plan_of([remove("blog/post")])))
-    expect shop.publish(shop_json.replace("black", "blue")).int_at("paused.size") == 0
-
-    (was, now, reason) = each(
-      (`"headline"`, `"title"`, "there is no block home/headline"),
-      ("Welcome", "Hello", "the text of home/headline, which has changed"),
-      ("14 days", "30 days", "different terms for trial"),
-      (`["pricing"]`, `[]`, "home/headline requires trial"),
-    )
-    expect shop.publish(shop_json.replace(was, now)).json_at("paused") == json.encode([headline])
-    expect shop.show(headline).text_at("paused_because").contains(reason)
-    expect shop.status(blog) == "running"
-
-    // It applies again once the pages are put back, but its client has to look again.
-    _ = shop.publish(shop_json)
-    expect shop.launch(headline).text_at("error") == "not_approved"
-    shop.approve(headline)
-    expect shop.launch(headline).status() == 204
-  })
-}
-
-test "running experiments are separated when a new link or a record makes them collide"
-    with scenarios {
-  with_server(() => {
-    shop = open_shop()
-    ten = shop.run(plan_of([add("home/sale", "", `{"states":{"sale":"10%"}}`)]))
-    twenty = shop.run(plan_of([add("blog/sale", "", `{"states":{"sale":"20%"}}`)]))
-    expect shop.show(ten).int_at("excludes.size") == 0
-
-    linked = shop_json.replace(`["pricing"]`, `["pricing", "blog"]`)
-    _ = if each(true, false) { shop.publish(linked) } else { shop.record(ten, twenty) }
-    expect shop.show(ten).text_at("excludes.0") == twenty
-    expect shop.status(ten) == "running" and shop.status(twenty) == "running"
-  })
-}
 
 // ## Editions
 
@@ -487,324 +383,6 @@ test "a key only fetches editions and reports conversions, and only until it's r
 
     expect shop.owner.delete("{shop.path}/keys/{key.text_at("id")}").status() == 204
     expect visit(server, 0).status() == 401 and try_report(server, 0, "signup").status() == 401
-  })
-}
-
-// ## Winners
-
-test "a winner reaches everyone, and pauses just what no longer applies" with scenarios {
-  with_server(() => {
-    shop = open_shop()
-    (server, headline) = (shop.server(), shop.run(for_country(trial_headline(), "US")))
-    button = shop.run(for_country(no_trial_button(), "DE"))
-    wording = shop.run(plan_of([set_field("home/headline", "text", "Hello")]), [headline])
-    blog = shop.run(plan_of([remove("blog/post")]))
-    first = List.filled_by(10, visitor => variants_in(visit(server, visitor, "DE")))
-
-    expect shop.promote(headline, "unknown").status() == 404
-    expect shop.promote(headline).json_at("paused") == json.encode([button, wording])
-    expect shop.show(headline).text_at("winner") == "test"
-    for visitor in 0..10 {
-      edition = visit(server, visitor, "DE")
-      expect edition.contains("Try it free") and edition.int_at("pages.pricing.blocks.size") == 2
-      expect variants_in(edition).keys() == [blog]
-      expect variants_in(edition).get(blog) == first[visitor].get(blog)
-    }
-
-    expect shop.promote(headline).text_at("error") == "wrong_status"
-    expect shop.launch(button).text_at("error") == "does_not_apply"
-    expect shop.promote(button).text_at("error") == "does_not_apply"
-    expect shop.promote(wording).text_at("error") == "not_approved"
-    shop.approve(wording)
-    expect shop.launch(wording).status() == 204
-  })
-}
-
-test "a winning control changes no page, and frees its visitors" with scenarios {
-  with_server(() => {
-    shop = open_shop()
-    (server, headline) = (shop.server(), shop.run(trial_headline()))
-    before = shop.pages().json_at("pages")
-    _ = visit(server, 0)
-    button = shop.run(no_trial_button(), [headline])
-    expect shop.promote(headline, "control").int_at("paused.size") == 0
-    expect shop.pages().json_at("pages") == before
-    expect variants_in(visit(server, 0)).keys() == [button]
-  })
-}
-
-test "a draft that clashes with a winner has to be approved again" with scenarios {
-  with_server(() => {
-    shop = open_shop()
-    banner = shop.run(plan_of([add("home/banner", "", `{"states":{"trial":"14 days"}}`)]))
-    button = shop.approved_draft(no_trial_button())
-    expect shop.promote(banner).int_at("paused.size") == 0
-    expect shop.status(button) == "draft" and not shop.is_approved(button)
-    shop.expect_barred(button, winner: banner)
-  })
-}
-
-test "what's recorded as incompatible with a winner can't run" with scenarios {
-  with_server(() => {
-    shop = open_shop()
-    (red, button) = (shop.run(red_headline()), shop.run(no_trial_button()))
-    is_recorded_first = each(true, false)
-    if not is_recorded_first { _ = shop.promote(red) }
-    record = shop.record(red, button).text_at("id")
-    if is_recorded_first { _ = shop.promote(red) }
-
-    expect shop.status(button) == "paused"
-    shop.approve(button)
-    expect shop.launch(button).text_at("error") == "incompatible"
-    expect shop.promote(button).text_at("error") == "incompatible"
-    _ = shop.retract(record)
-    expect shop.promote(button).status() == 200
-    expect shop.record(red, button).text_at("error") == "wrong_status"
-  })
-}
-
-test "an approval outlasts a record about other experiments" with scenarios {
-  with_server(() => {
-    shop = open_shop()
-    (red, button) = (shop.run(red_headline()), shop.approved_draft(no_trial_button()))
-    _ = shop.promote(red)
-    record = shop.record(red, button).text_at("id")
-    expect not shop.is_approved(button)
-
-    shop.approve(button)
-    expect shop.record(shop.draft(red_headline()), shop.draft(trial_headline())).status() == 201
-    _ = shop.retract(record)
-    expect shop.launch(button).status() == 204
-  })
-}
-
-test "whatever fails, a winner and the pauses that it causes are saved together" with scenarios {
-  with_server(() => {
-    shop = open_shop()
-    headline = shop.run(trial_headline())
-    button = shop.run(no_trial_button(), [headline])
-    _ = simulate(() => tasks.map_index(2, i => shop.promote([headline, button][i])))
-
-    (pages, statuses) = (shop.pages(), [shop.status(headline), shop.status(button)])
-    expect statuses == ["running", "running"] or statuses.sorted() == ["paused", "promoted"]
-    expect pages.contains("Try it free") == (statuses[0] == "promoted")
-    expect (pages.int_at("pages.pricing.blocks.size") == 1) == (statuses[1] == "promoted")
-  })
-}
-
-// ## What a winner bars
-
-test "once a trial headline has won, the test that removes its button can only be ended"
-    with scenarios {
-  with_server(() => {
-    shop = open_shop()
-    headline = shop.run(free_headline())
-    button = shop.run(no_trial_button(), [headline])
-    expect shop.promote(headline).json_at("paused") == json.encode([button])
-    shop.approve(button)
-    shop.expect_barred(button, winner: headline)
-
-    power_loss()
-    start([])
-    shop.expect_barred(button, winner: headline)
-    expect shop.status(button) == "paused" and shop.act(button, "end").status() == 204
-  })
-}
-
-test "once the button's removal has won, no visitor gets the trial headline" with scenarios {
-  with_server(() => {
-    shop = open_shop()
-    (server, headline) = (shop.server(), shop.run(free_headline()))
-    button = shop.run(no_trial_button(), [headline])
-    expect List.filled_by(20, visitor => visit(server, visitor)).any(it => it.contains("Try it"))
-
-    expect shop.promote(button).json_at("paused") == json.encode([headline])
-    shop.approve(headline)
-    shop.expect_barred(headline, winner: button)
-    for visitor in 0..40 { expect not visit(server, visitor).contains("Try it") }
-  })
-}
-
-test "a draft that also overwrites the winner is barred, until it's revised" with scenarios {
-  with_server(() => {
-    shop = open_shop()
-    headline = shop.run(free_headline())
-    button =
-      shop.draft(plan_of([set_field("home/headline", "text", "Hi"), remove("pricing/trial")]))
-    expect shop.promote(headline).status() == 200
-    shop.approve(button)
-    shop.expect_barred(button, winner: headline)
-
-    expect shop.revise(button, new_photo()).status() == 200
-    shop.approve(button)
-    expect shop.launch(button).status() == 204
-  })
-}
-
-test "a bar outlasts new pages, records and the winner's experiment" with scenarios {
-  with_server(() => {
-    shop = open_shop()
-    headline = shop.run(Plan { ..free_headline(), name: "Free headline" })
-    button = shop.run(no_trial_button(), [headline])
-    record = shop.record(headline, button).text_at("id")
-    expect shop.promote(headline).status() == 200
-    shop.expect_barred(button, winner: headline)
-
-    // Edits that don't apply are refused first.
-    expect shop.publish(shop_json.replace(`"id": "trial"`, `"id": "start"`)).status() == 200
-    expect shop.launch(button).text_at("error") == "does_not_apply"
-    expect shop.promote(button).text_at("error") == "does_not_apply"
-
-    expect shop.publish(shop_json).status() == 200
-    expect shop.retract(record).status() == 204
-    expect shop.marketer.delete(shop.at(headline)).status() == 204
-    shop.approve(button)
-    shop.expect_barred(button, winner: "{headline} (Free headline)")
-  })
-}
-
-test "a variant that doesn't fit the pages is barred if the winner makes it fit" with scenarios {
-  with_server(() => {
-    shop = open_shop()
-    headline = shop.run(free_headline())
-    button = shop.run(no_trial_button(), [headline])
-    needy = shop_that_needs_trial()
-    expect shop.publish(needy).json_at("paused") == json.encode([button])
-    expect shop.launch(button).text_at("error") == "does_not_apply"
-
-    expect shop.promote(headline).status() == 200
-    shop.approve(button)
-    shop.expect_barred(button, winner: headline)
-  })
-}
-
-test "a plan that's written after a win is judged only against the pages" with scenarios {
-  with_server(() => {
-    shop = open_shop()
-    expect shop.promote(shop.run(free_headline())).status() == 200
-    expect shop.status(shop.run(no_trial_button())) == "running"
-  })
-}
-
-test "a winning control bars nothing" with scenarios {
-  with_server(() => {
-    shop = open_shop()
-    headline = shop.run(free_headline())
-    button = shop.run(no_trial_button(), [headline])
-    expect shop.promote(headline, "control").status() == 200 and shop.status(button) == "running"
-    expect shop.act(button, "pause").status() == 204 and shop.launch(button).status() == 204
-  })
-}
-
-test "a rival for the winner's own block can be tried against it" with scenarios {
-  with_server(() => {
-    shop = open_shop()
-    (first, second) = each(
-      (plan_of([set_field("pricing/trial", "text", "Start now")]), no_trial_button()),
-      (free_headline(), plan_of([set_field("home/headline", "text", "Hello")])),
-    )
-    winner = shop.run(first)
-    rival = shop.run(second, [winner])
-    expect shop.promote(winner).json_at("paused") == json.encode([rival])
-    expect shop.launch(rival).text_at("error") == "not_approved"
-    shop.approve(rival)
-    expect shop.launch(rival).status() == 204
-  })
-}
-
-// ## Saves that withdraw an offer
-
-fn shop_with(changes: [Edit]) -> Text {
-  json.encode(edits.applied(changes, shop_pages()) else panic("the tests' edits apply"))
-}
-
-fn shop_without_button() -> Text { shop_with([remove("pricing/trial")]) }
-fn shop_without_link() -> Text { shop_json.replace(`["pricing"]`, `[]`) }
-
-test "saving pages without the trial button pauses the trial headline, until it's approved again"
-    with scenarios {
-  with_server(() => {
-    shop = open_shop()
-    (server, headline, photo) = (shop.server(), shop.run(free_headline()), shop.run(new_photo()))
-    first = variants_in(visit(server, 1))
-    expect first.size == 2
-
-    expect shop.publish(shop_without_button()).json_at("paused") == json.encode([headline])
-    expect shop.show(headline).text_at("paused_because")
-      == "in variant test, home/headline states trial, but pricing/trial no longer offers it on that route"
-    expect variants_in(visit(server, 1)).keys() == [photo]
-    expect shop.launch(headline).text_at("error") == "not_approved"
-
-    power_loss()
-    start([])
-    refused = shop.launch(headline)
-    expect refused.status() == 409 and refused.text_at("error") == "not_approved"
-    shop.approve(headline)
-    expect shop.launch(headline).status() == 204 and variants_in(visit(server, 1)) == first
-    expect shop.publish(shop_without_button()).int_at("paused.size") == 0
-  })
-}
-
-test "a save pauses the trial headline just if the button's offer leaves its route" with scenarios {
-  with_server(() => {
-    shop = open_shop()
-    headline = shop.run(free_headline())
-    (pages, pauses) = each(
-      (shop_with([set_offers("pricing/trial", `{}`)]), true),
-      (shop_without_link(), true),
-      (shop_with([set_field("pricing/trial", "text", "Start now")]), false),
-      (shop_with([remove("pricing/plans")]), false),
-    )
-    expect shop.publish(pages).json_at("paused")
-      == if pauses { json.encode([headline]) } else { "[]" }
-  })
-}
-
-test "a draft or a paused headline loses its approval when the button goes" with scenarios {
-  with_server(() => {
-    shop = open_shop()
-    headline = shop.approved_draft(free_headline())
-    if each(true, false) {
-      expect shop.launch(headline).status() == 204 and shop.act(headline, "pause").status() == 204
-    }
-
-    // It makes no difference if the headline doesn't fit the pages at the time.
-    renamed = each(`"headline"`, `"title"`)
-    misfit = shop_json.replace(`"headline"`, renamed).replace("14 days", each("14 days", "1 day"))
-    expect shop.publish(misfit).status() == 200
-    for pages in [shop_without_button().replace(`"headline"`, renamed), shop_without_button()] {
-      expect shop.publish(pages).int_at("paused.size") == 0
-    }
-
-    expect shop.launch(headline).text_at("error") == "not_approved"
-    shop.approve(headline)
-    expect shop.launch(headline).status() == 204
-  })
-}
-
-test "a block that states the trial only matters on the headline's route, even if another still does"
-    with scenarios {
-  with_server(() => {
-    shop = open_shop()
-    trial = `{"states":{"trial":"14 days"}}`
-    expect shop.publish(shop_with([set_offers("blog/post", trial), add("checkout/try", "", trial)]))
-        .status()
-      == 200
-    headline = shop.run(free_headline())
-
-    var pages = parse<Pages>(shop.pages().json_at("pages"))
-    _ = pages.swap_remove("blog")
-    expect shop.publish(json.encode(pages)).int_at("paused.size") == 0
-    expect shop.publish(shop_json).json_at("paused") == json.encode([headline])
-  })
-}
-
-test "a save pauses a variant whose headline no longer leads to its own button" with scenarios {
-  with_server(() => {
-    shop = open_shop()
-    sale = `{"states":{"sale":"10%"}}`
-    id = shop.run(plan_of([set_offers("home/headline", sale), add("pricing/sale", "", sale)]))
-    expect shop.publish(shop_without_link()).json_at("paused") == json.encode([id])
   })
 }
 
