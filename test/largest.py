@@ -1,40 +1,13 @@
 #!/usr/bin/env python3
 """Sends the largest site that the limits allow through each route of the built server."""
 import concurrent.futures
-import contextlib
-import http.client
-import json
-import os
-import subprocess
-import time
+import sys
 
-PAGES, BLOCKS_PER_PAGE, EXPERIMENTS, VARIANTS, EDITS, RECORDS = 100, 20, 40, 8, 100, 500
+sys.dont_write_bytecode = True
+from harness import EDITS, EXPERIMENTS, VARIANTS, call, open_site, run_plan, running_server
+
+PAGES, BLOCKS_PER_PAGE, RECORDS = 100, 20, 500
 GOALS = [letter * 64 for letter in "abcde"]
-slowest = {}
-
-
-class Refused(Exception):
-    def __init__(self, route, status, text):
-        super().__init__(route, status, text)
-        self.status = status
-
-
-def call(token, method, path, body=None):
-    connection = http.client.HTTPConnection("127.0.0.1", int(os.environ["PORT"]), timeout=60)
-    headers = {"content-type": "application/json"}
-    if token:
-        headers["authorization"] = "Bearer " + token
-    sent = None if body is None else json.dumps(body, separators=(",", ":"))
-    began = time.monotonic()
-    connection.request(method, path, sent, headers)
-    response = connection.getresponse()
-    text = response.read()
-    connection.close()
-    route = method + " " + "/".join(part for part in path.split("/") if len(part) < 20)
-    slowest[route] = max(slowest.get(route, 0), time.monotonic() - began)
-    if response.status >= 300:
-        raise Refused(route, response.status, text)
-    return json.loads(text) if text else None
 
 
 def offers(page, block, shape):
@@ -83,22 +56,6 @@ def plan(number, shape):
     audience = {"country": {"none_of": [f"c{i}" for i in range(300)]}}
     return {"name": f"Experiment {number}", "audience": audience, "variants": variants,
             "goals": GOALS}
-
-
-def open_site(owner, name, first_pages):
-    site = "/sites/" + call(owner, "POST", "/sites", {"name": name})["id"]
-    call(owner, "PUT", site + "/people/cy", {"role": "client"})
-    call(owner, "PUT", site + "/pages", {"revision": 0, "pages": first_pages})
-    return site
-
-
-def run_plan(owner, client, site, planned, exclude=()):
-    experiment = call(owner, "POST", site + "/experiments", planned)["id"]
-    path = f"{site}/experiments/{experiment}"
-    seen = call(client, "GET", path + "/preview")["fingerprint"]
-    call(client, "POST", path + "/approve", {"fingerprint": seen})
-    call(owner, "POST", path + "/launch", {"exclude": exclude})
-    return experiment
 
 
 def longest_id(visitor):
@@ -174,26 +131,7 @@ def try_site(owner, client, shape, records):
     call(owner, "DELETE", path)
 
 
-@contextlib.contextmanager
-def running_server():
-    """Gives the tokens of an owner and of a client."""
-    with open("server.log", "w") as log:
-        server = subprocess.Popen([os.environ["PROGRAM"]], stdout=subprocess.PIPE, stderr=log)
-    try:
-        assert server.stdout.readline(), "the server didn't start"
-        yield [
-            call(None, "POST", "/join", {"name": name, "password": "a long password"})["token"]
-            for name in ["ann", "cy"]
-        ]
-    finally:
-        server.terminate()
-        server.wait()
-        for route, seconds in slowest.items():
-            print(f"{seconds * 1000:6.0f} ms  {route}")
-
-
-if __name__ == "__main__":
-    with running_server() as (owner, client):
-        try_site(owner, client, "one route", RECORDS)
-        try_site(owner, client, "own terms on each page", 1)
-        try_site(owner, client, "new offers", 1)
+with running_server() as (owner, client):
+    try_site(owner, client, "one route", RECORDS)
+    try_site(owner, client, "own terms on each page", 1)
+    try_site(owner, client, "new offers", 1)

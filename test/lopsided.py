@@ -5,7 +5,7 @@ import sys
 import timeit
 
 sys.dont_write_bytecode = True
-from largest import EDITS, EXPERIMENTS, VARIANTS, Refused, call, open_site, run_plan, running_server
+from harness import EDITS, EXPERIMENTS, VARIANTS, Refused, call, open_site, run_plan, running_server
 
 BLOCK = {"id": "b".rjust(64, "0"), "kind": "text"}
 PLACE = {"page": "p", "block": BLOCK["id"]}

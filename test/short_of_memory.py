@@ -6,7 +6,7 @@ import sys
 import time
 
 sys.dont_write_bytecode = True
-from largest import EXPERIMENTS, Refused, call, open_site, run_plan, running_server
+from harness import EXPERIMENTS, Refused, call, open_site, run_plan, running_server
 
 PAGES = {"home": {"blocks": [{"id": "headline", "kind": "heading"}, {"id": "hero", "kind": "image"}]}}
 
