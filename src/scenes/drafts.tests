@@ -6,7 +6,7 @@ import ../samples {
   for_country, free_headline, headline_with_goals, no_trial_button, plan_of, red_headline, remove,
   set_offers, shop_json, trial_headline, with_goals,
 }
-import ./shop { ids_by_page, open_shop }
+import ./shop { expect_over_quota, ids_by_page, open_shop }
 
 // ## Drafts
 
@@ -56,7 +56,10 @@ test "a site has room for 40 open experiments, and ending one makes room" with s
     shop = open_shop()
     running = shop.run(red_headline())
     for _ in 1..40 { _ = shop.draft(red_headline()) }
-    expect shop.try_draft(json.encode(red_headline())).text_at("error") == "over_quota"
+    expect_over_quota(
+      shop.try_draft(json.encode(red_headline())),
+      "a site can have 40 experiments that haven't ended",
+    )
     _ = shop.act(running, "end")
     expect shop.try_draft(json.encode(red_headline())).status() == 201
   })
@@ -73,7 +76,10 @@ test "a site has room for 1,000 experiments, which are listed 100 at a time" wit
       id
     })
 
-    expect shop.try_draft(json.encode(red_headline())).text_at("error") == "over_quota"
+    expect_over_quota(
+      shop.try_draft(json.encode(red_headline())),
+      "a site can have 1,000 experiments",
+    )
     expect other.try_draft(json.encode(red_headline())).status() == 201
 
     listed = ids_by_page(shop.client, "{shop.path}/experiments", "experiments")
@@ -225,7 +231,7 @@ test "a site has room for 500 incompatibilities, and retracting one makes room" 
     shop = open_shop()
     (red, button) = (shop.draft(red_headline()), shop.draft(no_trial_button()))
     ids = List.filled_by(500, _ => shop.record(red, button).text_at("id"))
-    expect shop.record(red, button).text_at("error") == "over_quota"
+    expect_over_quota(shop.record(red, button), "a site can record 500 incompatibilities")
     expect shop.retract(ids[0]).status() == 204
     expect shop.record(red, button).status() == 201
   })

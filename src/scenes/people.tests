@@ -3,7 +3,7 @@ import random
 import server/scenarios { anonymous, as_user, kill, start, wait }
 import ../main { with_server }
 import ../random_sites { pick }
-import ./shop { credentials, ids_by_page, open_shop, sign_up }
+import ./shop { credentials, expect_over_quota, ids_by_page, open_shop, sign_up }
 
 test "people see the sites where they have a role, until it's taken away" with scenarios {
   with_server(() => {
@@ -78,7 +78,7 @@ test "a member can own 100 sites, and a crash doesn't lose count" with scenarios
 
     kill()
     start([])
-    expect ann.post("/sites", `{"name":"Shop"}`).text_at("error") == "over_quota"
+    expect_over_quota(ann.post("/sites", `{"name":"Shop"}`), "a member can own 100 sites")
   })
 }
 
@@ -104,7 +104,7 @@ test "a site has room for 200 people, and removing one makes room" with scenario
 
     for i in 3..200 { expect shop.give_role("person{i}", "client").status() == 204 }
 
-    expect shop.give_role("person200", "client").text_at("error") == "over_quota"
+    expect_over_quota(shop.give_role("person200", "client"), "a site can have 200 people")
     expect shop.owner.get("{shop.path}/people").int_at("people.size") == 200
     expect shop.give_role("person3", "marketer").status() == 204
 

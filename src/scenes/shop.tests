@@ -53,6 +53,10 @@ pub fn ids_by_page(client: TestClient, path: Str, list: Str) -> List<List<Text>>
   }
 }
 
+pub fn expect_over_quota(reply: Reply, message: Str) {
+  expect reply.text_at("error") == "over_quota" and reply.text_at("message") == message
+}
+
 // ## Pages
 
 pub fn Shop.pages(self) -> Reply { @marketer.get("{@path}/pages") }
