@@ -1,6 +1,13 @@
 // The stored data, and the rules that every change to it has to follow. The tables are private, so
-// other modules reach a site's rows only through access.stet.
-part access, counts, sweeps, validity
+// other modules reach a site's rows only with a Viewer or a SiteServer from access.stet.
+part access
+part counts
+part stored_boards
+part stored_experiments
+part stored_sites
+part stored_visitors
+part sweeps
+part validity
 
 import error
 import json { Json }
