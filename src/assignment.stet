@@ -1,4 +1,4 @@
-// Decides which experiments a visitor joins, and which they bring from an earlier id.
+// Decides which experiments a visitor joins, and which they bring from a previous id.
 import sha256
 import ./audience { Attributes, Audience }
 import ./experiment { Weight }
@@ -10,7 +10,12 @@ pub data Entry { id: Text, audience: Audience, shares: List<Share> }
 // `live` has every running or paused experiment, with those that it excludes.
 pub data Lineup { running: List<Entry> = [], live: Map<Text, List<Text>> = Map() }
 
-// A visitor's variant of each experiment that they've joined.
+// A visitor's variant of each experiment that they've joined. Throughout a visit, these have the
+// same names:
+// - `held` is what's saved for the visitor.
+// - `previous_held` is what's saved for `previous`, which is always an id.
+// - `brought` is `held` along with what's carried over from `previous_held`.
+// - `joined` is `brought` once they've joined what they can, and left what has ended.
 pub type Assignments = Map<Text, Name>
 
 fn Lineup.lists(self, id: Str, other: Str) -> Bool {
@@ -28,18 +33,18 @@ fn Lineup.has_rival(self, assignments: Assignments, id: Str) -> Bool {
 
 // The visitor's assignments, once they've taken over those of an id that they had before. One that
 // an experiment of their own gives way to is left behind, since it would take that one's place.
-pub fn Lineup.carry_over(self, held: Assignments, previous: Assignments) -> Assignments {
+pub fn Lineup.carry_over(self, held: Assignments, previous_held: Assignments) -> Assignments {
   claim every id: Text {
     result.get(id)
       == if held.has(id) or not @live.has(id) or any own, _ in held { @lists(own, id) } {
         held.get(id)
       } else {
-        previous.get(id)
+        previous_held.get(id)
       }
   }
 
   var brought = copy held
-  for id, variant in previous {
+  for id, variant in previous_held {
     if @live.has(id) and not held.has(id) and held.all((own, _) => not @lists(own, id)) {
       brought[id] = variant
     }
@@ -48,41 +53,43 @@ pub fn Lineup.carry_over(self, held: Assignments, previous: Assignments) -> Assi
   brought
 }
 
-// The visitor's assignments, once they've joined what they can and left what has ended. `previous`
-// has those of an id that they had before, including any that were left behind.
+// The visitor's assignments, once they've joined what they can and left what has ended.
+// `previous_held` includes any that were left behind.
 pub fn Lineup.enroll(
   self,
   visitor: Str,
   attributes: Attributes,
-  held: Assignments,
-  previous: Assignments = Map(),
+  brought: Assignments,
+  previous_held: Assignments = Map(),
 ) -> Assignments {
   // An assignment lasts as long as its experiment.
-  claim every id, variant in held {
+  claim every id, variant in brought {
     if @live.has(id) { result.get(id) == variant }
   }
 
   // A visitor only joins a running experiment that's meant for them, and that's compatible with
   // all of their others, and with their previous id's.
   claim every id, _ in result {
-    held.has(id) or any entry in @running {
+    brought.has(id) or any entry in @running {
       entry.id == id and audience.admits(entry.audience, attributes)
     }
   }
 
   claim every id, _ in result {
-    every other, _ in result { held.has(id) or id == other or not @keeps_apart(id, other) }
+    every other, _ in result {
+      brought.has(id) or id == other or not @keeps_apart(id, other)
+    }
   }
 
   claim every id, _ in result {
-    every other, _ in previous {
-      held.has(id) or not @live.has(other) or not @keeps_apart(id, other)
+    every other, _ in previous_held {
+      brought.has(id) or not @live.has(other) or not @keeps_apart(id, other)
     }
   }
 
   // They get one of its own variants.
   claim every id, variant in result {
-    held.get(id) == variant or any entry in @running {
+    brought.get(id) == variant or any entry in @running {
       entry.id == id and any share in entry.shares { share.variant == variant }
     }
   }
@@ -92,11 +99,11 @@ pub fn Lineup.enroll(
     if audience.admits(entry.audience, attributes) {
       result.has(entry.id)
         or (any other, _ in result { @keeps_apart(entry.id, other) })
-        or any other, _ in previous { @live.has(other) and @keeps_apart(entry.id, other) }
+        or any other, _ in previous_held { @live.has(other) and @keeps_apart(entry.id, other) }
     }
   }
 
-  var joined = copy held
+  var joined = copy brought
   joined.retain((id, _) => @live.has(id))
 
   // Each visitor meets the experiments in an order of their own, so that two which exclude each
@@ -104,7 +111,7 @@ pub fn Lineup.enroll(
   var waiting = @running.filter(entry => {
     not joined.has(entry.id)
       and audience.admits(entry.audience, attributes)
-      and not @has_rival(previous, entry.id)
+      and not @has_rival(previous_held, entry.id)
   })
 
   waiting.sort_by_int(entry => draw("order", entry.id, visitor))
@@ -123,12 +130,12 @@ pub proof fn nothing_left_behind_is_joined(
   visitor: Str,
   attributes: Attributes,
   held: Assignments,
-  previous: Assignments,
+  previous_held: Assignments,
 ) {
   require every entry in lineup.running { lineup.live.has(entry.id) }
-  claim if lineup.carry_over(held, previous) returns brought
-      and lineup.enroll(visitor, attributes, brought, previous) returns joined {
-    every id, _ in joined { brought.has(id) or not previous.has(id) }
+  claim if lineup.carry_over(held, previous_held) returns brought
+      and lineup.enroll(visitor, attributes, brought, previous_held) returns joined {
+    every id, _ in joined { brought.has(id) or not previous_held.has(id) }
   }
 }
 

@@ -57,8 +57,8 @@ test "a paused experiment keeps its visitors, and one that has ended lets them g
   expect lineup.enroll("v", Map(), held).keys() == ["y"]
 }
 
-fn Lineup.expect_carried(self, held: Str, previous: Str, brought: Str) {
-  expect @carry_over(parse(held), parse(previous)) == parse<Assignments>(brought)
+fn Lineup.expect_carried(self, held: Str, previous_held: Str, brought: Str) {
+  expect @carry_over(parse(held), parse(previous_held)) == parse<Assignments>(brought)
 }
 
 test "a visitor takes over what's running or paused, and keeps what they have" {
@@ -67,7 +67,7 @@ test "a visitor takes over what's running or paused, and keeps what they have" {
   lineup.pause("paused")
   lineup.expect_carried(
     held: `{"x":"a"}`,
-    previous: `{"x":"b","y":"b","paused":"a","ended":"a"}`,
+    previous_held: `{"x":"b","y":"b","paused":"a","ended":"a"}`,
     brought: `{"x":"a","y":"b","paused":"a"}`,
   )
 }
@@ -78,10 +78,10 @@ test "a variant is left behind only if it would take the place of one of the vis
   lineup.launch("junior", ["senior"])
   if each(true, false) { lineup.pause(each("senior", "junior")) }
   (senior, junior, both) = (`{"senior":"a"}`, `{"junior":"b"}`, `{"senior":"a","junior":"b"}`)
-  lineup.expect_carried(held: junior, previous: senior, brought: junior)
-  lineup.expect_carried(held: senior, previous: junior, brought: both)
-  lineup.expect_carried(held: `{}`, previous: both, brought: both)
+  lineup.expect_carried(held: junior, previous_held: senior, brought: junior)
+  lineup.expect_carried(held: senior, previous_held: junior, brought: both)
+  lineup.expect_carried(held: `{}`, previous_held: both, brought: both)
 
   _ = lineup.live.swap_remove("junior")
-  lineup.expect_carried(held: junior, previous: senior, brought: both)
+  lineup.expect_carried(held: junior, previous_held: senior, brought: both)
 }

@@ -15,14 +15,14 @@ fn State.tally(self, site: Str, id: Str, variant: Str) -> Tally {
 
 // ## Visitors
 
-// For the change that saves `joined`. The visitor has already been counted for what's in `held`,
-// under this id or an earlier one.
-fn State.count_joins(edit self, site: Str, held: Assignments, joined: Assignments) {
+// For the change that saves `joined`. The visitor has already been counted for what's in `brought`,
+// under this id or a previous one.
+fn State.count_joins(edit self, site: Str, brought: Assignments, joined: Assignments) {
   claim identical(self, State { ..old self, tallies: @tallies })
   claim every key: TallyKey {
     if key.0 == site
         and joined.get(key.1) == key.2
-        and not held.has(key.1)
+        and not brought.has(key.1)
         and @is_measured(site, key.1) {
       @has_one_more_visitor(old self, key)
     } else {
@@ -35,7 +35,7 @@ fn State.count_joins(edit self, site: Str, held: Assignments, joined: Assignment
       if key.0 == site
           and not _rest.has(key.1)
           and joined.get(key.1) == key.2
-          and not held.has(key.1)
+          and not brought.has(key.1)
           and @is_measured(site, key.1) {
         @has_one_more_visitor(old self, key)
       } else {
@@ -43,7 +43,9 @@ fn State.count_joins(edit self, site: Str, held: Assignments, joined: Assignment
       }
     }
 
-    if held.has(id) or @experiments.read((site, id), it => it.plan.has_goals()) != true { continue }
+    if brought.has(id) or @experiments.read((site, id), it => it.plan.has_goals()) != true {
+      continue
+    }
 
     var tally = @tally(site, id, variant)
     tally.visitors += 1
@@ -76,7 +78,7 @@ fn State.remember_origins(
 
   if brought.all((id, _) => held.has(id)) { return }
 
-  earlier = @origins_of(site, previous)
+  previous_origins = @origins_of(site, previous)
   var origins = @origins_of(site, visitor)
   for id, _ in brought {
     invariant every it: Id {
@@ -88,7 +90,7 @@ fn State.remember_origins(
         }
     }
 
-    if not held.has(id) { origins[id] = earlier.get(id) else previous }
+    if not held.has(id) { origins[id] = previous_origins.get(id) else previous }
   }
 
   @origins.put((site, visitor), origins)

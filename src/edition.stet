@@ -185,12 +185,12 @@ pub proof fn a_launch_keeps_every_variant(
   visitor: Str,
   attributes: Attributes,
   held: Assignments,
-  previous: Assignments,
+  previous_held: Assignments,
 ) {
   require has_launched(before, after, id)
   claim if of(pages, before, held) returns was
       and lineup_of(after) returns lineup
-      and lineup.enroll(visitor, attributes, held, previous) returns joined
+      and lineup.enroll(visitor, attributes, held, previous_held) returns joined
       and of(pages, after, joined) returns now {
     every kept, name in was.variants { now.variants.get(kept) == name }
   }
@@ -205,19 +205,19 @@ pub proof fn carrying_over_keeps_every_variant(
   visitor: Str,
   attributes: Attributes,
   held: Assignments,
-  previous: Assignments,
+  previous_held: Assignments,
 ) {
   claim if of(pages, open, held) returns was
       and lineup_of(open) returns lineup
-      and lineup.carry_over(held, previous) returns brought
-      and lineup.enroll(visitor, attributes, brought, previous) returns joined
+      and lineup.carry_over(held, previous_held) returns brought
+      and lineup.enroll(visitor, attributes, brought, previous_held) returns joined
       and of(pages, open, joined) returns now {
     every kept, name in was.variants { now.variants.get(kept) == name }
   }
 
   if lineup_of(open) returns lineup
-      and lineup.carry_over(held, previous) returns brought
-      and lineup.enroll(visitor, attributes, brought, previous) returns joined {
+      and lineup.carry_over(held, previous_held) returns brought
+      and lineup.enroll(visitor, attributes, brought, previous_held) returns joined {
     prove every id, name in held {
       if is_running(open, id) and not is_withheld(open, held, id) {
         brought.get(id) == name and not is_withheld(open, brought, id)
@@ -238,21 +238,21 @@ pub proof fn a_new_id_gets_every_variant(
   open: Open,
   visitor: Str,
   attributes: Attributes,
-  previous: Assignments,
+  previous_held: Assignments,
 ) {
-  claim if of(pages, open, previous) returns was
+  claim if of(pages, open, previous_held) returns was
       and lineup_of(open) returns lineup
-      and lineup.carry_over(Map(), previous) returns brought
-      and lineup.enroll(visitor, attributes, brought, previous) returns joined
+      and lineup.carry_over(Map(), previous_held) returns brought
+      and lineup.enroll(visitor, attributes, brought, previous_held) returns joined
       and of(pages, open, joined) returns now {
     every kept, name in was.variants { now.variants.get(kept) == name }
   }
 
   if lineup_of(open) returns lineup
-      and lineup.carry_over(Map(), previous) returns brought
-      and lineup.enroll(visitor, attributes, brought, previous) returns joined {
-    prove every id, name in previous {
-      if is_running(open, id) and not is_withheld(open, previous, id) {
+      and lineup.carry_over(Map(), previous_held) returns brought
+      and lineup.enroll(visitor, attributes, brought, previous_held) returns joined {
+    prove every id, name in previous_held {
+      if is_running(open, id) and not is_withheld(open, previous_held, id) {
         brought.get(id) == name and not is_withheld(open, brought, id)
       }
     }

@@ -65,17 +65,18 @@ pub fn State.new_assignments(
   }
 
   held = @assignments(server, visitor)
-  earlier = if previous is some(it) { @assignments(server, it) } else { Map() }
+  previous_held = if previous is some(it) { @assignments(server, it) } else { Map() }
   lineup = edition.lineup_of(@open_experiments(server.site))
-  brought = lineup.carry_over(held, earlier)
-  joined = lineup.enroll(visitor, attributes, brought, earlier)
-  proof assignment.nothing_left_behind_is_joined(lineup, visitor, attributes, held, earlier)
+  brought = lineup.carry_over(held, previous_held)
+  joined = lineup.enroll(visitor, attributes, brought, previous_held)
+  proof assignment.nothing_left_behind_is_joined(lineup, visitor, attributes, held, previous_held)
   prove every id: Id { held.get(id) == @variant_of(server.site, visitor, id) }
   prove every id: Id {
-    earlier.get(id) == if previous is some(it) { @variant_of(server.site, it, id) } else { none }
+    previous_held.get(id)
+      == if previous is some(it) { @variant_of(server.site, it, id) } else { none }
   }
 
-  prove every id, _ in brought { held.has(id) or joined.get(id) == earlier.get(id) }
+  prove every id, _ in brought { held.has(id) or joined.get(id) == previous_held.get(id) }
   if joined.all((id, _) => held.has(id)) { none } else { Enrollment { brought, joined } }
 }
 
@@ -170,8 +171,8 @@ pub fn State.enroll(
   if held is not none or @visitors.count_under(server.site) < max_visitors {
     @visitors.put((server.site, visitor), joined)
     @count_joins(server.site, brought, joined)
-    if previous is some(earlier) {
-      @remember_origins(server.site, visitor, earlier, held else Map(), brought)
+    if previous is some(it) {
+      @remember_origins(server.site, visitor, it, held else Map(), brought)
     }
   }
 }
