@@ -17,6 +17,20 @@ pub fn wrong_status(take reason: error.Sentence) -> error.Error {
   error.conflict(reason, code: "wrong_status")
 }
 
+pub fn over_quota(take limit: error.Sentence) -> error.Error {
+  error.conflict(limit, code: "over_quota")
+}
+
+// A Sentence can hold a number, but not the text that `Int.with_commas` returns.
+pub fn with_commas(count: Size) -> error.Sentence {
+  if count < 1_000 { return "{count}" }
+  "{with_commas(count / 1_000)},{count / 100 % 10}{count / 10 % 10}{count % 10}"
+}
+
+test "a count has a comma between its thousands" (count: Size) {
+  expect "{with_commas(count)}" == count.with_commas()
+}
+
 pub fn respond(request: Request, failure: error.Error) -> Response {
   some((_, [("message", message)])) =
     failure.sentence() else return http.coded_errors(request, failure)

@@ -79,7 +79,7 @@ pub fn State.add_incompatibility(edit self, viewer: Viewer, id: Str, record: Inc
   }
 
   if @recorded.count_under(viewer.site) >= max_incompatibilities_per_site {
-    fail error.conflict("a site can record 500 incompatibilities", code: "over_quota")
+    fail refusals.over_quota("a site can record {max_incompatibilities_per_site} incompatibilities")
   }
 
   @recorded.insert((viewer.site, id), record)

@@ -20,11 +20,12 @@ pub fn State.experiment_page<T: Owned + Copy>(
 
 pub fn State.add_experiment(edit self, viewer: Viewer, id: Str, take draft: Experiment) {
   if @experiments.count_under(viewer.site) >= max_experiments_per_site {
-    fail error.conflict("a site can have 1,000 experiments", code: "over_quota")
+    most = refusals.with_commas(max_experiments_per_site)
+    fail refusals.over_quota("a site can have {most} experiments")
   }
 
   if @experiments.count_by(it => it.open_on, viewer.site) >= max_open_per_site {
-    fail error.conflict("a site can have 40 experiments that haven't ended", code: "over_quota")
+    fail refusals.over_quota("a site can have {max_open_per_site} experiments that haven't ended")
   }
 
   @experiments.insert((viewer.site, id), draft)

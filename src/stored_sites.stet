@@ -7,7 +7,7 @@ const max_people_per_site = 200
 // Returns the new site's id.
 pub fn State.add_site(edit self, edit tx: Tx, name: Title) -> Text {
   if @sites.count_by(it => it.owner, tx.user_id) >= max_sites_per_owner {
-    fail error.conflict("a member can own 100 sites", code: "over_quota")
+    fail refusals.over_quota("a member can own {max_sites_per_owner} sites")
   }
 
   id = tx.new_id()
@@ -30,6 +30,6 @@ pub fn State.set_role(edit self, viewer: Viewer, member: Str, role: Role?) {
   given = role else return @roles.remove((viewer.site, member))
   @roles.put((viewer.site, member), given)
   if @roles.count_under(viewer.site) > max_people_per_site {
-    fail error.conflict("a site can have 200 people", code: "over_quota")
+    fail refusals.over_quota("a site can have {max_people_per_site} people")
   }
 }
