@@ -13,7 +13,7 @@ import ./experiment { Experiment, Plan, Variant }
 import ./faults
 import ./pages { Name, Pages }
 import ./refusals
-import ./withdrawals { Save }
+import ./lost_offers { Save }
 
 pub data Board {
   base: Base,
@@ -189,7 +189,7 @@ pub fn Board.replace_pages(edit self, take pages: Pages) -> List<Text> {
   claim if succeeds {
     every id, was in old @open {
       @open.get(id) is some(now)
-        and if withdrawals.loses_an_offer(was.plan, old @base, @base)
+        and if lost_offers.loses_an_offer(was.plan, old @base, @base)
             or (was.status.is_live() and not still_applies(was.plan, old @base, @base)) {
               now.is_halted_from(was)
             } else {
@@ -208,7 +208,7 @@ pub fn Board.replace_pages(edit self, take pages: Pages) -> List<Text> {
   faults.check_site(pages) catch fault { fail refusals.of_fault(fault) }
 
   next = Base(pages)
-  @move_to(next, @undercut_by(next))
+  @move_to(next, @losing_an_offer(next))
 }
 
 // Makes `next` the base. It halts the experiments in `reasons`, and the live ones whose edits no
@@ -363,14 +363,14 @@ fn Board.with_overtaken(self, others: Reasons, next: Base) -> Reasons {
 }
 
 // The experiments that state an offer which a save of these pages would take off their route.
-fn Board.undercut_by(self, next: Base) -> Reasons {
+fn Board.losing_an_offer(self, next: Base) -> Reasons {
   claim every id, it in @open {
-    result.has(id) == withdrawals.loses_an_offer(it.plan, @base, next)
+    result.has(id) == lost_offers.loses_an_offer(it.plan, @base, next)
   }
 
   save = Save(@base, next)
   var reasons = Reasons()
-  for id, Experiment { plan, .. } in @open { reasons[id] = save.withdrawal(plan) else continue }
+  for id, Experiment { plan, .. } in @open { reasons[id] = save.lost_offer(plan) else continue }
 
   reasons
 }

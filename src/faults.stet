@@ -92,7 +92,7 @@ pub fn offerings_in(pages: Pages, routes: Routes) -> List<Offering> {
 }
 
 // The pages that state one offer: at all, in more than one block, and with each of its terms.
-type Statements {
+type StatingPages {
   once: PageSet = PageSet.empty(),
   twice: PageSet = PageSet.empty(),
   by_terms: Map<Text, PageSet> = Map(),
@@ -100,10 +100,10 @@ type Statements {
 
 // Fails unless, along every route, each offer has the same terms and each required one is stated.
 pub fn check_offers(blocks: [read Offering]) fails Fault {
-  var statements = Map<Text, Statements>()
+  var by_offer = Map<Text, StatingPages>()
   for block in blocks {
     for offer, terms in block.offers.states {
-      edit stated = statements.get_or_insert_by(offer, () => Statements {})
+      edit stated = by_offer.get_or_insert_by(offer, () => StatingPages {})
       edit alike = stated.by_terms.get_or_insert(terms, PageSet.empty())
       if stated.once.without(alike).meets(block.spot.route) {
         fail contradiction(blocks, block, offer)
@@ -117,7 +117,7 @@ pub fn check_offers(blocks: [read Offering]) fails Fault {
 
   for block in blocks {
     for offer in block.offers.requires {
-      stated = statements.get(offer) else fail Fault.missing_offer(offer, block.place)
+      stated = by_offer.get(offer) else fail Fault.missing_offer(offer, block.place)
       own = if block.offers.states.has(offer) {
         block.spot.page.without(stated.twice)
       } else {

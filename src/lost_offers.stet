@@ -1,4 +1,5 @@
-// Finds the variants that state an offer which a save of new pages takes off their route.
+// Finds the variants that lose an offer: they state it, and a save of new pages takes it off their
+// route. When it's a variant that takes an offer away, clashes.stet says that it withdraws it.
 //
 // This doesn't ask whether a variant fits the pages. A draft that doesn't may fit again later, and
 // its approval would then still stand.
@@ -43,7 +44,13 @@ spec fn share_a_route(routes: Routes, here: Place, there: Place) -> Bool {
 
 // One of the `edited` blocks states an offer that another block on its route stated `before`, and
 // `after` that block has gone, no longer states it, or no longer shares the route.
-spec fn withdraws(edited: Blocks, before: Blocks, after: Blocks, was: Routes, now: Routes) -> Bool {
+spec fn blocks_lose_an_offer(
+  edited: Blocks,
+  before: Blocks,
+  after: Blocks,
+  was: Routes,
+  now: Routes,
+) -> Bool {
   opaque
 
   any here, mine in edited {
@@ -62,8 +69,8 @@ spec fn edits_lose_an_offer(changes: [Edit], was: Base, now: Base) -> Bool {
 
   (before, after) = (permanent_blocks(was), permanent_blocks(now))
   edited = edited_blocks(changes, before)
-  withdraws(edited, before, after, was.routes, now.routes)
-    or withdraws(edited, edited, edited, was.routes, now.routes)
+  blocks_lose_an_offer(edited, before, after, was.routes, now.routes)
+    or blocks_lose_an_offer(edited, edited, edited, was.routes, now.routes)
 }
 
 pub spec fn loses_an_offer(plan: Plan, was: Base, now: Base) -> Bool {
@@ -86,7 +93,7 @@ fn Statement.loses(self, other: Statement) -> Bool {
   are_joined(@was, other.was) and not are_joined(@now, other.now) and @place != other.place
 }
 
-type Statements = Map<Text, List<Statement>>  // by offer
+type StatementsByOffer = Map<Text, List<Statement>>
 
 fn statement_of(place: Place, offer: Str, after: Blocks, was: Routes, now: Routes) -> Statement {
   is_kept = states(after, place, offer)
@@ -97,30 +104,36 @@ fn statement_of(place: Place, offer: Str, after: Blocks, was: Routes, now: Route
   }
 }
 
-spec fn lists(found: Statements, offer: Text, it: Statement) -> Bool {
+spec fn has_statement(found: StatementsByOffer, offer: Text, it: Statement) -> Bool {
   found.get(offer) is some(known) and known.has(it)
 }
 
-spec fn are_of(found: Statements, before: Blocks, after: Blocks, was: Routes, now: Routes) -> Bool {
+spec fn are_of(
+  found: StatementsByOffer,
+  before: Blocks,
+  after: Blocks,
+  was: Routes,
+  now: Routes,
+) -> Bool {
   opaque
 
   every offer: Text {
     every it: Statement {
-      lists(found, offer, it)
+      has_statement(found, offer, it)
         == (states(before, it.place, offer)
           and it == statement_of(it.place, offer, after, was, now))
     }
   }
 }
 
-fn statements_in(before: Blocks, after: Blocks, was: Routes, now: Routes) -> Statements {
+fn statements_in(before: Blocks, after: Blocks, was: Routes, now: Routes) -> StatementsByOffer {
   claim are_of(result, before, after, was, now)
 
-  var found = Statements()
+  var found = StatementsByOffer()
   for place, offers in before {
     invariant every offer: Text {
       every it: Statement {
-        lists(found, offer, it)
+        has_statement(found, offer, it)
           == (not _rest.has(it.place)
             and states(before, it.place, offer)
             and it == statement_of(it.place, offer, after, was, now))
@@ -131,8 +144,8 @@ fn statements_in(before: Blocks, after: Blocks, was: Routes, now: Routes) -> Sta
     for offer, _ in offers.states {
       invariant every done: Text {
         every it: Statement {
-          lists(found, done, it)
-            == (lists(earlier, done, it)
+          has_statement(found, done, it)
+            == (has_statement(earlier, done, it)
               or (offers.states.has(done)
                 and not _rest.has(done)
                 and it == statement_of(place, done, after, was, now)))
@@ -146,7 +159,7 @@ fn statements_in(before: Blocks, after: Blocks, was: Routes, now: Routes) -> Sta
   found
 }
 
-spec fn has_loss(own: Statements, others: Statements) -> Bool {
+spec fn statements_lose_an_offer(own: StatementsByOffer, others: StatementsByOffer) -> Bool {
   opaque
 
   any offer, statements in own {
@@ -156,9 +169,9 @@ spec fn has_loss(own: Statements, others: Statements) -> Bool {
   }
 }
 
-proof fn a_loss_is_a_withdrawal(
-  own: Statements,
-  others: Statements,
+proof fn statements_lose_what_blocks_do(
+  own: StatementsByOffer,
+  others: StatementsByOffer,
   edited: Blocks,
   before: Blocks,
   after: Blocks,
@@ -166,23 +179,24 @@ proof fn a_loss_is_a_withdrawal(
   now: Routes,
 ) {
   require are_of(own, edited, edited, was, now), are_of(others, before, after, was, now)
-  claim has_loss(own, others) == withdraws(edited, before, after, was, now)
+  claim statements_lose_an_offer(own, others)
+    == blocks_lose_an_offer(edited, before, after, was, now)
 
   prove every here, mine in edited {
     every offer, _ in mine.states {
-      lists(own, offer, statement_of(here, offer, edited, was, now))
+      has_statement(own, offer, statement_of(here, offer, edited, was, now))
     }
   }
 
   prove every there, theirs in before {
     every offer, _ in theirs.states {
-      lists(others, offer, statement_of(there, offer, after, was, now))
+      has_statement(others, offer, statement_of(there, offer, after, was, now))
     }
   }
 }
 
-fn first_loss(own: Statements, others: Statements) -> Text? {
-  claim (result is not none) == has_loss(own, others)
+fn first_lost_offer(own: StatementsByOffer, others: StatementsByOffer) -> Text? {
+  claim (result is not none) == statements_lose_an_offer(own, others)
 
   for offer, statements in own {
     backing = others.get(offer) else continue
@@ -201,7 +215,7 @@ pub type Save {
   pub readonly now: read Base,
   before: Blocks,
   after: Blocks,
-  statements: Statements,
+  statements: StatementsByOffer,
 }
   claim identical(@before, permanent_blocks(@was)) and identical(@after, permanent_blocks(@now))
   claim are_of(@statements, @before, @after, @was.routes, @now.routes)
@@ -215,23 +229,25 @@ pub fn Save.new(was: Base, now: Base) -> Save {
 }
 
 // Says which variant loses an offer, and where.
-pub fn Save.withdrawal(self, plan: Plan) -> Text? {
+pub fn Save.lost_offer(self, plan: Plan) -> Text? {
   claim (result is not none) == loses_an_offer(plan, @was, @now)
 
   for variant in plan.variants {
-    if @loss(variant.edits) is some(loss) { return "in variant {variant.name}, {loss}" }
+    if @lost_offer_in_edits(variant.edits) is some(lost) {
+      return "in variant {variant.name}, {lost}"
+    }
   }
 
   none
 }
 
-fn Save.loss(self, changes: [Edit]) -> Text? {
+fn Save.lost_offer_in_edits(self, changes: [Edit]) -> Text? {
   claim (result is not none) == edits_lose_an_offer(changes, @was, @now)
 
   (was, now) = (@was.routes, @now.routes)
   edited = edited_blocks(changes, @before)
   own = statements_in(edited, edited, was, now)
-  proof a_loss_is_a_withdrawal(own, @statements, edited, @before, @after, was, now)
-  proof a_loss_is_a_withdrawal(own, own, edited, edited, edited, was, now)
-  first_loss(own, @statements) else first_loss(own, own)
+  proof statements_lose_what_blocks_do(own, @statements, edited, @before, @after, was, now)
+  proof statements_lose_what_blocks_do(own, own, edited, edited, edited, was, now)
+  first_lost_offer(own, @statements) else first_lost_offer(own, own)
 }
