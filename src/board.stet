@@ -208,28 +208,27 @@ pub fn Board.replace_pages(edit self, take pages: Pages) -> List<Text> {
   faults.check_site(pages) catch fault { fail refusals.of_fault(fault) }
 
   next = Base(pages)
-  @move_to(next, @losing_an_offer(next))
+  @move_to(next, either(@no_longer_applying(next), otherwise: @losing_an_offer(next)))
 }
 
-// Makes `next` the base. It halts the experiments in `reasons`, and the live ones whose edits no
-// longer apply. Returns those that were running.
+// Makes `next` the base, and halts the experiments in `reasons`. Those have to include each live
+// one whose edits no longer apply. Returns those that were running.
 fn Board.move_to(edit self, take next: Base, reasons: Reasons) -> List<Text> {
+  proved require every id, it in @open {
+    if it.status.is_live() and not still_applies(it.plan, @base, next) { reasons.has(id) }
+  }
+
   claim identical(@base, old next) and @has_same_plans(old self) and @has_same_bars(old self)
   claim every id, was in old @open {
     @open.get(id) is some(now)
-      and if reasons.has(id)
-          or (was.status.is_live() and not still_applies(was.plan, old @base, @base)) {
-            now.is_halted_from(was)
-          } else {
-            now.stands_as(was)
-          }
+      and if reasons.has(id) { now.is_halted_from(was) } else { now.stands_as(was) }
   }
 
   claim every id: Text { result.has(id) == @has_paused(old self, id) }
   claim @has_separated(old self) and @has_favored_seniors(old self)
   claim if (old self).is_safe() { @is_safe() }
 
-  paused = @halt(@with_overtaken(reasons, next))
+  paused = @halt(reasons)
   @base = next
   @separate()
   paused
@@ -314,7 +313,11 @@ pub fn Board.promote(edit self, id: Str, name: Name) -> List<Text> {
 
   prove if (old self).obeys_its_records() { @obeys_its_records() }
   faults.check_site(pages) catch fault { fail refusals.of_fault(fault) }
-  paused + @move_to(next, Reasons())
+
+  // Unlike a save, this needn't look for lost offers. A winner changes no link, and one that
+  // withdraws an offer clashes with each fitting variant that states it on that route. A rival that
+  // has just been halted, and no longer applies either, is given that as its reason instead.
+  paused + @move_to(next, @no_longer_applying(next))
 }
 
 // Everyone will see the winner, so there's nobody left for an experiment that clashes with it,
@@ -342,17 +345,28 @@ fn Board.stop_rivals(edit self, id: Str, winner: Variant, next: Base) -> List<Te
   paused
 }
 
+// ## Reasons to halt or bar an experiment
+
 // Why each of some experiments has to be halted or barred, by its id.
 type Reasons = Map<Text, Text>
 
-// Adds the live experiments whose edits wouldn't apply to these pages.
-fn Board.with_overtaken(self, others: Reasons, next: Base) -> Reasons {
-  claim every id, it in @open {
-    result.has(id)
-      == (others.has(id) or (it.status.is_live() and not still_applies(it.plan, @base, next)))
+// An experiment keeps only one reason, so one that's in both gets that from `preferred`.
+fn either(preferred: Reasons, take otherwise: Reasons) -> Reasons {
+  claim every id: Text {
+    result.get(id) == (preferred.get(id) else (old otherwise).get(id))
   }
 
-  var reasons = copy others
+  for id, reason in preferred { otherwise[id] = reason }
+  otherwise
+}
+
+// The live experiments that wouldn't fit these pages, or whose edits they overtake.
+fn Board.no_longer_applying(self, next: Base) -> Reasons {
+  claim every id, it in @open {
+    result.has(id) == (it.status.is_live() and not still_applies(it.plan, @base, next))
+  }
+
+  var reasons = Reasons()
   for id, Experiment { status, plan, .. } in @open {
     if not status.is_live() { continue }
 
@@ -417,6 +431,8 @@ fn Board.contradicted_by(self, survey: Survey, id: Str, winner: Variant, next: B
 
   reasons
 }
+
+// ## Halting, barring and excluding
 
 // None of them can be running.
 fn Board.bar(edit self, reasons: Reasons) {
