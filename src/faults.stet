@@ -5,9 +5,18 @@ import ./pages { Block, max_pages, Name, Offers, Pages, Routes, Spot }
 
 pub data Place { page: Name, block: Text }
 
+pub const max_bytes = 500_000
+
+// The limits on a site's permanent pages.
+pub table Limit | most: Int | unit: Str {
+  pages         | max_pages | "pages"
+  bytes         | max_bytes | "bytes of JSON"
+  blocks        | 2_000     | "blocks"
+  offers        | 2_000     | "offers stated or required"
+}
+
 pub type Fault =
-  | too_large(Text)
-  | too_many_bytes(Int)
+  | too_large(limit: Limit, size: Int)
   | broken_link(page: Text, to: Text)
   | no_page(Text)
   | no_block(Place)
@@ -19,8 +28,7 @@ pub fn Place.text(self) -> Text { "{@page}/{@block}" }
 
 pub fn Fault.text(self) -> Text {
   match self {
-    :too_large(limit) => "the pages can have at most {limit}"
-    :too_many_bytes(size) => "the pages come to {size} bytes as GET would return them, and can have at most {max_bytes} bytes of JSON"
+    :too_large(limit, size) => limit.refusal(size)
     :broken_link(page, to) => "{page} links to {to}, which isn't a page"
     :no_page(page) => "there is no page {page}"
     :no_block(place) => "there is no block {place.text()}"
@@ -32,16 +40,20 @@ pub fn Fault.text(self) -> Text {
   }
 }
 
-const max_blocks = 2_000
-const max_mentions = 2_000
-pub const max_bytes = 500_000
+fn Limit.refusal(self, size: Int) -> Text {
+  // The sender can count the others, but the bytes include what was filled in.
+  counted = if self is :bytes { "come to {size} bytes as GET would return them, and " } else { "" }
+  "the pages {counted}can have at most {@most} {@unit}"
+}
+
+fn check_size(limit: Limit, size: Int) fails Fault {
+  if size > limit.most { fail Fault.too_large(limit, size) }
+}
 
 // Fails with the first reason that these can't be a site's permanent pages.
 pub fn check_site(pages: Pages) fails Fault {
-  if pages.size > max_pages { fail Fault.too_large("{max_pages} pages") }
-
-  size = json.encode(pages).size
-  if size > max_bytes { fail Fault.too_many_bytes(size) }
+  check_size(:pages, pages.size)
+  check_size(:bytes, json.encode(pages).size)
 
   var blocks = 0
   for name, page in pages {
@@ -58,12 +70,10 @@ pub fn check_site(pages: Pages) fails Fault {
     }
   }
 
-  if blocks > max_blocks { fail Fault.too_large("{max_blocks} blocks") }
+  check_size(:blocks, blocks)
 
   offerings = offerings_in(pages, Routes(pages))
-  if offerings.sum(it => it.offers.count()) > max_mentions {
-    fail Fault.too_large("{max_mentions} offers stated or required")
-  }
+  check_size(:offers, offerings.sum(it => it.offers.count()))
 
   var all = List<read Offering>()
   for offering in offerings { all.push(offering) }
