@@ -7,7 +7,7 @@ import ./pages { Name }
 pub data Share { variant: Name, weight: Weight }
 pub data Entry { id: Text, audience: Audience, shares: List<Share> }
 
-// `live` has every running or paused experiment, with those that it excludes.
+// `live` has every running or paused experiment, with those that it gives way to.
 pub data Lineup { running: List<Entry> = [], live: Map<Text, List<Text>> = Map() }
 
 // A visitor's variant of each experiment that they've joined. Throughout a visit, these have the
@@ -18,11 +18,14 @@ pub data Lineup { running: List<Entry> = [], live: Map<Text, List<Text>> = Map()
 // - `joined` is `brought` once they've joined what they can, and left what has ended.
 pub type Assignments = Map<Text, Name>
 
-fn Lineup.lists(self, id: Str, other: Str) -> Bool {
+// Whether `id` is withheld from a visitor who is in both.
+fn Lineup.gives_way_to(self, id: Str, other: Str) -> Bool {
   @live.get(id) is some(excluded) and excluded.has(other)
 }
 
-pub fn Lineup.keeps_apart(self, a: Str, b: Str) -> Bool { @lists(a, b) or @lists(b, a) }
+pub fn Lineup.keeps_apart(self, a: Str, b: Str) -> Bool {
+  @gives_way_to(a, b) or @gives_way_to(b, a)
+}
 
 // Whether one of these that hasn't ended is kept apart from `id`.
 fn Lineup.has_rival(self, assignments: Assignments, id: Str) -> Bool {
@@ -36,7 +39,7 @@ fn Lineup.has_rival(self, assignments: Assignments, id: Str) -> Bool {
 pub fn Lineup.carry_over(self, held: Assignments, previous_held: Assignments) -> Assignments {
   claim every id: Text {
     result.get(id)
-      == if held.has(id) or not @live.has(id) or any own, _ in held { @lists(own, id) } {
+      == if held.has(id) or not @live.has(id) or any own, _ in held { @gives_way_to(own, id) } {
         held.get(id)
       } else {
         previous_held.get(id)
@@ -45,7 +48,7 @@ pub fn Lineup.carry_over(self, held: Assignments, previous_held: Assignments) ->
 
   var brought = copy held
   for id, variant in previous_held {
-    if @live.has(id) and not held.has(id) and held.all((own, _) => not @lists(own, id)) {
+    if @live.has(id) and not held.has(id) and held.all((own, _) => not @gives_way_to(own, id)) {
       brought[id] = variant
     }
   }

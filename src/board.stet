@@ -61,9 +61,12 @@ pub fn Board.collisions(self, id: Str) -> List<Collision> {
 
 pub fn Board.is_live(self, id: Str) -> Bool { @open.get(id) is some(it) and it.status.is_live() }
 
-pub fn Board.keeps_apart(self, a: Str, b: Str) -> Bool { @lists(a, b) or @lists(b, a) }
+pub fn Board.keeps_apart(self, a: Str, b: Str) -> Bool {
+  @gives_way_to(a, b) or @gives_way_to(b, a)
+}
 
-fn Board.lists(self, id: Str, other: Str) -> Bool {
+// Whether `id` is withheld from a visitor who is in both.
+fn Board.gives_way_to(self, id: Str, other: Str) -> Bool {
   @open.get(id) is some(experiment) and experiment.excludes.has(other)
 }
 
@@ -96,13 +99,13 @@ pub fn Board.launch(edit self, id: Str, accepted: [Text]) {
 
   claim @open.get(id)?.approval == (old @open).get(id)?.approval
 
-  // It lists what it did before a pause, and nothing else but what was accepted and what it
-  // collides with. Of those, it leaves out any that already gives way to it.
+  // It gives way to those that it did before a pause, and to no others but those that were accepted
+  // or that it collides with. Of those, it leaves out any that already gives way to it.
   claim if succeeds {
     every other: Text {
-      @lists(id, other)
-        == (((old self).lists(id, other) and @open.has(other))
-          or (not (old self).lists(other, id)
+      @gives_way_to(id, other)
+        == (((old self).gives_way_to(id, other) and @open.has(other))
+          or (not (old self).gives_way_to(other, id)
             and (accepted.has(other)
               or ((old self).is_live(other) and (old self).collide(id, other)))))
     }
@@ -119,11 +122,12 @@ pub fn Board.launch(edit self, id: Str, accepted: [Text]) {
   for at, other in accepted {
     invariant every done in accepted[..at] { done != id and @open.has(done) }
     invariant every it: Text {
-      launched.excludes.has(it) == (kept.has(it) or (accepted[..at].has(it) and not @lists(it, id)))
+      launched.excludes.has(it)
+        == (kept.has(it) or (accepted[..at].has(it) and not @gives_way_to(it, id)))
     }
 
     error.check(other != id and @open.has(other), "exclude can only name other open experiments")
-    if not @lists(other, id) { launched.excludes.push_unique(other) }
+    if not @gives_way_to(other, id) { launched.excludes.push_unique(other) }
   }
 
   var unaccepted = List<Text>()
@@ -132,7 +136,7 @@ pub fn Board.launch(edit self, id: Str, accepted: [Text]) {
     invariant every it: Text {
       launched.excludes.has(it)
         == (kept.has(it)
-          or (not @lists(it, id)
+          or (not @gives_way_to(it, id)
             and (accepted.has(it)
               or (@is_live(it) and any done in found[..at] { done.experiment == it }))))
     }
@@ -149,7 +153,7 @@ pub fn Board.launch(edit self, id: Str, accepted: [Text]) {
     }
 
     // Even audiences that don't overlap are kept apart, since a visitor's attributes can change.
-    if not @lists(other, id) { launched.excludes.push_unique(other) }
+    if not @gives_way_to(other, id) { launched.excludes.push_unique(other) }
   }
 
   if not unaccepted.is_empty() {

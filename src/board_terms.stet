@@ -128,9 +128,9 @@ pub spec fn Board.has_favored_seniors(self, earlier: Board) -> Bool {
   every id: Text {
     every other: Text {
       if earlier.keeps_apart(id, other) {
-        @lists(id, other) == earlier.lists(id, other)
+        @gives_way_to(id, other) == earlier.gives_way_to(id, other)
       } else {
-        not (@is_senior(id, other) and @lists(id, other))
+        not (@is_senior(id, other) and @gives_way_to(id, other))
       }
     }
   }
@@ -222,6 +222,6 @@ pub proof fn a_visitor_keeps_the_senior(
   claim if edition.of(after.base.pages, after.open, held) returns shown {
     not shown.variants.has(junior)
       and (shown.variants.has(senior)
-        or any third, _ in held { third != junior and after.lists(senior, third) })
+        or any third, _ in held { third != junior and after.gives_way_to(senior, third) })
   }
 }

@@ -13,7 +13,8 @@ pub spec fn is_running(open: Open, id: Text) -> Bool {
   open.get(id) is some(it) and it.status is :running
 }
 
-pub spec fn are_kept_apart(open: Open, id: Text, other: Text) -> Bool {
+// Neither has ended, though either may be a draft, and one excludes the other.
+pub spec fn are_open_and_apart(open: Open, id: Text, other: Text) -> Bool {
   open.get(id) is some(a)
     and open.get(other) is some(b)
     and (a.excludes.has(other) or b.excludes.has(id))
@@ -77,7 +78,7 @@ spec fn with_variants(pages: Pages, open: Open, variants: [MapEntry<Text, Name>]
 }
 
 // A visitor can be in two experiments that only came to exclude each other later. The one that
-// lists the other is then withheld from them, even while the other is paused.
+// gives way is then withheld from them, even while the other is paused.
 spec fn is_withheld(open: Open, held: Assignments, id: Text) -> Bool {
   open.get(id) is some(it) and any other in it.excludes { held.has(other) and open.has(other) }
 }
@@ -99,7 +100,7 @@ pub fn of(take pages: Pages, open: Open, held: Assignments) -> Edition {
   // It has only the visitor's own variants of running experiments, and no two that are kept apart.
   claim every id, name in result.variants { is_running(open, id) and held.get(id) == name }
   claim every id, _ in result.variants {
-    every other, _ in result.variants { id == other or not are_kept_apart(open, id, other) }
+    every other, _ in result.variants { id == other or not are_open_and_apart(open, id, other) }
   }
 
   claim every id, _ in held {
@@ -146,7 +147,7 @@ pub proof fn a_visitor_stays_on_one_side(
   later_open: Open,
   later_held: Assignments,
 ) {
-  require id != other and are_kept_apart(open, id, other)
+  require id != other and are_open_and_apart(open, id, other)
 
   // `State.rules` says that exclusions last.
   require open.get(id) is some(a)

@@ -49,7 +49,7 @@ pub fn PlainSite.launched_and(self, stage: Stage) -> List<Text> {
   @launched.filter(id => @trials.get(id)?.stage == stage)
 }
 
-pub fn PlainSite.are_apart(self, a: Text, b: Text) -> Bool {
+pub fn PlainSite.are_open_and_apart(self, a: Text, b: Text) -> Bool {
   @trial(a).is_open()
     and @trial(b).is_open()
     and (@exclusions.has((a, b)) or @exclusions.has((b, a)))
@@ -143,7 +143,7 @@ fn PlainSite.separate(edit self) {
   live = @launched_and(:running) + @launched_and(:paused)
   for at, id in live {
     for other in live[..at] {
-      if not @are_apart(id, other) and @collide(id, other) { @exclusions.add((id, other)) }
+      if not @are_open_and_apart(id, other) and @collide(id, other) { @exclusions.add((id, other)) }
     }
   }
 }
@@ -178,7 +178,7 @@ pub fn PlainSite.launch(edit self, id: Text, accepted: [Text]) -> Text {
   if @trial(id).stage is not :draft | :paused { return "wrong_status" }
   if not @applies(@trial(id).plan) { return "does_not_apply" }
   if @is_incompatible_with_a_winner(id) { return "incompatible" }
-  if @proposal(id).any(it => not accepted.has(it) and not @are_apart(id, it)) {
+  if @proposal(id).any(it => not accepted.has(it) and not @are_open_and_apart(id, it)) {
     return "must_exclude"
   }
 
@@ -190,7 +190,7 @@ pub fn PlainSite.launch(edit self, id: Text, accepted: [Text]) -> Text {
   // It gives way to each that it comes to exclude, even one that's paused.
   rivals = @open().filter(other => @trial(other).is_live() and @collide(id, other))
   for other in accepted + rivals {
-    if not @are_apart(id, other) { @exclusions.add((id, other)) }
+    if not @are_open_and_apart(id, other) { @exclusions.add((id, other)) }
   }
 
   @separate()
@@ -294,7 +294,9 @@ fn PlainSite.is_withheld(self, id: Text, visitor: Int) -> Bool {
 // Whether the visitor is in a running or paused experiment that's kept apart from this one.
 pub fn PlainSite.is_in_a_rival(self, id: Text, visitor: Int) -> Bool {
   @trials.any(
-    (other, it) => it.is_live() and it.person(visitor) is not none and @are_apart(id, other)
+    (other, it) => it.is_live()
+      and it.person(visitor) is not none
+      and @are_open_and_apart(id, other)
   )
 }
 

@@ -57,7 +57,7 @@ pub fn State.new_assignments(
     every id: Id {
       every other: Id {
         if @variant_of(server.site, it, other) is not none
-            and @are_kept_apart(server.site, id, other) {
+            and @are_live_and_apart(server.site, id, other) {
           found.brought.has(id) or not found.joined.has(id)
         }
       }
@@ -127,7 +127,7 @@ pub fn State.enroll(
           and (old self).variant_of(server.site, it, other) is not none
           and (old self).variant_of(server.site, it, id) is none
           and (old self).variant_of(server.site, visitor, id) is none
-          and @are_kept_apart(server.site, id, other) {
+          and @are_live_and_apart(server.site, id, other) {
         @variant_of(server.site, visitor, id) is none
       }
     }

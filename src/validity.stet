@@ -41,7 +41,7 @@ spec fn State.is_safe_on_its_pages(self, site: Id) -> Bool {
 spec fn State.can_coexist(self, site: Id, id: Id, other: Id) -> Bool {
   a = @experiments.row((site, id)) else return true
   b = @experiments.row((site, other)) else return true
-  agree_on(@contents.row(site), a.plan, b.plan) or are_apart(id, a, other, b)
+  agree_on(@contents.row(site), a.plan, b.plan) or are_apart_if_live(id, a, other, b)
 }
 
 // The experiments that it names are kept apart, and neither runs if the other's variant has won.
@@ -49,7 +49,8 @@ spec fn State.obeys(self, site: Id, record: Incompatibility) -> Bool {
   Incompatibility { first, second, .. } = record
   a = @experiments.row((site, first.experiment)) else return true
   b = @experiments.row((site, second.experiment)) else return true
-  (first.experiment == second.experiment or are_apart(first.experiment, a, second.experiment, b))
+  (first.experiment == second.experiment
+      or are_apart_if_live(first.experiment, a, second.experiment, b))
     and not (a.status is :running and @is_winner(site, second))
     and not (b.status is :running and @is_winner(site, first))
 }
@@ -77,12 +78,13 @@ spec fn State.are_compatible(self, site: Id, variants: Map<Text, Name>) -> Bool 
 
 // ## Terms
 
-spec fn are_apart(id: Id, a: Experiment, other: Id, b: Experiment) -> Bool {
+// If both are running or paused, one excludes the other.
+spec fn are_apart_if_live(id: Id, a: Experiment, other: Id, b: Experiment) -> Bool {
   not a.status.is_live() or not b.status.is_live() or a.excludes.has(other) or b.excludes.has(id)
 }
 
 // Both are running or paused, and one excludes the other.
-spec fn State.are_kept_apart(self, site: Id, id: Id, other: Id) -> Bool {
+spec fn State.are_live_and_apart(self, site: Id, id: Id, other: Id) -> Bool {
   @experiments.row((site, id)) is some(a)
     and @experiments.row((site, other)) is some(b)
     and a.status.is_live()

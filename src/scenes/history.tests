@@ -176,7 +176,7 @@ fn History.check_experiments(edit self) {
     shown = @shop.show(id)
     expect shown.text_at("status") == @site.trial(id).stage.name
     expect parse<List<Text>>(shown.json_at("excludes")).sorted()
-      == open.filter(other => @site.are_apart(id, other)).sorted()
+      == open.filter(other => @site.are_open_and_apart(id, other)).sorted()
   }
 
   id = open[@rng.below(open.size)]
@@ -233,13 +233,13 @@ fn History.check_edition(
     expect has_room
       and site.is_for(id, country)
       and not shut_out.has(id)
-      and not held.any((other, _) => site.are_apart(id, other))
+      and not held.any((other, _) => site.are_open_and_apart(id, other))
     held[id] = name
     @site.join(id, visitor, name)
   }
 
   for id in running.filter(id => site.is_for(id, country)) {
-    if held.has(id) or held.any((other, _) => site.are_apart(id, other)) { continue }
+    if held.has(id) or held.any((other, _) => site.are_open_and_apart(id, other)) { continue }
     if shut_out.has(id) {
       if has_room { @outcomes.add("kept from a rival of the previous id") }
       continue
@@ -320,7 +320,7 @@ fn History.check_against_earlier_visits(edit self, visitor: Int, variants: Map<T
   open = @site.open()
   for id, _ in variants {
     expect not open.any(earlier => @choices.has((visitor, earlier, id)))
-    for other in open.filter(other => @site.are_apart(id, other)) {
+    for other in open.filter(other => @site.are_open_and_apart(id, other)) {
       @choices.add((visitor, id, other))
     }
   }
