@@ -199,6 +199,29 @@ pub proof fn a_launch_keeps_every_variant(
 
 // ## Signing in takes no variant away
 
+// An edition made from `later` would have every variant that one made from `held` does.
+spec fn shows_as_much(open: Open, later: Assignments, held: Assignments) -> Bool {
+  every id, name in held {
+    if is_running(open, id) and not is_withheld(open, held, id) {
+      later.get(id) == name and not is_withheld(open, later, id)
+    }
+  }
+}
+
+proof fn joining_withholds_nothing(
+  open: Open,
+  lineup: Lineup,
+  visitor: Str,
+  attributes: Attributes,
+  brought: Assignments,
+  previous_held: Assignments,
+) {
+  require is_lineup_of(lineup, open)
+  claim if lineup.enroll(visitor, attributes, brought, previous_held) returns joined {
+    shows_as_much(open, joined, brought)
+  }
+}
+
 // A visitor who names a previous id gets every variant that their own last edition had.
 pub proof fn carrying_over_keeps_every_variant(
   pages: Pages,
@@ -216,20 +239,9 @@ pub proof fn carrying_over_keeps_every_variant(
     every kept, name in was.variants { now.variants.get(kept) == name }
   }
 
-  if lineup_of(open) returns lineup
-      and lineup.carry_over(held, previous_held) returns brought
-      and lineup.enroll(visitor, attributes, brought, previous_held) returns joined {
-    prove every id, name in held {
-      if is_running(open, id) and not is_withheld(open, held, id) {
-        brought.get(id) == name and not is_withheld(open, brought, id)
-      }
-    }
-
-    prove every id, name in brought {
-      if is_running(open, id) and not is_withheld(open, brought, id) {
-        joined.get(id) == name and not is_withheld(open, joined, id)
-      }
-    }
+  if lineup_of(open) returns lineup and lineup.carry_over(held, previous_held) returns brought {
+    prove shows_as_much(open, brought, held)
+    joining_withholds_nothing(open, lineup, visitor, attributes, brought, previous_held)
   }
 }
 
@@ -249,19 +261,8 @@ pub proof fn a_new_id_gets_every_variant(
     every kept, name in was.variants { now.variants.get(kept) == name }
   }
 
-  if lineup_of(open) returns lineup
-      and lineup.carry_over(Map(), previous_held) returns brought
-      and lineup.enroll(visitor, attributes, brought, previous_held) returns joined {
-    prove every id, name in previous_held {
-      if is_running(open, id) and not is_withheld(open, previous_held, id) {
-        brought.get(id) == name and not is_withheld(open, brought, id)
-      }
-    }
-
-    prove every id, name in brought {
-      if is_running(open, id) and not is_withheld(open, brought, id) {
-        joined.get(id) == name and not is_withheld(open, joined, id)
-      }
-    }
+  if lineup_of(open) returns lineup and lineup.carry_over(Map(), previous_held) returns brought {
+    prove shows_as_much(open, brought, previous_held)
+    joining_withholds_nothing(open, lineup, visitor, attributes, brought, previous_held)
   }
 }
