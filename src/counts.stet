@@ -240,9 +240,7 @@ fn State.add_conversions(
   }
 
   var reached = @conversions_of(server, visitor)
-  reached.retain(
-    ((id, _)) => @experiments.read((server.site, id), it => it.status.is_live()) == true
-  )
+  reached.retain(((id, _)) => @is_live(server.site, id))
   spec kept = reached
   for id, _ in counted {
     invariant every it: Id {

@@ -190,9 +190,7 @@ pub State is saved_state.Stored {
 
     assignments_last = visitors.all_changes(before.visitors, ((site, _), was, now) => {
       held = was else return true
-      held.all((id, variant) => {
-        now?.get(id) == variant or experiments.read((site, id), it => it.status.is_live()) != true
-      })
+      held.all((id, variant) => { now?.get(id) == variant or not after.is_live(site, id) })
     })
 
     kept_assignments_last =
@@ -207,19 +205,14 @@ pub State is saved_state.Stored {
 
     conversions_last = conversions.all_changes(before.conversions, ((site, _), was, now) => {
       reached = was else return true
-      reached.all(((id, goal)) => {
-        now?.has((id, goal)) == true
-          or experiments.read((site, id), it => it.status.is_live()) != true
-      })
+      reached.all(((id, goal)) => { now?.has((id, goal)) == true or not after.is_live(site, id) })
     })
 
     tx.guard_rule("a conversion is remembered until its experiment ends", conversions_last)
 
     origins_last = origins.all_changes(before.origins, ((site, _), was, now) => {
       named = was else return true
-      named.all((id, origin) => {
-        now?.get(id) == origin or experiments.read((site, id), it => it.status.is_live()) != true
-      })
+      named.all((id, origin) => { now?.get(id) == origin or not after.is_live(site, id) })
     })
 
     tx.guard_rule("a carried variant keeps its origin until its experiment ends", origins_last)

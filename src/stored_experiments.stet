@@ -9,6 +9,13 @@ pub fn State.experiment(self, viewer: Viewer, id: Str) -> Experiment {
   error.found(@experiments.get((viewer.site, id)))
 }
 
+// False if it has been deleted.
+fn State.is_live(self, site: Str, id: Str) -> Bool {
+  claim result == (@experiments.row((site, id))?.status.is_live() == true)
+
+  @experiments.read((site, id), it => it.status.is_live()) == true
+}
+
 pub fn State.experiment_page<T: Owned + Copy>(
   self,
   viewer: Viewer,

@@ -30,7 +30,7 @@ fn sweep_on(edit state: State, edit tx: Tx, site: Str) {
     state.visitors.all().under(site).after((site, sweep.last)).limit(visitors_per_step).keys()
   for key in visitors {
     held = state.visitors.get(key) else panic("it has just been listed")
-    if held.all((id, _) => state.experiments.read((key.0, id), it => it.status.is_live()) != true) {
+    if held.all((id, _) => not state.is_live(key.0, id)) {
       state.visitors.remove(key)
       state.conversions.remove(key)
     }
@@ -47,7 +47,7 @@ fn sweep_on(edit state: State, edit tx: Tx, site: Str) {
 fn State.forget_ended_origins(edit self, key: (Text, Text)) {
   var origins = @origins.get(key) else return
   count = origins.size
-  origins.retain((id, _) => @experiments.read((key.0, id), it => it.status.is_live()) == true)
+  origins.retain((id, _) => @is_live(key.0, id))
   if origins.is_empty() {
     @origins.remove(key)
   } else if origins.size < count {
