@@ -23,6 +23,8 @@ pub fn over_quota(take limit: error.Sentence) -> error.Error {
 
 // A Sentence can hold a number, but not the text that `Int.with_commas` returns.
 pub fn with_commas(count: Size) -> error.Sentence {
+  claim terminates
+
   if count < 1_000 { return "{count}" }
   "{with_commas(count / 1_000)},{count / 100 % 10}{count / 10 % 10}{count % 10}"
 }
