@@ -12,12 +12,14 @@ That serves http://127.0.0.1:8080 and keeps its data in data/. HOST, PORT and DA
 
 ## An example
 One marketer tests a free trial headline, and another removes the trial button from the next page.
+With a new server running, paste this into bash in another terminal. It needs curl and python3.
 
 ```sh
 api() { curl -s "127.0.0.1:8080$3" -X "$2" -H "Authorization: Bearer $1" ${4:+--json "$4"}; echo; }
 field() { python3 -c "import json, sys; print(json.load(sys.stdin)['$1'])"; }
 join() { curl -s 127.0.0.1:8080/join -d "name=$1&password=a+long+password" | field token; }
 
+# Ann makes a site, adds Cy as its client, saves its pages and gets a key for its own server.
 ann=$(join ann); cy=$(join cy)
 site=/sites/$(api $ann POST /sites '{"name": "Shop"}' | field id)
 api $ann PUT $site/people/cy '{"role": "client"}'
@@ -26,36 +28,39 @@ api $ann PUT $site/pages '{"revision": 0, "pages": {
     {"id": "headline", "kind": "heading", "fields": {"text": "Welcome"}}]},
   "pricing": {"blocks": [
     {"id": "trial", "kind": "button", "offers": {"states": {"trial": "14 days"}}}]}}}'
+key=$(api $ann POST $site/keys '{"label": "web"}' | field key)
 
+# The headline states the trial's terms, and requires another block on its route to offer it.
 headline=$(api $ann POST $site/experiments '{"name": "Trial headline", "goals": ["signup"],
   "audience": {"country": {"one_of": ["US", "CA"]}},
   "variants": [{"name": "control"}, {"name": "free", "edits": [
-    {"type": "set_field", "page": "home", "block": "headline", "field": "text", "value": "Try it free"},
-    {"type": "set_offers", "page": "home", "block": "headline", "offers": {"requires": ["trial"]}}
-  ]}]}' | field id)
+    {"type": "set_field", "page": "home", "block": "headline", "field": "text",
+     "value": "Try it free for 14 days"},
+    {"type": "set_offers", "page": "home", "block": "headline",
+     "offers": {"states": {"trial": "14 days"}, "requires": ["trial"]}}]}]}' | field id)
 button=$(api $ann POST $site/experiments '{"name": "No trial button",
   "variants": [{"name": "control"}, {"name": "bare", "edits": [
     {"type": "remove_block", "page": "pricing", "block": "trial"}]}]}' | field id)
 
-# "pricing/trial no longer offers trial, but home/headline requires trial"
+# "pricing/trial no longer offers trial, but home/headline states trial as '14 days'"
 api $ann GET $site/experiments/$button/collisions
 
+# Cy approves both previews.
 for id in $headline $button; do
   seen=$(api $cy GET $site/experiments/$id/preview | field fingerprint)
   api $cy POST $site/experiments/$id/approve "{\"fingerprint\": \"$seen\"}"
 done
-api $ann POST $site/experiments/$headline/launch '{}'
-api $ann POST $site/experiments/$button/launch "{\"exclude\": [\"$headline\"]}"
 
-# Each visitor is in one experiment or the other.
-key=$(api $ann POST $site/keys '{"label": "web"}' | field key)
+# The headline launches, and the visitor v1 gets one of its two variants.
+api $ann POST $site/experiments/$headline/launch '{}'
 api $key POST /editions '{"visitor": "v1", "attributes": {"country": "US"}}'
 
-# They keep their variant when they sign in.
+# The button's test has to exclude the headline's. v1 keeps their variant, even on signing in as u1.
+api $ann POST $site/experiments/$button/launch "{\"exclude\": [\"$headline\"]}"
 api $key POST /editions '{"visitor": "u1", "previous": "v1", "attributes": {"country": "US"}}'
 
-# The site reports each signup, and the results say how each variant is doing.
-api $key POST /conversions '{"visitor": "v1", "goal": "signup"}'
+# The site reports their signup, and the results show one visitor and one conversion.
+api $key POST /conversions '{"visitor": "u1", "goal": "signup"}'
 api $cy GET $site/experiments/$headline/results
 
 # The headline wins, which pauses the test that removes its button, and bars it from resuming.

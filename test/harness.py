@@ -52,15 +52,15 @@ def run_plan(owner, client, site, planned, exclude=()):
 
 
 @contextlib.contextmanager
-def running_server():
-    """Gives the tokens of an owner and of a client."""
+def running_server(names=("ann", "cy")):
+    """Signs these people up, and gives their tokens."""
     with open("server.log", "w") as log:
         server = subprocess.Popen([os.environ["PROGRAM"]], stdout=subprocess.PIPE, stderr=log)
     try:
         assert server.stdout.readline(), "the server didn't start"
         yield [
             call(None, "POST", "/join", {"name": name, "password": "a long password"})["token"]
-            for name in ["ann", "cy"]
+            for name in names
         ]
     finally:
         server.terminate()
