@@ -30,7 +30,6 @@
 ## Other rules
 
 ### Offers and clashes
-- Two pages share a route if they're the same page, or if links lead from one to the other.
 - The permanent pages, and each variant by itself, must have sound offers. A block can't meet its own
   requirement, and the block that meets it may come earlier or later on the route.
 - A variant states and requires whatever the blocks that it edits do, and nothing is guessed from a
@@ -48,9 +47,6 @@
   as likely to be offered any of them first.
 - An exclusion is between whole experiments, controls included, and lasts until one of them ends, even
   if the record that caused it is retracted.
-- An experiment that's being launched or resumed gives way to each that it comes to exclude. Otherwise
-  a paused one gives way to a running one, and of two that are alike, the one that was launched or
-  resumed later gives way. It stays withheld until the other ends, even while the other is paused.
 
 ### Pauses, bars and records
 - Edits no longer apply if their page or block has gone, their new block's id is taken, their offers
@@ -85,7 +81,7 @@
   id joins afterward is its own, until a call names it as `previous`. A call without `previous` may
   join an experiment that was left behind, as a second visitor.
 - A visitor is forgotten once all of their experiments have ended, along with which goals they
-  reached, and counts toward the site's limit until then. Each id is forgotten by itself.
+  reached. Each id is forgotten by itself.
 - A plan whose `goals` is empty has no goals, and null gets 400.
 - A visitor stays counted if their experiment is paused. A report that didn't count isn't remembered,
   and none joins a visitor to anything.

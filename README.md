@@ -1,14 +1,17 @@
 # Page experiments that collide
 
-An HTTP service that runs page experiments side by side. Marketers draft variants as edits to
-structured pages. The service finds the ones that overwrite each other or contradict an offer, and
-proposes which experiments must exclude each other. A client approves each preview, and the site
-fetches one consistent edition for each visitor. The site also reports conversions, and the service
-says which variant won.
+This is an HTTP service for running several page experiments at once, without letting them overwrite
+each other or contradict an offer. Marketers draft variants as edits to structured pages. The service
+finds the ones that collide, and proposes which experiments must exclude each other. A client approves
+each preview, and the site then fetches one consistent edition of its pages for each visitor. The site
+also reports conversions, and the service says which variant won.
+
+To build it and start it, run:
 
     stet build && tmp/main
 
-That serves http://127.0.0.1:8080 and keeps its data in data/. HOST, PORT and DATA change those.
+It serves http://127.0.0.1:8080 and keeps its data in data/. The variables HOST, PORT and DATA change
+those.
 
 ## An example
 One marketer tests a free trial headline, and another removes the trial button from the next page.
@@ -70,7 +73,8 @@ api $ann POST $site/experiments/$headline/promote '{"variant": "free"}'
 ## The data
 - **A page** has `blocks`, and `links` to the pages that can come next. A block has an `id`, a
   `kind`, text `fields` and `offers`. It `states` offers with their terms, and `requires` those that
-  another block on the route has to state. Names are 1 to 64 of a-z, 0-9, - and _.
+  another block on the route has to state. Two pages share a **route** if they're the same page, or if
+  links lead from one to the other. Names are 1 to 64 of a-z, 0-9, - and _.
 - **A plan** has a `name`, an `audience` and `variants`, each with a `name`, a `weight` (1 if left
   out) and `edits`. An audience gives attributes a `one_of` or a `none_of`. A plan may also list
   `goals`, which are up to 5 different names.
@@ -79,12 +83,21 @@ api $ann POST $site/experiments/$headline/promote '{"variant": "free"}'
   does a key that isn't a name, such as `Country`. The whole request can have 64 KiB.
 - **An edit** names a `page`. Its `type` is `set_field`, `set_offers` or `remove_block`, as above,
   or `add_block`, with a whole `block` and the id of the one that it goes `after` (none for the top).
+
+## When experiments collide
 - **Two variants clash** if they write the same field, offers, block or position, if they state
   different terms for an offer on one route, if one withdraws an offer that the other states or
   requires on that route, or if a marketer has recorded them as incompatible.
-- **A winner bars** each other open experiment that contradicts it: one of the two withdraws an offer
-  that the other states or requires in a different block on that route. Launching or promoting that
-  one gets 409 `incompatible`. It can only be ended, or if it's a draft, revised or deleted.
+- **Experiments whose variants clash exclude each other,** so no visitor joins both.
+- **One of the two gives way** to the other, since a visitor may have joined both before they came to
+  exclude each other. It's then **withheld** from that visitor: they stay in it, but their edition
+  leaves it out until the other has ended, even while the other is paused. An experiment that's being
+  launched or resumed gives way to each that it comes to exclude. Otherwise a paused one gives way to
+  a running one, and if both are running or both paused, the one launched or resumed later gives way.
+- **A winner bars** each other experiment that hasn't ended and that contradicts it: one of the two
+  withdraws an offer that the other states or requires in a different block on that route. Launching
+  or promoting that one gets 409 `incompatible`. It can only be ended, or if it's a draft, revised or
+  deleted.
 - **Saving pages pauses** each running experiment whose edits no longer apply, or that loses an offer:
   a variant states it, and another block on that route that stated it has gone, no longer states it or
   no longer shares the route. That holds even if a third block still states it. It needs a new
@@ -159,20 +172,44 @@ Send a bearer token from `/join` or `/login`. A site's owner can do whatever a m
 
 The lists of sites and experiments come 100 at a time: pass a reply's `next` as `?from=`.
 
-## Limits
-A site can have 100 pages, 2,000 blocks, 2,000 offers stated or required (8 in a block) and 500 KB of
-pages. It can have 1,000 experiments, of which 40 haven't ended, 500 incompatibilities, 200 people,
-100 keys and 10 million visitors in experiments. A plan has 2 to 8 variants, 100 edits, 20 conditions
-of 300 values each, 5 goals and 64 KiB as it's sent. A member can own 100 sites.
+## Sizes
+| What | The most that it can have |
+|-|-|
+| A site's pages | 100 pages, 2,000 blocks, 2,000 offers stated or required (8 in a block) and 500 KB |
+| A site | 1,000 experiments (40 that haven't ended), 500 incompatibilities, 200 people, 100 keys and 10 million visitors in experiments |
+| A plan | 8 variants (and at least 2), 100 edits, 20 conditions of 300 values each, 5 goals and 64 KiB |
+| A member | 100 sites of their own |
 
-- **The 500 KB is 500,000 bytes of `pages` as `GET` returns them:** in UTF-8, without whitespace, and
-  with each `fields`, `offers` and `links` filled in. So it can be more than was sent. Past it, a save
-  gets 409 with the size that was counted. The request can have 2 MB, which is enough to escape every
-  character outside ASCII, and a larger one gets 413.
-- **A visitor who can't be saved,** at the site's limit or on a full disk, still gets 200. They get
-  the variants already saved for them, or else the permanent pages. They may join on a later visit,
-  and aren't counted until they do. Nothing is carried over to them either, until a call that has room
-  sends `previous`. An old id and a new one each count toward the site's limit.
+The 500 KB is 500,000 bytes of `pages` as `GET` returns them: in UTF-8, without whitespace, and with
+each `fields`, `offers` and `links` filled in. So it can be more than was sent. Past it, a save gets
+409 with the size that was counted. The request can have 2 MB, which is enough to escape every
+character outside ASCII, and a larger one gets 413.
+
+A plan's 64 KiB is counted as it's sent, so `\u` escapes use it up sooner. A larger one gets 413.
+
+## Limits
+### Offers and winners
+- **A block that quotes an offer's terms should state them.** If it only requires the offer, the terms
+  can change under it.
+- **Pages that are only linked from a third share no route,** so a clash between their offers has to
+  be recorded by hand.
+- **A winner only bars the plans that are there when it wins.** One that's written or revised later is
+  judged only against the pages as they stand, so it can remove the button for a trial that a winning
+  headline only states. To keep the button for good, have the headline require its offer too.
+  Promotions from before bars were added bar nothing.
+- **A paused variant or a draft that doesn't fit the pages isn't compared until it fits again.** A rival
+  can launch meanwhile and take its visitors, and a winner doesn't bar it unless the win makes it fit.
+
+### Exclusions
+- **Incompatible variants are kept from a visitor only while both experiments are under way.** Once one
+  has ended, its visitors can join the other.
+- **Visitors from whom an experiment is withheld stay counted and can't convert,** so its rates fall.
+- **A visitor can lose an experiment to one that's itself withheld from them.** If C gives way to B,
+  and B to A, a visitor who is in all three is shown only A.
+
+### People who have several ids
+- **People who name the same `previous` are one visitor** in what's carried over, as when they share a
+  browser.
 - **Two ids that each joined an experiment by themselves stay two visitors in it,** each with its own
   variant and conversions. That includes an experiment that both join after signing in.
 - **Two ids that are in experiments which exclude each other each keep their own.** If the old id's
@@ -182,18 +219,14 @@ of 300 values each, 5 goals and 64 KiB as it's sent. A member can own 100 sites.
 - **Only a call with `previous` is kept from the rivals of that id's experiments.** If one of those
   wasn't carried over, a call without `previous` may still join its rival, and the new id then stays
   in it. So a person can go from "Try it free" to a page with no button.
-- **A winner only bars the plans that are there when it wins.** One that's written or revised later is
-  judged only against the pages as they stand, so it can remove the button for a trial that a winning
-  headline only states. To keep the button for good, have the headline require its offer too.
-  Promotions from before bars were added bar nothing.
-- **Incompatible variants are kept from a visitor while both experiments are under way.** Once one has
-  ended, its visitors can join the other.
-- **Pages that are only linked from a third share no route,** so a clash between their offers has to
-  be recorded by hand.
-- **A visitor who is in two experiments when they come to exclude each other loses one.** They keep
-  the one that was running then, or if both were, the one that had run longer since its last launch.
-- **A paused variant that doesn't fit the pages isn't compared until it fits again.** A rival can
-  launch meanwhile and take its visitors, and a winner doesn't bar it unless the win makes it fit.
+
+### Running the service
+- **A visitor who can't be saved,** at the site's limit or on a full disk, still gets 200. They get
+  the variants already saved for them, or else the permanent pages. They may join on a later visit,
+  and aren't counted until they do. Nothing is carried over to them either, until a call that has room
+  sends `previous`. An old id and a new one each count toward the site's limit.
+- **Forgetting takes about 9 seconds for each 100,000 visitors, and each ending starts it again.** A
+  visitor whose experiments have all ended counts toward the site's limit until they're forgotten.
 - **A name can't be an email address,** since the service can't check whose it is. `/join` refuses any
   name with an `@`, by 400 `bad_name`. A member who already has an address as their name keeps their
   account and sites. Adding them to a site gets 404, which says to sign up under a name without an `@`.
@@ -201,115 +234,91 @@ of 300 values each, 5 goals and 64 KiB as it's sent. A member can own 100 sites.
   `/join`. All sites share one store. One member's drafts can fill its memory, and saving pages on the
   costliest site holds up all other writes for about half a second.
 
-## What's checked
-A visitor here is one id, so a person who has two can still see incompatible variants (see Limits).
-A variant is only compared with others while it fits the pages.
+## What's proved and what's tested
+`stet prove --thorough` checks the proofs, and `stet test --thorough --scripts` runs the tests. The
+proofs are about calls that return, so they don't rule out a panic, and they take the store's library
+at its word. A visitor here is one id, and a variant is only compared while it fits the pages.
+
+### The promises in SPEC.md
+- **No visitor receives two variants that were recorded or detected as incompatible.** This is proved
+  of every edition, whichever routes wrote the data.
+- **Launching an experiment never changes a visitor's assignment.** It's proved that no route changes a
+  saved variant before its experiment ends, and that a launch withholds none that a visitor was shown.
+- **A winner pauses each running experiment whose edits no longer apply.** The decision to pause is
+  proved. Judging whether one variant's edits still apply is only tested.
+- **Collisions are found, and exclusions are proposed.** It's proved that two variants clash if they
+  write the same thing, or if blocks that they edit disagree about an offer on one route. It's also
+  proved that audiences which could share a visitor are reported as overlapping. Working out what an
+  edit writes, what it does to offers and which pages share a route is only tested.
+- **Clients approve previews before launch.** It's proved that no launch skips the check of its
+  approval. The check itself, and making the preview, are only tested.
+- **Each visitor gets one consistent edition.** It's proved that an edition is the permanent pages with
+  just its variants' edits made. That those edits fit together and leave the offers sound is only
+  tested.
+- **The data is stored.** That it survives crashes, power cuts and a failing disk is only tested.
 
 ### Proved for every route
-These hold of the saved data after every write, including those of routes that are added later.
-- Two running or paused experiments exclude each other if a record names them or their variants clash
-  on the saved pages. Whatever runs applies to those pages, and isn't recorded as incompatible with a
-  winner. So **no edition has two variants that were recorded or detected as incompatible.**
-- Nothing launches without a current client's approval of its preview as it is then. What's proved is
-  that no launch skips that check. The check itself, and making the preview, are only tested.
-- A visitor's saved variant stays the same until its experiment ends.
-- Only a site's owner changes its people, and no role can both launch and approve. Only its owner and
-  marketers change its pages, records and experiments, apart from approvals. There, what's proved is
-  that no write skips the check of roles. That it lets the right roles through is only tested.
-- An experiment's counts only change while it's running, and are only removed once it's deleted. So
-  **an ended experiment's counts never change.** That it can't run again is checked on every write.
-
-The first of these, and the one about people, are proved for data that began empty and was only
-written by routes that pass the proof. Nothing looks for older rows that break them.
+These hold of the saved data after every write, including those of routes that are added later. The
+first two assume that it began empty and was only written by routes that pass the proof.
+- Running or paused experiments that clash exclude each other. Whatever runs fits the saved pages, and
+  isn't recorded as incompatible with a winner.
+- Only a site's owner changes its people, and no role can both launch and approve.
+- No change to pages, records or experiments, apart from an approval, skips the check that it's a
+  marketer's. That the check lets the right roles through is only tested.
+- An experiment's counts only change while it's running, and are only removed once it's deleted.
 
 ### Proved of the functions that decide
-The code around these functions is only tested: that it gives them the right values, such as a plan's
-audience and edits, and that it sends and saves their answers. So it's only tested that a visit saves
-all that the visitor should join or take over. One who can't be saved gains nothing (see Limits).
-- **Clashes.** Two variants always clash if they write the same thing, if blocks that they edit state
-  different terms on one route, or if one withdraws an offer that a block edited by the other states
-  or requires there. The collisions that are reported are exactly the experiments that clash or are
-  recorded. Working out what an edit writes, what it does to a block's offers and which pages share a
-  route is only tested. So is the requirement that a variant takes on by withdrawing an offer, and
-  that harmless variants don't clash.
-- **Launches.** A launch is accepted exactly if its variants apply, no winner bars it and the proposed
-  exclusions are accepted, leaving its approval aside. It keeps its earlier exclusions, adds just
-  those that were accepted or that it collides with, and changes no other experiment. A visitor who
-  comes back afterward gets every variant that their last edition had.
-- **Winners and new pages.** The pages become the winner's, and its experiment ends. Another is paused
-  exactly if it's incompatible with the winner or its edits no longer apply. Saving pages pauses just
-  the second kind and those that lose an offer, and takes the approval of any open experiment that
-  loses one. Judging whether one variant's edits fit the pages, and whether what they overwrite has
-  changed, is only tested. So is listing the offers that the pages and a variant's edits state, and
-  which pages share a route.
-- **Bars.** A winner bars exactly the other open experiments that contradict it, and new pages lift no
-  bar. A barred experiment is never launched or promoted. Two variants always contradict each other
-  if one withdraws an offer that a different block, edited by the other, states or requires on that
-  route. That harmless ones don't, and what the refusal says, is only tested.
-- **Which experiment gives way.** Of two that exclude each other, one gives way: it's withheld from a
-  visitor who is in both. If a record, new pages or a winner set them apart, a paused one gives way to
-  a running one. If both are running, it's the one that was launched or resumed later. None of those
-  changes which gives way in an older pair. One that's being launched or resumed gives way to each
-  that it comes to exclude.
-- **Editions.** An edition has the visitor's variant of each running experiment, unless that gives
-  way to another that they're in. Its pages are the permanent ones with just those variants' edits
-  made. Once two experiments exclude each other, a visitor who is shown one never gets the other
-  until the first ends, whatever is paused or resumed. That rests on the exclusion lasting, which is
-  checked on every write. What a single edit does is only tested.
-- **Audiences.** Apart from what's carried over, a visitor only joins running experiments whose
-  conditions they meet, and joins each of those unless it's kept apart from one of theirs, or from a
-  running or paused one that `previous` is in. Two audiences that could share a visitor are always
-  reported as overlapping. That the others aren't is only tested.
-- **Signing in.** The new id takes over the old id's variant of each running or paused experiment,
-  unless it's already in that experiment, or in one that gives way to it. So an id that has no variants
-  gets every one in the old id's edition, and no id loses one from its own. A visit changes no page,
-  experiment or other id's variants, so **it never changes the old id's edition.** A visit that gains
-  no variant changes no saved data. Apart from what's carried over, **a call with `previous` never
-  joins a rival of a running or paused experiment that `previous` is in.**
-- **Counting.** A visit adds one visitor under each variant that it saves, if that plan has goals and
-  the variant wasn't carried over, and changes no other count. A report adds one conversion under the
-  visitor's variant, in just those experiments that list its goal, that their edition has and where
-  they haven't yet converted for it. A repeat doesn't count there again, even under another id that
-  shares the variant. That rests on remembering the conversion and which ids share it, which is checked
-  on every write. A report that counts nowhere changes nothing. No report changes a page, an experiment
-  or a visitor's variant, so **it changes no edition.**
-- **Rates and verdicts.** From a variant's counts and the baseline's, the rate and the lift are right
-  to four places, and are left out exactly where they would divide by zero. The verdict follows the
-  formula above with its fractions multiplied out, and equal rates never get `better` or `worse`. That
-  it was multiplied out correctly is only tested, and so is putting the right counts in the results.
-
-The proofs are about calls that return, so they don't rule out a panic, and they take the store's
-library at its word.
+It's only tested that these functions are given the right values, such as a plan's audience and edits,
+and that their answers are sent and saved.
+- **Collisions.** Those that are reported are exactly the experiments that clash or are recorded.
+- **Launches.** Its approval aside, a launch is accepted exactly if its variants fit, it's neither
+  barred nor recorded against a winner, and the proposed exclusions are accepted. It keeps its earlier
+  exclusions, adds just those that were accepted or that it collides with, and changes no other
+  experiment.
+- **Winners.** The pages become the winner's. It pauses exactly those that are incompatible with it or
+  no longer apply, and bars exactly those that contradict it. A barred experiment is never launched or
+  promoted, and new pages lift no bar.
+- **New pages.** A save pauses exactly those that no longer apply or that lose an offer, and takes the
+  approval of any draft or paused one that loses one. Listing blocks' offers is only tested.
+- **Giving way.** The experiment that gives way is the one described above, and an edition has the
+  visitor's variant of each running experiment that isn't withheld. While an exclusion lasts, a visitor
+  who was shown one side never gets the other.
+- **Audiences.** Apart from what's carried over, a visitor joins exactly the running experiments whose
+  conditions they meet, unless one of their own experiments or the previous id's keeps them out.
+- **Signing in.** The new id takes over each variant of a running or paused experiment, unless it's
+  already in that one or in one that gives way to it. No id loses a variant from its edition, and a
+  visit changes no page, experiment or other id's variants. A visit that gains nothing changes nothing.
+- **Counting.** A visit adds one visitor under each new variant that it saves, if that plan has goals
+  and the variant wasn't carried over. A report adds one conversion in just those experiments that list
+  its goal, that the visitor's edition has and where no id that shares the variant has reached it yet.
+  A report changes no edition, and one that counts nowhere changes nothing.
+- **Rates and verdicts.** Given the counts, a rate and a lift are right to four places, and a verdict
+  follows its formula with the fractions multiplied out. Equal rates never get `better` or `worse`.
+  That the formula was multiplied out correctly is only tested.
 
 ### Checked on every write
-An approval is a client's own and is of that plan, a launched plan never changes, an ending is
-final, an exclusion lasts until one of its experiments ends, and an ending starts a sweep of the
-site's visitors. A barred experiment is never running, so no edition has it, and its bar lasts
-unless it's a draft that's revised. A conversion is remembered until its experiment ends, and so is
-the id that first joined a variant which was carried over. A count never falls, and rises by no more
-than the visitors who join or convert in that write, leaving out what's carried over. A deleted
-experiment leaves no results. The rules above about launching, visitors, roles and an ended
-experiment's counts are checked on every write too.
+A write that would break one of these is refused. They aren't proved, though the proofs about
+exclusions and counts rest on them.
+- An approval is a client's own and is of that plan. A launched plan never changes.
+- An ending is final, so an ended experiment's counts never change. It also starts the forgetting.
+- An exclusion lasts until one of its experiments ends. A bar lasts unless a draft is revised, and a
+  barred experiment is never running.
+- A conversion is remembered until its experiment ends, and so is the id that first joined a variant
+  which was carried over.
+- A count never falls, and rises by no more than the visitors who join or convert in that write. A
+  deleted experiment leaves no results.
 
 ### Only tested
-- Clashes, contradictions, lost offers, routes and whether edits fit, against plain versions on random
-  sites. Those make their edits with the real code, which is tested by examples.
-- That variants which don't clash all apply together and leave the offers sound.
-- The whole server against a plain version, through random drafts, approvals, launches, records,
-  winners, sign-ins, conversions, results, power cuts and full disks.
-- What each role may do, and that an approval lapses when its preview or its client changes.
-- That a null or long attribute counts as a missing one.
-- That every name which `/join` accepts can be added to a site.
-- That the limit on bytes is on the pages as `GET` returns them, whether or not they're sent escaped.
-- That sites can't see each other, and that a key only fetches editions and reports conversions, and
-  learns nothing of drafts.
-- That a sweep forgets every visitor whose experiments have ended, and which goals they reached, even
-  if their variants were carried over to an id that's kept.
-- That a visit or a report that changes nothing writes nothing to the disk, with or without `previous`.
-- That a plan without goals has the fingerprint that it had before there were goals.
-- That a visitor who can't be saved gets the edition that they already have. Only the part at the
-  site's limit, that they aren't refused, is proved.
-- That pausing, ending and the sweep work on a full disk, and while memory is short.
-- The split by weight; races, crashes and a failing disk; paging; and the limits on what a site has.
-  The one on visitors is tested with 2 in place of 10 million. The largest pages and plans go through
-  the built server, and so do sites whose bulk is all in one place.
+- Clashes, contradictions, lost offers, routes and whether edits fit are compared with plain versions
+  on random sites. That covers harmless variants, and the requirements that a variant takes on. The
+  plain versions make their edits with the real code, which is tested by examples.
+- The whole server is compared with a plain version, through random drafts, approvals, launches,
+  records, winners, sign-ins, conversions, results, power cuts and full disks.
+- Tests try what each role may do, when an approval lapses, and that sites can't see each other. They
+  check that a key only fetches editions and reports conversions, and learns nothing of drafts.
+- Tests cover forgetting visitors, running out of disk or memory, and that a call which changes nothing
+  writes nothing to the disk. That a visitor at the site's limit isn't refused is also proved.
+- Tests check that every name which `/join` accepts can be added to a site.
+- The split by weight, odd attributes, old fingerprints, refusals' wording, paging, races and the sizes
+  are tested too. The limit on visitors is tested with 2 in place of 10 million.
+- The largest pages and plans go through the built server, and so does the example above.
