@@ -26,6 +26,8 @@ pub fn with_commas(count: Size) -> error.Sentence {
   claim terminates
 
   if count < 1_000 { return "{count}" }
+
+  // allow(deep-input): each call takes three digits off a number that has at most 17.
   "{with_commas(count / 1_000)},{count / 100 % 10}{count / 10 % 10}{count % 10}"
 }
 
